@@ -1,0 +1,64 @@
+// What the survey saw on the disk. Symbolic links are left out, since chmod -R doesn't touch them.
+import ./mode { Mode }
+import ./role { Role }
+
+// An entry's position in its Tree.
+pub type Id = Size
+
+pub const top: Id = 0
+
+pub data Entry {
+  name: Text,  // in the form of system.decode_file_name, and empty for the top
+  parent: Id?,
+  role: Role,
+  mode: Mode,
+  owner: Int = 0,
+  device: Int = 0,
+  inode: Int,
+  changed: Moment,       // the status change time
+  was_written: Bool,     // whether that change was to the contents
+  born: Moment? = none,  // if the disk keeps it, and we could open the entry
+}
+
+pub fn Entry.is_folder(self) -> Bool { @role is :folder | :secret_folder }
+
+// Hard links to one file have the same identity.
+pub fn Entry.identity(self) -> (Int, Int) { (@device, @inode) }
+
+pub type Tree {
+  pub readonly entries: List<Entry>,  // each folder is followed by all that's below it
+  ends: List<Id>,                     // for each entry, the first later one that isn't below it
+}
+
+pub fn Tree.new(take entries: List<Entry>) -> Tree {
+  var ends = List.filled_by(entries.size, id => Id(id + 1))
+  for id, entry in reverse entries {
+    if entry.parent is some(parent) { ends[parent] = max(ends[parent], ends[id]) }
+  }
+
+  Tree { entries, ends }
+}
+
+// Whether `id` is `folder`, or lies below it.
+pub fn Tree.holds(self, folder: Id, id: Id) -> Bool { folder <= id < @ends[folder] }
+
+// Returns the innermost entry that holds both.
+pub fn Tree.common_ancestor(self, first: Id, second: Id) -> Id {
+  var folder = first
+  while not @holds(folder, second) {
+    folder = @entries[folder].parent else panic("the top holds everything")
+  }
+
+  folder
+}
+
+// Returns the path from the top, which is "." for the top itself.
+pub fn Tree.path(self, id: Id) -> Text {
+  var names = List<Str>(), at = id
+  while @entries[at].parent is some(parent) {
+    names.push(@entries[at].name)
+    at = parent
+  }
+
+  if names.is_empty() { "." } else { names.reversed().join("/") }
+}
