@@ -1,0 +1,82 @@
+// Builds trees in memory, and has accidents in them.
+import ./change
+import ./mode { Mode }
+import ./role { Role }
+import ./tree { Entry, Id, Tree }
+
+pub const noon = Moment.from_seconds(1_800_014_400)
+pub const last_year = noon - 365 * 24h
+
+pub type Sample { by_path: Map<List<Text>, Entry> = Map() }
+
+pub fn Sample.new() -> Sample {
+  var sample = Sample {}
+  sample.add(".", 0o755, :folder)
+  sample
+}
+
+fn names_in(path: Str) -> List<Text> {
+  if path == "." { [] } else { path.split('/').map(name => Text(name)) }
+}
+
+// Adds an entry that was written last year, and any missing folders above it.
+pub fn Sample.add(edit self, path: Str, mode: Mode, role: Role = :plain, owner: Int = 0) {
+  if path.cut_last('/') is (parent, some(_)) and not @by_path.has(names_in(parent)) {
+    @add(parent, 0o755, :folder, owner)
+  }
+
+  names = names_in(path)
+  inode = @by_path.get(names)?.inode else @by_path.size
+  @by_path[names] = Entry {
+    name: names.last() else "",
+    parent: none,
+    role,
+    mode,
+    owner,
+    inode,
+    changed: last_year,
+    was_written: true,
+    born: last_year,
+  }
+}
+
+// Adds files named as `prefix` with a number and .txt after it.
+pub fn Sample.add_many(edit self, prefix: Str, count: Int, mode: Mode, owner: Int = 0) {
+  for number in 0..count { @add("{prefix}{number}.txt", mode, :plain, owner) }
+}
+
+pub fn Sample.entry(self, path: Str) -> edit Entry {
+  @by_path.get(names_in(path)) else panic("no such path")
+}
+
+// Runs chmod -R at one entry a millisecond, and interrupts it after `limit` entries.
+pub fn Sample.chmod(edit self, spelling: Str, path: Str, at: Moment, limit: Int = 1_000_000) {
+  command = change.parse(spelling) else panic("not a mode")
+  below = @by_path.keys().filter(names => names.first_items(names_in(path).size) == names_in(path))
+  for step, names in below.sorted().first_items(limit) {
+    edit entry = @by_path.get(names) else panic("it was just listed")
+    entry.mode = command.apply(entry.mode, entry.is_folder())
+    entry.changed = at + 1ms * step
+    entry.was_written = false
+  }
+}
+
+pub fn Sample.tree(self) -> Tree {
+  paths = @by_path.keys().sorted()
+  Tree(paths.map(names => Entry {
+    ..(@by_path.get(names) else panic("it was just listed")),
+    parent: if names.is_empty() {
+      none
+    } else {
+      paths.partition_point(other => other < names[..names.size - 1])
+    },
+  }))
+}
+
+pub fn id_of(seen: Tree, path: Str) -> Id {
+  for id in 0..seen.entries.size {
+    if seen.path(id) == path { return id }
+  }
+
+  panic("no such path")
+}
