@@ -128,13 +128,9 @@ fn Relatives.consult(self, circle: Circle, seen: Tree, entry: Entry) -> Votes? {
 }
 
 // What to believe when there's nothing to go by but the role.
-fn convention(its_role: Role) -> Votes {
+pub fn convention(its_role: Role) -> Votes {
   var usual = Votes()
   usual.add(its_role.usual, 1.0 - its_role.other_share)
   usual.add(its_role.other, its_role.other_share)
-  if its_role.is_secret { return usual }
-
-  var audiences = Votes()
-  for (audience, share) in votes.usual_audiences { audiences.add(audience, share) }
-  usual.with_audiences(audiences)
+  if its_role.is_secret { usual } else { usual.with_audiences(votes.usual_audiences()) }
 }

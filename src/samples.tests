@@ -45,6 +45,21 @@ pub fn Sample.add_many(edit self, prefix: Str, count: Int, mode: Mode, owner: In
   for number in 0..count { @add("{prefix}{number}.txt", mode, :plain, owner) }
 }
 
+// Two homes that have one entry of each common role.
+pub fn club() -> Sample {
+  var sample = Sample()
+  for owner, home in ["ann", "bob"] {
+    sample.add("{home}/.ssh", 0o700, :secret_folder, owner)
+    sample.add("{home}/.ssh/id_rsa", 0o600, :secret, owner)
+    sample.add("{home}/bin/backup", 0o755, :script, owner)
+    sample.add("{home}/bin/game", 0o755, :program, owner)
+    sample.add("{home}/code/.git/objects/4f/a1", 0o444, :git_object, owner)
+    sample.add_many("{home}/notes/", 10, 0o644, owner)
+  }
+
+  sample
+}
+
 pub fn Sample.entry(self, path: Str) -> edit Entry {
   @by_path.get(names_in(path)) else panic("no such path")
 }

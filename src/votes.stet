@@ -1,4 +1,5 @@
 // Modes with weights: either counts of what was seen, or shares of a belief.
+import ./change { Change }
 import ./mode { Mode }
 
 pub data Vote { mode: Mode, weight: F64 }
@@ -6,6 +7,8 @@ pub data Vote { mode: Mode, weight: F64 }
 pub type Votes { pub readonly items: List<Vote> = [] }
 
 pub fn Votes.new() -> Votes { Votes {} }
+
+pub fn Votes.only(mode: Mode) -> Votes { Votes { items: [Vote { mode, weight: 1.0 }] } }
 
 pub fn Votes.is_empty(self) -> Bool { @items.is_empty() }
 
@@ -16,6 +19,11 @@ pub fn Votes.weight_of(self, wanted: Mode) -> F64 {
 }
 
 pub fn Votes.favorite(self) -> Mode? { @items.max_by(vote => vote.weight)?.mode }
+
+// The favorite among the modes that `command` turns into `now`.
+pub fn Votes.favorite_before(self, command: Change, now: Mode, is_folder: Bool) -> Mode? {
+  Votes { items: @items.filter(vote => command.apply(vote.mode, is_folder) == now) }.favorite()
+}
 
 pub fn Votes.add(edit self, mode: Mode, weight: F64 = 1.0) {
   if edit @items.first_where(vote => vote.mode == mode) is some(vote) {
@@ -59,7 +67,7 @@ pub fn Votes.with_audiences(self, audiences: Votes) -> Votes {
 }
 
 // The audiences of the umasks 022, 002, 077, 027, 007 and 000, and how often each is met.
-pub const usual_audiences: [(Mode, F64); 6] = [
+const umask_shares: [(Mode, F64); 6] = [
   (0o044, 0.8),
   (0o064, 0.09),
   (0o000, 0.07),
@@ -67,6 +75,10 @@ pub const usual_audiences: [(Mode, F64); 6] = [
   (0o060, 0.015),
   (0o066, 0.005),
 ]
+
+pub fn usual_audiences() -> Votes {
+  Votes { items: umask_shares.map(((mode, weight)) => Vote { mode, weight }) }
+}
 
 expect with_audience(0o755, 0o060) == 0o770
 expect with_audience(0o444, 0o064) == 0o444

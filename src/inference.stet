@@ -1,0 +1,257 @@
+// Infers which chmod command left a set of entries as they are now.
+//
+// Each command has a cost, in nats: how unlikely it is that anyone would type it, plus how unlikely
+// it is to turn the modes that the evidence expects into those that we see. The cheapest one wins.
+import ./change { Change, Clause, Rights }
+import ./evidence { Evidence }
+import ./mode { Mode }
+import ./role { Role }
+import ./tree { Id, Tree }
+import ./votes { Votes }
+
+// Entries with the same owner, role and mode. They aren't independent witnesses, so a group's
+// weight only grows with the logarithm of its size.
+type Group {
+  now: Mode,
+  is_folder: Bool,
+  weight: F64,
+  expected: List<Votes>,  // their former modes, under each of the habits
+}
+
+// The affected entries may have had a umask of their own, which distant relatives don't show. If we
+// ignored that, we'd blame the command for a private home, and "restore" it to a public one.
+data Habit { audience: Mode?, cost: F64 }
+
+// The first is the habit that the relatives show.
+fn habits() -> List<Habit> {
+  others = votes.usual_audiences().items
+    .map(vote => Habit { audience: vote.mode, cost: 1.0 - vote.weight.ln() })
+  [Habit { audience: none, cost: 0.0 }] + others
+}
+
+pub type Observations { groups: List<Group>, habits: List<Habit> }
+
+const samples_per_group = 32
+
+pub fn observe(seen: Tree, ids: [Id], known: Evidence) -> Observations {
+  var alike = Map<(Int, Role, Mode), List<Id>>()
+  for id in ids {
+    entry = seen.entries[id]
+    alike.get_or_insert((entry.owner, entry.role, entry.mode), []).push(id)
+  }
+
+  Observations {
+    groups: alike.map((_, members) => group_of(seen, members, known)),
+    habits: habits(),
+  }
+}
+
+fn group_of(seen: Tree, members: [Id], known: Evidence) -> Group {
+  first = seen.entries[members[0]]
+  count = min(members.size, samples_per_group)
+  var direct = Votes(), indirect = Votes()
+  for sample in 0..count {
+    opinion = known.opinion(seen, members[sample * members.size / count])
+
+    // A folder's siblings don't count, since it may be just where another habit begins.
+    ignores_habit = first.role.is_secret or (opinion.is_direct() and not first.is_folder())
+    edit sum = if ignores_habit { direct } else { indirect }
+    sum.add_all(opinion.votes, 1.0 / F64(count))
+  }
+
+  expected = habits().map(habit => {
+    var under_habit = copy direct
+    if habit.audience is some(audience) {
+      under_habit.add_all(indirect.with_audiences(Votes.only(audience)), 0.9)
+      under_habit.add_all(indirect, 0.1)
+    } else {
+      under_habit.add_all(indirect)
+    }
+
+    under_habit
+  })
+
+  Group {
+    now: first.mode,
+    is_folder: first.is_folder(),
+    weight: 1.0 + F64(members.size).ln(),
+    expected,
+  }
+}
+
+// The chance of a former mode that nothing suggested, and of an entry that some other command
+// changed at the same time.
+const chance_of_oddity = 1e-5
+const chance_of_stray = 1e-8
+
+fn Group.surprise(self, command: Change, habit: Size) -> F64 {
+  // Nearly every command leaves its own results alone, which is a quick test of what it can make.
+  var chance = chance_of_stray
+  if command.apply(@now, @is_folder) == @now {
+    for vote in @expected[habit].items {
+      // A near miss counts for a little, which leads the search toward a second clause.
+      wrong_bits = u16(command.apply(vote.mode, @is_folder) ^ @now).count_ones()
+      chance += vote.weight * if wrong_bits == 0 { 1.0 } else { chance_of_oddity / F64(wrong_bits) }
+    }
+  }
+
+  -@weight * chance.ln()
+}
+
+fn Observations.surprise_with_habit(self, command: Change, habit: Size) -> F64 {
+  @habits[habit].cost + @groups.sum(group => group.surprise(command, habit))
+}
+
+fn Observations.surprise(self, command: Change) -> F64 {
+  var least = F64.infinity()
+  for habit in 0..@habits.size { least = min(least, @surprise_with_habit(command, habit)) }
+  least
+}
+
+// How much better `command` explains the modes than their having been so all along.
+pub fn Observations.gain(self, command: Change) -> F64 {
+  @surprise_with_habit(change.nothing(), 0) - @surprise_with_habit(command, 0)
+}
+
+// Whether no ordinary umask could account for the modes either.
+pub fn Observations.are_striking(self, command: Change) -> Bool {
+  @surprise(change.nothing()) > @surprise(command) + rarity(command)
+}
+
+pub data Inference {
+  change: Change,
+  equals: List<Change> = [],  // These fit about as well, and suggest the same former modes.
+  rivals: List<Change> = [],  // These fit about as well, and suggest others.
+}
+
+data Costed { change: Change, cost: F64 }
+
+const least_rarity = 4.0
+const max_clauses = 3
+const beam_width = 4
+
+// A command that's at least a fifth as likely as the best one fits about as well.
+const margin = 1.61
+
+// Returns none if the modes look as if they hadn't been changed.
+pub fn Observations.infer(self) -> Inference? {
+  cost_of_nothing = @surprise_with_habit(change.nothing(), 0)
+  if cost_of_nothing <= least_rarity { return none }
+
+  ranked = @search()
+  best = ranked[0]
+  if best.cost >= cost_of_nothing { return none }
+
+  var inference = Inference { change: best.change }
+  own_story = @favorites(best.change)
+  var stories = List<List<Mode?>>()
+  for other in ranked[1..] {
+    if other.cost > best.cost + margin { break }
+    story = @favorites(other.change)
+    if story == own_story {
+      inference.equals.push(other.change)
+    } else if not stories.has(story) {
+      stories.push(story)
+      inference.rivals.push(other.change)
+    }
+  }
+
+  inference
+}
+
+// Returns each group's likeliest former mode, supposing that `command` was run.
+fn Observations.favorites(self, command: Change) -> List<Mode?> {
+  @groups.map(group => group.expected[0].favorite_before(command, group.now, group.is_folder))
+}
+
+// Tries every number that was seen and every single clause, and then adds clauses to the best few.
+// Returns all that it tried, cheapest first.
+fn Observations.search(self) -> List<Costed> {
+  clauses = every_clause()
+  var tried = @numbers().map(number => @costed(number))
+
+  // The search can't find this idiom a clause at a time, since a-x alone doesn't fit the folders.
+  tried.push(@costed(change.parse("a-x,a+X") else panic("it's a valid mode")))
+
+  var stems: List<List<Clause>> = [[]]
+  for _ in 0..max_clauses {
+    var grown = List<Costed>()
+    for stem in stems {
+      for clause in clauses { grown.push(@costed(:clauses(stem + [clause]))) }
+    }
+
+    grown.sort_by(each => each.cost)
+    stems = grown.first_items(beam_width)
+      .filter_map(each => if each.change is :clauses(stem) { stem } else { none })
+    tried.append(grown)
+  }
+
+  tried.sort_by(each => each.cost)
+  tried
+}
+
+fn Observations.costed(self, take command: Change) -> Costed {
+  Costed { cost: rarity(command) + @surprise(command), change: command }
+}
+
+fn Observations.numbers(self) -> List<Change> {
+  var numbers = List<Change>()
+  for group in @groups {
+    numbers.push_unique(:number(group.now, false))
+    numbers.push_unique(:number(group.now & 0o1777, false))
+    numbers.push_unique(:number(group.now, true))
+  }
+
+  numbers
+}
+
+// The bits of u, g, o, go, ug, a and uo.
+const whos: [Mode; 7] = [0o4700, 0o2070, 0o1007, 0o3077, 0o6770, 0o7777, 0o5707]
+
+fn every_clause() -> List<Clause> {
+  var all_rights: List<Rights> = [
+    :letters(mode.set_id_bits, false),
+    :letters(mode.sticky_bit, false),
+    :same_as(:user),
+    :same_as(:group),
+  ]
+  for digit in 0..8 {
+    all_rights.push(:letters(digit * 0o111, false))
+    if digit % 2 == 0 { all_rights.push(:letters(digit * 0o111, true)) }
+  }
+
+  var clauses = List<Clause>()
+  for who in whos {
+    for operator in change.Operator.all {
+      for rights in all_rights { clauses.push(Clause { who, operator, rights }) }
+    }
+  }
+
+  clauses
+}
+
+const common_numbers: [Mode; 14] = [
+  0o777, 0o775, 0o770, 0o755, 0o750, 0o700, 0o666, 0o664, 0o660, 0o644, 0o640, 0o600, 0o444, 0,
+]
+
+// How unlikely it is that someone typed this.
+fn rarity(command: Change) -> F64 {
+  match command {
+    :number(bits, is_exact) => least_rarity
+      + if is_exact { 5.0 } else if common_numbers.has(bits) { 0.0 } else { 2.0 }
+    :clauses(clauses) => clauses.sum(clause => clause_rarity(clause))
+  }
+}
+
+fn clause_rarity(clause: Clause) -> F64 {
+  for_who = if clause.who == 0o5707 { 2.0 } else { 0.1 * F64(u16(clause.who & 0o111).count_ones()) }
+  for_operator = if clause.operator is :assign { 0.5 } else { 0.0 }
+  for_rights = match clause.rights {
+    :letters(0, false) => 1.5  // `go=` is as much as `go-rwx`.
+    :letters(bits, has_capital_x) => 0.5 * F64(u16(bits & 0o3007).count_ones())
+      + if has_capital_x { 0.6 } else { 0.0 }
+    :same_as(_) => 2.5
+  }
+
+  least_rarity + for_who + for_operator + for_rights
+}

@@ -1,0 +1,66 @@
+import ./relatives { Relatives }
+import ./samples { Sample, noon }
+
+fn inferred(sample: Sample) -> Inference? {
+  seen = sample.tree()
+  known = Evidence { relatives: Relatives(seen, id => seen.entries[id].changed < noon) }
+  ids = List
+    .filled_by(seen.entries.size, id => Id(id))
+    .filter(id => seen.entries[id].changed >= noon)
+  observe(seen, ids, known).infer()
+}
+
+fn inferred_after(spelling: Str) -> Text? {
+  var sample = samples.club()
+  sample.chmod(spelling, "ann", noon)
+  inferred(sample)?.change.spelling()
+}
+
+test "common commands are recognized" {
+  spelling = each(
+    "777",
+    "755",
+    "700",
+    "644",
+    "000",
+    "2775",
+    "a-x",
+    "a+x",
+    "o+w",
+    "g+w",
+    "a+w",
+    "go+w",
+    "go-rx",
+    "go+rX",
+    "g+s",
+  )
+  expect inferred_after(spelling) == spelling
+}
+
+test "a command of several clauses is recognized by its effect" {
+  spelling = each("g+w,o-rwx", "u=rwX,g=rX,o=", "a-x,a+X", "g=u", "o+w,a+x")
+
+  // It's stopped among ann's notes. Those that are left tell its effect from a umask of her own.
+  var actual = samples.club(), replayed = samples.club()
+  actual.chmod(spelling, "ann", noon, limit: 17)
+  guess = inferred(actual) else panic("nothing was inferred")
+  replayed.chmod(guess.change.spelling(), "ann", noon, limit: 17)
+  expect replayed.tree().entries == actual.tree().entries
+}
+
+test "a command that changed no mode isn't blamed" { expect inferred_after("u+r") is none }
+
+test "one stray entry doesn't hide the command" {
+  var sample = samples.club()
+  sample.chmod("777", "ann", noon)
+  sample.chmod("640", "bob/notes/1.txt", noon)
+  expect inferred(sample)?.change.spelling() == "777"
+}
+
+test "a private home isn't taken for the command's doing" {
+  var sample = samples.club()
+  sample.add("cat", 0o700, :folder, owner: 7)
+  sample.add_many("cat/", 200, 0o600, owner: 7)
+  sample.chmod("o+w", "cat", noon)
+  expect inferred(sample)?.change.spelling() == "o+w"
+}
