@@ -39,6 +39,15 @@ pub fn Tree.new(take entries: List<Entry>) -> Tree {
   Tree { entries, ends }
 }
 
+pub fn Tree.ids_where(self, is_wanted: fn(Id) -> Bool) -> List<Id> {
+  var ids = List<Id>()
+  for id in 0..@entries.size {
+    if is_wanted(id) { ids.push(id) }
+  }
+
+  ids
+}
+
 // Whether `id` is `folder`, or lies below it.
 pub fn Tree.holds(self, folder: Id, id: Id) -> Bool { folder <= id < @ends[folder] }
 

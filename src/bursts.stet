@@ -1,0 +1,176 @@
+// Finds the bursts of status changes in a tree, going by times and places alone.
+//
+// It relies on how chmod -R works: quickly, a folder before its contents, and without touching
+// modification times.
+import ./tree { Entry, Id, Tree }
+
+// The entries are in order of time.
+pub data Burst { ids: List<Id>, start: Moment, end: Moment }
+
+// cp -p and tar set a new file's mode this soon after they create it.
+const settling_time = 100ms
+
+// A longer pause ends a burst.
+const longest_pause = 500ms
+
+// A command takes no longer than this to go on to its next operand, unless it's slow throughout.
+const shortest_patience = 50ms
+
+pub fn Burst.new(seen: Tree, ids: [Id]) -> Burst {
+  require not ids.is_empty()
+
+  in_order = ids.sorted_by(id => (seen.entries[id].changed, id))
+  Burst {
+    start: seen.entries[in_order[0]].changed,
+    end: seen.entries[in_order[in_order.size - 1]].changed,
+    ids: in_order,
+  }
+}
+
+// Whether the entry's last change could have been a chmod, and not a write or its creation.
+fn is_suspect(entry: Entry) -> Bool {
+  not entry.was_written and not (entry.born is some(born) and entry.changed - born < settling_time)
+}
+
+// Returns the bursts in order of time.
+pub fn find(seen: Tree) -> List<Burst> {
+  suspects = seen.ids_where(id => is_suspect(seen.entries[id]))
+  var bursts = List<Burst>(), run = List<Id>()
+  for id in suspects.sorted_by(id => seen.entries[id].changed) {
+    if run.last() is some(last) and pause(seen, last, id) > longest_pause {
+      bursts.append(split_at_restart(seen, run))
+      run.clear()
+    }
+
+    run.push(id)
+  }
+
+  if not run.is_empty() { bursts.append(split_at_restart(seen, run)) }
+  bursts
+}
+
+fn pause(seen: Tree, from: Id, to: Id) -> Duration {
+  seen.entries[to].changed - seen.entries[from].changed
+}
+
+// One command may follow another with no pause, as in `chown -R … && chmod -R …`. The second begins
+// at a folder that was changed after some of its contents and before others.
+fn split_at_restart(seen: Tree, run: [Id]) -> List<Burst> {
+  spans = spans_below(seen, run)
+  var paused_at: Moment? = none
+  for at, id in run {
+    changed = seen.entries[id].changed
+    if at > 0 and pause(seen, run[at - 1], id) > shortest_patience { paused_at = changed }
+    (earliest, latest) = spans.get(id) else continue
+
+    // The disk's clock may be too coarse to show that the contents came after the folder.
+    if earliest < changed and (changed < latest or (changed == latest and paused_at == changed)) {
+      cut = run.partition_point(other => seen.entries[other].changed < changed)
+      return [Burst(seen, run[..cut]), Burst(seen, run[cut..])]
+    }
+  }
+
+  [Burst(seen, run)]
+}
+
+// For each folder in `ids`, returns the earliest and latest changes among the `ids` below it.
+fn spans_below(seen: Tree, ids: [Id]) -> Map<Id, (Moment, Moment)> {
+  var links = List<(Id, Id)>(), open = List<Id>()
+  for id in ids.sorted() {
+    while open.last() is some(folder) and not seen.holds(folder, id) { _ = open.pop() }
+    if open.last() is some(folder) { links.push((folder, id)) }
+    open.push(id)
+  }
+
+  var spans = Map<Id, (Moment, Moment)>()
+  for (folder, id) in reverse links {
+    changed = seen.entries[id].changed
+    (earliest, latest) = spans.get(id) else (changed, changed)
+    edit span = spans.get_or_insert(folder, (changed, changed))
+    span = (min(span.0, min(earliest, changed)), max(span.1, max(latest, changed)))
+  }
+
+  spans
+}
+
+// Whether `next` takes up the walk inside a folder that this burst was working through.
+pub fn Burst.is_resumed_by(self, next: Burst, seen: Tree) -> Bool {
+  folder = seen.entries[next.ids[0]].parent else return false
+  seen.entries[folder].changed >= @start and @ids.any(id => seen.holds(folder, id))
+}
+
+// The part of a burst that's at or below one entry, which no other entry of the burst holds.
+data Branch { top: Id, burst: Burst }
+
+fn Burst.branches(self, seen: Tree) -> List<Branch> {
+  var groups = List<List<Id>>()
+  for id in @ids.sorted() {
+    if edit groups.last() is some(group) and seen.holds(group[0], id) {
+      group.push(id)
+    } else {
+      groups.push([id])
+    }
+  }
+
+  groups.map(group => Branch { top: group[0], burst: Burst(seen, group) })
+}
+
+// Returns the pauses between the burst's entries, shortest first.
+fn Burst.pauses(self, seen: Tree) -> List<Duration> {
+  List.filled_by(@ids.size - 1, at => pause(seen, @ids[at], @ids[at + 1])).sorted()
+}
+
+// Leaves out what one command wouldn't have done along with the rest. A file with several names
+// keeps just one, in the largest branch that has it.
+pub fn Burst.without_strays(self, seen: Tree) -> Burst {
+  if @ids.size == 1 { return self }
+
+  branches = @branches(seen).sorted_by(branch => (-branch.burst.ids.size, branch.burst.start))
+  main = branches[0]
+  kept = if main.burst.ids.size > 1 {
+    related = branches.filter(branch => could_be_operand(seen, branch, main, @start))
+    in_step_with(main, related, main.burst.pauses(seen)[main.burst.ids.size - 2] * 3)
+  } else {
+    // After `chmod 777 *` or `find -type f`, there's only the pace to go by.
+    in_step_with(branches[branches.size / 2], branches, @pauses(seen)[(@ids.size - 2) / 2] * 20)
+  }
+
+  var met = Set<(Int, Int)>(), ids = List<Id>()
+  for branch in kept {
+    for id in branch.burst.ids {
+      if met.add(seen.entries[id].identity()) { ids.push(id) }
+    }
+  }
+
+  Burst(seen, ids)
+}
+
+// A lone entry has to be beside the main branch, or in a folder that the command may have changed.
+fn could_be_operand(seen: Tree, branch: Branch, main: Branch, start: Moment) -> Bool {
+  parent = seen.entries[branch.top].parent
+  branch.burst.ids.size > 1
+    or parent == seen.entries[main.top].parent
+    or (parent is some(folder) and seen.entries[folder].changed >= start)
+}
+
+// Returns the branches that lead up to `main` or follow on from it, with no unusual pause.
+fn in_step_with(main: Branch, branches: [Branch], usual_pause: Duration) -> List<Branch> {
+  patience = max(shortest_patience, usual_pause)
+  var from = main.burst.start, to = main.burst.end
+  for branch in reverse branches.sorted_by(branch => branch.burst.end) {
+    if from - branch.burst.end <= patience { from = min(from, branch.burst.start) }
+  }
+
+  for branch in branches.sorted_by(branch => branch.burst.start) {
+    if branch.burst.start - to <= patience { to = max(to, branch.burst.end) }
+  }
+
+  branches.filter(branch => from <= branch.burst.start and branch.burst.end <= to)
+}
+
+// Returns the innermost entry that holds the whole burst.
+pub fn Burst.scope(self, seen: Tree) -> Id {
+  var scope = @ids[0]
+  for id in @ids { scope = seen.common_ancestor(scope, id) }
+  scope
+}
