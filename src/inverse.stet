@@ -1,0 +1,69 @@
+// Works back from a mode that's seen now to the modes that a change turns into it.
+import ./change { Change }
+import ./choice { Candidate }
+import ./mode { Mode }
+import ./votes { Votes }
+
+// Of all the modes that lead to one result: the most private, and the bits in which they differ.
+data Origins { most_private: Mode, erased: Mode }
+
+pub type Inverse {
+  pub readonly change: Change,
+  origins: Map<(Mode, Bool), Origins>,  // by the result, and whether it's a folder's
+}
+
+pub fn Inverse.new(take change: Change) -> Inverse {
+  var origins = Map<(Mode, Bool), Origins>()
+  for is_folder in [false, true] {
+    for former in 0..=0o7777 {
+      key = (change.apply(former, is_folder), is_folder)
+      edit known = origins.get_or_insert(key, Origins { most_private: former, erased: 0 })
+      known.erased |= known.most_private ^ former
+      if mode.exposure(former) < mode.exposure(known.most_private) { known.most_private = former }
+    }
+  }
+
+  Inverse { change, origins }
+}
+
+pub fn Inverse.can_give(self, now: Mode, is_folder: Bool) -> Bool { @origins.has((now, is_folder)) }
+
+// Returns the modes in `belief` that the change turns into `now`, with their shares. If there are
+// none, it makes some up. It's empty only if no mode at all leads to `now`.
+pub fn Inverse.candidates(self, belief: Votes, now: Mode, is_folder: Bool) -> List<Candidate> {
+  origins = @origins.get((now, is_folder)) else return []
+
+  // The set-ID and sticky bits that the change leaves alone are as we see them.
+  var fitting = @adapted(belief, origins, origins.erased | 0o777, now, is_folder)
+  if fitting.is_empty() {
+    // Nothing expected a mode like this, so perhaps it was already so.
+    fitting = @adapted(belief, origins, origins.erased, now, is_folder)
+    if fitting.is_empty() { fitting.add(origins.most_private) }
+    if @change.apply(now, is_folder) == now { fitting.add(now, fitting.total()) }
+  }
+
+  total = fitting.total()
+  fitting.items.map(vote => Candidate {
+    mode: vote.mode,
+    support: (100.0 * vote.weight / total).round().to_int_clamped(0, 100),
+  })
+}
+
+// Takes the bits in `free` from each mode in `belief`, and the rest from what's known of the
+// origins. Returns the results that lead to `now`.
+fn Inverse.adapted(
+  self,
+  belief: Votes,
+  origins: Origins,
+  free: Mode,
+  now: Mode,
+  is_folder: Bool,
+) -> Votes {
+  var fitting = Votes()
+  for vote in belief.items {
+    former: Mode = (vote.mode & free) | (origins.most_private & ~free)
+    if @change.apply(former, is_folder) == now { fitting.add(former, vote.weight) }
+  }
+
+  fitting
+}
