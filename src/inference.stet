@@ -131,7 +131,7 @@ const max_clauses = 3
 const beam_width = 4
 
 // A command that's at least a fifth as likely as the best one fits about as well.
-const margin = 1.61
+pub const margin = 1.61
 
 // Returns none if the modes look as if they hadn't been changed.
 pub fn Observations.infer(self) -> Inference? {

@@ -2,6 +2,7 @@
 import ./change { Change }
 import ./choice { Candidate }
 import ./mode { Mode }
+import ./tree { Entry }
 import ./votes { Votes }
 
 // Of all the modes that lead to one result: the most private, and the bits in which they differ.
@@ -26,7 +27,10 @@ pub fn Inverse.new(take change: Change) -> Inverse {
   Inverse { change, origins }
 }
 
-pub fn Inverse.can_give(self, now: Mode, is_folder: Bool) -> Bool { @origins.has((now, is_folder)) }
+// Whether the change can have left the entry's mode.
+pub fn Inverse.explains(self, entry: Entry) -> Bool {
+  @origins.has((entry.mode, entry.is_folder()))
+}
 
 // Returns the modes in `belief` that the change turns into `now`, with their shares. If there are
 // none, it makes some up. It's empty only if no mode at all leads to `now`.

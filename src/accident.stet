@@ -1,0 +1,156 @@
+// Picks out the burst of status changes that was the accident, and works out its command.
+import ./bursts { Burst }
+import ./change { Change }
+import ./evidence { Evidence }
+import ./inference { Inference, Observations }
+import ./inverse { Inverse }
+import ./relatives { Relatives }
+import ./tree { Id, Tree }
+
+// What the user remembers.
+pub data Clues { around: Moment, within: Duration, command: Change? = none }
+
+// A burst, with the command that would explain it. That's none if no mode seems to have changed.
+pub data Reading { burst: Burst, command: Change?, plausibility: F64 }
+
+pub data Accident {
+  hit: Burst,        // the entries whose last change was the command's
+  strays: List<Id>,  // those that changed meanwhile, but can't have been
+  inference: Inference,
+  evidence: Evidence,
+  others: List<Reading>,  // the other mode changes near that time, most plausible first
+  is_contested: Bool,     // whether one of those is about as plausible
+}
+
+// `others` has the bursts near that time, none of which looks like a recursive mode change.
+pub data NotFound { others: List<Burst> }
+
+// A slow disk can hold a command up for this long.
+const longest_stall = 10s
+
+pub fn find(seen: Tree, clues: Clues) -> Accident {
+  readings =
+    read_bursts(seen, clues).filter(reading => distance(reading.burst, clues) <= clues.within)
+  ranked = readings
+    .filter(reading => reading.command is not none and could_be_recursive(seen, reading.burst))
+    .sorted_by(reading => -reading.plausibility)
+  for rank, best in ranked {
+    command = best.command else panic("those without one were left out")
+    var accident = examine(seen, best.burst, command, clues) else continue
+    accident.others = copy ranked[rank + 1..]
+    accident.is_contested =
+      accident.others.any(other => other.plausibility > best.plausibility - inference.margin)
+    return accident
+  }
+
+  fail NotFound { others: readings.map(reading => reading.burst) }
+}
+
+fn distance(burst: Burst, clues: Clues) -> Duration {
+  max(0s, max(burst.start - clues.around, clues.around - burst.end))
+}
+
+fn could_be_recursive(seen: Tree, burst: Burst) -> Bool {
+  burst.ids.size > 1 or seen.entries[burst.ids[0]].is_folder()
+}
+
+// Returns the bursts near the given time, and those that only a stall separates from them.
+fn bursts_near(seen: Tree, clues: Clues) -> List<Burst> {
+  all = bursts.find(seen)
+  var first = all.find_where(burst => distance(burst, clues) <= clues.within) else return []
+  var last = all.find_last_where(burst => distance(burst, clues) <= clues.within) else return []
+  while first > 0 and all[first].start - all[first - 1].end <= longest_stall { first -= 1 }
+  while last + 1 < all.size and all[last + 1].start - all[last].end <= longest_stall { last += 1 }
+  copy all[first..=last]
+}
+
+fn read_bursts(seen: Tree, clues: Clues) -> List<Reading> {
+  near = bursts_near(seen, clues)
+  if near.is_empty() { return [] }
+
+  // Any of them could be the accident, so for now none is trusted as a relative.
+  suspects = Set.of(near.flat_map(burst => burst.ids))
+  known = Evidence { relatives: Relatives(seen, id => not suspects.has(id)) }
+
+  var readings = List<Reading>()
+  for burst in near {
+    reading = read_burst(seen, burst, known, clues)
+    if readings.find_last_where(earlier => stalled(seen, earlier, reading, known)) is some(at) {
+      joined = Burst(seen, readings[at].burst.ids + burst.ids)
+      readings[at] = read_burst(seen, joined, known, clues)
+    } else {
+      readings.push(reading)
+    }
+  }
+
+  readings
+}
+
+fn read_burst(seen: Tree, burst: Burst, known: Evidence, clues: Clues) -> Reading {
+  observed = inference.observe(seen, burst.ids, known)
+  command: Change? = if clues.command is some(given) {
+    if share_that_fits(seen, burst, given) > 0.5 { given } else { none }
+  } else {
+    observed.infer()?.change
+  }
+
+  // A burst is more plausible if it's large, if its modes are strange, and if it's near the time.
+  for_size = F64(burst.ids.size).ln()
+  for_modes = if command is some(its) and observed.are_striking(its) { 3.0 } else { 0.0 }
+  lateness = distance(burst, clues).float_seconds() / max(clues.within, 1s).float_seconds()
+  Reading {
+    burst,
+    command,
+    plausibility: for_size + for_modes - 2.0 * (1.0 + 10.0 * lateness).ln(),
+  }
+}
+
+fn share_that_fits(seen: Tree, burst: Burst, command: Change) -> F64 {
+  inverse = Inverse(command)
+  F64(burst.ids.count(id => inverse.explains(seen.entries[id]))) / F64(burst.ids.size)
+}
+
+// Whether two bursts are one command that stalled: the walk goes on, and with the same effect.
+fn stalled(seen: Tree, earlier: Reading, later: Reading, known: Evidence) -> Bool {
+  later.burst.start - earlier.burst.end <= longest_stall
+    and earlier.burst.is_resumed_by(later.burst, seen)
+    and (bears_mark(seen, later.burst, earlier.command, known)
+      or bears_mark(seen, earlier.burst, later.command, known))
+}
+
+// Fitting isn't enough, since most modes fit a mild command such as a+r.
+fn bears_mark(seen: Tree, burst: Burst, command: Change?, known: Evidence) -> Bool {
+  command is some(its)
+    and share_that_fits(seen, burst, its) >= 0.9
+    and inference.observe(seen, burst.ids, known).gain(its) > inference.margin
+}
+
+// Now that we know when it began, everything older can serve as a relative, so we look again.
+fn examine(seen: Tree, burst: Burst, first_guess: Change, clues: Clues) -> Accident? {
+  rough = try work_of(seen, burst.ids, first_guess)
+  known = Evidence { relatives: Relatives(seen, id => seen.entries[id].changed < rough.start) }
+  during = burst.ids.filter(id => seen.entries[id].changed >= rough.start)
+
+  second_guess = if clues.command is none {
+    inference.observe(seen, during, known).infer()
+  } else {
+    none
+  }
+
+  inferred = second_guess else Inference { change: first_guess }
+  hit = try work_of(seen, during, inferred.change)
+  hit_files = Set.of(hit.ids.map(id => seen.entries[id].identity()))
+  strays = during.filter(id => {
+    entry = seen.entries[id]
+    hit.start <= entry.changed <= hit.end and not hit_files.has(entry.identity())
+  })
+
+  Accident { hit, strays, inference: inferred, evidence: known, others: [], is_contested: false }
+}
+
+// Returns the part of a burst that one run of `command` accounts for.
+fn work_of(seen: Tree, ids: [Id], command: Change) -> Burst? {
+  inverse = Inverse(command)
+  fitting = ids.filter(id => inverse.explains(seen.entries[id]))
+  if fitting.is_empty() { none } else { Burst(seen, fitting).without_strays(seen) }
+}
