@@ -64,6 +64,12 @@ pub fn Sample.entry(self, path: Str) -> edit Entry {
   @by_path.get(names_in(path)) else panic("no such path")
 }
 
+pub fn Sample.write(edit self, path: Str, at: Moment) {
+  edit entry = @entry(path)
+  entry.changed = at
+  entry.was_written = true
+}
+
 // Runs chmod -R at one entry a millisecond, and interrupts it after `limit` entries.
 pub fn Sample.chmod(edit self, spelling: Str, path: Str, at: Moment, limit: Int = 1_000_000) {
   command = change.parse(spelling) else panic("not a mode")
