@@ -12,8 +12,11 @@ pub type Inverse {
   pub readonly change: Change,
   origins: Map<(Mode, Bool), Origins>,  // by the result, and whether it's a folder's
 }
+  claim every key, known in @origins { @change.apply(known.most_private, key.1) == key.0 }
 
 pub fn Inverse.new(take change: Change) -> Inverse {
+  claim result.change == old change
+
   var origins = Map<(Mode, Bool), Origins>()
   for is_folder in [false, true] {
     for former in 0..=0o7777 {
@@ -35,6 +38,8 @@ pub fn Inverse.explains(self, entry: Entry) -> Bool {
 // Returns the modes in `belief` that the change turns into `now`, with their shares. If there are
 // none, it makes some up. It's empty only if no mode at all leads to `now`.
 pub fn Inverse.candidates(self, belief: Votes, now: Mode, is_folder: Bool) -> List<Candidate> {
+  claim every each in result { @change.apply(each.mode, is_folder) == now }
+
   origins = @origins.get((now, is_folder)) else return []
 
   // The set-ID and sticky bits that the change leaves alone are as we see them.
@@ -63,6 +68,8 @@ fn Inverse.adapted(
   now: Mode,
   is_folder: Bool,
 ) -> Votes {
+  claim every vote in result.items { @change.apply(vote.mode, is_folder) == now }
+
   var fitting = Votes()
   for vote in belief.items {
     former: Mode = (vote.mode & free) | (origins.most_private & ~free)

@@ -1,0 +1,155 @@
+// Proposes a former mode for each affected entry, and grades it.
+import ./accident { Accident }
+import ./choice { Candidate }
+import ./evidence { Opinion }
+import ./inference { Inference }
+import ./inverse { Inverse }
+import ./mode { Mode }
+import ./reach { Reach }
+import ./relatives { Witness }
+import ./role { Role }
+import ./tree { Entry, Id, Tree }
+
+// From the most confident to the least.
+pub table Grade | meaning: Str {
+  high          | "five or more untouched siblings all agree"
+  medium        | "close relatives, or the entry's own nature, point one way"
+  low           | "there's only custom, or distant relatives, to go by"
+  doubtful      | "the evidence is divided, so the more private mode was chosen"
+}
+
+// A reason for doubt, besides the votes being close.
+pub type Doubt =
+  | changed_since        // It may not have been hit at all.
+  | other_command(Mode)  // A command that fits about as well suggests this mode.
+
+pub data Step {
+  id: Id,
+  former: Mode,
+  grade: Grade,
+  candidates: List<Candidate>,  // only those that were in the running
+  doubts: List<Doubt>,
+  witness: Witness?,  // the closest relatives that speak for `former`
+}
+
+// Returns the steps in the tree's order, so that a folder is opened up before its contents.
+pub fn make(seen: Tree, found: Accident, extent: Reach) -> List<Step> {
+  claim every step in result {
+    step.id < seen.entries.size
+      and found.inference.change.apply(step.former, seen.entries[step.id].is_folder())
+        == seen.entries[step.id].mode
+  }
+
+  claim every step in result { seen.entries[step.id].changed >= found.hit.start }
+  claim every step in result { is_cautious(step) }
+
+  inverse = Inverse(found.inference.change)
+  hit = Set.of(found.hit.ids)
+  uncertain = Set.of(extent.changed_since)
+  var steps = List<Step>()
+  for id, entry in seen.entries {
+    if entry.changed < found.hit.start or not (hit.has(id) or uncertain.has(id)) { continue }
+
+    opinion = found.evidence.opinion(seen, id)
+    doubts = doubts_about(entry, opinion, found.inference, uncertain.has(id))
+    step = propose(id, entry, opinion, inverse, doubts)
+
+    // If it was as it is now whether or not it was hit, there's nothing to say.
+    if uncertain.has(id) and step.candidates.all(each => each.mode == entry.mode) { continue }
+    steps.push(step)
+  }
+
+  steps
+}
+
+// If another mode was in the running, the step is marked, and that mode isn't the more private.
+pub spec fn is_cautious(step: Step) -> Bool {
+  every each in step.candidates {
+    mode.exposure(step.former) <= mode.exposure(each.mode)
+      and (each.mode == step.former or step.grade is :doubtful)
+  }
+}
+
+fn doubts_about(
+  entry: Entry,
+  opinion: Opinion,
+  inferred: Inference,
+  has_changed_since: Bool,
+) -> List<Doubt> {
+  var doubts = List<Doubt>()
+  if has_changed_since { doubts.push(:changed_since) }
+
+  own = opinion.votes.favorite_before(inferred.change, entry.mode, entry.is_folder())
+  for rival in inferred.rivals {
+    theirs = opinion.votes.favorite_before(rival, entry.mode, entry.is_folder()) else continue
+    if own != theirs { doubts.push_unique(:other_command(theirs)) }
+  }
+
+  doubts
+}
+
+fn propose(
+  id: Id,
+  entry: Entry,
+  opinion: Opinion,
+  inverse: Inverse,
+  take doubts: List<Doubt>,
+) -> Step {
+  claim result.id == id
+  claim inverse.change.apply(result.former, entry.is_folder()) == entry.mode
+  claim is_cautious(result)
+  claim if not (old doubts).is_empty() { result.grade is :doubtful }
+
+  var candidates = inverse.candidates(opinion.votes, entry.mode, entry.is_folder())
+  best = candidates.max_by(each => each.support) else panic("only entries that fit are planned")
+
+  // The mode that a doubt suggests is as good as the best, provided that it fits.
+  for doubt in doubts {
+    invariant every each in candidates {
+      inverse.change.apply(each.mode, entry.is_folder()) == entry.mode
+    }
+
+    suggested = match doubt {
+      :changed_since => entry.mode
+      :other_command(theirs) => theirs
+    }
+
+    if inverse.change.apply(suggested, entry.is_folder()) == entry.mode {
+      candidates.push(Candidate { mode: suggested, support: best.support })
+    }
+  }
+
+  chosen = choice.choose(candidates) else panic("there's at least the best")
+  witness: Witness? = copy opinion.witnesses.last_where(each => each.count_for(chosen.mode) > 0.0)
+  grade: Grade = if chosen.is_divided or not doubts.is_empty() {
+    :doubtful
+  } else {
+    confidence(entry.role, opinion, chosen.mode)
+  }
+
+  Step {
+    id,
+    former: chosen.mode,
+    grade,
+    candidates: choice.contenders(candidates),
+    doubts,
+    witness,
+  }
+}
+
+const siblings_for_high = 5.0
+
+fn confidence(its_role: Role, opinion: Opinion, former: Mode) -> Grade {
+  is_unanimous = opinion.witnesses.any(witness => {
+    count = witness.count_for(former)
+    witness.circle is :own_siblings and count >= siblings_for_high and count == witness.seen.total()
+  })
+
+  if is_unanimous { return :high }
+
+  has_close_support =
+    opinion.witnesses.any(witness => witness.circle.is_close and witness.count_for(former) > 0.0)
+  speaks_for_itself =
+    its_role is not :folder | :plain | :unread | :special and former == its_role.usual
+  if has_close_support or speaks_for_itself { :medium } else { :low }
+}

@@ -1,0 +1,107 @@
+import ./change
+import ./samples { Sample, noon }
+
+// Returns each step's former mode and grade, by its path.
+fn plan_for(sample: Sample) -> Map<Text, (Mode, Grade)> {
+  seen = sample.tree()
+  found = accident.find(seen, accident.Clues { around: noon, within: 1h })
+  steps = make(seen, found, reach.measure(seen, found))
+  Map.of(steps, step => (seen.path(step.id), (step.former, step.grade)))
+}
+
+test "an ordinary home is restored exactly" {
+  before = samples.club()
+  var sample = copy before
+  sample.chmod(
+    each("777", "755", "700", "644", "000", "a+x", "a-x", "a+w", "go+rX", "g=u"),
+    "ann",
+    noon,
+  )
+  steps = plan_for(sample)
+  expect steps.size == 22
+  for path, (former, _) in steps { expect (path, former) == (path, before.entry(path).mode) }
+}
+
+test "the grade follows the evidence" {
+  var sample = Sample()
+  sample.add("ann/a/notes.txt", 0o640, owner: 1)
+  sample.add("ann/b/run", 0o755, :script, owner: 2)
+  sample.add("ann/c/notes.md", 0o644, owner: 3)
+  sample.add_many("ann/d/", 7, 0o640, owner: 1)
+  sample.chmod("777", "ann", noon, limit: 9)
+  steps = plan_for(sample)
+  expect steps.get("ann/d/0.txt") == (0o640, :high)
+  expect steps.get("ann/a/notes.txt") == (0o640, :medium)
+  expect steps.get("ann/d/1.txt") is none
+}
+
+test "with no relatives, there are only contents and custom" {
+  var sample = Sample()
+  sample.add("notes.txt", 0o640)
+  sample.add("run", 0o700, :script)
+  sample.chmod("777", ".", noon)
+  steps = plan_for(sample)
+  expect steps.get("notes.txt") == (0o644, :low)
+  expect steps.get("run") == (0o755, :medium)
+}
+
+test "siblings that disagree make a doubt, and the private mode wins though it's the fewer" {
+  var sample = Sample()
+  sample.add("docs/a.txt", 0o644)
+  sample.add_many("docs/open", 7, 0o644)
+  sample.add_many("docs/shut", 3, 0o600)
+  sample.chmod("777", "docs", noon, limit: 2)
+  expect plan_for(sample).get("docs/a.txt") == (0o600, :doubtful)
+}
+
+test "a key is kept private, though other keys were left open" {
+  var sample = Sample()
+  sample.add("keys/a.pem", 0o644, :secret)
+  for number in 0..9 { sample.add("keys/test{number}.pem", 0o644, :secret) }
+  sample.chmod("777", "keys", noon, limit: 2)
+  expect plan_for(sample).get("keys/a.pem") == (0o600, :doubtful)
+}
+
+test "an entry that has changed since is doubtful, and is never opened up" {
+  (command, former) = each(("777", 0o644), ("600", 0o600))
+  var sample = samples.club()
+  sample.chmod(command, "ann", noon)
+  sample.write("ann/notes/3.txt", noon + 2h)
+  expect plan_for(sample).get("ann/notes/3.txt") == (former, :doubtful)
+}
+
+type Place = Int where 0 <= it < 4
+data Oddity { place: Place, mode: Mode, role: Role, minutes_before: u8 }
+
+table Command | spelling: Str {
+  open_up     | "777"
+  lock        | "600"
+  share       | "g+w"
+  show        | "a+rX"
+  hide        | "go-rwx"
+  mirror      | "g=u"
+}
+
+// The sample knows what really happened, so this judges the survey by the truth.
+test "whatever is in the tree, the plan has only entries that were hit, and replays to what's seen" (
+  oddities: List<Oddity>,
+  command: Command,
+  limit: u8,
+) {
+  var sample = samples.club()
+  for number, odd in oddities.first_items(12) {
+    path = "{["ann", "ann/bin", "ann/notes", "bob"][odd.place]}/odd{number}"
+    sample.add(path, 0, odd.role)
+    sample.chmod(odd.mode.to_radix(8, 5), path, noon - 1s - 1m * Int(odd.minutes_before))
+  }
+
+  sample.chmod(command.spelling, "ann", noon, limit: 1 + limit % 40)
+  seen = sample.tree()
+  found = accident.find(seen, accident.Clues { around: noon, within: 500ms }) catch _ { return }
+  for step in make(seen, found, reach.measure(seen, found)) {
+    entry = seen.entries[step.id]
+    expect entry.changed >= noon
+    replay = change.parse(found.inference.change.spelling()) else panic("it can't be read back")
+    expect replay.apply(step.former, entry.is_folder()) == entry.mode
+  }
+}
