@@ -1,0 +1,85 @@
+// Writes the plan as a shell script, for a person to read, edit and perhaps run.
+import ./mode { Mode, octal }
+import ./plan { Doubt, Grade, Step }
+import ./quoting { quote }
+import ./relatives { Witness }
+import ./role { Role }
+import ./tree { Entry, Tree }
+
+// Defines a shell function for each grade.
+const functions: [u8] = embed "restore.sh"
+
+// `top` is the tree's absolute path, and `summary` has the lines of the opening comment.
+pub fn write<E>(seen: Tree, top: Str, summary: [Text], steps: [Step], add: fn([u8]) fails E) {
+  add("#!/bin/sh\n")
+  for line in summary {
+    add(if line.is_empty() { "#\n" } else { "# {line}\n" })
+  }
+
+  add("\ntop={quote(top)}\n\n")
+  add(functions)
+  add("\n# grade  kind   now  former inode path\n")
+  for step in steps { add(line_for(seen, step)) }
+  add("\nexit \"$skipped\"\n")
+}
+
+fn line_for(seen: Tree, step: Step) -> Text {
+  entry = seen.entries[step.id]
+  kind = if entry.is_folder() {
+    "folder"
+  } else if entry.role is :special {
+    "other"
+  } else {
+    "file"
+  }
+
+  columns = [
+    step.grade.name.pad_end(8),
+    kind.pad_end(6),
+    octal(entry.mode),
+    octal(step.former),
+    "{u64.wrap(entry.inode)}",
+    quote(seen.path(step.id)),
+  ]
+
+  "{columns.join(" ")}  # {reasons(entry, step).join("; ")}\n"
+}
+
+fn reasons(entry: Entry, step: Step) -> List<Text> {
+  var said = List<Text>()
+  var alternatives = List<Text>()
+  for each in step.candidates.sorted_by(each => -each.support) {
+    if each.mode != step.former { alternatives.push_unique(octal(each.mode)) }
+  }
+
+  if not alternatives.is_empty() { said.push("or {alternatives.join(" or ")}") }
+  for doubt in step.doubts { said.push(describe_doubt(doubt)) }
+  said.push(
+    if step.witness is some(witness) {
+      describe_witness(witness, entry.role, step.former)
+    } else {
+      "going by what's usual for {entry.role.plural}"
+    }
+  )
+
+  said
+}
+
+fn describe_doubt(doubt: Doubt) -> Text {
+  match doubt {
+    :changed_since => "it has changed since, so it may not have been hit"
+    :other_command(theirs) => "another command that fits suggests {octal(theirs)}"
+  }
+}
+
+fn describe_witness(witness: Witness, its_role: Role, former: Mode) -> Text {
+  whom = match witness.circle {
+    :same_role => "{its_role.plural} in the tree"
+    :same_extension => "{its_role.plural} with its extension"
+    :neighbors => "of its owner's nearest entries, in who may read and write"
+    :siblings | :own_siblings => "{its_role.plural} beside it"
+    :namesakes => "{its_role.plural} with its name"
+  }
+
+  "like {witness.count_for(former)}/{witness.seen.total()} {whom}"
+}

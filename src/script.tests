@@ -1,0 +1,29 @@
+import ./accident
+import ./reach
+import ./samples { Sample, noon }
+
+fn script_for(sample: Sample) -> Text {
+  seen = sample.tree()
+  found = accident.find(seen, accident.Clues { around: noon, within: 1h })
+  steps = plan.make(seen, found, reach.measure(seen, found))
+  var written = List<u8>()
+  write(seen, "/srv/ann's", ["A summary.", ""], steps, piece => written.extend(piece))
+  written.into_text() else panic("it isn't UTF-8")
+}
+
+test "each step has a line, with its reasons" {
+  var sample = Sample()
+  sample.add("docs/a\nb.txt", 0o644)
+  sample.add("docs/go", 0o755, :script)
+  sample.add_many("docs/open", 2, 0o644)
+  sample.add_many("docs/shut", 2, 0o600)
+  sample.chmod("777", "docs", noon, limit: 2)
+  lines = script_for(sample).lines().map(line => Text(line))
+  expect lines[..5] == ["#!/bin/sh", "# A summary.", "#", "", `top='/srv/ann\0047s'`]
+  expect lines.last_items(4) == [
+    "doubtful folder 0777 0700 1 'docs'  # or 0755; like 2/5 of its owner's nearest entries, in who may read and write",
+    `doubtful file   0777 0600 2 'docs/a\0012b.txt'  # or 0644; like 2/4 plain files beside it`,
+    "",
+    `exit "$skipped"`,
+  ]
+}
