@@ -58,6 +58,9 @@ pub fn Inverse.candidates(self, belief: Votes, now: Mode, is_folder: Bool) -> Li
   })
 }
 
+// A set-group-ID folder takes after others that are, if there are any.
+const adapted_share = 0.01
+
 // Takes the bits in `free` from each mode in `belief`, and the rest from what's known of the
 // origins. Returns the results that lead to `now`.
 fn Inverse.adapted(
@@ -73,7 +76,8 @@ fn Inverse.adapted(
   var fitting = Votes()
   for vote in belief.items {
     former: Mode = (vote.mode & free) | (origins.most_private & ~free)
-    if @change.apply(former, is_folder) == now { fitting.add(former, vote.weight) }
+    weight = if former == vote.mode { vote.weight } else { vote.weight * adapted_share }
+    if @change.apply(former, is_folder) == now { fitting.add(former, weight) }
   }
 
   fitting

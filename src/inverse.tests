@@ -18,6 +18,12 @@ test "a folder's set-group-ID bit outlasts a number, so it was there before" {
   expect formers("777", Votes.only(0o2755), 0o777, is_folder: true) == [(0o755, 100)]
 }
 
+test "a mode that fits as it stands outweighs one that has to be adapted" {
+  var belief = Votes.only(0o2775)
+  belief.add(0o755, 4.0)
+  expect formers("777", belief, 0o2777, is_folder: true) == [(0o2775, 96), (0o2755, 4)]
+}
+
 test "an odd mode keeps its odd bits, and may have been so all along" {
   expect formers("o+w", Votes.only(0o644), 0o513) == [(0o511, 50), (0o513, 50)]
 }
