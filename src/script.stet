@@ -76,10 +76,15 @@ fn describe_witness(witness: Witness, its_role: Role, former: Mode) -> Text {
   whom = match witness.circle {
     :same_role => "{its_role.plural} in the tree"
     :same_extension => "{its_role.plural} with its extension"
-    :neighbors => "of its owner's nearest entries, in who may read and write"
+    :neighbors => "of its owner's nearest entries"
     :siblings | :own_siblings => "{its_role.plural} beside it"
     :namesakes => "{its_role.plural} with its name"
   }
 
-  "like {witness.count_for(former)}/{witness.seen.total()} {whom}"
+  likeness = "like {witness.count_for(former)}/{witness.seen.total()} {whom}"
+  if witness.circle is :neighbors {
+    "{its_role.name.replace("_", " ")}, shared {likeness}"
+  } else {
+    likeness
+  }
 }

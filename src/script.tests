@@ -21,7 +21,7 @@ test "each step has a line, with its reasons" {
   lines = script_for(sample).lines().map(line => Text(line))
   expect lines[..5] == ["#!/bin/sh", "# A summary.", "#", "", `top='/srv/ann\0047s'`]
   expect lines.last_items(4) == [
-    "doubtful folder 0777 0700 1 'docs'  # or 0755; like 2/5 of its owner's nearest entries, in who may read and write",
+    "doubtful folder 0777 0700 1 'docs'  # or 0755; folder, shared like 2/5 of its owner's nearest entries",
     `doubtful file   0777 0600 2 'docs/a\0012b.txt'  # or 0644; like 2/4 plain files beside it`,
     "",
     `exit "$skipped"`,
