@@ -48,10 +48,13 @@ pub fn audience(mode: Mode) -> Mode { mode & 0o066 }
 
 // Returns the mode that the same kind of entry would have, with the audience `shown_to`.
 pub fn with_audience(mode: Mode, shown_to: Mode) -> Mode {
+  // Whoever sets a special bit chooses the whole mode, and the umask has no say.
+  if mode > 0o777 { return mode }
+
   readers = shown_to & 0o044
   writers = if (mode & 0o200) != 0 { shown_to & 0o022 } else { 0 }
   runners = if (mode & 0o100) != 0 { readers >> 2 } else { 0 }
-  (mode & 0o7700) | readers | writers | runners
+  (mode & 0o700) | readers | writers | runners
 }
 
 // Keeps what this belief says of the owner's rights, and takes the rest from `audiences`.
@@ -82,4 +85,4 @@ pub fn usual_audiences() -> Votes {
 
 expect with_audience(0o755, 0o060) == 0o770
 expect with_audience(0o444, 0o064) == 0o444
-expect with_audience(0o2700, 0o044) == 0o2755
+expect with_audience(0o2770, 0o044) == 0o2770
