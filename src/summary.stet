@@ -1,0 +1,116 @@
+// Tells the story of the accident, for the top of the plan.
+import zone { Zone }
+import ./accident { Accident, NotFound }
+import ./bursts { Burst }
+import ./mode
+import ./plan { Grade, Step }
+import ./quoting { quote }
+import ./reach { Reach }
+import ./scan { Gap }
+import ./tree { Id, Tree }
+
+pub fn of_plan(
+  seen: Tree,
+  found: Accident,
+  extent: Reach,
+  steps: [Step],
+  local: Zone,
+) -> List<Text> {
+  var lines = story(seen, found, extent, local)
+  add_section(edit lines, "Not reached:", unreached_places(seen, extent))
+  add_section(
+    edit lines,
+    "Left out, as they changed meanwhile but not by this command:",
+    found.strays.map(id => with_mode(seen, id)),
+  )
+  add_section(
+    edit lines,
+    "Left out, as they were created since, though they may have copied a wrong mode:",
+    extent.created_since.map(id => with_mode(seen, id)),
+  )
+  add_section(
+    edit lines,
+    "Other mode changes near that time, which aren't in this plan:",
+    found.others.filter_map(
+      other => "chmod {(try other.command).spelling()}: {describe(seen, other.burst, local)}"
+    ),
+  )
+  add_section(edit lines, "Grades:", Grade.all.map(grade => {
+    count = steps.count(step => step.grade == grade)
+    "{grade.name.pad_end(8)} {count.with_commas().pad_start(7)}  {grade.meaning}"
+  }))
+
+  lines
+}
+
+pub fn add_section(edit lines: List<Text>, title: Str, items: [Text]) {
+  if items.is_empty() { return }
+  lines.extend(["", title])
+  for item in items { lines.push("  {item}") }
+}
+
+fn story(seen: Tree, found: Accident, extent: Reach, local: Zone) -> List<Text> {
+  var lines: List<Text> = ["Command  chmod -R {found.inference.change.spelling()}"]
+  alike =
+    (found.inference.rivals + found.inference.equals).first_items(4).map(each => each.spelling())
+  if not alike.is_empty() { lines.push("         or perhaps {alike.join("  ")}") }
+
+  last = found.hit.ids[found.hit.ids.size - 1]
+  lines.extend([
+    "Folder   {quote(seen.path(extent.scope))}",
+    "Began    {clock_time(found.hit.start, local)}",
+    "Stopped  {(found.hit.end - found.hit.start).float_seconds().to_fixed(3)} s later, at or near {quote(seen.path(last))}",
+    "Reached  {entries(found.hit.ids.size)}, and left {extent.unreached.size.with_commas()} in that folder untouched",
+  ])
+  if not extent.changed_since.is_empty() {
+    lines.push(
+      "         It may also have hit {entries(extent.changed_since.size)} that changed again later."
+    )
+  }
+
+  lines
+}
+
+// Counts the untouched entries under the innermost folder that the command did get to.
+fn unreached_places(seen: Tree, extent: Reach) -> List<Text> {
+  var counts = Map<Id, Int>(), branch: Id? = none, place = extent.scope
+  for id in extent.unreached {
+    if id != extent.scope and not (branch is some(top) and seen.holds(top, id)) {
+      branch = id
+      place = seen.entries[id].parent else panic("it's below the scope")
+    }
+
+    counts.increment(place)
+  }
+
+  counts.map((folder, count) => "{entries(count)} in {quote(seen.path(folder))}")
+}
+
+pub fn of_nothing_found(seen: Tree, failure: NotFound, local: Zone) -> List<Text> {
+  var lines: List<Text> = [
+    "found no sign of a recursive mode change near that time. Try a wider --within.",
+  ]
+  add_section(
+    edit lines,
+    "These had their status changed then. If one of them was it, give the command with --change:",
+    failure.others
+      .sorted_by(burst => -burst.ids.size)
+      .first_items(5)
+      .map(burst => describe(seen, burst, local)),
+  )
+  lines
+}
+
+pub fn describe_gap(gap: Gap) -> Text { "{quote(gap.path)}: {gap.reason}" }
+
+pub fn entries(count: Int) -> Text { count.with_noun("entry", "entries") }
+
+fn describe(seen: Tree, burst: Burst, local: Zone) -> Text {
+  "{entries(burst.ids.size)} at {quote(seen.path(burst.scope(seen)))}, {clock_time(burst.start, local)}"
+}
+
+fn with_mode(seen: Tree, id: Id) -> Text {
+  "{mode.octal(seen.entries[id].mode)} {quote(seen.path(id))}"
+}
+
+fn clock_time(moment: Moment, local: Zone) -> Text { local.format("%Y-%m-%d %H:%M:%S %z", moment) }
