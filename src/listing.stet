@@ -1,0 +1,146 @@
+// Reads an old listing: the output of `ls -l`, `ls -lR`, `find -ls` or `tar -tv`, or lines of a
+// mode and a path, as from `find -printf '%m %p\n'` or `stat -c '%A %n'`.
+import system
+import time
+import ./mode { Mode }
+
+pub data Item {
+  names: List<Text>,  // the parts of its path
+  mode: Mode,
+  is_folder: Bool?,  // none if the listing doesn't say
+}
+
+// Lines that describe no file or folder are passed over.
+pub fn parse(contents: [u8]) -> List<Item> {
+  var items = List<Item>(), folder = List<Text>(), follows_blank = true
+  for raw_line in contents.split('\n') {
+    line = raw_line.strip_suffix("\r") else raw_line
+    words = words_in(line)
+    if follows_blank and line.strip_suffix(":") is some(path) and find_rights(words) is none {
+      folder = names_in(path)  // a heading of ls -R
+    } else if parse_line(line, words) is some(item) and item.names.last() != ".." {
+      items.push(Item { ..item, names: folder + item.names })
+    }
+
+    follows_blank = line.is_empty()
+  }
+
+  items
+}
+
+fn names_in(path: [u8]) -> List<Text> {
+  path.split('/')
+    .map(name => system.decode_file_name(name))
+    .filter(name => name != "" and name != ".")
+}
+
+data Word { text: [u8], end: Size }
+
+fn words_in(line: [u8]) -> List<Word> {
+  var words = List<Word>(), at = line.skip(0, " ")
+  while at < line.size {
+    end = at + line[at..].find_or_end(' ')
+    words.push(Word { text: line[at..end], end })
+    at = line.skip(end, " ")
+  }
+
+  words
+}
+
+// An inode number and a count of blocks may come before the rights.
+fn find_rights(words: [Word]) -> Size? {
+  words.first_items(3).find_where(word => parse_rights(word.text) is not none)
+}
+
+fn parse_line(line: [u8], words: [Word]) -> Item? {
+  at = find_rights(words) else {
+    first = try words.first()
+    bits = try mode.from_octal(first.text)
+    return Item {
+      names: names_in(try line.slice(first.end + 1, line.size)),
+      mode: bits,
+      is_folder: none,
+    }
+  }
+
+  rights = words[at]
+  if rights.text[0] is 'l' | 'h' { return none }  // a link
+
+  name_follows = end_of_date(words[at + 1..]) else rights.end
+  path = try line.slice(name_follows + 1, line.size)
+  is_from_tar = name_follows != rights.end and words[at + 1].text.has('/')
+  is_from_find = at == 2
+  Item {
+    names: if is_from_tar or is_from_find { names_in(unescape(path)) } else { names_in(path) },
+    mode: try parse_rights(rights.text),
+    is_folder: rights.text[0] == 'd',
+  }
+}
+
+// Reads a word such as drwxr-sr-x. It may end in a mark for an ACL or a security label.
+fn parse_rights(word: [u8]) -> Mode? {
+  if word.size != 10 and not (word.size == 11 and word[10] is '+' | '.' | '@') { return none }
+  if not "-dlhpscb".bytes.has(word[0]) { return none }
+
+  var bits = 0
+  for class, special in [0o4000, 0o2000, 0o1000] {
+    letters = word[1 + 3 * class..4 + 3 * class]
+    if letters[0] is not 'r' | '-' or letters[1] is not 'w' | '-' { return none }
+    digit = (if letters[0] == 'r' { 4 } else { 0 }) + (if letters[1] == 'w' { 2 } else { 0 })
+    shift = 6 - 3 * class
+    bits |= match letters[2] {
+      '-' => digit << shift
+      'x' => (digit + 1) << shift
+      'S' | 'T' => (digit << shift) | special
+      's' | 't' => ((digit + 1) << shift) | special
+      else => return none
+    }
+  }
+
+  Mode(bits)
+}
+
+// Returns where the first date among these words ends.
+fn end_of_date(words: [Word]) -> Size? {
+  for at in 1..words.size - 2 {
+    first = words[at].text
+    second = words[at + 1].text
+    third = words[at + 2].text
+    if time.Date.parse(first) is not none and second.has(':') {
+      has_zone = second.has('.') and third.size == 5 and third[0] is '+' | '-'
+      return words[if has_zone { at + 2 } else { at + 1 }].end
+    }
+
+    is_day = (is_month(first) and is_number(second)) or (is_number(first) and is_month(second))
+    if is_day and (third.has(':') or (third.size == 4 and is_number(third))) {
+      return words[at + 2].end
+    }
+  }
+
+  none
+}
+
+fn is_month(word: [u8]) -> Bool { time.month_names.any(name => name.bytes[..3] == word) }
+
+fn is_number(word: [u8]) -> Bool { word.parse_digits(10) is not none }
+
+// find and tar write awkward bytes as C does, and find writes a space as "\ ".
+fn unescape(path: [u8]) -> List<u8> {
+  var plain = List<u8>(), at = 0
+  while at < path.size {
+    if path[at] != '\\' or at + 1 == path.size {
+      plain.push(path[at])
+      at += 1
+    } else if path.slice(at + 1, at + 4)?.parse_digits(8) is some(code) and code <= 0xff {
+      plain.push(u8(code))
+      at += 4
+    } else {
+      plain.push(
+        if "abtnvfr".bytes.find(path[at + 1]) is some(n) { u8(7 + n) } else { path[at + 1] }
+      )
+      at += 2
+    }
+  }
+
+  plain
+}

@@ -1,0 +1,43 @@
+fn read(text: Str) -> List<Text> {
+  parse(text).map(item => "{mode.octal(item.mode)} {item.names.join("/")}")
+}
+
+test "ls -lR" {
+  text = """
+    .:
+    total 8
+    drwxr-xr-x  3 ann club 4096 Jan  8 09:15 .
+    drwxr-xr-x  3 ann club 4096 Jan  8 09:15 ..
+    drwxrws--T+ 2 ann club 4096 Dec 31  2025 2025 photos
+    lrwxrwxrwx  1 ann club    4 Jan  8 09:15 link -> docs
+
+    ./2025 photos:
+    total 4
+    -rwSr-----. 1 ann club    5  8 Jan 09:15 May 1 2020 a\\b:
+    crw-rw----  1 ann club 1, 3 Jan  8 09:15 null
+    """
+  expect read(text)
+    == ["0755 ", "3770 2025 photos", `4640 2025 photos/May 1 2020 a\b:`, "0660 2025 photos/null"]
+}
+
+test "every other format" {
+  line = each(
+    "-rw-r----- 1 ann club 5 2027-01-08 09:15 docs/my café",
+    "-rw-r----- 1 ann club 5 2027-01-08 09:15:00.123456789 +0100 docs/my café",
+    `  1234      4 -rw-r-----   1 ann  club   5 Jan  8 09:15 ./docs/my\ caf\303\251`,
+    `-rw-r----- ann/club   5 2027-01-08 09:15 docs/my caf\303\251`,
+    "640 ./docs/my café\r\n",
+    "-rw-r----- /docs/my café",
+  )
+  expect read(line) == ["0640 docs/my café"]
+}
+
+test "other lines are passed over" {
+  expect read("total 12\nls: cannot open directory 'x'\n999 x\n644\n-rw-r--r--").is_empty()
+}
+
+test "a damaged listing can't crash the reader" (at: u8, damage: List<u8>, is_cut: Bool) {
+  line = `1 4 -rw-r----- 1 ann/club 5 2027-01-08 09:15:00.1 +0100 Jan 8 2020 a\303\n`.bytes
+  cut = Int(at) % line.size
+  _ = parse(concat([line[..cut], damage, if is_cut { line[..0] } else { line[cut..] }]))
+}
