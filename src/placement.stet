@@ -1,0 +1,125 @@
+// Matches a listing's paths to the tree. It may have been made above the tree, in a folder below
+// its top, or when the tree had another name.
+import ./bursts { Burst }
+import ./listing { Item }
+import ./mode { Mode }
+import ./tree { Id, Tree }
+
+pub data Placed {
+  name: Text,
+  saved: Moment,  // when the listing's own file was last written
+  folder: Id,     // the part of the tree that it covers
+  modes: Map<Id, Mode>,
+}
+
+// The listing's paths that begin with `prefix` are those below `folder`.
+data Alignment { prefix: List<Text>, folder: Id }
+
+data Trial { folder: Id, modes: Map<Id, Mode>, listed: Int }
+
+// A name that's more common than this says little about where a listing belongs.
+const most_namesakes = 16
+
+// `top` is the tree's absolute path. Returns none if the listing has no one place where it fits.
+pub fn place(items: [Item], name: Str, saved: Moment, seen: Tree, top: Str) -> Placed? {
+  trial = try best_trial(items, seen, top)
+  Placed { name, saved, folder: trial.folder, modes: trial.modes }
+}
+
+fn best_trial(items: [Item], seen: Tree, top: Str) -> Trial? {
+  var children = Map<(Id, Text), Id>()
+  for id, entry in seen.entries {
+    if entry.parent is some(parent) { children[(parent, entry.name)] = id }
+  }
+
+  // Paths that spell out the way to the top settle it, unless the top has a folder of its own name.
+  at_top = attempt(items, Alignment { prefix: [], folder: tree.top }, seen, children)
+  way = top.split('/').filter(part => part != "").map(part => Text(part))
+  for size in reverse 1..=way.size {
+    prefix = copy way.last_items(size)
+    trial = attempt(items, Alignment { prefix, folder: tree.top }, seen, children)
+    if trial.matched() > at_top.matched() { return trial }
+  }
+
+  guesses = likely_alignments(items, seen)
+    .map(alignment => attempt(items, alignment, seen, children))
+    .sorted_by(trial => -trial.matched())
+  best = guesses.first() else at_top
+  if at_top.matched() >= best.matched() {
+    return if at_top.is_convincing() { at_top } else { none }
+  }
+
+  // Two homes with the same files can't be told apart, and the wrong one would mislead.
+  is_tied = guesses.get(1)?.matched() == best.matched()
+  if best.is_convincing() and not is_tied { best } else { none }
+}
+
+// The folder itself matches wherever it's put, so it isn't counted.
+fn Trial.matched(self) -> Int { @modes.count((id, _) => id != @folder) }
+
+fn Trial.is_convincing(self) -> Bool { @matched() * 3 > @listed }
+
+fn attempt(
+  items: [Item],
+  alignment: Alignment,
+  seen: Tree,
+  children: Map<(Id, Text), Id>,
+) -> Trial {
+  var trial = Trial { folder: alignment.folder, modes: Map(), listed: 0 }
+  for item in items {
+    if item.names.first_items(alignment.prefix.size) != alignment.prefix { continue }
+    below = item.names[alignment.prefix.size..]
+    if not below.is_empty() { trial.listed += 1 }
+
+    id = resolve(below, alignment.folder, children) else continue
+    if item.is_folder != not seen.entries[id].is_folder() { trial.modes[id] = item.mode }
+  }
+
+  trial
+}
+
+fn resolve(names: [Text], from: Id, children: Map<(Id, Text), Id>) -> Id? {
+  var id = from
+  for name in names { id = try children.get((id, name)) }
+  id
+}
+
+// Each item votes for the alignments that would match it to an entry of its name.
+fn likely_alignments(items: [Item], seen: Tree) -> List<Alignment> {
+  var namesakes = Map<Text, List<Id>>()
+  for id, entry in seen.entries { namesakes.get_or_insert(entry.name, []).push(id) }
+
+  var support = Map<Alignment, Int>()
+  for item in items {
+    ids = namesakes.get(item.names.last() else continue) else continue
+    if ids.size > most_namesakes { continue }
+    for id in ids {
+      if align(item.names, id, seen) is some(alignment) { support.increment(alignment) }
+    }
+  }
+
+  support.entry_list().sorted_by(each => -each.value).first_items(3).map(each => each.key)
+}
+
+// Strips the names that both paths end with. One of them has to be used up, since what's listed for
+// one folder says nothing sure about another beside it.
+fn align(names: [Text], id: Id, seen: Tree) -> Alignment? {
+  var size = names.size, folder = id
+  while size > 0 and seen.entries[folder].parent is some(parent) {
+    if seen.entries[folder].name != names[size - 1] { return none }
+    size -= 1
+    folder = parent
+  }
+
+  Alignment { prefix: copy names[..size], folder }
+}
+
+// Whether the listing may just be showing what the burst did: it was saved afterward, and has every
+// mode as it is now. Its time alone doesn't tell, as it may be a new copy of an old listing.
+pub fn Placed.echoes(self, burst: Burst, seen: Tree) -> Bool {
+  @saved >= burst.start
+    and burst.ids.any(id => @modes.has(id))
+    and burst.ids.all(
+      id => not (@modes.get(id) is some(listed) and listed != seen.entries[id].mode)
+    )
+}
