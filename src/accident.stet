@@ -4,11 +4,16 @@ import ./change { Change }
 import ./evidence { Evidence }
 import ./inference { Inference, Observations }
 import ./inverse { Inverse }
-import ./relatives { Relatives }
+import ./placement { Placed }
 import ./tree { Id, Tree }
 
-// What the user remembers.
-pub data Clues { around: Moment, within: Duration, command: Change? = none }
+// What the user remembers, or has kept.
+pub data Clues {
+  around: Moment,
+  within: Duration,
+  command: Change? = none,
+  listings: List<Placed> = [],
+}
 
 // A burst, with the command that would explain it. That's none if no mode seems to have changed.
 pub data Reading { burst: Burst, command: Change?, plausibility: F64 }
@@ -70,7 +75,7 @@ fn read_bursts(seen: Tree, clues: Clues) -> List<Reading> {
 
   // Any of them could be the accident, so for now none is trusted as a relative.
   suspects = Set.of(near.flat_map(burst => burst.ids))
-  known = Evidence { relatives: Relatives(seen, id => not suspects.has(id)) }
+  known = Evidence(seen, clues.listings, near, id => not suspects.has(id))
 
   var readings = List<Reading>()
   for burst in near {
@@ -128,7 +133,8 @@ fn bears_mark(seen: Tree, burst: Burst, command: Change?, known: Evidence) -> Bo
 // Now that we know when it began, everything older can serve as a relative, so we look again.
 fn examine(seen: Tree, burst: Burst, first_guess: Change, clues: Clues) -> Accident? {
   rough = try work_of(seen, burst.ids, first_guess)
-  known = Evidence { relatives: Relatives(seen, id => seen.entries[id].changed < rough.start) }
+  listings = clues.listings.filter(listing => not listing.echoes(rough, seen))
+  known = Evidence(seen, listings, [rough], id => seen.entries[id].changed < rough.start)
   during = burst.ids.filter(id => seen.entries[id].changed >= rough.start)
 
   second_guess = if clues.command is none {

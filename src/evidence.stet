@@ -1,18 +1,64 @@
 // Puts together all that's known about an entry's former mode.
+import ./bursts { Burst }
 import ./mode { Mode }
+import ./placement { Placed }
 import ./relatives { Relatives, Witness }
 import ./tree { Id, Tree }
 import ./votes { Votes }
 
-pub data Evidence { relatives: Relatives }
+// What one listing says, and how often we expect it to be right.
+data Testimony { modes: Map<Id, Mode>, trust: F64 }
+
+pub type Evidence { relatives: Relatives, testimonies: List<Testimony> }
+
+// `suspects` are the bursts that are to be explained.
+pub fn Evidence.new(
+  seen: Tree,
+  listings: [Placed],
+  suspects: [Burst],
+  is_untouched: fn(Id) -> Bool,
+) -> Evidence {
+  unchanged_since = Set.of(suspects.flat_map(burst => burst.ids))
+  testimonies = listings.map(listing => {
+    var modes = copy listing.modes
+    for burst in suspects {
+      if listing.echoes(burst, seen) {
+        for id in burst.ids { _ = modes.swap_remove(id) }
+      }
+    }
+
+    // Anyone may have written to a program while it lay open, so it mustn't become set-ID again.
+    for id, edit listed in modes {
+      if not unchanged_since.has(id) and not seen.entries[id].is_folder() {
+        listed &= ~mode.set_id_bits
+      }
+    }
+
+    Testimony { modes, trust: trust_in(listing, seen, is_untouched) }
+  })
+
+  Evidence { relatives: Relatives(seen, is_untouched), testimonies }
+}
+
+// A listing that's wrong about untouched entries is probably as stale about the others.
+fn trust_in(listing: Placed, seen: Tree, is_untouched: fn(Id) -> Bool) -> F64 {
+  checked = listing.modes.count((id, _) => is_untouched(id))
+  wrong = listing.modes.count((id, listed) => is_untouched(id) and seen.entries[id].mode != listed)
+  0.99 * (1.0 - F64(wrong) / F64(checked + 10))
+}
+
+// Returns the modes that the listings give for the entry.
+pub fn Evidence.listed(self, id: Id) -> List<Mode> {
+  @testimonies.filter_map(testimony => testimony.modes.get(id))
+}
 
 pub data Opinion {
   votes: Votes,  // The weights add up to 1.
   witnesses: List<Witness>,
+  listed: List<Mode>,
 }
 
-// Whether something speaks for this very entry or its folder, and not just for others like it.
-pub fn Opinion.is_direct(self) -> Bool {
+pub fn Opinion.has_own_siblings(self) -> Bool {
   @witnesses.any(witness => witness.circle is :own_siblings)
 }
 
@@ -26,9 +72,17 @@ pub fn Evidence.opinion(self, seen: Tree, id: Id) -> Opinion {
   exceptions = belief.with_audiences(votes.usual_audiences())
   belief.blend(exceptions, exception_share)
   belief.blend(relatives.convention(entry.role), exception_share)
+
+  var listed = Votes(), trust = 0.0
+  for testimony in @testimonies {
+    listed.add(testimony.modes.get(id) else continue, testimony.trust)
+    trust = max(trust, testimony.trust)
+  }
+
+  if not listed.is_empty() { belief.blend(listed, trust) }
   if entry.role.is_secret { belief = with_doubt_about_exposure(belief) }
 
-  Opinion { votes: belief, witnesses }
+  Opinion { votes: belief, witnesses, listed: @listed(id) }
 }
 
 // A secret's own nature disputes any evidence that everyone could read or write it.

@@ -9,8 +9,8 @@ import ./role { Role }
 import ./tree { Id, Tree }
 import ./votes { Votes }
 
-// Entries with the same owner, role and mode. They aren't independent witnesses, so a group's
-// weight only grows with the logarithm of its size.
+// Entries with the same owner, role, mode and listed modes. They aren't independent witnesses, so a
+// group's weight only grows with the logarithm of its size.
 type Group {
   now: Mode,
   is_folder: Bool,
@@ -34,10 +34,10 @@ pub type Observations { groups: List<Group>, habits: List<Habit> }
 const samples_per_group = 32
 
 pub fn observe(seen: Tree, ids: [Id], known: Evidence) -> Observations {
-  var alike = Map<(Int, Role, Mode), List<Id>>()
+  var alike = Map<(Int, Role, Mode, List<Mode>), List<Id>>()
   for id in ids {
     entry = seen.entries[id]
-    alike.get_or_insert((entry.owner, entry.role, entry.mode), []).push(id)
+    alike.get_or_insert((entry.owner, entry.role, entry.mode, known.listed(id)), []).push(id)
   }
 
   Observations {
@@ -54,7 +54,9 @@ fn group_of(seen: Tree, members: [Id], known: Evidence) -> Group {
     opinion = known.opinion(seen, members[sample * members.size / count])
 
     // A folder's siblings don't count, since it may be just where another habit begins.
-    ignores_habit = first.role.is_secret or (opinion.is_direct() and not first.is_folder())
+    ignores_habit = first.role.is_secret
+      or not opinion.listed.is_empty()
+      or (opinion.has_own_siblings() and not first.is_folder())
     edit sum = if ignores_habit { direct } else { indirect }
     sum.add_all(opinion.votes, 1.0 / F64(count))
   }

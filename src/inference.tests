@@ -1,9 +1,8 @@
-import ./relatives { Relatives }
 import ./samples { Sample, noon }
 
 fn inferred(sample: Sample) -> Inference? {
   seen = sample.tree()
-  known = Evidence { relatives: Relatives(seen, id => seen.entries[id].changed < noon) }
+  known = Evidence(seen, [], [], id => seen.entries[id].changed < noon)
   ids = List
     .filled_by(seen.entries.size, id => Id(id))
     .filter(id => seen.entries[id].changed >= noon)

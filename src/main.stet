@@ -7,12 +7,15 @@ import system
 import zone { Zone }
 import ./accident { Clues }
 import ./change
+import ./listing
+import ./placement { Placed }
 import ./plan
 import ./quoting { quote }
 import ./reach
 import ./scan { Scan }
 import ./script
 import ./summary
+import ./tree { Tree }
 import ./when
 
 // The survey changes nothing, and runs nothing that could.
@@ -22,13 +25,14 @@ claim never uses programs
 // Finds how far a mistaken chmod -R got, and prints a plan to undo it. It changes nothing.
 data Options {
   tree: cli.File,
-  around: Text,           // roughly when: 14:30, "2027-01-08 14:30", "20m ago" or now
-  within: Duration = 1h,  // how far off that time may be
-  change: cli.AnyText?,   // chmod's argument, if you know it, such as 777 or go+w
+  around: Text,             // roughly when: 14:30, "2027-01-08 14:30", "20m ago" or now
+  within: Duration = 1h,    // how far off that time may be
+  change: cli.AnyText?,     // chmod's argument, if you know it, such as 777 or go+w
+  listing: List<cli.File>,  // a listing from before, by ls -lR, find -ls or tar -tv
 }
 
 Options is cli.Cli {
-  tree as "TREE", around as "--around TIME", change as "--change MODE"
+  tree as "TREE", around as "--around TIME", change as "--change MODE", listing as "--listing FILE"
 }
 
 table Outcome   | exit_code: u8 {
@@ -75,11 +79,24 @@ fn read_clues(options: Options, local: Zone) -> Clues {
   clues
 }
 
+fn read_listing(file: cli.File, seen: Tree, top: Str) -> Placed {
+  items = listing.parse(io.reader(file.path()).read_all())
+  stat = io.stat(file.path()) else fail io.error(file.path(), :missing)
+  placement.place(items, file.text(), stat.modified.moment(), seen, top) else fail BadInput {
+    message: if items.is_empty() {
+      "{quote(file.text())} isn't a listing of modes"
+    } else {
+      "can't tell which part of the tree {quote(file.text())} lists"
+    },
+  }
+}
+
 fn run(options: Options) -> Outcome {
   local = zone.local(system.time_zone())
-  clues = read_clues(options, local)
+  var clues = read_clues(options, local)
   top = io.real_path(options.tree.path())
   scanned = scan.read(options.tree.path(), top.split('/').last() else "")
+  clues.listings = options.listing.map(file => read_listing(file, scanned.tree, top))
   outcome = survey(scanned, top, clues, local)
   if scanned.gaps.is_empty() or outcome is :output_lost { return outcome }
 
@@ -106,6 +123,11 @@ fn survey(scanned: Scan, top: Str, clues: Clues, local: Zone) -> Outcome {
   ]
   if found.is_contested { lines.extend(["DOUBT: {contested}.", ""]) }
   lines.append(summary.of_plan(seen, found, extent, steps, local))
+  summary.add_section(
+    edit lines,
+    "Listings:",
+    clues.listings.map(placed => summary.describe_listing(seen, found, placed)),
+  )
   summary.add_section(
     edit lines,
     "INCOMPLETE: these couldn't be read. Survey again with more rights, or once they're restored:",

@@ -70,11 +70,23 @@ test "a folder that can't be read is reported" with scenarios {
   })
 }
 
+test "an old listing is used" with scenarios {
+  after_accident(() => {
+    scenarios.write_file("old", "750 club/docs\n640 club/docs/a.txt\n")
+    result = run_command("club --around now --listing old")
+    expect result.stdout.contains("#   'old' has 2 entries of '.'\n")
+    expect steps_in(result.stdout)
+      == ["high 0777 0750 'docs'", "high 0777 0640 'docs/a.txt'", "medium 0777 0755 'docs/b'"]
+  })
+}
+
 test "bad input is refused" with scenarios {
   (arguments, complaint) = each(
     ("club", "--around"),
     ("club --around teatime", "--around takes a time"),
     ("club --around now --change -w", "--change takes a mode"),
+    ("club --around now --listing nothing", "no such file or folder"),
+    ("club --around now --listing club/docs/b", "isn't a listing of modes"),
     ("nowhere --around now", "no such file or folder"),
     ("club/docs/b --around now", "folder"),
   )

@@ -12,7 +12,7 @@ import ./tree { Entry, Id, Tree }
 
 // From the most confident to the least.
 pub table Grade | meaning: Str {
-  high          | "five or more untouched siblings all agree"
+  high          | "an old listing has it, or five or more untouched siblings all agree"
   medium        | "close relatives, or the entry's own nature, point one way"
   low           | "there's only custom, or distant relatives, to go by"
   doubtful      | "the evidence is divided, so the more private mode was chosen"
@@ -22,6 +22,8 @@ pub table Grade | meaning: Str {
 pub type Doubt =
   | changed_since        // It may not have been hit at all.
   | other_command(Mode)  // A command that fits about as well suggests this mode.
+  // A listing has this mode, which the command can't have turned into today's.
+  | misfit_listing(Mode)
 
 pub data Step {
   id: Id,
@@ -29,6 +31,7 @@ pub data Step {
   grade: Grade,
   candidates: List<Candidate>,  // only those that were in the running
   doubts: List<Doubt>,
+  is_listed: Bool,
   witness: Witness?,  // the closest relatives that speak for `former`
 }
 
@@ -79,6 +82,12 @@ fn doubts_about(
   var doubts = List<Doubt>()
   if has_changed_since { doubts.push(:changed_since) }
 
+  for listed in opinion.listed {
+    if inferred.change.apply(listed, entry.is_folder()) != entry.mode {
+      doubts.push_unique(:misfit_listing(listed))
+    }
+  }
+
   own = opinion.votes.favorite_before(inferred.change, entry.mode, entry.is_folder())
   for rival in inferred.rivals {
     theirs = opinion.votes.favorite_before(rival, entry.mode, entry.is_folder()) else continue
@@ -111,7 +120,7 @@ fn propose(
 
     suggested = match doubt {
       :changed_since => entry.mode
-      :other_command(theirs) => theirs
+      :other_command(theirs) | :misfit_listing(theirs) => theirs
     }
 
     if inverse.change.apply(suggested, entry.is_folder()) == entry.mode {
@@ -133,6 +142,7 @@ fn propose(
     grade,
     candidates: choice.contenders(candidates),
     doubts,
+    is_listed: opinion.listed.has(chosen.mode),
     witness,
   }
 }
@@ -145,7 +155,7 @@ fn confidence(its_role: Role, opinion: Opinion, former: Mode) -> Grade {
     witness.circle is :own_siblings and count >= siblings_for_high and count == witness.seen.total()
   })
 
-  if is_unanimous { return :high }
+  if is_unanimous or opinion.listed.has(former) { return :high }
 
   has_close_support =
     opinion.witnesses.any(witness => witness.circle.is_close and witness.count_for(former) > 0.0)

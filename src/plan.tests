@@ -1,10 +1,16 @@
 import ./change
+import ./listing
+import ./placement
 import ./samples { Sample, noon }
 
 // Returns each step's former mode and grade, by its path.
-fn plan_for(sample: Sample) -> Map<Text, (Mode, Grade)> {
+fn plan_for(sample: Sample, listings: [Text] = []) -> Map<Text, (Mode, Grade)> {
   seen = sample.tree()
-  found = accident.find(seen, accident.Clues { around: noon, within: 1h })
+  placed = listings.map(
+    text => placement.place(listing.parse(text), "old", noon + 1h, seen, "/club")
+      else panic("it wasn't placed")
+  )
+  found = accident.find(seen, accident.Clues { around: noon, within: 1h, listings: placed })
   steps = make(seen, found, reach.measure(seen, found))
   Map.of(steps, step => (seen.path(step.id), (step.former, step.grade)))
 }
@@ -68,6 +74,54 @@ test "an entry that has changed since is doubtful, and is never opened up" {
   sample.chmod(command, "ann", noon)
   sample.write("ann/notes/3.txt", noon + 2h)
   expect plan_for(sample).get("ann/notes/3.txt") == (former, :doubtful)
+}
+
+fn club_after(spelling: Str) -> Sample {
+  var sample = samples.club()
+  sample.chmod(spelling, "ann", noon)
+  sample
+}
+
+test "a listing outweighs relatives, but not a second listing or a secret's nature" {
+  steps = plan_for(club_after("777"), [
+    "664 ann/notes/1.txt\n644 ann/notes/2.txt\n644 ann/.ssh/id_rsa",
+    "640 ann/notes/2.txt",
+  ])
+  expect steps.get("ann/notes/1.txt") == (0o664, :high)
+  expect steps.get("ann/notes/2.txt") == (0o640, :doubtful)
+  expect steps.get("ann/.ssh/id_rsa") == (0o600, :doubtful)
+}
+
+test "a listed mode that doesn't fit the command isn't proposed" {
+  steps = plan_for(club_after("o+w"), ["600 ann/notes/1.txt"])
+  expect steps.get("ann/notes/1.txt") == (0o644, :doubtful)
+}
+
+test "a listing that's wrong about untouched entries loses trust" {
+  stale = List.filled_by(10, number => "666 bob/notes/{number}.txt\n").join("")
+  steps = plan_for(club_after("777"), [stale + "666 ann/notes/1.txt"])
+  expect steps.get("ann/notes/1.txt") == (0o644, :doubtful)
+}
+
+test "a listing that was made after the accident is ignored" {
+  steps = plan_for(club_after("777"), ["777 ann\n777 ann/notes\n777 ann/notes/1.txt"])
+  expect steps.get("ann/notes/1.txt") == (0o644, :medium)
+}
+
+test "a listing can show a change that left no other mark" {
+  var sample = samples.club()
+  sample.chmod("go+r", "ann/notes", noon)
+  listed =
+    List.filled_by(10, number => "{if number < 2 { 600 } else { 644 }} ann/notes/{number}.txt")
+  expect plan_for(sample, [listed.join("\n")]).get("ann/notes/1.txt") == (0o600, :high)
+}
+
+test "a program is made set-ID again only if nobody has written to it since" {
+  var sample = club_after("777")
+  sample.write("ann/bin/backup", noon + 1m)
+  steps = plan_for(sample, ["4755 ann/bin/game\n4755 ann/bin/backup"])
+  expect steps.get("ann/bin/game") == (0o4755, :high)
+  expect steps.get("ann/bin/backup") == (0o755, :doubtful)
 }
 
 type Place = Int where 0 <= it < 4

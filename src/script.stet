@@ -55,7 +55,9 @@ fn reasons(entry: Entry, step: Step) -> List<Text> {
   if not alternatives.is_empty() { said.push("or {alternatives.join(" or ")}") }
   for doubt in step.doubts { said.push(describe_doubt(doubt)) }
   said.push(
-    if step.witness is some(witness) {
+    if step.is_listed {
+      "as in an old listing"
+    } else if step.witness is some(witness) {
       describe_witness(witness, entry.role, step.former)
     } else {
       "going by what's usual for {entry.role.plural}"
@@ -69,6 +71,7 @@ fn describe_doubt(doubt: Doubt) -> Text {
   match doubt {
     :changed_since => "it has changed since, so it may not have been hit"
     :other_command(theirs) => "another command that fits suggests {octal(theirs)}"
+    :misfit_listing(listed) => "an old listing has {octal(listed)}, which doesn't fit the command"
   }
 }
 

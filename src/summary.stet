@@ -3,6 +3,7 @@ import zone { Zone }
 import ./accident { Accident, NotFound }
 import ./bursts { Burst }
 import ./mode
+import ./placement { Placed }
 import ./plan { Grade, Step }
 import ./quoting { quote }
 import ./reach { Reach }
@@ -99,6 +100,14 @@ pub fn of_nothing_found(seen: Tree, failure: NotFound, local: Zone) -> List<Text
       .map(burst => describe(seen, burst, local)),
   )
   lines
+}
+
+pub fn describe_listing(seen: Tree, found: Accident, listing: Placed) -> Text {
+  if listing.echoes(found.hit, seen) {
+    "{quote(listing.name)} was ignored, as it seems to have been made after the accident"
+  } else {
+    "{quote(listing.name)} has {entries(listing.modes.size)} of {quote(seen.path(listing.folder))}"
+  }
 }
 
 pub fn describe_gap(gap: Gap) -> Text { "{quote(gap.path)}: {gap.reason}" }

@@ -1,0 +1,28 @@
+#!/bin/sh
+# Checks that the real tools' listings bring back modes that nothing else could suggest.
+set -eu
+umask 022
+
+modes() { find club -printf '%m %p\n' | sort; }
+
+mkdir -p 'club/ann/old photos' club/bob
+for name in a b c 'old photos/d é'; do echo text > "club/ann/$name"; done
+chmod 604 club/ann/a
+chmod 4711 club/ann/b
+chmod 1731 'club/ann/old photos'
+chmod 460 'club/ann/old photos/d é'
+modes > before
+
+ls -lR club > ls
+(cd club/ann && ls -laR --full-time) > ls_inside
+find "$PWD/club" -ls > find
+find club -exec stat -c '%a %n' {} + > stat
+tar -cf backup.tar club
+
+for listing in ls ls_inside find stat /dev/stdin; do
+  sleep 0.7
+  chmod -R 777 club/ann
+  tar -tvf backup.tar | "$PROGRAM" club --around now --listing $listing > plan
+  sh plan high
+  modes | diff before -
+done
