@@ -134,7 +134,7 @@ fn survey(scanned: Scan, top: Str, clues: Clues, local: Zone) -> Outcome {
     scanned.gaps.map(gap => summary.describe_gap(gap)),
   )
 
-  io.with_stdout(add => script.write(seen, top, lines, steps, add)) catch e {
+  io.with_stdout(add => script.write(seen, top, found.hit.end, lines, steps, add)) catch e {
     tell("the plan was cut short: {e}")
     return :output_lost
   }

@@ -16,10 +16,16 @@ restore() {
 
   case $([ ! -L "$path" ] && stat -c '%04a %i' -- "$path") in
     "$former $inode") return 0 ;;
-    "$now $inode") set_mode && return 0 ;;
+    "$now $inode") is_trusted && set_mode && return 0 ;;
   esac
   printf 'skipped, as it has changed since the survey or is out of reach: %s\n' "$shown" >&2
   skipped=1
+}
+
+# A program that has changed since the accident may have been tampered with, so it gets no set-ID bit.
+is_trusted() {
+  [ "$kind" = folder ] || [ $((0$former & ~0$now & 06000)) = 0 ] ||
+    [ "$(stat -c %Z -- "$path")" -le "$stopped" ]
 }
 
 # Others may be able to write to the tree. So where we can, we check and change one open file, which

@@ -9,14 +9,22 @@ import ./tree { Entry, Tree }
 // Defines a shell function for each grade.
 const functions: [u8] = embed "restore.sh"
 
-// `top` is the tree's absolute path, and `summary` has the lines of the opening comment.
-pub fn write<E>(seen: Tree, top: Str, summary: [Text], steps: [Step], add: fn([u8]) fails E) {
+// `top` is the tree's absolute path, `stopped` is when the accident ended, and `summary` has the
+// lines of the opening comment.
+pub fn write<E>(
+  seen: Tree,
+  top: Str,
+  stopped: Moment,
+  summary: [Text],
+  steps: [Step],
+  add: fn([u8]) fails E,
+) {
   add("#!/bin/sh\n")
   for line in summary {
     add(if line.is_empty() { "#\n" } else { "# {line}\n" })
   }
 
-  add("\ntop={quote(top)}\n\n")
+  add("\ntop={quote(top)}\nstopped={stopped.seconds()}\n\n")
   add(functions)
   add("\n# grade  kind   now  former inode path\n")
   for step in steps { add(line_for(seen, step)) }

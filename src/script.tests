@@ -7,7 +7,14 @@ fn script_for(sample: Sample) -> Text {
   found = accident.find(seen, accident.Clues { around: noon, within: 1h })
   steps = plan.make(seen, found, reach.measure(seen, found))
   var written = List<u8>()
-  write(seen, "/srv/ann's", ["A summary.", ""], steps, piece => written.extend(piece))
+  write(
+    seen,
+    "/srv/ann's",
+    found.hit.end,
+    ["A summary.", ""],
+    steps,
+    piece => written.extend(piece),
+  )
   written.into_text() else panic("it isn't UTF-8")
 }
 

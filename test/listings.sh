@@ -26,3 +26,12 @@ for listing in ls ls_inside find stat /dev/stdin; do
   sh plan high
   modes | diff before -
 done
+
+# A program that's tampered with after the survey doesn't become set-ID again.
+sleep 0.7
+chmod -R 777 club/ann
+"$PROGRAM" club --around now --listing ls > plan
+sleep 1.1
+echo tampered >> club/ann/b
+if sh plan high; then echo "the plan didn't say that it skipped something"; exit 1; fi
+[ "$(stat -c %a club/ann/b)" = 777 ]
