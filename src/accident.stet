@@ -99,8 +99,9 @@ fn read_burst(seen: Tree, burst: Burst, known: Evidence, clues: Clues) -> Readin
     observed.infer()?.change
   }
 
-  // A burst is more plausible if it's large, if its modes are strange, and if it's near the time.
-  for_size = F64(burst.ids.size).ln()
+  // A burst is more plausible if it altered many modes, if they are strange, and if it's near the
+  // time.
+  for_size = if command is some(its) { F64(1 + observed.altered_by(its)).ln() } else { 0.0 }
   for_modes = if command is some(its) and observed.are_striking(its) { 3.0 } else { 0.0 }
   lateness = distance(burst, clues).float_seconds() / max(clues.within, 1s).float_seconds()
   Reading {

@@ -29,6 +29,14 @@ test "a larger burst that changed no mode is passed over" {
   expect found(sample) == ("go+w", "ann", 9)
 }
 
+test "so is a larger one that at most changed a few" {
+  var sample = samples.club()
+  sample.add_many("bob/photos/", 2000, 0o644)
+  sample.chmod("go+r", "bob", noon + 1m)
+  sample.chmod("777", "ann", noon)
+  expect found(sample) == ("777", "ann", 22)
+}
+
 test "a deliberate change a moment before isn't part of it, even to the same mode" {
   var sample = samples.club()
   sample.chmod("777", each("bob/bin", "ann/notes/9.txt"), noon - each(200ms, 2s))

@@ -14,6 +14,7 @@ import ./votes { Votes }
 type Group {
   now: Mode,
   is_folder: Bool,
+  size: Size,
   weight: F64,
   expected: List<Votes>,  // their former modes, under each of the habits
 }
@@ -76,6 +77,7 @@ fn group_of(seen: Tree, members: [Id], known: Evidence) -> Group {
   Group {
     now: first.mode,
     is_folder: first.is_folder(),
+    size: members.size,
     weight: 1.0 + F64(members.size).ln(),
     expected,
   }
@@ -86,18 +88,22 @@ fn group_of(seen: Tree, members: [Id], known: Evidence) -> Group {
 const chance_of_oddity = 1e-5
 const chance_of_stray = 1e-8
 
+// Whatever made one member unusual may have made them all so, as a program that writes them does.
+const cost_of_shared_quirk = 3.0
+
 fn Group.surprise(self, command: Change, habit: Size) -> F64 {
   // Nearly every command leaves its own results alone, which is a quick test of what it can make.
-  var chance = chance_of_stray
-  if command.apply(@now, @is_folder) == @now {
-    for vote in @expected[habit].items {
-      // A near miss counts for a little, which leads the search toward a second clause.
-      wrong_bits = u16(command.apply(vote.mode, @is_folder) ^ @now).count_ones()
-      chance += vote.weight * if wrong_bits == 0 { 1.0 } else { chance_of_oddity / F64(wrong_bits) }
-    }
+  if command.apply(@now, @is_folder) != @now { return -@weight * chance_of_stray.ln() }
+
+  var chance = 0.0
+  for vote in @expected[habit].items {
+    // A near miss counts for a little, which leads the search toward a second clause.
+    wrong_bits = u16(command.apply(vote.mode, @is_folder) ^ @now).count_ones()
+    chance += vote.weight * if wrong_bits == 0 { 1.0 } else { chance_of_oddity / F64(wrong_bits) }
   }
 
-  -@weight * chance.ln()
+  for_one = -chance.ln()
+  min(@weight * for_one, for_one + cost_of_shared_quirk)
 }
 
 fn Observations.surprise_with_habit(self, command: Change, habit: Size) -> F64 {
@@ -113,6 +119,11 @@ fn Observations.surprise(self, command: Change) -> F64 {
 // How much better `command` explains the modes than their having been so all along.
 pub fn Observations.gain(self, command: Change) -> F64 {
   @surprise_with_habit(change.nothing(), 0) - @surprise_with_habit(command, 0)
+}
+
+// Roughly how many of the entries had another mode before, supposing that `command` was run.
+pub fn Observations.altered_by(self, command: Change) -> Int {
+  @groups.sum(group => if group.favorite(command) == group.now { 0 } else { group.size })
 }
 
 // Whether no ordinary umask could account for the modes either.
@@ -163,7 +174,11 @@ pub fn Observations.infer(self) -> Inference? {
 
 // Returns each group's likeliest former mode, supposing that `command` was run.
 fn Observations.favorites(self, command: Change) -> List<Mode?> {
-  @groups.map(group => group.expected[0].favorite_before(command, group.now, group.is_folder))
+  @groups.map(group => group.favorite(command))
+}
+
+fn Group.favorite(self, command: Change) -> Mode? {
+  @expected[0].favorite_before(command, @now, @is_folder)
 }
 
 // Tries every number that was seen and every single clause, and then adds clauses to the best few.
@@ -225,7 +240,12 @@ fn every_clause() -> List<Clause> {
   var clauses = List<Clause>()
   for who in whos {
     for operator in change.Operator.all {
-      for rights in all_rights { clauses.push(Clause { who, operator, rights }) }
+      for rights in all_rights {
+        is_pointless = rights is :letters(bits, _)
+          and bits > 0o777
+          and (operator is :assign or (bits & who) == 0)
+        if not is_pointless { clauses.push(Clause { who, operator, rights }) }
+      }
     }
   }
 
@@ -241,7 +261,8 @@ fn rarity(command: Change) -> F64 {
   match command {
     :number(bits, is_exact) => least_rarity
       + if is_exact { 5.0 } else if common_numbers.has(bits) { 0.0 } else { 2.0 }
-    :clauses(clauses) => clauses.sum(clause => clause_rarity(clause))
+    :clauses(clauses) =>
+      clauses.sum(clause => clause_rarity(clause)) + 3.0 * F64(max(clauses.size - 1, 0))
   }
 }
 
@@ -249,7 +270,8 @@ fn clause_rarity(clause: Clause) -> F64 {
   for_who = if clause.who == 0o5707 { 2.0 } else { 0.1 * F64(u16(clause.who & 0o111).count_ones()) }
   for_operator = if clause.operator is :assign { 0.5 } else { 0.0 }
   for_rights = match clause.rights {
-    :letters(0, false) => 1.5  // `go=` is as much as `go-rwx`.
+    :letters(0, false) => 1.0  // `go=` is another way to say `go-rwx`.
+    :letters(0o777, false) => 0.8
     :letters(bits, has_capital_x) => 0.5 * F64(u16(bits & 0o3007).count_ones())
       + if has_capital_x { 0.6 } else { 0.0 }
     :same_as(_) => 2.5

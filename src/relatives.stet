@@ -132,5 +132,6 @@ pub fn convention(its_role: Role) -> Votes {
   var usual = Votes()
   usual.add(its_role.usual, 1.0 - its_role.other_share)
   usual.add(its_role.other, its_role.other_share)
+  if its_role is :secret { usual.blend(Votes.only(0o644), 0.02) }  // Sample keys are public.
   if its_role.is_secret { usual } else { usual.with_audiences(votes.usual_audiences()) }
 }

@@ -12,7 +12,7 @@ pub table Role  | usual: Mode | other: Mode | other_share: F64 | is_secret: Bool
   program       | 0o755       | 0o644       | 0.02             | false           | "programs"
   library       | 0o755       | 0o644       | 0.45             | false           | "shared libraries"
   secret        | 0o600       | 0o400       | 0.08             | true            | "keys and secrets"
-  git_object    | 0o444       | 0o644       | 0.01             | false           | "git objects"
+  git_object    | 0o444       | 0o644       | 0.15             | false           | "git objects"
   special       | 0o644       | 0o755       | 0.45             | false           | "pipes, sockets and devices"
 }
 
