@@ -25,6 +25,7 @@ pub data Accident {
   evidence: Evidence,
   others: List<Reading>,  // the other mode changes near that time, most plausible first
   is_contested: Bool,     // whether one of those is about as plausible
+  is_striking: Bool,      // whether the modes are stranger than any ordinary umask would make them
 }
 
 // `others` has the bursts near that time, none of which looks like a recursive mode change.
@@ -138,12 +139,8 @@ fn examine(seen: Tree, burst: Burst, first_guess: Change, clues: Clues) -> Accid
   known = Evidence(seen, listings, [rough], id => seen.entries[id].changed < rough.start)
   during = burst.ids.filter(id => seen.entries[id].changed >= rough.start)
 
-  second_guess = if clues.command is none {
-    inference.observe(seen, during, known).infer()
-  } else {
-    none
-  }
-
+  observed = inference.observe(seen, during, known)
+  second_guess = if clues.command is none { observed.infer() } else { none }
   inferred = second_guess else Inference { change: first_guess }
   hit = try work_of(seen, during, inferred.change)
   hit_files = Set.of(hit.ids.map(id => seen.entries[id].identity()))
@@ -152,7 +149,16 @@ fn examine(seen: Tree, burst: Burst, first_guess: Change, clues: Clues) -> Accid
     hit.start <= entry.changed <= hit.end and not hit_files.has(entry.identity())
   })
 
-  Accident { hit, strays, inference: inferred, evidence: known, others: [], is_contested: false }
+  is_striking = observed.are_striking(inferred.change)
+  Accident {
+    hit,
+    strays,
+    inference: inferred,
+    evidence: known,
+    others: [],
+    is_contested: false,
+    is_striking,
+  }
 }
 
 // Returns the part of a burst that one run of `command` accounts for.

@@ -72,6 +72,14 @@ test "a command that locked itself out at the top is found" {
   expect found(sample).1 == "ann"
 }
 
+test "modes that a umask could have made aren't striking" {
+  (spelling, is_striking) = each(("777", true), ("go-rwx", false))
+  var sample = Sample()
+  sample.add_many("notes/", 10, 0o644)
+  sample.chmod(spelling, ".", noon)
+  expect find(sample.tree(), roughly_noon).is_striking == is_striking
+}
+
 test "a command that the user gives is used, though it left no mark" {
   var sample = samples.club()
   sample.chmod("go-w", "ann", noon)

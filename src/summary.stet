@@ -56,6 +56,10 @@ fn story(seen: Tree, found: Accident, extent: Reach, local: Zone) -> List<Text> 
     (found.inference.rivals + found.inference.equals).first_items(4).map(each => each.spelling())
   if not alike.is_empty() { lines.push("         or perhaps {alike.join("  ")}") }
 
+  if not found.is_striking {
+    lines.push("         The modes are ordinary enough that they may have been so all along.")
+  }
+
   last = found.hit.ids[found.hit.ids.size - 1]
   lines.extend([
     "Folder   {quote(seen.path(extent.scope))}",
