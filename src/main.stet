@@ -29,6 +29,7 @@ data Options {
   within: Duration = 1h,    // how far off that time may be
   change: cli.AnyText?,     // chmod's argument, if you know it, such as 777 or go+w
   listing: List<cli.File>,  // a listing from before, by ls -lR, find -ls or tar -tv
+  ignore_births: Bool,      // for an overlay, where chmod gives a file a new birth time
 }
 
 Options is cli.Cli {
@@ -95,7 +96,7 @@ fn run(options: Options) -> Outcome {
   local = zone.local(system.time_zone())
   var clues = read_clues(options, local)
   top = io.real_path(options.tree.path())
-  scanned = scan.read(options.tree.path(), top.split('/').last() else "")
+  scanned = scan.read(options.tree.path(), top.split('/').last() else "", not options.ignore_births)
   clues.listings = options.listing.map(file => read_listing(file, scanned.tree, top))
   outcome = survey(scanned, top, clues, local)
   if scanned.gaps.is_empty() or outcome is :output_lost { return outcome }

@@ -14,7 +14,7 @@ pub data Gap { path: Text, reason: Text }
 pub data Scan { tree: Tree, gaps: List<Gap> }
 
 // `top_name` is the folder's own name, which says something of what's in it if it's .ssh.
-pub fn read(top: Path, top_name: Str) -> Scan {
+pub fn read(top: Path, top_name: Str, trusts_births: Bool = true) -> Scan {
   claim never uses files except [files.read]
 
   metadata = file_details.metadata(top, follow: true) else fail io.error(top, :missing)
@@ -27,6 +27,10 @@ pub fn read(top: Path, top_name: Str) -> Scan {
   walker.walk(top) catch e {
     if e.reason is not :denied { fail e }
     walker.gaps.push(Gap { path: ".", reason: "{e.reason}" })
+  }
+
+  if not trusts_births {
+    for edit entry in walker.entries { entry.born = none }
   }
 
   Walker { entries, gaps, .. } = take walker

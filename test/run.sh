@@ -65,3 +65,7 @@ cp -a club/bob copies/open
 code=0
 "$PROGRAM" copies --around now > plan 2> errors || code=$?
 [ $code = 1 ] && [ ! -s plan ] || die "a copy was taken for an accident"
+
+# Only its birth times say so.
+"$PROGRAM" copies/open --around now --ignore-births > plan
+grep -q '^# Command  chmod -R 777$' plan || die "birth times weren't ignored"
