@@ -44,6 +44,7 @@ test "a plan is printed" with scenarios {
     result = run_command("club --around now")
     expect result.exit_code == 0
     expect result.stderr == "aftermath: chmod -R 777 on 'docs': planned 3 entries, 0 doubtful\n"
+    expect result.stdout.contains("at or near 'docs/b'\n")
     expect result.stdout.contains("# Not reached:\n#   1 entry in 'docs'\n")
     expect steps_in(result.stdout)
       == ["medium 0777 0755 'docs'", "medium 0777 0644 'docs/a.txt'", "medium 0777 0755 'docs/b'"]

@@ -60,7 +60,7 @@ fn story(seen: Tree, found: Accident, extent: Reach, local: Zone) -> List<Text> 
     lines.push("         The modes are ordinary enough that they may have been so all along.")
   }
 
-  last = found.hit.ids[found.hit.ids.size - 1]
+  last = last_hit(seen, found.hit, extent)
   lines.extend([
     "Folder   {quote(seen.path(extent.scope))}",
     "Began    {clock_time(found.hit.start, local)}",
@@ -74,6 +74,18 @@ fn story(seen: Tree, found: Accident, extent: Reach, local: Zone) -> List<Text> 
   }
 
   lines
+}
+
+// Many entries can share the clock's last tick. One in an unfinished folder is the likeliest last.
+fn last_hit(seen: Tree, hit: Burst, extent: Reach) -> Id {
+  unfinished = Set.of(extent.unreached.filter_map(id => seen.entries[id].parent))
+  tied = hit.ids.filter(id => seen.entries[id].changed == hit.end)
+  likeliest = tied.max_by(id => {
+    parent = seen.entries[id].parent else tree.top
+    (unfinished.has(parent), parent, id)
+  })
+
+  likeliest else panic("a burst ends with an entry")
 }
 
 // Counts the untouched entries under the innermost folder that the command did get to.
