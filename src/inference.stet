@@ -34,11 +34,15 @@ pub type Observations { groups: List<Group>, habits: List<Habit> }
 
 const samples_per_group = 32
 
+// The search takes time for each group, and a few owners' say is as good as a thousand's.
+const owner_buckets = 8
+
 pub fn observe(seen: Tree, ids: [Id], known: Evidence) -> Observations {
   var alike = Map<(Int, Role, Mode, List<Mode>), List<Id>>()
   for id in ids {
     entry = seen.entries[id]
-    alike.get_or_insert((entry.owner, entry.role, entry.mode, known.listed(id)), []).push(id)
+    alike.get_or_insert((entry.owner % owner_buckets, entry.role, entry.mode, known.listed(id)), [])
+      .push(id)
   }
 
   Observations {

@@ -74,3 +74,10 @@ test "a private home isn't taken for the command's doing" {
   sample.chmod("o+w", "cat", noon)
   expect inferred(sample)?.change.spelling() == "o+w"
 }
+
+test "thousands of owners don't slow the search" {
+  var sample = Sample()
+  for owner in 0..3000 { sample.add("home{owner}/notes.txt", 0o644, :plain, owner) }
+  sample.chmod("777", ".", noon)
+  expect inferred(sample)?.change.spelling() == "777"
+}
