@@ -17,3 +17,28 @@
 6. If part of the tree couldn't be read, the survey says so.
 
 ## Other rules
+- A burst is a run of status changes with no pause over 0.5 s. It goes on across a stall of up to
+  10 s if the walk resumes where it was, and the modes show the same command.
+- An entry that was written, or changed within 0.1 s of its creation, isn't a sign of an accident.
+- A burst of one file is never taken for a recursive change. A burst of one folder can be.
+- There's one accident to a plan. Of several bursts, it's the one that altered the most modes, most
+  strangely, nearest to the time. The rest are listed, and a close call is marked DOUBT.
+- A command that altered no mode that we can see is only found with `--change`.
+- Several commands can have the same effect. The simplest is named, and others are listed beside it.
+  Where one of those suggests another former mode, the entry is doubtful.
+- `--change` refuses a bare `+x` or `-w`, whose effect depends on a umask that we don't know.
+- A time of day is local, and is its latest occurrence, up to an hour from now.
+- An entry that was hit is in the plan even if its mode was probably the same before.
+- An entry that was created after the accident is never in the plan. If it seems to have copied a
+  wrong mode, the plan's comment names it.
+- Symbolic links are ignored, other than one that's given as the tree. A file with several names is
+  planned once. The survey crosses mount points, as chmod does.
+- It reads the first 512 bytes of each file, which may update access times. It prints none of them.
+- A key or other secret is never proposed as readable by everyone if a private mode fits, even on a
+  listing's word.
+- A file gets a set-ID bit back only from a listing, and only if it hasn't changed since the accident.
+- A listing that can't be matched to one place in the tree is an error. One that was saved after the
+  accident and shows its modes is ignored. One that's wrong about untouched entries counts for less.
+- A listing's dates have to be in English or ISO form.
+- In the plan, paths are relative to the tree, and awkward bytes are written as `\0ooo`.
+- Owners, ACL entries and other attributes aren't surveyed.
