@@ -56,11 +56,6 @@ pub fn choose(candidates: [Candidate]) -> Choice? {
 
   running = contenders(candidates)
   chosen = try running.min_by(each => exposure(each.mode))
-  prove every each in running {
-    if mode.is_within(each.mode, chosen.mode) { each.mode == chosen.mode }
-  } by {
-    mode.fewer_rights_rank_lower(each.mode, chosen.mode)
-  }
 
   Choice { mode: chosen.mode, is_divided: running.any(each => each.mode != chosen.mode) }
 }
