@@ -20,6 +20,7 @@
 - A burst is a run of status changes with no pause over 0.5 s. It goes on across a stall of up to
   10 s if the walk resumes where it was, and the modes show the same command.
 - An entry that was written, or changed within 0.1 s of its creation, isn't a sign of an accident.
+  Nor is a folder that changed that soon after its newest entry was created, as in a copy.
 - A burst of one file is never taken for a recursive change. A burst of one folder can be.
 - There's one accident to a plan. Of several bursts, it's the one that altered the most modes, most
   strangely, nearest to the time. The rest are listed, and a close call is marked DOUBT.

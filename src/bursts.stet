@@ -27,14 +27,29 @@ pub fn Burst.new(seen: Tree, ids: [Id]) -> Burst {
   }
 }
 
-// Whether the entry's last change could have been a chmod, and not a write or its creation.
-fn is_suspect(entry: Entry) -> Bool {
-  not entry.was_written and not (entry.born is some(born) and entry.changed - born < settling_time)
+// Returns the entries whose last change could have been a chmod, and not a write or a copy.
+fn find_suspects(seen: Tree) -> List<Id> {
+  // A copied folder gets its mode once its contents are in, so its newest entry's birth counts too.
+  var newest = seen.entries.map(entry => entry.born)
+  for id, entry in reverse seen.entries {
+    if entry.parent is some(parent) and newest[id] is some(born) {
+      newest[parent] = max(born, newest[parent] else born)
+    }
+  }
+
+  seen.ids_where(id => {
+    entry = seen.entries[id]
+    not (entry.was_written or is_settling(entry, entry.born) or is_settling(entry, newest[id]))
+  })
+}
+
+fn is_settling(entry: Entry, born: Moment?) -> Bool {
+  born is some(time) and time <= entry.changed < time + settling_time
 }
 
 // Returns the bursts in order of time.
 pub fn find(seen: Tree) -> List<Burst> {
-  suspects = seen.ids_where(id => is_suspect(seen.entries[id]))
+  suspects = find_suspects(seen)
   var bursts = List<Burst>(), run = List<Id>()
   for id in suspects.sorted_by(id => seen.entries[id].changed) {
     if run.last() is some(last) and pause(seen, last, id) > longest_pause {

@@ -30,9 +30,18 @@ test "writes and fresh copies aren't suspects" {
   var sample = small()
   sample.chmod("777", "a", noon)
   sample.entry("a/1").was_written = true
-  sample.entry("a/2").born = noon
+  sample.entry("a/2").born = noon + 1ms
   sample.entry("a/3").born = none
   expect bursts_in(sample) == [["a", "a/3"]]
+}
+
+test "nor is a folder that took a while to copy" {
+  var sample = small()
+  sample.chmod("777", "b/1", noon)
+  sample.chmod("777", "b", noon + 1ms, limit: 1)
+  sample.entry("b").born = noon - 5s
+  sample.entry("b/1").born = noon
+  expect bursts_in(sample).is_empty()
 }
 
 test "a second command is told from the first, even with no pause" {
