@@ -1,5 +1,6 @@
 // Proposes a former mode for each affected entry, and grades it.
 import ./accident { Accident }
+import ./change { Change }
 import ./choice { Candidate }
 import ./evidence { Opinion }
 import ./inference { Inference }
@@ -55,7 +56,8 @@ pub fn make(seen: Tree, found: Accident, extent: Reach) -> List<Step> {
 
     opinion = found.evidence.opinion(seen, id)
     doubts = doubts_about(entry, opinion, found.inference, uncertain.has(id))
-    step = propose(id, entry, opinion, inverse, doubts)
+    supported = inverse.candidates(opinion.votes, entry.mode, entry.is_folder())
+    step = propose(id, entry, opinion, inverse.change, supported, doubts)
 
     // If it was as it is now whether or not it was hit, there's nothing to say.
     if uncertain.has(id) and step.candidates.all(each => each.mode == entry.mode) { continue }
@@ -97,37 +99,27 @@ fn doubts_about(
   doubts
 }
 
+// `supported` has the modes that the evidence speaks for.
 fn propose(
   id: Id,
   entry: Entry,
   opinion: Opinion,
-  inverse: Inverse,
+  command: Change,
+  supported: [Candidate],
   take doubts: List<Doubt>,
 ) -> Step {
+  proved require all_lead_to(entry, command, supported)
   claim result.id == id
-  claim inverse.change.apply(result.former, entry.is_folder()) == entry.mode
+  claim command.apply(result.former, entry.is_folder()) == entry.mode
   claim is_cautious(result)
   claim if not (old doubts).is_empty() { result.grade is :doubtful }
 
-  var candidates = inverse.candidates(opinion.votes, entry.mode, entry.is_folder())
-  best = candidates.max_by(each => each.support) else panic("only entries that fit are planned")
-
-  // The mode that a doubt suggests is as good as the best, provided that it fits.
-  for doubt in doubts {
-    invariant every each in candidates {
-      inverse.change.apply(each.mode, entry.is_folder()) == entry.mode
-    }
-
-    suggested = match doubt {
-      :changed_since => entry.mode
-      :other_command(theirs) | :misfit_listing(theirs) => theirs
-    }
-
-    if inverse.change.apply(suggested, entry.is_folder()) == entry.mode {
-      candidates.push(Candidate { mode: suggested, support: best.support })
-    }
+  // Every mode that the evidence puts in the running is among those that `is_cautious` judges.
+  claim every each in supported {
+    if choice.is_in_the_running(each, supported) { result.candidates.has(each) }
   }
 
+  candidates = with_suggestions(entry, command, supported, doubts)
   chosen = choice.choose(candidates) else panic("there's at least the best")
   witness: Witness? = copy opinion.witnesses.last_where(each => each.count_for(chosen.mode) > 0.0)
   grade: Grade = if chosen.is_divided or not doubts.is_empty() {
@@ -144,6 +136,39 @@ fn propose(
     doubts,
     is_listed: opinion.listed.has(chosen.mode),
     witness,
+  }
+}
+
+spec fn all_lead_to(entry: Entry, command: Change, candidates: [Candidate]) -> Bool {
+  every each in candidates { command.apply(each.mode, entry.is_folder()) == entry.mode }
+}
+
+// The mode that a doubt suggests is as good as the best, provided that it fits.
+fn with_suggestions(
+  entry: Entry,
+  command: Change,
+  supported: [Candidate],
+  doubts: [Doubt],
+) -> List<Candidate> {
+  proved require all_lead_to(entry, command, supported)
+  claim all_lead_to(entry, command, result)
+  claim every each in supported {
+    if choice.is_in_the_running(each, supported) {
+      result.has(each) and choice.is_in_the_running(each, result)
+    }
+  }
+
+  best = supported.max_by(each => each.support) else panic("only entries that fit are planned")
+  suggestions = doubts
+    .map(doubt => Candidate { mode: doubt.suggested_mode(entry), support: best.support })
+    .filter(each => command.apply(each.mode, entry.is_folder()) == entry.mode)
+  supported + suggestions
+}
+
+fn Doubt.suggested_mode(self, entry: Entry) -> Mode {
+  match self {
+    :changed_since => entry.mode
+    :other_command(theirs) | :misfit_listing(theirs) => theirs
   }
 }
 
