@@ -35,8 +35,9 @@
 - Symbolic links are ignored, other than one that's given as the tree. A file with several names is
   planned once. The survey crosses mount points, as chmod does.
 - It reads the first 512 bytes of each file, which may update access times. It prints none of them.
-- A key or other secret is never proposed as readable by everyone if a private mode fits, even on a
-  listing's word.
+- A key or other secret is never proposed as readable by everyone if its owner-only form fits,
+  even on a listing's word.
+- A listed mode that doesn't fit the command can't be proposed, so it just makes the entry doubtful.
 - A file gets a set-ID bit back only from a listing, and only if it hasn't changed since the accident.
 - A listing that can't be matched to one place in the tree is an error. One that was saved after the
   accident and shows its modes is ignored. One that's wrong about untouched entries counts for less.

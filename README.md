@@ -64,7 +64,7 @@ ask the owners before you open anything up.
   support. Weighing the evidence into that support is only tested.
 - An escaped name has no single quote, line break or other ASCII control character in it.
 
-Those cover the plan's steps. Printing them is only tested, as is all the rest: reading the tree,
-inferring the command, the other grades, listings, and running the plan, which the scripts in test/
-do after real accidents. A tree of a million entries, half of them hit, took 6 s and 370 MB with a
-warm cache.
+Those cover the plan's steps. That every affected entry has a step is only tested, as is all the
+rest: printing the steps, reading the tree, inferring the command, the other grades, listings, and
+running the plan, which the scripts in test/ do after real accidents. A tree of a million entries,
+half of them hit, took 6 s and 370 MB with a warm cache.
