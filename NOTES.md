@@ -18,7 +18,8 @@
 
 ## Other rules
 - A burst is a run of status changes with no pause over 0.5 s. It goes on across a stall of up to
-  10 s if the walk resumes where it was, and the modes show the same command.
+  10 s if the walk resumes inside a folder that it had changed, and the modes show the same command.
+  A change to one folder alone isn't a walk that can resume.
 - An entry that was written, or changed within 0.1 s of its creation, isn't a sign of an accident.
   Nor is a folder that changed that soon after its newest entry was created, as in a copy.
 - A burst of one file is never taken for a recursive change. A burst of one folder can be.

@@ -121,15 +121,22 @@ fn share_that_fits(seen: Tree, burst: Burst, command: Change) -> F64 {
 fn stalled(seen: Tree, earlier: Reading, later: Reading, known: Evidence) -> Bool {
   later.burst.start - earlier.burst.end <= longest_stall
     and earlier.burst.is_resumed_by(later.burst, seen)
-    and (bears_mark(seen, later.burst, earlier.command, known)
-      or bears_mark(seen, earlier.burst, later.command, known))
+    and (has_same_effect(seen, later, earlier.command, known)
+      or has_same_effect(seen, earlier, later.command, known))
+}
+
+// What 777 leaves bears the mark of a+w too, so we also ask whether it needs a command of its own.
+fn has_same_effect(seen: Tree, reading: Reading, command: Change?, known: Evidence) -> Bool {
+  other = command else return false
+  if not bears_mark(seen, reading.burst, other, known) { return false }
+  own = reading.command else return true
+  not inference.observe(seen, reading.burst.ids, known).call_for(own, besides: other)
 }
 
 // Fitting isn't enough, since most modes fit a mild command such as a+r.
-fn bears_mark(seen: Tree, burst: Burst, command: Change?, known: Evidence) -> Bool {
-  command is some(its)
-    and share_that_fits(seen, burst, its) >= 0.9
-    and inference.observe(seen, burst.ids, known).gain(its) > inference.margin
+fn bears_mark(seen: Tree, burst: Burst, command: Change, known: Evidence) -> Bool {
+  share_that_fits(seen, burst, command) >= 0.9
+    and inference.observe(seen, burst.ids, known).gain(command) > inference.margin
 }
 
 // Now that we know when it began, everything older can serve as a relative, so we look again.

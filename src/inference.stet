@@ -132,7 +132,13 @@ pub fn Observations.altered_by(self, command: Change) -> Int {
 
 // Whether no ordinary umask could account for the modes either.
 pub fn Observations.are_striking(self, command: Change) -> Bool {
-  @surprise(change.nothing()) > @surprise(command) + rarity(command)
+  @call_for(command, besides: change.nothing())
+}
+
+// Whether `command` explains the modes so much better than one that's known to have been run, that
+// it was probably run as well.
+pub fn Observations.call_for(self, command: Change, besides: Change) -> Bool {
+  @surprise(besides) > @surprise(command) + rarity(command)
 }
 
 pub data Inference {

@@ -70,12 +70,18 @@ pub fn Sample.write(edit self, path: Str, at: Moment) {
   entry.was_written = true
 }
 
+// Returns the paths at and below `path`, in the order that chmod -R takes them.
+pub fn Sample.walk(self, path: Str) -> List<Text> {
+  top = names_in(path)
+  below = @by_path.keys().filter(names => names.first_items(top.size) == top)
+  below.sorted().map(names => if names.is_empty() { "." } else { names.join("/") })
+}
+
 // Runs chmod -R at one entry a millisecond, and interrupts it after `limit` entries.
 pub fn Sample.chmod(edit self, spelling: Str, path: Str, at: Moment, limit: Int = 1_000_000) {
   command = change.parse(spelling) else panic("not a mode")
-  below = @by_path.keys().filter(names => names.first_items(names_in(path).size) == names_in(path))
-  for step, names in below.sorted().first_items(limit) {
-    edit entry = @by_path.get(names) else panic("it was just listed")
+  for step, reached in @walk(path).first_items(limit) {
+    edit entry = @entry(reached)
     entry.mode = command.apply(entry.mode, entry.is_folder())
     entry.changed = at + 1ms * step
     entry.was_written = false

@@ -1,0 +1,64 @@
+// Rule 3, judged by what really happened: what was changed before the accident is never planned.
+import ./samples { noon }
+import ./stories { Command, Place, Story }
+
+test "a like change beside it isn't taken for it, though a file was saved in their folder since" {
+  var story = Story {}
+  story.sample.chmod("777", "ann/www", noon - 5s)
+  story.mistake(:open_up, [:ann_docs])
+  story.sample.write("ann", noon + 1s)
+  expect story.survey(noon, 2s)?.planned() == story.hit
+}
+
+test "nor is a change to its folder alone" {
+  var story = Story {}
+  story.sample.chmod("777", "ann", noon - 5s, limit: 1)
+  story.mistake(:open_up, [:ann_docs])
+  expect story.survey(noon, 2s)?.planned() == story.hit
+}
+
+test "nor is a milder command on its folder, which its modes would fit" {
+  var story = Story {}
+  story.sample.chmod("a+w", "ann", noon - 5s)
+  story.mistake(:open_up, [:ann_docs])
+  expect story.survey(noon, 2s)?.planned() == story.hit
+}
+
+table Lead | time: Duration {
+  seconds  | 5s
+  moment   | 1s
+  stall    | 12s
+  minutes  | 20m
+}
+
+data Deliberate { place: Place, command: Command, lead: Lead, is_recursive: Bool }
+
+test "whatever was done on purpose before, the plan has none of it" (
+  earlier: List<Deliberate>,
+  command: Command,
+  place: Place,
+  limit: u8,
+  saved_in: List<Place>,
+) {
+  var story = Story {}
+  for each in earlier.first_items(3).sorted_by(each => -each.lead.time.ms()) {
+    reached = if each.is_recursive { 1000 } else { 1 }
+    story.sample.chmod(each.command.spelling, each.place.path, noon - each.lead.time, reached)
+  }
+
+  before = copy story.sample
+  story.mistake(command, [place], limit: 40 - limit % 38)
+  for folder in saved_in.first_items(2) { story.sample.write(folder.path, noon + 1m) }
+
+  // If it left its files as they already were, it looks just like the end of an earlier command.
+  files = story.hit.filter(path => path.ends_with(".txt"))
+  if files.all(path => story.sample.entry(path).mode == before.entry(path).mode) { return }
+
+  survey = story.survey(noon, 500ms) else {
+    expect not command.is_blatant
+    return
+  }
+
+  for path in survey.planned() { expect story.sample.entry(path).changed >= noon }
+  if command.is_blatant { expect files.all(path => survey.planned().has(path)) }
+}
