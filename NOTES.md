@@ -15,6 +15,7 @@
 4. When the evidence is divided, the plan marks the doubt and chooses the more private mode.
 5. No file's name can make the plan run a command, or change some other file.
 6. If part of the tree couldn't be read, the survey says so.
+7. An entry whose mode shows the accident never serves as an untouched relative.
 
 ## Other rules
 - A burst is a run of status changes with no pause over 0.5 s. It goes on across a stall of up to
@@ -25,6 +26,9 @@
 - A burst of one file is never taken for a recursive change. A burst of one folder can be.
 - There's one accident to a plan. Of several bursts, it's the one that altered the most modes, most
   strangely, nearest to the time. The rest are listed, and a close call is marked DOUBT.
+- A relative is older than the accident. It's also clear of any other burst that shows the same
+  command or a blatant one, up to an hour beyond the time given, and of what was written
+  in that burst's folder since. Beyond that hour, a burst is taken to have been on purpose.
 - A command that altered no mode that we can see is only found with `--change`.
 - Several commands can have the same effect. The simplest is named, and others are listed beside it.
   Where one of those suggests another former mode, the entry is doubtful.

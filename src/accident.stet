@@ -5,6 +5,7 @@ import ./evidence { Evidence }
 import ./inference { Inference, Observations }
 import ./inverse { Inverse }
 import ./placement { Placed }
+import ./suspicion { bears_mark, share_that_fits }
 import ./tree { Id, Tree }
 
 // What the user remembers, or has kept.
@@ -21,6 +22,8 @@ pub data Reading { burst: Burst, command: Change?, plausibility: F64 }
 pub data Accident {
   hit: Burst,        // the entries whose last change was the command's
   strays: List<Id>,  // those that changed meanwhile, but can't have been
+  // Its own burst, and the others that look like it. Any of these may be a part of it.
+  suspects: List<Burst>,
   inference: Inference,
   evidence: Evidence,
   others: List<Reading>,  // the other mode changes near that time, most plausible first
@@ -34,15 +37,37 @@ pub data NotFound { others: List<Burst> }
 // A slow disk can hold a command up for this long.
 const longest_stall = 10s
 
+// A command that was suspended or run in a loop may have begun this long before the time given.
+const lookback = 1h
+
 pub fn find(seen: Tree, clues: Clues) -> Accident {
-  readings =
-    read_bursts(seen, clues).filter(reading => distance(reading.burst, clues) <= clues.within)
+  // Some of what it hit was changed within the time that the user gave.
+  claim if succeeds {
+    result.hit.start <= clues.around + clues.within
+      and clues.around - clues.within <= result.hit.end
+  }
+
+  all = bursts.find(seen)
+  near = bursts_near(all, clues)
+  latest = near.last() else fail NotFound { others: [] }
+
+  // Any of these could be the accident or a part of it, so for now none is trusted as a relative.
+  recent = all.filter(burst => distance(burst, clues) <= clues.within + lookback)
+  is_trusted = suspicion.find_untouched(seen, latest.start, near + recent)
+  known = Evidence(seen, clues.listings, near, is_trusted)
+
+  readings = read_bursts(seen, near, known, clues)
+    .filter(reading => distance(reading.burst, clues) <= clues.within)
   ranked = readings
     .filter(reading => reading.command is not none and could_be_recursive(seen, reading.burst))
     .sorted_by(reading => -reading.plausibility)
   for rank, best in ranked {
     command = best.command else panic("those without one were left out")
-    var accident = examine(seen, best.burst, command, clues) else continue
+    alike = suspicion.like_changes(seen, best.burst, command, recent, known)
+    var accident = examine(seen, best.burst, alike, command, clues) else continue
+
+    // The burst may have been near the time only by what has now been left out of it.
+    if distance(accident.hit, clues) > clues.within { continue }
     accident.others = copy ranked[rank + 1..]
     accident.is_contested =
       accident.others.any(other => other.plausibility > best.plausibility - inference.margin)
@@ -61,8 +86,7 @@ fn could_be_recursive(seen: Tree, burst: Burst) -> Bool {
 }
 
 // Returns the bursts near the given time, and those that only a stall separates from them.
-fn bursts_near(seen: Tree, clues: Clues) -> List<Burst> {
-  all = bursts.find(seen)
+fn bursts_near(all: [Burst], clues: Clues) -> List<Burst> {
   var first = all.find_where(burst => distance(burst, clues) <= clues.within) else return []
   var last = all.find_last_where(burst => distance(burst, clues) <= clues.within) else return []
   while first > 0 and all[first].start - all[first - 1].end <= longest_stall { first -= 1 }
@@ -70,14 +94,7 @@ fn bursts_near(seen: Tree, clues: Clues) -> List<Burst> {
   copy all[first..=last]
 }
 
-fn read_bursts(seen: Tree, clues: Clues) -> List<Reading> {
-  near = bursts_near(seen, clues)
-  if near.is_empty() { return [] }
-
-  // Any of them could be the accident, so for now none is trusted as a relative.
-  suspects = Set.of(near.flat_map(burst => burst.ids))
-  known = Evidence(seen, clues.listings, near, id => not suspects.has(id))
-
+fn read_bursts(seen: Tree, near: [Burst], known: Evidence, clues: Clues) -> List<Reading> {
   var readings = List<Reading>()
   for burst in near {
     reading = read_burst(seen, burst, known, clues)
@@ -95,7 +112,7 @@ fn read_bursts(seen: Tree, clues: Clues) -> List<Reading> {
 fn read_burst(seen: Tree, burst: Burst, known: Evidence, clues: Clues) -> Reading {
   observed = inference.observe(seen, burst.ids, known)
   command: Change? = if clues.command is some(given) {
-    if share_that_fits(seen, burst, given) > 0.5 { given } else { none }
+    if share_that_fits(seen, burst.ids, Inverse(given)) > 0.5 { given } else { none }
   } else {
     observed.infer()?.change
   }
@@ -112,11 +129,6 @@ fn read_burst(seen: Tree, burst: Burst, known: Evidence, clues: Clues) -> Readin
   }
 }
 
-fn share_that_fits(seen: Tree, burst: Burst, command: Change) -> F64 {
-  inverse = Inverse(command)
-  F64(burst.ids.count(id => inverse.explains(seen.entries[id]))) / F64(burst.ids.size)
-}
-
 // Whether two bursts are one command that stalled: the walk goes on, and with the same effect.
 fn stalled(seen: Tree, earlier: Reading, later: Reading, known: Evidence) -> Bool {
   later.burst.start - earlier.burst.end <= longest_stall
@@ -128,22 +140,23 @@ fn stalled(seen: Tree, earlier: Reading, later: Reading, known: Evidence) -> Boo
 // What 777 leaves bears the mark of a+w too, so we also ask whether it needs a command of its own.
 fn has_same_effect(seen: Tree, reading: Reading, command: Change?, known: Evidence) -> Bool {
   other = command else return false
-  if not bears_mark(seen, reading.burst, other, known) { return false }
+  if not bears_mark(seen, reading.burst.ids, Inverse(other), known) { return false }
   own = reading.command else return true
   not inference.observe(seen, reading.burst.ids, known).call_for(own, besides: other)
 }
 
-// Fitting isn't enough, since most modes fit a mild command such as a+r.
-fn bears_mark(seen: Tree, burst: Burst, command: Change, known: Evidence) -> Bool {
-  share_that_fits(seen, burst, command) >= 0.9
-    and inference.observe(seen, burst.ids, known).gain(command) > inference.margin
-}
-
-// Now that we know when it began, everything older can serve as a relative, so we look again.
-fn examine(seen: Tree, burst: Burst, first_guess: Change, clues: Clues) -> Accident? {
+// Now that we know when it began, most that's older can serve as a relative, so we look again.
+fn examine(
+  seen: Tree,
+  burst: Burst,
+  alike: [Burst],
+  first_guess: Change,
+  clues: Clues,
+) -> Accident? {
   rough = try work_of(seen, burst.ids, first_guess)
   listings = clues.listings.filter(listing => not listing.echoes(rough, seen))
-  known = Evidence(seen, listings, [rough], id => seen.entries[id].changed < rough.start)
+  suspects = [copy burst] + alike
+  known = Evidence(seen, listings, [rough], suspicion.find_untouched(seen, rough.start, suspects))
   during = burst.ids.filter(id => seen.entries[id].changed >= rough.start)
 
   observed = inference.observe(seen, during, known)
@@ -160,6 +173,7 @@ fn examine(seen: Tree, burst: Burst, first_guess: Change, clues: Clues) -> Accid
   Accident {
     hit,
     strays,
+    suspects,
     inference: inferred,
     evidence: known,
     others: [],

@@ -118,9 +118,9 @@ pub fn Burst.is_resumed_by(self, next: Burst, seen: Tree) -> Bool {
 }
 
 // The part of a burst that's at or below one entry, which no other entry of the burst holds.
-data Branch { top: Id, burst: Burst }
+pub data Branch { top: Id, burst: Burst }
 
-fn Burst.branches(self, seen: Tree) -> List<Branch> {
+pub fn Burst.branches(self, seen: Tree) -> List<Branch> {
   var groups = List<List<Id>>()
   for id in @ids.sorted() {
     if edit groups.last() is some(group) and seen.holds(group[0], id) {

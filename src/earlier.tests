@@ -24,6 +24,13 @@ test "nor is a milder command on its folder, which its modes would fit" {
   expect story.survey(noon, 2s)?.planned() == story.hit
 }
 
+test "a change outside the time given isn't planned, though a stray in its burst is inside" {
+  var story = Story {}
+  story.sample.chmod("777", "ann/www", noon - 400ms)
+  story.sample.chmod("777", "bob/backup", noon)
+  expect story.survey(noon + 1s, 1s)?.planned() is none
+}
+
 table Lead | time: Duration {
   seconds  | 5s
   moment   | 1s
@@ -59,6 +66,13 @@ test "whatever was done on purpose before, the plan has none of it" (
     return
   }
 
-  for path in survey.planned() { expect story.sample.entry(path).changed >= noon }
+  // The same command on a folder above, just before, leaves what one command that stalled would.
+  looks_like_a_stall = earlier.first_items(3).any(each => {
+    is_above = story.sample.walk(each.place.path).has(place.path)
+    each.command == command and each.lead.time <= 10s and is_above
+  })
+
+  too_early = survey.planned().filter(path => story.sample.entry(path).changed < noon)
+  if not looks_like_a_stall { expect too_early == [] }
   if command.is_blatant { expect files.all(path => survey.planned().has(path)) }
 }

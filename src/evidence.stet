@@ -9,15 +9,21 @@ import ./votes { Votes }
 // What one listing says, and how often we expect it to be right.
 data Testimony { modes: Map<Id, Mode>, trust: F64 }
 
-pub type Evidence { relatives: Relatives, testimonies: List<Testimony> }
+pub type Evidence {
+  pub readonly is_untouched: List<Bool>,  // for each entry, whether we learn from its mode
+  relatives: Relatives,
+  testimonies: List<Testimony>,
+}
 
 // `suspects` are the bursts that are to be explained.
 pub fn Evidence.new(
   seen: Tree,
   listings: [Placed],
   suspects: [Burst],
-  is_untouched: fn(Id) -> Bool,
+  take is_untouched: List<Bool>,
 ) -> Evidence {
+  claim result.is_untouched == old is_untouched
+
   unchanged_since = Set.of(suspects.flat_map(burst => burst.ids))
   testimonies = listings.map(listing => {
     var modes = copy listing.modes
@@ -37,13 +43,13 @@ pub fn Evidence.new(
     Testimony { modes, trust: trust_in(listing, seen, is_untouched) }
   })
 
-  Evidence { relatives: Relatives(seen, is_untouched), testimonies }
+  Evidence { relatives: Relatives(seen, id => is_untouched[id]), testimonies, is_untouched }
 }
 
 // A listing that's wrong about untouched entries is probably as stale about the others.
-fn trust_in(listing: Placed, seen: Tree, is_untouched: fn(Id) -> Bool) -> F64 {
-  checked = listing.modes.count((id, _) => is_untouched(id))
-  wrong = listing.modes.count((id, listed) => is_untouched(id) and seen.entries[id].mode != listed)
+fn trust_in(listing: Placed, seen: Tree, is_untouched: [Bool]) -> F64 {
+  checked = listing.modes.count((id, _) => is_untouched[id])
+  wrong = listing.modes.count((id, listed) => is_untouched[id] and seen.entries[id].mode != listed)
   0.99 * (1.0 - F64(wrong) / F64(checked + 10))
 }
 

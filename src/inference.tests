@@ -2,7 +2,7 @@ import ./samples { Sample, noon }
 
 fn inferred(sample: Sample) -> Inference? {
   seen = sample.tree()
-  known = Evidence(seen, [], [], id => seen.entries[id].changed < noon)
+  known = Evidence(seen, [], [], seen.entries.map(entry => entry.changed < noon))
   ids = List
     .filled_by(seen.entries.size, id => Id(id))
     .filter(id => seen.entries[id].changed >= noon)

@@ -83,3 +83,62 @@ pub fn Story.survey(self, around: Moment, within: Duration) -> Survey? {
 }
 
 pub fn Survey.planned(self) -> List<Text> { @steps.map(step => @seen.path(step.id)) }
+
+pub table Wait | time: Duration {
+  no_wait      | 1ms
+  brief        | 200ms
+  short        | 3s
+  long         | 12s
+  very_long    | 20m
+}
+
+// One accident, with all that can hide a part of it. It's for tests to draw.
+pub data Course {
+  command: Command,
+  operands: List<Place>,
+  pause: Wait,
+  stall: Wait,
+  stall_after: u8,
+  limit: u8,
+  written: List<u8>,  // which of the entries that it hit were written a minute after its end
+  recollection: Recollection,
+}
+
+pub type Recollection = rough | of_the_start | of_the_end
+
+pub fn Course.story(self) -> Story {
+  var story = Story {}
+  story.mistake(
+    @command,
+    if @operands.is_empty() { [:ann] } else { copy @operands.first_items(3) },
+    @pause.time,
+    1 + @stall_after % 40,
+    @stall.time,
+    limit: 90 - @limit % 80,
+  )
+  for at in @written.first_items(3) {
+    story.sample.write(story.hit[at % story.hit.size], story.end + 1m)
+  }
+
+  story
+}
+
+// A blatant accident has to be found, unless too little of it shows within the time given.
+pub fn Course.survey(self, story: Story) -> Survey? {
+  match @recollection {
+    :of_the_start => story.survey(noon, 2s)
+    :of_the_end => story.survey(story.end, 2s)
+    :rough => {
+      survey = story.survey(noon + 5m, 1h)
+
+      // It has at most four bursts, so one of them has two of these files.
+      signs = Set.of(
+        story.hit.filter(
+          path => path.ends_with(".txt") and not story.sample.entry(path).was_written
+        )
+      )
+      if @command.is_blatant and signs.size >= 5 { expect survey is not none }
+      survey
+    }
+  }
+}
