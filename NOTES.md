@@ -6,7 +6,10 @@
 - **Is an entry that has changed again since the accident "affected"?** Its status change time no
   longer says. We include it, as doubtful, if it lies where the command was and its mode fits.
 - **"Before the accident" can only be judged from the disk.** A change that the command could have
-  made itself, in the same place and the same instant, can't be told from the command's own.
+  made itself, in the same place and the same instant, can't be told from the command's own. Nor can
+  the same command on a folder above it in the 10 s before, which looks like a stall, or on a folder
+  at the same depth in the 0.5 s before, which looks like a loop. We plan those as one accident, and
+  the plan's comment names each such pause as a DOUBT.
 
 ## Rules that must always hold
 1. The survey changes nothing. It writes a plan, and applies none of it.
@@ -21,6 +24,7 @@
 - A burst is a run of status changes with no pause over 0.5 s. It goes on across a stall of up to
   10 s if the walk resumes inside a folder that it had changed, and the modes show the same command.
   A change to one folder alone isn't a walk that can resume.
+- Folders at one depth that show the same command in one burst are one accident, as after a loop.
 - An entry that was written, or changed within 0.1 s of its creation, isn't a sign of an accident.
   Nor is a folder that changed that soon after its newest entry was created, as in a copy.
 - A burst of one file is never taken for a recursive change. A burst of one folder can be.

@@ -64,7 +64,7 @@ pub fn find(seen: Tree, clues: Clues) -> Accident {
   for rank, best in ranked {
     command = best.command else panic("those without one were left out")
     alike = suspicion.like_changes(seen, best.burst, command, recent, known)
-    var accident = examine(seen, best.burst, alike, command, clues) else continue
+    var accident = examine(seen, best.burst, alike, command, known, clues) else continue
 
     // The burst may have been near the time only by what has now been left out of it.
     if distance(accident.hit, clues) > clues.within { continue }
@@ -151,9 +151,10 @@ fn examine(
   burst: Burst,
   alike: [Burst],
   first_guess: Change,
+  first_known: Evidence,
   clues: Clues,
 ) -> Accident? {
-  rough = try work_of(seen, burst.ids, first_guess)
+  rough = try work_of(seen, burst.ids, first_guess, first_known)
   listings = clues.listings.filter(listing => not listing.echoes(rough, seen))
   suspects = [copy burst] + alike
   known = Evidence(seen, listings, [rough], suspicion.find_untouched(seen, rough.start, suspects))
@@ -162,7 +163,7 @@ fn examine(
   observed = inference.observe(seen, during, known)
   second_guess = if clues.command is none { observed.infer() } else { none }
   inferred = second_guess else Inference { change: first_guess }
-  hit = try work_of(seen, during, inferred.change)
+  hit = try work_of(seen, during, inferred.change, known)
   hit_files = Set.of(hit.ids.map(id => seen.entries[id].identity()))
   strays = during.filter(id => {
     entry = seen.entries[id]
@@ -183,8 +184,9 @@ fn examine(
 }
 
 // Returns the part of a burst that one run of `command` accounts for.
-fn work_of(seen: Tree, ids: [Id], command: Change) -> Burst? {
+fn work_of(seen: Tree, ids: [Id], command: Change, known: Evidence) -> Burst? {
   inverse = Inverse(command)
   fitting = ids.filter(id => inverse.explains(seen.entries[id]))
-  if fitting.is_empty() { none } else { Burst(seen, fitting).without_strays(seen) }
+  if fitting.is_empty() { return none }
+  Burst(seen, fitting).without_strays(seen, branch => bears_mark(seen, branch.ids, inverse, known))
 }

@@ -1,4 +1,5 @@
 import ./samples { Sample, noon }
+import ./stories
 
 const roughly_noon = Clues { around: noon + 5m, within: 1h }
 
@@ -42,6 +43,25 @@ test "a deliberate change a moment before isn't part of it, even to the same mod
   sample.chmod("777", each("bob/bin", "ann/notes/9.txt"), noon - each(200ms, 2s))
   sample.chmod("777", "ann", noon, limit: 15)
   expect found(sample) == ("777", "ann", 15)
+}
+
+test "a loop over the homes is one accident" {
+  var story = stories.Story {}
+  story.mistake(:open_up, each([:ann, :bob, :cat], [:cat, :ann, :bob]), pause: each(60ms, 450ms))
+  survey = story.survey(noon, 1h) else panic("it wasn't found")
+  expect survey.planned() == story.hit.sorted()
+  expect survey.found.hit.ids.size == story.hit.size
+  expect survey.section("DOUBT: it paused").size == 2
+}
+
+test "but a home whose modes don't show the command isn't a turn of the loop" {
+  var story = stories.Story {}
+  story.sample.chmod("u+r", "bob/docs", noon - 300ms)
+  story.sample.add_many("ann/www/private", 9, 0o600)
+  story.mistake(:show, [:ann_www])
+  seen = story.sample.tree()
+  accident = find(seen, Clues { ..roughly_noon, command: change.parse("a+rX") })
+  expect accident.hit.start == noon
 }
 
 test "a stall doesn't split it" {

@@ -139,18 +139,25 @@ fn Burst.pauses(self, seen: Tree) -> List<Duration> {
 }
 
 // Leaves out what one command wouldn't have done along with the rest. A file with several names
-// keeps just one, in the largest branch that has it.
-pub fn Burst.without_strays(self, seen: Tree) -> Burst {
+// keeps just one, in the largest branch that has it. `is_alike` says whether a branch's modes show
+// the command.
+pub fn Burst.without_strays(self, seen: Tree, is_alike: fn(Burst) -> Bool) -> Burst {
   if @ids.size == 1 { return self }
 
   branches = @branches(seen).sorted_by(branch => (-branch.burst.ids.size, branch.burst.start))
   main = branches[0]
   kept = if main.burst.ids.size > 1 {
     related = branches.filter(branch => could_be_operand(seen, branch, main, @start))
-    in_step_with(main, related, main.burst.pauses(seen)[main.burst.ids.size - 2] * 3)
+    usual_pause = main.burst.pauses(seen)[main.burst.ids.size - 2] * 3
+    in_step_with(main, related, usual_pause, branch => {
+      branch.burst.ids.size > 1
+        and seen.depth(branch.top) == seen.depth(main.top)
+        and is_alike(branch.burst)
+    })
   } else {
     // After `chmod 777 *` or `find -type f`, there's only the pace to go by.
-    in_step_with(branches[branches.size / 2], branches, @pauses(seen)[(@ids.size - 2) / 2] * 20)
+    usual_pause = @pauses(seen)[(@ids.size - 2) / 2] * 20
+    in_step_with(branches[branches.size / 2], branches, usual_pause, _ => false)
   }
 
   var met = Set<(Int, Int)>(), ids = List<Id>()
@@ -171,16 +178,28 @@ fn could_be_operand(seen: Tree, branch: Branch, main: Branch, start: Moment) -> 
     or (parent is some(folder) and seen.entries[folder].changed >= start)
 }
 
-// Returns the branches that lead up to `main` or follow on from it, with no unusual pause.
-fn in_step_with(main: Branch, branches: [Branch], usual_pause: Duration) -> List<Branch> {
+// Returns the branches that lead up to `main` or follow on from it, with no unusual pause. A loop
+// may do other work between its turns, so a branch that looks like another turn can take longer.
+fn in_step_with(
+  main: Branch,
+  branches: [Branch],
+  usual_pause: Duration,
+  is_another_turn: fn(Branch) -> Bool,
+) -> List<Branch> {
   patience = max(shortest_patience, usual_pause)
   var from = main.burst.start, to = main.burst.end
   for branch in reverse branches.sorted_by(branch => branch.burst.end) {
-    if from - branch.burst.end <= patience { from = min(from, branch.burst.start) }
+    gap = from - branch.burst.end
+    if gap <= patience or (gap <= longest_pause and is_another_turn(branch)) {
+      from = min(from, branch.burst.start)
+    }
   }
 
   for branch in branches.sorted_by(branch => branch.burst.start) {
-    if branch.burst.start - to <= patience { to = max(to, branch.burst.end) }
+    gap = branch.burst.start - to
+    if gap <= patience or (gap <= longest_pause and is_another_turn(branch)) {
+      to = max(to, branch.burst.end)
+    }
   }
 
   branches.filter(branch => from <= branch.burst.start and branch.burst.end <= to)
@@ -191,4 +210,23 @@ pub fn Burst.scope(self, seen: Tree) -> Id {
   var scope = @ids[0]
   for id in @ids { scope = seen.common_ancestor(scope, id) }
   scope
+}
+
+pub data Pause { next: Id, length: Duration }
+
+// Returns the pauses at which one command may have ended and another begun: any stall, and any
+// long wait between two branches.
+pub fn Burst.seams(self, seen: Tree) -> List<Pause> {
+  tops =
+    Set.of(@branches(seen).filter(branch => branch.burst.ids.size > 1).map(branch => branch.top))
+  var seams = List<Pause>()
+  for at in 1..@ids.size {
+    next = @ids[at]
+    length = pause(seen, @ids[at - 1], next)
+    if length > longest_pause or (length > shortest_patience and tops.has(next)) {
+      seams.push(Pause { next, length })
+    }
+  }
+
+  seams
 }

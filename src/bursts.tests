@@ -10,7 +10,7 @@ fn bursts_in(sample: Sample) -> List<List<Text>> {
 fn core_of(sample: Sample) -> List<Text> {
   seen = sample.tree()
   [burst] = find(seen) else panic("expected one burst")
-  burst.without_strays(seen).paths(seen)
+  burst.without_strays(seen, _ => true).paths(seen)
 }
 
 fn small() -> Sample {

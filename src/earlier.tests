@@ -74,5 +74,6 @@ test "whatever was done on purpose before, the plan has none of it" (
 
   too_early = survey.planned().filter(path => story.sample.entry(path).changed < noon)
   if not looks_like_a_stall { expect too_early == [] }
+  expect too_early.is_empty() == survey.section("DOUBT: it paused").is_empty()
   if command.is_blatant { expect files.all(path => survey.planned().has(path)) }
 }

@@ -1,8 +1,10 @@
 // Acts out accidents in a sample tree, and remembers what really happened.
+import zone
 import ./accident { Accident, Clues }
 import ./plan { Step }
 import ./reach { Reach }
 import ./samples { Sample, noon }
+import ./summary
 import ./tree { Tree }
 
 pub table Place | path: Str {
@@ -83,6 +85,14 @@ pub fn Story.survey(self, around: Moment, within: Duration) -> Survey? {
 }
 
 pub fn Survey.planned(self) -> List<Text> { @steps.map(step => @seen.path(step.id)) }
+
+// Returns the items under the heading in the plan's comment that begins with `title`.
+pub fn Survey.section(self, title: Str) -> List<Text> {
+  lines = summary.of_plan(@seen, @found, @extent, @steps, zone.Zone.new_utc())
+  heading = lines.find_where(line => line.starts_with(title)) else return []
+  rest = lines[heading + 1..]
+  copy rest[..rest.find_where(line => line.is_empty()) else rest.size]
+}
 
 pub table Wait | time: Duration {
   no_wait      | 1ms

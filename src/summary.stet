@@ -1,7 +1,7 @@
 // Tells the story of the accident, for the top of the plan.
 import zone { Zone }
 import ./accident { Accident, NotFound }
-import ./bursts { Burst }
+import ./bursts { Burst, Pause }
 import ./mode
 import ./placement { Placed }
 import ./plan { Grade, Step }
@@ -18,6 +18,11 @@ pub fn of_plan(
   local: Zone,
 ) -> List<Text> {
   var lines = story(seen, found, extent, local)
+  add_section(
+    edit lines,
+    "DOUBT: it paused. If what came before a pause was done on purpose, delete its lines:",
+    found.hit.seams(seen).map(pause => describe_pause(seen, pause, local)),
+  )
   add_section(edit lines, "Not reached:", unreached_places(seen, extent))
   add_section(
     edit lines,
@@ -132,6 +137,11 @@ pub fn entries(count: Int) -> Text { count.with_noun("entry", "entries") }
 
 fn describe(seen: Tree, burst: Burst, local: Zone) -> Text {
   "{entries(burst.ids.size)} at {quote(seen.path(burst.scope(seen)))}, {clock_time(burst.start, local)}"
+}
+
+fn describe_pause(seen: Tree, pause: Pause, local: Zone) -> Text {
+  resumed = clock_time(seen.entries[pause.next].changed, local)
+  "{pause.length.float_seconds().to_fixed(3)} s before {quote(seen.path(pause.next))}, {resumed}"
 }
 
 fn with_mode(seen: Tree, id: Id) -> Text {

@@ -51,6 +51,17 @@ pub fn Tree.ids_where(self, is_wanted: fn(Id) -> Bool) -> List<Id> {
 // Whether `id` is `folder`, or lies below it.
 pub fn Tree.holds(self, folder: Id, id: Id) -> Bool { folder <= id < @ends[folder] }
 
+// Returns the number of folders above the entry.
+pub fn Tree.depth(self, id: Id) -> Int {
+  var depth = 0, at = id
+  while @entries[at].parent is some(parent) {
+    depth += 1
+    at = parent
+  }
+
+  depth
+}
+
 // Returns the innermost entry that holds both.
 pub fn Tree.common_ancestor(self, first: Id, second: Id) -> Id {
   var folder = first
