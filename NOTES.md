@@ -19,6 +19,8 @@
 5. No file's name can make the plan run a command, or change some other file.
 6. If part of the tree couldn't be read, the survey says so.
 7. An entry whose mode shows the accident never serves as an untouched relative.
+8. Each entry whose mode shows the accident has a step, or the plan's comment names it or a folder
+   above it as left out.
 
 ## Other rules
 - A burst is a run of status changes with no pause over 0.5 s. It goes on across a stall of up to
@@ -30,6 +32,9 @@
 - A burst of one file is never taken for a recursive change. A burst of one folder can be.
 - There's one accident to a plan. Of several bursts, it's the one that altered the most modes, most
   strangely, nearest to the time. The rest are listed, and a close call is marked DOUBT.
+- What may be a part of the accident but has no step is listed as a DOUBT: the rest of its burst, a
+  burst like it, and an entry that has changed since and whose mode is out of place, if it's in the
+  command's path or that mode is one that the accident left.
 - A relative is older than the accident. It's also clear of any other burst that shows the same
   command or a blatant one, up to an hour beyond the time given, and of what was written
   in that burst's folder since. Beyond that hour, a burst is taken to have been on purpose.

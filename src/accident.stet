@@ -20,10 +20,9 @@ pub data Clues {
 pub data Reading { burst: Burst, command: Change?, plausibility: F64 }
 
 pub data Accident {
-  hit: Burst,        // the entries whose last change was the command's
-  strays: List<Id>,  // those that changed meanwhile, but can't have been
-  // Its own burst, and the others that look like it. Any of these may be a part of it.
-  suspects: List<Burst>,
+  hit: Burst,          // the entries whose last change was the command's
+  burst: Burst,        // all that changed along with them
+  alike: List<Burst>,  // the other bursts that may be a part of it
   inference: Inference,
   evidence: Evidence,
   others: List<Reading>,  // the other mode changes near that time, most plausible first
@@ -164,17 +163,11 @@ fn examine(
   second_guess = if clues.command is none { observed.infer() } else { none }
   inferred = second_guess else Inference { change: first_guess }
   hit = try work_of(seen, during, inferred.change, known)
-  hit_files = Set.of(hit.ids.map(id => seen.entries[id].identity()))
-  strays = during.filter(id => {
-    entry = seen.entries[id]
-    hit.start <= entry.changed <= hit.end and not hit_files.has(entry.identity())
-  })
-
   is_striking = observed.are_striking(inferred.change)
   Accident {
     hit,
-    strays,
-    suspects,
+    burst,
+    alike,
     inference: inferred,
     evidence: known,
     others: [],

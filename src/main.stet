@@ -144,6 +144,12 @@ fn survey(scanned: Scan, top: Str, clues: Clues, local: Zone) -> Outcome {
   tell(
     "chmod -R {found.inference.change.spelling()} on {quote(seen.path(extent.scope))}: planned {summary.entries(steps.size)}, {doubtful.with_commas()} doubtful"
   )
+  if not extent.left_out.is_empty() {
+    tell(
+      "left out {summary.entries(extent.left_out.size)} that may have been hit too. The plan says where"
+    )
+  }
+
   if found.is_contested { tell(contested) }
   :planned
 }

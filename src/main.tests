@@ -97,3 +97,17 @@ test "bad input is refused" with scenarios {
     expect result.stderr.contains(complaint)
   })
 }
+
+test "a like change that's left out is a doubt, in the plan and on the terminal" with scenarios {
+  after_accident(() => {
+    chmod(["club/web", "club/web/index.html"], 0o777)
+    result = run_command("club --around now --within 1m")
+    expect result.exit_code == 0
+    expect result.stderr.ends_with(
+      "left out 3 entries that may have been hit too. The plan says where\n"
+    )
+    expect result.stdout.contains("survey again at their time:\n#   0777  3 entries at 'docs', ")
+    expect steps_in(result.stdout)
+      == ["medium 0777 0755 'web'", "medium 0777 0644 'web/index.html'"]
+  })
+}

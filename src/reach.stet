@@ -8,24 +8,40 @@ pub data Reach {
   unreached: List<Id> = [],      // These lie in the scope, and were last changed before it.
   changed_since: List<Id> = [],  // These may have been hit, but a later change hides that.
   created_since: List<Id> = [],  // These weren't hit, but seem to have copied a mode that was.
+  strays: List<Id> = [],         // These are in its burst, but their modes aren't its doing.
+  left_out: List<Id> = [],       // These may be a part of it, at another time or in another place.
 }
 
 pub fn measure(seen: Tree, found: Accident) -> Reach {
   inverse = Inverse(found.inference.change)
-  var reach = Reach { scope: scope_of(seen, found, inverse) }
-  var accounted_for = Set.of((found.hit.ids + found.strays).map(id => seen.entries[id].identity()))
-  for id in seen.ids_where(id => seen.holds(reach.scope, id)) {
-    entry = seen.entries[id]
-    if entry.changed < found.hit.start {
+  scope = scope_of(seen, found, inverse)
+  own_burst = Set.of(found.burst.ids)
+  alike = Set.of(found.alike.flat_map(burst => burst.ids))
+  alike_modes = Set.of(alike.map(id => seen.entries[id].mode))
+  var reach = Reach { scope }
+  var planned_files = Set.of(found.hit.ids.map(id => seen.entries[id].identity()))
+  for id, entry in seen.entries {
+    if planned_files.has(entry.identity()) { continue }
+
+    fits = inverse.explains(entry)
+    is_in_reach = seen.holds(scope, id)
+      and entry.changed >= found.hit.start
+      and is_on_the_way(seen, found, scope, id)
+    if is_in_reach and fits and not is_younger(entry, found) {
+      reach.changed_since.push(id)
+      planned_files.add(entry.identity())
+    } else if own_burst.has(id) and not fits {
+      reach.strays.push(id)
+    } else if own_burst.has(id) or alike.has(id) {
+      reach.left_out.push(id)
+    } else if is_younger(entry, found) {
+      if is_in_reach and fits and is_out_of_place(seen, found, id) { reach.created_since.push(id) }
+    } else if (fits or is_in_reach or alike_modes.has(entry.mode))
+        and not found.evidence.is_untouched[id]
+        and is_out_of_place(seen, found, id) {
+      reach.left_out.push(id)  // A later write has hidden its time, but its mode gives it away.
+    } else if seen.holds(scope, id) and entry.changed < found.hit.start {
       reach.unreached.push(id)
-    } else if inverse.explains(entry)
-        and is_on_the_way(seen, found, reach.scope, id)
-        and accounted_for.add(entry.identity()) {
-      if not is_younger(entry, found) {
-        reach.changed_since.push(id)
-      } else if is_out_of_place(seen, found, id) {
-        reach.created_since.push(id)
-      }
     }
   }
 

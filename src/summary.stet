@@ -23,11 +23,16 @@ pub fn of_plan(
     "DOUBT: it paused. If what came before a pause was done on purpose, delete its lines:",
     found.hit.seams(seen).map(pause => describe_pause(seen, pause, local)),
   )
+  add_section(
+    edit lines,
+    "DOUBT: these may be a part of it, and have no steps. To plan them, survey again at their time:",
+    places(seen, extent.left_out, local),
+  )
   add_section(edit lines, "Not reached:", unreached_places(seen, extent))
   add_section(
     edit lines,
     "Left out, as they changed meanwhile but not by this command:",
-    found.strays.map(id => with_mode(seen, id)),
+    places(seen, extent.strays, local),
   )
   add_section(
     edit lines,
@@ -36,7 +41,7 @@ pub fn of_plan(
   )
   add_section(
     edit lines,
-    "Other mode changes near that time, which aren't in this plan:",
+    "Other mode changes near that time:",
     found.others.filter_map(
       other => "chmod {(try other.command).spelling()}: {describe(seen, other.burst, local)}"
     ),
@@ -137,6 +142,14 @@ pub fn entries(count: Int) -> Text { count.with_noun("entry", "entries") }
 
 fn describe(seen: Tree, burst: Burst, local: Zone) -> Text {
   "{entries(burst.ids.size)} at {quote(seen.path(burst.scope(seen)))}, {clock_time(burst.start, local)}"
+}
+
+// A folder stands for all of the `ids` that are below it.
+fn places(seen: Tree, ids: [Id], local: Zone) -> List<Text> {
+  if ids.is_empty() { return [] }
+  Burst(seen, ids).branches(seen).map(branch => {
+    "{mode.octal(seen.entries[branch.top].mode)}  {describe(seen, branch.burst, local)}"
+  })
 }
 
 fn describe_pause(seen: Tree, pause: Pause, local: Zone) -> Text {
