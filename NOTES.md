@@ -51,6 +51,9 @@
 - It reads the first 512 bytes of each file, which may update access times. It prints none of them.
 - A key or other secret is never proposed as readable by everyone if its owner-only form fits,
   even on a listing's word.
+- The evidence is divided, whatever else there is, if a listing gives another mode that fits. With no
+  listing, it's divided if a quarter of the entry's untouched siblings do. Those are the entries in
+  its folder with its role and extension, and only its owner's if there are any.
 - A listed mode that doesn't fit the command can't be proposed, so it just makes the entry doubtful.
 - A file gets a set-ID bit back only from a listing, and only if it hasn't changed since the accident.
 - A listing that can't be matched to one place in the tree is an error. One that was saved after the

@@ -68,10 +68,26 @@ pub fn Opinion.has_own_siblings(self) -> Bool {
   @witnesses.any(witness => witness.circle is :own_siblings)
 }
 
+// Returns the modes of the entry's untouched siblings: its owner's, if there are any.
+pub fn Opinion.siblings(self) -> Votes {
+  closest = @witnesses.last_where(witness => witness.circle is :siblings | :own_siblings)
+  if closest is some(witness) { witness.seen } else { Votes() }
+}
+
+// Returns the modes that are too well attested to be outweighed, however the weights come out.
+pub fn Opinion.attested(self) -> List<Mode> {
+  if not @listed.is_empty() { return @listed }
+  siblings = @siblings()
+  total = siblings.total()
+  siblings.items.filter(vote => 4.0 * vote.weight >= total).map(vote => vote.mode)
+}
+
 // However well its relatives agree, an entry may have been the exception.
 const exception_share = 0.01
 
 pub fn Evidence.opinion(self, seen: Tree, id: Id) -> Opinion {
+  claim result.listed == @listed(id)
+
   entry = seen.entries[id]
   relatives.Belief { votes: learned, witnesses } = take @relatives.belief(seen, id)
   var belief = learned

@@ -47,6 +47,22 @@ pub fn make(seen: Tree, found: Accident, extent: Reach) -> List<Step> {
   claim every step in result { seen.entries[step.id].changed >= found.hit.start }
   claim every step in result { is_cautious(step) }
 
+  // These two start from what the listings and the siblings say, and not from any weights.
+  claim every step in result {
+    every listed in found.evidence.listed(step.id) {
+      heeds(step, listed, seen.entries[step.id], found.inference.change)
+    }
+  }
+
+  claim every step in result {
+    siblings = found.evidence.opinion(seen, step.id).siblings()
+    every vote in siblings.items {
+      if found.evidence.listed(step.id).is_empty() and 4.0 * vote.weight >= siblings.total() {
+        heeds(step, vote.mode, seen.entries[step.id], found.inference.change)
+      }
+    }
+  }
+
   inverse = Inverse(found.inference.change)
   hit = Set.of(found.hit.ids)
   uncertain = Set.of(extent.changed_since)
@@ -73,6 +89,14 @@ pub spec fn is_cautious(step: Step) -> Bool {
     mode.exposure(step.former) <= mode.exposure(each.mode)
       and (each.mode == step.former or step.grade is :doubtful)
   }
+}
+
+// If `other` could have been the entry's mode, the step proposes it, or else is marked and proposes
+// one that's more private.
+pub spec fn heeds(step: Step, other: Mode, entry: Entry, command: Change) -> Bool {
+  command.apply(other, entry.is_folder()) != entry.mode
+    or step.former == other
+    or (step.grade is :doubtful and mode.exposure(step.former) <= mode.exposure(other))
 }
 
 fn doubts_about(
@@ -119,7 +143,10 @@ fn propose(
     if choice.is_in_the_running(each, supported) { result.candidates.has(each) }
   }
 
-  candidates = with_suggestions(entry, command, supported, doubts)
+  claim every other in opinion.attested() { heeds(result, other, entry, command) }
+
+  suggested = doubts.map(doubt => doubt.suggested_mode(entry)) + opinion.attested()
+  candidates = with_suggestions(entry, command, supported, suggested)
   chosen = choice.choose(candidates) else panic("there's at least the best")
   witness: Witness? = copy opinion.witnesses.last_where(each => each.count_for(chosen.mode) > 0.0)
   grade: Grade = if chosen.is_divided or not doubts.is_empty() {
@@ -143,12 +170,12 @@ spec fn all_lead_to(entry: Entry, command: Change, candidates: [Candidate]) -> B
   every each in candidates { command.apply(each.mode, entry.is_folder()) == entry.mode }
 }
 
-// The mode that a doubt suggests is as good as the best, provided that it fits.
+// A suggested mode is as good as the best, provided that it fits.
 fn with_suggestions(
   entry: Entry,
   command: Change,
   supported: [Candidate],
-  doubts: [Doubt],
+  suggested: [Mode],
 ) -> List<Candidate> {
   proved require all_lead_to(entry, command, supported)
   claim all_lead_to(entry, command, result)
@@ -158,9 +185,17 @@ fn with_suggestions(
     }
   }
 
+  claim every other in suggested {
+    if command.apply(other, entry.is_folder()) == entry.mode {
+      any each in result {
+        each.mode == other and choice.is_in_the_running(each, result)
+      }
+    }
+  }
+
   best = supported.max_by(each => each.support) else panic("only entries that fit are planned")
-  suggestions = doubts
-    .map(doubt => Candidate { mode: doubt.suggested_mode(entry), support: best.support })
+  suggestions = suggested
+    .map(other => Candidate { mode: other, support: best.support })
     .filter(each => command.apply(each.mode, entry.is_folder()) == entry.mode)
   supported + suggestions
 }

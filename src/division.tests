@@ -1,0 +1,139 @@
+// Rule 4, from the disk to the step: siblings or listings that disagree end in a doubt, and in the
+// more private mode, whatever the rest of the tree says.
+import ./accident
+import ./change
+import ./mode { Mode }
+import ./placement { Placed }
+import ./plan { Step }
+import ./reach
+import ./role { Role }
+import ./samples { Sample, noon }
+
+// Each is within the next, so which is the more private doesn't depend on our ranking.
+table Audience | mode: Mode {
+  owner        | 0o600
+  group_reads  | 0o640
+  all_read     | 0o644
+  group_writes | 0o664
+}
+
+type Count = Int where 0 <= it <= 12
+
+// The rest of the tree, which may pull either way.
+data Crowd { audience: Audience, namesakes: Count, strangers: Count, neighbors: Count }
+
+const subject = "ann/docs/a.txt"
+
+fn with_crowd(crowd: Crowd, its_role: Role = :plain) -> Sample {
+  var sample = Sample()
+  sample.add(subject, 0o644, its_role)
+  for number in 0..crowd.namesakes {
+    sample.add("home{number}/a.txt", crowd.audience.mode, its_role)
+  }
+
+  sample.add_many("public/", crowd.strangers * 5, crowd.audience.mode)
+  for number in 0..crowd.neighbors { sample.add("ann/docs/z{number}.md", crowd.audience.mode) }
+  sample
+}
+
+// The accident is stopped right after the subject.
+fn step_after_accident(take sample: Sample, listings: [List<(Text, Mode)>] = []) -> Step {
+  sample.chmod("777", "ann/docs", noon, limit: 2)
+  seen = sample.tree()
+  placed = listings.map(items => Placed {
+    name: "old",
+    saved: samples.last_year,
+    folder: 0,
+    modes: Map.of(items, ((path, listed)) => (samples.id_of(seen, path), listed)),
+  })
+
+  clues = accident.Clues {
+    around: noon,
+    within: 1h,
+    command: change.parse("777"),
+    listings: placed,
+  }
+
+  found = accident.find(seen, clues)
+  step = plan.make(seen, found, reach.measure(seen, found)).pop() else panic("there's no plan")
+  expect seen.path(step.id) == subject
+  step
+}
+
+test "a mode that a quarter of the siblings have is never overruled" (
+  siblings: List<Audience>,
+  are_its_owners: Bool,
+  crowd: Crowd,
+) {
+  var sample = with_crowd(crowd)
+  present = siblings.first_items(20)
+  for number, sibling in present {
+    sample.add("ann/docs/b{number}.txt", sibling.mode, owner: if are_its_owners { 0 } else { 1 })
+  }
+
+  step = step_after_accident(sample)
+  for audience in present {
+    if 4 * present.count(other => other == audience) < present.size { continue }
+    expect (step.former & ~audience.mode) == 0
+    if step.former != audience.mode { expect step.grade is :doubtful }
+  }
+}
+
+test "two private siblings of eight are heard, though files of that name are public elsewhere" {
+  var sample = with_crowd(Crowd { audience: :all_read, namesakes: 12, strangers: 0, neighbors: 0 })
+  sample.add_many("ann/docs/open", 6, 0o644)
+  sample.add_many("ann/docs/shut", 2, 0o600)
+  step = step_after_accident(sample)
+  expect (step.former, step.grade) == (0o600, :doubtful)
+}
+
+// `mistakes` says how wrong it is about the untouched files in public/.
+data Listing { says: Audience, mistakes: Count }
+
+fn Listing.items(self, crowd: Crowd) -> List<(Text, Mode)> {
+  wrong = List.filled_by(
+    min(@mistakes, crowd.strangers) * 5,
+    number => ("public/{number}.txt", Mode(0o700)),
+  )
+  wrong + [(Text(subject), @says.mode)]
+}
+
+test "nor is a listing, however stale or outnumbered" (listings: List<Listing>, crowd: Crowd) {
+  given = listings.first_items(8)
+  step = step_after_accident(with_crowd(crowd), given.map(listing => listing.items(crowd)))
+  for listing in given {
+    expect (step.former & ~listing.says.mode) == 0
+    if step.former != listing.says.mode { expect step.grade is :doubtful }
+  }
+}
+
+test "one private listing is heard against six" {
+  crowd = Crowd { audience: :all_read, namesakes: 0, strangers: 0, neighbors: 0 }
+  listings = List.filled(6, [(Text(subject), Mode(0o644))].map(item => item))
+    + [[(Text(subject), Mode(0o600))]]
+  step = step_after_accident(with_crowd(crowd), listings)
+  expect (step.former, step.grade) == (0o600, :doubtful)
+}
+
+// A survey that doubted everything, or always chose 600, would pass the tests above.
+test "evidence that agrees makes no doubt" (crowd: Crowd, more_siblings: Count, listings: Count) {
+  var sample = with_crowd(crowd)
+  sample.add_many("ann/docs/b", 5 + more_siblings, crowd.audience.mode)
+  true_listing = Listing { says: crowd.audience, mistakes: 0 }.items(crowd)
+  step = step_after_accident(sample, List.filled(listings % 3, true_listing))
+  expect (step.former, step.grade) == (crowd.audience.mode, :high)
+}
+
+test "a secret is never opened to everyone, whatever the evidence" (
+  siblings: List<Audience>,
+  listings: List<Listing>,
+  crowd: Crowd,
+) {
+  var sample = with_crowd(crowd, :secret)
+  for number, sibling in siblings.first_items(20) {
+    sample.add("ann/docs/b{number}.txt", sibling.mode, :secret)
+  }
+
+  step = step_after_accident(sample, listings.first_items(4).map(listing => listing.items(crowd)))
+  expect (step.former & 0o007) == 0
+}
