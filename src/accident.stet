@@ -46,6 +46,10 @@ pub fn find(seen: Tree, clues: Clues) -> Accident {
       and clues.around - clues.within <= result.hit.end
   }
 
+  claim if succeeds {
+    result.hit.is_sound(seen) and has_clean_evidence(result, seen)
+  }
+
   all = bursts.find(seen)
   near = bursts_near(all, clues)
   latest = near.last() else fail NotFound { others: [] }
@@ -74,6 +78,16 @@ pub fn find(seen: Tree, clues: Clues) -> Accident {
   }
 
   fail NotFound { others: readings.map(reading => reading.burst) }
+}
+
+// The relatives are older than the accident, and none is in a burst that may be a part of it.
+spec fn has_clean_evidence(found: Accident, seen: Tree) -> Bool {
+  suspicion.are_cleared(
+    seen,
+    found.evidence.is_untouched,
+    found.hit.start,
+    [found.burst] + found.alike,
+  )
 }
 
 fn distance(burst: Burst, clues: Clues) -> Duration {
@@ -153,6 +167,8 @@ fn examine(
   first_known: Evidence,
   clues: Clues,
 ) -> Accident? {
+  claim if result is some(found) { found.hit.is_sound(seen) and has_clean_evidence(found, seen) }
+
   rough = try work_of(seen, burst.ids, first_guess, first_known)
   listings = clues.listings.filter(listing => not listing.echoes(rough, seen))
   suspects = [copy burst] + alike
@@ -178,6 +194,13 @@ fn examine(
 
 // Returns the part of a burst that one run of `command` accounts for.
 fn work_of(seen: Tree, ids: [Id], command: Change, known: Evidence) -> Burst? {
+  claim if result is some(work) { work.is_sound(seen) }
+  claim every start: Moment {
+    if result is some(work) and ids.all(id => start <= seen.entries[id].changed) {
+      start <= work.start
+    }
+  }
+
   inverse = Inverse(command)
   fitting = ids.filter(id => inverse.explains(seen.entries[id]))
   if fitting.is_empty() { return none }

@@ -16,8 +16,18 @@ const longest_pause = 500ms
 // A command takes no longer than this to go on to its next operand, unless it's slow throughout.
 const shortest_patience = 50ms
 
+// None of its entries was changed before its start.
+pub spec fn Burst.is_sound(self, seen: Tree) -> Bool {
+  every id in @ids {
+    id < seen.entries.size and @start <= seen.entries[id].changed
+  }
+}
+
 pub fn Burst.new(seen: Tree, ids: [Id]) -> Burst {
   require not ids.is_empty()
+  claim result.is_sound(seen)
+  claim every id in result.ids { ids.has(id) }
+  claim any id in result.ids { seen.entries[id].changed == result.start }
 
   in_order = ids.sorted_by(id => (seen.entries[id].changed, id))
   Burst {
@@ -121,8 +131,16 @@ pub fn Burst.is_resumed_by(self, next: Burst, seen: Tree) -> Bool {
 pub data Branch { top: Id, burst: Burst }
 
 pub fn Burst.branches(self, seen: Tree) -> List<Branch> {
+  claim every branch in result {
+    every id in branch.burst.ids { @ids.has(id) }
+  }
+
   var groups = List<List<Id>>()
   for id in @ids.sorted() {
+    invariant every group in groups {
+      every member in group { @ids.has(member) }
+    }
+
     if edit groups.last() is some(group) and seen.holds(group[0], id) {
       group.push(id)
     } else {
@@ -142,6 +160,9 @@ fn Burst.pauses(self, seen: Tree) -> List<Duration> {
 // keeps just one, in the largest branch that has it. `is_alike` says whether a branch's modes show
 // the command.
 pub fn Burst.without_strays(self, seen: Tree, is_alike: fn(Burst) -> Bool) -> Burst {
+  claim every id in result.ids { @ids.has(id) }
+  claim if @is_sound(seen) { result.is_sound(seen) and @start <= result.start }
+
   if @ids.size == 1 { return self }
 
   branches = @branches(seen).sorted_by(branch => (-branch.burst.ids.size, branch.burst.start))
@@ -186,6 +207,8 @@ fn in_step_with(
   usual_pause: Duration,
   is_another_turn: fn(Branch) -> Bool,
 ) -> List<Branch> {
+  claim every branch in result { branches.has(branch) }
+
   patience = max(shortest_patience, usual_pause)
   var from = main.burst.start, to = main.burst.end
   for branch in reverse branches.sorted_by(branch => branch.burst.end) {

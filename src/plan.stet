@@ -45,6 +45,10 @@ pub fn make(seen: Tree, found: Accident, extent: Reach) -> List<Step> {
   }
 
   claim every step in result { seen.entries[step.id].changed >= found.hit.start }
+  claim if found.hit.is_sound(seen) {
+    every id in found.hit.ids { result.any(step => step.id == id) }
+  }
+
   claim every step in result { is_cautious(step) }
 
   // These two start from what the listings and the siblings say, and not from any weights.
@@ -65,9 +69,15 @@ pub fn make(seen: Tree, found: Accident, extent: Reach) -> List<Step> {
 
   inverse = Inverse(found.inference.change)
   hit = Set.of(found.hit.ids)
-  uncertain = Set.of(extent.changed_since)
+  uncertain = Set.of(extent.changed_since.filter(id => not hit.has(id)))
   var steps = List<Step>()
   for id, entry in seen.entries {
+    invariant every done in 0..id {
+      if hit.has(done) and seen.entries[done].changed >= found.hit.start {
+        steps.any(step => step.id == done)
+      }
+    }
+
     if entry.changed < found.hit.start or not (hit.has(id) or uncertain.has(id)) { continue }
 
     opinion = found.evidence.opinion(seen, id)

@@ -13,6 +13,11 @@ pub data Reach {
 }
 
 pub fn measure(seen: Tree, found: Accident) -> Reach {
+  // Nothing in its burst, or in one like it, is passed over in silence.
+  claim every id in 0..seen.entries.size {
+    if is_suspect(found, id) { is_accounted_for(seen, found, result, id) }
+  }
+
   inverse = Inverse(found.inference.change)
   scope = scope_of(seen, found, inverse)
   own_burst = Set.of(found.burst.ids)
@@ -21,6 +26,18 @@ pub fn measure(seen: Tree, found: Accident) -> Reach {
   var reach = Reach { scope }
   var planned_files = Set.of(found.hit.ids.map(id => seen.entries[id].identity()))
   for id, entry in seen.entries {
+    invariant every file in planned_files {
+      has_file(seen, found.hit.ids + reach.changed_since, file)
+    }
+
+    invariant every done in 0..id {
+      if own_burst.has(done) or alike.has(done) {
+        reach.left_out.has(done)
+          or reach.strays.has(done)
+          or planned_files.has(seen.entries[done].identity())
+      }
+    }
+
     if planned_files.has(entry.identity()) { continue }
 
     fits = inverse.explains(entry)
@@ -46,6 +63,24 @@ pub fn measure(seen: Tree, found: Accident) -> Reach {
   }
 
   reach
+}
+
+spec fn is_suspect(found: Accident, id: Int) -> Bool {
+  found.burst.ids.has(id) or found.alike.any(burst => burst.ids.has(id))
+}
+
+spec fn is_accounted_for(seen: Tree, found: Accident, reach: Reach, id: Int) -> Bool {
+  reach.left_out.has(id)
+    or reach.strays.has(id)
+    or (seen.entries.get(id) is some(entry)
+      and has_file(seen, found.hit.ids + reach.changed_since, entry.identity()))
+}
+
+// Whether `ids` has the file, under any of its names.
+spec fn has_file(seen: Tree, ids: [Id], file: (Int, Int)) -> Bool {
+  any id in ids {
+    id < seen.entries.size and seen.entries[id].identity() == file
+  }
 }
 
 // The folder that the command was given may have had a file saved in it since. Then it isn't in the
