@@ -93,6 +93,13 @@ fn read_listing(file: cli.File, seen: Tree, top: Str) -> Placed {
 }
 
 fn run(options: Options) -> Outcome {
+  // If part of the tree couldn't be read, the exit code never says that all is well.
+  claim every scanned: Scan {
+    if succeeds and scan.read returned scanned and not scanned.gaps.is_empty() {
+      result is :incomplete | :output_lost
+    }
+  }
+
   local = zone.local(system.time_zone())
   var clues = read_clues(options, local)
   top = io.real_path(options.tree.path())

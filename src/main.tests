@@ -71,6 +71,16 @@ test "a folder that can't be read is reported" with scenarios {
   })
 }
 
+test "so it is if no accident was found, since it may be in there" with scenarios {
+  after_accident(() => {
+    chmod(["club/web"], 0)
+    scenarios.wait(5m)
+    result = run_command("club --around now --within 1m")
+    expect result.exit_code == 3 and result.stdout.is_empty()
+    expect result.stderr.contains("found no sign") and result.stderr.contains("incomplete")
+  })
+}
+
 test "an old listing is used" with scenarios {
   after_accident(() => {
     scenarios.write_file("old", "750 club/docs\n640 club/docs/a.txt\n")

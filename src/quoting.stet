@@ -3,6 +3,9 @@ import system
 
 // Returns the path in single quotes. Awkward bytes are written as \0ooo, which `printf %b` reads.
 pub fn quote(path: Str) -> Text {
+  claim result.size >= 2 and result.bytes[0] == '\'' and result.bytes[result.size - 1] == '\''
+  claim every at in 1..result.size - 1 { is_harmless(result.bytes[at]) }
+
   raw = system.raw_name_bytes(path)
   is_readable = raw.utf8() is some(text) and not text.chars.any(char => char.is_unsafe_to_print())
   inside = escape(raw, keeps_non_ascii: is_readable).into_text()
@@ -10,9 +13,11 @@ pub fn quote(path: Str) -> Text {
   "'{inside}'"
 }
 
+// It can't end the quotes, or end a comment's line.
+spec fn is_harmless(byte: u8) -> Bool { byte != '\'' and byte >= ' ' and byte != 0x7f }
+
 fn escape(raw: [u8], keeps_non_ascii: Bool) -> List<u8> {
-  // Nothing in it can end the quotes, or end a comment's line.
-  claim every byte in result { byte != '\'' and byte >= ' ' and byte != 0x7f }
+  claim every byte in result { is_harmless(byte) }
 
   var escaped = List<u8>()
   for byte in raw {

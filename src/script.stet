@@ -19,6 +19,9 @@ pub fn write<E>(
   steps: [Step],
   add: fn([u8]) fails E,
 ) {
+  // What followed a line break would be outside the comment, and would be run.
+  require summary.all(line => not line.has('\n'))
+
   add("#!/bin/sh\n")
   for line in summary {
     add(if line.is_empty() { "#\n" } else { "# {line}\n" })
