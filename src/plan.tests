@@ -151,8 +151,18 @@ test "whatever is in the tree, the plan has only entries that were hit, and repl
 
   sample.chmod(command.spelling, "ann", noon, limit: 1 + limit % 40)
   seen = sample.tree()
-  found = accident.find(seen, accident.Clues { around: noon, within: 500ms }) catch _ { return }
-  for step in make(seen, found, reach.measure(seen, found)) {
+  found = accident.find(seen, accident.Clues { around: noon, within: 500ms }) catch _ {
+    // A mild command, or one that got no further than the keys, may have left no sign.
+    expect command is not :open_up or limit % 40 < 5
+    return
+  }
+
+  steps = make(seen, found, reach.measure(seen, found))
+  if command is :open_up {
+    expect steps.size == seen.entries.count(entry => entry.changed >= noon)
+  }
+
+  for step in steps {
     entry = seen.entries[step.id]
     expect entry.changed >= noon
     replay = change.parse(found.inference.change.spelling()) else panic("it can't be read back")
