@@ -129,7 +129,7 @@ test "however it stalled or paused, each entry that shows it has a step or is na
 ) {
   story = course.story()
   survey = course.survey(story) else return
-  if not course.command.is_blatant { return }
+  if not course.is_recognizable(survey) { return }
 
   before = stories.homes()
   altered = story.hit.filter(path => story.sample.entry(path).mode != before.entry(path).mode)

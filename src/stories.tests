@@ -152,3 +152,8 @@ pub fn Course.survey(self, story: Story) -> Survey? {
     }
   }
 }
+
+// A umask could have made what a mild command leaves, so we only know its other parts by its name.
+pub fn Course.is_recognizable(self, survey: Survey) -> Bool {
+  @command.is_blatant or survey.found.inference.change.spelling() == @command.spelling
+}

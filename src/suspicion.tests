@@ -80,7 +80,7 @@ test "what a chown touched, after one file was opened up, is still evidence" {
 test "however it stalled or paused, nothing that it altered is evidence" (course: stories.Course) {
   story = course.story()
   survey = course.survey(story) else return
-  if course.command.is_blatant { expect_true_evidence(story, survey) }
+  if course.is_recognizable(survey) { expect_true_evidence(story, survey) }
 }
 
 test "an entry that isn't untouched has no say in the evidence" (
