@@ -87,6 +87,15 @@ test "two private siblings of eight are heard, though files of that name are pub
   expect (step.former, step.grade) == (0o600, :doubtful)
 }
 
+test "so are two of its owner's, among many that belong to others" {
+  var sample = with_crowd(Crowd { audience: :all_read, namesakes: 12, strangers: 0, neighbors: 0 })
+  sample.add_many("ann/docs/open", 6, 0o644)
+  sample.add_many("ann/docs/shut", 2, 0o600)
+  sample.add_many("ann/docs/theirs", 20, 0o644, owner: 1)
+  step = step_after_accident(sample)
+  expect (step.former, step.grade) == (0o600, :doubtful)
+}
+
 // `mistakes` says how wrong it is about the untouched files in public/.
 data Listing { says: Audience, mistakes: Count }
 

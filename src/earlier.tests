@@ -17,6 +17,13 @@ test "nor is a change to its folder alone" {
   expect story.survey(noon, 2s)?.planned() == story.hit
 }
 
+test "nor is a like change above it, which was stopped before it got to its folder" {
+  var story = Story {}
+  story.sample.chmod("777", "ann", noon - 5s, limit: 5)
+  story.mistake(:open_up, [:ann_pictures])
+  expect story.survey(noon, 2s)?.planned() == story.hit
+}
+
 test "nor is a milder command on its folder, which its modes would fit" {
   var story = Story {}
   story.sample.chmod("a+w", "ann", noon - 5s)

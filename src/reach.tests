@@ -96,10 +96,11 @@ test "an operand that was written since is named, though it's outside the comman
 
 test "so is a file whose mode is like those of a burst that's left out" {
   var story = Story {}
-  story.mistake(:let_write, [:ann], stall_after: 1, stall: 12s)
+  story.mistake(:let_write, each([stories.Place.ann], [:bob, :ann]), stall_after: 1, stall: 12s)
   story.sample.write("ann/docs/0.txt", noon + 1m)
   survey = story.survey(noon, 2s) else panic("it wasn't found")
   expect story.named_in(survey).has("ann/docs/0.txt")
+  expect survey.extent.left_out.has(samples.id_of(survey.seen, "ann/docs/0.txt"))
 }
 
 test "and so is an odd mode in its path, as what's left may suggest the wrong command" {
@@ -155,7 +156,17 @@ test "whatever the command, if it ran straight through, the plan has just the en
   }
 
   story.mistake(command, apart, limit: 90 - limit % 80)
+  expect_whole_plan(story, command, apart)
+}
 
+test "but one that was stopped just as it began an operand may leave that out" {
+  var story = Story {}
+  command = each(stories.Command.show, :open_up)
+  story.mistake(command, [:bob_www, :ann_www, :cat], limit: 21)
+  expect_whole_plan(story, command, [:bob_www, :ann_www, :cat])
+}
+
+fn expect_whole_plan(story: Story, command: stories.Command, operands: [stories.Place]) {
   seen = story.sample.tree()
   clues = accident.Clues { around: noon, within: 1h, command: change.parse(command.spelling) }
   found = accident.find(seen, clues)
@@ -165,7 +176,7 @@ test "whatever the command, if it ran straight through, the plan has just the en
 
   // If it was stopped just as it began an operand, that's a lone change, which could be anyone's.
   for path in story.hit.filter(path => not planned.has(path)) {
-    expect path == story.hit.last() and apart.any(place => place.path == path)
+    expect path == story.hit.last() and operands.any(place => place.path == path)
     is_unaltered = story.sample.entry(path).mode == stories.homes().entry(path).mode
     expect is_unaltered or extent.left_out.has(samples.id_of(seen, path))
   }
