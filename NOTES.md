@@ -9,7 +9,12 @@
   made itself, in the same place and the same instant, can't be told from the command's own. Nor can
   the same command on a folder above it in the 10 s before, which looks like a stall, or on a folder
   at the same depth in the 0.5 s before, which looks like a loop. We plan those as one accident, and
-  the plan's comment names each such pause as a DOUBT.
+  the plan's comment names each such pause as a DOUBT. If two like changes in one burst are at
+  different depths, we plan the larger, though it may be the earlier, and name the other as a DOUBT.
+- **Is a command that stalled for over 10 s still one accident?** It looks like two commands, the
+  first perhaps on purpose. We plan one part. An earlier part is left out and named as a DOUBT, and a
+  later one is named too, or planned as doubtful if it's in the command's path.
+- **How many siblings make the evidence "divided"?** We say a quarter, or any one listing.
 
 ## Rules that must always hold
 1. The survey changes nothing. It writes a plan, and applies none of it.
@@ -36,8 +41,8 @@
   burst like it, and an entry that has changed since and whose mode is out of place, if it's in the
   command's path or that mode is one that the accident left.
 - A relative is older than the accident. It's also clear of any other burst that shows the same
-  command or a blatant one, up to an hour beyond the time given, and of what was written
-  in that burst's folder since. Beyond that hour, a burst is taken to have been on purpose.
+  command, or modes that no umask would make, and of what was written in that burst's folder since.
+  A burst that's over an hour outside the time given is taken to have been on purpose.
 - A command that altered no mode that we can see is only found with `--change`.
 - Several commands can have the same effect. The simplest is named, and others are listed beside it.
   Where one of those suggests another former mode, the entry is doubtful.

@@ -50,6 +50,9 @@ entry has a line, with its grade, kind, mode now, former mode, inode, path and t
 Edit or delete any line. `sh plan medium` applies the grades down to medium, and with no grade it
 does nothing. It skips, and names, any entry whose inode or mode has changed since the survey.
 
+Read any DOUBT in the comment first. It names the pauses in what was planned, and the entries that
+may have been hit but have no line, as when the command stalled for a long time.
+
 Without a listing, a private file that looked just like its public siblings can't be recognized, so
 ask the owners before you open anything up.
 
@@ -57,14 +60,37 @@ ask the owners before you open anything up.
 - The survey only reads files, and runs no other program.
 - Each proposed former mode, put through the inferred change, gives exactly the mode seen now. That
   our model of a change agrees with GNU chmod is only tested, on every mode, for 14 commands.
-- No entry in the plan was last changed before the start that was found for the accident. Finding
-  that start is only tested.
+- The accident that's found overlaps the time given, and no step is for an entry that was last changed
+  before its start. That it's the real accident, with its real start, is only tested.
+- Each entry that was found to be hit has a step. Each other entry of its burst, or of a burst that
+  was found to be like it, is counted as changed since or is on a list of what's left out. A file
+  with several names counts under one. Finding those bursts, and printing the lists, is only tested.
+- No entry of those bursts is marked as an untouched relative, and nor is any that has changed since
+  the start. That only the marked entries are learned from is only tested.
+- If a listing gives an entry a mode that fits the change, its step proposes that mode, or is doubtful
+  and proposes one that's at least as private. With no listing for it, the same goes for a mode that a
+  quarter of its untouched siblings have. Counting the siblings is only tested, and so is reading a
+  listing, ignoring one from after the accident, and dropping its set-ID bits for a changed file.
 - If several modes are in the running for an entry, it's graded doubtful and gets the most private
   of them. A mode is in the running if it fits the change, and no other has over five times its
   support. Weighing the evidence into that support is only tested.
-- An escaped name has no single quote, line break or other ASCII control character in it.
+- A quoted name has no single quote, line break or other ASCII control character inside its quotes.
+  That every name is quoted, and that the shell reads it back, is only tested. That no line of the
+  opening comment has a line break is checked on every run.
+- If the scan reports a place that it couldn't read, the outcome is never a complete plan or "nothing
+  found". That it reports each such place is only tested.
 
-Those cover the plan's steps. That every affected entry has a step is only tested, as is all the
-rest: printing the steps, reading the tree, inferring the command, the other grades, listings, and
-running the plan, which the scripts in test/ do after real accidents. A tree of a million entries,
-half of them hit, took 6 s and 370 MB with a warm cache.
+## What's only tested
+The proofs end at the plan's steps. Reading the tree, inferring the command, the other grades,
+printing the plan and running it are only tested.
+
+Drawn accidents in a sample tree are judged by what really happened. They have deliberate changes
+before them, several operands, pauses, stalls of up to 20 minutes, interruptions and later writes.
+The tests check that nothing earlier is planned, but for what looks just like a stall (see NOTES.md),
+that each altered entry is planned or named, and that none serves as a relative. The last two aren't
+checked for a mild command, such as g+w, that was taken for another one: a part of it can then pass
+for someone's umask. Drawn siblings and listings check the doubts, and that a key stays private.
+
+The scripts in test/ use the real chmod and shell, on a loop, a long stall, a large tree, real
+listings and every byte in a name. A tree of a million entries, half of them hit, took 5 s and 380 MB
+with a warm cache.
