@@ -7,10 +7,11 @@
   longer says. We include it, as doubtful, if it lies where the command was and its mode fits.
 - **"Before the accident" can only be judged from the disk.** A change that the command could have
   made itself, in the same place and the same instant, can't be told from the command's own. Nor can
-  the same command on a folder above it in the 10 s before, which looks like a stall, or on a folder
-  at the same depth in the 0.5 s before, which looks like a loop. We plan those as one accident, and
-  the plan's comment names each such pause as a DOUBT. If two like changes in one burst are at
-  different depths, we plan the larger, though it may be the earlier, and name the other as a DOUBT.
+  a change to a folder above it in the 10 s before, if one command would explain both, which looks
+  like a stall. Nor can the same command on a folder at the same depth in the 0.5 s before, which looks
+  like a loop. We plan those as one accident, and the plan's comment names each such pause as a DOUBT.
+  If two like changes in one burst are at different depths, we plan the larger, though it may be the
+  earlier, and name the other as a DOUBT.
 - **Is a command that stalled for over 10 s still one accident?** It looks like two commands, the
   first perhaps on purpose. We plan one part. An earlier part is left out and named as a DOUBT, and a
   later one is named too, or planned as doubtful if it's in the command's path.
@@ -30,7 +31,7 @@
 ## Other rules
 - A burst is a run of status changes with no pause over 0.5 s. It goes on across a stall of up to
   10 s if the walk resumes inside a folder that it had changed, and the modes show the same command.
-  A change to one folder alone isn't a walk that can resume.
+  That walk has to have changed its top folder, to a mode that fits, and an entry directly in it.
 - Folders at one depth that show the same command in one burst are one accident, as after a loop.
 - An entry that was written, or changed within 0.1 s of its creation, isn't a sign of an accident.
   Nor is a folder that changed that soon after its newest entry was created, as in a copy.

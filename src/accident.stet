@@ -144,16 +144,24 @@ fn read_burst(seen: Tree, burst: Burst, known: Evidence, clues: Clues) -> Readin
 
 // Whether two bursts are one command that stalled: the walk goes on, and with the same effect.
 fn stalled(seen: Tree, earlier: Reading, later: Reading, known: Evidence) -> Bool {
-  later.burst.start - earlier.burst.end <= longest_stall
-    and earlier.burst.is_resumed_by(later.burst, seen)
-    and (has_same_effect(seen, later, earlier.command, known)
-      or has_same_effect(seen, earlier, later.command, known))
+  if later.burst.start - earlier.burst.end > longest_stall { return false }
+  top = earlier.burst.walk_resumed_by(later.burst, seen) else return false
+  has_same_effect(seen, later, earlier.command, top, known)
+    or has_same_effect(seen, earlier, later.command, top, known)
 }
 
 // What 777 leaves bears the mark of a+w too, so we also ask whether it needs a command of its own.
-fn has_same_effect(seen: Tree, reading: Reading, command: Change?, known: Evidence) -> Bool {
+fn has_same_effect(
+  seen: Tree,
+  reading: Reading,
+  command: Change?,
+  top: Id,
+  known: Evidence,
+) -> Bool {
   other = command else return false
-  if not bears_mark(seen, reading.burst.ids, Inverse(other), known) { return false }
+  inverse = Inverse(other)
+  if not inverse.explains(seen.entries[top]) { return false }
+  if not bears_mark(seen, reading.burst.ids, inverse, known) { return false }
   own = reading.command else return true
   not inference.observe(seen, reading.burst.ids, known).call_for(own, besides: other)
 }

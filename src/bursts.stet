@@ -118,13 +118,13 @@ fn spans_below(seen: Tree, ids: [Id]) -> Map<Id, (Moment, Moment)> {
   spans
 }
 
-// Whether `next` takes up the walk inside a folder that this burst was working through. The burst
-// has to have that folder or one above it, since saving a file gives a folder a new time too.
-pub fn Burst.is_resumed_by(self, next: Burst, seen: Tree) -> Bool {
-  folder = seen.entries[next.ids[0]].parent else return false
-  top = @ids.filter(id => seen.holds(id, folder)).min() else return false
-  is_recursive = @ids.any(id => id != top and seen.holds(top, id))
-  is_recursive and seen.entries[folder].changed >= @start
+// If `next` takes up the walk inside a folder that this burst was working through, returns the top
+// of that walk. It has to be in the burst, since saving a file gives a folder a new time too.
+pub fn Burst.walk_resumed_by(self, next: Burst, seen: Tree) -> Id? {
+  folder = try seen.entries[next.ids[0]].parent
+  top = try @ids.filter(id => seen.holds(id, folder)).min()
+  is_recursive = @ids.any(id => seen.entries[id].parent == top)
+  if is_recursive and seen.entries[folder].changed >= @start { top } else { none }
 }
 
 // The part of a burst that's at or below one entry, which no other entry of the burst holds.

@@ -24,7 +24,26 @@ test "nor is a like change above it, which was stopped before it got to its fold
   expect story.survey(noon, 2s)?.planned() == story.hit
 }
 
-test "nor is a milder command on its folder, which its modes would fit" {
+test "nor is a like change elsewhere, made along with one to the folder above them both" {
+  var story = Story {}
+  (command, path) = each((Command.let_write, "ann/www/pictures"), (Command.open_up, "ann"))
+  story.sample.chmod(command.spelling, path, noon - 5s)
+  story.sample.chmod("a+rX", ".", noon - 5s, limit: 1)
+  story.mistake(command, [:bob])
+  expect story.survey(noon, 500ms)?.planned() == story.hit
+}
+
+// One `chmod -R o+g .` that stalled would have left all this, so we can only mark the doubt.
+test "but if they look just like one walk, the pause is named" {
+  var story = Story {}
+  story.sample.chmod("a+w", "ann", noon - 5s)
+  story.sample.chmod("a+rX", ".", noon - 5s, limit: 1)
+  story.mistake(:let_write, [:bob])
+  survey = story.survey(noon, 500ms) else panic("it wasn't found")
+  expect survey.section("DOUBT: it paused") == ["  4.981 s before 'bob', 2027-01-15 12:00:00 +0000"]
+}
+
+test "a milder command on its folder isn't taken for it, though its modes would fit" {
   var story = Story {}
   story.sample.chmod("a+w", "ann", noon - 5s)
   story.mistake(:open_up, [:ann_docs])
@@ -36,6 +55,15 @@ test "a change outside the time given isn't planned, though a stray in its burst
   story.sample.chmod("777", "ann/www", noon - 400ms)
   story.sample.chmod("777", "bob/backup", noon)
   expect story.survey(noon + 1s, 1s)?.planned() is none
+}
+
+// Here it would be `chmod -R go-rx ann/www`, with pictures that the group could write before.
+test "a mild accident that one command on its folder would explain as well has its pause named" {
+  var story = Story {}
+  story.sample.chmod("go-rwx", "ann/www", noon - 5s)
+  story.sample.chmod("a+w", "ann/www/pictures", noon - 1s, limit: 1)
+  story.mistake(:share, [:ann_pictures])
+  expect story.survey(noon, 500ms)?.section("DOUBT: it paused").size == 1
 }
 
 table Lead | time: Duration {
@@ -73,10 +101,13 @@ test "whatever was done on purpose before, the plan has none of it" (
     return
   }
 
-  // The same command on a folder above, just before, leaves what one command that stalled would.
+  // A change to a folder above, just before, can leave what one command that stalled would: if the
+  // same command was run in that instant, or if the accident was too mild to stand out from it.
   looks_like_a_stall = earlier.first_items(3).any(each => {
     is_above = story.sample.walk(each.place.path).has(place.path)
-    each.command == command and each.lead.time <= 10s and is_above
+    is_alike =
+      earlier.first_items(3).any(other => other.lead == each.lead and other.command == command)
+    is_above and each.lead.time <= 10s and (is_alike or not command.is_blatant)
   })
 
   too_early = survey.planned().filter(path => story.sample.entry(path).changed < noon)
