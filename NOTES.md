@@ -39,7 +39,7 @@
 - There's one accident to a plan. Of several bursts, it's the one that altered the most modes, most
   strangely, nearest to the time. The rest are listed, and a close call is marked DOUBT.
 - What may be a part of the accident but has no step is listed as a DOUBT: the rest of its burst, a
-  burst like it, and an entry that has changed since and whose mode is out of place, if it's in the
+  burst like it, and an entry that has changed since and whose mode looks altered, if it's in the
   command's path or that mode is one that the accident left.
 - A relative is older than the accident. It's also clear of any other burst that shows the same
   command, or modes that no umask would make, and of what was written in that burst's folder since.

@@ -55,7 +55,7 @@ pub fn measure(seen: Tree, found: Accident) -> Reach {
       if is_in_reach and fits and is_out_of_place(seen, found, id) { reach.created_since.push(id) }
     } else if (fits or is_in_reach or alike_modes.has(entry.mode))
         and not found.evidence.is_untouched[id]
-        and is_out_of_place(seen, found, id) {
+        and looks_altered(seen, found, id) {
       reach.left_out.push(id)  // A later write has hidden its time, but its mode gives it away.
     } else if seen.holds(scope, id) and entry.changed < found.hit.start {
       reach.unreached.push(id)
@@ -109,4 +109,12 @@ fn is_younger(entry: Entry, found: Accident) -> Bool {
 
 fn is_out_of_place(seen: Tree, found: Accident, id: Id) -> Bool {
   found.evidence.opinion(seen, id).votes.weight_of(seen.entries[id].mode) < 0.05
+}
+
+// A mild command leaves modes that aren't out of place, though another was likelier before.
+fn looks_altered(seen: Tree, found: Accident, id: Id) -> Bool {
+  entry = seen.entries[id]
+  likeliest = found.evidence.opinion(seen, id).votes
+    .favorite_before(found.inference.change, entry.mode, entry.is_folder())
+  (likeliest is some(former) and former != entry.mode) or is_out_of_place(seen, found, id)
 }

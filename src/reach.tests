@@ -111,6 +111,14 @@ test "and so is an odd mode in its path, as what's left may suggest the wrong co
   expect survey.planned() + story.named_in(survey) == story.hit
 }
 
+test "and so is a folder above it that a mild command may have altered" {
+  var story = Story {}
+  story.mistake(:share, [:everything, :everything], pause: 12s, limit: 90)
+  story.sample.write(".", story.end + 1m)
+  survey = story.survey(story.end, 2s) else panic("it wasn't found")
+  expect survey.extent.left_out.has(tree.top)
+}
+
 test "there's no doubt about a plain accident" {
   var story = Story {}
   story.mistake(each(stories.Command.open_up, :let_write, :let_run, :lock), [:ann], limit: 15)
