@@ -101,16 +101,23 @@ test "whatever was done on purpose before, the plan has none of it" (
     return
   }
 
-  // A change to a folder above, just before, can leave what one command that stalled would: if the
-  // same command was run in that instant, or if the accident was too mild to stand out from it.
+  too_early = survey.planned().filter(path => story.sample.entry(path).changed < noon)
+  var rerun = copy story.sample
+  rerun.chmod(command.spelling, ".", noon)
+  could_be_its_work = too_early.all(path => rerun.entry(path).mode == story.sample.entry(path).mode)
+
+  // A change to a folder above, just before, can leave what one command that stalled would: if it
+  // left the same modes, came with the same command, or the accident was too mild to stand out.
   looks_like_a_stall = earlier.first_items(3).any(each => {
     is_above = story.sample.walk(each.place.path).has(place.path)
     is_alike =
       earlier.first_items(3).any(other => other.lead == each.lead and other.command == command)
-    is_above and each.lead.time <= 10s and (is_alike or not command.is_blatant)
+    is_recent = each.lead.time <= 10s
+      // two stalls
+      or (each.lead is :stall and earlier.first_items(3).any(other => other.lead is :seconds))
+    is_above and is_recent and (could_be_its_work or is_alike or not command.is_blatant)
   })
 
-  too_early = survey.planned().filter(path => story.sample.entry(path).changed < noon)
   if not looks_like_a_stall { expect too_early == [] }
   expect too_early.is_empty() == survey.section("DOUBT: it paused").is_empty()
   if command.is_blatant { expect files.all(path => survey.planned().has(path)) }
