@@ -40,7 +40,7 @@
   strangely, nearest to the time. The rest are listed, and a close call is marked DOUBT.
 - What may be a part of the accident but has no step is listed as a DOUBT: the rest of its burst, a
   burst like it, and an entry that has changed since and whose mode looks altered, if it's in the
-  command's path or that mode is one that the accident left.
+  command's path, is the folder of such a burst, or has a mode that the accident left.
 - A relative is older than the accident. It's also clear of any other burst that shows the same
   command, or modes that no umask would make, and of what was written in that burst's folder since.
   A burst that's over an hour outside the time given is taken to have been on purpose.

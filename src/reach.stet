@@ -23,6 +23,7 @@ pub fn measure(seen: Tree, found: Accident) -> Reach {
   own_burst = Set.of(found.burst.ids)
   alike = Set.of(found.alike.flat_map(burst => burst.ids))
   alike_modes = Set.of(alike.map(id => seen.entries[id].mode))
+  alike_folders = Set.of(alike.filter_map(id => seen.entries[id].parent))
   var reach = Reach { scope }
   var planned_files = Set.of(found.hit.ids.map(id => seen.entries[id].identity()))
   for id, entry in seen.entries {
@@ -53,7 +54,7 @@ pub fn measure(seen: Tree, found: Accident) -> Reach {
       reach.left_out.push(id)
     } else if is_younger(entry, found) {
       if is_in_reach and fits and is_out_of_place(seen, found, id) { reach.created_since.push(id) }
-    } else if (fits or is_in_reach or alike_modes.has(entry.mode))
+    } else if (fits or is_in_reach or alike_modes.has(entry.mode) or alike_folders.has(id))
         and not found.evidence.is_untouched[id]
         and looks_altered(seen, found, id) {
       reach.left_out.push(id)  // A later write has hidden its time, but its mode gives it away.

@@ -119,6 +119,14 @@ test "and so is a folder above it that a mild command may have altered" {
   expect survey.extent.left_out.has(tree.top)
 }
 
+test "and the folder of a burst that's left out, though its mode doesn't fit" {
+  var story = Story {}
+  story.mistake(:let_write, [:ann_pictures, :ann_docs], pause: 3s)
+  for folder in ["ann/www/pictures", "ann/docs"] { story.sample.write(folder, noon + 1m) }
+  survey = story.survey(story.end, 2s) else panic("it wasn't found")
+  expect story.named_in(survey).has("ann/www/pictures")
+}
+
 test "there's no doubt about a plain accident" {
   var story = Story {}
   story.mistake(each(stories.Command.open_up, :let_write, :let_run, :lock), [:ann], limit: 15)
