@@ -92,5 +92,5 @@ checked for a mild command, such as g+w, that was taken for another one: a part 
 for someone's umask. Drawn siblings and listings check the doubts, and that a key stays private.
 
 The scripts in test/ use the real chmod and shell, on a loop, a long stall, a large tree, real
-listings and every byte in a name. A tree of a million entries, half of them hit, took 5 s and 380 MB
+listings and every byte in a name. A tree of a million entries, half of them hit, took 6 s and 380 MB
 with a warm cache.
