@@ -88,6 +88,12 @@ pub fn Sample.chmod(edit self, spelling: Str, path: Str, at: Moment, limit: Int 
   }
 }
 
+// Runs chown -R at ten entries a millisecond. It takes a folder after its contents, and alters no
+// mode.
+pub fn Sample.chown(edit self, path: Str, at: Moment) {
+  for step, reached in @walk(path).reversed() { @chmod("u+", reached, at + 100us * step, limit: 1) }
+}
+
 pub fn Sample.tree(self) -> Tree {
   paths = @by_path.keys().sorted()
   Tree(paths.map(names => Entry {
