@@ -33,6 +33,8 @@
   10 s if the walk resumes inside a folder that it had changed, and the modes show the same command.
   That walk has to have changed its top folder, to a mode that fits, and an entry directly in it.
 - Folders at one depth that show the same command in one burst are one accident, as after a loop.
+- A burst may have bystanders, whose times a chown or a rename changed. They're left out if the rest
+  has a folder, and modes that no umask would make. They don't serve as relatives.
 - An entry that was written, or changed within 0.1 s of its creation, isn't a sign of an accident.
   Nor is a folder that changed that soon after its newest entry was created, as in a copy.
 - A burst of one file is never taken for a recursive change. A burst of one folder can be.

@@ -1,5 +1,6 @@
 // Picks out the burst of status changes that was the accident, and works out its command.
 import ./bursts { Burst }
+import ./bystanders
 import ./change { Change }
 import ./evidence { Evidence }
 import ./inference { Inference, Observations }
@@ -16,8 +17,13 @@ pub data Clues {
   listings: List<Placed> = [],
 }
 
-// A burst, with the command that would explain it. That's none if no mode seems to have changed.
-pub data Reading { burst: Burst, command: Change?, plausibility: F64 }
+// A burst, with the command that would explain it.
+pub data Reading {
+  whole: Burst,
+  burst: Burst,      // the same without its bystanders
+  command: Change?,  // none if no mode seems to have changed
+  plausibility: F64,
+}
 
 pub data Accident {
   hit: Burst,          // the entries whose last change was the command's
@@ -66,8 +72,8 @@ pub fn find(seen: Tree, clues: Clues) -> Accident {
     .sorted_by(reading => -reading.plausibility)
   for rank, best in ranked {
     command = best.command else panic("those without one were left out")
-    alike = suspicion.like_changes(seen, best.burst, command, recent, known)
-    var accident = examine(seen, best.burst, alike, command, known, clues) else continue
+    alike = suspicion.like_changes(seen, best.whole, command, recent, known)
+    var accident = examine(seen, best, alike, command, known, clues) else continue
 
     // The burst may have been near the time only by what has now been left out of it.
     if distance(accident.hit, clues) > clues.within { continue }
@@ -112,7 +118,7 @@ fn read_bursts(seen: Tree, near: [Burst], known: Evidence, clues: Clues) -> List
   for burst in near {
     reading = read_burst(seen, burst, known, clues)
     if readings.find_last_where(earlier => stalled(seen, earlier, reading, known)) is some(at) {
-      joined = Burst(seen, readings[at].burst.ids + burst.ids)
+      joined = Burst(seen, readings[at].whole.ids + burst.ids)
       readings[at] = read_burst(seen, joined, known, clues)
     } else {
       readings.push(reading)
@@ -122,30 +128,36 @@ fn read_bursts(seen: Tree, near: [Burst], known: Evidence, clues: Clues) -> List
   readings
 }
 
-fn read_burst(seen: Tree, burst: Burst, known: Evidence, clues: Clues) -> Reading {
-  observed = inference.observe(seen, burst.ids, known)
+fn read_burst(seen: Tree, whole: Burst, known: Evidence, clues: Clues) -> Reading {
+  observed = inference.observe(seen, whole.ids, known)
   command: Change? = if clues.command is some(given) {
-    if share_that_fits(seen, burst.ids, Inverse(given)) > 0.5 { given } else { none }
+    if share_that_fits(seen, whole.ids, Inverse(given)) > 0.5 { given } else { none }
   } else {
     observed.infer()?.change
   }
 
-  // A burst is more plausible if it altered many modes, if they are strange, and if it's near the
-  // time.
+  work = bystanders.set_aside(seen, whole, observed, command, clues.command, known) else {
+    plausibility = plausibility_of(whole, observed, command, clues)
+    return Reading { whole, burst: whole, command, plausibility }
+  }
+
+  plausibility = plausibility_of(work.burst, work.observed, work.command, clues)
+  Reading { whole, burst: work.burst, command: work.command, plausibility }
+}
+
+// A burst is more plausible if it altered many modes, if they are strange, and if it's near the
+// time.
+fn plausibility_of(burst: Burst, observed: Observations, command: Change?, clues: Clues) -> F64 {
   for_size = if command is some(its) { F64(1 + observed.altered_by(its)).ln() } else { 0.0 }
   for_modes = if command is some(its) and observed.are_striking(its) { 3.0 } else { 0.0 }
   lateness = distance(burst, clues).float_seconds() / max(clues.within, 1s).float_seconds()
-  Reading {
-    burst,
-    command,
-    plausibility: for_size + for_modes - 2.0 * (1.0 + 10.0 * lateness).ln(),
-  }
+  for_size + for_modes - 2.0 * (1.0 + 10.0 * lateness).ln()
 }
 
 // Whether two bursts are one command that stalled: the walk goes on, and with the same effect.
 fn stalled(seen: Tree, earlier: Reading, later: Reading, known: Evidence) -> Bool {
   if later.burst.start - earlier.burst.end > longest_stall { return false }
-  top = earlier.burst.walk_resumed_by(later.burst, seen) else return false
+  top = earlier.whole.walk_resumed_by(later.burst, seen) else return false
   has_same_effect(seen, later, earlier.command, top, known)
     or has_same_effect(seen, earlier, later.command, top, known)
 }
@@ -169,7 +181,7 @@ fn has_same_effect(
 // Now that we know when it began, most that's older can serve as a relative, so we look again.
 fn examine(
   seen: Tree,
-  burst: Burst,
+  reading: Reading,
   alike: [Burst],
   first_guess: Change,
   first_known: Evidence,
@@ -177,11 +189,11 @@ fn examine(
 ) -> Accident? {
   claim if result is some(found) { found.hit.is_sound(seen) and has_clean_evidence(found, seen) }
 
-  rough = try work_of(seen, burst.ids, first_guess, first_known)
+  rough = try work_of(seen, reading.burst.ids, first_guess, first_known)
   listings = clues.listings.filter(listing => not listing.echoes(rough, seen))
-  suspects = [copy burst] + alike
+  suspects = [copy reading.whole] + alike
   known = Evidence(seen, listings, [rough], suspicion.find_untouched(seen, rough.start, suspects))
-  during = burst.ids.filter(id => seen.entries[id].changed >= rough.start)
+  during = reading.burst.ids.filter(id => seen.entries[id].changed >= rough.start)
 
   observed = inference.observe(seen, during, known)
   second_guess = if clues.command is none { observed.infer() } else { none }
@@ -190,7 +202,7 @@ fn examine(
   is_striking = observed.are_striking(inferred.change)
   Accident {
     hit,
-    burst,
+    burst: reading.whole,
     alike,
     inference: inferred,
     evidence: known,

@@ -98,7 +98,8 @@ fn split_at_restart(seen: Tree, run: [Id]) -> List<Burst> {
   [Burst(seen, run)]
 }
 
-// For each folder in `ids`, returns the earliest and latest changes among the `ids` below it.
+// For each folder in `ids`, returns the earliest and latest changes among the `ids` below it. The
+// latest leaves out what a walk from there can't have reached, as it's in a folder changed earlier.
 fn spans_below(seen: Tree, ids: [Id]) -> Map<Id, (Moment, Moment)> {
   var links = List<(Id, Id)>(), open = List<Id>()
   for id in ids.sorted() {
@@ -111,8 +112,9 @@ fn spans_below(seen: Tree, ids: [Id]) -> Map<Id, (Moment, Moment)> {
   for (folder, id) in reverse links {
     changed = seen.entries[id].changed
     (earliest, latest) = spans.get(id) else (changed, changed)
+    reached = if changed < seen.entries[folder].changed { changed } else { max(latest, changed) }
     edit span = spans.get_or_insert(folder, (changed, changed))
-    span = (min(span.0, min(earliest, changed)), max(span.1, max(latest, changed)))
+    span = (min(span.0, min(earliest, changed)), max(span.1, reached))
   }
 
   spans
@@ -121,7 +123,13 @@ fn spans_below(seen: Tree, ids: [Id]) -> Map<Id, (Moment, Moment)> {
 // If `next` takes up the walk inside a folder that this burst was working through, returns the top
 // of that walk. It has to be in the burst, since saving a file gives a folder a new time too.
 pub fn Burst.walk_resumed_by(self, next: Burst, seen: Tree) -> Id? {
-  folder = try seen.entries[next.ids[0]].parent
+  // A folder above, which sorts first, may have been changed by another command in the same tick.
+  tied = next.ids.partition_point(id => seen.entries[id].changed == next.start)
+  @walk_resumed_at(next.ids[0], seen) else @walk_resumed_at(next.ids[tied - 1], seen)
+}
+
+fn Burst.walk_resumed_at(self, next: Id, seen: Tree) -> Id? {
+  folder = try seen.entries[next].parent
   top = try @ids.filter(id => seen.holds(id, folder)).min()
   is_recursive = @ids.any(id => seen.entries[id].parent == top)
   if is_recursive and seen.entries[folder].changed >= @start { top } else { none }

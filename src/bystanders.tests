@@ -23,6 +23,35 @@ test "nor does it hide a command that the user gives" {
   expect accident.find(story.sample.tree(), clues).hit.ids.size == story.hit.size
 }
 
+test "a change to a folder above it, while it runs, doesn't cut it in two" {
+  var story = Story {}
+  story.mistake(:let_run, [:cat])
+  story.sample.chmod("u+", ".", noon + 10ms, limit: 1)
+  expect story.survey(noon, 1h)?.section("DOUBT: these") == []
+}
+
+test "nor do changes to what it has yet to reach" {
+  var story = Story {}
+  story.sample.chown(each("bob/www", "."), noon + 2ms)
+  story.mistake(:let_run, [:bob], limit: each(18, 19))
+  survey = story.survey(noon, 1h) else panic("it wasn't found")
+  expect story.hit.filter(path => path.ends_with(".txt") and not survey.planned().has(path)) == []
+}
+
+test "an unfinished folder is known by being changed ahead of its contents" {
+  var story = Story {}
+  story.sample.chown(".", noon + 2ms)
+  story.mistake(:let_run, [:ann_www], limit: 7)
+  expect story.survey(noon, 1h)?.planned() == story.hit
+}
+
+test "what the accident altered is no bystander, though it left odder modes elsewhere" {
+  var story = Story {}
+  story.sample.chmod("600", "ann", noon - 20m)
+  story.mistake(:let_write, [:everything], limit: 40)
+  expect story.survey(noon, 500ms)?.planned() == story.hit
+}
+
 table Timing  | offset: Duration {
   well_before | -400ms
   just_before | -10ms
@@ -60,7 +89,15 @@ test "whatever else had its status changed then, a blatant accident is undone, a
     expect (path, formers.get(path) else story.sample.entry(path).mode) == (path, truth)
   }
 
-  expect formers.keys().filter(path => story.sample.entry(path).changed < noon) == []
+  // A chown ends with folders, which can be just what the start of a 755 would have left. A step
+  // for one of those has to be idle.
+  for path, former in formers {
+    entry = story.sample.entry(path)
+    if entry.changed < noon {
+      expect command is :let_run
+      expect (path, former) == (path, entry.mode)
+    }
+  }
 }
 
 test "and a chown alone is no accident" (company: List<Company>) {

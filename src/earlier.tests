@@ -33,14 +33,13 @@ test "nor is a like change elsewhere, made along with one to the folder above th
   expect story.survey(noon, 500ms)?.planned() == story.hit
 }
 
-// One `chmod -R o+g .` that stalled would have left all this, so we can only mark the doubt.
-test "but if they look just like one walk, the pause is named" {
+// One `chmod -R o+g .` that stalled would have left all this too.
+test "even if they could pass for one walk with a rare command" {
   var story = Story {}
   story.sample.chmod("a+w", "ann", noon - 5s)
   story.sample.chmod("a+rX", ".", noon - 5s, limit: 1)
   story.mistake(:let_write, [:bob])
-  survey = story.survey(noon, 500ms) else panic("it wasn't found")
-  expect survey.section("DOUBT: it paused") == ["  4.981 s before 'bob', 2027-01-15 12:00:00 +0000"]
+  expect story.survey(noon, 500ms)?.planned() == story.hit
 }
 
 test "a milder command on its folder isn't taken for it, though its modes would fit" {
@@ -48,6 +47,15 @@ test "a milder command on its folder isn't taken for it, though its modes would 
   story.sample.chmod("a+w", "ann", noon - 5s)
   story.mistake(:open_up, [:ann_docs])
   expect story.survey(noon, 2s)?.planned() == story.hit
+}
+
+test "nor is one that shared its burst with a third command" {
+  var story = Story {}
+  story.sample.chmod("777", "ann/www", noon - 1s)
+  story.sample.chmod("g+w", "ann/docs", noon - 1s, limit: 1)
+  story.mistake(:let_run, [:ann_pictures])
+  story.sample.write("ann/www/pictures", noon + 1m)
+  expect story.survey(noon, 500ms)?.planned() == copy story.hit[1..]
 }
 
 test "a change outside the time given isn't planned, though a stray in its burst is inside" {

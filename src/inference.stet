@@ -14,7 +14,7 @@ import ./votes { Votes }
 type Group {
   now: Mode,
   is_folder: Bool,
-  size: Size,
+  members: List<Id>,
   weight: F64,
   expected: List<Votes>,  // their former modes, under each of the habits
 }
@@ -81,7 +81,7 @@ fn group_of(seen: Tree, members: [Id], known: Evidence) -> Group {
   Group {
     now: first.mode,
     is_folder: first.is_folder(),
-    size: members.size,
+    members,
     weight: 1.0 + F64(members.size).ln(),
     expected,
   }
@@ -127,7 +127,26 @@ pub fn Observations.gain(self, command: Change) -> F64 {
 
 // Roughly how many of the entries had another mode before, supposing that `command` was run.
 pub fn Observations.altered_by(self, command: Change) -> Int {
-  @groups.sum(group => if group.favorite(command) == group.now { 0 } else { group.size })
+  @groups.sum(group => if group.favorite(command) == group.now { 0 } else { group.members.size })
+}
+
+// Returns the entries whose modes are out of place.
+pub fn Observations.odd_ids(self) -> List<Id> {
+  @groups
+    .filter(group => group.expected[0].weight_of(group.now) < votes.out_of_place)
+    .flat_map(group => group.members)
+}
+
+// Returns commands to try, for entries that may not all be one command's work: the best for them
+// all, and the number that the largest group has.
+pub fn Observations.guesses(self) -> List<Change> {
+  var guesses = List<Change>()
+  if @infer() is some(inferred) { guesses.push(inferred.change) }
+  if @groups.max_by(group => group.members.size) is some(largest) {
+    guesses.push_unique(:number(largest.now, false))
+  }
+
+  guesses
 }
 
 // Whether no ordinary umask could account for the modes either.
@@ -149,7 +168,7 @@ pub data Inference {
 
 data Costed { change: Change, cost: F64 }
 
-const least_rarity = 4.0
+pub const least_rarity = 4.0
 const max_clauses = 3
 const beam_width = 4
 
@@ -217,8 +236,10 @@ fn Observations.search(self) -> List<Costed> {
   tried
 }
 
+pub fn Observations.cost(self, command: Change) -> F64 { rarity(command) + @surprise(command) }
+
 fn Observations.costed(self, take command: Change) -> Costed {
-  Costed { cost: rarity(command) + @surprise(command), change: command }
+  Costed { cost: @cost(command), change: command }
 }
 
 fn Observations.numbers(self) -> List<Change> {

@@ -2,6 +2,7 @@
 import ./accident { Accident }
 import ./inverse { Inverse }
 import ./tree { Entry, Id, Tree }
+import ./votes
 
 pub data Reach {
   scope: Id,                     // the folder that the command was run on, or in
@@ -109,7 +110,7 @@ fn is_younger(entry: Entry, found: Accident) -> Bool {
 }
 
 fn is_out_of_place(seen: Tree, found: Accident, id: Id) -> Bool {
-  found.evidence.opinion(seen, id).votes.weight_of(seen.entries[id].mode) < 0.05
+  found.evidence.opinion(seen, id).votes.weight_of(seen.entries[id].mode) < votes.out_of_place
 }
 
 // A mild command leaves modes that aren't out of place, though another was likelier before.

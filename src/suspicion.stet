@@ -13,7 +13,7 @@ pub fn share_that_fits(seen: Tree, ids: [Id], inverse: Inverse) -> F64 {
   F64(ids.count(id => inverse.explains(seen.entries[id]))) / F64(ids.size)
 }
 
-const nearly_all = 0.9
+pub const nearly_all = 0.9
 
 // Fitting isn't enough, since most modes fit a mild command such as a+r.
 pub fn bears_mark(seen: Tree, ids: [Id], inverse: Inverse, known: Evidence) -> Bool {

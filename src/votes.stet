@@ -6,6 +6,9 @@ pub data Vote { mode: Mode, weight: F64 }
 
 pub type Votes { pub readonly items: List<Vote> = [] }
 
+// A mode with less than this share of a belief is out of place.
+pub const out_of_place = 0.05
+
 pub fn Votes.new() -> Votes { Votes {} }
 
 pub fn Votes.only(mode: Mode) -> Votes { Votes { items: [Vote { mode, weight: 1.0 }] } }
