@@ -100,6 +100,15 @@ test "whatever else had its status changed then, a blatant accident is undone, a
   }
 }
 
+test "a chown of nearly everything isn't blamed on a command that would have altered nothing" {
+  var story = Story {}
+  story.sample.add("bob/upload.txt", 0o777, owner: 1)
+  story.sample.chown(".", noon - 400ms)
+  story.sample.chown("bob", noon)
+  story.sample.chown("bob/www", noon - 400ms)
+  expect story.survey(noon, 1h)?.planned() is none
+}
+
 test "and a chown alone is no accident" (company: List<Company>) {
   var story = Story {}
   story.sample.add("bob/upload.txt", 0o777, owner: 1)
