@@ -177,6 +177,8 @@ pub const margin = 1.61
 
 // Returns none if the modes look as if they hadn't been changed.
 pub fn Observations.infer(self) -> Inference? {
+  claim if result is some(inferred) { @altered_by(inferred.change) > 0 }
+
   cost_of_nothing = @surprise_with_habit(change.nothing(), 0)
   if cost_of_nothing <= least_rarity { return none }
 
