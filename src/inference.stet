@@ -184,7 +184,9 @@ pub fn Observations.infer(self) -> Inference? {
 
   ranked = @search()
   best = ranked[0]
-  if best.cost >= cost_of_nothing { return none }
+
+  // A command such as go=rX makes the usual modes likelier, so many groups of them can pay for it.
+  if best.cost >= cost_of_nothing or @altered_by(best.change) <= 0 { return none }
 
   var inference = Inference { change: best.change }
   own_story = @favorites(best.change)
