@@ -35,3 +35,15 @@ sleep 1.1
 echo tampered >> club/ann/b
 if sh plan high; then echo "the plan didn't say that it skipped something"; exit 1; fi
 [ "$(stat -c %a club/ann/b)" = 777 ]
+
+# Nor does one that's tampered with soon after the accident, and then linked to, to hide the write.
+sleep 0.7
+chmod -R 777 club/ann
+sleep 0.7
+echo tampered >> club/ann/b
+sleep 0.05
+ln club/ann/b link
+rm link
+"$PROGRAM" club --around now --listing ls > plan
+sh plan doubtful
+[ "$(stat -c %a club/ann/b)" = 711 ] || { echo "a tampered program is set-ID again"; exit 1; }
