@@ -124,6 +124,25 @@ test "a program is made set-ID again only if nobody has written to it since" {
   expect steps.get("ann/bin/backup") == (0o755, :doubtful)
 }
 
+type Tampering = overwritten | replaced
+
+test "however and whenever it was tampered with, it's doubtful and isn't made set-ID" (
+  tampering: Tampering,
+  centiseconds: u8,
+  is_hidden: Bool,
+) {
+  var sample = club_after("777")
+  at = noon + 6ms + 10ms * Int(centiseconds)
+  sample.write(if tampering is :overwritten { "ann/bin/game" } else { "ann/bin" }, at)
+
+  // A link or a rename gives a file a status change time that isn't a write's.
+  if is_hidden or tampering is :replaced { sample.chmod("u+", "ann/bin/game", at + 1ms) }
+
+  steps = plan_for(sample, ["6755 ann/bin/game\n4755 ann/notes/1.txt"])
+  expect steps.get("ann/bin/game") == (0o755, :doubtful)
+  expect steps.get("ann/notes/1.txt") == (0o4755, :high)
+}
+
 type Place = Int where 0 <= it < 4
 data Oddity { place: Place, mode: Mode, role: Role, minutes_before: u8 }
 
