@@ -63,7 +63,8 @@
   listing, it's divided if a quarter of the entry's untouched siblings do. Those are the entries in
   its folder with its role and extension, and only its owner's if there are any.
 - A listed mode that doesn't fit the command can't be proposed, so it just makes the entry doubtful.
-- A file gets a set-ID bit back only from a listing, and only if it hasn't changed since the accident.
+- A file gets a set-ID bit back only from a listing, and only if it hasn't changed since the accident,
+  and neither it nor its folder has been written since that began. Otherwise its step is doubtful.
 - A listing that can't be matched to one place in the tree is an error. One that was saved after the
   accident and shows its modes is ignored. One that's wrong about untouched entries counts for less.
 - A listing's dates have to be in English or ISO form.

@@ -49,7 +49,7 @@ fn find_suspects(seen: Tree) -> List<Id> {
 
   seen.ids_where(id => {
     entry = seen.entries[id]
-    not (entry.was_written or is_settling(entry, entry.born) or is_settling(entry, newest[id]))
+    not (entry.was_written() or is_settling(entry, entry.born) or is_settling(entry, newest[id]))
   })
 }
 

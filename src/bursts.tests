@@ -29,7 +29,7 @@ test "a pause separates bursts" {
 test "writes and fresh copies aren't suspects" {
   var sample = small()
   sample.chmod("777", "a", noon)
-  sample.entry("a/1").was_written = true
+  sample.write("a/1", noon + 1ms)
   sample.entry("a/2").born = noon + 1ms
   sample.entry("a/3").born = none
   expect bursts_in(sample) == [["a", "a/3"]]

@@ -13,6 +13,7 @@ pub type Evidence {
   pub readonly is_untouched: List<Bool>,  // for each entry, whether we learn from its mode
   relatives: Relatives,
   testimonies: List<Testimony>,
+  denied_set_id: Set<Id>,  // the files whose listed set-ID bits were dropped
 }
 
 // `suspects` are the bursts that are to be explained.
@@ -24,7 +25,8 @@ pub fn Evidence.new(
 ) -> Evidence {
   claim result.is_untouched == old is_untouched
 
-  unchanged_since = Set.of(suspects.flat_map(burst => burst.ids))
+  intact = Set.of(suspects.flat_map(burst => burst.ids.filter(id => is_intact(seen, id, burst))))
+  var denied_set_id = Set<Id>()
   testimonies = listings.map(listing => {
     var modes = copy listing.modes
     for burst in suspects {
@@ -35,15 +37,30 @@ pub fn Evidence.new(
 
     // Anyone may have written to a program while it lay open, so it mustn't become set-ID again.
     for id, edit listed in modes {
-      if not unchanged_since.has(id) and not seen.entries[id].is_folder() {
-        listed &= ~mode.set_id_bits
+      entry = seen.entries[id]
+      lost = listed & ~entry.mode & mode.set_id_bits
+      if lost != 0 and not entry.is_folder() and not intact.has(id) {
+        listed &= ~lost
+        denied_set_id.add(id)
       }
     }
 
     Testimony { modes, trust: trust_in(listing, seen, is_untouched) }
   })
 
-  Evidence { relatives: Relatives(seen, id => is_untouched[id]), testimonies, is_untouched }
+  Evidence {
+    relatives: Relatives(seen, id => is_untouched[id]),
+    testimonies,
+    denied_set_id,
+    is_untouched,
+  }
+}
+
+// Being in the burst isn't enough, since a link or a rename puts a file there. So neither it nor
+// its folder, where another file could have taken its name, may have been written since the start.
+fn is_intact(seen: Tree, id: Id, burst: Burst) -> Bool {
+  entry = seen.entries[id]
+  entry.written < burst.start and seen.entries[entry.parent else id].written < burst.start
 }
 
 // A listing that's wrong about untouched entries is probably as stale about the others.
@@ -62,6 +79,7 @@ pub data Opinion {
   votes: Votes,  // The weights add up to 1.
   witnesses: List<Witness>,
   listed: List<Mode>,
+  is_denied_set_id: Bool,  // whether a listing has a set-ID bit that `listed` leaves out
 }
 
 pub fn Opinion.has_own_siblings(self) -> Bool {
@@ -104,7 +122,12 @@ pub fn Evidence.opinion(self, seen: Tree, id: Id) -> Opinion {
   if not listed.is_empty() { belief.blend(listed, trust) }
   if entry.role.is_secret { belief = with_doubt_about_exposure(belief) }
 
-  Opinion { votes: belief, witnesses, listed: @listed(id) }
+  Opinion {
+    votes: belief,
+    witnesses,
+    listed: @listed(id),
+    is_denied_set_id: @denied_set_id.has(id),
+  }
 }
 
 // A secret's own nature disputes any evidence that everyone could read or write it.

@@ -25,6 +25,7 @@ pub type Doubt =
   | other_command(Mode)  // A command that fits about as well suggests this mode.
   // A listing has this mode, which the command can't have turned into today's.
   | misfit_listing(Mode)
+  | denied_set_id  // A listing has a set-ID bit, but the file may have been tampered with.
 
 pub data Step {
   id: Id,
@@ -117,6 +118,7 @@ fn doubts_about(
 ) -> List<Doubt> {
   var doubts = List<Doubt>()
   if has_changed_since { doubts.push(:changed_since) }
+  if opinion.is_denied_set_id { doubts.push(:denied_set_id) }
 
   for listed in opinion.listed {
     if inferred.change.apply(listed, entry.is_folder()) != entry.mode {
@@ -155,7 +157,7 @@ fn propose(
 
   claim every other in opinion.attested() { heeds(result, other, entry, command) }
 
-  suggested = doubts.map(doubt => doubt.suggested_mode(entry)) + opinion.attested()
+  suggested = doubts.filter_map(doubt => doubt.suggested_mode(entry)) + opinion.attested()
   candidates = with_suggestions(entry, command, supported, suggested)
   chosen = choice.choose(candidates) else panic("there's at least the best")
   witness: Witness? = copy opinion.witnesses.last_where(each => each.count_for(chosen.mode) > 0.0)
@@ -210,10 +212,11 @@ fn with_suggestions(
   supported + suggestions
 }
 
-fn Doubt.suggested_mode(self, entry: Entry) -> Mode {
+fn Doubt.suggested_mode(self, entry: Entry) -> Mode? {
   match self {
     :changed_since => entry.mode
     :other_command(theirs) | :misfit_listing(theirs) => theirs
+    :denied_set_id => none
   }
 }
 

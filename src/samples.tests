@@ -35,7 +35,7 @@ pub fn Sample.add(edit self, path: Str, mode: Mode, role: Role = :plain, owner: 
     owner,
     inode,
     changed: last_year,
-    was_written: true,
+    written: last_year,
     born: last_year,
   }
 }
@@ -67,7 +67,7 @@ pub fn Sample.entry(self, path: Str) -> edit Entry {
 pub fn Sample.write(edit self, path: Str, at: Moment) {
   edit entry = @entry(path)
   entry.changed = at
-  entry.was_written = true
+  entry.written = at
 }
 
 // Returns the paths at and below `path`, in the order that chmod -R takes them.
@@ -84,7 +84,6 @@ pub fn Sample.chmod(edit self, spelling: Str, path: Str, at: Moment, limit: Int 
     edit entry = @entry(reached)
     entry.mode = command.apply(entry.mode, entry.is_folder())
     entry.changed = at + 1ms * step
-    entry.was_written = false
   }
 }
 

@@ -91,7 +91,7 @@ fn entry_of(name: Str, parent: Id?, its_role: Role, metadata: Metadata, born: Mo
     device: metadata.device,
     inode: metadata.inode,
     changed: metadata.changed.moment(),
-    was_written: metadata.changed == metadata.modified,
+    written: metadata.modified.moment(),
     born,
   }
 }

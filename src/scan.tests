@@ -39,7 +39,7 @@ test "a change of mode is told from a write" {
   before = Clock.now()
   file_details.chmod("club/empty", 0o777)
   empty = read("club", "club").tree.entries[5]
-  expect empty.mode == 0o777 and not empty.was_written
+  expect empty.mode == 0o777 and not empty.was_written()
   expect before - 10ms <= empty.changed <= Clock.now()  // The disk's clock ticks coarsely.
 }
 

@@ -83,6 +83,7 @@ fn describe_doubt(doubt: Doubt) -> Text {
     :changed_since => "it has changed since, so it may not have been hit"
     :other_command(theirs) => "another command that fits suggests {octal(theirs)}"
     :misfit_listing(listed) => "an old listing has {octal(listed)}, which doesn't fit the command"
+    :denied_set_id => "it was set-ID, but it or its folder has changed since"
   }
 }
 

@@ -144,7 +144,7 @@ pub fn Course.survey(self, story: Story) -> Survey? {
       // It has at most four bursts, so one of them has two of these files.
       signs = Set.of(
         story.hit.filter(
-          path => path.ends_with(".txt") and not story.sample.entry(path).was_written
+          path => path.ends_with(".txt") and not story.sample.entry(path).was_written()
         )
       )
       if @command.is_blatant and signs.size >= 5 { expect survey is not none }

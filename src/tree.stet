@@ -16,11 +16,14 @@ pub data Entry {
   device: Int = 0,
   inode: Int,
   changed: Moment,       // the status change time
-  was_written: Bool,     // whether that change was to the contents
+  written: Moment,       // the modification time
   born: Moment? = none,  // if the disk keeps it, and we could open the entry
 }
 
 pub fn Entry.is_folder(self) -> Bool { @role is :folder | :secret_folder }
+
+// Whether its last change was to its contents.
+pub fn Entry.was_written(self) -> Bool { @changed == @written }
 
 // Hard links to one file have the same identity.
 pub fn Entry.identity(self) -> (Int, Int) { (@device, @inode) }
