@@ -48,7 +48,8 @@ entry has a line, with its grade, kind, mode now, former mode, inode, path and t
 | doubtful | The evidence is divided, so the more private mode was chosen |
 
 Edit or delete any line. `sh plan medium` applies the grades down to medium, and with no grade it
-does nothing. It skips, and names, any entry whose inode or mode has changed since the survey.
+does nothing. It skips, and names, any entry whose mode has changed since the survey, or that has
+been replaced. Where the disk keeps no birth times, only the inode can show that.
 
 Read any DOUBT in the comment first. It names the pauses in what was planned, and the entries that
 may have been hit but have no line, as when the command stalled for a long time.

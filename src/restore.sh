@@ -16,11 +16,14 @@ restore() {
 
   case $([ ! -L "$path" ] && stat -c '%04a %i' -- "$path") in
     "$former $inode") return 0 ;;
-    "$now $inode") is_trusted && set_mode && return 0 ;;
+    "$now $inode") ! is_newborn && is_trusted && set_mode && return 0 ;;
   esac
   printf 'skipped, as it has changed since the survey or is out of reach: %s\n' "$shown" >&2
   skipped=1
 }
+
+# A new entry can get the inode of one that was deleted. All that we planned existed by $latest.
+is_newborn() { [ "$(stat -c %W -- "$path")" -gt "$latest" ] 2> /dev/null; }
 
 # A program that has changed since the accident may have been tampered with, so it gets no set-ID bit.
 is_trusted() {

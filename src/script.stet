@@ -27,7 +27,9 @@ pub fn write<E>(
     add(if line.is_empty() { "#\n" } else { "# {line}\n" })
   }
 
-  add("\ntop={quote(top)}\nstopped={stopped.seconds()}\n\n")
+  var latest = stopped
+  for step in steps { latest = max(latest, seen.entries[step.id].changed) }
+  add("\ntop={quote(top)}\nstopped={stopped.seconds()}\nlatest={latest.seconds()}\n\n")
   add(functions)
   add("\n# grade  kind   now  former inode path\n")
   for step in steps { add(line_for(seen, step)) }
