@@ -96,6 +96,24 @@ test "so are two of its owner's, among many that belong to others" {
   expect (step.former, step.grade) == (0o600, :doubtful)
 }
 
+// Returns the step for a folder that has these siblings. Either of its set-ID bits may have been
+// on.
+fn step_for_folder_among(siblings: [Mode]) -> Step {
+  var sample = Sample()
+  sample.add("a/notes.txt", 0o644)
+  for number, its_mode in siblings { sample.add("b{number}", its_mode, :folder) }
+  sample.chmod("6777", "a", noon)
+  seen = sample.tree()
+  found =
+    accident.find(seen, accident.Clues { around: noon, within: 1h, command: change.parse("6777") })
+  copy plan.make(seen, found, reach.measure(seen, found))[0]
+}
+
+test "a group's own folder is more private than one that everyone can read" {
+  step = step_for_folder_among([0o2770, 0o2770, 0o755, 0o755])
+  expect (step.former, step.grade) == (0o2770, :doubtful)
+}
+
 // `mistakes` says how wrong it is about the untouched files in public/.
 data Listing { says: Audience, mistakes: Count }
 
