@@ -15,6 +15,11 @@ pub spec fn is_within(narrow: Mode, wide: Mode) -> Bool {
   (narrow & ~wide & 0o6777) == 0 and (wide & ~narrow & 0o1000) == 0
 }
 
+// Whether `narrow` gives the group and others just some of the rights that `wide` gives them.
+pub spec fn admits_fewer(narrow: Mode, wide: Mode) -> Bool {
+  (narrow & ~wide & 0o077) == 0 and (wide & ~narrow & 0o077) != 0
+}
+
 // Ranks modes from the most private upward. What weighs most is that anyone may write, then the
 // set-ID bits, everyone's other rights, the group's, a missing sticky bit and the owner's rights.
 pub fn exposure(mode: Mode) -> Int {

@@ -52,6 +52,14 @@ pub fn make(seen: Tree, found: Accident, extent: Reach) -> List<Step> {
 
   claim every step in result { is_cautious(step) }
 
+  // The harm, whatever the ranking says: a doubt never opens a folder to more people than it had
+  // to.
+  claim every step in result {
+    if seen.entries[step.id].is_folder() {
+      every each in step.candidates { not mode.admits_fewer(each.mode, step.former) }
+    }
+  }
+
   // These two start from what the listings and the siblings say, and not from any weights.
   claim every step in result {
     every listed in found.evidence.listed(step.id) {
