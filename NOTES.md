@@ -2,7 +2,8 @@
 
 ## Open questions about the spec
 - **What is "the more private mode" when neither of two modes is within the other,** as with 660
-  and 604? We compare what everyone may do before what the group may do, so 660 is chosen.
+  and 604? We compare what everyone may do before what the group may do, so 660 is chosen. A set-ID
+  bit counts for more than either on a file, and for least on a folder.
 - **Is an entry that has changed again since the accident "affected"?** Its status change time no
   longer says. We include it, as doubtful, if it lies where the command was and its mode fits.
 - **"Before the accident" can only be judged from the disk.** A change that the command could have

@@ -24,7 +24,7 @@ pub fn contenders(candidates: [Candidate]) -> List<Candidate> {
   candidates.filter(each => best.support <= 5 * each.support)
 }
 
-pub fn choose(candidates: [Candidate]) -> Choice? {
+pub fn choose(candidates: [Candidate], is_folder: Bool) -> Choice? {
   claim (result is none) == candidates.is_empty()
   claim if result is some(choice) {
     any each in candidates {
@@ -41,7 +41,9 @@ pub fn choose(candidates: [Candidate]) -> Choice? {
 
   claim if result is some(choice) {
     every each in candidates {
-      if is_in_the_running(each, candidates) { exposure(choice.mode) <= exposure(each.mode) }
+      if is_in_the_running(each, candidates) {
+        exposure(choice.mode, is_folder) <= exposure(each.mode, is_folder)
+      }
     }
   }
 
@@ -54,8 +56,14 @@ pub fn choose(candidates: [Candidate]) -> Choice? {
     }
   }
 
+  claim if result is some(choice) and is_folder {
+    every each in candidates {
+      if is_in_the_running(each, candidates) { not mode.admits_fewer(each.mode, choice.mode) }
+    }
+  }
+
   running = contenders(candidates)
-  chosen = try running.min_by(each => exposure(each.mode))
+  chosen = try running.min_by(each => exposure(each.mode, is_folder))
 
   Choice { mode: chosen.mode, is_divided: running.any(each => each.mode != chosen.mode) }
 }

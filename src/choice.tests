@@ -1,5 +1,5 @@
 fn between(first: (Mode, Percent), second: (Mode, Percent)) -> Choice? {
-  choose([first, second].map(((mode, support)) => Candidate { mode, support }))
+  choose([first, second].map(((mode, support)) => Candidate { mode, support }), is_folder: false)
 }
 
 test "a clear favorite wins, even if it's the more open" {

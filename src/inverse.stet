@@ -23,7 +23,9 @@ pub fn Inverse.new(take change: Change) -> Inverse {
       key = (change.apply(former, is_folder), is_folder)
       edit known = origins.get_or_insert(key, Origins { most_private: former, erased: 0 })
       known.erased |= known.most_private ^ former
-      if mode.exposure(former) < mode.exposure(known.most_private) { known.most_private = former }
+      if mode.exposure(former, is_folder) < mode.exposure(known.most_private, is_folder) {
+        known.most_private = former
+      }
     }
   }
 

@@ -20,26 +20,31 @@ pub spec fn admits_fewer(narrow: Mode, wide: Mode) -> Bool {
   (narrow & ~wide & 0o077) == 0 and (wide & ~narrow & 0o077) != 0
 }
 
-// Ranks modes from the most private upward. What weighs most is that anyone may write, then the
-// set-ID bits, everyone's other rights, the group's, a missing sticky bit and the owner's rights.
-pub fn exposure(mode: Mode) -> Int {
-  ((mode & 0o002) << 13)
-    | ((mode & 0o6000) << 2)
-    | ((mode & 0o005) << 8)
-    | ((mode & 0o070) << 1)
-    | ((~mode & 0o1000) >> 6)
-    | ((mode & 0o700) >> 6)
+// Ranks modes from the most private upward. What weighs most is that anyone may write, then a
+// file's set-ID bits, everyone's other rights, the group's, a missing sticky bit and the owner's
+// rights. A folder's set-ID bits let nobody in, so they come last.
+pub fn exposure(mode: Mode, is_folder: Bool) -> Int {
+  ((mode & 0o002) << 15)
+    | (if is_folder { (mode & 0o6000) >> 10 } else { (mode & 0o6000) << 4 })
+    | ((mode & 0o005) << 10)
+    | ((mode & 0o070) << 3)
+    | ((~mode & 0o1000) >> 4)
+    | ((mode & 0o700) >> 4)
 }
 
 // Taking a right away always makes a mode more private.
-pub proof fn fewer_rights_rank_lower(narrow: Mode, wide: Mode) {
-  claim if is_within(narrow, wide) and narrow != wide { exposure(narrow) < exposure(wide) }
+pub proof fn fewer_rights_rank_lower(narrow: Mode, wide: Mode, is_folder: Bool) {
+  claim if is_within(narrow, wide) and narrow != wide {
+    exposure(narrow, is_folder) < exposure(wide, is_folder)
+  }
 }
 
 expect octal(0o644) == "0644"
 expect from_octal("2775") == 0o2775
 expect from_octal("10000") is none
 expect from_octal("8") is none
-expect exposure(0o660) < exposure(0o604)
-expect exposure(0o1777) < exposure(0o777)
-expect exposure(0o4755) < exposure(0o777)
+expect exposure(0o660, false) < exposure(0o604, false)
+expect exposure(0o1777, false) < exposure(0o777, false)
+expect exposure(0o4755, false) < exposure(0o777, false)
+expect exposure(0o755, false) < exposure(0o2770, false)
+expect exposure(0o2770, true) < exposure(0o755, true)

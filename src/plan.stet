@@ -50,7 +50,7 @@ pub fn make(seen: Tree, found: Accident, extent: Reach) -> List<Step> {
     every id in found.hit.ids { result.any(step => step.id == id) }
   }
 
-  claim every step in result { is_cautious(step) }
+  claim every step in result { is_cautious(step, seen.entries[step.id].is_folder()) }
 
   // The harm, whatever the ranking says: a doubt never opens a folder to more people than it had
   // to.
@@ -103,9 +103,9 @@ pub fn make(seen: Tree, found: Accident, extent: Reach) -> List<Step> {
 }
 
 // If another mode was in the running, the step is marked, and that mode isn't the more private.
-pub spec fn is_cautious(step: Step) -> Bool {
+pub spec fn is_cautious(step: Step, is_folder: Bool) -> Bool {
   every each in step.candidates {
-    mode.exposure(step.former) <= mode.exposure(each.mode)
+    mode.exposure(step.former, is_folder) <= mode.exposure(each.mode, is_folder)
       and (each.mode == step.former or step.grade is :doubtful)
   }
 }
@@ -115,7 +115,8 @@ pub spec fn is_cautious(step: Step) -> Bool {
 pub spec fn heeds(step: Step, other: Mode, entry: Entry, command: Change) -> Bool {
   command.apply(other, entry.is_folder()) != entry.mode
     or step.former == other
-    or (step.grade is :doubtful and mode.exposure(step.former) <= mode.exposure(other))
+    or (step.grade is :doubtful
+      and mode.exposure(step.former, entry.is_folder()) <= mode.exposure(other, entry.is_folder()))
 }
 
 fn doubts_about(
@@ -155,7 +156,11 @@ fn propose(
   proved require all_lead_to(entry, command, supported)
   claim result.id == id
   claim command.apply(result.former, entry.is_folder()) == entry.mode
-  claim is_cautious(result)
+  claim is_cautious(result, entry.is_folder())
+  claim if entry.is_folder() {
+    every each in result.candidates { not mode.admits_fewer(each.mode, result.former) }
+  }
+
   claim if not (old doubts).is_empty() { result.grade is :doubtful }
 
   // Every mode that the evidence puts in the running is among those that `is_cautious` judges.
@@ -167,7 +172,7 @@ fn propose(
 
   suggested = doubts.filter_map(doubt => doubt.suggested_mode(entry)) + opinion.attested()
   candidates = with_suggestions(entry, command, supported, suggested)
-  chosen = choice.choose(candidates) else panic("there's at least the best")
+  chosen = choice.choose(candidates, entry.is_folder()) else panic("there's at least the best")
   witness: Witness? = copy opinion.witnesses.last_where(each => each.count_for(chosen.mode) > 0.0)
   grade: Grade = if chosen.is_divided or not doubts.is_empty() {
     :doubtful
