@@ -164,3 +164,23 @@ test "a secret is never opened to everyone, whatever the evidence" (
   step = step_after_accident(sample, listings.first_items(4).map(listing => listing.items(crowd)))
   expect (step.former & 0o007) == 0
 }
+
+fn step_for_key(former: Mode, spelling: Str, crowd: Crowd) -> Step {
+  var sample = with_crowd(crowd, :secret)
+  sample.entry(subject).mode = former
+  sample.chmod(spelling, "ann/docs", noon, limit: 2)
+  seen = sample.tree()
+  found = accident.find(seen, accident.Clues {
+    around: noon,
+    within: 1h,
+    command: change.parse(spelling),
+  })
+
+  plan.make(seen, found, reach.measure(seen, found)).pop() else panic("there's no plan")
+}
+
+test "nor is a key that its group could read" {
+  crowd = Crowd { audience: :all_read, namesakes: 0, strangers: 0, neighbors: 0 }
+  step = step_for_key(0o640, "o+rwx", crowd)
+  expect (step.former, step.grade) == (0o640, :doubtful)
+}
