@@ -184,3 +184,22 @@ test "nor is a key that its group could read" {
   step = step_for_key(0o640, "o+rwx", crowd)
   expect (step.former, step.grade) == (0o640, :doubtful)
 }
+
+table Opening | spelling: Str {
+  all         | "777"
+  show        | "a+rX"
+  others      | "o+r"
+  everything  | "o+rwx"
+  mirror      | "o=g"
+  write       | "a+w"
+  read_write  | "go+rw"
+}
+
+test "nor is any secret that was closed to others, whatever the command" (
+  rights: u8,
+  command: Opening,
+  crowd: Crowd,
+) {
+  former: Mode = 0o400 | ((Int(rights) << 3) & 0o370)
+  expect (step_for_key(former, command.spelling, crowd).former & 0o006) == 0
+}
