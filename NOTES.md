@@ -58,7 +58,7 @@
 - Symbolic links are ignored, other than one that's given as the tree. A file with several names is
   planned once. The survey crosses mount points, as chmod does.
 - It reads the first 512 bytes of each file, which may update access times. It prints none of them.
-- A key or other secret is never proposed as readable by everyone if its owner-only form fits,
+- A key or other secret is never proposed as open to everyone if a mode that shuts them out fits,
   even on a listing's word.
 - The evidence is divided, whatever else there is, if a listing gives another mode that fits. With no
   listing, it's divided if a quarter of the entry's untouched siblings do. Those are the entries in

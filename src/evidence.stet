@@ -134,9 +134,13 @@ pub fn Evidence.opinion(self, seen: Tree, id: Id) -> Opinion {
 fn with_doubt_about_exposure(belief: Votes) -> Votes {
   var guarded = Votes()
   for vote in belief.items {
-    private: Mode = if (vote.mode & 0o006) != 0 { vote.mode & 0o7700 } else { vote.mode }
-    guarded.add(vote.mode, vote.weight / 2.0)
-    guarded.add(private, vote.weight / 2.0)
+    if (vote.mode & 0o006) == 0 {
+      guarded.add(vote.mode, vote.weight)
+      continue
+    }
+
+    // The command may rule out the owner-only form, and then it may have been its group's.
+    for kept in [0o7777, 0o7770, 0o7700] { guarded.add(vote.mode & kept, vote.weight / 3.0) }
   }
 
   guarded
