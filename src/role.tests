@@ -16,6 +16,7 @@ test "secrets are known by their contents, their names or their folders" {
   expect of_file([], each(".netrc", ".bash_history"), none) == :secret
   expect of_file([".ssh"], "config", "Host *\n".bytes) == :secret
   expect of_file([".ssh"], "id_rsa.pub", "ssh-rsa".bytes) == :plain
+  expect of_file([".password-store", "web"], "bank.gpg", "x".bytes) == :secret
   expect of_folder(["ann"], ".gnupg") == :secret_folder
 }
 
