@@ -121,3 +121,15 @@ test "a like change that's left out is a doubt, in the plan and on the terminal"
       == ["medium 0777 0755 'web'", "medium 0777 0644 'web/index.html'"]
   })
 }
+
+test "all that's below a folder of keys stays private, wherever the survey starts" with scenarios {
+  paths: List<Text> = ["ann", "ann/.gnupg", "ann/.gnupg/a", "ann/.gnupg/a/b", "ann/.gnupg/a/b/key"]
+  start = each(0..4)
+  scenarios.run(main, autostart: false, settings: ["TZ=UTC"], files: [(paths[4], "x")], () => {
+    scenarios.wait(1h)
+    chmod(paths, 0o777)
+    steps = steps_in(run_command("{paths[start]} --around now").stdout)
+    formers = steps.map(step => Text(step.words().get(2) else ""))
+    expect formers == copy ["0755", "0700", "0700", "0700", "0600"].map(each => Text(each))[start..]
+  })
+}
