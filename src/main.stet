@@ -103,7 +103,7 @@ fn run(options: Options) -> Outcome {
   local = zone.local(system.time_zone())
   var clues = read_clues(options, local)
   top = io.real_path(options.tree.path())
-  scanned = scan.read(options.tree.path(), top.split('/').last() else "", not options.ignore_births)
+  scanned = scan.read(options.tree.path(), top, not options.ignore_births)
   clues.listings = options.listing.map(file => read_listing(file, scanned.tree, top))
   outcome = survey(scanned, top, clues, local)
   if scanned.gaps.is_empty() or outcome is :output_lost { return outcome }

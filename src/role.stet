@@ -69,9 +69,7 @@ fn begins_private_key(line: [u8]) -> Bool {
 
 fn is_secret_folder(name: Str) -> Bool { secret_folders.any(known => known == name) }
 
-fn is_in_secret_folder(above: [Text]) -> Bool {
-  above.last() is some(parent) and is_secret_folder(parent)
-}
+fn is_in_secret_folder(above: [Text]) -> Bool { above.any(name => is_secret_folder(name)) }
 
 fn has_secret_name(name: Str) -> Bool {
   secret_files.any(known => known == name) or (name.starts_with(".") and name.ends_with("_history"))

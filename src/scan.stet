@@ -13,15 +13,17 @@ pub data Gap { path: Text, reason: Text }
 
 pub data Scan { tree: Tree, gaps: List<Gap> }
 
-// `top_name` is the folder's own name, which says something of what's in it if it's .ssh.
-pub fn read(top: Path, top_name: Str, trusts_births: Bool = true) -> Scan {
+// `real_top` is the folder's absolute path, which says something of what's in it if it has .ssh.
+pub fn read(top: Path, real_top: Str, trusts_births: Bool = true) -> Scan {
   claim never uses files except [files.read]
 
   metadata = file_details.metadata(top, follow: true) else fail io.error(top, :missing)
   if metadata.kind is not :folder { fail io.error(top, :not_folder) }
 
-  var walker = Walker { open_folders: [tree.top], open_names: [top_name] }
-  walker.entries.push(entry_of("", none, role.of_folder([], top_name), metadata, none))
+  way = real_top.split('/').map(name => Text(name))
+  top_role = role.of_folder(way[..way.size - 1], way[way.size - 1])
+  var walker = Walker { open_folders: [tree.top], open_names: way }
+  walker.entries.push(entry_of("", none, top_role, metadata, none))
 
   // The accident may have locked the top itself, and then that's all there is to see.
   walker.walk(top) catch e {
@@ -41,7 +43,7 @@ type Walker {
   entries: List<Entry> = [],
   gaps: List<Gap> = [],
   open_folders: List<Id>,  // the folders that lead to the current entry
-  open_names: List<Text>,  // and their names
+  open_names: List<Text>,  // their names, after those of the folders above the top
 }
 
 fn Walker.walk(edit self, top: Path) {
@@ -63,8 +65,11 @@ fn Walker.visit(edit self, found: WalkEntry) -> file_trees.WalkAction {
   metadata = file_trees.metadata_of(found) else return :skip  // It has just been removed.
   if metadata.kind is :link { return :skip }
 
-  @open_folders.truncate(found.depth)
-  @open_names.truncate(found.depth)
+  while @open_folders.size > found.depth {
+    _ = @open_folders.pop()
+    _ = @open_names.pop()
+  }
+
   name = system.decode_file_name(found.name)
   inside = look_inside(found, metadata)
   its_role: Role = match metadata.kind {
