@@ -92,6 +92,11 @@ test "a listing outweighs relatives, but not a second listing or a secret's natu
   expect steps.get("ann/.ssh/id_rsa") == (0o600, :doubtful)
 }
 
+test "a listing that has an entry twice, as when it's appended to, is heard both times" {
+  steps = plan_for(club_after("777"), ["600 ann/notes/1.txt\n644 ann/notes/1.txt"])
+  expect steps.get("ann/notes/1.txt") == (0o600, :doubtful)
+}
+
 test "a listed mode that doesn't fit the command isn't proposed" {
   steps = plan_for(club_after("o+w"), ["600 ann/notes/1.txt"])
   expect steps.get("ann/notes/1.txt") == (0o644, :doubtful)
