@@ -97,6 +97,22 @@ test "a listing that has an entry twice, as when it's appended to, is heard both
   expect steps.get("ann/notes/1.txt") == (0o600, :doubtful)
 }
 
+table Listed | octal: Str {
+  private    | "600"
+  shared     | "640"
+  public     | "644"
+  set_id     | "4755"
+}
+
+test "lines say the same in one listing as in one each, in any order" (lines: List<Listed>) {
+  apart = lines.first_items(5).map(line => "{line.octal} ann/notes/1.txt")
+  if apart.is_empty() { return }
+  expected = plan_for(club_after("777"), apart).get("ann/notes/1.txt")
+  for together in [apart.join("\n"), apart.reversed().join("\n")] {
+    expect plan_for(club_after("777"), [together]).get("ann/notes/1.txt") == expected
+  }
+}
+
 test "a listed mode that doesn't fit the command isn't proposed" {
   steps = plan_for(club_after("o+w"), ["600 ann/notes/1.txt"])
   expect steps.get("ann/notes/1.txt") == (0o644, :doubtful)
