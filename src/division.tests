@@ -44,7 +44,7 @@ fn step_after_accident(take sample: Sample, listings: [List<(Text, Mode)>] = [])
     name: "old",
     saved: samples.last_year,
     folder: 0,
-    modes: Map.of(items, ((path, listed)) => (samples.id_of(seen, path), listed)),
+    modes: Map.of(items, ((path, listed)) => (samples.id_of(seen, path), List.filled(1, listed))),
   })
 
   clues = accident.Clues {

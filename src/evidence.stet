@@ -7,7 +7,7 @@ import ./tree { Id, Tree }
 import ./votes { Votes }
 
 // What one listing says, and how often we expect it to be right.
-data Testimony { modes: Map<Id, Mode>, trust: F64 }
+data Testimony { modes: Map<Id, List<Mode>>, trust: F64 }
 
 pub type Evidence {
   pub readonly is_untouched: List<Bool>,  // for each entry, whether we learn from its mode
@@ -38,9 +38,9 @@ pub fn Evidence.new(
     // Anyone may have written to a program while it lay open, so it mustn't become set-ID again.
     for id, edit listed in modes {
       entry = seen.entries[id]
-      lost = listed & ~entry.mode & mode.set_id_bits
-      if lost != 0 and not entry.is_folder() and not intact.has(id) {
-        listed &= ~lost
+      lost = mode.set_id_bits & ~entry.mode
+      if not entry.is_folder() and not intact.has(id) and listed.any(each => (each & lost) != 0) {
+        for edit each in listed { each &= ~lost }
         denied_set_id.add(id)
       }
     }
@@ -66,13 +66,13 @@ fn is_intact(seen: Tree, id: Id, burst: Burst) -> Bool {
 // A listing that's wrong about untouched entries is probably as stale about the others.
 fn trust_in(listing: Placed, seen: Tree, is_untouched: [Bool]) -> F64 {
   checked = listing.modes.count((id, _) => is_untouched[id])
-  wrong = listing.modes.count((id, listed) => is_untouched[id] and seen.entries[id].mode != listed)
+  wrong = listing.modes.count((id, _) => is_untouched[id] and listing.disputes(id, seen))
   0.99 * (1.0 - F64(wrong) / F64(checked + 10))
 }
 
 // Returns the modes that the listings give for the entry.
 pub fn Evidence.listed(self, id: Id) -> List<Mode> {
-  @testimonies.filter_map(testimony => testimony.modes.get(id))
+  @testimonies.flat_map(testimony => copy testimony.modes.get(id) else [])
 }
 
 pub data Opinion {
@@ -115,7 +115,8 @@ pub fn Evidence.opinion(self, seen: Tree, id: Id) -> Opinion {
 
   var listed = Votes(), trust = 0.0
   for testimony in @testimonies {
-    listed.add(testimony.modes.get(id) else continue, testimony.trust)
+    modes = testimony.modes.get(id) else continue
+    for each in modes { listed.add(each, testimony.trust) }
     trust = max(trust, testimony.trust)
   }
 

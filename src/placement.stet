@@ -7,15 +7,16 @@ import ./tree { Id, Tree }
 
 pub data Placed {
   name: Text,
-  saved: Moment,  // when the listing's own file was last written
-  folder: Id,     // the part of the tree that it covers
-  modes: Map<Id, Mode>,
+  saved: Moment,               // when the listing's own file was last written
+  folder: Id,                  // the part of the tree that it covers
+  modes: Map<Id, List<Mode>>,  // It may have several lines for one entry.
 }
 
 // The listing's paths that begin with `prefix` are those below `folder`.
 data Alignment { prefix: List<Text>, folder: Id }
 
-data Trial { folder: Id, modes: Map<Id, Mode>, listed: Int }
+// `listed` counts the lines for what's below the folder, and `fitted` those that were matched.
+data Trial { folder: Id, modes: Map<Id, List<Mode>> = Map(), listed: Int = 0, fitted: Int = 0 }
 
 // A name that's more common than this says little about where a listing belongs.
 const most_namesakes = 16
@@ -57,7 +58,7 @@ fn best_trial(items: [Item], seen: Tree, top: Str) -> Trial? {
 // The folder itself matches wherever it's put, so it isn't counted.
 fn Trial.matched(self) -> Int { @modes.count((id, _) => id != @folder) }
 
-fn Trial.is_convincing(self) -> Bool { @matched() * 3 > @listed }
+fn Trial.is_convincing(self) -> Bool { @fitted * 3 > @listed }
 
 fn attempt(
   items: [Item],
@@ -65,14 +66,16 @@ fn attempt(
   seen: Tree,
   children: Map<(Id, Text), Id>,
 ) -> Trial {
-  var trial = Trial { folder: alignment.folder, modes: Map(), listed: 0 }
+  var trial = Trial { folder: alignment.folder }
   for item in items {
     if item.names.first_items(alignment.prefix.size) != alignment.prefix { continue }
     below = item.names[alignment.prefix.size..]
     if not below.is_empty() { trial.listed += 1 }
 
     id = resolve(below, alignment.folder, children) else continue
-    if item.is_folder != not seen.entries[id].is_folder() { trial.modes[id] = item.mode }
+    if item.is_folder == not seen.entries[id].is_folder() { continue }
+    trial.modes.get_or_insert(id, []).push_unique(item.mode)
+    if not below.is_empty() { trial.fitted += 1 }
   }
 
   trial
@@ -119,7 +122,10 @@ fn align(names: [Text], id: Id, seen: Tree) -> Alignment? {
 pub fn Placed.echoes(self, burst: Burst, seen: Tree) -> Bool {
   @saved >= burst.start
     and burst.ids.any(id => @modes.has(id))
-    and burst.ids.all(
-      id => not (@modes.get(id) is some(listed) and listed != seen.entries[id].mode)
-    )
+    and burst.ids.all(id => not @disputes(id, seen))
+}
+
+// Whether it gives the entry a mode that isn't today's.
+pub fn Placed.disputes(self, id: Id, seen: Tree) -> Bool {
+  @modes.get(id) is some(listed) and listed.any(each => each != seen.entries[id].mode)
 }
