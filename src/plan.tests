@@ -145,6 +145,21 @@ test "a program is made set-ID again only if nobody has written to it since" {
   expect steps.get("ann/bin/backup") == (0o755, :doubtful)
 }
 
+test "a secret with a second name stays private" {
+  var sample = samples.club()
+  sample.link("ann/.ssh/id_rsa", "ann/.old")
+  sample.chmod("777", "ann", noon)
+  expect plan_for(sample).get("ann/.old")?.0 == 0o600
+}
+
+// tar gives a mode for just the first name that it comes to.
+test "so does a file that's listed as private under one of its names" {
+  var sample = samples.club()
+  sample.link("ann/notes/1.txt", "ann/.old")
+  sample.chmod("777", "ann", noon)
+  expect plan_for(sample, ["600 ann/notes/1.txt"]).get("ann/.old") == (0o600, :high)
+}
+
 type Tampering = overwritten | replaced
 
 test "however and whenever it was tampered with, it's doubtful and isn't made set-ID" (

@@ -45,6 +45,13 @@ pub fn Sample.add_many(edit self, prefix: Str, count: Int, mode: Mode, owner: In
   for number in 0..count { @add("{prefix}{number}.txt", mode, :plain, owner) }
 }
 
+// Gives a file another name, which says nothing of what it's for.
+pub fn Sample.link(edit self, path: Str, new_path: Str) {
+  file = copy @entry(path)
+  @add(new_path, file.mode, :plain, file.owner)
+  @entry(new_path).inode = file.inode
+}
+
 // Two homes that have one entry of each common role.
 pub fn club() -> Sample {
   var sample = Sample()
