@@ -160,6 +160,28 @@ test "so does a file that's listed as private under one of its names" {
   expect plan_for(sample, ["600 ann/notes/1.txt"]).get("ann/.old") == (0o600, :high)
 }
 
+table Alias | path: Str {
+  earlier   | "ann/.a"
+  later     | "ann/z"
+  beside    | "ann/notes/0"
+  elsewhere | "bob/copy"
+}
+
+test "whatever other names a file has, it has one step, which is no more open" (
+  aliases: List<Alias>,
+  is_key: Bool,
+) {
+  var sample = samples.club()
+  path = if is_key { "ann/.ssh/id_rsa" } else { "ann/notes/1.txt" }
+  names = [Text(path)] + Set.of(aliases.map(alias => Text(alias.path))).keys()
+  for name in names[1..] { sample.link(path, name) }
+  sample.chmod("777", "ann", noon)
+  for name in names { sample.chmod("777", name, sample.entry(path).changed) }
+
+  steps = plan_for(sample, ["600 ann/notes/1.txt"])
+  expect names.filter_map(name => steps.get(name)?.0) == [0o600]
+}
+
 type Tampering = overwritten | replaced
 
 test "however and whenever it was tampered with, it's doubtful and isn't made set-ID" (
