@@ -56,7 +56,8 @@
 - An entry that was created after the accident is never in the plan. If it seems to have copied a
   wrong mode, the plan's comment names it.
 - Symbolic links are ignored, other than one that's given as the tree. A file with several names is
-  planned once. The survey crosses mount points, as chmod does.
+  planned once, as a secret if any name says so, and by what's listed for them all.
+- The survey crosses mount points, as chmod does.
 - It reads the first 512 bytes of each file, which may update access times. It prints none of them.
 - A key or other secret is never proposed as open to everyone if a mode that shuts them out fits,
   even on a listing's word.

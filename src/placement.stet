@@ -24,7 +24,22 @@ const most_namesakes = 16
 // `top` is the tree's absolute path. Returns none if the listing has no one place where it fits.
 pub fn place(items: [Item], name: Str, saved: Moment, seen: Tree, top: Str) -> Placed? {
   trial = try best_trial(items, seen, top)
-  Placed { name, saved, folder: trial.folder, modes: trial.modes }
+  Placed { name, saved, folder: trial.folder, modes: for_all_names(trial.modes, seen) }
+}
+
+// What's listed for one name of a file goes for its others.
+fn for_all_names(take modes: Map<Id, List<Mode>>, seen: Tree) -> Map<Id, List<Mode>> {
+  var by_file = Map<(Int, Int), List<Mode>>()
+  for id, listed in modes {
+    edit known = by_file.get_or_insert(seen.entries[id].identity(), [])
+    for each in listed { known.push_unique(each) }
+  }
+
+  for id, entry in seen.entries {
+    if by_file.get(entry.identity()) is some(listed) { modes[id] = listed }
+  }
+
+  modes
 }
 
 fn best_trial(items: [Item], seen: Tree, top: Str) -> Trial? {

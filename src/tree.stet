@@ -39,6 +39,12 @@ pub fn Tree.new(take entries: List<Entry>) -> Tree {
     if entry.parent is some(parent) { ends[parent] = max(ends[parent], ends[id]) }
   }
 
+  // A secret is one under all of its names.
+  secrets = Set.of(entries.filter(entry => entry.role is :secret).map(entry => entry.identity()))
+  for edit entry in entries {
+    if not entry.is_folder() and secrets.has(entry.identity()) { entry.role = :secret }
+  }
+
   Tree { entries, ends }
 }
 
