@@ -203,3 +203,21 @@ test "nor is any secret that was closed to others, whatever the command" (
   former: Mode = 0o400 | ((Int(rights) << 3) & 0o370)
   expect (step_for_key(former, command.spelling, crowd).former & 0o006) == 0
 }
+
+// Each line has the mode that its entry had at that moment.
+fn steps_with_listing_from(moment: Moment) -> List<Text> {
+  var then = samples.club(), now = samples.club()
+  then.chmod("777", "ann", noon, limit: (moment - noon).ms() + 1)
+  now.chmod("777", "ann", noon)
+  seen = now.tree()
+  modes =
+    Map.of(seen.ids_where(_ => true), id => (id, List.filled(1, then.entry(seen.path(id)).mode)))
+  listing = Placed { name: "old", saved: moment, folder: 0, modes }
+  found = accident.find(seen, accident.Clues { around: noon, within: 1h, listings: [listing] })
+  plan.make(seen, found, reach.measure(seen, found))
+    .map(step => "{seen.path(step.id)} {mode.octal(step.former)}")
+}
+
+test "a listing that was made in mid-accident doesn't vouch for the damage" {
+  expect steps_with_listing_from(noon + 15_500us).has("ann/notes/0.txt 0644")
+}
