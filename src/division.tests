@@ -207,7 +207,7 @@ test "nor is any secret that was closed to others, whatever the command" (
 // Each line has the mode that its entry had at that moment.
 fn steps_with_listing_from(moment: Moment) -> List<Text> {
   var then = samples.club(), now = samples.club()
-  then.chmod("777", "ann", noon, limit: (moment - noon).ms() + 1)
+  then.chmod("777", "ann", noon, limit: max(0, (moment + 1ms - noon).ms()))
   now.chmod("777", "ann", noon)
   seen = now.tree()
   modes =
@@ -220,4 +220,10 @@ fn steps_with_listing_from(moment: Moment) -> List<Text> {
 
 test "a listing that was made in mid-accident doesn't vouch for the damage" {
   expect steps_with_listing_from(noon + 15_500us).has("ann/notes/0.txt 0644")
+}
+
+test "whenever a listing was made, an ordinary home is restored exactly" {
+  before = samples.club()
+  expect steps_with_listing_from(noon - 1500us + 1ms * each(0..26))
+    == before.walk("ann").map(path => "{path} {mode.octal(before.entry(path).mode)}")
 }
