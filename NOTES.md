@@ -68,7 +68,8 @@
 - A file gets a set-ID bit back only from a listing, and only if it hasn't changed since the accident,
   and neither it nor its folder has been written since that began. Otherwise its step is doubtful.
 - A listing that can't be matched to one place in the tree is an error. One that was saved after the
-  accident and shows its modes is ignored. One that's wrong about untouched entries counts for less.
+  accident and shows its modes is ignored, and so are such lines in one that was saved during it.
+  One that's wrong about untouched entries counts for less.
 - A listing's dates have to be in English or ISO form.
 - In the plan, paths are relative to the tree, and awkward bytes are written as `\0ooo`.
 - Owners, ACL entries and other attributes aren't surveyed.

@@ -30,9 +30,7 @@ pub fn Evidence.new(
   testimonies = listings.map(listing => {
     var modes = copy listing.modes
     for burst in suspects {
-      if listing.echoes(burst, seen) {
-        for id in burst.ids { _ = modes.swap_remove(id) }
-      }
+      for id in listing.echoed(burst, seen) { _ = modes.swap_remove(id) }
     }
 
     // Anyone may have written to a program while it lay open, so it mustn't become set-ID again.

@@ -140,6 +140,15 @@ pub fn Placed.echoes(self, burst: Burst, seen: Tree) -> Bool {
     and burst.ids.all(id => not @disputes(id, seen))
 }
 
+// Returns the entries of the burst for which the listing may just be showing what it did. One that
+// was saved while the burst went on may be from before it for some entries, and after it for
+// others.
+pub fn Placed.echoed(self, burst: Burst, seen: Tree) -> List<Id> {
+  if @echoes(burst, seen) { return burst.ids }
+  if @saved > burst.end { return [] }
+  burst.ids.filter(id => seen.entries[id].changed < @saved and not @disputes(id, seen))
+}
+
 // Whether it gives the entry a mode that isn't today's.
 pub fn Placed.disputes(self, id: Id, seen: Tree) -> Bool {
   @modes.get(id) is some(listed) and listed.any(each => each != seen.entries[id].mode)
