@@ -32,6 +32,11 @@ test "every other format" {
   expect read(line) == ["0640 docs/my café"]
 }
 
+test "a date in a name isn't the line's date" {
+  expect read("-rw------- ./docs/minutes of 8 Jan 2026 final")
+    == ["0600 docs/minutes of 8 Jan 2026 final"]
+}
+
 test "other lines are passed over" {
   expect read("total 12\nls: cannot open directory 'x'\n999 x\n644\n-rw-r--r--").is_empty()
 }
