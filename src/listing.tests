@@ -37,6 +37,29 @@ test "a date in a name isn't the line's date" {
     == ["0600 docs/minutes of 8 Jan 2026 final"]
 }
 
+table Part | text: Str {
+  word     | "minutes"
+  day      | "8"
+  month    | "Jan"
+  year     | "2026"
+  clock    | "09:15"
+  zone     | "+0100"
+}
+
+test "a name comes back whole from every format" (parts: List<Part>) {
+  path = (["docs/a"] + parts.map(part => Text(part.text))).join(" ")
+  for start in [
+    "-rw-r----- 1 ann club 5 Jan  8 09:15",
+    "-rw-r----- 1 ann club 5 2027-01-08 09:15",
+    "  1234      4 -rw-r-----   1 ann  club   5 Jan  8  2025",
+    "-rw-r----- ann/club   5 2027-01-08 09:15",
+    "-rw-r-----",
+    "640",
+  ] {
+    expect read("{start} {path}") == ["0640 {path}"]
+  }
+}
+
 test "other lines are passed over" {
   expect read("total 12\nls: cannot open directory 'x'\n999 x\n644\n-rw-r--r--").is_empty()
 }
