@@ -66,9 +66,14 @@ fn parse_line(line: [u8], words: [Word]) -> Item? {
   rights = words[at]
   if rights.text[0] is 'l' | 'h' { return none }  // a link
 
-  name_follows = end_of_date(words[at + 1..]) else rights.end
+  // Unless a count of links or tar's columns follow the rights, any date is a part of the name.
+  columns = words[at + 1..]
+  is_from_tar = columns is [owners, _, date, _, _, ..]
+    and owners.text.has('/')
+    and time.Date.parse(date.text) is not none
+  has_date = is_from_tar or is_number((try columns.first()).text)
+  name_follows = (if has_date { end_of_date(columns) } else { none }) else rights.end
   path = try line.slice(name_follows + 1, line.size)
-  is_from_tar = name_follows != rights.end and words[at + 1].text.has('/')
   is_from_find = at == 2
   Item {
     names: if is_from_tar or is_from_find { names_in(unescape(path)) } else { names_in(path) },
