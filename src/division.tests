@@ -96,6 +96,15 @@ test "so are two of its owner's, among many that belong to others" {
   expect (step.former, step.grade) == (0o600, :doubtful)
 }
 
+test "so are private siblings that the survey isn't allowed to read" {
+  var sample = Sample()
+  sample.add(subject, 0o600)
+  sample.add_many("ann/docs/open", 6, 0o644)
+  for number in 0..6 { sample.add("ann/docs/shut{number}.txt", 0o600, :unread) }
+  step = step_after_accident(sample)
+  expect (step.former, step.grade) == (0o600, :doubtful)
+}
+
 // Returns the step for a folder that has these siblings. Either of its set-ID bits may have been
 // on.
 fn step_for_folder_among(siblings: [Mode]) -> Step {
