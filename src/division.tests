@@ -105,6 +105,32 @@ test "so are private siblings that the survey isn't allowed to read" {
   expect (step.former, step.grade) == (0o600, :doubtful)
 }
 
+type Contents = text | script | program
+
+test "a step is the same whether or not the private siblings can be read" (
+  siblings: List<Audience>,
+  contents: Contents,
+  crowd: Crowd,
+) {
+  (its_role, runs): (Role, Mode) = match contents {
+    :text => (:plain, 0)
+    :script => (:script, 0o100)
+    :program => (:program, 0o100)
+  }
+
+  var as_root = with_crowd(crowd, its_role), as_member = with_crowd(crowd, its_role)
+  for number, sibling in siblings.first_items(20) {
+    path = "ann/docs/b{number}.txt"
+    is_readable = (sibling.mode & 0o004) != 0
+    as_root.add(path, sibling.mode | runs, its_role)
+    as_member.add(path, sibling.mode | runs, if is_readable { its_role } else { :unread })
+  }
+
+  expected = step_after_accident(as_root)
+  step = step_after_accident(as_member)
+  expect (step.former, step.grade) == (expected.former, expected.grade)
+}
+
 // Returns the step for a folder that has these siblings. Either of its set-ID bits may have been
 // on.
 fn step_for_folder_among(siblings: [Mode]) -> Step {
