@@ -59,6 +59,8 @@
   planned once, as a secret if any name says so, and by what's listed for them all.
 - The survey crosses mount points, as chmod does.
 - It reads the first 512 bytes of each file, which may update access times. It prints none of them.
+- A file whose contents can't be read doesn't make the survey incomplete. As a relative, it counts
+  among the plain files, or among the scripts and programs if its owner may run it.
 - A key or other secret is never proposed as open to everyone if a mode that shuts them out fits,
   even on a listing's word.
 - The evidence is divided, whatever else there is, if a listing gives another mode that fits. With no

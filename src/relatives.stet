@@ -56,7 +56,14 @@ fn Relatives.learn(edit self, entry: Entry) {
   // That one program is set-ID is no reason to make another so.
   lesson = if entry.is_folder() { entry.mode } else { entry.mode & ~mode.set_id_bits }
   for circle in Circle.all {
-    if kinship(circle, entry) is some(key) { @modes.get_or_insert(key, Votes()).add(lesson) }
+    key = kinship(circle, entry) else continue
+    if entry.role is :unread {
+      for its_role in likely_roles(entry.mode) {
+        @modes.get_or_insert(Kinship { ..key, role: its_role }, Votes()).add(lesson)
+      }
+    }
+
+    @modes.get_or_insert(key, Votes()).add(lesson)
   }
 
   if entry.role.is_secret { return }
@@ -64,6 +71,11 @@ fn Relatives.learn(edit self, entry: Entry) {
   edit habit = @habits.get_or_insert(parent, Map()).get_or_insert(entry.owner, Habit {})
   edit audiences = if entry.is_folder() { habit.folders } else { habit.files }
   audiences.add(votes.audience(entry.mode))
+}
+
+// It's the private files that we can't read, so leaving them out would slant the evidence.
+fn likely_roles(its_mode: Mode) -> List<Role> {
+  if (its_mode & 0o100) == 0 { [:plain] } else { [:script, :program, :library] }
 }
 
 fn Relatives.pass_habits_up(edit self, folder: Id, parent: Id) {
