@@ -175,6 +175,26 @@ test "whatever the command, if it ran straight through, the plan has just the en
   expect_whole_plan(story, command, apart)
 }
 
+// A member's chmod is refused for what belongs to others, but still goes into their folders.
+fn after_members_mistake(places: [stories.Place]) -> Story {
+  var story = Story {}
+  for number, place in places {
+    story.sample.add("{place.path}/bobs{number}.txt", 0o644, owner: 1)
+  }
+
+  for path in story.sample.walk(".").filter(path => story.sample.entry(path).owner == 1) {
+    story.sample.chmod("777", path, noon + 1ms * story.hit.size, limit: 1)
+    story.hit.push(path)
+  }
+
+  story
+}
+
+test "a member's accident reaches their own files in other people's folders" {
+  story = after_members_mistake([:ann_docs, :cat])
+  expect story.survey(noon, 1h)?.planned() == story.hit
+}
+
 test "but one that was stopped just as it began an operand may leave that out" {
   var story = Story {}
   command = each(stories.Command.show, :open_up)
