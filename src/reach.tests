@@ -195,6 +195,14 @@ test "a member's accident reaches their own files in other people's folders" {
   expect story.survey(noon, 1h)?.planned() == story.hit
 }
 
+test "wherever those are, but never another's file that was changed meanwhile" (
+  places: List<stories.Place>,
+) {
+  var story = after_members_mistake(places.first_items(12))
+  story.sample.chmod("777", "dan/docs/1.txt", noon + 2ms)
+  expect story.survey(noon, 1h)?.planned() == story.hit
+}
+
 test "but one that was stopped just as it began an operand may leave that out" {
   var story = Story {}
   command = each(stories.Command.show, :open_up)
