@@ -38,6 +38,8 @@
   has a folder, and modes that no umask would make. They don't serve as relatives.
 - An entry that was written, or changed within 0.1 s of its creation, isn't a sign of an accident.
   Nor is a folder that changed that soon after its newest entry was created, as in a copy.
+- Unless its owner is root, the accident takes in that owner's lone files in other people's folders,
+  if they changed in step with it.
 - A burst of one file is never taken for a recursive change. A burst of one folder can be.
 - There's one accident to a plan. Of several bursts, it's the one that altered the most modes, most
   strangely, nearest to the time. The rest are listed, and a close call is marked DOUBT.

@@ -199,12 +199,20 @@ pub fn Burst.without_strays(self, seen: Tree, is_alike: fn(Burst) -> Bool) -> Bu
   Burst(seen, ids)
 }
 
-// A lone entry has to be beside the main branch, or in a folder that the command may have changed.
+// A lone entry has to be beside the main branch, or in a folder that the command may have changed
+// or was refused.
 fn could_be_operand(seen: Tree, branch: Branch, main: Branch, start: Moment) -> Bool {
   parent = seen.entries[branch.top].parent
   branch.burst.ids.size > 1
     or parent == seen.entries[main.top].parent
     or (parent is some(folder) and seen.entries[folder].changed >= start)
+    or is_in_others_folder(seen.entries[branch.top], seen.entries[main.top].owner, seen)
+}
+
+// Only root can change what's someone else's, but anyone's chmod goes on into their folders.
+fn is_in_others_folder(entry: Entry, user: Int, seen: Tree) -> Bool {
+  folder = entry.parent else return false
+  user != 0 and entry.owner == user and seen.entries[folder].owner != user
 }
 
 // Returns the branches that lead up to `main` or follow on from it, with no unusual pause. A loop

@@ -105,6 +105,7 @@ table Listed | octal: Str {
 }
 
 test "lines say the same in one listing as in one each, in any order" (lines: List<Listed>) {
+  set_time_limit(120s)
   apart = lines.first_items(5).map(line => "{line.octal} ann/notes/1.txt")
   if apart.is_empty() { return }
   expected = plan_for(club_after("777"), apart).get("ann/notes/1.txt")

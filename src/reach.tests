@@ -179,7 +179,7 @@ test "whatever the command, if it ran straight through, the plan has just the en
 fn after_members_mistake(places: [stories.Place]) -> Story {
   var story = Story {}
   for number, place in places {
-    story.sample.add("{place.path}/bobs{number}.txt", 0o644, owner: 1)
+    story.sample.add("{place.path}/bobs{number}.txt".trim_prefix("./"), 0o644, owner: 1)
   }
 
   for path in story.sample.walk(".").filter(path => story.sample.entry(path).owner == 1) {
