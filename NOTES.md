@@ -12,11 +12,23 @@
   like a stall. Nor can the same command on a folder at the same depth in the 0.5 s before, which looks
   like a loop. We plan those as one accident, and the plan's comment names each such pause as a DOUBT.
   If two like changes in one burst are at different depths, we plan the larger, though it may be the
-  earlier, and name the other as a DOUBT.
+  earlier, and name the other as a DOUBT. The steps from before a pause keep their grades, so
+  `sh plan medium` applies them. They could be graded doubtful instead.
+- **Is what a chown touched in the same burst "affected"?** If nearly all of it fits the command, as
+  it does a+rX, we can't tell, and it's planned with no DOUBT. Most such steps change nothing.
 - **Is a command that stalled for over 10 s still one accident?** It looks like two commands, the
   first perhaps on purpose. We plan one part. An earlier part is left out and named as a DOUBT, and a
   later one is named too, or planned as doubtful if it's in the command's path.
 - **How many siblings make the evidence "divided"?** We say a quarter, or any one listing.
+- **Is a mild change over the whole tree an accident, or a umask?** After g+w on everything, and again
+  on a part of it over 10 s later, we may plan only the part, and learn from the rest that 775 is usual.
+- **How far is a listing to be believed?** We believe it for any place where its names fit: the top
+  if that fits as well as any other, or another home if it has none of this one. The plan's comment
+  says where. One that was begun before the accident and saved after it is believed throughout. In
+  any format but `find -ls` and `tar -tv`, a name with a line break can forge lines, and hide true
+  ones. We could grade such listings lower, or take set-ID bits only from those two formats.
+- **How hard should we look for secrets?** We go by well-known names, and by a line that begins a key
+  in the first 512 bytes. A key that follows a certificate, or is inside JSON, passes for a plain file.
 
 ## Rules that must always hold
 1. The survey changes nothing. It writes a plan, and applies none of it.
@@ -55,8 +67,9 @@
 - `--change` refuses a bare `+x` or `-w`, whose effect depends on a umask that we don't know.
 - A time of day is local, and is its latest occurrence, up to an hour from now.
 - An entry that was hit is in the plan even if its mode was probably the same before.
-- An entry that was created after the accident is never in the plan. If it seems to have copied a
-  wrong mode, the plan's comment names it.
+- An entry that's known to have been created after the accident is never in the plan. If it seems to
+  have copied a wrong mode, the plan's comment names it. We have no birth time for a pipe, a socket,
+  a device or what we can't open, so a new one may get a doubtful step.
 - Symbolic links are ignored, other than one that's given as the tree. A file with several names is
   planned once, as a secret if any name says so, and by what's listed for them all.
 - The survey crosses mount points, as chmod does.
@@ -65,9 +78,10 @@
   among the plain files, or among the scripts and programs if its owner may run it.
 - A key or other secret is never proposed as open to everyone if a mode that shuts them out fits,
   even on a listing's word.
-- The evidence is divided, whatever else there is, if a listing gives another mode that fits. With no
+- The evidence is divided, whatever else there is, if any listed mode is another that fits. With no
   listing, it's divided if a quarter of the entry's untouched siblings do. Those are the entries in
   its folder with its role and extension, and only its owner's if there are any.
+- Folders and plain files at any depth in .ssh, .gnupg or .password-store are secret, but for *.pub.
 - A listed mode that doesn't fit the command can't be proposed, so it just makes the entry doubtful.
 - A file gets a set-ID bit back only from a listing, and only if it hasn't changed since the accident,
   and neither it nor its folder has been written since that began. Otherwise its step is doubtful.

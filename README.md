@@ -31,7 +31,8 @@ Do it before you fix anything by hand, and keep the plan outside the tree.
 | `--ignore-births` | For an overlay file system, where chmod makes a file look newly created |
 
 It exits with 0 for a plan, 1 if it found no accident, 2 for bad input, 3 if part of the tree
-couldn't be read (with a plan for the rest, if it found one), and 4 if output was lost.
+couldn't be read (with a plan for the rest, if it found one), and 4 if output was lost. A closed
+pipe ends it with 141.
 
 ## The plan
 It's a shell script. A comment at the top says what the command was, and how far it got. Then each
@@ -55,7 +56,8 @@ Read any DOUBT in the comment first. It names the pauses in what was planned, an
 may have been hit but have no line, as when the command stalled for a long time.
 
 Without a listing, a private file that looked just like its public siblings can't be recognized, so
-ask the owners before you open anything up.
+ask the owners before you open anything up. Read each step that adds a set-ID bit, too: in a listing
+by `ls` or `stat`, a name with a line break in it can forge a line.
 
 ## What's proved
 - The survey only reads files, and runs no other program.
@@ -74,7 +76,8 @@ ask the owners before you open anything up.
   listing, ignoring one from after the accident, and dropping its set-ID bits for a changed file.
 - If several modes are in the running for an entry, it's graded doubtful and gets the most private
   of them. A mode is in the running if it fits the change, and no other has over five times its
-  support. Weighing the evidence into that support is only tested.
+  support. Weighing the evidence into that support is only tested. For a folder, whatever our ranking
+  of modes says, none in the running gives the group and others just a part of what the step does.
 - A quoted name has no single quote, line break or other ASCII control character inside its quotes.
   That every name is quoted, and that the shell reads it back, is only tested. That no line of the
   opening comment has a line break is checked on every run.
@@ -90,8 +93,11 @@ before them, several operands, pauses, stalls of up to 20 minutes, interruptions
 The tests check that nothing earlier is planned, but for what looks just like a stall (see NOTES.md),
 that each altered entry is planned or named, and that none serves as a relative. The last two aren't
 checked for a mild command, such as g+w, that was taken for another one: a part of it can then pass
-for someone's umask. Drawn siblings and listings check the doubts, and that a key stays private.
+for someone's umask. Others have chowns in the same burst, or are a member's and not root's. Drawn
+siblings, listings and hard links check the doubts, that a key stays private, and that a program
+that may have been tampered with isn't made set-ID.
 
 The scripts in test/ use the real chmod and shell, on a loop, a long stall, a large tree, real
-listings and every byte in a name. A tree of a million entries, half of them hit, took 6 s and 380 MB
-with a warm cache.
+listings, replaced entries and every byte in a name. A tree of a million entries, half of them hit,
+took 6 s and 400 MB with a warm cache. The time grows quickly with the number of different modes: 256
+took 2 s, and all 4,096 hadn't finished after 100 s.
