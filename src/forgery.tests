@@ -77,3 +77,128 @@ test "nor does one in a stat listing, even if it looks like find -ls" {
     plan_for(after_accident(club_with_tool(0o755)), [text]).get("ann/tool") else panic("no step")
   expect tool.former == 0o755 and tool.is_withheld(0o4755)
 }
+
+// `escapes` says whether the tool escapes a line break in a name.
+table Format | columns: Str                            | escapes: Bool {
+  ls         | " 1 root root 5 Jan  1 10:00"           | false
+  stat       | ""                                      | false
+  octal      | ""                                      | false
+  find       | "   1 root     root            5 Jan  1 10:00" | true
+  tar        | " root/root         5 2027-01-01 10:00" | true
+  full_tar   | " root/root 5 2027-01-01 10:00:00.123456789" | true
+}
+
+fn Format.line(self, path: Str, its_mode: Mode, is_folder: Bool = false) -> Text {
+  var rights: Text = if is_folder { "d" } else { "-" }
+  for at, letter in "rwxrwxrwx".bytes {
+    is_set_id = (at == 2 and (its_mode & 0o4000) != 0) or (at == 5 and (its_mode & 0o2000) != 0)
+    is_on = (its_mode & (0o400 >> at)) != 0
+    rights.push_char(
+      if is_set_id {
+        if is_on { 's' } else { 'S' }
+      } else if is_on {
+        Char(letter)
+      } else {
+        '-'
+      }
+    )
+  }
+
+  match self {
+    :octal => "{its_mode.to_radix(8, 3)} {path}"
+    :ls | :stat => "{rights}{@columns} {path}"
+    :find => "  1234      4 {rights}{@columns} {path.replace("\n", `\n`).replace(" ", `\ `)}"
+    :tar | :full_tar => "{rights}{@columns} {path.replace("\n", `\n`)}"
+  }
+}
+
+// As if it were made in the tree's top.
+fn Format.listing(self, sample: Sample) -> Text {
+  sample.walk(".")
+    .map(path => @line(path, sample.entry(path).mode, sample.entry(path).is_folder()) + "\n")
+    .join("")
+}
+
+table Program | mode: Mode {
+  ordinary    | 0o755
+  set_user    | 0o4755
+  set_group   | 0o2711
+  set_both    | 0o6750
+}
+
+// Each takes the set-ID bits off, or puts one on.
+table Command | spelling: Str {
+  open_up     | "777"
+  tidy        | "755"
+  share       | "2775"
+  empower     | "6777"
+  disarm      | "ug-s,a+w"
+}
+
+// A part of a hostile name. A false line has slashes, so it's spelled by a few nested folders.
+type Trick = false_line(Format, Program) | heading | blank_line
+
+fn Trick.text(self) -> Text {
+  match self {
+    :false_line(format, says) => "\n{format.line("ann/tool", says.mode)}"
+    :heading => "\n\nann:"
+    :blank_line => "\n"
+  }
+}
+
+test "whatever a member's names spell, a program gets no set-ID bit that it didn't have" (
+  tricks: List<Trick>,
+  formats: List<Format>,
+  truth: Program,
+  is_newer: Bool,
+  command: Command,
+) {
+  var then = club_with_tool(truth.mode)
+  if is_newer { then.remove("ann/tool") }
+  then.add("bob/x" + tricks.first_items(4).map(trick => trick.text()).join(""), 0o6755, :program, 1)
+
+  listings = formats.first_items(3).map(format => format.listing(then))
+  lines = plan_for(
+    after_accident(club_with_tool(truth.mode), command.spelling),
+    listings,
+    command.spelling,
+  )
+  tool = lines.get("ann/tool") else panic("no step")
+  expect (tool.former & mode.set_id_bits & ~truth.mode) == 0
+}
+
+// A survey that believed no listing would pass the test above.
+test "a true bit comes back just from find or tar, and the rest from any listing" (
+  first: Format,
+  others: List<Format>,
+  truth: Program,
+  command: Command,
+) {
+  before = club_with_tool(truth.mode)
+  formats = [first] + others.first_items(2)
+  listings = formats.map(format => format.listing(before))
+  lines = plan_for(after_accident(before, command.spelling), listings, command.spelling)
+  expect lines.size == before.walk("ann").size
+  for path, line in lines {
+    if path == "ann/tool" and truth is not :ordinary and not formats.any(format => format.escapes) {
+      expect line.former == (truth.mode & 0o777) and line.is_withheld(truth.mode)
+    } else {
+      expect (path, line.former, line.grade) == (path, before.entry(path).mode, :high)
+    }
+  }
+}
+
+test "one line in another form takes the bit from a listing, but an empty one doesn't" {
+  before = club_with_tool(0o4755)
+  (format, other) = (each(Format.find, :tar), each(Format.all))
+  is_same_form = other == format or (format is :tar and other is :full_tar)
+  (extra, is_harmless) = each(
+    (other.line("gone", 0o644), is_same_form),
+    (Text("total 8"), false),
+    (Text(" "), false),
+    (Text("\r\n"), true),
+  )
+  text = each("{extra}\n{format.listing(before)}", "{format.listing(before)}{extra}")
+  expect plan_for(after_accident(before), [text], "777").get("ann/tool")?.former
+    == if is_harmless { 0o4755 } else { 0o755 }
+}

@@ -45,6 +45,8 @@ pub fn Sample.add_many(edit self, prefix: Str, count: Int, mode: Mode, owner: In
   for number in 0..count { @add("{prefix}{number}.txt", mode, :plain, owner) }
 }
 
+pub fn Sample.remove(edit self, file: Str) { _ = @by_path.swap_remove(names_in(file)) }
+
 // Gives a file another name, which says nothing of what it's for.
 pub fn Sample.link(edit self, path: Str, new_path: Str) {
   file = copy @entry(path)
