@@ -24,9 +24,7 @@
   on a part of it over 10 s later, we may plan only the part, and learn from the rest that 775 is usual.
 - **How far is a listing to be believed?** We believe it for any place where its names fit: the top
   if that fits as well as any other, or another home if it has none of this one. The plan's comment
-  says where. One that was begun before the accident and saved after it is believed throughout. In
-  any format but `find -ls` and `tar -tv`, a name with a line break can forge lines, and hide true
-  ones. We could grade such listings lower, or take set-ID bits only from those two formats.
+  says where. One that was begun before the accident and saved after it is believed throughout.
 - **How hard should we look for secrets?** We go by well-known names, and by a line that begins a key
   in the first 512 bytes. A key that follows a certificate, or is inside JSON, passes for a plain file.
 
@@ -40,6 +38,7 @@
 7. An entry whose mode shows the accident never serves as an untouched relative.
 8. Each entry whose mode shows the accident has a step, or the plan's comment names it or a folder
    above it as left out.
+9. No file's name can make the plan give a file a set-ID bit.
 
 ## Other rules
 - A burst is a run of status changes with no pause over 0.5 s. It goes on across a stall of up to
@@ -85,6 +84,9 @@
 - A listed mode that doesn't fit the command can't be proposed, so it just makes the entry doubtful.
 - A file gets a set-ID bit back only from a listing, and only if it hasn't changed since the accident,
   and neither it nor its folder has been written since that began. Otherwise its step is doubtful.
+- That listing has to be all in the form of `find -ls`, or all in that of `tar -tv`, and its mode has
+  to fit the command. Nor can any other listing keep on a file's bit that the command sets, as 2775
+  does. A bit that the file has, and that the command leaves alone, stays whatever is listed.
 - A listing that can't be matched to one place in the tree is an error. One that was saved after the
   accident and shows its modes is ignored, and so are such lines in one that was saved during it.
   One that's wrong about untouched entries counts for less.

@@ -56,8 +56,13 @@ Read any DOUBT in the comment first. It names the pauses in what was planned, an
 may have been hit but have no line, as when the command stalled for a long time.
 
 Without a listing, a private file that looked just like its public siblings can't be recognized, so
-ask the owners before you open anything up. Read each step that adds a set-ID bit, too: in a listing
-by `ls` or `stat`, a name with a line break in it can forge a line.
+ask the owners before you open anything up.
+
+A file gets a set-ID bit back only from a listing in which every line that isn't empty is in the form
+of `find -ls`, or every such line is in that of `tar -tv`. In any other, a name with a line break in it
+can forge a line. Where only such a listing has the bit, the step goes without it, is doubtful, and
+gives the listed mode for you to check. Those listings count for everything else, a folder's set-group
+bit included, so a name can still forge those modes.
 
 ## What's proved
 - The survey only reads files, and runs no other program.
@@ -74,6 +79,8 @@ by `ls` or `stat`, a name with a line break in it can forge a line.
   and proposes one that's at least as private. With no listing for it, the same goes for a mode that a
   quarter of its untouched siblings have. Counting the siblings is only tested, and so is reading a
   listing, ignoring one from after the accident, and dropping its set-ID bits for a changed file.
+- No step adds a set-ID bit to a file unless a listing that's marked as safe from forgery has that bit
+  for it. Reading, marking and placing the listings is only tested.
 - If several modes are in the running for an entry, it's graded doubtful and gets the most private
   of them. A mode is in the running if it fits the change, and no other has over five times its
   support. Weighing the evidence into that support is only tested. For a folder, whatever our ranking

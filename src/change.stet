@@ -54,6 +54,25 @@ pub fn Change.apply(self, before: Mode, is_folder: Bool) -> Mode {
   }
 }
 
+// A file's set-ID bits sway nothing else. Taking some off beforehand takes them off the result,
+// unless the command sets them.
+pub proof fn set_id_bits_stand_alone(command: Change, before: Mode, bits: Mode) {
+  require (bits & ~set_id_bits) == 0
+  claim command.apply(before & ~bits, false)
+    == (command.apply(before, false) & (~bits | command.apply(0, false)))
+  decreases if command is :clauses(clauses) { clauses.size } else { 0 }
+
+  if command is :clauses(clauses) and not clauses.is_empty() {
+    rest: Change = :clauses(clauses[..clauses.size - 1])
+    last = clauses[clauses.size - 1]
+    set_id_bits_stand_alone(rest, before, bits)
+    prove command.apply(0, false) == last.apply(rest.apply(0, false), false)
+    prove command.apply(before, false) == last.apply(rest.apply(before, false), false)
+    prove command.apply(before & ~bits, false)
+      == last.apply(rest.apply(before & ~bits, false), false)
+  }
+}
+
 fn Clause.apply(self, before: Mode, is_folder: Bool) -> Mode {
   // A clause leaves alone the classes that it doesn't name.
   claim (result & ~@who) == (before & ~@who)

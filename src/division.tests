@@ -45,6 +45,7 @@ fn step_after_accident(take sample: Sample, listings: [List<(Text, Mode)>] = [])
     saved: samples.last_year,
     folder: 0,
     modes: Map.of(items, ((path, listed)) => (samples.id_of(seen, path), List.filled(1, listed))),
+    can_be_forged: true,
   })
 
   clues = accident.Clues {
@@ -247,7 +248,7 @@ fn steps_with_listing_from(moment: Moment) -> List<Text> {
   seen = now.tree()
   modes =
     Map.of(seen.ids_where(_ => true), id => (id, List.filled(1, then.entry(seen.path(id)).mode)))
-  listing = Placed { name: "old", saved: moment, folder: 0, modes }
+  listing = Placed { name: "old", saved: moment, folder: 0, modes, can_be_forged: true }
   found = accident.find(seen, accident.Clues { around: noon, within: 1h, listings: [listing] })
   plan.make(seen, found, reach.measure(seen, found))
     .map(step => "{seen.path(step.id)} {mode.octal(step.former)}")

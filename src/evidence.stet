@@ -9,11 +9,15 @@ import ./votes { Votes }
 // What one listing says, and how often we expect it to be right.
 data Testimony { modes: Map<Id, List<Mode>>, trust: F64 }
 
+// A mode with a set-ID bit, just as a listing gives it for a file.
+pub data SetIdLine { mode: Mode, can_be_forged: Bool }
+
 pub type Evidence {
   pub readonly is_untouched: List<Bool>,  // for each entry, whether we learn from its mode
   relatives: Relatives,
   testimonies: List<Testimony>,
   denied_set_id: Set<Id>,  // the files whose listed set-ID bits were dropped
+  set_id_lines: Map<Id, List<SetIdLine>>,
 }
 
 // `suspects` are the bursts that are to be explained.
@@ -26,18 +30,24 @@ pub fn Evidence.new(
   claim result.is_untouched == old is_untouched
 
   intact = Set.of(suspects.flat_map(burst => burst.ids.filter(id => is_intact(seen, id, burst))))
-  var denied_set_id = Set<Id>()
+  var denied_set_id = Set<Id>(), set_id_lines = Map<Id, List<SetIdLine>>()
   testimonies = listings.map(listing => {
     var modes = copy listing.modes
     for burst in suspects {
       for id in listing.echoed(burst, seen) { _ = modes.swap_remove(id) }
     }
 
-    // Anyone may have written to a program while it lay open, so it mustn't become set-ID again.
     for id, edit listed in modes {
       entry = seen.entries[id]
+      if entry.is_folder() { continue }
+      for each in listed.filter(its => (its & mode.set_id_bits) != 0) {
+        set_id_lines.get_or_insert(id, [])
+          .push_unique(SetIdLine { mode: each, can_be_forged: listing.can_be_forged })
+      }
+
+      // Anyone may have written to a program while it lay open, so it mustn't become set-ID again.
       lost = mode.set_id_bits & ~entry.mode
-      if not entry.is_folder() and not intact.has(id) and listed.any(each => (each & lost) != 0) {
+      if not intact.has(id) and listed.any(each => (each & lost) != 0) {
         for edit each in listed { each &= ~lost }
         denied_set_id.add(id)
       }
@@ -50,6 +60,7 @@ pub fn Evidence.new(
     relatives: Relatives(seen, id => is_untouched[id]),
     testimonies,
     denied_set_id,
+    set_id_lines,
     is_untouched,
   }
 }
@@ -73,11 +84,16 @@ pub fn Evidence.listed(self, id: Id) -> List<Mode> {
   @testimonies.flat_map(testimony => copy testimony.modes.get(id) else [])
 }
 
+pub fn Evidence.set_id_lines_for(self, id: Id) -> List<SetIdLine> {
+  copy @set_id_lines.get(id) else []
+}
+
 pub data Opinion {
   votes: Votes,  // The weights add up to 1.
   witnesses: List<Witness>,
   listed: List<Mode>,
   is_denied_set_id: Bool,  // whether a listing has a set-ID bit that `listed` leaves out
+  set_id_lines: List<SetIdLine>,
 }
 
 pub fn Opinion.has_own_siblings(self) -> Bool {
@@ -102,7 +118,7 @@ pub fn Opinion.attested(self) -> List<Mode> {
 const exception_share = 0.01
 
 pub fn Evidence.opinion(self, seen: Tree, id: Id) -> Opinion {
-  claim result.listed == @listed(id)
+  claim result.listed == @listed(id) and result.set_id_lines == @set_id_lines_for(id)
 
   entry = seen.entries[id]
   relatives.Belief { votes: learned, witnesses } = take @relatives.belief(seen, id)
@@ -126,6 +142,7 @@ pub fn Evidence.opinion(self, seen: Tree, id: Id) -> Opinion {
     witnesses,
     listed: @listed(id),
     is_denied_set_id: @denied_set_id.has(id),
+    set_id_lines: @set_id_lines_for(id),
   }
 }
 

@@ -10,9 +10,12 @@ pub data Item {
   is_folder: Bool?,  // none if the listing doesn't say
 }
 
+pub data Listing { items: List<Item>, can_be_forged: Bool }
+
 // Lines that describe no file or folder are passed over.
-pub fn parse(contents: [u8]) -> List<Item> {
+pub fn parse(contents: [u8]) -> Listing {
   var items = List<Item>(), folder = List<Text>(), follows_blank = true
+  var is_all_find = true, is_all_tar = true
   for raw_line in contents.split('\n') {
     line = raw_line.strip_suffix("\r") else raw_line
     words = words_in(line)
@@ -23,9 +26,40 @@ pub fn parse(contents: [u8]) -> List<Item> {
     }
 
     follows_blank = line.is_empty()
+    if not line.is_empty() {
+      is_all_find = is_all_find and is_in_find_form(words)
+      is_all_tar = is_all_tar and is_in_tar_form(words)
+    }
   }
 
-  items
+  // Only find and tar escape a line break in a name. Elsewhere a name can spell a line in any form,
+  // so it takes every line to show which tool it was.
+  Listing { items, can_be_forged: not (is_all_find or is_all_tar) }
+}
+
+// 1234 4 -rw-r--r-- 1 ann club 5 Jan 8 09:15 name. A device's size takes two words.
+fn is_in_find_form(words: [Word]) -> Bool {
+  [inode, blocks, rights, links, _, _, _, ..] = words else return false
+  month = 7 + (words[7..].find_where(word => is_month(word.text)) else return false)
+  [inode, blocks, links, words[month - 1]].all(word => is_number(word.text))
+    and parse_rights(rights.text) is not none
+    and words.get(month + 2) is some(clock)
+    and end_of_date(words[3..]) == clock.end
+}
+
+// -rw-r--r-- ann/club 5 2027-01-08 09:15 name. tar prints no time zone, though a name can spell
+// one.
+fn is_in_tar_form(words: [Word]) -> Bool {
+  [rights, _, _, _, clock, ..] = words else return false
+  parse_rights(rights.text) is not none
+    and are_tar_columns(words[1..])
+    and end_of_date(words[1..]) == clock.end
+}
+
+fn are_tar_columns(columns: [Word]) -> Bool {
+  columns is [owners, _, date, _, _, ..]
+    and owners.text.has('/')
+    and time.Date.parse(date.text) is not none
 }
 
 fn names_in(path: [u8]) -> List<Text> {
@@ -68,9 +102,7 @@ fn parse_line(line: [u8], words: [Word]) -> Item? {
 
   // Unless a count of links or tar's columns follow the rights, any date is a part of the name.
   columns = words[at + 1..]
-  is_from_tar = columns is [owners, _, date, _, _, ..]
-    and owners.text.has('/')
-    and time.Date.parse(date.text) is not none
+  is_from_tar = are_tar_columns(columns)
   has_date = is_from_tar or is_number((try columns.first()).text)
   name_follows = (if has_date { end_of_date(columns) } else { none }) else rights.end
   path = try line.slice(name_follows + 1, line.size)

@@ -1,5 +1,5 @@
 fn read(text: Str) -> List<Text> {
-  parse(text).map(item => "{mode.octal(item.mode)} {item.names.join("/")}")
+  parse(text).items.map(item => "{mode.octal(item.mode)} {item.names.join("/")}")
 }
 
 test "ls -lR" {

@@ -81,10 +81,10 @@ fn read_clues(options: Options, local: Zone) -> Clues {
 }
 
 fn read_listing(file: cli.File, seen: Tree, top: Str) -> Placed {
-  items = listing.parse(io.reader(file.path()).read_all())
+  parsed = listing.parse(io.reader(file.path()).read_all())
   stat = io.stat(file.path()) else fail io.error(file.path(), :missing)
-  placement.place(items, file.text(), stat.modified.moment(), seen, top) else fail BadInput {
-    message: if items.is_empty() {
+  placement.place(parsed, file.text(), stat.modified.moment(), seen, top) else fail BadInput {
+    message: if parsed.items.is_empty() {
       "{quote(file.text())} isn't a listing of modes"
     } else {
       "can't tell which part of the tree {quote(file.text())} lists"

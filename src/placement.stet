@@ -1,7 +1,7 @@
 // Matches a listing's paths to the tree. It may have been made above the tree, in a folder below
 // its top, or when the tree had another name.
 import ./bursts { Burst }
-import ./listing { Item }
+import ./listing { Item, Listing }
 import ./mode { Mode }
 import ./tree { Id, Tree }
 
@@ -10,6 +10,7 @@ pub data Placed {
   saved: Moment,               // when the listing's own file was last written
   folder: Id,                  // the part of the tree that it covers
   modes: Map<Id, List<Mode>>,  // It may have several lines for one entry.
+  can_be_forged: Bool,         // whether a file's name could have put a false line there
 }
 
 // The listing's paths that begin with `prefix` are those below `folder`.
@@ -22,9 +23,15 @@ data Trial { folder: Id, modes: Map<Id, List<Mode>> = Map(), listed: Int = 0, fi
 const most_namesakes = 16
 
 // `top` is the tree's absolute path. Returns none if the listing has no one place where it fits.
-pub fn place(items: [Item], name: Str, saved: Moment, seen: Tree, top: Str) -> Placed? {
-  trial = try best_trial(items, seen, top)
-  Placed { name, saved, folder: trial.folder, modes: for_all_names(trial.modes, seen) }
+pub fn place(parsed: Listing, name: Str, saved: Moment, seen: Tree, top: Str) -> Placed? {
+  trial = try best_trial(parsed.items, seen, top)
+  Placed {
+    name,
+    saved,
+    folder: trial.folder,
+    modes: for_all_names(trial.modes, seen),
+    can_be_forged: parsed.can_be_forged,
+  }
 }
 
 // What's listed for one name of a file goes for its others.

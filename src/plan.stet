@@ -2,7 +2,7 @@
 import ./accident { Accident }
 import ./change { Change }
 import ./choice { Candidate }
-import ./evidence { Opinion }
+import ./evidence { Opinion, SetIdLine }
 import ./inference { Inference }
 import ./inverse { Inverse }
 import ./mode { Mode }
@@ -26,6 +26,7 @@ pub type Doubt =
   // A listing has this mode, which the command can't have turned into today's.
   | misfit_listing(Mode)
   | denied_set_id  // A listing has a set-ID bit, but the file may have been tampered with.
+  | forgeable_listing(Mode)  // Only a listing that can be forged has this mode's set-ID bit.
 
 pub data Step {
   id: Id,
@@ -58,6 +59,11 @@ pub fn make(seen: Tree, found: Accident, extent: Reach) -> List<Step> {
     if seen.entries[step.id].is_folder() {
       every each in step.candidates { not mode.admits_fewer(each.mode, step.former) }
     }
+  }
+
+  // A listing that a file's name could have forged never gets a file a set-ID bit.
+  claim every step in result {
+    is_vouched_for(step.former, seen.entries[step.id], found.evidence.set_id_lines_for(step.id))
   }
 
   // These two start from what the listings and the siblings say, and not from any weights.
@@ -119,6 +125,15 @@ pub spec fn heeds(step: Step, other: Mode, entry: Entry, command: Change) -> Boo
       and mode.exposure(step.former, entry.is_folder()) <= mode.exposure(other, entry.is_folder()))
 }
 
+// Each set-ID bit that the mode would add to a file is in a listing that can't be forged.
+spec fn is_vouched_for(former: Mode, entry: Entry, lines: [SetIdLine]) -> Bool {
+  entry.is_folder() or every bit in [0o4000, 0o2000] {
+    if (former & ~entry.mode & bit) != 0 {
+      lines.any(line => not line.can_be_forged and (line.mode & bit) != 0)
+    }
+  }
+}
+
 fn doubts_about(
   entry: Entry,
   opinion: Opinion,
@@ -128,6 +143,13 @@ fn doubts_about(
   var doubts = List<Doubt>()
   if has_changed_since { doubts.push(:changed_since) }
   if opinion.is_denied_set_id { doubts.push(:denied_set_id) }
+
+  withheld = withheld_bits(entry, opinion.set_id_lines, inferred.change)
+  for line in opinion.set_id_lines {
+    if line.can_be_forged and (line.mode & withheld) != 0 {
+      doubts.push(:forgeable_listing(line.mode))
+    }
+  }
 
   for listed in opinion.listed {
     if inferred.change.apply(listed, entry.is_folder()) != entry.mode {
@@ -142,6 +164,33 @@ fn doubts_about(
   }
 
   doubts
+}
+
+// Returns the set-ID bits that a file's step has to go without. A listing that can be forged can't
+// give one back, nor keep one on that the command may have set.
+fn withheld_bits(entry: Entry, lines: [SetIdLine], command: Change) -> Mode {
+  claim every former: Mode { is_vouched_for(former & ~result, entry, lines) }
+  claim (result & ~mode.set_id_bits) == 0 and (result == 0 or not entry.is_folder())
+  claim (result & entry.mode & ~command.apply(0, false)) == 0
+
+  if entry.is_folder() { return 0 }
+
+  var doubted: Mode = 0, vouched: Mode = 0
+  for at, line in lines {
+    invariant every bit in [0o4000, 0o2000] {
+      if (vouched & bit) != 0 {
+        lines[..at].any(done => not done.can_be_forged and (done.mode & bit) != 0)
+      }
+    }
+
+    if line.can_be_forged {
+      doubted |= line.mode
+    } else if command.apply(line.mode, false) == entry.mode {
+      vouched |= line.mode
+    }
+  }
+
+  mode.set_id_bits & ~vouched & (~entry.mode | (doubted & command.apply(0, false)))
 }
 
 // `supported` has the modes that the evidence speaks for.
@@ -169,10 +218,17 @@ fn propose(
   }
 
   claim every other in opinion.attested() { heeds(result, other, entry, command) }
+  claim is_vouched_for(result.former, entry, opinion.set_id_lines)
 
   suggested = doubts.filter_map(doubt => doubt.suggested_mode(entry)) + opinion.attested()
-  candidates = with_suggestions(entry, command, supported, suggested)
+  withheld = withheld_bits(entry, opinion.set_id_lines, command)
+  candidates =
+    with_stand_ins(entry, command, with_suggestions(entry, command, supported, suggested), withheld)
   chosen = choice.choose(candidates, entry.is_folder()) else panic("there's at least the best")
+  proof change.set_id_bits_stand_alone(command, chosen.mode, withheld)
+  prove command.apply(chosen.mode & ~withheld, entry.is_folder()) == entry.mode
+  prove mode.is_within(chosen.mode & ~withheld, chosen.mode)
+  prove (chosen.mode & ~withheld) == chosen.mode
   witness: Witness? = copy opinion.witnesses.last_where(each => each.count_for(chosen.mode) > 0.0)
   grade: Grade = if chosen.is_divided or not doubts.is_empty() {
     :doubtful
@@ -186,7 +242,7 @@ fn propose(
     grade,
     candidates: choice.contenders(candidates),
     doubts,
-    is_listed: opinion.listed.has(chosen.mode),
+    is_listed: opinion.listed.any(listed => (listed & ~withheld) == chosen.mode),
     witness,
   }
 }
@@ -225,11 +281,39 @@ fn with_suggestions(
   supported + suggestions
 }
 
+// A mode that has a withheld bit gets a stand-in without it, which is more private and so wins.
+fn with_stand_ins(
+  entry: Entry,
+  command: Change,
+  candidates: [Candidate],
+  withheld: Mode,
+) -> List<Candidate> {
+  proved require all_lead_to(entry, command, candidates)
+  claim all_lead_to(entry, command, result)
+  claim every each in candidates {
+    if choice.is_in_the_running(each, candidates) {
+      result.has(each) and choice.is_in_the_running(each, result)
+    }
+  }
+
+  claim every each in result {
+    if command.apply(each.mode & ~withheld, entry.is_folder()) == entry.mode {
+      result.has(Candidate { ..each, mode: each.mode & ~withheld })
+    }
+  }
+
+  stand_ins = candidates
+    .filter(each => (each.mode & withheld) != 0)
+    .map(each => Candidate { ..each, mode: each.mode & ~withheld })
+    .filter(each => command.apply(each.mode, entry.is_folder()) == entry.mode)
+  candidates + stand_ins
+}
+
 fn Doubt.suggested_mode(self, entry: Entry) -> Mode? {
   match self {
     :changed_since => entry.mode
     :other_command(theirs) | :misfit_listing(theirs) => theirs
-    :denied_set_id => none
+    :denied_set_id | :forgeable_listing(_) => none
   }
 }
 

@@ -138,10 +138,13 @@ test "a listing can show a change that left no other mark" {
   expect plan_for(sample, [listed.join("\n")]).get("ann/notes/1.txt") == (0o600, :high)
 }
 
+// What's between the rights and the name in a line of tar -tv.
+const by_tar = "root/root 5 2026-01-15 12:00"
+
 test "a program is made set-ID again only if nobody has written to it since" {
   var sample = club_after("777")
   sample.write("ann/bin/backup", noon + 1m)
-  steps = plan_for(sample, ["4755 ann/bin/game\n4755 ann/bin/backup"])
+  steps = plan_for(sample, ["-rwsr-xr-x {by_tar} ann/bin/game\n-rwsr-xr-x {by_tar} ann/bin/backup"])
   expect steps.get("ann/bin/game") == (0o4755, :high)
   expect steps.get("ann/bin/backup") == (0o755, :doubtful)
 }
@@ -197,7 +200,8 @@ test "however and whenever it was tampered with, it's doubtful and isn't made se
   // A link or a rename gives a file a status change time that isn't a write's.
   if is_hidden or tampering is :replaced { sample.chmod("u+", "ann/bin/game", at + 1ms) }
 
-  steps = plan_for(sample, ["6755 ann/bin/game\n4755 ann/notes/1.txt"])
+  steps =
+    plan_for(sample, ["-rwsr-sr-x {by_tar} ann/bin/game\n-rwsr-xr-x {by_tar} ann/notes/1.txt"])
   expect steps.get("ann/bin/game") == (0o755, :doubtful)
   expect steps.get("ann/notes/1.txt") == (0o4755, :high)
 }

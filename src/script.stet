@@ -86,6 +86,8 @@ fn describe_doubt(doubt: Doubt) -> Text {
     :other_command(theirs) => "another command that fits suggests {octal(theirs)}"
     :misfit_listing(listed) => "an old listing has {octal(listed)}, which doesn't fit the command"
     :denied_set_id => "it was set-ID, but it or its folder has changed since"
+    :forgeable_listing(listed) =>
+      "an old listing has {octal(listed)}, but this kind of listing can be forged"
   }
 }
 

@@ -26,7 +26,7 @@ for number, command in enumerate(commands):
             os.chmod(f"t{number}/{name}", mode)
             formers[number][name] = mode
     with open(f"old{number}", "w") as listing:
-        listing.writelines(f"{mode:o} {name}\n" for name, mode in formers[number].items())
+        subprocess.run(["find", "-ls"], cwd=f"t{number}", stdout=listing, check=True)
 
 time.sleep(1)
 for number, command in enumerate(commands):

@@ -18,7 +18,7 @@ survey() { "$PROGRAM" club --around now "$@" > plan; }
 
 # Takes a grade, a former mode, a path, and perhaps a part of the reason.
 expect_step() {
-  grep -q "^$1 .* 0777 $2 [0-9]* '$3'  # .*${4-}" plan || die "expected $*, in: $(grep "'$3'" plan)"
+  grep -q "^$1 .* [02]777 $2 [0-9]* '$3'  # .*${4-}" plan || die "expected $*, in: $(grep "'$3'" plan)"
 }
 
 new_club

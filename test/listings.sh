@@ -24,13 +24,21 @@ for listing in ls ls_inside find stat /dev/stdin; do
   chmod -R 777 club/ann
   tar -tvf backup.tar | "$PROGRAM" club --around now --listing $listing > plan
   sh plan high
+
+  # These can be forged, so the set-ID bit is left for us to give back.
+  case $listing in ls | ls_inside | stat)
+    [ "$(stat -c %a club/ann/b)" = 777 ]
+    sh plan doubtful
+    [ "$(stat -c %a club/ann/b)" = 711 ]
+    chmod u+s club/ann/b
+  esac
   modes | diff before -
 done
 
 # A program that's tampered with after the survey doesn't become set-ID again.
 sleep 0.7
 chmod -R 777 club/ann
-"$PROGRAM" club --around now --listing ls > plan
+"$PROGRAM" club --around now --listing find > plan
 sleep 1.1
 echo tampered >> club/ann/b
 if sh plan high; then echo "the plan didn't say that it skipped something"; exit 1; fi
@@ -44,6 +52,6 @@ echo tampered >> club/ann/b
 sleep 0.05
 ln club/ann/b link
 rm link
-"$PROGRAM" club --around now --listing ls > plan
+"$PROGRAM" club --around now --listing find > plan
 sh plan doubtful
 [ "$(stat -c %a club/ann/b)" = 711 ] || { echo "a tampered program is set-ID again"; exit 1; }
