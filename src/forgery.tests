@@ -202,3 +202,22 @@ test "one line in another form takes the bit from a listing, but an empty one do
   expect plan_for(after_accident(before), [text], "777").get("ann/tool")?.former
     == if is_harmless { 0o4755 } else { 0o755 }
 }
+
+// Bob copies the names in `model` to `hideout` while the listing is made, with a set-ID file of his
+// own for the tool. Then he removes them, and adds files that only the copy has.
+fn tool_after_mimicry(format: Format, model: Str, hideout: Str, extras: Int) -> Line {
+  var then = club_with_tool(0o755), now = club_with_tool(0o755)
+  now.add_many("bob/new", extras, 0o644, owner: 1)
+  for path in now.walk(model).filter(path => path != model) {
+    entry = now.entry(path)
+    its_mode: Mode = if path == "ann/tool" { 0o4755 } else { entry.mode }
+    then.add("{hideout}/{path.trim_prefix("{model}/")}", its_mode, entry.role, owner: 1)
+  }
+
+  plan_for(after_accident(now), [format.listing(then)], "777").get("ann/tool") else panic("no step")
+}
+
+test "a copy of the tree's names in a member's home doesn't pass its set-ID bit to the tree" {
+  tool = tool_after_mimicry(:find, ".", "bob/m", extras: 3)
+  expect tool.former == 0o755 and tool.is_withheld(0o4755)
+}
