@@ -203,21 +203,46 @@ test "one line in another form takes the bit from a listing, but an empty one do
     == if is_harmless { 0o4755 } else { 0o755 }
 }
 
-// Bob copies the names in `model` to `hideout` while the listing is made, with a set-ID file of his
+// Bob copies the tree's names to `hideout` while the listing is made, with a set-ID file of his
 // own for the tool. Then he removes them, and adds files that only the copy has.
-fn tool_after_mimicry(format: Format, model: Str, hideout: Str, extras: Int) -> Line {
+fn tool_after_mimicry(format: Format, hideout: Str, extras: Int) -> Line {
   var then = club_with_tool(0o755), now = club_with_tool(0o755)
   now.add_many("bob/new", extras, 0o644, owner: 1)
-  for path in now.walk(model).filter(path => path != model) {
+  for path in now.walk(".")[1..] {
     entry = now.entry(path)
     its_mode: Mode = if path == "ann/tool" { 0o4755 } else { entry.mode }
-    then.add("{hideout}/{path.trim_prefix("{model}/")}", its_mode, entry.role, owner: 1)
+    then.add("{hideout}/{path}", its_mode, entry.role, owner: 1)
   }
 
   plan_for(after_accident(now), [format.listing(then)], "777").get("ann/tool") else panic("no step")
 }
 
 test "a copy of the tree's names in a member's home doesn't pass its set-ID bit to the tree" {
-  tool = tool_after_mimicry(:find, ".", "bob/m", extras: 3)
+  tool = tool_after_mimicry(:find, "bob/m", extras: 3)
   expect tool.former == 0o755 and tool.is_withheld(0o4755)
+}
+
+table Hideout | path: Str {
+  in_home     | "bob/m"
+  deep        | "bob/docs/a/b"
+  like_top    | "bob/club"
+  like_home   | "bob/docs/ann"
+}
+
+test "wherever the copy is and whatever lists it, the program isn't made set-ID" (
+  format: Format,
+  hideout: Hideout,
+  extras: u8,
+) {
+  expect tool_after_mimicry(format, hideout.path, extras % 20).former == 0o755
+}
+
+test "but a listing vouches from any place, if it's all of the tree or spells the way there" {
+  (start, other) = each(("", ""), ("club/", "choir/a"), ("backup/old-club/", "backup"))
+  lines = ["ann/tool", "ann/docs/0.txt", "bob/docs/0.txt"].map(
+    path => Format.tar.line("{start}{path}", if path == "ann/tool" { 0o4755 } else { 0o644 })
+  )
+  text = (lines + [Format.tar.line("./{other}", 0o755, is_folder: true)]).join("\n")
+  expect plan_for(after_accident(club_with_tool(0o4755)), [text], "777").get("ann/tool")?.former
+    == 0o4755
 }
