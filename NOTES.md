@@ -87,6 +87,8 @@
 - That listing has to be all in the form of `find -ls`, or all in that of `tar -tv`, and its mode has
   to fit the command. Nor can any other listing keep on a file's bit that the command sets, as 2775
   does. A bit that the file has, and that the command leaves alone, stays whatever is listed.
+- A listing also counts as one that can be forged if just a part of it is used, and only the names in
+  that part say that it's the tree. A wider listing whose paths spell the way to the tree is safe.
 - A listing that can't be matched to one place in the tree is an error. One that was saved after the
   accident and shows its modes is ignored, and so are such lines in one that was saved during it.
   One that's wrong about untouched entries counts for less.

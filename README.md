@@ -62,7 +62,8 @@ A file gets a set-ID bit back only from a listing in which every line that isn't
 of `find -ls`, or every such line is in that of `tar -tv`. In any other, a name with a line break in it
 can forge a line. Where only such a listing has the bit, the step goes without it, is doubtful, and
 gives the listed mode for you to check. Those listings count for everything else, a folder's set-group
-bit included, so a name can still forge those modes.
+bit included, so a name can still forge those modes. The same goes for a listing that has more than
+the tree, and has the tree under another path, since a member could have made a copy of its names.
 
 ## What's proved
 - The survey only reads files, and runs no other program.

@@ -17,7 +17,13 @@ pub data Placed {
 data Alignment { prefix: List<Text>, folder: Id }
 
 // `listed` counts the lines for what's below the folder, and `fitted` those that were matched.
-data Trial { folder: Id, modes: Map<Id, List<Mode>> = Map(), listed: Int = 0, fitted: Int = 0 }
+data Trial {
+  folder: Id,
+  modes: Map<Id, List<Mode>> = Map(),
+  listed: Int = 0,
+  fitted: Int = 0,
+  is_picked_out: Bool = false,  // whether it's just one part of the listing, chosen by its names
+}
 
 // A name that's more common than this says little about where a listing belongs.
 const most_namesakes = 16
@@ -25,12 +31,14 @@ const most_namesakes = 16
 // `top` is the tree's absolute path. Returns none if the listing has no one place where it fits.
 pub fn place(parsed: Listing, name: Str, saved: Moment, seen: Tree, top: Str) -> Placed? {
   trial = try best_trial(parsed.items, seen, top)
+
+  // A part that only has the right names may be a copy of them, which anyone can make at home.
   Placed {
     name,
     saved,
     folder: trial.folder,
     modes: for_all_names(trial.modes, seen),
-    can_be_forged: parsed.can_be_forged,
+    can_be_forged: parsed.can_be_forged or trial.is_picked_out,
   }
 }
 
@@ -65,7 +73,10 @@ fn best_trial(items: [Item], seen: Tree, top: Str) -> Trial? {
   }
 
   guesses = likely_alignments(items, seen)
-    .map(alignment => attempt(items, alignment, seen, children))
+    .map(alignment => Trial {
+      ..attempt(items, alignment, seen, children),
+      is_picked_out: alignment.passes_over_any(items),
+    })
     .sorted_by(trial => -trial.matched())
   best = guesses.first() else at_top
   if at_top.matched() >= best.matched() {
@@ -75,6 +86,11 @@ fn best_trial(items: [Item], seen: Tree, top: Str) -> Trial? {
   // Two homes with the same files can't be told apart, and the wrong one would mislead.
   is_tied = guesses.get(1)?.matched() == best.matched()
   if best.is_convincing() and not is_tied { best } else { none }
+}
+
+// Whether some item is neither below the prefix nor on the way to it.
+fn Alignment.passes_over_any(self, items: [Item]) -> Bool {
+  items.any(item => item.names.first_items(@prefix.size) != @prefix.first_items(item.names.size))
 }
 
 // The folder itself matches wherever it's put, so it isn't counted.
