@@ -133,3 +133,50 @@ test "all that's below a folder of keys stays private, wherever the survey start
     expect formers == copy ["0755", "0700", "0700", "0700", "0600"].map(each => Text(each))[start..]
   })
 }
+
+// Checks the step for a file in a home that `chmod -R 777` went through.
+fn expect_former(name: Str, contents: Str, former: Str) {
+  path = "club/ann/{name}"
+  files: [(Str, [u8])] = [(path, contents), ("club/ann/a.txt", "a"), ("club/bob/a.txt", "a")]
+  scenarios.run(main, autostart: false, settings: ["TZ=UTC"], files: files, () => {
+    scenarios.wait(1h)
+    chmod(["club/ann", "club/ann/a.txt", path], 0o777)
+    steps = steps_in(run_command("club --around now").stdout)
+    expect steps.has("medium 0777 {former} 'ann/{name}'")
+  })
+}
+
+fn pem(label: Str, size: Int = 100) -> Text {
+  (opening, closing) = ("-----BEGIN {label}-----\n", "\n-----END {label}-----\n")
+  opening + "A".repeat(size - opening.size - closing.size) + closing
+}
+
+test "a key stays private if it follows certificates, or is inside JSON" with scenarios {
+  certificate = pem("CERTIFICATE", 1800)
+  json = `  "private_key": "-----BEGIN PRIVATE KEY-----\nMIIE\n-----END PRIVATE KEY-----\n"`
+  (name, contents) = each(
+    ("site.pem", certificate + certificate + pem("PRIVATE KEY")),
+    ("home.ovpn", (certificate + pem("RSA PRIVATE KEY")).replace("\n", "\r\n")),
+    ("account.json", "\{\n{json}\n}\n"),
+  )
+  expect_former(name, contents, "0600")
+}
+
+test "certificates, a mention of a key, and a script that has one aren't secrets" with scenarios {
+  (name, contents, former) = each(
+    ("chain.pem", pem("CERTIFICATE", 1800).repeat(2), "0644"),
+    (
+      "howto.txt",
+      Text("Paste the block that starts with -----BEGIN PRIVATE KEY----- here.\n"),
+      "0644",
+    ),
+    ("install", "#!/bin/sh\ncat > key <<END\n" + pem("PRIVATE KEY"), "0755"),
+  )
+  expect_former(name, contents, former)
+}
+
+test "a key's marker has to be all in the first 16 KiB" with scenarios {
+  marker = "-----BEGIN PRIVATE KEY-----\n"
+  (end, former) = each((16_384, "0600"), (16_385, "0644"), (16_384 + marker.size, "0644"))
+  expect_former("long.txt", "\n".repeat(end - marker.size) + marker + "MIIE\n", former)
+}
