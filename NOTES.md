@@ -25,8 +25,6 @@
 - **How far is a listing to be believed?** We believe it for any place where its names fit: the top
   if that fits as well as any other, or another home if it has none of this one. The plan's comment
   says where. One that was begun before the accident and saved after it is believed throughout.
-- **How hard should we look for secrets?** We go by well-known names, and by a line that begins a key
-  in the first 512 bytes. A key that follows a certificate, or is inside JSON, passes for a plain file.
 
 ## Rules that must always hold
 1. The survey changes nothing. It writes a plan, and applies none of it.
@@ -39,6 +37,7 @@
 8. Each entry whose mode shows the accident has a step, or the plan's comment names it or a folder
    above it as left out.
 9. No file's name can make the plan give a file a set-ID bit.
+10. A key that's recognized is never opened to everyone, if a mode that shuts them out fits.
 
 ## Other rules
 - A burst is a run of status changes with no pause over 0.5 s. It goes on across a stall of up to
@@ -72,11 +71,11 @@
 - Symbolic links are ignored, other than one that's given as the tree. A file with several names is
   planned once, as a secret if any name says so, and by what's listed for them all.
 - The survey crosses mount points, as chmod does.
-- It reads the first 512 bytes of each file, which may update access times. It prints none of them.
+- It reads the first 16 KiB of each file, which may update access times. It prints none of them.
 - A file whose contents can't be read doesn't make the survey incomplete. As a relative, it counts
   among the plain files, or among the scripts and programs if its owner may run it.
-- A key or other secret is never proposed as open to everyone if a mode that shuts them out fits,
-  even on a listing's word.
+- Rule 10 goes for other secrets too, and holds even against a listing's word.
+- The label in a key's marker runs to the next `-----`, on the same line.
 - The evidence is divided, whatever else there is, if any listed mode is another that fits. With no
   listing, it's divided if a quarter of the entry's untouched siblings do. Those are the entries in
   its folder with its role and extension, and only its owner's if there are any.

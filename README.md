@@ -58,6 +58,12 @@ may have been hit but have no line, as when the command stalled for a long time.
 Without a listing, a private file that looked just like its public siblings can't be recognized, so
 ask the owners before you open anything up.
 
+Keys and other secrets are kept private. They're known by their names and folders, such as .ssh, or
+by a line that begins a key in the first 512 bytes. So is any file that would pass for plain, if its
+first 16 KiB hold a key's opening marker: `-----BEGIN `, a label that contains `PRIVATE KEY`, and
+`-----`, followed at once by the line's end or a backslash. A key that's further in is missed, and a
+script or a program keeps its role, whatever it holds.
+
 A file gets a set-ID bit back only from a listing in which every line that isn't empty is in the form
 of `find -ls`, or every such line is in that of `tar -tv`. In any other, a name with a line break in it
 can forge a line. Where only such a listing has the bit, the step goes without it, is doubtful, and

@@ -16,8 +16,11 @@ pub table Role  | usual: Mode | other: Mode | other_share: F64 | is_secret: Bool
   special       | 0o644       | 0o755       | 0.45             | false           | "pipes, sockets and devices"
 }
 
-// How many of a file's first bytes `of_file` needs. A PEM key may follow a few lines of attributes.
-pub const head_size = 512
+// How many of a file's first bytes `of_file` needs. A key may follow a chain of certificates.
+pub const head_size = 16 * 1024
+
+// In this many, a line that only begins as a key does is enough.
+const top_size = 512
 
 const secret_folders: List<Text> = [".ssh", ".gnupg", ".password-store", "private-keys-v1.d"]
 
@@ -40,6 +43,7 @@ pub fn of_file(above: [Text], name: Str, head: [u8]?) -> Role {
   by_contents = if head is some(bytes) { of_contents(name, bytes) } else { :unread }
   is_data = by_contents is :plain | :unread
   if is_data and is_in_secret_folder(above) and extension(name) != "pub" { return :secret }
+  if is_data and head is some(bytes) and has_key_marker(bytes) { return :secret }
 
   by_contents
 }
@@ -47,7 +51,8 @@ pub fn of_file(above: [Text], name: Str, head: [u8]?) -> Role {
 fn of_contents(name: Str, head: [u8]) -> Role {
   if head.starts_with("#!") { return :script }
   if head.starts_with([0x7f, 'E', 'L', 'F']) { return of_elf(name, head) }
-  if head.split('\n').any(line => begins_private_key(line)) { :secret } else { :plain }
+  top = head.first_items(top_size)
+  if top.split('\n').any(line => begins_private_key(line)) { :secret } else { :plain }
 }
 
 fn of_elf(name: Str, head: [u8]) -> Role {
@@ -65,6 +70,20 @@ fn begins_private_key(line: [u8]) -> Bool {
   (line.starts_with("-----BEGIN ") and line.contains("PRIVATE KEY"))
     or line.starts_with("PuTTY-User-Key-File-")
     or line.starts_with("AGE-SECRET-KEY-")
+}
+
+// A key's marker ends its line, or is followed by an escaped line break, as in JSON. One that's
+// only mentioned has more words after it.
+fn has_key_marker(head: [u8]) -> Bool {
+  var rest = head
+  while rest.cut_bytes("-----BEGIN ") is (_, some(opened)) {
+    (label, some(after)) = opened.cut_bytes("-----") else return false
+    is_ended = after.starts_with("\n") or after.starts_with("\r\n") or after.starts_with(`\`)
+    if is_ended and label.contains("PRIVATE KEY") and not label.has('\n') { return true }
+    rest = opened
+  }
+
+  false
 }
 
 fn is_secret_folder(name: Str) -> Bool { secret_folders.any(known => known == name) }
