@@ -263,3 +263,37 @@ test "whenever a listing was made, an ordinary home is restored exactly" {
   expect steps_with_listing_from(noon - 1500us + 1ms * each(0..26))
     == before.walk("ann").map(path => "{path} {mode.octal(before.entry(path).mode)}")
 }
+
+// Each of the modes is in a listing of its own, which can't be forged.
+fn step_for_listed_key(former: Mode, spelling: Str, listed: [Mode]) -> Step {
+  var sample = Sample()
+  sample.add(subject, former, :secret)
+  sample.chmod(spelling, "ann/docs", noon)
+  seen = sample.tree()
+  listings = listed.map(each => Placed {
+    name: "old",
+    saved: samples.last_year,
+    folder: 0,
+    modes: Map.of_pairs([(samples.id_of(seen, subject), List.filled(1, each))]),
+    can_be_forged: false,
+  })
+
+  found = accident.find(seen, accident.Clues {
+    around: noon,
+    within: 1h,
+    command: change.parse(spelling),
+    listings,
+  })
+
+  plan.make(seen, found, reach.measure(seen, found)).pop() else panic("there's no plan")
+}
+
+test "a key stays private if its listings are divided between set-ID and public" {
+  step = step_for_listed_key(0o2700, "777", [0o2700, 0o2700, 0o2700, 0o644])
+  expect (step.former & 0o006, step.grade) == (0, :doubtful)
+}
+
+test "or if the command rules out each of the usual private forms of what's listed" {
+  step = step_for_listed_key(0o711, "o+r", [0o715])
+  expect (step.former, step.grade) == (0o711, :doubtful)
+}
