@@ -297,3 +297,20 @@ test "or if the command rules out each of the usual private forms of what's list
   step = step_for_listed_key(0o711, "o+r", [0o715])
   expect (step.former, step.grade) == (0o711, :doubtful)
 }
+
+test "whatever is listed, a key that was closed to others stays so" (
+  former: Mode,
+  command: Opening,
+  listed: List<Mode>,
+  lists_the_damage: Bool,
+) {
+  closed: Mode = former & ~0o006
+  damaged = (change.parse(command.spelling) else panic("not a mode")).apply(closed, false)
+  modes = if lists_the_damage {
+    listed.first_items(4) + [damaged]
+  } else {
+    copy listed.first_items(4)
+  }
+
+  expect (step_for_listed_key(closed, command.spelling, modes).former & 0o006) == 0
+}

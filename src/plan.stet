@@ -66,6 +66,10 @@ pub fn make(seen: Tree, found: Accident, extent: Reach) -> List<Step> {
     is_vouched_for(step.former, seen.entries[step.id], found.evidence.set_id_lines_for(step.id))
   }
 
+  claim every step in result {
+    keeps_secret(step.former, seen.entries[step.id], found.inference.change)
+  }
+
   // These two start from what the listings and the siblings say, and not from any weights.
   claim every step in result {
     every listed in found.evidence.listed(step.id) {
@@ -132,6 +136,13 @@ spec fn is_vouched_for(former: Mode, entry: Entry, lines: [SetIdLine]) -> Bool {
       lines.any(line => not line.can_be_forged and (line.mode & bit) != 0)
     }
   }
+}
+
+// Others may read or write a secret only if the command rules out its mode without those rights.
+spec fn keeps_secret(former: Mode, entry: Entry, command: Change) -> Bool {
+  not entry.role.is_secret
+    or (former & 0o006) == 0
+    or command.apply(former & ~0o006, entry.is_folder()) != entry.mode
 }
 
 fn doubts_about(
@@ -219,6 +230,7 @@ fn propose(
 
   claim every other in opinion.attested() { heeds(result, other, entry, command) }
   claim is_vouched_for(result.former, entry, opinion.set_id_lines)
+  claim keeps_secret(result.former, entry, command)
 
   suggested = doubts.filter_map(doubt => doubt.suggested_mode(entry)) + opinion.attested()
   withheld = withheld_bits(entry, opinion.set_id_lines, command)
