@@ -88,8 +88,10 @@ the tree, and has the tree under another path, since a member could have made a 
   listing, ignoring one from after the accident, and dropping its set-ID bits for a changed file.
 - No step adds a set-ID bit to a file unless a listing that's marked as safe from forgery has that bit
   for it. Reading, marking and placing the listings is only tested.
+- A step lets everyone read or write a secret only if the same mode without those rights doesn't fit
+  the change. Recognizing secrets is only tested.
 - If several modes are in the running for an entry, it's graded doubtful and gets the most private
-  of them. A mode is in the running if it fits the change, and no other has over five times its
+  of them, or for a secret one that's more private still. A mode is in the running if it fits the change, and no other has over five times its
   support. Weighing the evidence into that support is only tested. For a folder, whatever our ranking
   of modes says, none in the running gives the group and others just a part of what the step does.
 - A quoted name has no single quote, line break or other ASCII control character inside its quotes.

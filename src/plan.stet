@@ -105,7 +105,8 @@ pub fn make(seen: Tree, found: Accident, extent: Reach) -> List<Step> {
     step = propose(id, entry, opinion, inverse.change, supported, doubts)
 
     // If it was as it is now whether or not it was hit, there's nothing to say.
-    if uncertain.has(id) and step.candidates.all(each => each.mode == entry.mode) { continue }
+    is_idle = step.former == entry.mode and step.candidates.all(each => each.mode == entry.mode)
+    if uncertain.has(id) and is_idle { continue }
     steps.push(step)
   }
 
@@ -241,20 +242,27 @@ fn propose(
   prove command.apply(chosen.mode & ~withheld, entry.is_folder()) == entry.mode
   prove mode.is_within(chosen.mode & ~withheld, chosen.mode)
   prove (chosen.mode & ~withheld) == chosen.mode
-  witness: Witness? = copy opinion.witnesses.last_where(each => each.count_for(chosen.mode) > 0.0)
-  grade: Grade = if chosen.is_divided or not doubts.is_empty() {
+
+  // A secret's nature outranks the evidence, however that was weighed.
+  closed: Mode = chosen.mode & ~0o006
+  can_be_closed = entry.role.is_secret and command.apply(closed, entry.is_folder()) == entry.mode
+  former = if can_be_closed { closed } else { chosen.mode }
+  prove mode.is_within(former, chosen.mode)
+
+  witness: Witness? = copy opinion.witnesses.last_where(each => each.count_for(former) > 0.0)
+  grade: Grade = if chosen.is_divided or former != chosen.mode or not doubts.is_empty() {
     :doubtful
   } else {
-    confidence(entry.role, opinion, chosen.mode)
+    confidence(entry.role, opinion, former)
   }
 
   Step {
     id,
-    former: chosen.mode,
+    former,
     grade,
     candidates: choice.contenders(candidates),
     doubts,
-    is_listed: opinion.listed.any(listed => (listed & ~withheld) == chosen.mode),
+    is_listed: opinion.listed.any(listed => (listed & ~withheld) == former),
     witness,
   }
 }
