@@ -43,6 +43,9 @@
 - A burst is a run of status changes with no pause over 0.5 s. It goes on across a stall of up to
   10 s if the walk resumes inside a folder that it had changed, and the modes show the same command.
   That walk has to have changed its top folder, to a mode that fits, and an entry directly in it.
+- It also goes on if it stalled with just an operand's own folder changed. A lone folder is an operand
+  if a like walk of another folder at its depth led up to it. So is a first one, if its mode shows the
+  command, and the walk then finished it and went on to another. Any other stays out, and is named.
 - Folders at one depth that show the same command in one burst are one accident, as after a loop.
 - A burst may have bystanders, whose times a chown or a rename changed. They're left out if the rest
   has a folder, and modes that no umask would make. They don't serve as relatives.

@@ -157,9 +157,31 @@ fn plausibility_of(burst: Burst, observed: Observations, command: Change?, clues
 // Whether two bursts are one command that stalled: the walk goes on, and with the same effect.
 fn stalled(seen: Tree, earlier: Reading, later: Reading, known: Evidence) -> Bool {
   if later.burst.start - earlier.burst.end > longest_stall { return false }
-  top = earlier.whole.walk_resumed_by(later.burst, seen) else return false
-  has_same_effect(seen, later, earlier.command, top, known)
-    or has_same_effect(seen, earlier, later.command, top, known)
+  if earlier.whole.walk_resumed_by(later.burst, seen) is some(top) {
+    return shared_command(seen, earlier, later, top, known) is not none
+  }
+
+  // It may have stalled as it entered an operand, with just that folder changed.
+  folder = earlier.whole.lone_folder_entered_by(later.burst, seen) else return false
+  inverse = Inverse(shared_command(seen, earlier, later, folder, known) else return false)
+  earlier.whole.has_operand(
+    folder,
+    later.burst,
+    seen,
+    branch => bears_mark(seen, branch.ids, inverse, known),
+  )
+}
+
+// Returns the command of either burst, if it accounts for the other too.
+fn shared_command(
+  seen: Tree,
+  earlier: Reading,
+  later: Reading,
+  top: Id,
+  known: Evidence,
+) -> Change? {
+  if has_same_effect(seen, later, earlier.command, top, known) { return earlier.command }
+  if has_same_effect(seen, earlier, later.command, top, known) { later.command } else { none }
 }
 
 // What 777 leaves bears the mark of a+w too, so we also ask whether it needs a command of its own.

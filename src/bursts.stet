@@ -124,8 +124,13 @@ fn spans_below(seen: Tree, ids: [Id]) -> Map<Id, (Moment, Moment)> {
 // of that walk. It has to be in the burst, since saving a file gives a folder a new time too.
 pub fn Burst.walk_resumed_by(self, next: Burst, seen: Tree) -> Id? {
   // A folder above, which sorts first, may have been changed by another command in the same tick.
-  tied = next.ids.partition_point(id => seen.entries[id].changed == next.start)
-  @walk_resumed_at(next.ids[0], seen) else @walk_resumed_at(next.ids[tied - 1], seen)
+  tied = next.first_tick(seen)
+  @walk_resumed_at(tied[0], seen) else @walk_resumed_at(tied[tied.size - 1], seen)
+}
+
+// Returns the entries that share its start. Their times don't say which of them came first.
+fn Burst.first_tick(self, seen: Tree) -> [Id] {
+  @ids[..@ids.partition_point(id => seen.entries[id].changed == @start)]
 }
 
 fn Burst.walk_resumed_at(self, next: Id, seen: Tree) -> Id? {
@@ -133,6 +138,52 @@ fn Burst.walk_resumed_at(self, next: Id, seen: Tree) -> Id? {
   top = try @ids.filter(id => seen.holds(id, folder)).min()
   is_recursive = @ids.any(id => seen.entries[id].parent == top)
   if is_recursive and seen.entries[folder].changed >= @start { top } else { none }
+}
+
+// If `next` begins inside a folder that this burst changed and didn't enter, returns that folder.
+pub fn Burst.lone_folder_entered_by(self, next: Burst, seen: Tree) -> Id? {
+  above = next.first_tick(seen).filter_map(id => {
+    var folder = try seen.entries[id].parent
+    while seen.entries[folder].changed > @end { folder = try seen.entries[folder].parent }
+    if seen.entries[folder].changed >= @start { folder } else { none }
+  })
+
+  folder = try above.max_by(id => seen.entries[id].changed)
+  if @branches(seen).any(branch => branch.burst.ids == [folder]) { folder } else { none }
+}
+
+// A lone folder may have been changed on purpose. It's one of a command's operands if a walk of
+// another folder at its depth led up to it, or else if `next` finished it and went on to another.
+// `is_alike` says whether a branch's modes show the command.
+pub fn Burst.has_operand(
+  self,
+  folder: Id,
+  next: Burst,
+  seen: Tree,
+  is_alike: fn(Burst) -> Bool,
+) -> Bool {
+  // An empty folder doesn't show whether the command was recursive.
+  peers = @peers_of(folder, seen, is_alike)
+    .filter(peer => peer.burst.ids.size > 1 or not is_finished(seen, peer.top))
+  if peers.max_by(peer => (peer.burst.end, peer.burst.ids.size)) is some(last) {
+    return last.burst.ids.size > 1 and last.burst.end <= seen.entries[folder].changed
+  }
+
+  is_finished(seen, folder) and not next.peers_of(folder, seen, is_alike).is_empty()
+}
+
+// Returns the like branches that begin at other folders of the same depth.
+fn Burst.peers_of(self, folder: Id, seen: Tree, is_alike: fn(Burst) -> Bool) -> List<Branch> {
+  @branches(seen).filter(branch => {
+    branch.top != folder
+      and seen.entries[branch.top].is_folder()
+      and seen.depth(branch.top) == seen.depth(folder)
+      and is_alike(branch.burst)
+  })
+}
+
+fn is_finished(seen: Tree, folder: Id) -> Bool {
+  seen.below(folder).all(entry => entry.changed >= seen.entries[folder].changed)
 }
 
 // The part of a burst that's at or below one entry, which no other entry of the burst holds.

@@ -77,18 +77,21 @@ test "whichever operand it stalls in, and in whatever order they come, the plan 
   // 755 leaves a folder as it was, so a stall at each of them may leave nothing to join them by.
   stalls = [stalled] + others_stalled.filter(other => other.is_home and command is not :let_run)
   var story = Story { sample: club_of_operands() }
-  run_with_stalls(
-    edit story,
-    command,
-    Set.of(order + [stalled, :ann, :bob]).keys(),
-    stalls,
-    1 + per_tick % 64,
-  )
+  operands = Set.of(order + stalls + [:ann, :bob]).keys()
+  run_with_stalls(edit story, command, operands, stalls, 1 + per_tick % 64)
 
   survey = story.survey(noon, 1h) else panic("it wasn't found")
   before = club_of_operands()
   altered = story.hit.filter(path => story.sample.entry(path).mode != before.entry(path).mode)
-  expect altered.filter(path => not survey.planned().has(path)) == []
+  missed = altered.filter(path => not survey.planned().has(path))
+
+  // Nor does anything show the command, if it stalled in the first home. The rest is then named.
+  if command is :let_run and operands.first_where(operand => operand.is_home) == stalled {
+    expect missed.all(path => survey.extent.left_out.has(samples.id_of(survey.seen, path)))
+  } else {
+    expect missed == []
+  }
+
   expect survey.planned().filter(path => not story.hit.has(path)) == []
   if command is not :let_run {
     expect survey.section("DOUBT: it paused").size == Set.of(stalls).size

@@ -60,6 +60,8 @@ pub fn Tree.ids_where(self, is_wanted: fn(Id) -> Bool) -> List<Id> {
 // Whether `id` is `folder`, or lies below it.
 pub fn Tree.holds(self, folder: Id, id: Id) -> Bool { folder <= id < @ends[folder] }
 
+pub fn Tree.below(self, folder: Id) -> [Entry] { @entries[folder + 1..@ends[folder]] }
+
 // Returns the number of folders above the entry.
 pub fn Tree.depth(self, id: Id) -> Int {
   var depth = 0, at = id
