@@ -137,3 +137,10 @@ test "a folder that was changed on purpose stays out, whatever was changed along
   story.mistake(:open_up, if goes_on { [place, :cat] } else { [place] })
   expect story.survey(noon, 500ms)?.planned() == story.hit
 }
+
+test "a stall doesn't bring in what was changed a moment before the command began" {
+  var story = Story { sample: club_of_operands() }
+  story.sample.chmod("777", "dan", noon - 300ms, limit: 1)
+  run_with_stalls(edit story, :open_up, [:ann, :bob], [:bob], 1)
+  expect story.survey(noon, 1h)?.planned() == story.hit
+}
