@@ -144,3 +144,18 @@ test "a stall doesn't bring in what was changed a moment before the command bega
   run_with_stalls(edit story, :open_up, [:ann, :bob], [:bob], 1)
   expect story.survey(noon, 1h)?.planned() == story.hit
 }
+
+test "wherever it stalls, the plan is what it would have been with no stall" (
+  earlier: stories.Place,
+  is_recursive: Bool,
+  lead: u8,
+  stall_after: u8,
+) {
+  var plain = Story {}
+  reached = if is_recursive { 30 } else { 1 }
+  plain.sample.chmod("777", earlier.path, noon - 150ms - 1ms * Int(lead), reached)
+  var stalled = copy plain
+  plain.mistake(:open_up, [:bob])
+  stalled.mistake(:open_up, [:bob], stall_after: 2 + stall_after % 18, stall: 1s)
+  expect stalled.survey(noon, 1h)?.planned() == plain.survey(noon, 1h)?.planned()
+}
