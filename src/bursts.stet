@@ -228,7 +228,10 @@ pub fn Burst.without_strays(self, seen: Tree, is_alike: fn(Burst) -> Bool) -> Bu
   main = branches[0]
   kept = if main.burst.ids.size > 1 {
     related = branches.filter(branch => could_be_operand(seen, branch, main, @start))
-    usual_pause = main.burst.pauses(seen)[main.burst.ids.size - 2] * 3
+
+    // A stall says nothing of the command's pace.
+    pauses = main.burst.pauses(seen).filter(length => length <= longest_pause)
+    usual_pause = (pauses.last() else 0s) * 3
     in_step_with(main, related, usual_pause, branch => {
       branch.burst.ids.size > 1
         and seen.depth(branch.top) == seen.depth(main.top)
