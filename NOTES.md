@@ -1,30 +1,14 @@
 # Notes
 
 ## Open questions about the spec
-- **What is "the more private mode" when neither of two modes is within the other,** as with 660
-  and 604? We compare what everyone may do before what the group may do, so 660 is chosen. A set-ID
-  bit counts for more than either on a file, and for least on a folder.
-- **Is an entry that has changed again since the accident "affected"?** Its status change time no
-  longer says. We include it, as doubtful, if it lies where the command was and its mode fits.
-- **"Before the accident" can only be judged from the disk.** A change that the command could have
-  made itself, in the same place and the same instant, can't be told from the command's own. Nor can
-  a change to a folder above it in the 10 s before, if one command would explain both, which looks
-  like a stall. Nor can the same command on a folder at the same depth in the 0.5 s before, which looks
-  like a loop. We plan those as one accident, and the plan's comment names each such pause as a DOUBT.
-  If two like changes in one burst are at different depths, we plan the larger, though it may be the
-  earlier, and name the other as a DOUBT. The steps from before a pause keep their grades, so
-  `sh plan medium` applies them. They could be graded doubtful instead.
-- **Is what a chown touched in the same burst "affected"?** If nearly all of it fits the command, as
-  it does a+rX, we can't tell, and it's planned with no DOUBT. Most such steps change nothing.
-- **Is a command that stalled for over 10 s still one accident?** It looks like two commands, the
-  first perhaps on purpose. We plan one part. An earlier part is left out and named as a DOUBT, and a
-  later one is named too, or planned as doubtful if it's in the command's path.
-- **How many siblings make the evidence "divided"?** We say a quarter, or any one listing.
-- **Is a mild change over the whole tree an accident, or a umask?** After g+w on everything, and again
-  on a part of it over 10 s later, we may plan only the part, and learn from the rest that 775 is usual.
-- **How far is a listing to be believed?** We believe it for any place where its names fit: the top
-  if that fits as well as any other, or another home if it has none of this one. The plan's comment
-  says where. One that was begun before the accident and saved after it is believed throughout.
+- **Should a set-ID bit need more than a listing's form and names?** Rule 9 has two gaps that those
+  can't close. `ls -dils` prints every line in the form of `find -ls`, and `tar --quoting-style=literal`
+  in that of tar, but neither escapes a line break. And a listing that's placed on the wrong home, or
+  was made while a member's own set-ID file had the program's name, vouches for the wrong file. We
+  believe all of those. An option that vouches for a listing, or a check of the listed owner, would help.
+- **Is a lone folder an operand if it came first?** `chmod 777 ann; sleep 1; chmod -R 777 ann/* bob`
+  leaves just what `chmod -R 777 *` does if it stalls in its first operand. We plan `ann`, and name the
+  pause, since the walk finished it and went on to `bob`.
 
 ## Rules that must always hold
 1. The survey changes nothing. It writes a plan, and applies none of it.
@@ -47,6 +31,17 @@
   if a like walk of another folder at its depth led up to it. So is a first one, if its mode shows the
   command, and the walk then finished it and went on to another. Any other stays out, and is named.
 - Folders at one depth that show the same command in one burst are one accident, as after a loop.
+  If two like changes in one burst are at different depths, and a pause parts them, we plan the larger,
+  though it may be the earlier, and name the other as a DOUBT.
+- Rule 3 is judged from the disk. What looks like a stall or a loop is one accident, even if a part of
+  it was done on purpose. Its steps keep their grades, and each pause is a DOUBT. A change that the
+  command could have made itself, in the same place and instant, is taken for its own.
+- A stall of over 10 s, or of over 0.5 s between two operands, is planned in part. The rest is named
+  as a DOUBT, or planned as doubtful if it's later and in the command's path.
+- An entry that has changed since is included as doubtful, if it lies where the command was and its
+  mode fits.
+- What a chown touched in the same burst is planned, with no DOUBT, if nearly all of it fits the command.
+- A mild change over the whole tree may pass for a umask, and be learned from.
 - A burst may have bystanders, whose times a chown or a rename changed. They're left out if the rest
   has a folder, and modes that no umask would make. They don't serve as relatives.
 - An entry that was written, or changed within 0.1 s of its creation, isn't a sign of an accident.
@@ -79,6 +74,8 @@
   among the plain files, or among the scripts and programs if its owner may run it.
 - Rule 10 goes for other secrets too, and holds even against a listing's word.
 - The label in a key's marker runs to the next `-----`, on the same line.
+- Of two modes, the more private gives everyone less, or else gives the group less. So 660 is more
+  private than 604. A set-ID bit counts for more than reading on a file, and for least on a folder.
 - The evidence is divided, whatever else there is, if any listed mode is another that fits. With no
   listing, it's divided if a quarter of the entry's untouched siblings do. Those are the entries in
   its folder with its role and extension, and only its owner's if there are any.
@@ -91,6 +88,9 @@
   does. A bit that the file has, and that the command leaves alone, stays whatever is listed.
 - A listing also counts as one that can be forged if just a part of it is used, and only the names in
   that part say that it's the tree. A wider listing whose paths spell the way to the tree is safe.
+- A listing is believed where its names fit, and the plan says where: the top if that fits as well as
+  any other, or another home if it has none of this one. One that was begun before the accident and
+  saved after it is believed throughout.
 - A listing that can't be matched to one place in the tree is an error. One that was saved after the
   accident and shows its modes is ignored, and so are such lines in one that was saved during it.
   One that's wrong about untouched entries counts for less.

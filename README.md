@@ -55,6 +55,9 @@ been replaced. Where the disk keeps no birth times, only the inode can show that
 Read any DOUBT in the comment first. It names the pauses in what was planned, and the entries that
 may have been hit but have no line, as when the command stalled for a long time.
 
+A mild change over the whole tree, such as g+w, may pass for a umask. If it's run again on a part, the
+plan may cover just that part, and take the changed modes elsewhere for the usual ones.
+
 Without a listing, a private file that looked just like its public siblings can't be recognized, so
 ask the owners before you open anything up.
 
@@ -111,9 +114,10 @@ that each altered entry is planned or named, and that none serves as a relative.
 checked for a mild command, such as g+w, that was taken for another one: a part of it can then pass
 for someone's umask. Others have chowns in the same burst, or are a member's and not root's. Drawn
 siblings, listings and hard links check the doubts, that a key stays private, and that a program
-that may have been tampered with isn't made set-ID.
+that may have been tampered with isn't made set-ID. Others draw names that forge a listing's lines or
+copy the tree's, a key's marker and its place, and stalls at an operand's own folder.
 
-The scripts in test/ use the real chmod and shell, on a loop, a long stall, a large tree, real
+The scripts in test/ use the real chmod and shell, on a loop, stalls, a large tree, real and forged
 listings, replaced entries and every byte in a name. A tree of a million entries, half of them hit,
 took 6 s and 400 MB with a warm cache. The time grows quickly with the number of different modes: 256
 took 2 s, and all 4,096 hadn't finished after 100 s.
