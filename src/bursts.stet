@@ -215,6 +215,11 @@ fn Burst.pauses(self, seen: Tree) -> List<Duration> {
   List.filled_by(@ids.size - 1, at => pause(seen, @ids[at], @ids[at + 1])).sorted()
 }
 
+// A stall isn't counted, since it says nothing of the command's pace.
+fn Burst.longest_short_pause(self, seen: Tree) -> Duration {
+  @pauses(seen).last_where(length => length <= longest_pause) else 0s
+}
+
 // Leaves out what one command wouldn't have done along with the rest. A file with several names
 // keeps just one, in the largest branch that has it. `is_alike` says whether a branch's modes show
 // the command.
@@ -228,10 +233,7 @@ pub fn Burst.without_strays(self, seen: Tree, is_alike: fn(Burst) -> Bool) -> Bu
   main = branches[0]
   kept = if main.burst.ids.size > 1 {
     related = branches.filter(branch => could_be_operand(seen, branch, main, @start))
-
-    // A stall says nothing of the command's pace.
-    pauses = main.burst.pauses(seen).filter(length => length <= longest_pause)
-    usual_pause = (pauses.last() else 0s) * 3
+    usual_pause = main.burst.longest_short_pause(seen) * 3
     in_step_with(main, related, usual_pause, branch => {
       branch.burst.ids.size > 1
         and seen.depth(branch.top) == seen.depth(main.top)
@@ -243,9 +245,17 @@ pub fn Burst.without_strays(self, seen: Tree, is_alike: fn(Burst) -> Bool) -> Bu
     in_step_with(branches[branches.size / 2], branches, usual_pause, _ => false)
   }
 
+  prove every branch in kept {
+    every id in branch.burst.ids { @ids.has(id) }
+  }
+
   var met = Set<(Int, Int)>(), ids = List<Id>()
   for branch in kept {
+    invariant every id in ids { @ids.has(id) }
+
     for id in branch.burst.ids {
+      invariant every each in ids { @ids.has(each) }
+
       if met.add(seen.entries[id].identity()) { ids.push(id) }
     }
   }
