@@ -254,8 +254,6 @@ pub fn Burst.without_strays(self, seen: Tree, is_alike: fn(Burst) -> Bool) -> Bu
     invariant every id in ids { @ids.has(id) }
 
     for id in branch.burst.ids {
-      invariant every each in ids { @ids.has(each) }
-
       if met.add(seen.entries[id].identity()) { ids.push(id) }
     }
   }

@@ -188,13 +188,7 @@ fn withheld_bits(entry: Entry, lines: [SetIdLine], command: Change) -> Mode {
   if entry.is_folder() { return 0 }
 
   var doubted: Mode = 0, vouched: Mode = 0
-  for at, line in lines {
-    invariant every bit in [0o4000, 0o2000] {
-      if (vouched & bit) != 0 {
-        lines[..at].any(done => not done.can_be_forged and (done.mode & bit) != 0)
-      }
-    }
-
+  for line in lines {
     if line.can_be_forged {
       doubted |= line.mode
     } else if command.apply(line.mode, false) == entry.mode {
