@@ -135,6 +135,11 @@ table Command | spelling: Str {
   disarm      | "ug-s,a+w"
 }
 
+fn is_placed(text: Str) -> Bool {
+  placement.place(listing.parse(text), "old", noon, club_with_tool(0o755).tree(), "/club")
+    is not none
+}
+
 // A part of a hostile name. A false line has slashes, so it's spelled by a few nested folders.
 type Trick = false_line(Format, Program) | heading | blank_line
 
@@ -157,7 +162,10 @@ test "whatever a member's names spell, a program gets no set-ID bit that it didn
   if is_newer { then.remove("ann/tool") }
   then.add("bob/x" + tricks.first_items(4).map(trick => trick.text()).join(""), 0o6755, :program, 1)
 
-  listings = formats.first_items(3).map(format => format.listing(then))
+  // A name may spoil a listing so badly that it's refused, but never one that escapes it.
+  listings = formats.first_items(3)
+    .filter(format => format.escapes or is_placed(format.listing(then)))
+    .map(format => format.listing(then))
   lines = plan_for(
     after_accident(club_with_tool(truth.mode), command.spelling),
     listings,
@@ -165,6 +173,26 @@ test "whatever a member's names spell, a program gets no set-ID bit that it didn
   )
   tool = lines.get("ann/tool") else panic("no step")
   expect (tool.former & mode.set_id_bits & ~truth.mode) == 0
+}
+
+test "a listing that a name has spoiled for the most part is refused" {
+  var then = club_with_tool(0o6750)
+  tricks: List<Trick> = [
+    :heading,
+    :false_line(:find, :set_user),
+    :false_line(:tar, :set_group),
+    :false_line(:tar, :set_both),
+  ]
+  then.add("bob/x" + tricks.map(trick => trick.text()).join(""), 0o6755, :program, 1)
+  expect not is_placed(Format.ls.listing(then))
+}
+
+test "a name that spells a time zone doesn't lend its set-ID bit to the rest of its path" {
+  var then = club_with_tool(0o755)
+  then.remove("ann/tool")
+  then.add("+0100 ann/tool", 0o4755, :program, 1)
+  lines = plan_for(after_accident(club_with_tool(0o755)), [Format.full_tar.listing(then)], "777")
+  expect lines.get("ann/tool")?.former == 0o755
 }
 
 // A survey that believed no listing would pass the test above.
