@@ -62,17 +62,20 @@ Without a listing, a private file that looked just like its public siblings can'
 ask the owners before you open anything up.
 
 Keys and other secrets are kept private. They're known by their names and folders, such as .ssh, or
-by a line that begins a key in the first 512 bytes. So is any file that would pass for plain, if its
-first 16 KiB hold a key's opening marker: `-----BEGIN `, a label that contains `PRIVATE KEY`, and
-`-----`, followed at once by the line's end or a backslash. A key that's further in is missed, and a
-script or a program keeps its role, whatever it holds.
+by a line that begins a key in the first 512 bytes. A file that would pass for plain is a secret too,
+if its first 16 KiB hold a key's opening marker: `-----BEGIN `, a label that contains `PRIVATE KEY`,
+and `-----`, followed at once by the line's end or a backslash. A key that's further in is missed, and
+a script or a program keeps its role, whatever it holds.
 
 A file gets a set-ID bit back only from a listing in which every line that isn't empty is in the form
 of `find -ls`, or every such line is in that of `tar -tv`. In any other, a name with a line break in it
 can forge a line. Where only such a listing has the bit, the step goes without it, is doubtful, and
 gives the listed mode for you to check. Those listings count for everything else, a folder's set-group
-bit included, so a name can still forge those modes. The same goes for a listing that has more than
-the tree, and has the tree under another path, since a member could have made a copy of its names.
+bit included, so a name can still forge those modes.
+
+Nor does the bit come from a listing that has more than the tree, and has the tree under another path,
+since that part may be a member's copy of its names. And don't make a listing with `ls -dils`: it has
+the form of `find -ls`, so it's believed, but a name can forge its lines.
 
 ## What's proved
 - The survey only reads files, and runs no other program.
@@ -94,9 +97,10 @@ the tree, and has the tree under another path, since a member could have made a 
 - A step lets everyone read or write a secret only if the same mode without those rights doesn't fit
   the change. Recognizing secrets is only tested.
 - If several modes are in the running for an entry, it's graded doubtful and gets the most private
-  of them, or for a secret one that's more private still. A mode is in the running if it fits the change, and no other has over five times its
-  support. Weighing the evidence into that support is only tested. For a folder, whatever our ranking
-  of modes says, none in the running gives the group and others just a part of what the step does.
+  of them, or one that's more private still. A mode is in the running if it fits the change, and no
+  other has over five times its support. Weighing the evidence into that support is only tested. For a
+  folder, whatever our ranking of modes says, none in the running gives the group and others just a
+  part of what the step does.
 - A quoted name has no single quote, line break or other ASCII control character inside its quotes.
   That every name is quoted, and that the shell reads it back, is only tested. That no line of the
   opening comment has a line break is checked on every run.
