@@ -1,27 +1,29 @@
 # Notes
 
 ## Open questions about the spec
-- **Should a set-ID bit need more than a listing's form and names?** Rule 9 has two gaps that those
-  can't close. `ls -dils` prints every line in the form of `find -ls`, and `tar --quoting-style=literal`
-  in that of tar, but neither escapes a line break. And a listing that's placed on the wrong home, or
-  was made while a member's own set-ID file had the program's name, vouches for the wrong file. We
-  believe all of those. An option that vouches for a listing, or a check of the listed owner, would help.
-- **Is a lone folder an operand if it came first?** `chmod 777 ann; sleep 1; chmod -R 777 ann/* bob`
-  leaves just what `chmod -R 777 *` does if it stalls in its first operand. We plan `ann`, and name the
-  pause, since the walk finished it and went on to `bob`.
+- **Does a umask that doesn't fit give way to the next one up?** Only the nearest counts, but a step is
+  also as it would be without a statement that doesn't fit. We go by the second, so the next umask up
+  is followed, and the step is doubtful. So is a umask if the entry's `mode` or `private` doesn't fit.
+- **May a sibling dispute a umask if it has a statement of its own?** With `umask 022 ann` and
+  `private ann/mail`, an untouched `mail` at 700 makes `ann/docs` doubtful, 0700. We let it, as the umask
+  covers it and that's the more private reading. A `mode` for `ann/docs` settles it.
 
 ## Rules that must always hold
 1. The survey changes nothing. It writes a plan, and applies none of it.
-2. Each proposed former mode, put through the inferred change, gives exactly the mode seen now.
-3. An entry that was last changed before the accident is never in the plan.
+2. Each proposed former mode, put through the inferred change, gives exactly the mode seen now,
+   whatever is stated.
+3. An entry that was last changed before the accident is never in the plan, whatever is stated.
 4. When the evidence is divided, the plan marks the doubt and chooses the more private mode.
 5. No file's name can make the plan run a command, or change some other file.
 6. If part of the tree couldn't be read, the survey says so.
 7. An entry whose mode shows the accident never serves as an untouched relative.
 8. Each entry whose mode shows the accident has a step, or the plan's comment names it or a folder
    above it as left out.
-9. No file's name can make the plan give a file a set-ID bit.
+9. No file's name can make the plan give a file a set-ID bit, within the limits that README.md gives.
 10. A key that's recognized is never opened to everyone, if a mode that shuts them out fits.
+11. No step for what's stated to be private gives the group or others any right, if a mode that shuts
+    them out fits.
+12. Statements never change which accident is found, its command, or which entries were hit.
 
 ## Other rules
 - A burst is a run of status changes with no pause over 0.5 s. It goes on across a stall of up to
@@ -30,6 +32,8 @@
 - It also goes on if it stalled with just an operand's own folder changed. A lone folder is an operand
   if a like walk of another folder at its depth led up to it. So is a first one, if its mode shows the
   command, and the walk then finished it and went on to another. Any other stays out, and is named.
+- So `chmod 777 ann; sleep 1; chmod -R 777 ann/* bob` is taken for `chmod -R 777 *` with a stall in its
+  first operand. We plan `ann`, and name the pause.
 - Folders at one depth that show the same command in one burst are one accident, as after a loop.
   If two like changes in one burst are at different depths, and a pause parts them, we plan the larger,
   though it may be the earlier, and name the other as a DOUBT.
@@ -88,6 +92,9 @@
   does. A bit that the file has, and that the command leaves alone, stays whatever is listed.
 - A listing also counts as one that can be forged if just a part of it is used, and only the names in
   that part say that it's the tree. A wider listing whose paths spell the way to the tree is safe.
+- Only a listing's form and names say whether it's safe. So we believe `ls -dils` and
+  `tar --quoting-style=literal`, though neither escapes a line break. We also believe a listing that's
+  placed on the wrong home, or was made while a member's own set-ID file had the program's name.
 - A listing is believed where its names fit, and the plan says where: the top if that fits as well as
   any other, or another home if it has none of this one. One that was begun before the accident and
   saved after it is believed throughout.
@@ -97,3 +104,22 @@
 - A listing's dates have to be in English or ISO form.
 - In the plan, paths are relative to the tree, and awkward bytes are written as `\0ooo`.
 - Owners, ACL entries and other attributes aren't surveyed.
+
+## Other rules, for statements
+- A `mode` counts as a listing that can be forged, of that one entry. It's believed whenever it was
+  written, and whatever the other statements get wrong.
+- A `umask` or a `private` settles the rights of the group and others. If the evidence is divided on
+  the owner's rights or the special bits, the step is still doubtful.
+- A `private` fits the command if any mode that shuts out the group and others does. A `umask` fits if
+  it does with owner's rights and special bits that are in the running without it.
+- A umask is disputed by a mode that fits, and that a quarter of the entry's untouched siblings have,
+  if its path is their folder or one above it.
+- A file with several names takes the nearest umask of each name. Two umasks divide the evidence only
+  for an entry to which they give different modes.
+- An entry that has changed since has no step if it would keep its mode both with the statements and
+  without them. So a statement can get it a doubtful step, and can't take one away.
+- The count beside a statement is of all the steps that it covers, whether or not they follow it.
+- One space parts the words of a statement, and any other is a part of the path. A line may end in
+  CR LF. A path may have `./` or a last `/`, but not `..` or a first `/`. One that isn't quoted just as
+  in a plan is plain, quotes and all.
+- A path that the survey saw but couldn't examine covers no steps, like one that's below it.
