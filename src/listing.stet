@@ -62,7 +62,7 @@ fn are_tar_columns(columns: [Word]) -> Bool {
     and time.Date.parse(date.text) is not none
 }
 
-fn names_in(path: [u8]) -> List<Text> {
+pub fn names_in(path: [u8]) -> List<Text> {
   path.split('/')
     .map(name => system.decode_file_name(name))
     .filter(name => name != "" and name != ".")

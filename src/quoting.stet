@@ -37,7 +37,26 @@ fn escape(raw: [u8], keeps_non_ascii: Bool) -> List<u8> {
   escaped
 }
 
+// Returns the bytes of a path that `quote` wrote, or none if it isn't in that form.
+pub fn unquote(quoted: [u8]) -> List<u8>? {
+  var rest = try (try quoted.strip_prefix("'")).strip_suffix("'")
+  if rest.has('\'') { return none }
+
+  var raw = List<u8>()
+  while rest.cut('\\') is (plain, some(escaped)) {
+    digits = try (try escaped.slice(0, 4)).strip_prefix("0")
+    raw.extend(plain)
+    raw.push(try u8.of(try digits.parse_digits(8)))
+    rest = escaped[4..]
+  }
+
+  raw.extend(rest)
+  raw
+}
+
 expect quote("my notes/café $HOME") == "'my notes/café $HOME'"
 expect quote("it's\na\\") == `'it\0047s\0012a\0134'`
 expect quote(system.decode_file_name([0xff, 'a'])) == `'\0377a'`
 expect quote("a\u{202e}b") == `'a\0342\0200\0256b'`
+expect unquote(`'it\0047s\00127'`) == copy "it's\n7".bytes
+expect unquote(each("a", "'", "'a", "'a'b'", `'\n'`, `'\012'`, `'\0400'`, `'\1012'`)) is none
