@@ -7,6 +7,7 @@ import system
 import zone { Zone }
 import ./accident { Clues }
 import ./change
+import ./known { Known }
 import ./listing
 import ./placement { Placed }
 import ./plan
@@ -14,6 +15,7 @@ import ./quoting { quote }
 import ./reach
 import ./scan { Scan }
 import ./script
+import ./statement { Statement }
 import ./summary
 import ./tree { Tree }
 import ./when
@@ -29,11 +31,16 @@ data Options {
   within: Duration = 1h,    // how far off that time may be
   change: cli.AnyText?,     // chmod's argument, if you know it, such as 777 or go+w
   listing: List<cli.File>,  // a listing from before, by ls -lR, find -ls or tar -tv
+  known: List<cli.File>,    // what the members know, in lines such as: umask 077 ann
   ignore_births: Bool,      // for an overlay, where chmod gives a file a new birth time
 }
 
 Options is cli.Cli {
-  tree as "TREE", around as "--around TIME", change as "--change MODE", listing as "--listing FILE"
+  tree as "TREE",
+  around as "--around TIME",
+  change as "--change MODE",
+  listing as "--listing FILE",
+  known as "--known FILE"
 }
 
 table Outcome   | exit_code: u8 {
@@ -92,6 +99,36 @@ fn read_listing(file: cli.File, seen: Tree, top: Str) -> Placed {
   }
 }
 
+// `source` gives the file and the line's number.
+data Sourced { statement: Statement, source: Text }
+
+fn read_statements(files: [cli.File]) -> List<Sourced> {
+  var statements = List<Sourced>()
+  for file in files {
+    var number = 0
+    io.reader(file.path()).each_line(line => {
+      number += 1
+      source = "{quote(file.text())}, line {number}"
+      parsed = statement.parse(line) catch problem {
+        fail BadInput { message: "{source}: {problem.message}" }
+      }
+
+      if parsed is some(stated) { statements.push(Sourced { statement: stated, source }) }
+    })
+  }
+
+  statements
+}
+
+fn locate(statements: [Sourced], scanned: Scan) -> Known {
+  Known(statements.map(each => each.statement), scanned.tree, scanned.gaps) catch missing {
+    slip = statements[missing.at]
+    fail BadInput {
+      message: "{slip.source}: {quote(slip.statement.path())} isn't an entry that was surveyed",
+    }
+  }
+}
+
 fn run(options: Options) -> Outcome {
   // If part of the tree couldn't be read, the exit code never says that all is well.
   claim every scanned: Scan {
@@ -102,10 +139,11 @@ fn run(options: Options) -> Outcome {
 
   local = zone.local(system.time_zone())
   var clues = read_clues(options, local)
+  statements = read_statements(options.known)
   top = io.real_path(options.tree.path())
   scanned = scan.read(options.tree.path(), top, not options.ignore_births)
   clues.listings = options.listing.map(file => read_listing(file, scanned.tree, top))
-  outcome = survey(scanned, top, clues, local)
+  outcome = survey(scanned, top, clues, locate(statements, scanned), local)
   if scanned.gaps.is_empty() or outcome is :output_lost { return outcome }
 
   tell(
@@ -114,7 +152,8 @@ fn run(options: Options) -> Outcome {
   :incomplete
 }
 
-fn survey(scanned: Scan, top: Str, clues: Clues, local: Zone) -> Outcome {
+// What's `told` is no clue, since it has no say in which accident is found.
+fn survey(scanned: Scan, top: Str, clues: Clues, told: Known, local: Zone) -> Outcome {
   seen = scanned.tree
   found = accident.find(seen, clues) catch failure {
     tell(summary.of_nothing_found(seen, failure, local).join("\n"))
@@ -135,6 +174,11 @@ fn survey(scanned: Scan, top: Str, clues: Clues, local: Zone) -> Outcome {
     edit lines,
     "Listings:",
     clues.listings.map(placed => summary.describe_listing(seen, found, placed)),
+  )
+  summary.add_section(
+    edit lines,
+    "Statements, and the steps that they cover:",
+    summary.of_statements(seen, told, steps),
   )
   summary.add_section(
     edit lines,

@@ -119,7 +119,7 @@ fn attempt(
   trial
 }
 
-fn resolve(names: [Text], from: Id, children: Map<(Id, Text), Id>) -> Id? {
+pub fn resolve(names: [Text], from: Id, children: Map<(Id, Text), Id>) -> Id? {
   var id = from
   for name in names { id = try children.get((id, name)) }
   id

@@ -2,6 +2,7 @@
 import zone { Zone }
 import ./accident { Accident, NotFound }
 import ./bursts { Burst, Pause }
+import ./known { Known }
 import ./mode
 import ./placement { Placed }
 import ./plan { Grade, Step }
@@ -134,6 +135,14 @@ pub fn describe_listing(seen: Tree, found: Accident, listing: Placed) -> Text {
   } else {
     "{quote(listing.name)} has {entries(listing.modes.size)} of {quote(seen.path(listing.folder))}"
   }
+}
+
+pub fn of_statements(seen: Tree, told: Known, steps: [Step]) -> List<Text> {
+  counts = told.counts(seen, steps.map(step => step.id))
+  List.filled_by(counts.size, at => {
+    stated = told.statements[at].statement
+    "{stated.wording} {quote(stated.path())}: {counts[at].with_noun("step", "steps")}"
+  })
 }
 
 pub fn describe_gap(gap: Gap) -> Text { "{quote(gap.path)}: {gap.reason}" }
