@@ -72,11 +72,13 @@ fn is_intact(seen: Tree, id: Id, burst: Burst) -> Bool {
   entry.written < burst.start and seen.entries[entry.parent else id].written < burst.start
 }
 
+const full_trust = 0.99
+
 // A listing that's wrong about untouched entries is probably as stale about the others.
 fn trust_in(listing: Placed, seen: Tree, is_untouched: [Bool]) -> F64 {
   checked = listing.modes.count((id, _) => is_untouched[id])
   wrong = listing.modes.count((id, _) => is_untouched[id] and listing.disputes(id, seen))
-  0.99 * (1.0 - F64(wrong) / F64(checked + 10))
+  full_trust * (1.0 - F64(wrong) / F64(checked + 10))
 }
 
 // Returns the modes that the listings give for the entry.
@@ -92,6 +94,7 @@ pub data Opinion {
   votes: Votes,  // The weights add up to 1.
   witnesses: List<Witness>,
   listed: List<Mode>,
+  stated: List<Mode>,
   is_denied_set_id: Bool,  // whether a listing has a set-ID bit that `listed` leaves out
   set_id_lines: List<SetIdLine>,
 }
@@ -108,7 +111,7 @@ pub fn Opinion.siblings(self) -> Votes {
 
 // Returns the modes that are too well attested to be outweighed, however the weights come out.
 pub fn Opinion.attested(self) -> List<Mode> {
-  if not @listed.is_empty() { return @listed }
+  if not @listed.is_empty() or not @stated.is_empty() { return @listed + @stated }
   siblings = @siblings()
   total = siblings.total()
   siblings.items.filter(vote => 4.0 * vote.weight >= total).map(vote => vote.mode)
@@ -117,8 +120,12 @@ pub fn Opinion.attested(self) -> List<Mode> {
 // However well its relatives agree, an entry may have been the exception.
 const exception_share = 0.01
 
-pub fn Evidence.opinion(self, seen: Tree, id: Id) -> Opinion {
-  claim result.listed == @listed(id) and result.set_id_lines == @set_id_lines_for(id)
+// The `stated` modes count as a listing that can be forged.
+pub fn Evidence.opinion(self, seen: Tree, id: Id, stated: [Mode] = []) -> Opinion {
+  claim result.listed == @listed(id)
+  claim every each in stated { result.stated.has(each) }
+  claim result.stated.is_empty() == stated.is_empty()
+  claim every line in result.set_id_lines { line.can_be_forged or @set_id_lines_for(id).has(line) }
 
   entry = seen.entries[id]
   relatives.Belief { votes: learned, witnesses } = take @relatives.belief(seen, id)
@@ -134,6 +141,18 @@ pub fn Evidence.opinion(self, seen: Tree, id: Id) -> Opinion {
     trust = max(trust, testimony.trust)
   }
 
+  var believed = List<Mode>(), set_id_lines = @set_id_lines_for(id)
+  for each in stated {
+    believed.push(each)
+    if entry.is_folder() or (each & mode.set_id_bits) == 0 { continue }
+    set_id_lines.push_unique(SetIdLine { mode: each, can_be_forged: true })
+
+    // It mustn't bring back a bit that a safe listing has, and that was dropped from there.
+    if @denied_set_id.has(id) { believed.push(each & ~(mode.set_id_bits & ~entry.mode)) }
+  }
+
+  for each in believed { listed.add(each, full_trust) }
+  if not believed.is_empty() { trust = full_trust }
   if not listed.is_empty() { belief.blend(listed, trust) }
   if entry.role.is_secret { belief = with_doubt_about_exposure(belief) }
 
@@ -141,8 +160,9 @@ pub fn Evidence.opinion(self, seen: Tree, id: Id) -> Opinion {
     votes: belief,
     witnesses,
     listed: @listed(id),
+    stated: believed,
     is_denied_set_id: @denied_set_id.has(id),
-    set_id_lines: @set_id_lines_for(id),
+    set_id_lines,
   }
 }
 

@@ -1,6 +1,7 @@
 // What the members know: finds each statement's place in the tree, and the entries that it covers.
 import system
 import ./listing
+import ./mode { Mode }
 import ./placement
 import ./scan { Gap }
 import ./statement { Rule, Statement }
@@ -44,6 +45,8 @@ pub fn Known.new(statements: [Statement], seen: Tree, gaps: [Gap]) -> Known {
     known.statements.push(Located { statement: each, place })
   }
 
+  // The order of the lines has no say, even in the order of a step's reasons.
+  for _, edit rules in known.rules { rules.sort_by(rule => rule.spelling()) }
   known
 }
 
@@ -78,6 +81,24 @@ fn Known.places_over(self, seen: Tree, id: Id) -> List<Id> {
   }
 
   places
+}
+
+// What's stated of one entry, under any of its names.
+pub data Said { modes: List<Mode> = [] }
+
+pub fn Known.about(self, seen: Tree, id: Id) -> Said {
+  var said = Said {}
+  if @rules.is_empty() { return said }
+
+  for name in @names_of(seen, id) {
+    for place in @places_over(seen, name) {
+      for rule in @rules.get(place) else panic("it has statements") {
+        if rule is :mode(stated) and place == name { said.modes.push_unique(stated) }
+      }
+    }
+  }
+
+  said
 }
 
 // Returns, for each statement, how many of the entries it covers.

@@ -161,7 +161,7 @@ fn survey(scanned: Scan, top: Str, clues: Clues, told: Known, local: Zone) -> Ou
   }
 
   extent = reach.measure(seen, found)
-  steps = plan.make(seen, found, extent)
+  steps = plan.make(seen, found, extent, told)
 
   var lines: List<Text> = [
     "A plan to restore the modes in {quote(top)}. None of it has been applied.",

@@ -5,10 +5,13 @@ import ./choice { Candidate }
 import ./evidence { Opinion, SetIdLine }
 import ./inference { Inference }
 import ./inverse { Inverse }
+import ./known { Known, Said }
 import ./mode { Mode }
 import ./reach { Reach }
 import ./relatives { Witness }
 import ./role { Role }
+import ./ruling { Ruling, all_lead_to }
+import ./statement { Rule }
 import ./tree { Entry, Id, Tree }
 
 // From the most confident to the least.
@@ -27,6 +30,8 @@ pub type Doubt =
   | misfit_listing(Mode)
   | denied_set_id  // A listing has a set-ID bit, but the file may have been tampered with.
   | forgeable_listing(Mode)  // Only a listing that can be forged has this mode's set-ID bit.
+  | stated_set_id(Mode)  // Only a statement has it.
+  | misfit_statement(Rule)
 
 pub data Step {
   id: Id,
@@ -35,11 +40,18 @@ pub data Step {
   candidates: List<Candidate>,  // only those that were in the running
   doubts: List<Doubt>,
   is_listed: Bool,
-  witness: Witness?,  // the closest relatives that speak for `former`
+  followed: List<Rule>,   // the statements that counted, and that `former` agrees with
+  overruled: List<Rule>,  // the others that counted
+  witness: Witness?,      // the closest relatives that speak for `former`
 }
 
 // Returns the steps in the tree's order, so that a folder is opened up before its contents.
-pub fn make(seen: Tree, found: Accident, extent: Reach) -> List<Step> {
+pub fn make(
+  seen: Tree,
+  found: Accident,
+  extent: Reach,
+  told: Known = known.nothing(),
+) -> List<Step> {
   claim every step in result {
     step.id < seen.entries.size
       and found.inference.change.apply(step.former, seen.entries[step.id].is_folder())
@@ -99,18 +111,42 @@ pub fn make(seen: Tree, found: Accident, extent: Reach) -> List<Step> {
 
     if entry.changed < found.hit.start or not (hit.has(id) or uncertain.has(id)) { continue }
 
-    opinion = found.evidence.opinion(seen, id)
-    doubts = doubts_about(entry, opinion, found.inference, uncertain.has(id))
-    supported = inverse.candidates(opinion.votes, entry.mode, entry.is_folder())
-    step = propose(id, entry, opinion, inverse.change, supported, doubts)
+    said = told.about(seen, id)
+    step = step_for(seen, found, inverse, id, said, uncertain.has(id))
 
-    // If it was as it is now whether or not it was hit, there's nothing to say.
-    is_idle = step.former == entry.mode and step.candidates.all(each => each.mode == entry.mode)
-    if uncertain.has(id) and is_idle { continue }
+    // If it was as it is now whether or not it was hit, there's nothing to say. But a statement
+    // never takes a step away.
+    if uncertain.has(id) and step.is_idle(entry) {
+      if said == Said {} or step_for(seen, found, inverse, id, Said {}, true).is_idle(entry) {
+        continue
+      }
+    }
+
     steps.push(step)
   }
 
   steps
+}
+
+fn Step.is_idle(self, entry: Entry) -> Bool {
+  @former == entry.mode and @candidates.all(each => each.mode == entry.mode)
+}
+
+fn step_for(
+  seen: Tree,
+  found: Accident,
+  inverse: Inverse,
+  id: Id,
+  said: Said,
+  has_changed_since: Bool,
+) -> Step {
+  entry = seen.entries[id]
+  stated = said.modes.filter(each => inverse.change.apply(each, entry.is_folder()) == entry.mode)
+  opinion = found.evidence.opinion(seen, id, stated)
+  supported = inverse.candidates(opinion.votes, entry.mode, entry.is_folder())
+  heard = Ruling(said, entry, opinion, inverse.change, supported)
+  doubts = doubts_about(entry, opinion, heard, found.inference, has_changed_since)
+  propose(id, entry, opinion, inverse.change, heard, doubts)
 }
 
 // If another mode was in the running, the step is marked, and that mode isn't the more private.
@@ -149,6 +185,7 @@ spec fn keeps_secret(former: Mode, entry: Entry, command: Change) -> Bool {
 fn doubts_about(
   entry: Entry,
   opinion: Opinion,
+  heard: Ruling,
   inferred: Inference,
   has_changed_since: Bool,
 ) -> List<Doubt> {
@@ -159,7 +196,8 @@ fn doubts_about(
   withheld = withheld_bits(entry, opinion.set_id_lines, inferred.change)
   for line in opinion.set_id_lines {
     if line.can_be_forged and (line.mode & withheld) != 0 {
-      doubts.push(:forgeable_listing(line.mode))
+      is_stated = opinion.stated.has(line.mode)
+      doubts.push(if is_stated { :stated_set_id(line.mode) } else { :forgeable_listing(line.mode) })
     }
   }
 
@@ -168,6 +206,8 @@ fn doubts_about(
       doubts.push_unique(:misfit_listing(listed))
     }
   }
+
+  for rule in heard.misfits { doubts.push(:misfit_statement(rule)) }
 
   own = opinion.votes.favorite_before(inferred.change, entry.mode, entry.is_folder())
   for rival in inferred.rivals {
@@ -199,16 +239,15 @@ fn withheld_bits(entry: Entry, lines: [SetIdLine], command: Change) -> Mode {
   mode.set_id_bits & ~vouched & (~entry.mode | (doubted & command.apply(0, false)))
 }
 
-// `supported` has the modes that the evidence speaks for.
 fn propose(
   id: Id,
   entry: Entry,
   opinion: Opinion,
   command: Change,
-  supported: [Candidate],
+  heard: Ruling,
   take doubts: List<Doubt>,
 ) -> Step {
-  proved require all_lead_to(entry, command, supported)
+  proved require all_lead_to(entry, command, heard.supported)
   claim result.id == id
   claim command.apply(result.former, entry.is_folder()) == entry.mode
   claim is_cautious(result, entry.is_folder())
@@ -219,18 +258,22 @@ fn propose(
   claim if not (old doubts).is_empty() { result.grade is :doubtful }
 
   // Every mode that the evidence puts in the running is among those that `is_cautious` judges.
-  claim every each in supported {
-    if choice.is_in_the_running(each, supported) { result.candidates.has(each) }
+  claim every each in heard.supported {
+    if choice.is_in_the_running(each, heard.supported) { result.candidates.has(each) }
   }
 
-  claim every other in opinion.attested() { heeds(result, other, entry, command) }
+  claim every other in heard.attested { heeds(result, other, entry, command) }
   claim is_vouched_for(result.former, entry, opinion.set_id_lines)
   claim keeps_secret(result.former, entry, command)
 
-  suggested = doubts.filter_map(doubt => doubt.suggested_mode(entry)) + opinion.attested()
+  suggested = doubts.filter_map(doubt => doubt.suggested_mode(entry)) + heard.attested
   withheld = withheld_bits(entry, opinion.set_id_lines, command)
-  candidates =
-    with_stand_ins(entry, command, with_suggestions(entry, command, supported, suggested), withheld)
+  candidates = with_stand_ins(
+    entry,
+    command,
+    with_suggestions(entry, command, heard.supported, suggested),
+    withheld,
+  )
   chosen = choice.choose(candidates, entry.is_folder()) else panic("there's at least the best")
   proof change.set_id_bits_stand_alone(command, chosen.mode, withheld)
   prove command.apply(chosen.mode & ~withheld, entry.is_folder()) == entry.mode
@@ -257,12 +300,10 @@ fn propose(
     candidates: choice.contenders(candidates),
     doubts,
     is_listed: opinion.listed.any(listed => (listed & ~withheld) == former),
+    followed: heard.rules.filter(rule => rule.allows(former, withheld)),
+    overruled: heard.rules.filter(rule => not rule.allows(former, withheld)),
     witness,
   }
-}
-
-spec fn all_lead_to(entry: Entry, command: Change, candidates: [Candidate]) -> Bool {
-  every each in candidates { command.apply(each.mode, entry.is_folder()) == entry.mode }
 }
 
 // A suggested mode is as good as the best, provided that it fits.
@@ -327,7 +368,7 @@ fn Doubt.suggested_mode(self, entry: Entry) -> Mode? {
   match self {
     :changed_since => entry.mode
     :other_command(theirs) | :misfit_listing(theirs) => theirs
-    :denied_set_id | :forgeable_listing(_) => none
+    :denied_set_id | :forgeable_listing(_) | :stated_set_id(_) | :misfit_statement(_) => none
   }
 }
 
@@ -339,7 +380,7 @@ fn confidence(its_role: Role, opinion: Opinion, former: Mode) -> Grade {
     witness.circle is :own_siblings and count >= siblings_for_high and count == witness.seen.total()
   })
 
-  if is_unanimous or opinion.listed.has(former) { return :high }
+  if is_unanimous or opinion.listed.has(former) or opinion.stated.has(former) { return :high }
 
   has_close_support =
     opinion.witnesses.any(witness => witness.circle.is_close and witness.count_for(former) > 0.0)

@@ -4,6 +4,7 @@ import ./plan { Doubt, Grade, Step }
 import ./quoting { quote }
 import ./relatives { Witness }
 import ./role { Role }
+import ./statement { Rule }
 import ./tree { Entry, Tree }
 
 // Defines a shell function for each grade.
@@ -67,15 +68,19 @@ fn reasons(entry: Entry, step: Step) -> List<Text> {
 
   if not alternatives.is_empty() { said.push("or {alternatives.join(" or ")}") }
   for doubt in step.doubts { said.push(describe_doubt(doubt)) }
-  said.push(
-    if step.is_listed {
-      "as in an old listing"
-    } else if step.witness is some(witness) {
-      describe_witness(witness, entry.role, step.former)
-    } else {
-      "going by what's usual for {entry.role.plural}"
-    }
-  )
+  for rule in step.overruled { said.push("despite {describe_rule(rule)}") }
+  for rule in step.followed { said.push("as in {describe_rule(rule)}") }
+  if step.is_listed {
+    said.push("as in an old listing")
+  } else if step.followed.is_empty() {
+    said.push(
+      if step.witness is some(witness) {
+        describe_witness(witness, entry.role, step.former)
+      } else {
+        "going by what's usual for {entry.role.plural}"
+      }
+    )
+  }
 
   said
 }
@@ -88,8 +93,12 @@ fn describe_doubt(doubt: Doubt) -> Text {
     :denied_set_id => "it was set-ID, but it or its folder has changed since"
     :forgeable_listing(listed) =>
       "an old listing has {octal(listed)}, but this kind of listing can be forged"
+    :stated_set_id(stated) => "{octal(stated)} is stated, but a statement can't give a set-ID bit"
+    :misfit_statement(rule) => "{describe_rule(rule)} doesn't fit the command"
   }
 }
+
+fn describe_rule(rule: Rule) -> Text { "the statement \"{rule.spelling()}\"" }
 
 fn describe_witness(witness: Witness, its_role: Role, former: Mode) -> Text {
   whom = match witness.circle {

@@ -59,3 +59,16 @@ fn parse_path(path: [u8]) -> List<Text> {
 pub fn Statement.path(self) -> Text {
   if @names.is_empty() { "." } else { @names.join("/") }
 }
+
+pub fn Rule.spelling(self) -> Text {
+  match self {
+    :mode(stated) => "mode {mode.octal(stated)}"
+    :umask(mask) => "umask {mask.to_radix(8, 3)}"
+    :private => "private"
+  }
+}
+
+// Whether `former` is as stated, but for the set-ID bits that it had to go without.
+pub fn Rule.allows(self, former: Mode, withheld: Mode) -> Bool {
+  self is :mode(stated) and (stated & ~withheld) == former
+}

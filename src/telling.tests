@@ -79,6 +79,34 @@ fn steps_in(result: CommandResult) -> Map<Text, Text> {
   }))
 }
 
+// Returns the step's grade and former mode.
+fn verdict(result: CommandResult, path: Str) -> Text {
+  line = copy steps_in(result).get(path) else return "no step"
+  [grade, _, _, former, ..] = line.words().list() else panic("it isn't a step")
+  "{grade} {former}"
+}
+
+fn reason(result: CommandResult, path: Str) -> Text {
+  line = copy steps_in(result).get(path) else return "no step"
+  line.cut_text("  # ").1 else panic("it has no reason")
+}
+
+// Saves what `find club -ls` would print of ann's home.
+fn save_listing() {
+  lines = home().map(((path, mode)) => {
+    kind = if ["", "/.ssh", "/docs", "/www"].has(path) { "d" } else { "-" }
+    rights = List.filled_by(9, at => if (mode & (0o400 >> at)) == 0 {
+      "-"
+    } else {
+      "rwx"[at % 3..at % 3 + 1]
+    })
+
+    "  1234  4 {kind}{rights.join("")}  1 ann club  5 Jan  8 09:15 club/ann{path}\n"
+  })
+
+  scenarios.write_file("old", lines.join(""))
+}
+
 test "the comment gives each statement the steps that it covers" with scenarios {
   in_club(() => {
     mistake()
@@ -143,5 +171,54 @@ test "a path below a place that couldn't be read covers no steps" with scenarios
     expect counts_in(result)
       == ["private 'bob/docs/1.txt': 0 steps", "mode 600 'bob/docs/2.txt/what/ever': 0 steps"]
     expect survey(["private bob/docs2"]).exit_code == 2
+  })
+}
+
+test "a stated mode is believed, but can't open a key or give a set-ID bit" with scenarios {
+  in_club(() => {
+    mistake()
+    result = survey(["mode 777 ann/www\nmode 644 ann/.ssh/id_rsa\nmode 4755 ann/run"])
+    expect verdict(result, "ann/www") == "high 0777"
+    expect reason(result, "ann/www") == `as in the statement "mode 0777"`
+    expect verdict(result, "ann/www/index.html") == "medium 0644"
+    expect verdict(result, "ann/.ssh/id_rsa") == "doubtful 0600"
+    expect reason(result, "ann/.ssh/id_rsa").contains(`despite the statement "mode 0644"`)
+    expect verdict(result, "ann/run") == "doubtful 0755"
+    expect reason(result, "ann/run").contains("4755 is stated, but a statement can't give")
+  })
+}
+
+test "a stated mode and a listing, or two stated modes, divide the evidence" with scenarios {
+  (statements, options, expected) = each(
+    ("mode 640 ann/docs/1.txt", "--listing old", "doubtful 0640"),
+    ("mode 664 ann/docs/1.txt", "--listing old", "doubtful 0644"),
+    ("mode 644 ann/docs/1.txt", "--listing old", "high 0644"),
+    ("mode 664 ann/docs/1.txt\nmode 660 ann/docs/1.txt", "", "doubtful 0660"),
+    ("mode 664 ann/docs/1.txt\nmode 0664 ann/docs/1.txt", "", "high 0664"),
+  )
+  in_club(() => {
+    save_listing()
+    mistake()
+    expect verdict(survey([statements], options), "ann/docs/1.txt") == expected
+  })
+}
+
+test "a stated mode that doesn't fit the command only makes a doubt" with scenarios {
+  in_club(() => {
+    mistake("g+w")
+    result = survey(["mode 600 ann/docs/1.txt"], "--change g+w")
+    expect verdict(result, "ann/docs/1.txt") == "doubtful 0644"
+    expect reason(result, "ann/docs/1.txt")
+      .contains(`the statement "mode 0600" doesn't fit the command`)
+  })
+}
+
+test "a path can be quoted as in the plan" with scenarios {
+  in_club(() => {
+    scenarios.write_file("club/ann/docs/it's\nmine", "text")
+    mistake(extra: ["ann/docs/it's\nmine"])
+    result = survey([`mode 0640 'ann/docs/it\0047s\0012mine'`])
+    expect verdict(result, `ann/docs/it\0047s\0012mine`) == "high 0640"
+    expect counts_in(result) == [`mode 0640 'ann/docs/it\0047s\0012mine': 1 step`]
   })
 }
