@@ -53,8 +53,12 @@ pub fn Inverse.candidates(self, belief: Votes, now: Mode, is_folder: Bool) -> Li
     if @change.apply(now, is_folder) == now { fitting.add(now, fitting.total()) }
   }
 
-  total = fitting.total()
-  fitting.items.map(vote => Candidate {
+  as_candidates(fitting)
+}
+
+pub fn as_candidates(weighed: Votes) -> List<Candidate> {
+  total = weighed.total()
+  weighed.items.map(vote => Candidate {
     mode: vote.mode,
     support: (100.0 * vote.weight / total).round().to_int_clamped(0, 100),
   })

@@ -84,7 +84,7 @@ fn Known.places_over(self, seen: Tree, id: Id) -> List<Id> {
 }
 
 // What's stated of one entry, under any of its names.
-pub data Said { modes: List<Mode> = [] }
+pub data Said { modes: List<Mode> = [], is_private: Bool = false }
 
 pub fn Known.about(self, seen: Tree, id: Id) -> Said {
   var said = Said {}
@@ -94,6 +94,7 @@ pub fn Known.about(self, seen: Tree, id: Id) -> Said {
     for place in @places_over(seen, name) {
       for rule in @rules.get(place) else panic("it has statements") {
         if rule is :mode(stated) and place == name { said.modes.push_unique(stated) }
+        if rule is :private { said.is_private = true }
       }
     }
   }

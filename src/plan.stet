@@ -32,6 +32,7 @@ pub type Doubt =
   | forgeable_listing(Mode)  // Only a listing that can be forged has this mode's set-ID bit.
   | stated_set_id(Mode)  // Only a statement has it.
   | misfit_statement(Rule)
+  | listed_as_open(Mode)  // It's stated to be private, but a listing has this mode.
 
 pub data Step {
   id: Id,
@@ -204,6 +205,8 @@ fn doubts_about(
   for listed in opinion.listed {
     if inferred.change.apply(listed, entry.is_folder()) != entry.mode {
       doubts.push_unique(:misfit_listing(listed))
+    } else if heard.rules.has(:private) and (listed & 0o077) != 0 {
+      doubts.push_unique(:listed_as_open(listed))
     }
   }
 
@@ -212,7 +215,15 @@ fn doubts_about(
   own = opinion.votes.favorite_before(inferred.change, entry.mode, entry.is_folder())
   for rival in inferred.rivals {
     theirs = opinion.votes.favorite_before(rival, entry.mode, entry.is_folder()) else continue
-    if own != theirs { doubts.push_unique(:other_command(theirs)) }
+    if own == theirs { continue }
+    if heard.masks.is_empty() { doubts.push_unique(:other_command(theirs)) }
+
+    // Whichever command it was, a statement still settles the rights of the group and others.
+    for stated in heard.masks.map(mask => statement.masked(theirs, mask)) {
+      if heard.supported.all(each => each.mode != stated) {
+        doubts.push_unique(:other_command(stated))
+      }
+    }
   }
 
   doubts
@@ -283,14 +294,15 @@ fn propose(
   // A secret's nature outranks the evidence, however that was weighed.
   closed: Mode = chosen.mode & ~0o006
   can_be_closed = entry.role.is_secret and command.apply(closed, entry.is_folder()) == entry.mode
-  former = if can_be_closed { closed } else { chosen.mode }
-  prove mode.is_within(former, chosen.mode)
+  guarded = if can_be_closed { closed } else { chosen.mode }
+  prove mode.is_within(guarded, chosen.mode)
+  former = if heard.rules.has(:private) { made_private(guarded, entry, command) } else { guarded }
 
   witness: Witness? = copy opinion.witnesses.last_where(each => each.count_for(former) > 0.0)
   grade: Grade = if chosen.is_divided or former != chosen.mode or not doubts.is_empty() {
     :doubtful
   } else {
-    confidence(entry.role, opinion, former)
+    confidence(entry.role, opinion, former, is_stated: not heard.rules.is_empty())
   }
 
   Step {
@@ -304,6 +316,15 @@ fn propose(
     overruled: heard.rules.filter(rule => not rule.allows(former, withheld)),
     witness,
   }
+}
+
+// The evidence may speak for no private mode that fits. Then this takes the nearest one that does.
+fn made_private(chosen: Mode, entry: Entry, command: Change) -> Mode {
+  if (chosen & 0o077) == 0 { return chosen }
+
+  nearest = ruling.closed_origins(entry, command).min_by(each => u16(each ^ chosen).count_ones())
+    else return chosen
+  if entry.is_folder() { nearest } else { nearest & ~(mode.set_id_bits & ~chosen) }
 }
 
 // A suggested mode is as good as the best, provided that it fits.
@@ -367,14 +388,14 @@ fn with_stand_ins(
 fn Doubt.suggested_mode(self, entry: Entry) -> Mode? {
   match self {
     :changed_since => entry.mode
-    :other_command(theirs) | :misfit_listing(theirs) => theirs
+    :other_command(theirs) | :misfit_listing(theirs) | :listed_as_open(theirs) => theirs
     :denied_set_id | :forgeable_listing(_) | :stated_set_id(_) | :misfit_statement(_) => none
   }
 }
 
 const siblings_for_high = 5.0
 
-fn confidence(its_role: Role, opinion: Opinion, former: Mode) -> Grade {
+fn confidence(its_role: Role, opinion: Opinion, former: Mode, is_stated: Bool) -> Grade {
   is_unanimous = opinion.witnesses.any(witness => {
     count = witness.count_for(former)
     witness.circle is :own_siblings and count >= siblings_for_high and count == witness.seen.total()
@@ -386,5 +407,5 @@ fn confidence(its_role: Role, opinion: Opinion, former: Mode) -> Grade {
     opinion.witnesses.any(witness => witness.circle.is_close and witness.count_for(former) > 0.0)
   speaks_for_itself =
     its_role is not :folder | :plain | :unread | :special and former == its_role.usual
-  if has_close_support or speaks_for_itself { :medium } else { :low }
+  if is_stated or has_close_support or speaks_for_itself { :medium } else { :low }
 }

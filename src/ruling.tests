@@ -67,3 +67,21 @@ test "a statement can get a step for what has changed since, and can't take one 
   steps = plan_for(sample, command, ["mode {stated.to_radix(8, 3)} ann/notes/1.txt"])
   expect verdict(steps, "ann/notes/1.txt") == (stated, :doubtful)
 }
+
+test "private leaves a doubt about the owner's rights, and none about anyone else's" {
+  (others, grade): (Mode, Grade) = each((0o664, :medium), (0o755, :doubtful))
+  var sample = Sample()
+  sample.add("docs/a.txt", 0o644)
+  sample.add_many("docs/b", 6, 0o644)
+  sample.add_many("docs/c", 2, others)
+  sample.chmod("777", "docs", noon, limit: 2)
+  expect verdict(plan_for(sample, "777", ["private ."]), "docs/a.txt") == (0o600, grade)
+}
+
+test "a private mode that fits is found, though no evidence speaks for it" {
+  var sample = Sample()
+  sample.add("docs/a.txt", 0o610)
+  sample.chmod("a+X", "docs", noon)
+  steps = plan_for(sample, "a+X", ["private .", "mode 610 docs/a.txt"])
+  expect verdict(steps, "docs/a.txt") == (0o700, :doubtful)
+}

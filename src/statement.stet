@@ -70,5 +70,14 @@ pub fn Rule.spelling(self) -> Text {
 
 // Whether `former` is as stated, but for the set-ID bits that it had to go without.
 pub fn Rule.allows(self, former: Mode, withheld: Mode) -> Bool {
-  self is :mode(stated) and (stated & ~withheld) == former
+  match self {
+    :mode(stated) => (stated & ~withheld) == former
+    :umask(mask) => masked(former, mask) == former
+    :private => (former & 0o077) == 0
+  }
+}
+
+// Gives the group and others the owner's rights, less the umask.
+pub fn masked(its_mode: Mode, mask: Umask) -> Mode {
+  (its_mode & 0o7700) | ((((its_mode >> 6) & 7) * 0o011) & ~mask)
 }

@@ -91,6 +91,26 @@ fn reason(result: CommandResult, path: Str) -> Text {
   line.cut_text("  # ").1 else panic("it has no reason")
 }
 
+// Returns the verdicts of all the steps, in order.
+fn verdicts(result: CommandResult) -> List<Text> {
+  steps_in(result).keys().map(path => verdict(result, path))
+}
+
+// Returns verdicts for all of ann's home. The last of `exceptions` that begins a path goes for it.
+fn as_before(grade: Str, mask: Int = 0, exceptions: [(Str, Str, Int)] = []) -> List<Text> {
+  home().map(((path, mode)) => {
+    (_, its_grade, its_mask) =
+      exceptions.last_where(each => path.starts_with(each.0)) else ("", grade, mask)
+    "{its_grade} {(mode & ~its_mask).to_radix(8, 4)}"
+  })
+}
+
+// The accident leaves four of the files untouched.
+fn small_mistake() {
+  scenarios.wait(1s)
+  for path in ["ann/docs", "ann/docs/1.txt", "ann/docs/2.txt"] { chmod(path, 0o777) }
+}
+
 // Saves what `find club -ls` would print of ann's home.
 fn save_listing() {
   lines = home().map(((path, mode)) => {
@@ -220,5 +240,59 @@ test "a path can be quoted as in the plan" with scenarios {
     result = survey([`mode 0640 'ann/docs/it\0047s\0012mine'`])
     expect verdict(result, `ann/docs/it\0047s\0012mine`) == "high 0640"
     expect counts_in(result) == [`mode 0640 'ann/docs/it\0047s\0012mine': 1 step`]
+  })
+}
+
+test "private outranks siblings, with no doubt" with scenarios {
+  in_club(() => {
+    small_mistake()
+    result = survey(["private ann/docs/1.txt"])
+    expect verdicts(result) == ["medium 0755", "medium 0600", "medium 0644"]
+    expect reason(result, "ann/docs/1.txt") == `as in the statement "private"`
+  })
+}
+
+test "it outranks a listing too, but that makes a doubt" with scenarios {
+  in_club(() => {
+    save_listing()
+    mistake()
+    result = survey(["private ann/docs"], "--listing old")
+    expect verdicts(result) == as_before("high", exceptions: [("/docs", "doubtful", 0o077)])
+    expect reason(result, "ann/docs")
+      == `or 0755; an old listing has 0755; as in the statement "private"`
+    expect verdicts(survey(["private ann/.ssh"], "--listing old")) == as_before("high")
+  })
+}
+
+test "it outranks a stated mode in the same way, and silences a umask" with scenarios {
+  in_club(() => {
+    mistake()
+    result = survey(["private ann\numask 022 ann/www\nmode 644 ann/www/index.html"])
+    expect verdicts(result) == as_before("medium", 0o077, [("/www/index.html", "doubtful", 0o077)])
+  })
+}
+
+test "a private that doesn't fit the command only makes a doubt" with scenarios {
+  in_club(() => {
+    mistake("g+w")
+    result = survey(["private ann/docs/1.txt"], "--change g+w")
+    expect steps_in(result).get("ann/docs/1.txt")?.starts_with("doubtful file   0664 0644") == true
+    expect reason(result, "ann/docs/1.txt")
+      .contains(`the statement "private" doesn't fit the command`)
+  })
+}
+
+test "a file takes the statements for all of its names" with scenarios {
+  in_club(() => {
+    main_host().run_function(() => {
+      file_details.make_hard_link("club/ann/docs/1.txt", "club/bob/link.txt") catch e {
+        panic("{e}")
+      }
+    })
+
+    mistake()
+    result = survey(["private bob/link.txt"])
+    expect verdict(result, "ann/docs/1.txt") == "medium 0600"
+    expect counts_in(result) == ["private 'bob/link.txt': 1 step"]
   })
 }
