@@ -4,7 +4,7 @@ import ./listing
 import ./mode { Mode }
 import ./placement
 import ./scan { Gap }
-import ./statement { Rule, Statement }
+import ./statement { Rule, Statement, Umask }
 import ./tree { Id, Tree }
 
 // It has no place if its path is where the survey couldn't look.
@@ -83,20 +83,37 @@ fn Known.places_over(self, seen: Tree, id: Id) -> List<Id> {
   places
 }
 
+// The umasks that are stated for one path. `covers_siblings` is about the entry that was asked for.
+pub data Layer { masks: List<Umask>, covers_siblings: Bool }
+
 // What's stated of one entry, under any of its names.
-pub data Said { modes: List<Mode> = [], is_private: Bool = false }
+pub data Said {
+  modes: List<Mode> = [],
+  is_private: Bool = false,
+  umasks: List<List<Layer>> = [],  // for each name that has any, nearest first
+}
 
 pub fn Known.about(self, seen: Tree, id: Id) -> Said {
   var said = Said {}
   if @rules.is_empty() { return said }
 
   for name in @names_of(seen, id) {
+    var layers = List<Layer>()
     for place in @places_over(seen, name) {
+      var masks = List<Umask>()
       for rule in @rules.get(place) else panic("it has statements") {
-        if rule is :mode(stated) and place == name { said.modes.push_unique(stated) }
-        if rule is :private { said.is_private = true }
+        match rule {
+          :mode(stated) => if place == name { said.modes.push_unique(stated) }
+          :umask(mask) => masks.push(mask)
+          :private => said.is_private = true
+        }
       }
+
+      covers_siblings = seen.entries[id].parent is some(folder) and seen.holds(place, folder)
+      if not masks.is_empty() { layers.push(Layer { masks, covers_siblings }) }
     }
+
+    if not layers.is_empty() { said.umasks.push_unique(layers) }
   }
 
   said

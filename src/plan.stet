@@ -33,6 +33,7 @@ pub type Doubt =
   | stated_set_id(Mode)  // Only a statement has it.
   | misfit_statement(Rule)
   | listed_as_open(Mode)  // It's stated to be private, but a listing has this mode.
+  | disputed_umask(Mode)  // Untouched siblings have this mode, though a stated umask covers them.
 
 pub data Step {
   id: Id,
@@ -211,6 +212,7 @@ fn doubts_about(
   }
 
   for rule in heard.misfits { doubts.push(:misfit_statement(rule)) }
+  for theirs in heard.disputes(entry, inferred.change) { doubts.push(:disputed_umask(theirs)) }
 
   own = opinion.votes.favorite_before(inferred.change, entry.mode, entry.is_folder())
   for rival in inferred.rivals {
@@ -388,7 +390,10 @@ fn with_stand_ins(
 fn Doubt.suggested_mode(self, entry: Entry) -> Mode? {
   match self {
     :changed_since => entry.mode
-    :other_command(theirs) | :misfit_listing(theirs) | :listed_as_open(theirs) => theirs
+    :other_command(theirs)
+      | :misfit_listing(theirs)
+      | :listed_as_open(theirs)
+      | :disputed_umask(theirs) => theirs
     :denied_set_id | :forgeable_listing(_) | :stated_set_id(_) | :misfit_statement(_) => none
   }
 }

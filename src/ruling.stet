@@ -3,7 +3,7 @@ import ./change { Change }
 import ./choice { Candidate }
 import ./evidence { Opinion }
 import ./inverse
-import ./known { Said }
+import ./known { Layer, Said }
 import ./mode { Mode }
 import ./statement { Rule, Umask, masked }
 import ./tree { Entry }
@@ -36,33 +36,70 @@ pub fn Ruling.new(
 
   if said.is_private {
     heard.note(:private, not closed_origins(entry, command).is_empty())
-    if heard.rules.has(:private) {
-      heard.follow([0o077], entry, command, opinion.listed + opinion.stated)
-    }
+  }
+
+  if heard.rules.has(:private) {
+    parts = owners_parts(heard.supported, heard.attested, entry, command)
+    heard.follow([0o077], parts, entry, command)
+    heard.attested = opinion.listed + opinion.stated
+  } else if not said.umasks.is_empty()
+      and heard.rules.is_empty()
+      and opinion.listed.is_empty()
+      and not entry.role.is_secret {
+    heard.hear_umasks(said.umasks, entry, command)
   }
 
   heard
+}
+
+// One that doesn't fit is as if it weren't there, so the next one up is then the nearest.
+fn Ruling.hear_umasks(edit self, umasks: [List<Layer>], entry: Entry, command: Change) {
+  parts = owners_parts(@supported, @attested, entry, command)
+  var masks = List<Umask>(), can_be_disputed = false
+  for layers in umasks {
+    for layer in layers {
+      fitting =
+        layer.masks.filter(mask => not origins_under([mask], parts, entry, command).is_empty())
+      for mask in layer.masks { @note(:umask(mask), fitting.has(mask)) }
+      if fitting.is_empty() { continue }
+
+      masks.extend(fitting)
+      if layer.covers_siblings { can_be_disputed = true }
+      break
+    }
+  }
+
+  if masks.is_empty() { return }
+  @follow(masks, parts, entry, command)
+  if not can_be_disputed { @attested = [] }
+}
+
+// Returns the modes of untouched siblings that fit the command, and go against the umasks that
+// count.
+pub fn Ruling.disputes(self, entry: Entry, command: Change) -> List<Mode> {
+  if @masks.is_empty() or @rules.has(:private) { return [] }
+  @attested.filter(
+    theirs => command.apply(theirs, entry.is_folder()) == entry.mode
+      and @masks.all(mask => masked(theirs, mask) != theirs)
+  )
 }
 
 fn Ruling.note(edit self, rule: Rule, fits: Bool) {
   if fits { @rules.push_unique(rule) } else { @misfits.push_unique(rule) }
 }
 
-// Lets the masks settle the rights of the group and others. Only `disputants` can still be heard on
-// those.
-fn Ruling.follow(
-  edit self,
-  masks: [Umask],
-  entry: Entry,
-  command: Change,
-  take disputants: List<Mode>,
-) {
-  fitting = owners_parts(@supported, @attested, entry, command)
+// Lets the masks settle the rights of the group and others.
+fn Ruling.follow(edit self, masks: [Umask], parts: [Mode], entry: Entry, command: Change) {
+  origins = origins_under(masks, parts, entry, command)
+  if not origins.is_empty() { @supported = origins }
+  @masks = masks
+}
+
+// Returns what the masks make of the owner's `parts`, where that fits the command.
+fn origins_under(masks: [Umask], parts: [Mode], entry: Entry, command: Change) -> List<Candidate> {
+  parts
     .flat_map(part => masks.map(mask => Candidate { mode: masked(part, mask), support: 100 }))
     .filter(each => command.apply(each.mode, entry.is_folder()) == entry.mode)
-  if not fitting.is_empty() { @supported = fitting }
-  @attested = disputants
-  @masks = masks
 }
 
 // Returns the owner's rights and special bits that are in the running. Modes that differ only in

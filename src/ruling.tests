@@ -85,3 +85,33 @@ test "a private mode that fits is found, though no evidence speaks for it" {
   steps = plan_for(sample, "a+X", ["private .", "mode 610 docs/a.txt"])
   expect verdict(steps, "docs/a.txt") == (0o700, :doubtful)
 }
+
+test "a umask that doesn't fit gives way to the next one up, with a doubt" {
+  steps = plan_for(club_after("g+w"), "g+w", ["umask 002 ann", "umask 077 ann/notes"])
+  expect verdict(steps, "ann/notes/1.txt") == (0o664, :doubtful)
+  expect steps.get("ann/notes/1.txt")?.doubts == [:misfit_statement(:umask(0o077))]
+  expect verdict(steps, "ann/bin/game") == (0o775, :medium)
+}
+
+// Under a umask of 002, only a file that was 444 can be 644 after u+w.
+test "a umask isn't made to fit by owner's rights that nothing suggests" {
+  steps = plan_for(club_after("u+w"), "u+w", ["umask 002 ann"])
+  expect verdict(steps, "ann/notes/1.txt") == (0o644, :doubtful)
+  expect verdict(steps, "ann/code/.git/objects/4f/a1") == (0o444, :medium)
+}
+
+test "a umask leaves the special bits as they're inferred" {
+  var sample = samples.club()
+  sample.add("ann/shared", 0o2775, :folder)
+  sample.chmod("777", "ann", noon)
+  expect verdict(plan_for(sample, "777", ["umask 027 ann"]), "ann/shared") == (0o2750, :medium)
+}
+
+test "a file with two names takes the nearest umask of each" {
+  var sample = samples.club()
+  sample.link("ann/notes/1.txt", "bob/copy")
+  sample.chmod("777", "ann", noon)
+  sample.chmod("777", "bob/copy", sample.entry("ann/notes/1.txt").changed)
+  steps = plan_for(sample, "777", ["umask 077 .", "umask 002 ann/notes", "umask 027 bob"])
+  expect verdict(steps, "ann/notes/1.txt") == (0o640, :doubtful)
+}

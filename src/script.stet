@@ -95,6 +95,7 @@ fn describe_doubt(doubt: Doubt) -> Text {
       "an old listing has {octal(listed)}, but this kind of listing can be forged"
     :stated_set_id(stated) => "{octal(stated)} is stated, but a statement can't give a set-ID bit"
     :listed_as_open(listed) => "an old listing has {octal(listed)}"
+    :disputed_umask(theirs) => "untouched siblings have {octal(theirs)}"
     :misfit_statement(rule) => "{describe_rule(rule)} doesn't fit the command"
   }
 }

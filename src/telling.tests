@@ -296,3 +296,70 @@ test "a file takes the statements for all of its names" with scenarios {
     expect counts_in(result) == ["private 'bob/link.txt': 1 step"]
   })
 }
+
+test "a umask gives the group and others their rights" with scenarios {
+  in_club(() => {
+    mistake()
+    result = survey(["umask 077 ann"])
+    expect verdicts(result) == as_before("medium", 0o077)
+    expect reason(result, "ann/run") == `as in the statement "umask 077"`
+    expect counts_in(result) == ["umask 077 'ann': 13 steps"]
+
+    formers = ["0775", "0700", "0600", "0775"] + List.filled(6, "0664") + ["0775", "0775", "0664"]
+    expect verdicts(survey(["umask 0002 ann"])) == formers.map(former => "medium {former}")
+  })
+}
+
+test "only the nearest umask counts, in any order and in any files" with scenarios {
+  lines: List<Text> = ["umask 022 ann/www", "umask 077 ann", "mode 711 ann"]
+  counts = ["umask 022 'ann/www': 2 steps", "umask 077 'ann': 13 steps", "mode 711 'ann': 1 step"]
+  order = each([0, 1, 2], [0, 2, 1], [1, 0, 2], [1, 2, 0], [2, 0, 1], [2, 1, 0])
+  in_club(() => {
+    mistake()
+    apart = order.map(at => lines[at])
+    result = survey(apart)
+    expect result == survey([apart.join("\n")])
+    expect verdict(result, "ann") == "high 0711"
+    expect verdicts(result)[1..] == as_before("medium", 0o077, [("/www", "medium", 0o022)])[1..]
+    expect counts_in(result) == order.map(at => Text(counts[at]))
+  })
+}
+
+test "two umasks for one path divide the evidence" with scenarios {
+  in_club(() => {
+    mistake()
+    result = survey(["umask 027 ann/docs\numask 002 ann/docs"])
+    expect verdicts(result) == as_before("medium", exceptions: [("/docs", "doubtful", 0o027)])
+  })
+}
+
+test "siblings dispute a umask only if it covers them" with scenarios {
+  in_club(() => {
+    small_mistake()
+    result = survey(["umask 077 ann/docs"])
+    expect verdicts(result) == ["medium 0700", "doubtful 0600", "doubtful 0600"]
+    expect reason(result, "ann/docs/1.txt").contains("untouched siblings have 0644")
+    expect verdicts(survey(["umask 002 ann/docs"]))
+      == ["medium 0775", "doubtful 0644", "doubtful 0644"]
+    expect verdicts(survey(["umask 077 ann/docs/1.txt"]))
+      == ["medium 0755", "medium 0600", "medium 0644"]
+  })
+}
+
+test "a umask says nothing of what's listed" with scenarios {
+  in_club(() => {
+    save_listing()
+    mistake()
+    result = survey(["umask 077 ann"], "--listing old")
+    expect verdicts(result) == as_before("high")
+    expect steps_in(result) == steps_in(survey([], "--listing old"))
+  })
+}
+
+test "a umask can show that a mild command altered nothing" with scenarios {
+  in_club(() => {
+    mistake("g+w")
+    result = survey(["umask 002 ann"], "--change g+w")
+    expect steps_in(result).get("ann/docs/1.txt")?.starts_with("medium   file   0664 0664") == true
+  })
+}
