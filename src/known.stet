@@ -93,6 +93,13 @@ pub data Said {
   umasks: List<List<Layer>> = [],  // for each name that has any, nearest first
 }
 
+// No statement outranks the entry's untouched siblings.
+pub spec fn Said.lets_siblings_speak(self) -> Bool {
+  @modes.is_empty() and not @is_private and every layers in @umasks {
+    every layer in layers { layer.covers_siblings }
+  }
+}
+
 pub fn Known.about(self, seen: Tree, id: Id) -> Said {
   var said = Said {}
   if @rules.is_empty() { return said }

@@ -84,7 +84,19 @@ pub fn make(
     keeps_secret(step.former, seen.entries[step.id], found.inference.change)
   }
 
-  // These two start from what the listings and the siblings say, and not from any weights.
+  claim every step in result {
+    if told.about(seen, step.id).is_private {
+      shuts_others_out(step.former, seen.entries[step.id], found.inference.change)
+    }
+  }
+
+  // These three start from what's stated, listed or shown by siblings, and not from any weights.
+  claim every step in result {
+    every stated in told.about(seen, step.id).modes {
+      heeds(step, stated, seen.entries[step.id], found.inference.change)
+    }
+  }
+
   claim every step in result {
     every listed in found.evidence.listed(step.id) {
       heeds(step, listed, seen.entries[step.id], found.inference.change)
@@ -94,7 +106,9 @@ pub fn make(
   claim every step in result {
     siblings = found.evidence.opinion(seen, step.id).siblings()
     every vote in siblings.items {
-      if found.evidence.listed(step.id).is_empty() and 4.0 * vote.weight >= siblings.total() {
+      if found.evidence.listed(step.id).is_empty()
+          and told.about(seen, step.id).lets_siblings_speak()
+          and 4.0 * vote.weight >= siblings.total() {
         heeds(step, vote.mode, seen.entries[step.id], found.inference.change)
       }
     }
@@ -142,8 +156,19 @@ fn step_for(
   said: Said,
   has_changed_since: Bool,
 ) -> Step {
+  claim every each in said.modes { heeds(result, each, seen.entries[id], inverse.change) }
+  claim if found.evidence.listed(id).is_empty() and said.lets_siblings_speak() {
+    siblings = found.evidence.opinion(seen, id).siblings()
+    every vote in siblings.items {
+      if 4.0 * vote.weight >= siblings.total() {
+        heeds(result, vote.mode, seen.entries[id], inverse.change)
+      }
+    }
+  }
+
   entry = seen.entries[id]
   stated = said.modes.filter(each => inverse.change.apply(each, entry.is_folder()) == entry.mode)
+  prove if said.modes.is_empty() { stated == [] }
   opinion = found.evidence.opinion(seen, id, stated)
   supported = inverse.candidates(opinion.votes, entry.mode, entry.is_folder())
   heard = Ruling(said, entry, opinion, inverse.change, supported)
@@ -182,6 +207,13 @@ spec fn keeps_secret(former: Mode, entry: Entry, command: Change) -> Bool {
   not entry.role.is_secret
     or (former & 0o006) == 0
     or command.apply(former & ~0o006, entry.is_folder()) != entry.mode
+}
+
+// The group and others get a right only if the command rules out every mode that gives them none.
+spec fn shuts_others_out(former: Mode, entry: Entry, command: Change) -> Bool {
+  (former & 0o077) == 0 or every other: Mode {
+    (other & 0o077) != 0 or command.apply(other, entry.is_folder()) != entry.mode
+  }
 }
 
 fn doubts_about(
@@ -278,6 +310,7 @@ fn propose(
   claim every other in heard.attested { heeds(result, other, entry, command) }
   claim is_vouched_for(result.former, entry, opinion.set_id_lines)
   claim keeps_secret(result.former, entry, command)
+  claim if heard.rules.has(:private) { shuts_others_out(result.former, entry, command) }
 
   suggested = doubts.filter_map(doubt => doubt.suggested_mode(entry)) + heard.attested
   withheld = withheld_bits(entry, opinion.set_id_lines, command)
@@ -293,12 +326,9 @@ fn propose(
   prove mode.is_within(chosen.mode & ~withheld, chosen.mode)
   prove (chosen.mode & ~withheld) == chosen.mode
 
-  // A secret's nature outranks the evidence, however that was weighed.
-  closed: Mode = chosen.mode & ~0o006
-  can_be_closed = entry.role.is_secret and command.apply(closed, entry.is_folder()) == entry.mode
-  guarded = if can_be_closed { closed } else { chosen.mode }
-  prove mode.is_within(guarded, chosen.mode)
-  former = if heard.rules.has(:private) { made_private(guarded, entry, command) } else { guarded }
+  former = guarded(chosen.mode, entry, command, is_private: heard.rules.has(:private))
+  prove entry.is_folder() or (former & withheld) == 0
+  prove (former & ~withheld) == former
 
   witness: Witness? = copy opinion.witnesses.last_where(each => each.count_for(former) > 0.0)
   grade: Grade = if chosen.is_divided or former != chosen.mode or not doubts.is_empty() {
@@ -320,13 +350,42 @@ fn propose(
   }
 }
 
+// A secret's nature, or a `private`, outranks the evidence, however that was weighed.
+fn guarded(chosen: Mode, entry: Entry, command: Change, is_private: Bool) -> Mode {
+  proved require command.apply(chosen, entry.is_folder()) == entry.mode
+  claim command.apply(result, entry.is_folder()) == entry.mode
+  claim keeps_secret(result, entry, command)
+  claim if is_private { shuts_others_out(result, entry, command) }
+  claim (result & ~chosen & 0o077) == 0
+  claim entry.is_folder() or (result & ~chosen & mode.set_id_bits) == 0
+  claim mode.exposure(result, entry.is_folder()) <= mode.exposure(chosen, entry.is_folder())
+
+  closed: Mode = chosen & ~0o006
+  can_be_closed = entry.role.is_secret and command.apply(closed, entry.is_folder()) == entry.mode
+  former = if can_be_closed { closed } else { chosen }
+  prove mode.is_within(former, chosen)
+  if is_private { made_private(former, entry, command) } else { former }
+}
+
 // The evidence may speak for no private mode that fits. Then this takes the nearest one that does.
 fn made_private(chosen: Mode, entry: Entry, command: Change) -> Mode {
+  proved require command.apply(chosen, entry.is_folder()) == entry.mode
+  claim command.apply(result, entry.is_folder()) == entry.mode
+  claim shuts_others_out(result, entry, command)
+  claim result == chosen or (result & 0o077) == 0
+  claim entry.is_folder() or (result & ~chosen & mode.set_id_bits) == 0
+  claim mode.exposure(result, entry.is_folder()) <= mode.exposure(chosen, entry.is_folder())
+
   if (chosen & 0o077) == 0 { return chosen }
 
   nearest = ruling.closed_origins(entry, command).min_by(each => u16(each ^ chosen).count_ones())
     else return chosen
-  if entry.is_folder() { nearest } else { nearest & ~(mode.set_id_bits & ~chosen) }
+  if entry.is_folder() { return nearest }
+
+  gained: Mode = mode.set_id_bits & ~chosen
+  proof change.set_id_bits_stand_alone(command, chosen, gained)
+  proof change.set_id_bits_stand_alone(command, nearest, gained)
+  nearest & ~gained
 }
 
 // A suggested mode is as good as the best, provided that it fits.

@@ -29,6 +29,15 @@ pub fn Ruling.new(
   command: Change,
   take supported: List<Candidate>,
 ) -> Ruling {
+  proved require all_lead_to(entry, command, supported)
+  claim all_lead_to(entry, command, result.supported)
+  claim every each in opinion.listed { result.attested.has(each) }
+  claim every each in opinion.stated { result.attested.has(each) }
+  claim if said.lets_siblings_speak() { result.attested == opinion.attested() }
+  claim if said.is_private and not result.rules.has(:private) {
+    closed_origins(entry, command).is_empty()
+  }
+
   var heard = Ruling { supported, attested: opinion.attested() }
   for stated in said.modes {
     heard.note(:mode(stated), command.apply(stated, entry.is_folder()) == entry.mode)
@@ -43,7 +52,7 @@ pub fn Ruling.new(
     heard.follow([0o077], parts, entry, command)
     heard.attested = opinion.listed + opinion.stated
   } else if not said.umasks.is_empty()
-      and heard.rules.is_empty()
+      and opinion.stated.is_empty()
       and opinion.listed.is_empty()
       and not entry.role.is_secret {
     heard.hear_umasks(said.umasks, entry, command)
@@ -123,8 +132,20 @@ fn owners_parts(
 
 // Returns all the modes that fit the command, and give the group and others nothing.
 pub fn closed_origins(entry: Entry, command: Change) -> List<Mode> {
+  claim every each: Mode {
+    result.has(each)
+      == ((each & 0o077) == 0 and command.apply(each, entry.is_folder()) == entry.mode)
+  }
+
   var origins = List<Mode>()
   for part in 0..0o100 {
+    invariant every each: Mode {
+      origins.has(each)
+        == (each < part * 0o100
+          and (each & 0o077) == 0
+          and command.apply(each, entry.is_folder()) == entry.mode)
+    }
+
     closed: Mode = part * 0o100
     if command.apply(closed, entry.is_folder()) == entry.mode { origins.push(closed) }
   }
