@@ -1,6 +1,7 @@
 #!/bin/sh
 # Interrupts a real chmod partway through a large tree, and checks that the plan has exactly the
-# entries that it reached. HOMES sets the size, at about a thousand entries each.
+# entries that it reached, with statements and without. HOMES sets the size, at about a thousand
+# entries each.
 set -eu
 
 python3 - <<'PYTHON'
@@ -35,8 +36,18 @@ reached = {path: mode for path, mode in formers.items() if os.stat(path).st_mode
 assert 0 < len(reached) < len(formers)
 
 survey = [os.environ["PROGRAM"], "club", "--around", "now"]
-plan = subprocess.run(survey, check=True, stdout=subprocess.PIPE, text=True).stdout
-steps = [line.split() for line in plan.split("# grade ")[1].splitlines()[1:-2]]
-proposed = {os.path.normpath("club/" + step[5].strip("'")): int(step[3], 8) for step in steps}
-assert proposed == reached, list(proposed.items() ^ reached.items())[:5]
+def check(options, expected):
+    plan = subprocess.run(survey + options, check=True, stdout=subprocess.PIPE, text=True).stdout
+    steps = [line.split() for line in plan.split("# grade ")[1].splitlines()[1:-2]]
+    proposed = {os.path.normpath("club/" + step[5].strip("'")): int(step[3], 8) for step in steps}
+    assert proposed == expected, list(proposed.items() ^ expected.items())[:5]
+
+check([], reached)
+
+# A thousand statements: a umask for the tree, and 999 private projects.
+private = set([path for path in formers if path.count("/") == 2][::2][:999])
+with open("known", "w") as file:
+    file.write("umask 027 .\n" + "".join(f"private {path[5:]}\n" for path in private))
+is_private = lambda path: path in private or os.path.dirname(path) in private
+check(["--known", "known"], {path: mode & (0o700 if is_private(path) else 0o750) for path, mode in reached.items()})
 PYTHON
