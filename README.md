@@ -27,6 +27,7 @@ Do it before you fix anything by hand, and keep the plan outside the tree.
 | `--around TIME` | Roughly when: `14:30`, `"2027-01-08 14:30"`, `"20m ago"`, `@1799416800` or `now` |
 | `--within 10m` | How far off that may be. It's an hour by default |
 | `--listing FILE` | An old listing, from `ls -l`, `ls -lR`, `find -ls`, `tar -tv` or `stat -c '%a %n'`. It can be repeated |
+| `--known FILE` | What the members know, as statements (see below). It can be repeated |
 | `--change MODE` | chmod's argument, if you know it |
 | `--ignore-births` | For an overlay file system, where chmod makes a file look newly created |
 
@@ -43,8 +44,8 @@ entry has a line, with its grade, kind, mode now, former mode, inode, path and t
 
 | Grade | Meaning |
 |-|-|
-| high | An old listing has it, or five or more untouched siblings all agree |
-| medium | Close relatives, or the entry's own nature, point one way |
+| high | An old listing or a stated `mode` has it, or five or more untouched siblings all agree |
+| medium | Close relatives, the entry's own nature, or a stated `umask` or `private` point one way |
 | low | There's only custom, or distant relatives, to go by |
 | doubtful | The evidence is divided, so the more private mode was chosen |
 
@@ -77,7 +78,47 @@ Nor does the bit come from a listing that has more than the tree, and has the tr
 since that part may be a member's copy of its names. And don't make a listing with `ls -dils`: it has
 the form of `find -ls`, so it's believed, but a name can forge its lines.
 
+## Asking the owners
+When a whole home was hit, the plan can only copy other people's habits. So survey, show the owners
+their lines before you run any, write down what they know, and survey again. In the example above:
+
+    "$aftermath" club --around now > plan
+    grep " 'ann[/']" plan          # Ann says that she keeps all but her notes to herself.
+    cat > known <<END
+    # From Ann
+    umask 077 ann
+    mode 644 ann/notes.txt
+    END
+    "$aftermath" club --around now --known known > plan
+    sh plan medium
+
+If the asking takes a while, give `--around` the time that the first plan says it began.
+
+| Statement | It covers | It says |
+|-|-|-|
+| `mode 640 PATH` | That one entry | This was its mode. It counts as a listing that can be forged, so it gives no file a set-ID bit |
+| `umask 077 PATH` | All that's at or below the path | The group and others had the owner's rights, less the umask |
+| `private PATH` | All that's at or below the path | The group and others had no rights |
+
+Each line is a statement, in any order, but empty lines and those that begin with `#` are skipped. A
+mode has three or four octal digits. So has a umask, which may only take rights from the group and
+others. The path is the rest of the line, relative to the tree, with `.` for its top. It's plain, or
+quoted as in the plan's steps. A malformed line, or a path that isn't a surveyed entry, is bad input,
+unless the path is below a place that couldn't be read.
+
+- Only the nearest umask counts. It says nothing of secrets, or of an entry that has a listed mode, a
+  `mode` or a `private`. Untouched siblings can dispute it if it covers them too.
+- `private` outranks relatives. It outranks a listing or a `mode` too, but then the step is doubtful.
+- Two modes, or two umasks, for one path divide the evidence if they disagree. A file with several
+  names takes the statements for them all.
+- If a statement doesn't fit the command, the step is as it would be without it, but doubtful.
+
+A step's reason names the statements that it follows, and the plan's comment lists them all, with the
+number of steps that each covers. Look into any that covers none. Statements never change which
+accident is found, its command, or which entries were hit.
+
 ## What's proved
+All of this holds whatever is stated.
 - The survey only reads files, and runs no other program.
 - Each proposed former mode, put through the inferred change, gives exactly the mode seen now. That
   our model of a change agrees with GNU chmod is only tested, on every mode, for 14 commands.
@@ -90,17 +131,21 @@ the form of `find -ls`, so it's believed, but a name can forge its lines.
   the start. That only the marked entries are learned from is only tested.
 - If a listing gives an entry a mode that fits the change, its step proposes that mode, or is doubtful
   and proposes one that's at least as private. With no listing for it, the same goes for a mode that a
-  quarter of its untouched siblings have. Counting the siblings is only tested, and so is reading a
-  listing, ignoring one from after the accident, and dropping its set-ID bits for a changed file.
+  quarter of its untouched siblings have, unless the entry has a `mode`, a `private`, or a `umask` that
+  doesn't cover them. Counting the siblings is only tested, and so is reading a listing, ignoring one
+  from after the accident, and dropping its set-ID bits for a changed file.
+- A stated `mode` that fits is heeded just as a listed one is. A step for what's stated to be private
+  gives the group or others a right only if no mode that shuts them out fits the change. Reading the
+  statements, finding the entries that they cover, and following a `umask` are only tested.
 - No step adds a set-ID bit to a file unless a listing that's marked as safe from forgery has that bit
   for it. Reading, marking and placing the listings is only tested.
 - A step lets everyone read or write a secret only if the same mode without those rights doesn't fit
   the change. Recognizing secrets is only tested.
-- If several modes are in the running for an entry, it's graded doubtful and gets the most private
-  of them, or one that's more private still. A mode is in the running if it fits the change, and no
-  other has over five times its support. Weighing the evidence into that support is only tested. For a
-  folder, whatever our ranking of modes says, none in the running gives the group and others just a
-  part of what the step does.
+- If several modes are in the running for an entry, it's graded doubtful and gets the most private of
+  them, or one that's more private still. A mode is in the running if it fits the change, and no other
+  has over five times its support. Weighing the evidence and the statements into that support is only
+  tested. For a folder, whatever our ranking of modes says, none in the running gives the group and
+  others just a part of what the step does.
 - A quoted name has no single quote, line break or other ASCII control character inside its quotes.
   That every name is quoted, and that the shell reads it back, is only tested. That no line of the
   opening comment has a line break is checked on every run.
@@ -119,9 +164,10 @@ checked for a mild command, such as g+w, that was taken for another one: a part 
 for someone's umask. Others have chowns in the same burst, or are a member's and not root's. Drawn
 siblings, listings and hard links check the doubts, that a key stays private, and that a program
 that may have been tampered with isn't made set-ID. Others draw names that forge a listing's lines or
-copy the tree's, a key's marker and its place, and stalls at an operand's own folder.
+copy the tree's, a key's marker and its place, and stalls at an operand's own folder. Drawn
+statements are compared with a plain model after 777, and with the plan without them after ten commands.
 
 The scripts in test/ use the real chmod and shell, on a loop, stalls, a large tree, real and forged
-listings, replaced entries and every byte in a name. A tree of a million entries, half of them hit,
-took 6 s and 400 MB with a warm cache. The time grows quickly with the number of different modes: 256
-took 2 s, and all 4,096 hadn't finished after 100 s.
+listings, statements, replaced entries and every byte in a name. A tree of a million entries, half of
+them hit, took 7.5 s and 400 MB with a warm cache, and 8 s with a thousand statements. The time grows
+quickly with the number of different modes: 256 took 2 s, and all 4,096 hadn't finished after 100 s.
