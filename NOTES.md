@@ -1,17 +1,17 @@
 # Notes
 
 ## Open questions about the spec
-- **Does a umask that doesn't fit give way to the next one up?** Only the nearest counts, but a step is
-  also as it would be without a statement that doesn't fit. We go by the second, so the next umask up
-  is followed, and the step is doubtful. So is a umask if the entry's `mode` or `private` doesn't fit.
-- **May a sibling dispute a umask if it has a statement of its own?** With `umask 022 ann` and
-  `private ann/mail`, an untouched `mail` at 700 makes `ann/docs` doubtful, 0700. We let it, as the umask
-  covers it and that's the more private reading. A `mode` for `ann/docs` settles it.
+- **What of a twin that may show the accident?** The ticket has a twin count as a listed mode, but a backup
+  may have been made since, been hit too, or share its files with the tree, as after `cp -al`. Rule 7
+  outranks it there, so we don't learn from such a twin, and the plan's comment counts them. See below.
+- **Should an archive be believed if it was being made during the accident?** Once it's unpacked, its
+  times don't say which part came after. We believe it throughout, as we do a listing, so that a folder
+  that was open on purpose stays so. Its later part then gets high steps that change nothing.
 
 ## Rules that must always hold
-1. The survey changes nothing. It writes a plan, and applies none of it.
+1. The survey changes nothing, in the tree or in a backup. It writes a plan, and applies none of it.
 2. Each proposed former mode, put through the inferred change, gives exactly the mode seen now,
-   whatever is stated.
+   whatever is stated, and whatever a backup has.
 3. An entry that was last changed before the accident is never in the plan, whatever is stated.
 4. When the evidence is divided, the plan marks the doubt and chooses the more private mode.
 5. No file's name can make the plan run a command, or change some other file.
@@ -112,8 +112,10 @@
   the owner's rights or the special bits, the step is still doubtful.
 - A `private` fits the command if any mode that shuts out the group and others does. A `umask` fits if
   it does with owner's rights and special bits that are in the running without it.
+- If the nearest umask doesn't fit the command, the next one up is followed, and the step is doubtful.
+  So is a umask if the entry's `mode` or `private` doesn't fit.
 - A umask is disputed by a mode that fits, and that a quarter of the entry's untouched siblings have,
-  if its path is their folder or one above it.
+  if its path is their folder or one above it. That goes for siblings with statements of their own too.
 - A file with several names takes the nearest umask of each name. Two umasks divide the evidence only
   for an entry to which they give different modes.
 - An entry that has changed since has no step if it would keep its mode both with the statements and
@@ -123,3 +125,17 @@
   CR LF. A path may have `./` or a last `/`, but not `..` or a first `/`. One that isn't quoted just as
   in a plan is plain, quotes and all.
 - A path that the survey saw but couldn't examine covers no steps, like one that's below it.
+
+## Other rules, for backups
+- What's said above of a listing that can be forged goes for a backup. So it helps to find the accident
+  and its command, counts for less if it's wrong about untouched entries, and speaks for all of a
+  file's names.
+- A twin is late if its status changed after the accident began, or in a run of the twins' changes
+  that led up to it with no pause over 0.5 s, as when the command went through the backup first.
+- A late twin that has its entry's present mode isn't learned from, unless the backup seems to have been
+  unpacked since: no twin changed before the accident ended, and some have other modes than it left.
+- No late twin is learned from if the backup has all that was hit just as it is now. Nor is a twin that's
+  a hard link to its entry, if that has changed since the accident began.
+- The count beside a backup is of all the twins, whether or not they're learned from.
+- All of a backup's folders are listed, which may update their access times. Its files aren't opened.
+- A backup that lies inside the tree is surveyed as a part of the tree too.
