@@ -1,4 +1,5 @@
 // Picks out the burst of status changes that was the accident, and works out its command.
+import ./backup { Backup }
 import ./bursts { Burst }
 import ./bystanders
 import ./change { Change }
@@ -15,6 +16,7 @@ pub data Clues {
   within: Duration,
   command: Change? = none,
   listings: List<Placed> = [],
+  backups: List<Backup> = [],
 }
 
 // A burst, with the command that would explain it.

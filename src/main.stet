@@ -6,6 +6,7 @@ import io
 import system
 import zone { Zone }
 import ./accident { Clues }
+import ./backup { Backup }
 import ./change
 import ./known { Known }
 import ./listing
@@ -31,6 +32,7 @@ data Options {
   within: Duration = 1h,    // how far off that time may be
   change: cli.AnyText?,     // chmod's argument, if you know it, such as 777 or go+w
   listing: List<cli.File>,  // a listing from before, by ls -lR, find -ls or tar -tv
+  backup: List<cli.File>,   // a copy of the tree from before, such as last night's
   known: List<cli.File>,    // what the members know, in lines such as: umask 077 ann
   ignore_births: Bool,      // for an overlay, where chmod gives a file a new birth time
 }
@@ -40,6 +42,7 @@ Options is cli.Cli {
   around as "--around TIME",
   change as "--change MODE",
   listing as "--listing FILE",
+  backup as "--backup FOLDER",
   known as "--known FILE"
 }
 
@@ -99,6 +102,24 @@ fn read_listing(file: cli.File, seen: Tree, top: Str) -> Placed {
   }
 }
 
+// A gap in a backup only leaves us with less evidence, so it doesn't make the survey incomplete.
+fn read_backup(folder: cli.File, seen: Tree) -> Backup {
+  called = "the backup {quote(folder.text())}"
+  copied = scan.read_statuses(folder.path()) catch e {
+    fail BadInput { message: "{called} can't be read: {e.reason}" }
+  }
+
+  found = Backup(folder.text(), copied, seen)
+  if found.size() > 1 { return found }
+
+  var message = "nothing below the tree's top has a twin in {called}"
+  if found.gaps.first() is some(gap) {
+    message.add(", where we couldn't read {summary.describe_gap(gap)}")
+  }
+
+  fail BadInput { message }
+}
+
 // `source` gives the file and the line's number.
 data Sourced { statement: Statement, source: Text }
 
@@ -143,6 +164,7 @@ fn run(options: Options) -> Outcome {
   top = io.real_path(options.tree.path())
   scanned = scan.read(options.tree.path(), top, not options.ignore_births)
   clues.listings = options.listing.map(file => read_listing(file, scanned.tree, top))
+  clues.backups = options.backup.map(folder => read_backup(folder, scanned.tree))
   outcome = survey(scanned, top, clues, locate(statements, scanned), local)
   if scanned.gaps.is_empty() or outcome is :output_lost { return outcome }
 
@@ -174,6 +196,11 @@ fn survey(scanned: Scan, top: Str, clues: Clues, told: Known, local: Zone) -> Ou
     edit lines,
     "Listings:",
     clues.listings.map(placed => summary.describe_listing(seen, found, placed)),
+  )
+  summary.add_section(
+    edit lines,
+    "Backups:",
+    clues.backups.flat_map(each => summary.of_backup(each)),
   )
   summary.add_section(
     edit lines,

@@ -58,10 +58,7 @@ fn for_all_names(take modes: Map<Id, List<Mode>>, seen: Tree) -> Map<Id, List<Mo
 }
 
 fn best_trial(items: [Item], seen: Tree, top: Str) -> Trial? {
-  var children = Map<(Id, Text), Id>()
-  for id, entry in seen.entries {
-    if entry.parent is some(parent) { children[(parent, entry.name)] = id }
-  }
+  children = seen.children()
 
   // Paths that spell out the way to the top settle it, unless the top has a folder of its own name.
   at_top = attempt(items, Alignment { prefix: [], folder: tree.top }, seen, children)

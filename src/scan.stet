@@ -17,12 +17,26 @@ pub data Scan { tree: Tree, gaps: List<Gap> }
 pub fn read(top: Path, real_top: Str, trusts_births: Bool = true) -> Scan {
   claim never uses files except [files.read]
 
+  read_to(if trusts_births { :births } else { :contents }, top, real_top)
+}
+
+// Opens no file, so it finds no birth times, and only names say what an entry is for.
+pub fn read_statuses(top: Path) -> Scan {
+  claim never uses files except [files.read]
+
+  read_to(:statuses, top, "")
+}
+
+// How much to find out. Each takes in those before it.
+type Detail = statuses | contents | births
+
+fn read_to(detail: Detail, top: Path, real_top: Str) -> Scan {
   metadata = file_details.metadata(top, follow: true) else fail io.error(top, :missing)
   if metadata.kind is not :folder { fail io.error(top, :not_folder) }
 
   way = real_top.split('/').map(name => Text(name))
   top_role = role.of_folder(way[..way.size - 1], way[way.size - 1])
-  var walker = Walker { open_folders: [tree.top], open_names: way }
+  var walker = Walker { detail, open_folders: [tree.top], open_names: way }
   walker.entries.push(entry_of("", none, top_role, metadata, none))
 
   // The accident may have locked the top itself, and then that's all there is to see.
@@ -31,7 +45,7 @@ pub fn read(top: Path, real_top: Str, trusts_births: Bool = true) -> Scan {
     walker.gaps.push(Gap { path: ".", reason: "{e.reason}" })
   }
 
-  if not trusts_births {
+  if detail is not :births {
     for edit entry in walker.entries { entry.born = none }
   }
 
@@ -40,6 +54,7 @@ pub fn read(top: Path, real_top: Str, trusts_births: Bool = true) -> Scan {
 }
 
 type Walker {
+  detail: Detail,
   entries: List<Entry> = [],
   gaps: List<Gap> = [],
   open_folders: List<Id>,  // the folders that lead to the current entry
@@ -71,7 +86,7 @@ fn Walker.visit(edit self, found: WalkEntry) -> file_trees.WalkAction {
   }
 
   name = system.decode_file_name(found.name)
-  inside = look_inside(found, metadata)
+  inside = if @detail is :statuses { none } else { look_inside(found, metadata) }
   its_role: Role = match metadata.kind {
     :folder => role.of_folder(@open_names, name)
     :file => role.of_file(@open_names, name, inside?.head)

@@ -70,3 +70,11 @@ test "the top has to be a folder" {
   expect read("nowhere", "") fails io.Error { reason: :missing, .. }
   expect read("club/empty", "") fails io.Error { reason: :not_folder, .. }
 }
+
+test "the statuses alone are read without opening a file" {
+  make_club()
+  found = read_statuses("club")
+  expect found.roles().has("ann/run unread") and found.gaps.is_empty()
+  expect found.tree.entries.map(entry => (entry.name, entry.mode, entry.changed))
+    == read("club", "club").tree.entries.map(entry => (entry.name, entry.mode, entry.changed))
+}

@@ -1,6 +1,7 @@
 // Tells the story of the accident, for the top of the plan.
 import zone { Zone }
 import ./accident { Accident, NotFound }
+import ./backup { Backup }
 import ./bursts { Burst, Pause }
 import ./known { Known }
 import ./mode
@@ -135,6 +136,15 @@ pub fn describe_listing(seen: Tree, found: Accident, listing: Placed) -> Text {
   } else {
     "{quote(listing.name)} has {entries(listing.modes.size)} of {quote(seen.path(listing.folder))}"
   }
+}
+
+pub fn of_backup(copied: Backup) -> List<Text> {
+  var lines: List<Text> = ["{quote(copied.name)} has twins of {entries(copied.size())}"]
+  for gap in copied.gaps {
+    lines.push("  part of it couldn't be read: {describe_gap(gap)}")
+  }
+
+  lines
 }
 
 pub fn of_statements(seen: Tree, told: Known, steps: [Step]) -> List<Text> {

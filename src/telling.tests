@@ -9,7 +9,7 @@ import ./plan
 const texts: List<Text> = List.filled_by(6, number => "docs/{number + 1}.txt")
 
 // What a home has, in the order of a plan, with the modes from before the accident.
-fn home() -> List<(Text, Int)> {
+pub fn home() -> List<(Text, Int)> {
   before: List<(Text, Int)> = [
     ("", 0o755),
     ("/.ssh", 0o700),
@@ -20,13 +20,13 @@ fn home() -> List<(Text, Int)> {
   before + texts.map(name => ("/{name}", 0o644)) + after
 }
 
-fn chmod(path: Str, mode: Int) {
+pub fn chmod(path: Str, mode: Int) {
   main_host().run_function(() => {
     file_details.chmod(system.any_path("club/{path}"), mode) catch e { panic("{e}") }
   })
 }
 
-fn in_club(scene: fn()) {
+pub fn in_club(scene: fn()) {
   scenarios.run(main.main, autostart: false, settings: ["TZ=UTC"], files: [], () => {
     for member in ["ann", "bob", "cat"] {
       for name in texts + [".ssh/id_rsa", "www/index.html"] {
@@ -45,7 +45,7 @@ fn in_club(scene: fn()) {
 }
 
 // Runs chmod -R on ann's home, and on the `extra` files in it.
-fn mistake(spelling: Str = "777", extra: [Text] = []) {
+pub fn mistake(spelling: Str = "777", extra: [Text] = []) {
   scenarios.wait(1s)
   command = change.parse(spelling) else panic("not a mode")
   for (path, mode) in home() { chmod("ann{path}", command.apply(mode, false)) }
@@ -53,7 +53,7 @@ fn mistake(spelling: Str = "777", extra: [Text] = []) {
 }
 
 // Each of `files` is given with --known.
-fn survey(files: [Text], options: Str = "") -> CommandResult {
+pub fn survey(files: [Text], options: Str = "") -> CommandResult {
   var arguments = "club --around now {options}"
   for number, contents in files {
     scenarios.write_file("known{number}", contents)
@@ -72,7 +72,7 @@ fn counts_in(result: CommandResult) -> List<Text> {
 }
 
 // Returns the lines of the steps, by their paths as they're quoted.
-fn steps_in(result: CommandResult) -> Map<Text, Text> {
+pub fn steps_in(result: CommandResult) -> Map<Text, Text> {
   Map.of_pairs(result.stdout.lines().filter_map(line => {
     _ = try plan.Grade.from_name(line.cut(' ').0)
     (Text(try line.split('\'').get(1)), Text(line))
@@ -80,24 +80,24 @@ fn steps_in(result: CommandResult) -> Map<Text, Text> {
 }
 
 // Returns the step's grade and former mode.
-fn verdict(result: CommandResult, path: Str) -> Text {
+pub fn verdict(result: CommandResult, path: Str) -> Text {
   line = copy steps_in(result).get(path) else return "no step"
   [grade, _, _, former, ..] = line.words().list() else panic("it isn't a step")
   "{grade} {former}"
 }
 
-fn reason(result: CommandResult, path: Str) -> Text {
+pub fn reason(result: CommandResult, path: Str) -> Text {
   line = copy steps_in(result).get(path) else return "no step"
   line.cut_text("  # ").1 else panic("it has no reason")
 }
 
 // Returns the verdicts of all the steps, in order.
-fn verdicts(result: CommandResult) -> List<Text> {
+pub fn verdicts(result: CommandResult) -> List<Text> {
   steps_in(result).keys().map(path => verdict(result, path))
 }
 
 // Returns verdicts for all of ann's home. The last of `exceptions` that begins a path goes for it.
-fn as_before(grade: Str, mask: Int = 0, exceptions: [(Str, Str, Int)] = []) -> List<Text> {
+pub fn as_before(grade: Str, mask: Int = 0, exceptions: [(Str, Str, Int)] = []) -> List<Text> {
   home().map(((path, mode)) => {
     (_, its_grade, its_mask) =
       exceptions.last_where(each => path.starts_with(each.0)) else ("", grade, mask)
@@ -112,7 +112,7 @@ fn small_mistake() {
 }
 
 // Saves what `find club -ls` would print of ann's home.
-fn save_listing() {
+pub fn save_listing() {
   lines = home().map(((path, mode)) => {
     kind = if ["", "/.ssh", "/docs", "/www"].has(path) { "d" } else { "-" }
     rights = List.filled_by(9, at => if (mode & (0o400 >> at)) == 0 {

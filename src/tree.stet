@@ -62,6 +62,16 @@ pub fn Tree.holds(self, folder: Id, id: Id) -> Bool { folder <= id < @ends[folde
 
 pub fn Tree.below(self, folder: Id) -> [Entry] { @entries[folder + 1..@ends[folder]] }
 
+// Returns each entry but the top, by its folder and its name.
+pub fn Tree.children(self) -> Map<(Id, Text), Id> {
+  var children = Map<(Id, Text), Id>()
+  for id, entry in @entries {
+    if entry.parent is some(parent) { children[(parent, entry.name)] = id }
+  }
+
+  children
+}
+
 // Returns the number of folders above the entry.
 pub fn Tree.depth(self, id: Id) -> Int {
   var depth = 0, at = id

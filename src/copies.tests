@@ -1,0 +1,123 @@
+// Runs the real main with --backup, on the simulated club of telling.tests.
+import file_details
+import io
+import system { any_path }
+import server/scenarios { CommandResult, main_host }
+import ./telling { chmod, mistake }
+
+fn on_disk(work: fn() fails io.Error) {
+  main_host().run_function(() => work() catch e { panic("{e}") })
+}
+
+fn set_mode(path: Str, mode: Int) { on_disk(() => file_details.chmod(any_path(path), mode)) }
+
+// Does as `cp -a` would.
+fn copy_tree(from: Str, to: Str) { on_disk(() => copy_entry(from, to)) }
+
+fn copy_entry(from: Str, to: Str) {
+  metadata = file_details.metadata(any_path(from), follow: false) else panic("it's missing")
+  if metadata.kind is :folder {
+    io.make_folders(any_path(to))
+    for name in io.list_names(any_path(from)) { copy_entry("{from}/{name}", "{to}/{name}") }
+  } else {
+    io.save(any_path(to), "Contents don't matter.")
+  }
+
+  file_details.chmod(any_path(to), metadata.mode)
+}
+
+fn in_club(scene: fn()) {
+  telling.in_club(() => {
+    chmod("ann/docs/1.txt", 0o600)
+    scene()
+  })
+}
+
+fn with_monday(scene: fn()) {
+  in_club(() => {
+    copy_tree("club", "monday")
+    scene()
+  })
+}
+
+fn survey(options: Str = "--backup monday") -> CommandResult { telling.survey([], options) }
+
+fn backups_in(result: CommandResult) -> List<Text> {
+  (_, some(rest)) = result.stdout.cut_text("# Backups:\n") else return []
+  lines = rest.lines()
+  end = lines.find_where(line => not line.starts_with("#   ")) else panic("the comment has no end")
+  lines[..end].map(line => Text(line[4..]))
+}
+
+fn spoil_mondays_docs() {
+  on_disk(() => {
+    for name in ["1.txt", "2.txt", "3.txt"] { io.remove("monday/ann/docs/{name}") }
+    file_details.make_folder("monday/ann/docs/2.txt", 0o700)
+    file_details.make_symlink("../.ssh/id_rsa", "monday/ann/docs/3.txt")
+    io.save("monday/ann/docs/gone.txt", "text")
+  })
+}
+
+test "the comment counts each backup's twins" with scenarios {
+  with_monday(() => {
+    copy_tree("club", "tuesday")
+    on_disk(() => file_details.make_symlink("tuesday", "latest"))
+    spoil_mondays_docs()
+    mistake()
+    expect backups_in(survey("--backup monday --backup latest"))
+      == ["'monday' has twins of 37 entries", "'latest' has twins of 40 entries"]
+    expect backups_in(survey("")) == []
+  })
+}
+
+test "nothing has a twin below a link, or below a folder whose twin is a file" with scenarios {
+  with_monday(() => {
+    on_disk(() => {
+      for name in ["www", "docs"] { io.remove_tree("monday/ann/{name}") }
+      file_details.make_symlink("../bob/www", "monday/ann/www")
+      io.save("monday/ann/docs", "text")
+    })
+
+    mistake()
+    expect backups_in(survey()) == ["'monday' has twins of 31 entries"]
+  })
+}
+
+test "a part that can't be read is named, and the exit code is the same" with scenarios {
+  with_monday(() => {
+    set_mode("monday/ann/www", 0)
+    set_mode("monday/ann/run", 0)
+    mistake()
+    result = survey()
+    expect result.exit_code == 0 and not result.stdout.contains("INCOMPLETE")
+    expect backups_in(result) == [
+      "'monday' has twins of 39 entries",
+      "  part of it couldn't be read: 'ann/www': access is denied",
+    ]
+  })
+}
+
+test "what isn't a backup is refused by name, with or without an accident" with scenarios {
+  (given, complaint) = each(
+    ("nowhere", "no such file or folder"),
+    ("dangling", "no such file or folder"),
+    ("all.tar", "can't be read"),
+    ("empty", "nothing below the tree's top has a twin"),
+    ("monday/ann", "nothing below the tree's top has a twin"),
+    ("locked", "access is denied"),
+  )
+  with_monday(() => {
+    on_disk(() => {
+      io.save("all.tar", "text")
+      io.make_folders("empty")
+      file_details.make_symlink("nowhere", "dangling")
+    })
+
+    copy_tree("club", "locked")
+    set_mode("locked", 0)
+    if each(true, false) { mistake() }
+    result = survey("--backup monday --backup {given}")
+    expect result.exit_code == 2 and result.stdout.is_empty()
+    expect result.stderr.contains("'{given}'") and result.stderr.contains(complaint)
+  })
+}
