@@ -65,7 +65,8 @@ pub fn find(seen: Tree, clues: Clues) -> Accident {
   // Any of these could be the accident or a part of it, so for now none is trusted as a relative.
   recent = all.filter(burst => distance(burst, clues) <= clues.within + lookback)
   is_trusted = suspicion.find_untouched(seen, latest.start, near + recent)
-  known = Evidence(seen, clues.listings, near, is_trusted)
+  twins = clues.backups.map(each => each.modes(seen))
+  known = Evidence(seen, clues.listings, near, is_trusted, twins)
 
   readings = read_bursts(seen, near, known, clues)
     .filter(reading => distance(reading.burst, clues) <= clues.within)
@@ -216,7 +217,9 @@ fn examine(
   rough = try work_of(seen, reading.burst.ids, first_guess, first_known)
   listings = clues.listings.filter(listing => not listing.echoes(rough, seen))
   suspects = [copy reading.whole] + alike
-  known = Evidence(seen, listings, [rough], suspicion.find_untouched(seen, rough.start, suspects))
+  twins = clues.backups.map(each => each.modes(seen))
+  is_untouched = suspicion.find_untouched(seen, rough.start, suspects)
+  known = Evidence(seen, listings, [rough], is_untouched, twins)
   during = reading.burst.ids.filter(id => seen.entries[id].changed >= rough.start)
 
   observed = inference.observe(seen, during, known)

@@ -1,5 +1,6 @@
 // Finds each entry's twin in a copy of the tree.
 import ./mode { Mode }
+import ./placement
 import ./scan { Gap, Scan }
 import ./tree { Id, Tree }
 
@@ -37,3 +38,10 @@ fn counterparts(copied: Tree, seen: Tree) -> List<Id?> {
 
 // Returns how many entries have a twin, counting the top.
 pub fn Backup.size(self) -> Int { @twins.size }
+
+// Returns the twins' modes, as a listing would give them.
+pub fn Backup.modes(self, seen: Tree) -> Map<Id, List<Mode>> {
+  var modes = Map<Id, List<Mode>>()
+  for id, twin in @twins { modes[id] = [twin.mode] }
+  placement.for_all_names(modes, seen)
+}

@@ -3,7 +3,7 @@ import file_details
 import io
 import system { any_path }
 import server/scenarios { CommandResult, main_host }
-import ./telling { chmod, mistake }
+import ./telling { as_before, chmod, mistake, reason, steps_in, verdict, verdicts }
 
 fn on_disk(work: fn() fails io.Error) {
   main_host().run_function(() => work() catch e { panic("{e}") })
@@ -94,6 +94,8 @@ test "a part that can't be read is named, and the exit code is the same" with sc
       "'monday' has twins of 39 entries",
       "  part of it couldn't be read: 'ann/www': access is denied",
     ]
+    expect verdict(result, "ann/docs/1.txt") == "high 0600"
+    expect verdict(result, "ann/www/index.html") == "medium 0644"
   })
 }
 
@@ -119,5 +121,93 @@ test "what isn't a backup is refused by name, with or without an accident" with 
     result = survey("--backup monday --backup {given}")
     expect result.exit_code == 2 and result.stdout.is_empty()
     expect result.stderr.contains("'{given}'") and result.stderr.contains(complaint)
+  })
+}
+
+// Each exception is the start of a path, a grade, and the rights to take from the usual mode.
+fn as_on_monday(exceptions: [(Str, Str, Int)] = []) -> List<Text> {
+  as_before("high", exceptions: [("/docs/1.txt", "high", 0o077)] + exceptions)
+}
+
+test "a twin's mode is believed" with scenarios {
+  with_monday(() => {
+    on_disk(() => file_details.make_symlink("monday", "latest"))
+    mistake()
+    result = survey()
+    expect result.exit_code == 0 and verdicts(result) == as_on_monday()
+    expect steps_in(result).keys().all(path => reason(result, path) == "as in a backup")
+    expect backups_in(result) == ["'monday' has twins of 40 entries"]
+    expect steps_in(survey("--backup latest")) == steps_in(result)
+  })
+}
+
+test "an entry with no twin is planned as without the backup" with scenarios {
+  with_monday(() => {
+    spoil_mondays_docs()
+    mistake()
+    result = survey()
+    expect verdicts(result) == as_on_monday([
+      ("/docs/1.txt", "medium", 0),
+      ("/docs/2.txt", "medium", 0),
+      ("/docs/3.txt", "medium", 0),
+    ])
+    expect steps_in(result).get("ann/docs/2.txt") == steps_in(survey("")).get("ann/docs/2.txt")
+  })
+}
+
+test "two backups that disagree divide the evidence" with scenarios {
+  with_monday(() => {
+    chmod("ann/docs/2.txt", 0o640)
+    copy_tree("club", "tuesday")
+    mistake()
+    result = survey(each("--backup monday --backup tuesday", "--backup tuesday --backup monday"))
+    expect verdicts(result) == as_on_monday([("/docs/2.txt", "doubtful", 0o007)])
+    expect reason(result, "ann/docs/2.txt") == "or 0644; a backup has 0644; as in a backup"
+  })
+}
+
+test "so do a backup and a listing, and the reason says which has what" with scenarios {
+  with_monday(() => {
+    telling.save_listing()
+    mistake()
+    result = survey("--backup monday --listing old")
+    expect verdicts(result) == as_on_monday([("/docs/1.txt", "doubtful", 0o077)])
+    expect reason(result, "ann/docs/1.txt") == "or 0644; as in a backup"
+    expect reason(result, "ann/docs/2.txt") == "as in an old listing; as in a backup"
+  })
+}
+
+test "a backup can't give a set-ID bit, or open a key" with scenarios {
+  in_club(() => {
+    chmod("ann/run", 0o4755)
+    copy_tree("club", "monday")
+    set_mode("monday/ann/.ssh/id_rsa", 0o644)
+    mistake()
+    result = survey()
+    expect verdicts(result)
+      == as_on_monday([("/run", "doubtful", 0), ("/.ssh/id_rsa", "doubtful", 0)])
+    expect reason(result, "ann/run").contains("a backup has 4755, but a backup can't give")
+    expect reason(result, "ann/.ssh/id_rsa").contains("a backup has 0644")
+    expect not result.stdout.contains("old listing has 4755")
+  })
+}
+
+test "a twin outranks a umask, and a private outranks a twin" with scenarios {
+  with_monday(() => {
+    mistake()
+    expect steps_in(telling.survey(["umask 077 ann"], "--backup monday")) == steps_in(survey())
+
+    result = telling.survey(["private ann/www"], "--backup monday")
+    expect verdicts(result) == as_on_monday([("/www", "doubtful", 0o077)])
+    expect reason(result, "ann/www") == `or 0755; a backup has 0755; as in the statement "private"`
+  })
+}
+
+test "a twin that doesn't fit the command only makes a doubt" with scenarios {
+  with_monday(() => {
+    mistake("g+w")
+    result = survey("--backup monday --change g+w")
+    expect verdict(result, "ann/docs/1.txt") == "doubtful 0644"
+    expect reason(result, "ann/docs/1.txt").contains("a backup has 0600, which doesn't fit")
   })
 }

@@ -6,11 +6,17 @@ import ./relatives { Relatives, Witness }
 import ./tree { Id, Tree }
 import ./votes { Votes }
 
+// A backup counts as a listing that can be forged. Only the wording of a reason tells them apart.
+pub table Source | phrase: Str {
+  listing        | "an old listing"
+  backup         | "a backup"
+}
+
 // What one listing says, and how often we expect it to be right.
-data Testimony { modes: Map<Id, List<Mode>>, trust: F64 }
+data Testimony { source: Source, modes: Map<Id, List<Mode>>, can_be_forged: Bool, trust: F64 }
 
 // A mode with a set-ID bit, just as a listing gives it for a file.
-pub data SetIdLine { mode: Mode, can_be_forged: Bool }
+pub data SetIdLine { mode: Mode, can_be_forged: Bool, source: Source = :listing }
 
 pub type Evidence {
   pub readonly is_untouched: List<Bool>,  // for each entry, whether we learn from its mode
@@ -20,29 +26,41 @@ pub type Evidence {
   set_id_lines: Map<Id, List<SetIdLine>>,
 }
 
-// `suspects` are the bursts that are to be explained.
+// `suspects` are the bursts that are to be explained. `backups` has the twins' modes in each.
 pub fn Evidence.new(
   seen: Tree,
   listings: [Placed],
   suspects: [Burst],
   take is_untouched: List<Bool>,
+  take backups: List<Map<Id, List<Mode>>> = [],
 ) -> Evidence {
   claim result.is_untouched == old is_untouched
 
-  intact = Set.of(suspects.flat_map(burst => burst.ids.filter(id => is_intact(seen, id, burst))))
-  var denied_set_id = Set<Id>(), set_id_lines = Map<Id, List<SetIdLine>>()
-  testimonies = listings.map(listing => {
+  var testimonies = listings.map(listing => {
     var modes = copy listing.modes
     for burst in suspects {
       for id in listing.echoed(burst, seen) { _ = modes.swap_remove(id) }
     }
 
-    for id, edit listed in modes {
+    trust = trust_in(listing.modes, seen, is_untouched)
+    Testimony { source: :listing, modes, can_be_forged: listing.can_be_forged, trust }
+  })
+
+  for modes in take backups {
+    trust = trust_in(modes, seen, is_untouched)
+    testimonies.push(Testimony { source: :backup, modes, can_be_forged: true, trust })
+  }
+
+  intact = Set.of(suspects.flat_map(burst => burst.ids.filter(id => is_intact(seen, id, burst))))
+  var denied_set_id = Set<Id>(), set_id_lines = Map<Id, List<SetIdLine>>()
+  for edit testimony in testimonies {
+    (source, can_be_forged) = (testimony.source, testimony.can_be_forged)
+    for id, edit listed in testimony.modes {
       entry = seen.entries[id]
       if entry.is_folder() { continue }
       for each in listed.filter(its => (its & mode.set_id_bits) != 0) {
         set_id_lines.get_or_insert(id, [])
-          .push_unique(SetIdLine { mode: each, can_be_forged: listing.can_be_forged })
+          .push_unique(SetIdLine { mode: each, can_be_forged, source })
       }
 
       // Anyone may have written to a program while it lay open, so it mustn't become set-ID again.
@@ -52,9 +70,7 @@ pub fn Evidence.new(
         denied_set_id.add(id)
       }
     }
-
-    Testimony { modes, trust: trust_in(listing, seen, is_untouched) }
-  })
+  }
 
   Evidence {
     relatives: Relatives(seen, id => is_untouched[id]),
@@ -75,13 +91,15 @@ fn is_intact(seen: Tree, id: Id, burst: Burst) -> Bool {
 const full_trust = 0.99
 
 // A listing that's wrong about untouched entries is probably as stale about the others.
-fn trust_in(listing: Placed, seen: Tree, is_untouched: [Bool]) -> F64 {
-  checked = listing.modes.count((id, _) => is_untouched[id])
-  wrong = listing.modes.count((id, _) => is_untouched[id] and listing.disputes(id, seen))
+fn trust_in(modes: Map<Id, List<Mode>>, seen: Tree, is_untouched: [Bool]) -> F64 {
+  checked = modes.count((id, _) => is_untouched[id])
+  wrong = modes.count(
+    (id, listed) => is_untouched[id] and listed.any(each => each != seen.entries[id].mode)
+  )
   full_trust * (1.0 - F64(wrong) / F64(checked + 10))
 }
 
-// Returns the modes that the listings give for the entry.
+// Returns the modes that the listings and the backups give for the entry.
 pub fn Evidence.listed(self, id: Id) -> List<Mode> {
   @testimonies.flat_map(testimony => copy testimony.modes.get(id) else [])
 }
@@ -94,9 +112,14 @@ pub data Opinion {
   votes: Votes,  // The weights add up to 1.
   witnesses: List<Witness>,
   listed: List<Mode>,
+  sources: List<(Source, Mode)>,  // the same modes, with where each is from
   stated: List<Mode>,
   is_denied_set_id: Bool,  // whether a listing has a set-ID bit that `listed` leaves out
   set_id_lines: List<SetIdLine>,
+}
+
+pub fn Opinion.modes_from(self, wanted: Source) -> List<Mode> {
+  @sources.filter(each => each.0 == wanted).map(each => each.1)
 }
 
 pub fn Opinion.has_own_siblings(self) -> Bool {
@@ -134,10 +157,14 @@ pub fn Evidence.opinion(self, seen: Tree, id: Id, stated: [Mode] = []) -> Opinio
   belief.blend(exceptions, exception_share)
   belief.blend(relatives.convention(entry.role), exception_share)
 
-  var listed = Votes(), trust = 0.0
+  var listed = Votes(), sources = List<(Source, Mode)>(), trust = 0.0
   for testimony in @testimonies {
     modes = testimony.modes.get(id) else continue
-    for each in modes { listed.add(each, testimony.trust) }
+    for each in modes {
+      listed.add(each, testimony.trust)
+      sources.push_unique((testimony.source, each))
+    }
+
     trust = max(trust, testimony.trust)
   }
 
@@ -160,6 +187,7 @@ pub fn Evidence.opinion(self, seen: Tree, id: Id, stated: [Mode] = []) -> Opinio
     votes: belief,
     witnesses,
     listed: @listed(id),
+    sources,
     stated: believed,
     is_denied_set_id: @denied_set_id.has(id),
     set_id_lines,

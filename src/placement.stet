@@ -43,7 +43,7 @@ pub fn place(parsed: Listing, name: Str, saved: Moment, seen: Tree, top: Str) ->
 }
 
 // What's listed for one name of a file goes for its others.
-fn for_all_names(take modes: Map<Id, List<Mode>>, seen: Tree) -> Map<Id, List<Mode>> {
+pub fn for_all_names(take modes: Map<Id, List<Mode>>, seen: Tree) -> Map<Id, List<Mode>> {
   var by_file = Map<(Int, Int), List<Mode>>()
   for id, listed in modes {
     edit known = by_file.get_or_insert(seen.entries[id].identity(), [])

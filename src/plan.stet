@@ -2,7 +2,7 @@
 import ./accident { Accident }
 import ./change { Change }
 import ./choice { Candidate }
-import ./evidence { Opinion, SetIdLine }
+import ./evidence { Opinion, SetIdLine, Source }
 import ./inference { Inference }
 import ./inverse { Inverse }
 import ./known { Known, Said }
@@ -27,12 +27,13 @@ pub type Doubt =
   | changed_since        // It may not have been hit at all.
   | other_command(Mode)  // A command that fits about as well suggests this mode.
   // A listing has this mode, which the command can't have turned into today's.
-  | misfit_listing(Mode)
+  | misfit_listing(Source, Mode)
   | denied_set_id  // A listing has a set-ID bit, but the file may have been tampered with.
   | forgeable_listing(Mode)  // Only a listing that can be forged has this mode's set-ID bit.
+  | twin_set_id(Mode)  // Only a backup has it.
   | stated_set_id(Mode)  // Only a statement has it.
   | misfit_statement(Rule)
-  | listed_as_open(Mode)  // It's stated to be private, but a listing has this mode.
+  | listed_as_open(Source, Mode)  // It's stated to be private, but a listing has this mode.
   | disputed_umask(Mode)  // Untouched siblings have this mode, though a stated umask covers them.
 
 pub data Step {
@@ -42,9 +43,11 @@ pub data Step {
   candidates: List<Candidate>,  // only those that were in the running
   doubts: List<Doubt>,
   is_listed: Bool,
-  followed: List<Rule>,   // the statements that counted, and that `former` agrees with
-  overruled: List<Rule>,  // the others that counted
-  witness: Witness?,      // the closest relatives that speak for `former`
+  is_like_twin: Bool,
+  other_twins: List<Mode>,  // the modes that a backup has, and that `former` isn't
+  followed: List<Rule>,     // the statements that counted, and that `former` agrees with
+  overruled: List<Rule>,    // the others that counted
+  witness: Witness?,        // the closest relatives that speak for `former`
 }
 
 // Returns the steps in the tree's order, so that a folder is opened up before its contents.
@@ -230,16 +233,23 @@ fn doubts_about(
   withheld = withheld_bits(entry, opinion.set_id_lines, inferred.change)
   for line in opinion.set_id_lines {
     if line.can_be_forged and (line.mode & withheld) != 0 {
-      is_stated = opinion.stated.has(line.mode)
-      doubts.push(if is_stated { :stated_set_id(line.mode) } else { :forgeable_listing(line.mode) })
+      doubts.push(
+        if line.source is :backup {
+          :twin_set_id(line.mode)
+        } else if opinion.stated.has(line.mode) {
+          :stated_set_id(line.mode)
+        } else {
+          :forgeable_listing(line.mode)
+        }
+      )
     }
   }
 
-  for listed in opinion.listed {
+  for (source, listed) in opinion.sources {
     if inferred.change.apply(listed, entry.is_folder()) != entry.mode {
-      doubts.push_unique(:misfit_listing(listed))
+      doubts.push_unique(:misfit_listing(source, listed))
     } else if heard.rules.has(:private) and (listed & 0o077) != 0 {
-      doubts.push_unique(:listed_as_open(listed))
+      doubts.push_unique(:listed_as_open(source, listed))
     }
   }
 
@@ -337,13 +347,16 @@ fn propose(
     confidence(entry.role, opinion, former, is_stated: not heard.rules.is_empty())
   }
 
+  twins = opinion.modes_from(:backup)
   Step {
     id,
     former,
     grade,
     candidates: choice.contenders(candidates),
     doubts,
-    is_listed: opinion.listed.any(listed => (listed & ~withheld) == former),
+    is_listed: opinion.modes_from(:listing).any(listed => (listed & ~withheld) == former),
+    is_like_twin: twins.any(twin => (twin & ~withheld) == former),
+    other_twins: twins.filter(twin => (twin & ~withheld) != former),
     followed: heard.rules.filter(rule => rule.allows(former, withheld)),
     overruled: heard.rules.filter(rule => not rule.allows(former, withheld)),
     witness,
@@ -450,10 +463,14 @@ fn Doubt.suggested_mode(self, entry: Entry) -> Mode? {
   match self {
     :changed_since => entry.mode
     :other_command(theirs)
-      | :misfit_listing(theirs)
-      | :listed_as_open(theirs)
+      | :misfit_listing(_, theirs)
+      | :listed_as_open(_, theirs)
       | :disputed_umask(theirs) => theirs
-    :denied_set_id | :forgeable_listing(_) | :stated_set_id(_) | :misfit_statement(_) => none
+    :denied_set_id
+      | :forgeable_listing(_)
+      | :twin_set_id(_)
+      | :stated_set_id(_)
+      | :misfit_statement(_) => none
   }
 }
 

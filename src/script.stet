@@ -68,11 +68,16 @@ fn reasons(entry: Entry, step: Step) -> List<Text> {
 
   if not alternatives.is_empty() { said.push("or {alternatives.join(" or ")}") }
   for doubt in step.doubts { said.push(describe_doubt(doubt)) }
+  for twin in step.other_twins {
+    told = "a backup has {octal(twin)}"
+    if not said.any(each => each.starts_with(told)) { said.push(told) }
+  }
+
   for rule in step.overruled { said.push("despite {describe_rule(rule)}") }
   for rule in step.followed { said.push("as in {describe_rule(rule)}") }
-  if step.is_listed {
-    said.push("as in an old listing")
-  } else if step.followed.is_empty() {
+  if step.is_listed { said.push("as in an old listing") }
+  if step.is_like_twin { said.push("as in a backup") }
+  if step.followed.is_empty() and not step.is_listed and not step.is_like_twin {
     said.push(
       if step.witness is some(witness) {
         describe_witness(witness, entry.role, step.former)
@@ -89,12 +94,14 @@ fn describe_doubt(doubt: Doubt) -> Text {
   match doubt {
     :changed_since => "it has changed since, so it may not have been hit"
     :other_command(theirs) => "another command that fits suggests {octal(theirs)}"
-    :misfit_listing(listed) => "an old listing has {octal(listed)}, which doesn't fit the command"
+    :misfit_listing(source, listed) =>
+      "{source.phrase} has {octal(listed)}, which doesn't fit the command"
     :denied_set_id => "it was set-ID, but it or its folder has changed since"
     :forgeable_listing(listed) =>
       "an old listing has {octal(listed)}, but this kind of listing can be forged"
+    :twin_set_id(twin) => "a backup has {octal(twin)}, but a backup can't give a set-ID bit"
     :stated_set_id(stated) => "{octal(stated)} is stated, but a statement can't give a set-ID bit"
-    :listed_as_open(listed) => "an old listing has {octal(listed)}"
+    :listed_as_open(source, listed) => "{source.phrase} has {octal(listed)}"
     :disputed_umask(theirs) => "untouched siblings have {octal(theirs)}"
     :misfit_statement(rule) => "{describe_rule(rule)} doesn't fit the command"
   }
