@@ -130,7 +130,7 @@
 - What's said above of a listing that can be forged goes for a backup. So it helps to find the accident
   and its command, counts for less if it's wrong about untouched entries, and speaks for all of a
   file's names.
-- A twin is late if its status changed after the accident began, or in a run of the twins' changes
+- A twin is late if its status changed after the accident began, or in a run of the backup's changes
   that led up to it with no pause over 0.5 s, as when the command went through the backup first.
 - A late twin that has its entry's present mode isn't learned from, unless the backup seems to have been
   unpacked since: no twin changed before the accident ended, and some have other modes than it left.

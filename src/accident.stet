@@ -9,6 +9,7 @@ import ./inverse { Inverse }
 import ./placement { Placed }
 import ./suspicion { bears_mark, share_that_fits }
 import ./tree { Id, Tree }
+import ./mode { Mode }
 
 // What the user remembers, or has kept.
 pub data Clues {
@@ -65,7 +66,7 @@ pub fn find(seen: Tree, clues: Clues) -> Accident {
   // Any of these could be the accident or a part of it, so for now none is trusted as a relative.
   recent = all.filter(burst => distance(burst, clues) <= clues.within + lookback)
   is_trusted = suspicion.find_untouched(seen, latest.start, near + recent)
-  twins = clues.backups.map(each => each.modes(seen))
+  twins = twins_before(seen, clues, near, recent)
   known = Evidence(seen, clues.listings, near, is_trusted, twins)
 
   readings = read_bursts(seen, near, known, clues)
@@ -87,6 +88,20 @@ pub fn find(seen: Tree, clues: Clues) -> Accident {
   }
 
   fail NotFound { others: readings.map(reading => reading.burst) }
+}
+
+// Returns what each backup has from before the suspects. It mustn't vouch for the modes that were
+// left by an earlier one of the `others` either, since that may be a part of the accident.
+fn twins_before(
+  seen: Tree,
+  clues: Clues,
+  suspects: [Burst],
+  others: [Burst],
+) -> List<Map<Id, List<Mode>>> {
+  clues.backups.map(each => {
+    earlier = others.filter(burst => burst.start < suspects[0].start)
+    each.modes_before(earlier + suspects, seen)
+  })
 }
 
 // The relatives are older than the accident, and none is in a burst that may be a part of it.
@@ -217,7 +232,7 @@ fn examine(
   rough = try work_of(seen, reading.burst.ids, first_guess, first_known)
   listings = clues.listings.filter(listing => not listing.echoes(rough, seen))
   suspects = [copy reading.whole] + alike
-  twins = clues.backups.map(each => each.modes(seen))
+  twins = twins_before(seen, clues, [rough], alike)
   is_untouched = suspicion.find_untouched(seen, rough.start, suspects)
   known = Evidence(seen, listings, [rough], is_untouched, twins)
   during = reading.burst.ids.filter(id => seen.entries[id].changed >= rough.start)

@@ -11,7 +11,7 @@ pub data Burst { ids: List<Id>, start: Moment, end: Moment }
 const settling_time = 100ms
 
 // A longer pause ends a burst.
-const longest_pause = 500ms
+pub const longest_pause = 500ms
 
 // A command takes no longer than this to go on to its next operand, unless it's slow throughout.
 const shortest_patience = 50ms

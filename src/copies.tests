@@ -211,3 +211,44 @@ test "a twin that doesn't fit the command only makes a doubt" with scenarios {
     expect reason(result, "ann/docs/1.txt").contains("a backup has 0600, which doesn't fit")
   })
 }
+
+// A script that was 777 on purpose can't be told from what the accident left by its twin alone.
+test "a backup that was unpacked since is believed, even where it has today's mode" with scenarios {
+  in_club(() => {
+    chmod("ann/run", 0o777)
+    copy_tree("club", "monday")
+    mistake()
+    scenarios.wait(each(0s, 1m))
+    copy_tree("monday", "out/club")
+    result = survey("--backup out/club")
+    expect steps_in(result) == steps_in(survey()) and verdict(result, "ann/run") == "high 0777"
+    expect backups_in(result) == ["'out/club' has twins of 40 entries"]
+  })
+}
+
+test "a backup from after the accident teaches nothing, and nor does the tree" with scenarios {
+  given = each("tuesday", "club")
+  in_club(() => {
+    mistake()
+    scenarios.wait(1m)
+    copy_tree("club", "tuesday")
+    result = survey("--backup {given}")
+    expect result.exit_code == 0 and steps_in(result) == steps_in(survey(""))
+    expect backups_in(result) == [
+      "'{given}' has twins of 40 entries",
+      "  ignored 13 twins that may have been hit too, or made after the accident",
+    ]
+  })
+}
+
+test "a twin that's a hard link to its entry teaches nothing, but the others do" with scenarios {
+  with_monday(() => {
+    on_disk(() => {
+      io.remove("monday/ann/docs/2.txt")
+      file_details.make_hard_link("club/ann/docs/2.txt", "monday/ann/docs/2.txt")
+    })
+
+    mistake()
+    expect verdicts(survey()) == as_on_monday([("/docs/2.txt", "medium", 0)])
+  })
+}

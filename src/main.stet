@@ -200,7 +200,7 @@ fn survey(scanned: Scan, top: Str, clues: Clues, told: Known, local: Zone) -> Ou
   summary.add_section(
     edit lines,
     "Backups:",
-    clues.backups.flat_map(each => summary.of_backup(each)),
+    clues.backups.flat_map(each => summary.of_backup(seen, found, each)),
   )
   summary.add_section(
     edit lines,

@@ -138,8 +138,15 @@ pub fn describe_listing(seen: Tree, found: Accident, listing: Placed) -> Text {
   }
 }
 
-pub fn of_backup(copied: Backup) -> List<Text> {
+pub fn of_backup(seen: Tree, found: Accident, copied: Backup) -> List<Text> {
   var lines: List<Text> = ["{quote(copied.name)} has twins of {entries(copied.size())}"]
+  echoed = copied.echoed([found.hit], seen).size
+  if echoed > 0 {
+    lines.push(
+      "  ignored {echoed.with_noun("twin", "twins")} that may have been hit too, or made after the accident"
+    )
+  }
+
   for gap in copied.gaps {
     lines.push("  part of it couldn't be read: {describe_gap(gap)}")
   }
