@@ -180,3 +180,13 @@ test "a key's marker has to be all in the first 16 KiB" with scenarios {
   (end, former) = each((16_384, "0600"), (16_385, "0644"), (16_384 + marker.size, "0644"))
   expect_former("long.txt", "\n".repeat(end - marker.size) + marker + "MIIE\n", former)
 }
+
+test "the legend of grades mentions backups and statements" with scenarios {
+  after_accident(() => {
+    plan_text = run_command("club --around now").stdout
+    expect plan_text.contains(
+      "#   high           0  an old listing, a backup or a statement has it"
+    )
+    expect plan_text.contains("or a stated umask or private point one way\n")
+  })
+}

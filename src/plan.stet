@@ -16,8 +16,8 @@ import ./tree { Entry, Id, Tree }
 
 // From the most confident to the least.
 pub table Grade | meaning: Str {
-  high          | "an old listing has it, or five or more untouched siblings all agree"
-  medium        | "close relatives, or the entry's own nature, point one way"
+  high          | "an old listing, a backup or a statement has it, or five or more untouched siblings all agree"
+  medium        | "close relatives, the entry's own nature, or a stated umask or private point one way"
   low           | "there's only custom, or distant relatives, to go by"
   doubtful      | "the evidence is divided, so the more private mode was chosen"
 }
