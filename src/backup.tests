@@ -1,8 +1,11 @@
 import ./accident
 import ./change
+import ./known { Known }
 import ./plan { Step }
 import ./reach
 import ./samples { Sample, noon }
+import ./script
+import ./statement
 
 // Returns a copy on another disk, whose entries were all made at that time.
 fn Sample.copied_at(self, time: Moment) -> Sample {
@@ -26,13 +29,19 @@ fn backup_of(copied: Sample, seen: Tree) -> Backup {
   Backup("monday", Scan { tree: copied.tree(), gaps: [] }, seen)
 }
 
-data Survey { steps: Map<Text, Step>, left_out: List<Text> }
+data Survey { steps: Map<Text, Step>, left_out: List<Text>, command: change.Change, text: Text }
 
-fn survey_with(seen: Tree, clues: accident.Clues) -> Survey {
+fn survey_with(seen: Tree, clues: accident.Clues, lines: [Text] = []) -> Survey {
   found = accident.find(seen, clues)
   extent = reach.measure(seen, found)
+  told = Known(lines.filter_map(line => statement.parse(line)), seen, [])
+  steps = plan.make(seen, found, extent, told)
+  var written = List<u8>()
+  script.write(seen, "/club", found.hit.end, [], steps, piece => written.extend(piece))
   Survey {
-    steps: Map.of(plan.make(seen, found, extent), step => (seen.path(step.id), step)),
+    command: found.inference.change,
+    text: written.utf8_lossy(),
+    steps: Map.of(steps, step => (seen.path(step.id), step)),
     left_out: extent.left_out.map(id => seen.path(id)),
   }
 }
@@ -121,4 +130,146 @@ test "a file takes the twins of all its names, but for those that show the accid
   copied.chmod("777", "ann/notes/1.txt", noon + 1h)
   step = copy survey(sample, [copied]).steps.get("ann/notes/1.txt") else panic("no step")
   expect (step.former, step.grade) == (0o640, :high)
+}
+
+// The rest of these tests draw their backups.
+
+table Spot | path: Str {
+  ann      | "ann"
+  notes    | "ann/notes"
+  note     | "ann/notes/1.txt"
+  other    | "ann/notes/2.txt"
+  game     | "ann/bin/game"
+  key      | "ann/.ssh/id_rsa"
+  bobs     | "bob/notes/1.txt"
+}
+
+table Command | spelling: Str {
+  open_up     | "777"
+  lock        | "600"
+  set_group   | "2775"
+  share       | "g+w"
+  show        | "a+rX"
+  hide        | "go-rwx"
+  mirror      | "g=u"
+}
+
+type Difference = has(Mode) | is_missing | is_other_kind
+
+data Draft { differences: List<(Spot, Difference)> }
+
+fn Draft.sample(self) -> Sample {
+  var copied = samples.club()
+  for (spot, difference) in @differences.first_items(4) {
+    below = copied.walk(spot.path)
+    if below.is_empty() { continue }
+    if difference is :has(its) {
+      copied.entry(spot.path).mode = its
+      continue
+    }
+
+    was_folder = copied.entry(spot.path).is_folder()
+    for path in below { copied.remove(path) }
+    if difference is :is_other_kind {
+      copied.add(spot.path, 0o700, if was_folder { :plain } else { :folder })
+    }
+  }
+
+  copied
+}
+
+// Finds the twins by their paths alone, and returns what a listing of them would be.
+fn as_listing(copied: Sample, seen: Tree) -> placement.Placed {
+  paths = copied.walk(".")
+  ids = seen.ids_where(id => {
+    path = seen.path(id)
+    paths.has(path) and copied.entry(path).is_folder() == seen.entries[id].is_folder()
+  })
+
+  modes = Map.of(ids, id => (id, List.filled(1, copied.entry(seen.path(id)).mode)))
+  placement.Placed { name: "old", saved: noon - 24h, folder: 0, modes, can_be_forged: true }
+}
+
+data Scene {
+  command: Command,
+  is_given: Bool,
+  limit: u8,
+  written: Spot?,
+  private: Spot?,
+  stated: (Spot, Mode)?,
+}
+
+fn Scene.tree(self) -> Tree {
+  var sample = club_after(@command.spelling, 23 - @limit % 20)
+  if @written is some(spot) { sample.write(spot.path, noon + 1m) }
+  sample.tree()
+}
+
+// Returns none if no accident was found.
+fn Scene.survey(self, backups: [Backup], listings: [placement.Placed] = []) -> Survey? {
+  var lines: List<Text> = ["umask 027 ann/bin"]
+  if @private is some(spot) { lines.push("private {spot.path}") }
+  if @stated is some((spot, its)) { lines.push("mode {mode.octal(its)} {spot.path}") }
+
+  command = if @is_given { change.parse(@command.spelling) } else { none }
+  clues = accident.Clues { around: noon, within: 1m, command, listings, backups }
+  survey_with(@tree(), clues, lines) catch accident.NotFound(_) { none }
+}
+
+fn Survey.verdicts(self) -> List<(Text, Mode, plan.Grade)> {
+  @steps.map((path, step) => (path, step.former, step.grade))
+}
+
+test "a backup from before counts just as a listing of its twins would" (
+  scene: Scene,
+  first: Draft,
+  second: Draft?,
+) {
+  set_time_limit(120s)
+  seen = scene.tree()
+  var copies: List<Sample> = [first.sample()]
+  if second is some(draft) { copies.push(draft.sample()) }
+  aided = scene.survey(copies.map(copied => backup_of(copied.copied_at(noon - 24h), seen)))
+  listings = copies.map(copied => as_listing(copied, seen))
+  listed = scene.survey([], listings)
+  expect aided?.verdicts() == listed?.verdicts() and aided?.left_out == listed?.left_out
+
+  result = aided else return
+  for path, step in result.steps {
+    rest = result.text.cut_text("'{path}'  # ").1 else panic("it has no line")
+    reason = rest.cut('\n').0
+    expect reason.contains("backup") == listings.any(each => each.modes.has(step.id))
+    expect not reason.contains("listing")
+  }
+}
+
+table When   | lead: Duration {
+  last_night | 24h
+  just_then  | 100ms
+  during     | -2ms
+  since      | -1h
+}
+
+test "whatever a backup has, and whenever it was made, the plan keeps to what must hold" (
+  scene: Scene,
+  draft: Draft,
+  made: When,
+  hit: (Spot, When)?,
+) {
+  set_time_limit(120s)
+  seen = scene.tree()
+  var copied = draft.sample().copied_at(noon - made.lead)
+  if hit is some((spot, time)) {
+    copied.chmod(scene.command.spelling, spot.path, noon - time.lead)
+  }
+
+  result = scene.survey([backup_of(copied, seen)]) else return
+  for _, step in result.steps {
+    now = seen.entries[step.id]
+    expect result.command.apply(step.former, now.is_folder()) == now.mode and now.changed >= noon
+    if not now.is_folder() { expect (step.former & ~now.mode & 0o6000) == 0 }
+    if now.role.is_secret and result.command.apply(step.former & ~0o006, false) == now.mode {
+      expect (step.former & 0o006) == 0
+    }
+  }
 }
