@@ -1,7 +1,7 @@
 #!/bin/sh
 # Interrupts a real chmod partway through a large tree, and checks that the plan has exactly the
-# entries that it reached, with statements and without. HOMES sets the size, at about a thousand
-# entries each.
+# entries that it reached, unaided, with statements and with a backup. HOMES sets the size, at about
+# a thousand entries each.
 set -eu
 
 python3 - <<'PYTHON'
@@ -24,6 +24,7 @@ for path, mode in formers.items():
     else:
         os.mkdir(path)
     os.chmod(path, mode)
+subprocess.run(["cp", "-a", "club", "monday"], check=True)
 time.sleep(1)
 
 # With -v it stops when the pipe is full, so it can't finish before we interrupt it.
@@ -43,6 +44,12 @@ def check(options, expected):
     assert proposed == expected, list(proposed.items() ^ expected.items())[:5]
 
 check([], reached)
+
+# Nothing else could suggest what the backup has for these.
+rare = set([path for path in formers if path.endswith("-7.txt")])
+for path in rare:
+    os.chmod("monday" + path[4:], 0o640)
+check(["--backup", "monday"], {path: 0o640 if path in rare else mode for path, mode in reached.items()})
 
 # A thousand statements: a umask for the tree, and 999 private projects.
 private = set([path for path in formers if path.count("/") == 2][::2][:999])

@@ -1,0 +1,78 @@
+#!/bin/sh
+# Surveys real accidents with backups that cp and tar made, before them and after.
+set -eu
+umask 022
+
+die() { echo "$*"; exit 1; }
+modes() { find club -printf '%m %y %p\0' | sort -z; }
+statuses() { find "$1" -printf '%m %C@ %T@ %p\0' -type f -printf '%A@\0' | sort -z; }
+survey() { "$PROGRAM" club --around now "$@" > plan; }
+steps() { grep -E '^(high|medium|low|doubtful) ' plan; }
+expect_step() { grep -q "^$1 .* $2 [0-9]* '$3'  # .*${4-}" plan || die "expected $*, in: $(steps)"; }
+
+for home in club/ann club/bob club/cat; do
+  mkdir -p $home/docs $home/www
+  mkdir -m 700 $home/.ssh
+  for name in docs/1.txt docs/2.txt docs/3.txt docs/4.txt docs/5.txt docs/6.txt www/index.html .ssh/id_rsa; do
+    echo text > $home/$name
+  done
+  echo '#!/bin/sh' > $home/run
+  chmod 755 $home/run
+  chmod 600 $home/.ssh/id_rsa
+done
+chmod 600 club/ann/docs/1.txt
+modes > before
+
+odd=$(printf "it's\\nold\\377")
+cp -a club monday
+cp -a club "$odd"
+cp -a club also_hit
+cp -a club forged
+chmod 4755 forged/ann/run
+cp -al club linked
+tar -cf all.tar club
+ln -s monday latest
+
+sleep 1
+chmod -R 777 also_hit club/ann
+mkdir out
+tar -xpf all.tar -C out
+cp -a club after
+
+statuses monday > untouched
+survey --backup monday
+statuses monday | cmp - untouched || die "the survey changed the backup"
+grep -q "^#   'monday' has twins of 40 entries$" plan || die "the twins weren't counted"
+[ "$(steps | grep -c '^high .*backup')" = 13 ] || die "not all are high: $(steps)"
+steps > by_monday
+
+for backup in latest latest/ "$PWD/monday" "$odd" out/club; do
+  survey --backup "$backup"
+  steps | cmp - by_monday || die "$backup gave other steps: $(steps)"
+done
+
+survey --backup forged
+expect_step doubtful 0755 ann/run 4755
+
+# These have the accident's modes, so the plan mustn't take those for the former ones.
+survey
+steps > unaided
+for backup in after also_hit club; do
+  survey --backup $backup
+  steps | cmp - unaided || die "$backup was believed: $(steps)"
+done
+
+survey --backup linked
+expect_step high 0755 ann/docs backup
+expect_step medium 0644 ann/docs/2.txt
+
+mkdir empty
+for backup in nowhere all.tar empty; do
+  code=0
+  survey --backup $backup 2> errors || code=$?
+  [ $code = 2 ] && [ ! -s plan ] && grep -q "'$backup'" errors || die "$backup wasn't refused"
+done
+
+survey --backup after --backup linked --backup out/club
+sh plan high
+modes | cmp - before || die "the modes weren't restored"
