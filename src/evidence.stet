@@ -36,6 +36,10 @@ pub fn Evidence.new(
 ) -> Evidence {
   claim result.is_untouched == old is_untouched
 
+  // A backup is never taken to be safe from forgery, so it can't vouch for a set-ID bit.
+  claim listings.any(each => not each.can_be_forged) or can_all_be_forged(result.set_id_lines)
+
+  spec has_safe_listing = listings.any(each => not each.can_be_forged)
   var testimonies = listings.map(listing => {
     var modes = copy listing.modes
     for burst in suspects {
@@ -47,6 +51,8 @@ pub fn Evidence.new(
   })
 
   for modes in take backups {
+    invariant has_safe_listing or testimonies.all(each => each.can_be_forged)
+
     trust = trust_in(modes, seen, is_untouched)
     testimonies.push(Testimony { source: :backup, modes, can_be_forged: true, trust })
   }
@@ -54,11 +60,18 @@ pub fn Evidence.new(
   intact = Set.of(suspects.flat_map(burst => burst.ids.filter(id => is_intact(seen, id, burst))))
   var denied_set_id = Set<Id>(), set_id_lines = Map<Id, List<SetIdLine>>()
   for edit testimony in testimonies {
+    invariant has_safe_listing or testimonies.all(each => each.can_be_forged)
+    invariant has_safe_listing or can_all_be_forged(set_id_lines)
+
     (source, can_be_forged) = (testimony.source, testimony.can_be_forged)
     for id, edit listed in testimony.modes {
+      invariant has_safe_listing or can_all_be_forged(set_id_lines)
+
       entry = seen.entries[id]
       if entry.is_folder() { continue }
       for each in listed.filter(its => (its & mode.set_id_bits) != 0) {
+        invariant has_safe_listing or can_all_be_forged(set_id_lines)
+
         set_id_lines.get_or_insert(id, [])
           .push_unique(SetIdLine { mode: each, can_be_forged, source })
       }
@@ -79,6 +92,10 @@ pub fn Evidence.new(
     set_id_lines,
     is_untouched,
   }
+}
+
+spec fn can_all_be_forged(set_id_lines: Map<Id, List<SetIdLine>>) -> Bool {
+  every _, lines in set_id_lines { lines.all(line => line.can_be_forged) }
 }
 
 // Being in the burst isn't enough, since a link or a rename puts a file there. So neither it nor
