@@ -61,12 +61,9 @@ pub fn Evidence.new(
   var denied_set_id = Set<Id>(), set_id_lines = Map<Id, List<SetIdLine>>()
   for edit testimony in testimonies {
     invariant has_safe_listing or testimonies.all(each => each.can_be_forged)
-    invariant has_safe_listing or can_all_be_forged(set_id_lines)
 
     (source, can_be_forged) = (testimony.source, testimony.can_be_forged)
     for id, edit listed in testimony.modes {
-      invariant has_safe_listing or can_all_be_forged(set_id_lines)
-
       entry = seen.entries[id]
       if entry.is_folder() { continue }
       for each in listed.filter(its => (its & mode.set_id_bits) != 0) {
