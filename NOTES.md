@@ -7,6 +7,7 @@
 - **Should an archive be believed if it was being made during the accident?** Once it's unpacked, its
   times don't say which part came after. We believe it throughout, as we do a listing, so that a folder
   that was open on purpose stays so. Its later part then gets high steps that change nothing.
+  So does a backup that the command went through, and left over 0.5 s before it got to the tree.
 
 ## Rules that must always hold
 1. The survey changes nothing, in the tree or in a backup. It writes a plan, and applies none of it.
@@ -134,7 +135,7 @@
   that led up to it with no pause over 0.5 s, as when the command went through the backup first.
 - A late twin that has its entry's present mode isn't learned from, unless the backup seems to have been
   unpacked since: no twin changed before the accident ended, and some have other modes than it left.
-- No late twin is learned from if the backup has all that was hit just as it is now. Nor is a twin that's
+- No late twin is learned from if all the twins of what was hit have today's modes. Nor is a twin that's
   a hard link to its entry, if that has changed since the accident began.
 - The count beside a backup is of all the twins, whether or not they're learned from.
 - All of a backup's folders are listed, which may update their access times. Its files aren't opened.

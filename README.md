@@ -27,6 +27,7 @@ Do it before you fix anything by hand, and keep the plan outside the tree.
 | `--around TIME` | Roughly when: `14:30`, `"2027-01-08 14:30"`, `"20m ago"`, `@1799416800` or `now` |
 | `--within 10m` | How far off that may be. It's an hour by default |
 | `--listing FILE` | An old listing, from `ls -l`, `ls -lR`, `find -ls`, `tar -tv` or `stat -c '%a %n'`. It can be repeated |
+| `--backup FOLDER` | A copy of the tree from before, such as last night's, or a snapshot (see below). It can be repeated |
 | `--known FILE` | What the members know, as statements (see below). It can be repeated |
 | `--change MODE` | chmod's argument, if you know it |
 | `--ignore-births` | For an overlay file system, where chmod makes a file look newly created |
@@ -44,7 +45,7 @@ entry has a line, with its grade, kind, mode now, former mode, inode, path and t
 
 | Grade | Meaning |
 |-|-|
-| high | An old listing or a stated `mode` has it, or five or more untouched siblings all agree |
+| high | An old listing, a backup or a stated `mode` has it, or five or more untouched siblings all agree |
 | medium | Close relatives, the entry's own nature, or a stated `umask` or `private` point one way |
 | low | There's only custom, or distant relatives, to go by |
 | doubtful | The evidence is divided, so the more private mode was chosen |
@@ -59,8 +60,8 @@ may have been hit but have no line, as when the command stalled for a long time.
 A mild change over the whole tree, such as g+w, may pass for a umask. If it's run again on a part, the
 plan may cover just that part, and take the changed modes elsewhere for the usual ones.
 
-Without a listing, a private file that looked just like its public siblings can't be recognized, so
-ask the owners before you open anything up.
+Without a listing or a backup, a private file that looked just like its public siblings can't be
+recognized, so ask the owners before you open anything up.
 
 Keys and other secrets are kept private. They're known by their names and folders, such as .ssh, or
 by a line that begins a key in the first 512 bytes. A file that would pass for plain is a secret too,
@@ -77,6 +78,28 @@ bit included, so a name can still forge those modes.
 Nor does the bit come from a listing that has more than the tree, and has the tree under another path,
 since that part may be a member's copy of its names. And don't make a listing with `ls -dils`: it has
 the form of `find -ls`, so it's believed, but a name can forge its lines.
+
+## Learning from a backup
+    aftermath /home --around now --backup /backups/latest/home > plan
+
+FOLDER is a copy of the tree's top, under any name. It has to have kept its modes, as after `cp -a`,
+`rsync -a` or `tar -xp`, and it may have been unpacked just now. An entry's twin is the one at the same
+path there, if both are folders or neither is. Contents don't matter. Symbolic links in a backup are
+ignored, but FOLDER itself may be one.
+
+A twin's mode counts as a listed one does, in a listing that can be forged. So its step is high, unless
+another backup, a listing or a statement disagrees, it doesn't fit the command, or it would open a
+secret or give a file a set-ID bit. An entry with no twin is planned from the other evidence.
+
+The plan's comment names each backup, with its number of twins and any part that couldn't be read, which
+doesn't affect the exit code. It's bad input if FOLDER isn't a folder that can be read, or if nothing
+below the tree's top has a twin there.
+
+The comment also counts the twins that were ignored because they may show the accident: the backup was
+made after it, or was hit too, or shares its files with the tree, as after `cp -al`. Two cases can't be
+told from a good backup, and give high steps that change nothing, or hide the accident. One is an
+archive that was being made during the accident. The other is a backup that the command went through,
+if it then took over half a second to get to the tree.
 
 ## Asking the owners
 When a whole home was hit, the plan can only copy other people's habits. So survey, show the owners
@@ -118,8 +141,8 @@ number of steps that each covers. Look into any that covers none. Statements nev
 accident is found, its command, or which entries were hit.
 
 ## What's proved
-All of this holds whatever is stated.
-- The survey only reads files, and runs no other program.
+All of this holds whatever is stated, and whatever a backup has.
+- The survey only reads files, in the tree and in a backup, and runs no other program.
 - Each proposed former mode, put through the inferred change, gives exactly the mode seen now. That
   our model of a change agrees with GNU chmod is only tested, on every mode, for 14 commands.
 - The accident that's found overlaps the time given, and no step is for an entry that was last changed
@@ -134,11 +157,14 @@ All of this holds whatever is stated.
   quarter of its untouched siblings have, unless the entry has a `mode`, a `private`, or a `umask` that
   doesn't cover them. Counting the siblings is only tested, and so is reading a listing, ignoring one
   from after the accident, and dropping its set-ID bits for a changed file.
+- A twin's mode is heeded just as a listed one is, once it's among the entry's listed modes. Finding the
+  twins, ignoring those that may show the accident, and putting the rest there are only tested.
 - A stated `mode` that fits is heeded just as a listed one is. A step for what's stated to be private
   gives the group or others a right only if no mode that shuts them out fits the change. Reading the
   statements, finding the entries that they cover, and following a `umask` are only tested.
 - No step adds a set-ID bit to a file unless a listing that's marked as safe from forgery has that bit
-  for it. Reading, marking and placing the listings is only tested.
+  for it. With no such listing, nothing in a backup is marked so. Reading, marking and placing the
+  listings is only tested.
 - A step lets everyone read or write a secret only if the same mode without those rights doesn't fit
   the change. Recognizing secrets is only tested.
 - If several modes are in the running for an entry, it's graded doubtful and gets the most private of
@@ -166,8 +192,11 @@ siblings, listings and hard links check the doubts, that a key stays private, an
 that may have been tampered with isn't made set-ID. Others draw names that forge a listing's lines or
 copy the tree's, a key's marker and its place, and stalls at an operand's own folder. Drawn
 statements are compared with a plain model after 777, and with the plan without them after ten commands.
+Drawn backups are compared with listings of their twins, after seven commands. Other backups are made
+at each moment of an accident, or are hit by it.
 
 The scripts in test/ use the real chmod and shell, on a loop, stalls, a large tree, real and forged
-listings, statements, replaced entries and every byte in a name. A tree of a million entries, half of
-them hit, took 7.5 s and 400 MB with a warm cache, and 8 s with a thousand statements. The time grows
-quickly with the number of different modes: 256 took 2 s, and all 4,096 hadn't finished after 100 s.
+listings, backups, statements, replaced entries and every byte in a name. A tree of a million entries,
+half of them hit, took 6 s and 400 MB with a warm cache. A thousand statements added half a second, and
+each backup about 2 s and 175 MB. The time grows quickly with the number of different modes: 256 took
+2 s, and all 4,096 hadn't finished after 100 s.
