@@ -141,42 +141,49 @@ number of steps that each covers. Look into any that covers none. Statements nev
 accident is found, its command, or which entries were hit.
 
 ## What's proved
-All of this holds whatever is stated, and whatever a backup has.
-- The survey only reads files, in the tree and in a backup, and runs no other program.
-- Each proposed former mode, put through the inferred change, gives exactly the mode seen now. That
-  our model of a change agrees with GNU chmod is only tested, on every mode, for 14 commands.
-- The accident that's found overlaps the time given, and no step is for an entry that was last changed
-  before its start. That it's the real accident, with its real start, is only tested.
-- Each entry that was found to be hit has a step. Each other entry of its burst, or of a burst that
-  was found to be like it, is counted as changed since or is on a list of what's left out. A file
-  with several names counts under one. Finding those bursts, and printing the lists, is only tested.
-- No entry of those bursts is marked as an untouched relative, and nor is any that has changed since
-  the start. That only the marked entries are learned from is only tested.
-- If a listing gives an entry a mode that fits the change, its step proposes that mode, or is doubtful
-  and proposes one that's at least as private. With no listing for it, the same goes for a mode that a
-  quarter of its untouched siblings have, unless the entry has a `mode`, a `private`, or a `umask` that
-  doesn't cover them. Counting the siblings is only tested, and so is reading a listing, ignoring one
-  from after the accident, and dropping its set-ID bits for a changed file.
-- A twin's mode is heeded just as a listed one is, once it's among the entry's listed modes. Finding the
-  twins, ignoring those that may show the accident, and putting the rest there are only tested.
-- A stated `mode` that fits is heeded just as a listed one is. A step for what's stated to be private
-  gives the group or others a right only if no mode that shuts them out fits the change. Reading the
-  statements, finding the entries that they cover, and following a `umask` are only tested.
-- No step adds a set-ID bit to a file unless a listing that's marked as safe from forgery has that bit
-  for it. With no such listing, nothing in a backup is marked so. Reading, marking and placing the
-  listings is only tested.
-- A step lets everyone read or write a secret only if the same mode without those rights doesn't fit
-  the change. Recognizing secrets is only tested.
-- If several modes are in the running for an entry, it's graded doubtful and gets the most private of
-  them, or one that's more private still. A mode is in the running if it fits the change, and no other
-  has over five times its support. Weighing the evidence and the statements into that support is only
-  tested. For a folder, whatever our ranking of modes says, none in the running gives the group and
-  others just a part of what the step does.
+All of this holds whatever is stated, and whatever a backup has. A mode *fits* if the inferred change
+turns it into the mode seen now. "More private" goes first by what everyone may do, and then by what the
+group may. So 770 counts as more private than 644, though it lets the group write.
+
+The survey:
+- It changes no file, in the tree, in a backup or anywhere else, and runs no other program.
+- If it notes that part of the tree couldn't be read, it never exits with 0 or 1. That it notes each
+  such part is only tested. An unread part of a backup doesn't count.
 - A quoted name has no single quote, line break or other ASCII control character inside its quotes.
   That every name is quoted, and that the shell reads it back, is only tested. That no line of the
   opening comment has a line break is checked on every run.
-- If the scan reports a place that it couldn't read, the outcome is never a complete plan or "nothing
-  found". That it reports each such place is only tested.
+
+Which entries are planned. Finding the accident, and the changes that are like it, is only tested.
+- The accident that's found overlaps the time given, give or take `--within`. No step is for an entry
+  that was last changed before that accident began.
+- Each entry that was found to be hit has a step. Any other that changed along with them, or in a like
+  change, is listed as left out or counted as changed since. One that's counted may have no step, and a
+  file with several names counts under one. Printing the lists is only tested.
+- None of those entries is marked as an untouched relative, and nor is any that has changed since the
+  accident began. That only the marked entries are learned from is only tested.
+
+Which mode is proposed. These rules start from the evidence as the survey has it. Gathering it is only
+tested: reading and placing listings and statements, finding twins, counting siblings, recognizing
+secrets, and marking a listing as safe from forgery. So is setting evidence aside: a listing or a twin
+that may show the accident, and the listed set-ID bits of a file that has changed. No rule holds for what
+was set aside, so a step may be more open than a twin that was ignored, and not be doubtful.
+- Each proposed former mode fits. That our model of a change agrees with GNU chmod is only tested, on
+  every mode, for 14 commands.
+- If a listing, a twin or a stated `mode` gives an entry a mode that fits, its step proposes that mode,
+  or is doubtful and proposes one that's at least as private.
+- If an entry has none of those, the same goes for a mode that a quarter of its untouched siblings have.
+  That doesn't hold under a `private`, or under a `umask` that covers the entry but not its siblings.
+- A step for what's stated to be private gives the group or others a right only if no mode that shuts
+  them out fits. Following a `umask` is only tested.
+- A step lets everyone read or write a secret only if the same mode without those rights doesn't fit.
+  It may still let the group do so.
+- A step gives a file a set-ID bit that it doesn't have now only if evidence that's marked as safe from
+  forgery has that bit for it. If no listing is marked so, no backup is. That a backup isn't marked so
+  when it's given along with a safe listing isn't proved.
+- If several modes are in the running, the step is doubtful, and is at least as private as each of them.
+  A mode is in the running if it fits, and no other has over five times its support. Weighing that
+  support is only tested. A folder's step never gives the group and others all that one of those modes
+  does and more besides.
 
 ## What's only tested
 The proofs end at the plan's steps. Reading the tree, inferring the command, the other grades,
