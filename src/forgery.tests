@@ -274,3 +274,30 @@ test "but a listing vouches from any place, if it's all of the tree or spells th
   expect plan_for(after_accident(club_with_tool(0o4755)), [text], "777").get("ann/tool")?.former
     == 0o4755
 }
+
+// Just one of these programs is set-ID.
+fn club_with_two_tools() -> Sample {
+  var sample = club_with_tool(0o755)
+  sample.add("ann/opt/new/bin/tool", 0o4755, :program)
+  sample.add("ann/opt/old/bin/tool", 0o755, :program)
+  sample.add("bob/opt/new/bin/tool", 0o755, :program)
+  sample
+}
+
+fn Sample.swap(edit self, first: Str, second: Str, at: Moment) {
+  @move(first, "{first}~", at)
+  @move(second, first, at)
+  @move("{first}~", second, at)
+}
+
+test "renaming two folders doesn't get another program the bit, however soon it's done" {
+  listings = [each(Format.find, :tar).listing(club_with_two_tools())]
+  var sample = after_accident(club_with_two_tools())
+  path = "ann/opt/new/bin/tool"
+  expect plan_for(sample, listings).get(path).map(line => (line.grade, line.former))
+    == (:high, 0o4755)
+
+  sample.swap("ann/opt/new", "ann/opt/old", sample.entry("ann/tool").changed + each(0s, 2s, 15s))
+  expect plan_for(sample, listings).get(path).map(line => (line.grade, line.former))
+    == (:doubtful, 0o755)
+}

@@ -79,6 +79,24 @@ pub fn Sample.write(edit self, path: Str, at: Moment) {
   entry.written = at
 }
 
+// Does as mv would. That changes the entry's status, and writes the folders at both ends.
+pub fn Sample.move(edit self, path: Str, new_path: Str, at: Moment) {
+  for old_path in @walk(path) {
+    entry = copy @entry(old_path)
+    names = names_in(new_path + old_path[path.size..])
+    @remove(old_path)
+    @by_path[names] = Entry { ..entry, name: names[names.size - 1] }
+  }
+
+  @entry(new_path).changed = at
+  @write(folder_of(path), at)
+  @write(folder_of(new_path), at)
+}
+
+pub fn folder_of(path: Str) -> Str {
+  if path.cut_last('/') is (folder, some(_)) { folder } else { "." }
+}
+
 // Returns the paths at and below `path`, in the order that chmod -R takes them.
 pub fn Sample.walk(self, path: Str) -> List<Text> {
   top = names_in(path)
