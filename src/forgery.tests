@@ -301,3 +301,76 @@ test "renaming two folders doesn't get another program the bit, however soon it'
   expect plan_for(sample, listings).get(path).map(line => (line.grade, line.former))
     == (:doubtful, 0o755)
 }
+
+// Either path of a pair leads to a program of that name.
+table Pair  | first: Str             | second: Str {
+  files     | "ann/opt/new/bin/tool" | "ann/opt/old/bin/tool"
+  folders   | "ann/opt/new/bin"      | "ann/opt/old/bin"
+  versions  | "ann/opt/new"          | "ann/opt/old"
+  two_homes | "ann/opt"              | "bob/opt"
+  homes     | "ann"                  | "bob"
+}
+
+table Delay | time: Duration {
+  no_delay  | 0s
+  moment    | 300ms
+  seconds   | 2s
+  long      | 15s
+}
+
+// The walk has changed `after` entries by then, and it waits while the swap is made.
+data Swap { pair: Pair, after: u8, delay: Delay }
+
+fn Sample.path_of(self, inode: Int) -> Text {
+  @walk(".").first_where(path => @entry(path).inode == inode) else panic("nothing is removed")
+}
+
+test "whatever is renamed once the accident has begun, no program gets another's set-ID bit" (
+  swap: Swap,
+  is_tar: Bool,
+  has_second_name: Bool,
+  is_backdated: Bool,
+) {
+  var sample = club_with_two_tools()
+  if has_second_name { sample.link("ann/opt/old/bin/tool", "ann/docs/link") }
+  before = copy sample
+  walk = sample.walk(".").map(path => sample.entry(path).inode)
+  after = min(1 + swap.after % 40, walk.size)
+  var clock = noon
+  for step, inode in walk {
+    for path in sample.walk(".").filter(path => sample.entry(path).inode == inode) {
+      sample.chmod("777", path, clock, limit: 1)
+    }
+
+    clock += 1ms
+    if step + 1 == after {
+      clock += swap.delay.time
+      sample.swap(swap.pair.first, swap.pair.second, clock)
+    }
+  }
+
+  // An owner can set a folder's modification time back, but that changes its status again.
+  for path in sample.walk(".") {
+    edit entry = sample.entry(path)
+    if is_backdated and entry.written >= noon {
+      entry.written = samples.last_year
+      entry.changed = clock
+    }
+  }
+
+  format = if is_tar { Format.tar } else { Format.find }
+  for path, line in plan_for(sample, [format.listing(before)], "777") {
+    truth = before.entry(before.path_of(sample.entry(path).inode)).mode
+    expect (path, line.former & mode.set_id_bits & ~truth) == (path, 0)
+  }
+}
+
+// A survey that never gave a bit back would pass the test above.
+test "but a renaming that's off the program's path doesn't cost it its bit" (delay: Delay) {
+  var sample = after_accident(club_with_two_tools())
+  at = sample.entry("ann/tool").changed + delay.time
+  sample.move("ann/opt/old/bin", "ann/opt/old/sbin", at)
+  sample.move("bob/opt", "bob/docs/opt", at)
+  tool = plan_for(sample, [Format.tar.listing(club_with_two_tools())]).get("ann/opt/new/bin/tool")
+  expect tool.map(line => (line.grade, line.former)) == (:high, 0o4755)
+}
