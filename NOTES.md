@@ -21,6 +21,7 @@
 8. Each entry whose mode shows the accident has a step, or the plan's comment names it or a folder
    above it as left out.
 9. No file's name can make the plan give a file a set-ID bit, within the limits that README.md gives.
+   Nor can renaming a file, or a folder above it, once the accident has begun.
 10. A key that's recognized is never opened to everyone, if a mode that shuts them out fits.
 11. No step for what's stated to be private gives the group or others any right, if a mode that shuts
     them out fits.
@@ -87,7 +88,9 @@
 - Folders and plain files at any depth in .ssh, .gnupg or .password-store are secret, but for *.pub.
 - A listed mode that doesn't fit the command can't be proposed, so it just makes the entry doubtful.
 - A file gets a set-ID bit back only from a listing, and only if it hasn't changed since the accident,
-  and neither it nor its folder has been written since that began. Otherwise its step is doubtful.
+  and neither it nor a folder above it has been written since that began. Each of those folders has to
+  have been changed on the command's way down to it, or else be untouched, with no other mode in a
+  listing. That goes for all of the file's names. Otherwise its step is doubtful.
 - That listing has to be all in the form of `find -ls`, or all in that of `tar -tv`, and its mode has
   to fit the command. Nor can any other listing keep on a file's bit that the command sets, as 2775
   does. A bit that the file has, and that the command leaves alone, stays whatever is listed.

@@ -79,6 +79,11 @@ Nor does the bit come from a listing that has more than the tree, and has the tr
 since that part may be a member's copy of its names. And don't make a listing with `ls -dils`: it has
 the form of `find -ls`, so it's believed, but a name can forge its lines.
 
+The bit is also withheld if the file, or any folder above it, has changed since the accident, since a
+renaming may have put another program at that path. Saving a file in one of those folders is enough.
+The survey can't see above the tree's top, so give it a top whose own path nobody could have tampered
+with. Nor can it see that a folder's owner set its time back before the command got to the file.
+
 ## Learning from a backup
     aftermath /home --around now --backup /backups/latest/home > plan
 

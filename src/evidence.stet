@@ -57,7 +57,13 @@ pub fn Evidence.new(
     testimonies.push(Testimony { source: :backup, modes, can_be_forged: true, trust })
   }
 
-  intact = Set.of(suspects.flat_map(burst => burst.ids.filter(id => is_intact(seen, id, burst))))
+  programs = testimonies.flat_map(testimony => testimony.set_id_files(seen))
+  intact = find_intact(
+    seen,
+    programs,
+    suspects,
+    folder => is_untouched[folder] and not listings.any(listing => listing.disputes(folder, seen)),
+  )
   var denied_set_id = Set<Id>(), set_id_lines = Map<Id, List<SetIdLine>>()
   for edit testimony in testimonies {
     invariant has_safe_listing or testimonies.all(each => each.can_be_forged)
@@ -95,11 +101,48 @@ spec fn can_all_be_forged(set_id_lines: Map<Id, List<SetIdLine>>) -> Bool {
   every _, lines in set_id_lines { lines.all(line => line.can_be_forged) }
 }
 
-// Being in the burst isn't enough, since a link or a rename puts a file there. So neither it nor
-// its folder, where another file could have taken its name, may have been written since the start.
-fn is_intact(seen: Tree, id: Id, burst: Burst) -> Bool {
+fn Testimony.set_id_files(self, seen: Tree) -> List<Id> {
+  @modes.filter_map((id, listed) => {
+    is_set_id = listed.any(each => (each & mode.set_id_bits) != 0)
+    if is_set_id and not seen.entries[id].is_folder() { id } else { none }
+  })
+}
+
+// Returns the `programs` that are still the files that were listed. What's listed for one name of a
+// file goes for its others, so each of them has to be as it was.
+fn find_intact(
+  seen: Tree,
+  programs: [Id],
+  suspects: [Burst],
+  was_spared: fn(Id) -> Bool,
+) -> Set<Id> {
+  var starts = Map<(Int, Int), Moment>()
+  files = Set.of(programs.map(id => seen.entries[id].identity()))
+  for burst in suspects {
+    for file in burst.ids.map(id => seen.entries[id].identity()) {
+      if files.has(file) { starts[file] = burst.start }
+    }
+  }
+
+  for id in programs {
+    file = seen.entries[id].identity()
+    if starts.get(file) is some(start) and not is_intact(seen, id, start, was_spared) {
+      _ = starts.swap_remove(file)
+    }
+  }
+
+  Set.of(programs.filter(id => starts.has(seen.entries[id].identity())))
+}
+
+// Being in the burst isn't enough, since a link or a rename puts a file there, and renaming a
+// folder puts another file at its path. So each folder above it was either spared, or last changed
+// on the command's way down to it. And neither they nor it may have been written since the start.
+fn is_intact(seen: Tree, id: Id, start: Moment, was_spared: fn(Id) -> Bool) -> Bool {
   entry = seen.entries[id]
-  entry.written < burst.start and seen.entries[entry.parent else id].written < burst.start
+  entry.written < start and seen.above(id).all(above => {
+    folder = seen.entries[above]
+    folder.written < start and (start <= folder.changed <= entry.changed or was_spared(above))
+  })
 }
 
 const full_trust = 0.99

@@ -96,7 +96,7 @@ fn describe_doubt(doubt: Doubt) -> Text {
     :other_command(theirs) => "another command that fits suggests {octal(theirs)}"
     :misfit_listing(source, listed) =>
       "{source.phrase} has {octal(listed)}, which doesn't fit the command"
-    :denied_set_id => "it was set-ID, but it or its folder has changed since"
+    :denied_set_id => "it was set-ID, but it or a folder above it has changed since"
     :forgeable_listing(listed) =>
       "an old listing has {octal(listed)}, but this kind of listing can be forged"
     :twin_set_id(twin) => "a backup has {octal(twin)}, but a backup can't give a set-ID bit"

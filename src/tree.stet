@@ -62,6 +62,17 @@ pub fn Tree.holds(self, folder: Id, id: Id) -> Bool { folder <= id < @ends[folde
 
 pub fn Tree.below(self, folder: Id) -> [Entry] { @entries[folder + 1..@ends[folder]] }
 
+// Returns the folders above the entry, from its own up to the top.
+pub fn Tree.above(self, id: Id) -> List<Id> {
+  var folders = List<Id>(), at = id
+  while @entries[at].parent is some(parent) {
+    folders.push(parent)
+    at = parent
+  }
+
+  folders
+}
+
 // Returns each entry but the top, by its folder and its name.
 pub fn Tree.children(self) -> Map<(Id, Text), Id> {
   var children = Map<(Id, Text), Id>()

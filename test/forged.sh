@@ -73,3 +73,21 @@ for listings in find tar 'find --listing ls' 'ls --listing tar' ls; do
   expect_step high 2770 ann/team
   for number in 1 2 3 4 5 6; do expect_step high 0644 ann/docs/$number.txt; done
 done
+
+# Swapping two folders puts another program at the listed path.
+for pause in 0 2; do
+  new_club
+  mkdir -p club/ann/new/bin club/ann/old/bin
+  install -m 4755 /bin/true club/ann/new/bin/tool
+  install -m 755 /bin/false club/ann/old/bin/tool
+  find club -ls > find
+  tar -cf - club | tar -tv > tar
+  accident
+  sleep $pause
+  mv club/ann/new club/ann/x
+  mv club/ann/old club/ann/new
+  for listing in find tar; do
+    survey --listing $listing
+    expect_step doubtful 0755 ann/new/bin/tool 'a folder above it has changed since'
+  done
+done
