@@ -69,3 +69,18 @@ test "a damaged listing can't crash the reader" (at: u8, damage: List<u8>, is_cu
   cut = Int(at) % line.size
   _ = parse(concat([line[..cut], damage, if is_cut { line[..0] } else { line[cut..] }]))
 }
+
+test "an ls -lR that follows other text keeps its first folder" {
+  bobs = """
+    club/bob:
+    total 4
+    -rw------- 1 bob club 7 Jan  8 09:15 diary
+    """
+  anns = """
+    club/ann/www:
+    total 4
+    -rw-r--r-- 1 ann club 5 Jan  8 09:15 index.html
+    """
+  expect read("{anns}\n{bobs}") == ["0644 club/ann/www/index.html", "0600 club/bob/diary"]
+  expect read("Sat Jan  9 08:27:27 UTC 2027\n{bobs}") == ["0600 club/bob/diary"]
+}
