@@ -84,3 +84,62 @@ test "an ls -lR that follows other text keeps its first folder" {
   expect read("{anns}\n{bobs}") == ["0644 club/ann/www/index.html", "0600 club/bob/diary"]
   expect read("Sat Jan  9 08:27:27 UTC 2027\n{bobs}") == ["0600 club/bob/diary"]
 }
+
+table Home | path: Str {
+  ann      | "club/ann"
+  bob      | "bob"
+  numbered | "2025 photos"
+}
+
+// What may come before a folder's lines. ls words it in the user's language.
+table Total | line: Str {
+  english   | "total 8\n"
+  german    | "insgesamt 4,0K\n"
+  cut_out   | ""
+}
+
+table Remark | line: Str {
+  date       | "Sat Jan  9 08:27:27 UTC 2027"
+  empty      | ""
+  complaint  | "ls: cannot open directory 'x': Permission denied"
+  ruler      | "-----"
+}
+
+// The output of one command.
+type Piece =
+  | recursive(Home, Total)  // ls -lR HOME
+  | one_file(Home)          // ls -lR HOME/file
+  | found(Home)             // find HOME/docs -ls
+  | unnamed                 // ls -l, which doesn't say what folder it's of
+  | remark(Remark)
+
+const private_file = "-rw------- 1 ann club 7 Jan  8 09:15"
+
+fn Piece.text(self) -> Text {
+  match self {
+    :recursive(home, total) => "{home.path}:\n{total.line}{private_file} a:\n\n{home.path}/docs:\n{total.line}{private_file} b"
+    :one_file(home) => "{private_file} {home.path}/c"
+    :found(home) => "  12  4 {private_file} {home.path.replace(" ", `\ `)}/docs/d"
+    :unnamed => "total 4\n{private_file} e"
+    :remark(remark) => remark.line
+  }
+}
+
+test "whatever is joined into one listing, no line is lost or taken for another folder's" (
+  pieces: List<Piece>,
+) {
+  var paths = List<Text>()
+  for at, piece in pieces {
+    paths.extend(match piece {
+      :recursive(home, _) => ["{home.path}/a:", "{home.path}/docs/b"]
+      :one_file(home) => ["{home.path}/c"]
+      :found(home) => ["{home.path}/docs/d"]
+
+      // Once folders have been named, there's no telling which one this is.
+      :unnamed => if pieces[..at].any(other => other is :recursive(_, _)) { [] } else { ["e"] }
+      :remark(_) => []
+    })
+  }
+
+  expect read(pieces.map(piece => piece.text()).join("\n")) == paths.map(path => "0600 {path}")
+}
