@@ -105,6 +105,9 @@
 - A listing that can't be matched to one place in the tree is an error. One that was saved after the
   accident and shows its modes is ignored, and so are such lines in one that was saved during it.
   One that's wrong about untouched entries counts for less.
+- A listing may join several commands' output, with other text between, if they were run in one folder.
+  Under a heading of ls, a path with a slash stands alone, and a bare name is taken to be that folder's.
+  An `ls -l` with no heading is passed over if it follows one that has a heading.
 - A listing's dates have to be in English or ISO form.
 - In the plan, paths are relative to the tree, and awkward bytes are written as `\0ooo`.
 - Owners, ACL entries and other attributes aren't surveyed.

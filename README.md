@@ -26,7 +26,7 @@ Do it before you fix anything by hand, and keep the plan outside the tree.
 |-|-|
 | `--around TIME` | Roughly when: `14:30`, `"2027-01-08 14:30"`, `"20m ago"`, `@1799416800` or `now` |
 | `--within 10m` | How far off that may be. It's an hour by default |
-| `--listing FILE` | An old listing, from `ls -l`, `ls -lR`, `find -ls`, `tar -tv` or `stat -c '%a %n'`. It can be repeated |
+| `--listing FILE` | An old listing, from `ls -l`, `ls -lR`, `find -ls`, `tar -tv` or `stat -c '%a %n'`, or several of them joined. It can be repeated |
 | `--backup FOLDER` | A copy of the tree from before, such as last night's, or a snapshot (see below). It can be repeated |
 | `--known FILE` | What the members know, as statements (see below). It can be repeated |
 | `--change MODE` | chmod's argument, if you know it |

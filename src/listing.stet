@@ -12,20 +12,29 @@ pub data Item {
 
 pub data Listing { items: List<Item>, can_be_forged: Bool }
 
-// Lines that describe no file or folder are passed over.
+// What the lines before say of the next one's path.
+type Context =
+  | none_yet
+  | folder(List<Text>)  // ls has named the folder that it's listing.
+  | label(List<Text>)   // Something else has a heading, and its paths may go down from there.
+  | unnamed_folder      // ls has gone on to another folder, and didn't say which.
+
+// Lines that describe no file or folder are passed over. It may be several commands' output.
 pub fn parse(contents: [u8]) -> Listing {
-  var items = List<Item>(), folder = List<Text>(), follows_blank = true
+  lines = contents.split('\n').map(line => line.strip_suffix("\r") else line)
+  var items = List<Item>(), context = Context.none_yet, heading_at = 0
   var is_all_find = true, is_all_tar = true
-  for raw_line in contents.split('\n') {
-    line = raw_line.strip_suffix("\r") else raw_line
+  for at, line in lines {
     words = words_in(line)
-    if follows_blank and line.strip_suffix(":") is some(path) and find_rights(words) is none {
-      folder = names_in(path)  // a heading of ls -R
-    } else if parse_line(line, words) is some(item) and item.names.last() != ".." {
-      items.push(Item { ..item, names: folder + item.names })
+    if heading(lines, at, words) is some(headed) {
+      context = headed
+      heading_at = at
+    } else if parse_line(line, words, context) is some(item) {
+      if item.names.last() != ".." { items.push(item) }
+    } else if context is :folder(_) and is_total(words) and at > heading_at + 1 {
+      context = :unnamed_folder
     }
 
-    follows_blank = line.is_empty()
     if not line.is_empty() {
       is_all_find = is_all_find and is_in_find_form(words)
       is_all_tar = is_all_tar and is_in_tar_form(words)
@@ -35,6 +44,34 @@ pub fn parse(contents: [u8]) -> Listing {
   // Only find and tar escape a line break in a name. Elsewhere a name can spell a line in any form,
   // so it takes every line to show which tool it was.
   Listing { items, can_be_forged: not (is_all_find or is_all_tar) }
+}
+
+// ls -R puts an empty line before a heading, but not before its first.
+fn heading(lines: [[u8]], at: Size, words: [Word]) -> Context? {
+  path = try lines[at].strip_suffix(":")
+  if find_rights(words) is not none { return none }
+
+  next = words_in(try lines.get(at + 1))
+  is_in_ls_form = find_rights(next) == 0 and next.get(1) is some(links) and is_number(links.text)
+  if is_total(next) or is_in_ls_form { return :folder(names_in(path)) }
+  if at == 0 or lines[at - 1].is_empty() { :label(names_in(path)) } else { none }
+}
+
+// ls begins a folder's lines with one such as "total 8", in the user's language.
+fn is_total(words: [Word]) -> Bool {
+  words is [word, size] and not is_number(word.text) and size.text[0].is_digit()
+}
+
+// Returns the parts of a line's whole path, if that's known.
+fn Context.locate(self, path: [u8]) -> List<Text>? {
+  // A folder's own lines have just a name, which ls -F may end with a slash.
+  is_name = not (path.strip_suffix("/") else path).has('/')
+  match self {
+    :label(above) => above + names_in(path)
+    :folder(above) if is_name => above + names_in(path)
+    :unnamed_folder if is_name => none
+    else => names_in(path)
+  }
 }
 
 // 1234 4 -rw-r--r-- 1 ann club 5 Jan 8 09:15 name. A device's size takes two words.
@@ -86,12 +123,12 @@ fn find_rights(words: [Word]) -> Size? {
   words.first_items(3).find_where(word => parse_rights(word.text) is not none)
 }
 
-fn parse_line(line: [u8], words: [Word]) -> Item? {
+fn parse_line(line: [u8], words: [Word], context: Context) -> Item? {
   at = find_rights(words) else {
     first = try words.first()
     bits = try mode.from_octal(first.text)
     return Item {
-      names: names_in(try line.slice(first.end + 1, line.size)),
+      names: try context.locate(try line.slice(first.end + 1, line.size)),
       mode: bits,
       is_folder: none,
     }
@@ -108,7 +145,7 @@ fn parse_line(line: [u8], words: [Word]) -> Item? {
   path = try line.slice(name_follows + 1, line.size)
   is_from_find = at == 2
   Item {
-    names: if is_from_tar or is_from_find { names_in(unescape(path)) } else { names_in(path) },
+    names: try context.locate(if is_from_tar or is_from_find { unescape(path) } else { path }),
     mode: try parse_rights(rights.text),
     is_folder: rights.text[0] == 'd',
   }

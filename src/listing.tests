@@ -85,6 +85,11 @@ test "an ls -lR that follows other text keeps its first folder" {
   expect read("Sat Jan  9 08:27:27 UTC 2027\n{bobs}") == ["0600 club/bob/diary"]
 }
 
+test "a title above an ls -l doesn't lose its lines" {
+  expect read("Monday:\n\ntotal 4\n-rw------- 1 bob club 7 Jan  8 09:15 diary")
+    == ["0600 Monday/diary"]
+}
+
 table Home | path: Str {
   ann      | "club/ann"
   bob      | "bob"

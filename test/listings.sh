@@ -15,18 +15,19 @@ modes > before
 
 ls -lR club > ls
 (cd club/ann && ls -laR --full-time) > ls_inside
+(date; for home in club/bob club/ann; do ls -ld $home; ls -lR $home; done) > ls_joined
 find "$PWD/club" -ls > find
 find club -exec stat -c '%a %n' {} + > stat
 tar -cf backup.tar club
 
-for listing in ls ls_inside find stat /dev/stdin; do
+for listing in ls ls_inside ls_joined find stat /dev/stdin; do
   sleep 0.7
   chmod -R 777 club/ann
   tar -tvf backup.tar | "$PROGRAM" club --around now --listing $listing > plan
   sh plan high
 
   # These can be forged, so the set-ID bit is left for us to give back.
-  case $listing in ls | ls_inside | stat)
+  case $listing in ls | ls_inside | ls_joined | stat)
     [ "$(stat -c %a club/ann/b)" = 777 ]
     sh plan doubtful
     [ "$(stat -c %a club/ann/b)" = 711 ]
