@@ -132,6 +132,27 @@ test "a file takes the twins of all its names, but for those that show the accid
   expect (step.former, step.grade) == (0o640, :high)
 }
 
+// cp -al changes the status of each file that it links to.
+fn Sample.rotated_at(self, time: Moment) -> Sample {
+  var rotated = copy self
+  for path in @walk(".").filter(path => not @entry(path).is_folder()) {
+    rotated.entry(path).changed = time
+  }
+
+  rotated
+}
+
+test "a private file stays so, though its backup was made just before or has been rotated" {
+  var before = samples.club()
+  before.entry("ann/notes/1.txt").mode = 0o600
+  var sample = copy before
+  sample.chmod(each("go-rwx", "600"), "ann", noon)
+  copied = each(before.copied_at(noon - 1s).rotated_at(noon + 1s), before.copied_at(noon - 2ms))
+  steps = survey(sample, [copied]).steps
+  expect steps.get("ann/notes/1.txt")?.former == 0o600
+  expect steps.get("ann/notes/2.txt").map(step => (step.former, step.grade)) == (0o644, :high)
+}
+
 // The rest of these tests draw their backups.
 
 table Spot | path: Str {
