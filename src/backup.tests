@@ -294,3 +294,60 @@ test "whatever a backup has, and whenever it was made, the plan keeps to what mu
     }
   }
 }
+
+table Mistake | spelling: Str {
+  open_up     | "777"
+  let_write   | "go+w"
+  show        | "a+rX"
+  for_group   | "770"
+  lock        | "600"
+  own         | "700"
+  hide        | "go-rwx"
+  shut_out    | "o-rwx"
+}
+
+table Umask | rights: Mode {
+  owner     | 0o700
+  group     | 0o750
+  team      | 0o770
+}
+
+// Returns the club, with some parts of it closed to some people.
+fn club_with(closed: [(Spot, Umask)]) -> Sample {
+  var sample = samples.club()
+  for (spot, umask) in closed.first_items(3) {
+    for path in sample.walk(spot.path) { sample.entry(path).mode &= umask.rights }
+  }
+
+  sample
+}
+
+test "whatever a good backup's times, no step gives anyone a right that its twin didn't" (
+  closed: List<(Spot, Umask)>,
+  mistake: Mistake,
+  is_given: Bool,
+  made: When,
+  rotated: When?,
+) {
+  set_time_limit(120s)
+  before = club_with(closed)
+  var sample = copy before, copied = before.copied_at(noon - made.lead)
+  sample.chmod(mistake.spelling, "ann", noon)
+  if rotated is some(time) { copied = copied.rotated_at(noon - time.lead) }
+
+  // If the command altered nothing, an archive that was unpacked since is just a later copy.
+  is_altered = sample.walk(".").any(path => sample.entry(path).mode != before.entry(path).mode)
+  if not is_altered and made.lead < 0s { return }
+
+  result = survey(
+    sample,
+    [copied],
+    if is_given { mistake.spelling } else { "" },
+  ) catch accident.NotFound(_) {
+    return
+  }
+
+  for path, step in result.steps {
+    expect (path, step.former & ~before.entry(path).mode & 0o077) == (path, 0)
+  }
+}
