@@ -26,6 +26,7 @@
 11. No step for what's stated to be private gives the group or others any right, if a mode that shuts
     them out fits.
 12. Statements never change which accident is found, its command, or which entries were hit.
+13. What's private in a good backup stays private, within the limits that README.md gives.
 
 ## Other rules
 - A burst is a run of status changes with no pause over 0.5 s. It goes on across a stall of up to
@@ -143,6 +144,9 @@
   unpacked since: no twin changed before the accident ended, and some have other modes than it left.
 - No late twin is learned from if all the twins of what was hit have today's modes. Nor is a twin that's
   a hard link to its entry, if that has changed since the accident began.
+- A late twin that isn't learned from is distrusted: if it has its entry's present mode, the step adds no
+  right to that, whatever is listed or stated, and is doubtful if it would have. But a hard link is just
+  ignored. So is a backup that's all newer than the accident, and has today's modes for all that was hit.
 - The count beside a backup is of all the twins, whether or not they're learned from.
 - All of a backup's folders are listed, which may update their access times. Its files aren't opened.
 - A backup that lies inside the tree is surveyed as a part of the tree too.

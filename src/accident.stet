@@ -1,5 +1,5 @@
 // Picks out the burst of status changes that was the accident, and works out its command.
-import ./backup { Backup }
+import ./backup { Backup, Twins }
 import ./bursts { Burst }
 import ./bystanders
 import ./change { Change }
@@ -9,7 +9,6 @@ import ./inverse { Inverse }
 import ./placement { Placed }
 import ./suspicion { bears_mark, share_that_fits }
 import ./tree { Id, Tree }
-import ./mode { Mode }
 
 // What the user remembers, or has kept.
 pub data Clues {
@@ -92,15 +91,10 @@ pub fn find(seen: Tree, clues: Clues) -> Accident {
 
 // Returns what each backup has from before the suspects. It mustn't vouch for the modes that were
 // left by an earlier one of the `others` either, since that may be a part of the accident.
-fn twins_before(
-  seen: Tree,
-  clues: Clues,
-  suspects: [Burst],
-  others: [Burst],
-) -> List<Map<Id, List<Mode>>> {
+fn twins_before(seen: Tree, clues: Clues, suspects: [Burst], others: [Burst]) -> List<Twins> {
   clues.backups.map(each => {
     earlier = others.filter(burst => burst.start < suspects[0].start)
-    each.modes_before(earlier + suspects, seen)
+    each.twins_before(earlier + suspects, seen)
   })
 }
 

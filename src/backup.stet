@@ -80,35 +80,57 @@ fn Backup.bearing_on(self, burst: Burst, seen: Tree) -> Bearing {
   if burst.ids.any(id => @twins.has(id)) { :repeats } else { :mixed }
 }
 
-// Whether it may just be showing what a burst did, which began before its entry's last change.
-fn Twin.echoes(self, entry: Entry, start: Moment, bearing: Bearing) -> Bool {
+pub type Standing =
+  | believed
+  | distrusted  // It may show the accident, or be a good twin of what the accident left alone.
+  | ignored     // It can only be showing its entry as it is now.
+
+// `burst` began before its entry's last change.
+fn Backup.standing(self, twin: Twin, entry: Entry, burst: Burst, bearing: Bearing) -> Standing {
+  if twin.is_itself or (bearing is :repeats and @oldest > burst.start) { return :ignored }
+
   // The command may have gone through the backup on its way to the tree.
-  is_late = start - @settled <= bursts.longest_pause
-  @is_itself or match bearing {
+  is_late = burst.start - twin.settled <= bursts.longest_pause
+  may_show_it = match bearing {
     :repeats => is_late
     :unpacked => false
-    :mixed => is_late and @mode == entry.mode
+    :mixed => is_late and twin.mode == entry.mode
   }
+
+  if may_show_it { :distrusted } else { :believed }
 }
 
-// Returns the entries whose twins may just be showing what the suspects did. Those are in order of
-// time, and an entry is judged by the last to begin before it changed.
-pub fn Backup.echoed(self, suspects: [Burst], seen: Tree) -> List<Id> {
+// Returns the standing of each twin that isn't believed. The suspects are in order of time, and an
+// entry is judged by the last to begin before it changed.
+pub fn Backup.doubted(self, suspects: [Burst], seen: Tree) -> Map<Id, Standing> {
   bearings = suspects.map(burst => @bearing_on(burst, seen))
-  @twins.filter_map((id, twin) => {
+  Map.of_pairs(@twins.filter_map((id, twin) => {
     entry = seen.entries[id]
     at = try Size.of(suspects.partition_point(burst => burst.start <= entry.changed) - 1)
-    if twin.echoes(entry, suspects[at].start, bearings[at]) { id } else { none }
-  })
+    standing = @standing(twin, entry, suspects[at], bearings[at])
+    if standing is :believed { none } else { (id, standing) }
+  }))
 }
 
-// Returns the modes of the other twins, as a listing would give them.
-pub fn Backup.modes_before(self, suspects: [Burst], seen: Tree) -> Map<Id, List<Mode>> {
-  echoed = Set.of(@echoed(suspects, seen))
-  var modes = Map<Id, List<Mode>>()
+// The twins' modes, as a listing would give them.
+pub data Twins {
+  believed: Map<Id, List<Mode>>,
+  distrusted: Map<Id, List<Mode>>,  // only those that have their entries' present modes
+}
+
+pub fn Backup.twins_before(self, suspects: [Burst], seen: Tree) -> Twins {
+  doubted = @doubted(suspects, seen)
+  var believed = Map<Id, List<Mode>>(), distrusted = Map<Id, List<Mode>>()
   for id, twin in @twins {
-    if not echoed.has(id) { modes[id] = [twin.mode] }
+    match doubted.get(id) else :believed {
+      :believed => believed[id] = [twin.mode]
+      :distrusted if twin.mode == seen.entries[id].mode => distrusted[id] = [twin.mode]
+      else => {}
+    }
   }
 
-  placement.for_all_names(modes, seen)
+  Twins {
+    believed: placement.for_all_names(believed, seen),
+    distrusted: placement.for_all_names(distrusted, seen),
+  }
 }

@@ -1,4 +1,5 @@
 // Puts together all that's known about an entry's former mode.
+import ./backup { Twins }
 import ./bursts { Burst }
 import ./mode { Mode }
 import ./placement { Placed }
@@ -22,6 +23,7 @@ pub type Evidence {
   pub readonly is_untouched: List<Bool>,  // for each entry, whether we learn from its mode
   relatives: Relatives,
   testimonies: List<Testimony>,
+  distrusted: Set<Id>,     // the entries whose present modes are in twins that we can't rely on
   denied_set_id: Set<Id>,  // the files whose listed set-ID bits were dropped
   set_id_lines: Map<Id, List<SetIdLine>>,
 }
@@ -32,7 +34,7 @@ pub fn Evidence.new(
   listings: [Placed],
   suspects: [Burst],
   take is_untouched: List<Bool>,
-  take backups: List<Map<Id, List<Mode>>> = [],
+  take backups: List<Twins> = [],
 ) -> Evidence {
   claim result.is_untouched == old is_untouched
 
@@ -50,9 +52,11 @@ pub fn Evidence.new(
     Testimony { source: :listing, modes, can_be_forged: listing.can_be_forged, trust }
   })
 
-  for modes in take backups {
+  distrusted = Set.of(backups.flat_map(twins => twins.distrusted.keys()))
+  for twins in take backups {
     invariant has_safe_listing or testimonies.all(each => each.can_be_forged)
 
+    modes = take twins.believed
     trust = trust_in(modes, seen, is_untouched)
     testimonies.push(Testimony { source: :backup, modes, can_be_forged: true, trust })
   }
@@ -91,6 +95,7 @@ pub fn Evidence.new(
   Evidence {
     relatives: Relatives(seen, id => is_untouched[id]),
     testimonies,
+    distrusted,
     denied_set_id,
     set_id_lines,
     is_untouched,
@@ -160,6 +165,9 @@ fn trust_in(modes: Map<Id, List<Mode>>, seen: Tree, is_untouched: [Bool]) -> F64
 pub fn Evidence.listed(self, id: Id) -> List<Mode> {
   @testimonies.flat_map(testimony => copy testimony.modes.get(id) else [])
 }
+
+// Whether a twin has the entry's present mode, but may just be showing the accident.
+pub fn Evidence.has_distrusted_twin(self, id: Id) -> Bool { @distrusted.has(id) }
 
 pub fn Evidence.set_id_lines_for(self, id: Id) -> List<SetIdLine> {
   copy @set_id_lines.get(id) else []

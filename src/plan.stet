@@ -35,6 +35,7 @@ pub type Doubt =
   | misfit_statement(Rule)
   | listed_as_open(Source, Mode)  // It's stated to be private, but a listing has this mode.
   | disputed_umask(Mode)  // Untouched siblings have this mode, though a stated umask covers them.
+  | distrusted_twin(Mode)  // A twin has this mode, which is today's, but it may show the accident.
 
 pub data Step {
   id: Id,
@@ -89,6 +90,13 @@ pub fn make(
 
   claim every step in result {
     if told.about(seen, step.id).is_private {
+      shuts_others_out(step.former, seen.entries[step.id], found.inference.change)
+    }
+  }
+
+  // What's private now, and may have been so all along, stays private.
+  claim every step in result {
+    if found.evidence.has_distrusted_twin(step.id) and (seen.entries[step.id].mode & 0o077) == 0 {
       shuts_others_out(step.former, seen.entries[step.id], found.inference.change)
     }
   }
@@ -176,7 +184,13 @@ fn step_for(
   supported = inverse.candidates(opinion.votes, entry.mode, entry.is_folder())
   heard = Ruling(said, entry, opinion, inverse.change, supported)
   doubts = doubts_about(entry, opinion, heard, found.inference, has_changed_since)
-  propose(id, entry, opinion, inverse.change, heard, doubts)
+  restraint: Doubt? = if found.evidence.has_distrusted_twin(id) {
+    :distrusted_twin(entry.mode)
+  } else {
+    none
+  }
+
+  propose(id, entry, opinion, inverse.change, heard, doubts, restraint)
 }
 
 // If another mode was in the running, the step is marked, and that mode isn't the more private.
@@ -294,6 +308,8 @@ fn withheld_bits(entry: Entry, lines: [SetIdLine], command: Change) -> Mode {
   mode.set_id_bits & ~vouched & (~entry.mode | (doubted & command.apply(0, false)))
 }
 
+// A `restraint` is a reason to think that the entry's mode never changed. It's no evidence for any
+// right that the entry has now, but it keeps the step from adding one.
 fn propose(
   id: Id,
   entry: Entry,
@@ -301,6 +317,7 @@ fn propose(
   command: Change,
   heard: Ruling,
   take doubts: List<Doubt>,
+  restraint: Doubt?,
 ) -> Step {
   proved require all_lead_to(entry, command, heard.supported)
   claim result.id == id
@@ -321,6 +338,9 @@ fn propose(
   claim is_vouched_for(result.former, entry, opinion.set_id_lines)
   claim keeps_secret(result.former, entry, command)
   claim if heard.rules.has(:private) { shuts_others_out(result.former, entry, command) }
+  claim if restraint is not none and (entry.mode & 0o077) == 0 {
+    shuts_others_out(result.former, entry, command)
+  }
 
   suggested = doubts.filter_map(doubt => doubt.suggested_mode(entry)) + heard.attested
   withheld = withheld_bits(entry, opinion.set_id_lines, command)
@@ -336,7 +356,13 @@ fn propose(
   prove mode.is_within(chosen.mode & ~withheld, chosen.mode)
   prove (chosen.mode & ~withheld) == chosen.mode
 
-  former = guarded(chosen.mode, entry, command, is_private: heard.rules.has(:private))
+  var allowed = chosen.mode
+  if restraint is some(reason) {
+    allowed = restrained(chosen.mode, entry, command)
+    if allowed != chosen.mode { doubts.push(reason) }
+  }
+
+  former = guarded(allowed, entry, command, is_private: heard.rules.has(:private))
   prove entry.is_folder() or (former & withheld) == 0
   prove (former & ~withheld) == former
 
@@ -361,6 +387,20 @@ fn propose(
     overruled: heard.rules.filter(rule => not rule.allows(former, withheld)),
     witness,
   }
+}
+
+// Takes away the rights that the entry doesn't have now, if what's left fits the command.
+fn restrained(chosen: Mode, entry: Entry, command: Change) -> Mode {
+  proved require command.apply(chosen, entry.is_folder()) == entry.mode
+  claim command.apply(result, entry.is_folder()) == entry.mode
+  claim if (entry.mode & 0o077) == 0 { shuts_others_out(result, entry, command) }
+  claim (result & ~chosen & 0o077) == 0
+  claim entry.is_folder() or (result & ~chosen & mode.set_id_bits) == 0
+  claim mode.exposure(result, entry.is_folder()) <= mode.exposure(chosen, entry.is_folder())
+
+  narrowed: Mode = chosen & (entry.mode | 0o7000)
+  if command.apply(narrowed, entry.is_folder()) == entry.mode { return narrowed }
+  if (entry.mode & 0o077) == 0 { made_private(chosen, entry, command) } else { chosen }
 }
 
 // A secret's nature, or a `private`, outranks the evidence, however that was weighed.
@@ -470,7 +510,8 @@ fn Doubt.suggested_mode(self, entry: Entry) -> Mode? {
       | :forgeable_listing(_)
       | :twin_set_id(_)
       | :stated_set_id(_)
-      | :misfit_statement(_) => none
+      | :misfit_statement(_)
+      | :distrusted_twin(_) => none
   }
 }
 

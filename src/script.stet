@@ -103,6 +103,7 @@ fn describe_doubt(doubt: Doubt) -> Text {
     :stated_set_id(stated) => "{octal(stated)} is stated, but a statement can't give a set-ID bit"
     :listed_as_open(source, listed) => "{source.phrase} has {octal(listed)}"
     :disputed_umask(theirs) => "untouched siblings have {octal(theirs)}"
+    :distrusted_twin(twin) => "a backup has {octal(twin)}, though it may show the accident"
     :misfit_statement(rule) => "{describe_rule(rule)} doesn't fit the command"
   }
 }

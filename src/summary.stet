@@ -1,7 +1,7 @@
 // Tells the story of the accident, for the top of the plan.
 import zone { Zone }
 import ./accident { Accident, NotFound }
-import ./backup { Backup }
+import ./backup { Backup, Standing }
 import ./bursts { Burst, Pause }
 import ./known { Known }
 import ./mode
@@ -140,11 +140,16 @@ pub fn describe_listing(seen: Tree, found: Accident, listing: Placed) -> Text {
 
 pub fn of_backup(seen: Tree, found: Accident, copied: Backup) -> List<Text> {
   var lines: List<Text> = ["{quote(copied.name)} has twins of {entries(copied.size())}"]
-  echoed = copied.echoed([found.hit], seen).size
-  if echoed > 0 {
+  doubted = copied.doubted([found.hit], seen)
+  for standing in [Standing.ignored, :distrusted] {
+    count = doubted.count((_, its) => its == standing)
+    if count == 0 { continue }
     lines.push(
-      "  ignored {echoed.with_noun("twin", "twins")} that may have been hit too, or made after the accident"
+      "  {standing.name} {count.with_noun("twin", "twins")} that may have been hit too, or made after the accident"
     )
+    if standing is :distrusted {
+      lines.push("  those are ignored, except that no step gives a right that they lack")
+    }
   }
 
   for gap in copied.gaps {
