@@ -153,6 +153,25 @@ test "a private file stays so, though its backup was made just before or has bee
   expect steps.get("ann/notes/2.txt").map(step => (step.former, step.grade)) == (0o644, :high)
 }
 
+test "a backup that shows the accident isn't believed for having one mode that differs" {
+  var sample = samples.club(), hit = sample.copied_at(noon - 1s)
+  sample.entry("ann/notes/2.txt").mode = 0o640
+  sample.chmod("go+w", ".", noon)
+  hit.chmod("go+w", ".", noon + 45ms)
+  var later = sample.copied_at(noon + 1s)
+  later.entry(each(".", "ann/.ssh/id_rsa")).mode = 0o700
+  steps = survey(sample, [each(hit, later)]).steps
+  expect steps.size == sample.walk(".").size
+  expect steps.filter_map((path, step) => if (step.former & 0o022) != 0 { path } else { none })
+    == []
+}
+
+test "nor does one hide the accident, if the command went through it some time before" {
+  var copied = samples.club().copied_at(noon - 24h)
+  copied.chmod("777", "ann", noon - each(1s, 15s, 50m))
+  expect survey(club_after("777"), [copied]).restores(samples.club())
+}
+
 // The rest of these tests draw their backups.
 
 table Spot | path: Str {
