@@ -370,3 +370,50 @@ test "whatever a good backup's times, no step gives anyone a right that its twin
     expect (path, step.former & ~before.entry(path).mode & 0o077) == (path, 0)
   }
 }
+
+table Lag     | time: Duration {
+  long_before | -30m
+  before      | -1s
+  just_before | -100ms
+  just_after  | 50ms
+  after       | 1s
+  long_after  | 1h
+}
+
+// How a backup came to show the accident.
+type Spoiling = hit_too(Lag) | copied_since
+
+// `drift` is what changed in the tree between the copy and the accident, and `mended` is a twin
+// that was given its old mode back by hand.
+test "however a backup came to show the accident, no step keeps a right that the accident gave" (
+  mistake: Mistake,
+  is_whole_tree: Bool,
+  spoiling: Spoiling,
+  drift: (Spot, Umask)?,
+  mended: Spot?,
+) {
+  set_time_limit(120s)
+  before =
+    club_with(if drift is some(its) and not its.0.path.ends_with("ann") { [its] } else { [] })
+  operand = if is_whole_tree { "." } else { "ann" }
+  var sample = copy before, copied = samples.club().copied_at(noon - 24h)
+  sample.chmod(mistake.spelling, operand, noon)
+  match spoiling {
+    :hit_too(lag) => copied.chmod(mistake.spelling, operand, noon + lag.time)
+    :copied_since => copied = sample.copied_at(noon + 1s)
+  }
+
+  if mended is some(spot) { copied.entry(spot.path).mode = before.entry(spot.path).mode }
+
+  unaided = survey(sample, []) catch accident.NotFound(_) { return }
+  given_by_it = unaided.steps.filter_map((path, step) => {
+    rights = sample.entry(path).mode & ~before.entry(path).mode & ~step.former & 0o077
+    if rights == 0 { none } else { (path, rights) }
+  })
+
+  if given_by_it.is_empty() { return }
+  steps = survey(sample, [copied]).steps
+  for (path, rights) in given_by_it {
+    expect (path, steps.get(path).map(step => step.former & rights)) == (path, 0)
+  }
+}
