@@ -1,13 +1,9 @@
 # Notes
 
 ## Open questions about the spec
-- **What of a twin that may show the accident?** The ticket has a twin count as a listed mode, but a backup
-  may have been made since, been hit too, or share its files with the tree, as after `cp -al`. Rule 7
-  outranks it there, so we don't learn from such a twin, and the plan's comment counts them. See below.
-- **Should an archive be believed if it was being made during the accident?** Once it's unpacked, its
-  times don't say which part came after. We believe it throughout, as we do a listing, so that a folder
-  that was open on purpose stays so. Its later part then gets high steps that change nothing.
-  So does a backup that the command went through, and left over 0.5 s before it got to the tree.
+- **Should the survey look above the tree's top?** The rule on renaming (9) has no exception, but the
+  survey may read only what it's given. So it can't see that a folder above the top was renamed, or that
+  the top itself was, before the command got to the file. README.md gives that as a limit.
 
 ## Rules that must always hold
 1. The survey changes nothing, in the tree or in a backup. It writes a plan, and applies none of it.
@@ -26,7 +22,8 @@
 11. No step for what's stated to be private gives the group or others any right, if a mode that shuts
     them out fits.
 12. Statements never change which accident is found, its command, or which entries were hit.
-13. What's private in a good backup stays private, within the limits that README.md gives.
+13. What's private in a good backup stays private, and a bad backup keeps nothing open, within the limits
+    that README.md gives. A twin that may show the accident is never a reason to open an entry.
 
 ## Other rules
 - A burst is a run of status changes with no pause over 0.5 s. It goes on across a stall of up to
@@ -140,13 +137,14 @@
   file's names.
 - A twin is late if its status changed after the accident began, or in a run of the backup's changes
   that led up to it with no pause over 0.5 s, as when the command went through the backup first.
-- A late twin that has its entry's present mode isn't learned from, unless the backup seems to have been
-  unpacked since: no twin changed before the accident ended, and some have other modes than it left.
-- No late twin is learned from if all the twins of what was hit have today's modes. Nor is a twin that's
-  a hard link to its entry, if that has changed since the accident began.
-- A late twin that isn't learned from is distrusted: if it has its entry's present mode, the step adds no
-  right to that, whatever is listed or stated, and is doubtful if it would have. But a hard link is just
-  ignored. So is a backup that's all newer than the accident, and has today's modes for all that was hit.
+- So is a twin in a run that ended in the hour before, if that run looks like the command's work. It does
+  if, of its twins of what was hit, some have a mode that the command leaves, with a right for the group
+  or others that untouched relatives don't suggest, and no more than that have one that it would alter.
+- A late twin is distrusted if it has its entry's present mode, or another that the command leaves. It
+  isn't learned from. If it has the present mode, the step adds no right to that, whatever is listed or
+  stated, and is doubtful if it would have.
+- A twin that's a hard link to its entry is just ignored, if that has changed since the accident began.
+  So is a backup that's all newer than the accident, and has today's modes for all that was hit.
 - The count beside a backup is of all the twins, whether or not they're learned from.
 - All of a backup's folders are listed, which may update their access times. Its files aren't opened.
 - A backup that lies inside the tree is surveyed as a part of the tree too.

@@ -100,11 +100,21 @@ The plan's comment names each backup, with its number of twins and any part that
 doesn't affect the exit code. It's bad input if FOLDER isn't a folder that can be read, or if nothing
 below the tree's top has a twin there.
 
-The comment also counts the twins that were ignored because they may show the accident: the backup was
-made after it, or was hit too, or shares its files with the tree, as after `cp -al`. Two cases can't be
-told from a good backup, and give high steps that change nothing, or hide the accident. One is an
-archive that was being made during the accident. The other is a backup that the command went through,
-if it then took over half a second to get to the tree.
+A twin may show the accident, if the backup was hit too or was made after it. So a twin is distrusted if
+it has a mode that the command leaves, and its status changed around the accident or since. It's then no
+reason to open its entry, or to leave it open, but it can keep it private, in a doubtful step. The comment
+counts those twins. It also counts the ones that were just ignored: hard links to their entries, as after
+`cp -al`, and a backup that's all newer than the accident and has today's modes for all that was hit.
+
+The disk can't always tell a good backup from a bad one, so there are limits:
+- If a backup was made just before the accident, or was rotated or unpacked since, an entry that was open
+  on purpose is planned from the other evidence, and may be closed.
+- After a command that closes things, a bad backup keeps them closed. Survey again without it.
+- A backup that the command went through well before the tree is known only by being too open. It's
+  believed if that was over an hour before, if the command only closed things, or if most of what changed
+  there along with it has modes from before. That gives high steps that change nothing, or no plan.
+- If the command altered nothing that has a twin, an archive that was unpacked since is taken for a later
+  copy, and keeps nothing private.
 
 ## Asking the owners
 When a whole home was hit, the plan can only copy other people's habits. So survey, show the owners
@@ -170,8 +180,8 @@ Which entries are planned. Finding the accident, and the changes that are like i
 Which mode is proposed. These rules start from the evidence as the survey has it. Gathering it is only
 tested: reading and placing listings and statements, finding twins, counting siblings, recognizing
 secrets, and marking a listing as safe from forgery. So is setting evidence aside: a listing or a twin
-that may show the accident, and the listed set-ID bits of a file that has changed. No rule holds for what
-was set aside, so a step may be more open than a twin that was ignored, and not be doubtful.
+that may show the accident, and the listed set-ID bits of a file that has changed or may have been renamed. No rule
+holds for what was ignored, so a step may be more open than such a twin, and not be doubtful.
 - Each proposed former mode fits. That our model of a change agrees with GNU chmod is only tested, on
   every mode, for 14 commands.
 - If a listing, a twin or a stated `mode` gives an entry a mode that fits, its step proposes that mode,
@@ -180,6 +190,8 @@ was set aside, so a step may be more open than a twin that was ignored, and not 
   That doesn't hold under a `private`, or under a `umask` that covers the entry but not its siblings.
 - A step for what's stated to be private gives the group or others a right only if no mode that shuts
   them out fits. Following a `umask` is only tested.
+- The same goes for an entry that gives them no right now, and has a distrusted twin with that mode. That
+  such a twin keeps any other right from being added is only tested.
 - A step lets everyone read or write a secret only if the same mode without those rights doesn't fit.
   It may still let the group do so.
 - A step gives a file a set-ID bit that it doesn't have now only if evidence that's marked as safe from

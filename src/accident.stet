@@ -1,5 +1,5 @@
 // Picks out the burst of status changes that was the accident, and works out its command.
-import ./backup { Backup, Twins }
+import ./backup { Backup, Case, Twins }
 import ./bursts { Burst }
 import ./bystanders
 import ./change { Change }
@@ -44,9 +44,6 @@ pub data NotFound { others: List<Burst> }
 // A slow disk can hold a command up for this long.
 const longest_stall = 10s
 
-// A command that was suspended or run in a loop may have begun this long before the time given.
-const lookback = 1h
-
 pub fn find(seen: Tree, clues: Clues) -> Accident {
   // Some of what it hit was changed within the time that the user gave.
   claim if succeeds {
@@ -63,9 +60,14 @@ pub fn find(seen: Tree, clues: Clues) -> Accident {
   latest = near.last() else fail NotFound { others: [] }
 
   // Any of these could be the accident or a part of it, so for now none is trusted as a relative.
-  recent = all.filter(burst => distance(burst, clues) <= clues.within + lookback)
+  recent = all.filter(burst => distance(burst, clues) <= clues.within + bursts.lookback)
   is_trusted = suspicion.find_untouched(seen, latest.start, near + recent)
-  twins = twins_before(seen, clues, near, recent)
+  twins = twins_before(
+    seen,
+    clues,
+    Case { suspects: near, command: clues.command, is_untouched: is_trusted },
+    recent,
+  )
   known = Evidence(seen, clues.listings, near, is_trusted, twins)
 
   readings = read_bursts(seen, near, known, clues)
@@ -91,10 +93,10 @@ pub fn find(seen: Tree, clues: Clues) -> Accident {
 
 // Returns what each backup has from before the suspects. It mustn't vouch for the modes that were
 // left by an earlier one of the `others` either, since that may be a part of the accident.
-fn twins_before(seen: Tree, clues: Clues, suspects: [Burst], others: [Burst]) -> List<Twins> {
+fn twins_before(seen: Tree, clues: Clues, case: Case, others: [Burst]) -> List<Twins> {
   clues.backups.map(each => {
-    earlier = others.filter(burst => burst.start < suspects[0].start)
-    each.twins_before(earlier + suspects, seen)
+    suspects = others.filter(burst => burst.start < case.suspects[0].start) + case.suspects
+    each.twins_before(Case { ..case, suspects }, seen)
   })
 }
 
@@ -226,8 +228,9 @@ fn examine(
   rough = try work_of(seen, reading.burst.ids, first_guess, first_known)
   listings = clues.listings.filter(listing => not listing.echoes(rough, seen))
   suspects = [copy reading.whole] + alike
-  twins = twins_before(seen, clues, [rough], alike)
   is_untouched = suspicion.find_untouched(seen, rough.start, suspects)
+  twins =
+    twins_before(seen, clues, Case { suspects: [rough], command: first_guess, is_untouched }, alike)
   known = Evidence(seen, listings, [rough], is_untouched, twins)
   during = reading.burst.ids.filter(id => seen.entries[id].changed >= rough.start)
 

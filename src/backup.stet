@@ -1,8 +1,10 @@
 // Finds each entry's twin in a copy of the tree, and decides which twins are from before the
 // accident.
 import ./bursts { Burst }
+import ./change { Change }
 import ./mode { Mode }
 import ./placement
+import ./relatives { Relatives }
 import ./scan { Gap, Scan }
 import ./tree { Entry, Id, Tree }
 
@@ -65,19 +67,61 @@ fn counterparts(copied: Tree, seen: Tree) -> List<Id?> {
 // Returns how many entries have a twin, counting the top.
 pub fn Backup.size(self) -> Int { @twins.size }
 
-// What a backup as a whole shows of a burst. Its times alone don't tell whether it's from before,
-// since it may be an old archive that was unpacked just now.
-type Bearing =
-  | repeats   // It has the burst's entries just as they are now.
-  | unpacked  // It's all newer than the burst, but it has other modes.
-  | mixed     // Any part of it may have been made or hit since.
+// What a backup may be showing, in place of the former modes.
+pub data Case {
+  suspects: [Burst],  // in order of time
+  command: Change?,   // none while it's unknown
+  is_untouched: [Bool],
+}
 
-fn Backup.bearing_on(self, burst: Burst, seen: Tree) -> Bearing {
-  if burst.ids.any(id => @twins.get(id) is some(twin) and twin.mode != seen.entries[id].mode) {
-    return if @oldest >= burst.end { :unpacked } else { :mixed }
+// A twin whose mode the command would have altered is from before it, whatever its times. With no
+// command there's only its entry to go by, unless that has changed again.
+fn Case.could_leave(self, twin: Twin, entry: Entry, burst: Burst) -> Bool {
+  if twin.mode == entry.mode { return true }
+  command = @command else return entry.changed > burst.end
+  command.apply(twin.mode, entry.is_folder()) == twin.mode
+}
+
+// The command may have gone through the backup on its way to the tree.
+fn Twin.is_late_for(self, burst: Burst) -> Bool { burst.start - @settled <= bursts.longest_pause }
+
+// It may have paused between them too. Returns the ends of the earlier runs of status changes that
+// look like its work: no fewer of their twins are too open, than are clearly from before it.
+fn Backup.earlier_visits(self, case: Case, seen: Tree) -> Set<Moment> {
+  var repeated = List<(Id, Twin)>(), good = Map<Moment, Int>()
+  for burst in case.suspects {
+    for id in burst.ids {
+      twin = @twins.get(id) else continue
+      if twin.is_late_for(burst) or burst.start - twin.settled > bursts.lookback { continue }
+      if case.could_leave(twin, seen.entries[id], burst) {
+        repeated.push((id, twin))
+      } else {
+        good.increment(twin.settled)
+      }
+    }
   }
 
-  if burst.ids.any(id => @twins.has(id)) { :repeats } else { :mixed }
+  if repeated.is_empty() { return Set() }
+
+  others = Relatives(seen, id => case.is_untouched[id])
+  var too_open = Map<Moment, Int>()
+  for (id, twin) in repeated {
+    usual = others.belief(seen, id).votes.favorite() else panic("there's always custom")
+    if (twin.mode & ~usual & 0o077) != 0 { too_open.increment(twin.settled) }
+  }
+
+  Set.of(too_open.filter_map((end, count) => if count >= (good.get(end) else 0) {
+    end
+  } else {
+    none
+  }))
+}
+
+// Its times alone don't say so, since it may be an old archive that was unpacked just now.
+fn Backup.is_copy_from_after(self, burst: Burst, seen: Tree) -> Bool {
+  @oldest > burst.start
+    and burst.ids.any(id => @twins.has(id))
+    and not burst.ids.any(id => @twins.get(id) is some(twin) and twin.mode != seen.entries[id].mode)
 }
 
 pub type Standing =
@@ -85,30 +129,19 @@ pub type Standing =
   | distrusted  // It may show the accident, or be a good twin of what the accident left alone.
   | ignored     // It can only be showing its entry as it is now.
 
-// `burst` began before its entry's last change.
-fn Backup.standing(self, twin: Twin, entry: Entry, burst: Burst, bearing: Bearing) -> Standing {
-  if twin.is_itself or (bearing is :repeats and @oldest > burst.start) { return :ignored }
-
-  // The command may have gone through the backup on its way to the tree.
-  is_late = burst.start - twin.settled <= bursts.longest_pause
-  may_show_it = match bearing {
-    :repeats => is_late
-    :unpacked => false
-    :mixed => is_late and twin.mode == entry.mode
-  }
-
-  if may_show_it { :distrusted } else { :believed }
-}
-
-// Returns the standing of each twin that isn't believed. The suspects are in order of time, and an
-// entry is judged by the last to begin before it changed.
-pub fn Backup.doubted(self, suspects: [Burst], seen: Tree) -> Map<Id, Standing> {
-  bearings = suspects.map(burst => @bearing_on(burst, seen))
+// Returns the standing of each twin that isn't believed. An entry is judged by the last suspect to
+// begin before it changed.
+pub fn Backup.doubted(self, case: Case, seen: Tree) -> Map<Id, Standing> {
+  is_copy = case.suspects.map(burst => @is_copy_from_after(burst, seen))
+  visits = @earlier_visits(case, seen)
   Map.of_pairs(@twins.filter_map((id, twin) => {
     entry = seen.entries[id]
-    at = try Size.of(suspects.partition_point(burst => burst.start <= entry.changed) - 1)
-    standing = @standing(twin, entry, suspects[at], bearings[at])
-    if standing is :believed { none } else { (id, standing) }
+    at = try Size.of(case.suspects.partition_point(burst => burst.start <= entry.changed) - 1)
+    if twin.is_itself or is_copy[at] { return (id, Standing.ignored) }
+
+    burst = case.suspects[at]
+    is_late = twin.is_late_for(burst) or visits.has(twin.settled)
+    if is_late and case.could_leave(twin, entry, burst) { (id, Standing.distrusted) } else { none }
   }))
 }
 
@@ -118,8 +151,8 @@ pub data Twins {
   distrusted: Map<Id, List<Mode>>,  // only those that have their entries' present modes
 }
 
-pub fn Backup.twins_before(self, suspects: [Burst], seen: Tree) -> Twins {
-  doubted = @doubted(suspects, seen)
+pub fn Backup.twins_before(self, case: Case, seen: Tree) -> Twins {
+  doubted = @doubted(case, seen)
   var believed = Map<Id, List<Mode>>(), distrusted = Map<Id, List<Mode>>()
   for id, twin in @twins {
     match doubted.get(id) else :believed {

@@ -13,6 +13,9 @@ const settling_time = 100ms
 // A longer pause ends a burst.
 pub const longest_pause = 500ms
 
+// A command that was suspended or run in a loop may have begun this much earlier than it seems.
+pub const lookback = 1h
+
 // A command takes no longer than this to go on to its next operand, unless it's slow throughout.
 const shortest_patience = 50ms
 

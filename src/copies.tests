@@ -213,7 +213,7 @@ test "a twin that doesn't fit the command only makes a doubt" with scenarios {
 }
 
 // A script that was 777 on purpose can't be told from what the accident left by its twin alone.
-test "a backup that was unpacked since is believed, even where it has today's mode" with scenarios {
+test "a backup that was unpacked since is believed, but where it has today's mode" with scenarios {
   in_club(() => {
     chmod("ann/run", 0o777)
     copy_tree("club", "monday")
@@ -221,8 +221,15 @@ test "a backup that was unpacked since is believed, even where it has today's mo
     scenarios.wait(each(0s, 1m))
     copy_tree("monday", "out/club")
     result = survey("--backup out/club")
-    expect steps_in(result) == steps_in(survey()) and verdict(result, "ann/run") == "high 0777"
-    expect backups_in(result) == ["'out/club' has twins of 40 entries"]
+    var expected = steps_in(survey())
+    expect verdict(survey(), "ann/run") == "high 0777"
+    expected["ann/run"] = steps_in(survey("")).get("ann/run") else panic("no step")
+    expect steps_in(result) == expected and verdict(result, "ann/run") == "medium 0755"
+    expect backups_in(result) == [
+      "'out/club' has twins of 40 entries",
+      "  distrusted 1 twin that may have been hit too, or made after the accident",
+      "  those are ignored, except that no step gives a right that they lack",
+    ]
   })
 }
 
@@ -250,5 +257,19 @@ test "a twin that's a hard link to its entry teaches nothing, but the others do"
 
     mistake()
     expect verdicts(survey()) == as_on_monday([("/docs/2.txt", "medium", 0)])
+  })
+}
+
+test "a twin that's distrusted is named in the step that it keeps private" with scenarios {
+  in_club(() => {
+    mistake("go-rwx")
+    scenarios.wait(1m)
+    copy_tree("club", "monday")
+    set_mode("monday/ann/docs/2.txt", 0o644)
+    result = survey()
+    expect verdict(result, "ann/docs/2.txt") == "high 0644"
+    expect verdict(result, "ann/docs/1.txt") == "doubtful 0600"
+    expect reason(result, "ann/docs/1.txt")
+      .starts_with("or 0644; a backup has 0600, though it may show the accident")
   })
 }

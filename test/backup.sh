@@ -10,17 +10,22 @@ survey() { "$PROGRAM" club --around now "$@" > plan; }
 steps() { grep -E '^(high|medium|low|doubtful) ' plan; }
 expect_step() { grep -q "^$1 .* $2 [0-9]* '$3'  # .*${4-}" plan || die "expected $*, in: $(steps)"; }
 
-for home in club/ann club/bob club/cat; do
-  mkdir -p $home/docs $home/www
-  mkdir -m 700 $home/.ssh
-  for name in docs/1.txt docs/2.txt docs/3.txt docs/4.txt docs/5.txt docs/6.txt www/index.html .ssh/id_rsa; do
-    echo text > $home/$name
+new_club() {
+  rm -rf club monday tuesday snap
+  for home in club/ann club/bob club/cat; do
+    mkdir -p $home/docs $home/www
+    mkdir -m 700 $home/.ssh
+    for name in docs/1.txt docs/2.txt docs/3.txt docs/4.txt docs/5.txt docs/6.txt www/index.html .ssh/id_rsa; do
+      echo text > $home/$name
+    done
+    echo '#!/bin/sh' > $home/run
+    chmod 755 $home/run
+    chmod 600 $home/.ssh/id_rsa
   done
-  echo '#!/bin/sh' > $home/run
-  chmod 755 $home/run
-  chmod 600 $home/.ssh/id_rsa
-done
-chmod 600 club/ann/docs/1.txt
+  chmod 600 club/ann/docs/1.txt
+}
+
+new_club
 modes > before
 
 odd=$(printf "it's\\nold\\377")
@@ -76,3 +81,50 @@ done
 survey --backup after --backup linked --backup out/club
 sh plan high
 modes | cmp - before || die "the modes weren't restored"
+
+# A good backup keeps a private file so, though its twins' times are late.
+for command in go-rwx 600; do
+  for is_rotated in true false; do
+    new_club
+    sleep 1
+    cp -a club monday
+    if $is_rotated; then sleep 1; fi
+    chmod -R $command club/ann
+    if $is_rotated; then cp -al monday tuesday; fi
+    survey --backup monday
+    steps | grep -q " 0600 0600 [0-9]* 'ann/docs/1.txt'" || die "it was opened: $(steps)"
+    expect_step high 0644 ann/docs/2.txt backup
+  done
+done
+
+# Takes a backup and a number of steps, none of which may let the group or others write.
+expect_distrust() {
+  survey --backup "$1"
+  grep -q '^#     distrusted ' plan || die "the comment doesn't say that $1 is distrusted"
+  [ "$(steps | awk '$4 ~ /^..[0145][0145]$/' | wc -l)" = "$2" ] || die "$1 was believed: $(steps)"
+}
+
+new_club
+cp -a club monday
+chmod 640 club/ann/docs/2.txt
+sleep 1
+chmod -R go+w club monday
+expect_distrust monday 40
+
+new_club
+sleep 1
+chmod -R 777 club
+mkdir snap
+cp -a club/* snap/
+expect_distrust snap 40
+
+new_club
+cp -a club monday
+sleep 1
+chmod -R 777 monday/ann
+sleep 1
+chmod -R 777 club/ann
+expect_distrust monday 13
+cp -a club snap
+chmod 600 snap/ann/.ssh/id_rsa
+expect_distrust snap 13
