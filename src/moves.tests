@@ -87,3 +87,156 @@ test "a file that's renamed afterward isn't where it stopped" {
   expect result.found.hit.end == end and not result.comment.contains("paused")
   expect result.steps.has("ann/docs/three.txt")
 }
+
+// The rest of these tests draw their moves.
+
+table Command | spelling: Str | opens: Bool {
+  open_up     | "777"         | true
+  share       | "g+w"         | true
+  let_write   | "go+w"        | true
+  own         | "700"         | false
+  lock        | "600"         | false
+  hide        | "go-rwx"      | false
+}
+
+// `is_open` says that it's more open than a file's usual mode.
+table Letter | mode: Mode | is_open: Bool {
+  private    | 0o600      | false
+  read_only  | 0o400      | false
+  for_group  | 0o660      | false
+  public     | 0o644      | false
+  shared     | 0o664      | true
+  wide_open  | 0o777      | true
+}
+
+table Folder | path: Str {
+  bob_docs   | "bob/docs"
+  bob_empty  | "bob/empty"
+  cat        | "cat"
+  top        | "."
+  ann_docs   | "ann/docs"
+  ann        | "ann"
+}
+
+table Timing  | offset: Duration {
+  well_before | -5s
+  just_before | -20ms
+  meanwhile   | 5ms
+  at_once     | 12ms
+  just_after  | 300ms
+  later       | 2s
+}
+
+table Pace | time: Duration {
+  quick    | 100us
+  loop_of  | 5ms
+  by_hand  | 300ms
+  in_turns | 1s
+}
+
+// `is_covered` says that a file was saved in the folder later, which hides the time of the move.
+data Delivery {
+  letter: Letter,
+  count: u8,
+  folder: Folder,
+  timing: Timing,
+  pace: Pace,
+  is_covered: Bool,
+}
+
+fn Delivery.club(self) -> Sample { club_with_letters(1 + @count % 40, @letter.mode) }
+
+fn Delivery.make(self, edit sample: Sample) {
+  sample.move_letters(@folder.path, noon + @timing.offset, @pace.time)
+  if @is_covered { sample.write(@folder.path, noon + 10m) }
+}
+
+fn Survey.opened_letters(self, their_mode: Mode) -> List<Text> {
+  @steps.filter_map((path, step) => {
+    if path.contains("letter") and (step.former & ~their_mode) != 0 { path } else { none }
+  })
+}
+
+test "a move is never taken for an accident, or if the disk can't tell, opens nothing" (
+  delivery: Delivery,
+) {
+  var sample = delivery.club()
+  delivery.make(edit sample)
+  result = survey(sample) else return
+  expect result.opened_letters(delivery.letter.mode) == []
+
+  // `chmod FOLDER/*` and a later write would have left the same, as README.md says.
+  is_hidden = delivery.is_covered or delivery.pace.time > 50ms
+  if delivery.letter.is_open {
+    expect is_hidden or delivery.folder is :bob_empty
+  } else {
+    expect is_hidden and delivery.folder is :bob_empty
+  }
+}
+
+test "whatever is moved, wherever and whenever, the command and its end are as without that" (
+  delivery: Delivery,
+  command: Command,
+) {
+  set_time_limit(120s)
+  is_in_home = delivery.folder is :ann | :ann_docs
+  is_at_its_pace = -50ms <= delivery.timing.offset <= 50ms
+
+  // What's moved into its path beforehand really is hit. The rest are the limits in README.md.
+  if is_in_home and delivery.timing.offset < 12ms { return }
+  if delivery.is_covered and delivery.letter.is_open { return }
+  if is_at_its_pace and (is_in_home or delivery.folder is :top) {
+    if delivery.is_covered or delivery.pace.time > 50ms { return }
+  }
+
+  var sample = delivery.club()
+  sample.chmod(command.spelling, "ann", noon)
+  plain = survey(sample) else panic("it wasn't found")
+  delivery.make(edit sample)
+  result = survey(sample) else panic("the move hid it")
+  expect result.opened_letters(delivery.letter.mode) == []
+  expect result.command() == plain.command() and not result.comment.contains("paused")
+  expect plain.steps.keys().filter(path => not result.steps.has(path)) == []
+  if not is_in_home and not (is_at_its_pace and delivery.folder is :bob_empty) {
+    expect result.steps.keys() == plain.steps.keys() and result.found.hit.end == end
+  }
+}
+
+table Renamed | path: Str {
+  text        | "ann/docs/3.txt"
+  page        | "ann/www/index.html"
+  script      | "ann/run"
+  docs        | "ann/docs"
+  home        | "ann"
+}
+
+test "whatever is renamed afterward, the other steps are as without that" (
+  renamings: List<(Renamed, Timing)>,
+  command: Command,
+) {
+  set_time_limit(120s)
+  var sample = after(command.spelling, letters: 0)
+  plain = survey(sample) else panic("it wasn't found")
+
+  // Each gets its name back, so that the paths can be compared.
+  made = renamings.first_items(2).sorted_by(each => each.1.offset.ms())
+  for (renamed, timing) in made {
+    at = max(end, noon + timing.offset)
+    sample.move(renamed.path, "{renamed.path}~", at)
+    sample.move("{renamed.path}~", renamed.path, at)
+  }
+
+  result = survey(sample) else panic("the renaming hid it")
+  expect result.command() == plain.command() and not result.comment.contains("paused")
+  expect result.found.hit.end <= end and result.steps.keys().all(path => plain.steps.has(path))
+  for path, step in plain.steps {
+    is_beside = made.any(((renamed, timing)) => {
+      timing.offset < 50ms and samples.folder_of(path) == samples.folder_of(renamed.path)
+    })
+
+    is_changed = made.any(each => path == each.0.path or path == samples.folder_of(each.0.path))
+    if is_changed or (is_beside and not command.opens) { continue }
+    expect (path, result.steps.get(path).map(its => (its.former, its.grade)))
+      == (path, (step.former, step.grade))
+  }
+}
