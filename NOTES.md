@@ -24,6 +24,8 @@
 12. Statements never change which accident is found, its command, or which entries were hit.
 13. What's private in a good backup stays private, and a bad backup keeps nothing open, within the limits
     that README.md gives. A twin that may show the accident is never a reason to open an entry.
+14. A file that was only moved is never opened, and never changes which command is found, within the
+    limits that README.md gives.
 
 ## Other rules
 - A burst is a run of status changes with no pause over 0.5 s. It goes on across a stall of up to
@@ -46,7 +48,7 @@
   mode fits.
 - What a chown touched in the same burst is planned, with no DOUBT, if nearly all of it fits the command.
 - A mild change over the whole tree may pass for a umask, and be learned from.
-- A burst may have bystanders, whose times a chown or a rename changed. They're left out if the rest
+- A burst may have bystanders, whose times a chown or a link changed. They're left out if the rest
   has a folder, and modes that no umask would make. They don't serve as relatives.
 - An entry that was written, or changed within 0.1 s of its creation, isn't a sign of an accident.
   Nor is a folder that changed that soon after its newest entry was created, as in a copy.
@@ -109,6 +111,24 @@
 - A listing's dates have to be in English or ISO form.
 - In the plan, paths are relative to the tree, and awkward bytes are written as `\0ooo`.
 - Owners, ACL entries and other attributes aren't surveyed.
+
+## Other rules, for moves
+- An entry may have been moved if its folder was written after its status changed, or up to 50 ms
+  before. That doesn't go for a folder that was changed ahead of its contents.
+- It has *just come* if its change led up to that write, with no pause over 50 ms among its siblings.
+  That goes for all of a file's names. Its mode is *odd* if it's less private than is usual for its role,
+  or shuts out its owner. It's *in a walk* if its time and its place adjoin changes that can't be moves.
+- It's taken for moved if it has just come, and its folder has entries from before the burst. Outside a
+  walk, either of those is enough if its mode isn't odd. An odd mode in an odd folder is left unclear.
+- If it hasn't just come, it's taken for chmod's if a listing or a twin has another mode at its path. So
+  it is if its mode is odd and nothing has just come to its folder, or if it's in a walk and its folder
+  has nothing older.
+- What's left is unclear. In a walk, it's planned, but only helps to choose among commands that suit the
+  rest about as well. Elsewhere it counts only if the rest of its burst shows no command, or has no file.
+  Such a burst comes after all the others, and never continues a stalled one.
+- With `--change`, a burst in which all may have been moved counts as unclear.
+- No step adds a right to what's moved or unclear, whatever is listed or stated. If it would have, it's
+  doubtful.
 
 ## Other rules, for statements
 - A `mode` counts as a listing that can be forged, of that one entry. It's believed whenever it was

@@ -84,6 +84,23 @@ renaming may have put another program at that path. Saving a file in one of thos
 The survey can't see above the tree's top, so give it a top whose own path nobody could have tampered
 with. Nor can it see that a folder's owner set its time back before the command got to the file.
 
+## Files that were moved
+Moving or renaming an entry changes its status, as chmod does, but it also writes its folder. So an entry
+whose folder has been written since it changed may only have been moved. Unless something shows that chmod
+reached it, it's no sign of an accident, and no step gives it a right that it doesn't have now.
+
+The disk keeps only a folder's last write, so there are limits:
+- If a later write has hidden the move, a file is taken for chmod's work if it's more open than usual, or
+  came within 50 ms of the command into a folder that the command went through, or if a listing or a
+  backup has another mode at its path. It may then sway the command, or be opened.
+- Files that are moved into an empty folder may pass for an accident, if there's no other, and they're
+  more open than usual or a later write has hidden the move. So may open files that are moved in turns.
+  Such a plan opens nothing.
+- A real chmod can look like a move, if its folder has been written since. If it closed things, its steps
+  there may be doubtful and keep them closed. If it got no further than a part of that folder, and left
+  no mode more open than usual, it takes `--change`, a listing or a backup to find it.
+- A file that has changed since the accident, even by a move, no longer serves as a relative.
+
 ## Learning from a backup
     aftermath /home --around now --backup /backups/latest/home > plan
 
@@ -178,8 +195,8 @@ Which entries are planned. Finding the accident, and the changes that are like i
   accident began. That only the marked entries are learned from is only tested.
 
 Which mode is proposed. These rules start from the evidence as the survey has it. Gathering it is only
-tested: reading and placing listings and statements, finding twins, counting siblings, recognizing
-secrets, and marking a listing as safe from forgery. So is setting evidence aside: a listing or a twin
+tested: reading and placing listings and statements, finding twins and moves, counting siblings,
+recognizing secrets, and marking a listing as safe from forgery. So is setting evidence aside: a listing or a twin
 that may show the accident, and the listed set-ID bits of a file that has changed or may have been renamed. No rule
 holds for what was ignored, so a step may be more open than such a twin, and not be doubtful.
 - Each proposed former mode fits. That our model of a change agrees with GNU chmod is only tested, on
@@ -190,8 +207,8 @@ holds for what was ignored, so a step may be more open than such a twin, and not
   That doesn't hold under a `private`, or under a `umask` that covers the entry but not its siblings.
 - A step for what's stated to be private gives the group or others a right only if no mode that shuts
   them out fits. Following a `umask` is only tested.
-- The same goes for an entry that gives them no right now, and has a distrusted twin with that mode. That
-  such a twin keeps any other right from being added is only tested.
+- The same goes for an entry that gives them no right now, and has a distrusted twin with that mode,
+  or was found to be one that may have been moved. That no other right is added to it is only tested.
 - A step lets everyone read or write a secret only if the same mode without those rights doesn't fit.
   It may still let the group do so.
 - A step gives a file a set-ID bit that it doesn't have now only if evidence that's marked as safe from

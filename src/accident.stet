@@ -6,6 +6,7 @@ import ./change { Change }
 import ./evidence { Evidence }
 import ./inference { Inference, Observations }
 import ./inverse { Inverse }
+import ./moves { Verdict }
 import ./placement { Placed }
 import ./suspicion { bears_mark, share_that_fits }
 import ./tree { Id, Tree }
@@ -19,12 +20,19 @@ pub data Clues {
   backups: List<Backup> = [],
 }
 
+fn Clues.dispute(self, id: Id, seen: Tree) -> Bool {
+  @listings.any(each => each.disputes(id, seen)) or @backups.any(each => each.disputes(id, seen))
+}
+
 // A burst, with the command that would explain it.
 pub data Reading {
   whole: Burst,
   burst: Burst,      // the same without its bystanders
   command: Change?,  // none if no mode seems to have changed
   plausibility: F64,
+  // These are planned with it, but may have been moved, and so have no say.
+  in_walk: List<Id> = [],
+  may_be_moves: Bool = false,  // whether it rests on entries that may only have been moved
 }
 
 pub data Accident {
@@ -33,9 +41,10 @@ pub data Accident {
   alike: List<Burst>,  // the other bursts that may be a part of it
   inference: Inference,
   evidence: Evidence,
+  moves: Map<Id, Verdict>,  // the entries that may only have been moved
   others: List<Reading>,  // the other mode changes near that time, most plausible first
-  is_contested: Bool,     // whether one of those is about as plausible
-  is_striking: Bool,      // whether the modes are stranger than any ordinary umask would make them
+  is_contested: Bool,  // whether one of those is about as plausible
+  is_striking: Bool,  // whether the modes are stranger than any ordinary umask would make them
 }
 
 // `others` has the bursts near that time, none of which looks like a recursive mode change.
@@ -55,7 +64,9 @@ pub fn find(seen: Tree, clues: Clues) -> Accident {
     result.hit.is_sound(seen) and has_clean_evidence(result, seen)
   }
 
-  all = bursts.find(seen)
+  runs = bursts.find_runs(seen)
+  moved = moves.find(seen, runs, id => clues.dispute(id, seen))
+  all = runs.flat_map(run => run.split(seen, id => moved.get(id) is none | some(:in_walk)))
   near = bursts_near(all, clues)
   latest = near.last() else fail NotFound { others: [] }
 
@@ -70,18 +81,20 @@ pub fn find(seen: Tree, clues: Clues) -> Accident {
   )
   known = Evidence(seen, clues.listings, near, is_trusted, twins)
 
-  readings = read_bursts(seen, near, known, clues)
+  readings = read_bursts(seen, near, moved, known, clues)
     .filter(reading => distance(reading.burst, clues) <= clues.within)
   ranked = readings
-    .filter(reading => reading.command is not none and could_be_recursive(seen, reading.burst))
-    .sorted_by(reading => -reading.plausibility)
+    .filter(reading => reading.could_be_accident(seen))
+    .sorted_by(reading => (reading.may_be_moves, -reading.plausibility))
   for rank, best in ranked {
     command = best.command else panic("those without one were left out")
     alike = suspicion.like_changes(seen, best.whole, command, recent, known)
+      .filter(burst => not is_just_moves(seen, burst, command, moved))
     var accident = examine(seen, best, alike, command, known, clues) else continue
 
     // The burst may have been near the time only by what has now been left out of it.
     if distance(accident.hit, clues) > clues.within { continue }
+    accident.moves = moved
     accident.others = copy ranked[rank + 1..]
     accident.is_contested =
       accident.others.any(other => other.plausibility > best.plausibility - inference.margin)
@@ -89,6 +102,12 @@ pub fn find(seen: Tree, clues: Clues) -> Accident {
   }
 
   fail NotFound { others: readings.map(reading => reading.burst) }
+}
+
+// What fits the command stays under suspicion, in case we're wrong that it was moved.
+fn is_just_moves(seen: Tree, burst: Burst, command: Change, moved: Map<Id, Verdict>) -> Bool {
+  burst.ids.all(id => moved.get(id) == :moved)
+    and share_that_fits(seen, burst.ids, Inverse(command)) == 0.0
 }
 
 // Returns what each backup has from before the suspects. It mustn't vouch for the modes that were
@@ -114,8 +133,9 @@ fn distance(burst: Burst, clues: Clues) -> Duration {
   max(0s, max(burst.start - clues.around, clues.around - burst.end))
 }
 
-fn could_be_recursive(seen: Tree, burst: Burst) -> Bool {
-  burst.ids.size > 1 or seen.entries[burst.ids[0]].is_folder()
+// A change of one file isn't a recursive one.
+fn Reading.could_be_accident(self, seen: Tree) -> Bool {
+  @command is not none and (@burst.ids.size > 1 or seen.entries[@burst.ids[0]].is_folder())
 }
 
 // Returns the bursts near the given time, and those that only a stall separates from them.
@@ -127,13 +147,19 @@ fn bursts_near(all: [Burst], clues: Clues) -> List<Burst> {
   copy all[first..=last]
 }
 
-fn read_bursts(seen: Tree, near: [Burst], known: Evidence, clues: Clues) -> List<Reading> {
+fn read_bursts(
+  seen: Tree,
+  near: [Burst],
+  moved: Map<Id, Verdict>,
+  known: Evidence,
+  clues: Clues,
+) -> List<Reading> {
   var readings = List<Reading>()
   for burst in near {
-    reading = read_burst(seen, burst, known, clues)
+    reading = read_burst(seen, burst, moved, known, clues)
     if readings.find_last_where(earlier => stalled(seen, earlier, reading, known)) is some(at) {
       joined = Burst(seen, readings[at].whole.ids + burst.ids)
-      readings[at] = read_burst(seen, joined, known, clues)
+      readings[at] = read_burst(seen, joined, moved, known, clues)
     } else {
       readings.push(reading)
     }
@@ -142,17 +168,46 @@ fn read_bursts(seen: Tree, near: [Burst], known: Evidence, clues: Clues) -> List
   readings
 }
 
-fn read_burst(seen: Tree, whole: Burst, known: Evidence, clues: Clues) -> Reading {
-  observed = inference.observe(seen, whole.ids, known)
+// What may have been moved has a say only if the rest shows no command, or has no file to show it
+// by.
+fn read_burst(
+  seen: Tree,
+  whole: Burst,
+  moved: Map<Id, Verdict>,
+  known: Evidence,
+  clues: Clues,
+) -> Reading {
+  sure = whole.ids.filter(id => not moved.has(id))
+
+  // The user may know that it was a chmod after all.
+  is_vouched_for = sure.is_empty() and clues.command is not none
+  possible = whole.ids.filter(id => is_vouched_for or moved.get(id) != :moved)
+  if possible.is_empty() {
+    return Reading { whole, burst: whole, command: none, plausibility: 0.0, may_be_moves: true }
+  }
+
+  if sure.size == possible.size { return read_part(seen, whole, sure, known, clues) }
+  if sure.any(id => not seen.entries[id].is_folder()) {
+    var reading = read_part(seen, whole, sure, known, clues)
+    reading.in_walk = whole.ids.filter(id => moved.get(id) == :in_walk)
+    if reading.could_be_accident(seen) { return reading }
+  }
+
+  Reading { ..read_part(seen, whole, possible, known, clues), may_be_moves: true }
+}
+
+fn read_part(seen: Tree, whole: Burst, ids: [Id], known: Evidence, clues: Clues) -> Reading {
+  burst = Burst(seen, ids)
+  observed = inference.observe(seen, ids, known)
   command: Change? = if clues.command is some(given) {
-    if share_that_fits(seen, whole.ids, Inverse(given)) > 0.5 { given } else { none }
+    if share_that_fits(seen, ids, Inverse(given)) > 0.5 { given } else { none }
   } else {
     observed.infer()?.change
   }
 
-  work = bystanders.set_aside(seen, whole, observed, command, clues.command, known) else {
-    plausibility = plausibility_of(whole, observed, command, clues)
-    return Reading { whole, burst: whole, command, plausibility }
+  work = bystanders.set_aside(seen, burst, observed, command, clues.command, known) else {
+    plausibility = plausibility_of(burst, observed, command, clues)
+    return Reading { whole, burst, command, plausibility }
   }
 
   plausibility = plausibility_of(work.burst, work.observed, work.command, clues)
@@ -170,7 +225,7 @@ fn plausibility_of(burst: Burst, observed: Observations, command: Change?, clues
 
 // Whether two bursts are one command that stalled: the walk goes on, and with the same effect.
 fn stalled(seen: Tree, earlier: Reading, later: Reading, known: Evidence) -> Bool {
-  if later.burst.start - earlier.burst.end > longest_stall { return false }
+  if later.may_be_moves or later.burst.start - earlier.burst.end > longest_stall { return false }
   if earlier.whole.walk_resumed_by(later.burst, seen) is some(top) {
     return shared_command(seen, earlier, later, top, known) is not none
   }
@@ -225,17 +280,28 @@ fn examine(
 ) -> Accident? {
   claim if result is some(found) { found.hit.is_sound(seen) and has_clean_evidence(found, seen) }
 
-  rough = try work_of(seen, reading.burst.ids, first_guess, first_known)
+  ids = reading.burst.ids + reading.in_walk
+  rough = try work_of(seen, ids, first_guess, first_known)
   listings = clues.listings.filter(listing => not listing.echoes(rough, seen))
   suspects = [copy reading.whole] + alike
   is_untouched = suspicion.find_untouched(seen, rough.start, suspects)
   twins =
     twins_before(seen, clues, Case { suspects: [rough], command: first_guess, is_untouched }, alike)
   known = Evidence(seen, listings, [rough], is_untouched, twins)
-  during = reading.burst.ids.filter(id => seen.entries[id].changed >= rough.start)
+  during = ids.filter(id => seen.entries[id].changed >= rough.start)
 
-  observed = inference.observe(seen, during, known)
-  second_guess = if clues.command is none { observed.infer() } else { none }
+  signs = reading.burst.ids.filter(id => seen.entries[id].changed >= rough.start)
+  observed = inference.observe(seen, signs, known)
+  var second_guess = if clues.command is none { observed.infer() } else { none }
+
+  // What may have been moved can only choose among the commands that suit the rest about as well.
+  if signs.size < during.size
+      and second_guess is some(best)
+      and inference.observe(seen, during, known).infer() is some(for_all)
+      and observed.cost(for_all.change) <= observed.cost(best.change) + inference.margin {
+    second_guess = for_all
+  }
+
   inferred = second_guess else Inference { change: first_guess }
   hit = try work_of(seen, during, inferred.change, known)
   is_striking = observed.are_striking(inferred.change)
@@ -245,6 +311,7 @@ fn examine(
     alike,
     inference: inferred,
     evidence: known,
+    moves: Map(),
     others: [],
     is_contested: false,
     is_striking,

@@ -67,6 +67,11 @@ fn counterparts(copied: Tree, seen: Tree) -> List<Id?> {
 // Returns how many entries have a twin, counting the top.
 pub fn Backup.size(self) -> Int { @twins.size }
 
+// Whether the entry has a twin, with a mode that isn't today's.
+pub fn Backup.disputes(self, id: Id, seen: Tree) -> Bool {
+  @twins.get(id) is some(twin) and twin.mode != seen.entries[id].mode
+}
+
 // What a backup may be showing, in place of the former modes.
 pub data Case {
   suspects: [Burst],  // in order of time
@@ -121,7 +126,7 @@ fn Backup.earlier_visits(self, case: Case, seen: Tree) -> Set<Moment> {
 fn Backup.is_copy_from_after(self, burst: Burst, seen: Tree) -> Bool {
   @oldest > burst.start
     and burst.ids.any(id => @twins.has(id))
-    and not burst.ids.any(id => @twins.get(id) is some(twin) and twin.mode != seen.entries[id].mode)
+    and not burst.ids.any(id => @disputes(id, seen))
 }
 
 pub type Standing =

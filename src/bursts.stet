@@ -17,7 +17,7 @@ pub const longest_pause = 500ms
 pub const lookback = 1h
 
 // A command takes no longer than this to go on to its next operand, unless it's slow throughout.
-const shortest_patience = 50ms
+pub const shortest_patience = 50ms
 
 // None of its entries was changed before its start.
 pub spec fn Burst.is_sound(self, seen: Tree) -> Bool {
@@ -60,21 +60,33 @@ fn is_settling(entry: Entry, born: Moment?) -> Bool {
   born is some(time) and time <= entry.changed < time + settling_time
 }
 
-// Returns the bursts in order of time.
-pub fn find(seen: Tree) -> List<Burst> {
-  suspects = find_suspects(seen)
-  var bursts = List<Burst>(), run = List<Id>()
-  for id in suspects.sorted_by(id => seen.entries[id].changed) {
-    if run.last() is some(last) and pause(seen, last, id) > longest_pause {
-      bursts.append(split_at_restart(seen, run))
-      run.clear()
+// Returns the runs of changes that have no long pause, in order of time.
+pub fn find_runs(seen: Tree) -> List<Burst> {
+  suspects = find_suspects(seen).sorted_by(id => seen.entries[id].changed)
+  split_at_pauses(seen, suspects, _ => true).map(run => Burst(seen, run))
+}
+
+// Returns the bursts in a run. An entry that doesn't count neither joins two of them nor parts
+// them.
+pub fn Burst.split(self, seen: Tree, counts: fn(Id) -> Bool) -> List<Burst> {
+  split_at_pauses(seen, @ids, counts)
+    .flat_map(part => split_at_restart(seen, part, part.filter(counts)))
+}
+
+fn split_at_pauses(seen: Tree, ids: [Id], counts: fn(Id) -> Bool) -> List<List<Id>> {
+  var parts = List<List<Id>>(), from = 0, last: Id? = none
+  for at, id in ids {
+    if not counts(id) { continue }
+    if last is some(before) and pause(seen, before, id) > longest_pause {
+      parts.push(copy ids[from..at])
+      from = at
     }
 
-    run.push(id)
+    last = id
   }
 
-  if not run.is_empty() { bursts.append(split_at_restart(seen, run)) }
-  bursts
+  if not ids.is_empty() { parts.push(copy ids[from..]) }
+  parts
 }
 
 fn pause(seen: Tree, from: Id, to: Id) -> Duration {
@@ -83,12 +95,12 @@ fn pause(seen: Tree, from: Id, to: Id) -> Duration {
 
 // One command may follow another with no pause, as in `chown -R … && chmod -R …`. The second begins
 // at a folder that was changed after some of its contents and before others.
-fn split_at_restart(seen: Tree, run: [Id]) -> List<Burst> {
-  spans = spans_below(seen, run)
+fn split_at_restart(seen: Tree, run: [Id], counted: [Id]) -> List<Burst> {
+  spans = spans_below(seen, counted)
   var paused_at: Moment? = none
-  for at, id in run {
+  for at, id in counted {
     changed = seen.entries[id].changed
-    if at > 0 and pause(seen, run[at - 1], id) > shortest_patience { paused_at = changed }
+    if at > 0 and pause(seen, counted[at - 1], id) > shortest_patience { paused_at = changed }
     (earliest, latest) = spans.get(id) else continue
 
     // The disk's clock may be too coarse to show that the contents came after the folder.

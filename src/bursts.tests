@@ -2,6 +2,8 @@ import ./samples { Sample, noon }
 
 fn Burst.paths(self, seen: Tree) -> List<Text> { @ids.map(id => seen.path(id)) }
 
+fn find(seen: Tree) -> List<Burst> { find_runs(seen).flat_map(run => run.split(seen, _ => true)) }
+
 fn bursts_in(sample: Sample) -> List<List<Text>> {
   seen = sample.tree()
   find(seen).map(burst => burst.paths(seen))

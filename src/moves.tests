@@ -1,7 +1,9 @@
 // Moving a file changes its status, as chmod does. The plan has to be as it would be without that.
 import zone
 import ./accident { Accident, Clues }
+import ./change
 import ./mode { Mode }
+import ./placement { Placed }
 import ./plan { Step }
 import ./reach
 import ./samples { Sample, noon }
@@ -57,6 +59,7 @@ test "private letters that are moved afterward aren't taken for the accident" {
   sample.move_letters("bob/docs", noon + 5s)
   result = survey(sample) else panic("it wasn't found")
   expect (result.command(), result.steps.keys()) == ("777", sample.walk("ann"))
+  expect not result.comment.contains("DOUBT")
 }
 
 test "nor for an accident, if there was none" {
@@ -86,6 +89,51 @@ test "a file that's renamed afterward isn't where it stopped" {
   result = survey(sample) else panic("it wasn't found")
   expect result.found.hit.end == end and not result.comment.contains("paused")
   expect result.steps.has("ann/docs/three.txt")
+}
+
+test "moves don't make one command of two, by filling the pause between them" {
+  var sample = after("g+w", letters: 9)
+  sample.chmod("777", "cat", noon - 2s)
+  sample.move_letters("bob/docs", noon - 2s, pace: 250ms)
+  result = survey(sample, Clues { around: noon, within: 100ms }) else panic("it wasn't found")
+  expect (result.command(), result.steps.keys()) == ("g+w", sample.walk("ann"))
+}
+
+test "a letter's other name doesn't make it a sign of the accident" {
+  var sample = after("go-rwx", letters: 1)
+  sample.link("bob/letter0", "copy")
+  sample.move_letters("bob/docs", end)
+  sample.entry("copy").changed = end
+  expect survey(sample)?.steps.keys() == sample.walk("ann")
+}
+
+// Returns the verdicts for the files, after `chmod -R` of ann/docs and a later write there.
+fn after_covered(spelling: Str, limit: Int, clues: Clues) -> Set<(Mode, plan.Grade)>? {
+  var sample = club_with_letters(0)
+  sample.chmod(spelling, "ann/docs", noon, limit)
+  sample.write("ann/docs", noon + 1m)
+  Set.of((try survey(sample, clues)).steps.filter_map((path, step) => {
+    if path.ends_with(".txt") { (step.former, step.grade) } else { none }
+  }))
+}
+
+test "a chmod whose folder was written since is undone if it opened, and is doubted if it closed" {
+  unaided = Clues { around: noon, within: 1h }
+  expect after_covered("777", each(7, 3), unaided)?.keys() == [(0o644, :medium)]
+  expect after_covered("go-rwx", 7, unaided)?.keys() == [(0o600, :doubtful)]
+}
+
+test "if it was interrupted too, it takes the command or a listing to tell it from a move" {
+  clues = Clues { around: noon, within: 1h }
+  expect after_covered("go-rwx", 4, clues) is none
+  expect after_covered("go-rwx", 4, Clues { ..clues, command: change.parse("go-rwx") })?.keys()
+    == [(0o600, :doubtful)]
+
+  seen = club_with_letters(0).tree()
+  modes = Map.of(seen.ids_where(_ => true), id => (id, List.filled(1, seen.entries[id].mode)))
+  listing = Placed { name: "old", saved: samples.last_year, folder: 0, modes, can_be_forged: true }
+  expect after_covered("go-rwx", 4, Clues { ..clues, listings: [listing] })?.keys()
+    == [(0o644, :high)]
 }
 
 // The rest of these tests draw their moves.
@@ -180,14 +228,12 @@ test "whatever is moved, wherever and whenever, the command and its end are as w
 ) {
   set_time_limit(120s)
   is_in_home = delivery.folder is :ann | :ann_docs
-  is_at_its_pace = -50ms <= delivery.timing.offset <= 50ms
+  is_hidden = delivery.is_covered or delivery.pace.time > 50ms
 
-  // What's moved into its path beforehand really is hit. The rest are the limits in README.md.
+  // What's moved into its path beforehand really is hit. The others are limits in README.md.
   if is_in_home and delivery.timing.offset < 12ms { return }
-  if delivery.is_covered and delivery.letter.is_open { return }
-  if is_at_its_pace and (is_in_home or delivery.folder is :top) {
-    if delivery.is_covered or delivery.pace.time > 50ms { return }
-  }
+  if is_in_home and delivery.timing is :at_once and is_hidden { return }
+  if delivery.letter.is_open and delivery.is_covered { return }
 
   var sample = delivery.club()
   sample.chmod(command.spelling, "ann", noon)
@@ -195,9 +241,14 @@ test "whatever is moved, wherever and whenever, the command and its end are as w
   delivery.make(edit sample)
   result = survey(sample) else panic("the move hid it")
   expect result.opened_letters(delivery.letter.mode) == []
-  expect result.command() == plain.command() and not result.comment.contains("paused")
   expect plain.steps.keys().filter(path => not result.steps.has(path)) == []
-  if not is_in_home and not (is_at_its_pace and delivery.folder is :bob_empty) {
+  expect not result.comment.contains("paused")
+
+  // Letters that stay put are relatives, and read-only ones make a+w seem likelier than go+w.
+  expect result.command() == plain.command() or result.command() == command.spelling
+
+  // In the operand, or beside it, a letter may have been hit.
+  if not is_in_home and not (delivery.folder is :top and is_hidden) {
     expect result.steps.keys() == plain.steps.keys() and result.found.hit.end == end
   }
 }

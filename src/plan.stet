@@ -36,6 +36,7 @@ pub type Doubt =
   | listed_as_open(Source, Mode)  // It's stated to be private, but a listing has this mode.
   | disputed_umask(Mode)  // Untouched siblings have this mode, though a stated umask covers them.
   | distrusted_twin(Mode)  // A twin has this mode, which is today's, but it may show the accident.
+  | may_be_moved  // It may only have been moved or renamed, with the mode that it has now.
 
 pub data Step {
   id: Id,
@@ -96,7 +97,8 @@ pub fn make(
 
   // What's private now, and may have been so all along, stays private.
   claim every step in result {
-    if found.evidence.has_distrusted_twin(step.id) and (seen.entries[step.id].mode & 0o077) == 0 {
+    if (found.moves.has(step.id) or found.evidence.has_distrusted_twin(step.id))
+        and (seen.entries[step.id].mode & 0o077) == 0 {
       shuts_others_out(step.former, seen.entries[step.id], found.inference.change)
     }
   }
@@ -184,7 +186,9 @@ fn step_for(
   supported = inverse.candidates(opinion.votes, entry.mode, entry.is_folder())
   heard = Ruling(said, entry, opinion, inverse.change, supported)
   doubts = doubts_about(entry, opinion, heard, found.inference, has_changed_since)
-  restraint: Doubt? = if found.evidence.has_distrusted_twin(id) {
+  restraint: Doubt? = if found.moves.has(id) {
+    :may_be_moved
+  } else if found.evidence.has_distrusted_twin(id) {
     :distrusted_twin(entry.mode)
   } else {
     none
@@ -511,7 +515,8 @@ fn Doubt.suggested_mode(self, entry: Entry) -> Mode? {
       | :twin_set_id(_)
       | :stated_set_id(_)
       | :misfit_statement(_)
-      | :distrusted_twin(_) => none
+      | :distrusted_twin(_)
+      | :may_be_moved => none
   }
 }
 

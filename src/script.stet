@@ -104,6 +104,7 @@ fn describe_doubt(doubt: Doubt) -> Text {
     :listed_as_open(source, listed) => "{source.phrase} has {octal(listed)}"
     :disputed_umask(theirs) => "untouched siblings have {octal(theirs)}"
     :distrusted_twin(twin) => "a backup has {octal(twin)}, though it may show the accident"
+    :may_be_moved => "its folder has been written since, so it may only have been moved"
     :misfit_statement(rule) => "{describe_rule(rule)} doesn't fit the command"
   }
 }
