@@ -3,7 +3,8 @@
 ## Open questions about the spec
 - **Should the survey look above the tree's top?** The rule on renaming (9) has no exception, but the
   survey may read only what it's given. So it can't see that a folder above the top was renamed, or that
-  the top itself was, before the command got to the file. README.md gives that as a limit.
+  the top itself was, before the command got to the file. Nor can it see through times that a folder's
+  owner has forged. The inodes in `find -ls` catch most of that, and README.md gives the rest as a limit.
 
 ## Rules that must always hold
 1. The survey changes nothing, in the tree or in a backup. It writes a plan, and applies none of it.
@@ -90,7 +91,8 @@
 - A file gets a set-ID bit back only from a listing, and only if it hasn't changed since the accident,
   and neither it nor a folder above it has been written since that began. Each of those folders has to
   have been changed on the command's way down to it, or else be untouched, with no other mode in a
-  listing. That goes for all of the file's names. Otherwise its step is doubtful.
+  listing. That goes for all of the file's names. Nor may the set-ID line have another inode, if the
+  file's own is in that listing. Otherwise its step is doubtful.
 - That listing has to be all in the form of `find -ls`, or all in that of `tar -tv`, and its mode has
   to fit the command. Nor can any other listing keep on a file's bit that the command sets, as 2775
   does. A bit that the file has, and that the command leaves alone, stays whatever is listed.

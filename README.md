@@ -81,8 +81,9 @@ the form of `find -ls`, so it's believed, but a name can forge its lines.
 
 The bit is also withheld if the file, or any folder above it, has changed since the accident, since a
 renaming may have put another program at that path. Saving a file in one of those folders is enough.
-The survey can't see above the tree's top, so give it a top whose own path nobody could have tampered
-with. Nor can it see that a folder's owner set its time back before the command got to the file.
+Times can't show a renaming above the tree's top, or one that a folder's owner hides by setting its times
+while the command runs, or in a stall's 10 s after it. So prefer `find -ls`: the bit is withheld too if that
+has the program's inode at another path. With `tar -tv`, or a program from outside the listing, it isn't.
 
 ## Files that were moved
 Moving or renaming an entry changes its status, as chmod does, but it also writes its folder. So an entry

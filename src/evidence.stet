@@ -61,7 +61,10 @@ pub fn Evidence.new(
     testimonies.push(Testimony { source: :backup, modes, can_be_forged: true, trust })
   }
 
-  programs = testimonies.flat_map(testimony => testimony.set_id_files(seen))
+  renamed = Set.of(listings.flat_map(each => each.renamed.map(id => seen.entries[id].identity())))
+  programs = testimonies
+    .flat_map(testimony => testimony.set_id_files(seen))
+    .filter(id => not renamed.has(seen.entries[id].identity()))
   intact = find_intact(
     seen,
     programs,

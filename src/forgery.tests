@@ -88,7 +88,13 @@ table Format | columns: Str                            | escapes: Bool {
   full_tar   | " root/root 5 2027-01-01 10:00:00.123456789" | true
 }
 
-fn Format.line(self, path: Str, its_mode: Mode, is_folder: Bool = false) -> Text {
+fn Format.line(
+  self,
+  path: Str,
+  its_mode: Mode,
+  is_folder: Bool = false,
+  inode: Int = 1234,
+) -> Text {
   var rights: Text = if is_folder { "d" } else { "-" }
   for at, letter in "rwxrwxrwx".bytes {
     is_set_id = (at == 2 and (its_mode & 0o4000) != 0) or (at == 5 and (its_mode & 0o2000) != 0)
@@ -107,7 +113,7 @@ fn Format.line(self, path: Str, its_mode: Mode, is_folder: Bool = false) -> Text
   match self {
     :octal => "{its_mode.to_radix(8, 3)} {path}"
     :ls | :stat => "{rights}{@columns} {path}"
-    :find => "  1234      4 {rights}{@columns} {path.replace("\n", `\n`).replace(" ", `\ `)}"
+    :find => "  {inode}      4 {rights}{@columns} {path.replace("\n", `\n`).replace(" ", `\ `)}"
     :tar | :full_tar => "{rights}{@columns} {path.replace("\n", `\n`)}"
   }
 }
@@ -115,7 +121,14 @@ fn Format.line(self, path: Str, its_mode: Mode, is_folder: Bool = false) -> Text
 // As if it were made in the tree's top.
 fn Format.listing(self, sample: Sample) -> Text {
   sample.walk(".")
-    .map(path => @line(path, sample.entry(path).mode, sample.entry(path).is_folder()) + "\n")
+    .map(
+      path => @line(
+        path,
+        sample.entry(path).mode,
+        sample.entry(path).is_folder(),
+        sample.entry(path).inode,
+      ) + "\n"
+    )
     .join("")
 }
 
@@ -349,12 +362,14 @@ test "whatever is renamed once the accident has begun, no program gets another's
     }
   }
 
-  // An owner can set a folder's modification time back, but that changes its status again.
+  // An owner can set a folder's modification time back, but that changes its status again. If
+  // the program's changes no earlier, only an inode can show it, and README.md says that tar has
+  // none.
   for path in sample.walk(".") {
     edit entry = sample.entry(path)
     if is_backdated and entry.written >= noon {
       entry.written = samples.last_year
-      entry.changed = clock
+      entry.changed = if is_tar { clock + 1ms } else { clock }
     }
   }
 
@@ -363,6 +378,14 @@ test "whatever is renamed once the accident has begun, no program gets another's
     truth = before.entry(before.path_of(sample.entry(path).inode)).mode
     expect (path, line.former & mode.set_id_bits & ~truth) == (path, 0)
   }
+}
+
+test "the inodes of find -ls show a swap that the times don't, as of folders above the top" {
+  listing = Format.find.listing(club_with_two_tools())
+  var sample = club_with_two_tools()
+  sample.swap("ann/opt/new/bin/tool", "ann/opt/old/bin/tool", samples.last_year)
+  tool = plan_for(after_accident(sample), [listing]).get("ann/opt/new/bin/tool")
+  expect tool.map(line => (line.grade, line.former)) == (:doubtful, 0o755)
 }
 
 // A survey that never gave a bit back would pass the test above.

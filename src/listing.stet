@@ -8,6 +8,7 @@ pub data Item {
   names: List<Text>,  // the parts of its path
   mode: Mode,
   is_folder: Bool?,  // none if the listing doesn't say
+  inode: Int? = none,
 }
 
 pub data Listing { items: List<Item>, can_be_forged: Bool }
@@ -148,6 +149,7 @@ fn parse_line(line: [u8], words: [Word], context: Context) -> Item? {
     names: try context.locate(if is_from_tar or is_from_find { unescape(path) } else { path }),
     mode: try parse_rights(rights.text),
     is_folder: rights.text[0] == 'd',
+    inode: if is_from_find { words[0].text.to_int() } else { none },
   }
 }
 

@@ -11,6 +11,8 @@ pub data Placed {
   folder: Id,                  // the part of the tree that it covers
   modes: Map<Id, List<Mode>>,  // It may have several lines for one entry.
   can_be_forged: Bool,         // whether a file's name could have put a false line there
+  // the entries at a set-ID path that it has elsewhere, going by their inodes
+  renamed: List<Id> = [],
 }
 
 // The listing's paths that begin with `prefix` are those below `folder`.
@@ -22,6 +24,7 @@ data Trial {
   modes: Map<Id, List<Mode>> = Map(),
   listed: Int = 0,
   fitted: Int = 0,
+  replaced: List<Id> = [],      // those that have a set-ID line, with another inode
   is_picked_out: Bool = false,  // whether it's just one part of the listing, chosen by its names
 }
 
@@ -39,7 +42,14 @@ pub fn place(parsed: Listing, name: Str, saved: Moment, seen: Tree, top: Str) ->
     folder: trial.folder,
     modes: for_all_names(trial.modes, seen),
     can_be_forged: parsed.can_be_forged or trial.is_picked_out,
+    renamed: listed_elsewhere(trial.replaced, parsed.items, seen),
   }
+}
+
+fn listed_elsewhere(replaced: [Id], items: [Item], seen: Tree) -> List<Id> {
+  if replaced.is_empty() { return [] }
+  inodes = Set.of(items.filter_map(item => item.inode))
+  replaced.filter(id => inodes.has(seen.entries[id].inode))
 }
 
 // What's listed for one name of a file goes for its others.
@@ -111,6 +121,8 @@ fn attempt(
     if item.is_folder == not seen.entries[id].is_folder() { continue }
     trial.modes.get_or_insert(id, []).push_unique(item.mode)
     if not below.is_empty() { trial.fitted += 1 }
+    is_replaced = item.inode is some(inode) and inode != seen.entries[id].inode
+    if is_replaced and (item.mode & mode.set_id_bits) != 0 { trial.replaced.push(id) }
   }
 
   trial
