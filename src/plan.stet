@@ -360,13 +360,13 @@ fn propose(
   prove mode.is_within(chosen.mode & ~withheld, chosen.mode)
   prove (chosen.mode & ~withheld) == chosen.mode
 
-  var allowed = chosen.mode
-  if restraint is some(reason) {
-    allowed = restrained(chosen.mode, entry, command)
-    if allowed != chosen.mode { doubts.push(reason) }
-  }
-
-  former = guarded(allowed, entry, command, is_private: heard.rules.has(:private))
+  former = guarded(
+    chosen.mode,
+    entry,
+    command,
+    is_private: heard.rules.has(:private),
+    is_restrained: restraint is not none,
+  )
   prove entry.is_folder() or (former & withheld) == 0
   prove (former & ~withheld) == former
 
@@ -383,7 +383,7 @@ fn propose(
     former,
     grade,
     candidates: choice.contenders(candidates),
-    doubts,
+    doubts: with_restraint(doubts, restraint, (chosen.mode & ~former & ~entry.mode) != 0),
     is_listed: opinion.modes_from(:listing).any(listed => (listed & ~withheld) == former),
     is_like_twin: twins.any(twin => (twin & ~withheld) == former),
     other_twins: twins.filter(twin => (twin & ~withheld) != former),
@@ -391,6 +391,38 @@ fn propose(
     overruled: heard.rules.filter(rule => not rule.allows(former, withheld)),
     witness,
   }
+}
+
+// A restraint is only worth a mention if the step had to give way.
+fn with_restraint(take doubts: List<Doubt>, restraint: Doubt?, gave_way: Bool) -> List<Doubt> {
+  if gave_way and restraint is some(reason) { doubts.push(reason) }
+  doubts
+}
+
+// A restraint, a secret's nature or a `private` outranks the evidence, however that was weighed.
+fn guarded(
+  chosen: Mode,
+  entry: Entry,
+  command: Change,
+  is_private: Bool,
+  is_restrained: Bool,
+) -> Mode {
+  proved require command.apply(chosen, entry.is_folder()) == entry.mode
+  claim command.apply(result, entry.is_folder()) == entry.mode
+  claim keeps_secret(result, entry, command)
+  claim if is_private { shuts_others_out(result, entry, command) }
+  claim if is_restrained and (entry.mode & 0o077) == 0 { shuts_others_out(result, entry, command) }
+  claim (result & ~chosen & 0o077) == 0
+  claim entry.is_folder() or (result & ~chosen & mode.set_id_bits) == 0
+  claim mode.exposure(result, entry.is_folder()) <= mode.exposure(chosen, entry.is_folder())
+
+  allowed = if is_restrained { restrained(chosen, entry, command) } else { chosen }
+  closed: Mode = allowed & ~0o006
+  can_be_closed = entry.role.is_secret and command.apply(closed, entry.is_folder()) == entry.mode
+  former = if can_be_closed { closed } else { allowed }
+  prove mode.is_within(former, allowed)
+  prove mode.exposure(former, entry.is_folder()) <= mode.exposure(allowed, entry.is_folder())
+  if is_private { made_private(former, entry, command) } else { former }
 }
 
 // Takes away the rights that the entry doesn't have now, if what's left fits the command.
@@ -405,23 +437,6 @@ fn restrained(chosen: Mode, entry: Entry, command: Change) -> Mode {
   narrowed: Mode = chosen & (entry.mode | 0o7000)
   if command.apply(narrowed, entry.is_folder()) == entry.mode { return narrowed }
   if (entry.mode & 0o077) == 0 { made_private(chosen, entry, command) } else { chosen }
-}
-
-// A secret's nature, or a `private`, outranks the evidence, however that was weighed.
-fn guarded(chosen: Mode, entry: Entry, command: Change, is_private: Bool) -> Mode {
-  proved require command.apply(chosen, entry.is_folder()) == entry.mode
-  claim command.apply(result, entry.is_folder()) == entry.mode
-  claim keeps_secret(result, entry, command)
-  claim if is_private { shuts_others_out(result, entry, command) }
-  claim (result & ~chosen & 0o077) == 0
-  claim entry.is_folder() or (result & ~chosen & mode.set_id_bits) == 0
-  claim mode.exposure(result, entry.is_folder()) <= mode.exposure(chosen, entry.is_folder())
-
-  closed: Mode = chosen & ~0o006
-  can_be_closed = entry.role.is_secret and command.apply(closed, entry.is_folder()) == entry.mode
-  former = if can_be_closed { closed } else { chosen }
-  prove mode.is_within(former, chosen)
-  if is_private { made_private(former, entry, command) } else { former }
 }
 
 // The evidence may speak for no private mode that fits. Then this takes the nearest one that does.
