@@ -117,17 +117,19 @@
 ## Other rules, for moves
 - An entry may have been moved if its folder was written after its status changed, or up to 50 ms
   before. That doesn't go for a folder that was changed ahead of its contents.
-- It has *just come* if its change led up to that write, with no pause over 50 ms among its siblings.
-  That goes for all of a file's names. Its mode is *odd* if it's less private than is usual for its role,
-  or shuts out its owner. It's *in a walk* if its time and its place adjoin changes that can't be moves.
+- It has *just come* if its change led up to that write, with no pause over 50 ms among its siblings, and
+  no entry was created there then. That goes for all of a file's names. Its mode is *odd* if it's less
+  private than is usual for its role, or shuts out its owner. It's *in step* if its time adjoins changes
+  that weren't moves, and *in a walk* if its place does too.
 - It's taken for moved if it has just come, and its folder has entries from before the burst. Outside a
   walk, either of those is enough if its mode isn't odd. An odd mode in an odd folder is left unclear.
 - If it hasn't just come, it's taken for chmod's if a listing or a twin has another mode at its path. So
   it is if its mode is odd and nothing has just come to its folder, or if it's in a walk and its folder
   has nothing older.
-- What's left is unclear. In a walk, it's planned, but only helps to choose among commands that suit the
-  rest about as well. Elsewhere it counts only if the rest of its burst shows no command, or has no file.
-  Such a burst comes after all the others, and never continues a stalled one.
+- What's left is unclear. If it's in a walk, or is in step with no other sign of a move, it's planned, but
+  only helps to choose among commands that suit the rest about as well. Otherwise it counts only if the
+  rest of its burst shows no command, or has no file. Such a burst comes after all the others, and never
+  continues a stalled one.
 - With `--change`, a burst in which all may have been moved counts as unclear.
 - No step adds a right to what's moved or unclear, whatever is listed or stated. If it would have, it's
   doubtful.

@@ -94,9 +94,8 @@ The disk keeps only a folder's last write, so there are limits:
 - If a later write has hidden the move, a file is taken for chmod's work if it's more open than usual, or
   came within 50 ms of the command into a folder that the command went through, or if a listing or a
   backup has another mode at its path. It may then sway the command, or be opened.
-- Files that are moved into an empty folder may pass for an accident, if there's no other, and they're
-  more open than usual or a later write has hidden the move. So may open files that are moved in turns.
-  Such a plan opens nothing.
+- Other moves may pass for an accident if there's no likelier one, though their steps open nothing. That
+  takes `--change`, or files that are more open than usual, or a hidden move into an empty folder.
 - A real chmod can look like a move, if its folder has been written since. If it closed things, its steps
   there may be doubtful and keep them closed. If it got no further than a part of that folder, and left
   no mode more open than usual, it takes `--change`, a listing or a backup to find it.

@@ -9,7 +9,7 @@ import ./tree { Entry, Id, Tree }
 // What to make of an entry that may have been moved.
 pub type Verdict =
   | moved
-  | in_walk  // It's in a walk's path, and in step with it, but so may a move have been.
+  | in_walk  // It changed in step with a walk that may have reached it.
   | unclear  // A chmod of just that folder's contents would have left the same.
 
 // Returns the entries of the bursts that may have been moved. `was_altered` says whether a listing
@@ -21,12 +21,18 @@ pub fn find(seen: Tree, all: [Burst], was_altered: fn(Id) -> Bool) -> Map<Id, Ve
   var verdicts = Map<Id, Verdict>()
   for burst in all {
     // Moving a file changes its status under all of its names.
-    unsure = burst.ids.filter(id => is_candidate.has(id) or folders.received(seen.entries[id]))
-    if unsure.is_empty() { continue }
+    movable = burst.ids.filter(id => is_candidate.has(id) or folders.received(seen.entries[id]))
+    if movable.is_empty() { continue }
 
-    walk = Walk(seen, burst, Set.of(unsure))
+    // Old evidence or an odd mode speaks for a chmod, unless the folder's time speaks for a move.
+    unsure = movable.filter(id => {
+      entry = seen.entries[id]
+      folders.received(entry)
+        or not (was_altered(id) or (is_odd(entry) and not folders.is_destination(entry.parent)))
+    })
+
+    walk = Walk(seen, burst, Set.of(movable), Set.of(unsure))
     for id in unsure {
-      if not folders.received(seen.entries[id]) and was_altered(id) { continue }
       if judge(seen, id, walk, folders) is some(verdict) { verdicts[id] = verdict }
     }
   }
@@ -39,23 +45,21 @@ fn judge(seen: Tree, id: Id, walk: Walk, folders: Folders) -> Verdict? {
   entry = seen.entries[id]
   folder = try entry.parent
   has_just_come = folders.received(entry)
-  is_destination = folders.destinations.has(folder)
   has_older_siblings = folders.oldest[folder] < walk.start
+  is_in_step = walk.span is some((from, to)) and from <= entry.changed <= to
 
-  if walk.leads_to(id, seen) {
+  if is_in_step and walk.passes_by(id, seen) {
     if has_just_come and has_older_siblings { return :moved }
-    may_have_come = has_older_siblings and (is_destination or not is_odd(entry))
-    return if has_just_come or may_have_come { :in_walk } else { none }
+    return if has_just_come or has_older_siblings { :in_walk } else { none }
   }
 
-  if not is_odd(entry) {
-    return if has_just_come or has_older_siblings { :moved } else { :unclear }
+  if not has_just_come and not has_older_siblings {
+    return if is_in_step { :in_walk } else { :unclear }
   }
 
   // Taking an odd mode for a move's could leave it open, so that takes more.
-  if not has_just_come and not is_destination { return none }
   is_plain_move = has_just_come and has_older_siblings and not is_odd(seen.entries[folder])
-  if is_plain_move { :moved } else { :unclear }
+  if is_plain_move or not is_odd(entry) { :moved } else { :unclear }
 }
 
 // Whether it's more open than is usual, or shuts out its owner.
@@ -87,25 +91,30 @@ fn find_candidates(seen: Tree, burst: Burst) -> List<Id> {
 // What the folders show of the moves.
 type Folders {
   arrivals: Set<(Int, Int)>,  // the entries whose changes led up to their folders' last writes
-  destinations: Set<Id>,  // those folders
-  oldest: List<Moment>,  // for each folder, the earliest change of it or an entry directly in it
+  destinations: Set<Id>,      // those folders
+  oldest: List<Moment>,       // for each folder, the earliest change to it or directly in it
 }
 
 fn Folders.new(seen: Tree, candidates: [Id]) -> Folders {
+  var oldest = seen.entries.map(entry => entry.changed), added_to = Set<Id>()
+  for entry in seen.entries {
+    folder = entry.parent else continue
+    oldest[folder] = min(oldest[folder], entry.changed)
+
+    // A new entry accounts for its folder's last write, which then says nothing of any move.
+    is_new = entry.born is some(born) and born >= seen.entries[folder].written - shortest_patience
+    if is_new { added_to.add(folder) }
+  }
+
   var arrivals = Set<(Int, Int)>(), began = Map<Id, Moment>()
   for id in reverse candidates {
     entry = seen.entries[id]
     folder = entry.parent else panic("the top is no candidate")
     next = began.get(folder) else seen.entries[folder].written
-    if next - entry.changed <= shortest_patience {
+    if next - entry.changed <= shortest_patience and not added_to.has(folder) {
       began[folder] = min(next, entry.changed)
       arrivals.add(entry.identity())
     }
-  }
-
-  var oldest = seen.entries.map(entry => entry.changed)
-  for entry in seen.entries {
-    if entry.parent is some(folder) { oldest[folder] = min(oldest[folder], entry.changed) }
   }
 
   Folders { arrivals, destinations: Set.of(began.keys()), oldest }
@@ -113,16 +122,21 @@ fn Folders.new(seen: Tree, candidates: [Id]) -> Folders {
 
 fn Folders.received(self, entry: Entry) -> Bool { @arrivals.has(entry.identity()) }
 
-// Where and when a burst changed entries that can't have been moved.
+fn Folders.is_destination(self, folder: Id?) -> Bool {
+  folder is some(id) and @destinations.has(id)
+}
+
+// Where and when a burst changed entries that weren't moved.
 type Walk {
   start: Moment,            // of the whole burst
-  places: Set<Id>,          // those entries, and their folders
+  places: Set<Id>,          // those that can't have been, and their folders
   span: (Moment, Moment)?,  // their time, with what led up to it or followed on with no pause
 }
 
-fn Walk.new(seen: Tree, burst: Burst, unsure: Set<Id>) -> Walk {
+fn Walk.new(seen: Tree, burst: Burst, movable: Set<Id>, unsure: Set<Id>) -> Walk {
   sure = burst.ids.filter(id => not unsure.has(id))
-  places = Set.of(sure + sure.filter_map(id => seen.entries[id].parent))
+  fixed = sure.filter(id => not movable.has(id))
+  places = Set.of(fixed + fixed.filter_map(id => seen.entries[id].parent))
   if sure.is_empty() { return Walk { start: burst.start, places, span: none } }
 
   times = burst.ids.map(id => seen.entries[id].changed)
@@ -139,9 +153,7 @@ fn Walk.new(seen: Tree, burst: Burst, unsure: Set<Id>) -> Walk {
 }
 
 // A walk changes each folder on its way, though a later write may have hidden when.
-fn Walk.leads_to(self, id: Id, seen: Tree) -> Bool {
-  (from, to) = @span else return false
-  if not (from <= seen.entries[id].changed <= to) { return false }
+fn Walk.passes_by(self, id: Id, seen: Tree) -> Bool {
   for folder in seen.above(id) {
     if seen.entries[folder].changed < @start { return false }
     if @places.has(folder) { return true }

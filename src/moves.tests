@@ -136,6 +136,24 @@ test "if it was interrupted too, it takes the command or a listing to tell it fr
     == [(0o644, :high)]
 }
 
+test "a file that's created as it ends isn't taken for a move, and casts no doubt" {
+  var sample = after("go-rwx", letters: 0)
+  sample.add("ann/docs/new.md", 0o644)
+  for path in ["ann/docs", "ann/docs/new.md"] { sample.write(path, end) }
+  sample.entry("ann/docs/new.md").born = end
+  step = survey(sample)?.steps.get("ann/docs/2.txt")
+  expect step.map(its => (its.former, its.grade)) == (0o644, :medium)
+}
+
+test "a private file is planned with its opened siblings, though their folder was written since" {
+  var sample = club_with_letters(0)
+  sample.entry("ann/docs/1.txt").mode = 0o600
+  sample.chmod("a+x", "ann/docs", noon)
+  sample.write("ann/docs", noon + 1m)
+  result = survey(sample) else panic("it wasn't found")
+  expect (result.command(), result.steps.get("ann/docs/1.txt")?.former) == ("a+x", 0o600)
+}
+
 // The rest of these tests draw their moves.
 
 table Command | spelling: Str | opens: Bool {
@@ -247,8 +265,8 @@ test "whatever is moved, wherever and whenever, the command and its end are as w
   // Letters that stay put are relatives, and read-only ones make a+w seem likelier than go+w.
   expect result.command() == plain.command() or result.command() == command.spelling
 
-  // In the operand, or beside it, a letter may have been hit.
-  if not is_in_home and not (delivery.folder is :top and is_hidden) {
+  // In the operand, beside it, or where it may have been another, a letter may have been hit.
+  if not is_in_home and not (delivery.folder is :top | :bob_empty and is_hidden) {
     expect result.steps.keys() == plain.steps.keys() and result.found.hit.end == end
   }
 }
