@@ -81,9 +81,10 @@ the form of `find -ls`, so it's believed, but a name can forge its lines.
 
 The bit is also withheld if the file, or any folder above it, has changed since the accident, since a
 renaming may have put another program at that path. Saving a file in one of those folders is enough.
-Times can't show a renaming above the tree's top, or one that a folder's owner hides by setting its times
-while the command runs, or in a stall's 10 s after it. So prefer `find -ls`: the bit is withheld too if that
-has the program's inode at another path. With `tar -tv`, or a program from outside the listing, it isn't.
+Times can't show that a folder above the tree's top was renamed, or that the top was while the command
+ran. Nor do they show a renaming that a folder's owner hides by setting its times, while the command runs
+or up to 10 s after. So prefer `find -ls`: the bit is withheld too if that has the program's inode at
+another path. With `tar -tv`, or a program that the listing doesn't have, only the times count.
 
 ## Files that were moved
 Moving or renaming an entry changes its status, as chmod does, but it also writes its folder. So an entry
@@ -196,9 +197,10 @@ Which entries are planned. Finding the accident, and the changes that are like i
 
 Which mode is proposed. These rules start from the evidence as the survey has it. Gathering it is only
 tested: reading and placing listings and statements, finding twins and moves, counting siblings,
-recognizing secrets, and marking a listing as safe from forgery. So is setting evidence aside: a listing or a twin
-that may show the accident, and the listed set-ID bits of a file that has changed or may have been renamed. No rule
-holds for what was ignored, so a step may be more open than such a twin, and not be doubtful.
+recognizing secrets, and marking a listing as safe from forgery. So is setting evidence aside: a listing
+or a twin that may show the accident, and the listed set-ID bits of a file that has changed or may have
+been renamed. Below, a twin is one that's believed, unless it's called distrusted. No rule holds for what
+was just ignored, so a step may be more open than such a twin, and not be doubtful.
 - Each proposed former mode fits. That our model of a change agrees with GNU chmod is only tested, on
   every mode, for 14 commands.
 - If a listing, a twin or a stated `mode` gives an entry a mode that fits, its step proposes that mode,
@@ -234,10 +236,13 @@ that may have been tampered with isn't made set-ID. Others draw names that forge
 copy the tree's, a key's marker and its place, and stalls at an operand's own folder. Drawn
 statements are compared with a plain model after 777, and with the plan without them after ten commands.
 Drawn backups are compared with listings of their twins, after seven commands. Other backups are made
-at each moment of an accident, or are hit by it.
+at each moment of an accident, are hit by it, or are rotated, to check that a good one keeps things
+private and a bad one keeps nothing open. Drawn moves and renamings are compared with the plan without
+them, after six commands. Drawn swaps of folders check the set-ID bits, and drawn listings join several
+commands' output.
 
 The scripts in test/ use the real chmod and shell, on a loop, stalls, a large tree, real and forged
-listings, backups, statements, replaced entries and every byte in a name. A tree of a million entries,
-half of them hit, took 6 s and 400 MB with a warm cache. A thousand statements added half a second, and
-each backup about 2 s and 175 MB. The time grows quickly with the number of different modes: 256 took
-2 s, and all 4,096 hadn't finished after 100 s.
+listings, backups, statements, moved and replaced entries and every byte in a name. A tree of a million
+entries, half of them hit, took 6 s and 400 MB with a warm cache. A thousand statements added half a
+second, and each backup about 3 s and 180 MB. The time grows quickly with the number of different modes:
+256 took 2 s, and all 4,096 hadn't finished after 100 s.

@@ -30,7 +30,7 @@ pub data Reading {
   burst: Burst,      // the same without its bystanders
   command: Change?,  // none if no mode seems to have changed
   plausibility: F64,
-  // These are planned with it, but may have been moved, and so have no say.
+  // These are planned with it, but may have been moved, and so didn't shape it.
   in_walk: List<Id> = [],
   may_be_moves: Bool = false,  // whether it rests on entries that may only have been moved
 }
@@ -168,8 +168,7 @@ fn read_bursts(
   readings
 }
 
-// What may have been moved has a say only if the rest shows no command, or has no file to show it
-// by.
+// What may have been moved has a say only if the rest shows no command, or has no file.
 fn read_burst(
   seen: Tree,
   whole: Burst,

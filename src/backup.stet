@@ -115,11 +115,8 @@ fn Backup.earlier_visits(self, case: Case, seen: Tree) -> Set<Moment> {
     if (twin.mode & ~usual & 0o077) != 0 { too_open.increment(twin.settled) }
   }
 
-  Set.of(too_open.filter_map((end, count) => if count >= (good.get(end) else 0) {
-    end
-  } else {
-    none
-  }))
+  too_open.retain((end, count) => count >= (good.get(end) else 0))
+  Set.of(too_open.keys())
 }
 
 // Its times alone don't say so, since it may be an old archive that was unpacked just now.
