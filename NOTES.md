@@ -1,11 +1,5 @@
 # Notes
 
-## Open questions about the spec
-- **Should the survey look above the tree's top?** The rule on renaming (9) has no exception, but the
-  survey may read only what it's given. So it can't see that a folder above the top was renamed, or that
-  the top itself was, before the command got to the file. Nor can it see through times that a folder's
-  owner has forged. The inodes in `find -ls` catch most of that, and README.md gives the rest as a limit.
-
 ## Rules that must always hold
 1. The survey changes nothing, in the tree or in a backup. It writes a plan, and applies none of it.
 2. Each proposed former mode, put through the inferred change, gives exactly the mode seen now,
@@ -17,8 +11,8 @@
 7. An entry whose mode shows the accident never serves as an untouched relative.
 8. Each entry whose mode shows the accident has a step, or the plan's comment names it or a folder
    above it as left out.
-9. No file's name can make the plan give a file a set-ID bit, within the limits that README.md gives.
-   Nor can renaming a file, or a folder above it, once the accident has begun.
+9. No file's name can make the plan give a file a set-ID bit. Nor can renaming a file, or a folder above
+   it, once the accident has begun. Both hold within the limits that README.md gives.
 10. A key that's recognized is never opened to everyone, if a mode that shuts them out fits.
 11. No step for what's stated to be private gives the group or others any right, if a mode that shuts
     them out fits.
