@@ -2,28 +2,9 @@
 # Surveys real accidents with backups that cp and tar made, before them and after.
 set -eu
 umask 022
+. "$(dirname "$0")/club.sh"
 
-die() { echo "$*"; exit 1; }
-modes() { find club -printf '%m %y %p\0' | sort -z; }
 statuses() { find "$1" -printf '%m %C@ %T@ %p\0' -type f -printf '%A@\0' | sort -z; }
-survey() { "$PROGRAM" club --around now "$@" > plan; }
-steps() { grep -E '^(high|medium|low|doubtful) ' plan; }
-expect_step() { grep -q "^$1 .* $2 [0-9]* '$3'  # .*${4-}" plan || die "expected $*, in: $(steps)"; }
-
-new_club() {
-  rm -rf club monday tuesday snap
-  for home in club/ann club/bob club/cat; do
-    mkdir -p $home/docs $home/www
-    mkdir -m 700 $home/.ssh
-    for name in docs/1.txt docs/2.txt docs/3.txt docs/4.txt docs/5.txt docs/6.txt www/index.html .ssh/id_rsa; do
-      echo text > $home/$name
-    done
-    echo '#!/bin/sh' > $home/run
-    chmod 755 $home/run
-    chmod 600 $home/.ssh/id_rsa
-  done
-  chmod 600 club/ann/docs/1.txt
-}
 
 new_club
 modes > before
@@ -48,12 +29,12 @@ statuses monday > untouched
 survey --backup monday
 statuses monday | cmp - untouched || die "the survey changed the backup"
 grep -q "^#   'monday' has twins of 40 entries$" plan || die "the twins weren't counted"
-[ "$(steps | grep -c '^high .*backup')" = 13 ] || die "not all are high: $(steps)"
+[ "$(steps | grep -c '^high .*backup')" = 13 ] || die "not all are high"
 steps > by_monday
 
 for backup in latest latest/ "$PWD/monday" "$odd" out/club; do
   survey --backup "$backup"
-  steps | cmp - by_monday || die "$backup gave other steps: $(steps)"
+  steps | cmp - by_monday || die "$backup gave other steps"
 done
 
 survey --backup forged
@@ -64,7 +45,7 @@ survey
 steps > unaided
 for backup in after also_hit club; do
   survey --backup $backup
-  steps | cmp - unaided || die "$backup was believed: $(steps)"
+  steps | cmp - unaided || die "$backup was believed"
 done
 
 survey --backup linked
@@ -92,7 +73,7 @@ for command in go-rwx 600; do
     chmod -R $command club/ann
     if $is_rotated; then cp -al monday tuesday; fi
     survey --backup monday
-    steps | grep -q " 0600 0600 [0-9]* 'ann/docs/1.txt'" || die "it was opened: $(steps)"
+    steps | grep -q " 0600 0600 [0-9]* 'ann/docs/1.txt'" || die "it was opened"
     expect_step high 0644 ann/docs/2.txt backup
   done
 done
@@ -101,7 +82,7 @@ done
 expect_distrust() {
   survey --backup "$1"
   grep -q '^#     distrusted ' plan || die "the comment doesn't say that $1 is distrusted"
-  [ "$(steps | awk '$4 ~ /^..[0145][0145]$/' | wc -l)" = "$2" ] || die "$1 was believed: $(steps)"
+  [ "$(steps | awk '$4 ~ /^..[0145][0145]$/' | wc -l)" = "$2" ] || die "$1 was believed"
 }
 
 new_club

@@ -2,9 +2,7 @@
 # Surveys a real accident in a private home, asks the owner, surveys again and runs the plan.
 set -eu
 umask 022
-
-die() { echo "$*"; exit 1; }
-modes() { find club -printf '%m %y %p\0' | sort -z; }
+. "$(dirname "$0")/club.sh"
 
 home() {
   mkdir -p "$1/docs" "$1/mail"

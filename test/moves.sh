@@ -2,24 +2,13 @@
 # Moves files with the real mv, before an accident, as it ends and after it.
 set -eu
 umask 022
+. "$(dirname "$0")/club.sh"
 
-die() { echo "$*"; cat plan; exit 1; }
-survey() { "$PROGRAM" club --around now > plan; }
-steps() { grep -E '^(high|medium|low|doubtful) ' plan; }
 move_letters() { mv club/bob/letter* club/bob/docs; }
 
 # Takes the number of Bob's letters.
-new_club() {
-  rm -rf club
-  for home in club/ann club/bob club/cat; do
-    mkdir -p $home/docs $home/www
-    mkdir -m 700 $home/.ssh
-    touch $(seq -f $home/docs/%g.txt 6) $home/www/index.html
-    (umask 077; touch $home/.ssh/id_rsa)
-    echo '#!/bin/sh' > $home/run
-    chmod 755 $home/run
-  done
-  chmod 600 club/ann/docs/1.txt
+club_with_letters() {
+  new_club
   (umask 077; touch $(seq -f club/bob/letter%g "$1"))
   sleep 1
 }
@@ -32,19 +21,19 @@ expect_ann_alone() {
   steps | grep -q " 0644 [0-9]* 'ann/docs/2.txt'" || die "2.txt isn't restored"
 }
 
-new_club 200
+club_with_letters 200
 chmod -R 777 club/ann
 sleep 5
 move_letters
 expect_ann_alone 777
 
-new_club 20
+club_with_letters 20
 move_letters
 code=0
 survey 2> errors || code=$?
 [ $code = 1 ] && [ ! -s plan ] || die "a move was taken for an accident"
 
-new_club 1
+club_with_letters 1
 rm club/bob/letter1
 chmod -R 600 club/bob/docs/*
 survey
@@ -53,7 +42,7 @@ survey
 
 for command in g+w 700 go+w; do
   for pause in true 'sleep 0.3'; do
-    new_club 5
+    club_with_letters 5
     chmod -R $command club/ann
     $pause
     move_letters
@@ -61,13 +50,13 @@ for command in g+w 700 go+w; do
   done
 done
 
-new_club 1
+club_with_letters 1
 move_letters
 sleep 0.02
 chmod -R go-rwx club/ann
 expect_ann_alone go-rwx
 
-new_club 1
+club_with_letters 1
 chmod -R 777 club/ann
 sleep 2
 mv club/ann/docs/3.txt club/ann/docs/three.txt

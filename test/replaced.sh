@@ -2,8 +2,7 @@
 # Replaces entries between the survey and the plan's run. A disk may give the new one the old inode.
 set -eu
 umask 022
-
-die() { echo "$*"; exit 1; }
+. "$(dirname "$0")/club.sh"
 
 mkdir -p club/ann/folder
 if [ "$(stat -c %W club)" = 0 ]; then

@@ -2,9 +2,8 @@
 # Has real accidents with the real chmod, and checks that running the plan undoes them.
 set -eu
 umask 022
+. "$(dirname "$0")/club.sh"
 
-die() { echo "$*"; exit 1; }
-modes() { find club -printf '%m %y %p\0' | sort -z; }
 statuses() { find club -printf '%m %C@ %T@ %p\0' | sort -z; }
 
 for home in club/ann club/bob; do
