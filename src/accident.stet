@@ -6,7 +6,7 @@ import ./change { Change }
 import ./evidence { Evidence }
 import ./inference { Inference, Observations }
 import ./inverse { Inverse }
-import ./moves { Verdict }
+import ./moves { Moves }
 import ./placement { Placed }
 import ./suspicion { bears_mark, share_that_fits }
 import ./tree { Id, Tree }
@@ -27,24 +27,24 @@ fn Clues.dispute(self, id: Id, seen: Tree) -> Bool {
 // A burst, with the command that would explain it.
 pub data Reading {
   whole: Burst,
-  burst: Burst,      // the same without its bystanders
+  core: Burst,       // the same without its bystanders
   command: Change?,  // none if no mode seems to have changed
   plausibility: F64,
   // These are planned with it, but may have been moved, and so didn't shape it.
-  in_walk: List<Id> = [],
+  riders: List<Id> = [],
   may_be_moves: Bool = false,  // whether it rests on entries that may only have been moved
 }
 
 pub data Accident {
   hit: Burst,          // the entries whose last change was the command's
-  burst: Burst,        // all that changed along with them
+  whole: Burst,        // all that changed along with them
   alike: List<Burst>,  // the other bursts that may be a part of it
   inference: Inference,
   evidence: Evidence,
-  moves: Map<Id, Verdict>,  // the entries that may only have been moved
+  moves: Moves,
   others: List<Reading>,  // the other mode changes near that time, most plausible first
-  is_contested: Bool,  // whether one of those is about as plausible
-  is_striking: Bool,  // whether the modes are stranger than any ordinary umask would make them
+  is_contested: Bool,     // whether one of those is about as plausible
+  is_striking: Bool,      // whether the modes are stranger than any ordinary umask would make them
 }
 
 // `others` has the bursts near that time, none of which looks like a recursive mode change.
@@ -61,12 +61,13 @@ pub fn find(seen: Tree, clues: Clues) -> Accident {
   }
 
   claim if succeeds {
-    result.hit.is_sound(seen) and has_clean_evidence(result, seen)
+    result.hit.is_sound(seen)
+      and has_clean_evidence(seen, result.evidence, result.hit, [result.whole] + result.alike)
   }
 
   runs = bursts.find_runs(seen)
-  moved = moves.find(seen, runs, id => clues.dispute(id, seen))
-  all = runs.flat_map(run => run.split(seen, id => moved.get(id) is none | some(:in_walk)))
+  moves = Moves(seen, runs, id => clues.dispute(id, seen))
+  all = runs.flat_map(run => run.split(seen, id => moves.verdict(id).sets_pace))
   near = bursts_near(all, clues)
   latest = near.last() else fail NotFound { others: [] }
 
@@ -81,32 +82,41 @@ pub fn find(seen: Tree, clues: Clues) -> Accident {
   )
   known = Evidence(seen, clues.listings, near, is_trusted, twins)
 
-  readings = read_bursts(seen, near, moved, known, clues)
-    .filter(reading => distance(reading.burst, clues) <= clues.within)
+  readings = read_bursts(seen, near, moves, known, clues)
+    .filter(reading => distance(reading.core, clues) <= clues.within)
   ranked = readings
     .filter(reading => reading.could_be_accident(seen))
     .sorted_by(reading => (reading.may_be_moves, -reading.plausibility))
   for rank, best in ranked {
     command = best.command else panic("those without one were left out")
     alike = suspicion.like_changes(seen, best.whole, command, recent, known)
-      .filter(burst => not is_just_moves(seen, burst, command, moved))
-    var accident = examine(seen, best, alike, command, known, clues) else continue
+      .filter(burst => not is_just_moves(seen, burst, command, moves))
+    Findings { hit, inference: inferred, evidence, is_striking } =
+      take examine(seen, best, alike, command, known, clues) else continue
 
     // The burst may have been near the time only by what has now been left out of it.
-    if distance(accident.hit, clues) > clues.within { continue }
-    accident.moves = moved
-    accident.others = copy ranked[rank + 1..]
-    accident.is_contested =
-      accident.others.any(other => other.plausibility > best.plausibility - inference.margin)
-    return accident
+    if distance(hit, clues) > clues.within { continue }
+    others = ranked[rank + 1..]
+    is_contested = others.any(other => other.plausibility > best.plausibility - inference.margin)
+    return Accident {
+      hit,
+      whole: best.whole,
+      alike,
+      inference: inferred,
+      evidence,
+      moves,
+      others,
+      is_contested,
+      is_striking,
+    }
   }
 
-  fail NotFound { others: readings.map(reading => reading.burst) }
+  fail NotFound { others: readings.map(reading => reading.core) }
 }
 
 // What fits the command stays under suspicion, in case we're wrong that it was moved.
-fn is_just_moves(seen: Tree, burst: Burst, command: Change, moved: Map<Id, Verdict>) -> Bool {
-  burst.ids.all(id => moved.get(id) == :moved)
+fn is_just_moves(seen: Tree, burst: Burst, command: Change, moves: Moves) -> Bool {
+  burst.ids.all(id => not moves.verdict(id).may_be_hit)
     and share_that_fits(seen, burst.ids, Inverse(command)) == 0.0
 }
 
@@ -120,13 +130,8 @@ fn twins_before(seen: Tree, clues: Clues, case: Case, others: [Burst]) -> List<T
 }
 
 // The relatives are older than the accident, and none is in a burst that may be a part of it.
-spec fn has_clean_evidence(found: Accident, seen: Tree) -> Bool {
-  suspicion.are_cleared(
-    seen,
-    found.evidence.is_untouched,
-    found.hit.start,
-    [found.burst] + found.alike,
-  )
+spec fn has_clean_evidence(seen: Tree, evidence: Evidence, hit: Burst, parts: [Burst]) -> Bool {
+  suspicion.are_cleared(seen, evidence.is_untouched, hit.start, parts)
 }
 
 fn distance(burst: Burst, clues: Clues) -> Duration {
@@ -135,7 +140,7 @@ fn distance(burst: Burst, clues: Clues) -> Duration {
 
 // A change of one file isn't a recursive one.
 fn Reading.could_be_accident(self, seen: Tree) -> Bool {
-  @command is not none and (@burst.ids.size > 1 or seen.entries[@burst.ids[0]].is_folder())
+  @command is not none and (@core.ids.size > 1 or seen.entries[@core.ids[0]].is_folder())
 }
 
 // Returns the bursts near the given time, and those that only a stall separates from them.
@@ -150,16 +155,16 @@ fn bursts_near(all: [Burst], clues: Clues) -> List<Burst> {
 fn read_bursts(
   seen: Tree,
   near: [Burst],
-  moved: Map<Id, Verdict>,
+  moves: Moves,
   known: Evidence,
   clues: Clues,
 ) -> List<Reading> {
   var readings = List<Reading>()
   for burst in near {
-    reading = read_burst(seen, burst, moved, known, clues)
+    reading = read_burst(seen, burst, moves, known, clues)
     if readings.find_last_where(earlier => stalled(seen, earlier, reading, known)) is some(at) {
       joined = Burst(seen, readings[at].whole.ids + burst.ids)
-      readings[at] = read_burst(seen, joined, moved, known, clues)
+      readings[at] = read_burst(seen, joined, moves, known, clues)
     } else {
       readings.push(reading)
     }
@@ -169,26 +174,20 @@ fn read_bursts(
 }
 
 // What may have been moved has a say only if the rest shows no command, or has no file.
-fn read_burst(
-  seen: Tree,
-  whole: Burst,
-  moved: Map<Id, Verdict>,
-  known: Evidence,
-  clues: Clues,
-) -> Reading {
-  sure = whole.ids.filter(id => not moved.has(id))
+fn read_burst(seen: Tree, whole: Burst, moves: Moves, known: Evidence, clues: Clues) -> Reading {
+  signs = whole.ids.filter(id => moves.verdict(id).is_sign)
 
   // The user may know that it was a chmod after all.
-  is_vouched_for = sure.is_empty() and clues.command is not none
-  possible = whole.ids.filter(id => is_vouched_for or moved.get(id) != :moved)
+  is_vouched_for = signs.is_empty() and clues.command is not none
+  possible = whole.ids.filter(id => is_vouched_for or moves.verdict(id).may_be_hit)
   if possible.is_empty() {
-    return Reading { whole, burst: whole, command: none, plausibility: 0.0, may_be_moves: true }
+    return Reading { whole, core: whole, command: none, plausibility: 0.0, may_be_moves: true }
   }
 
-  if sure.size == possible.size { return read_part(seen, whole, sure, known, clues) }
-  if sure.any(id => not seen.entries[id].is_folder()) {
-    var reading = read_part(seen, whole, sure, known, clues)
-    reading.in_walk = whole.ids.filter(id => moved.get(id) == :in_walk)
+  if signs.size == possible.size { return read_part(seen, whole, signs, known, clues) }
+  if signs.any(id => not seen.entries[id].is_folder()) {
+    var reading = read_part(seen, whole, signs, known, clues)
+    reading.riders = whole.ids.filter(id => moves.verdict(id).rides_along)
     if reading.could_be_accident(seen) { return reading }
   }
 
@@ -206,11 +205,11 @@ fn read_part(seen: Tree, whole: Burst, ids: [Id], known: Evidence, clues: Clues)
 
   work = bystanders.set_aside(seen, burst, observed, command, clues.command, known) else {
     plausibility = plausibility_of(burst, observed, command, clues)
-    return Reading { whole, burst, command, plausibility }
+    return Reading { whole, core: burst, command, plausibility }
   }
 
   plausibility = plausibility_of(work.burst, work.observed, work.command, clues)
-  Reading { whole, burst: work.burst, command: work.command, plausibility }
+  Reading { whole, core: work.burst, command: work.command, plausibility }
 }
 
 // A burst is more plausible if it altered many modes, if they are strange, and if it's near the
@@ -224,17 +223,17 @@ fn plausibility_of(burst: Burst, observed: Observations, command: Change?, clues
 
 // Whether two bursts are one command that stalled: the walk goes on, and with the same effect.
 fn stalled(seen: Tree, earlier: Reading, later: Reading, known: Evidence) -> Bool {
-  if later.may_be_moves or later.burst.start - earlier.burst.end > longest_stall { return false }
-  if earlier.whole.walk_resumed_by(later.burst, seen) is some(top) {
+  if later.may_be_moves or later.core.start - earlier.core.end > longest_stall { return false }
+  if earlier.whole.walk_resumed_by(later.core, seen) is some(top) {
     return shared_command(seen, earlier, later, top, known) is not none
   }
 
   // It may have stalled as it entered an operand, with just that folder changed.
-  folder = earlier.whole.lone_folder_entered_by(later.burst, seen) else return false
+  folder = earlier.whole.lone_folder_entered_by(later.core, seen) else return false
   inverse = Inverse(shared_command(seen, earlier, later, folder, known) else return false)
   earlier.whole.has_operand(
     folder,
-    later.burst,
+    later.core,
     seen,
     branch => bears_mark(seen, branch.ids, inverse, known),
   )
@@ -263,10 +262,12 @@ fn has_same_effect(
   other = command else return false
   inverse = Inverse(other)
   if not inverse.explains(seen.entries[top]) { return false }
-  if not bears_mark(seen, reading.burst.ids, inverse, known) { return false }
+  if not bears_mark(seen, reading.core.ids, inverse, known) { return false }
   own = reading.command else return true
-  not inference.observe(seen, reading.burst.ids, known).call_for(own, besides: other)
+  not inference.observe(seen, reading.core.ids, known).call_for(own, besides: other)
 }
+
+data Findings { hit: Burst, inference: Inference, evidence: Evidence, is_striking: Bool }
 
 // Now that we know when it began, most that's older can serve as a relative, so we look again.
 fn examine(
@@ -276,10 +277,13 @@ fn examine(
   first_guess: Change,
   first_known: Evidence,
   clues: Clues,
-) -> Accident? {
-  claim if result is some(found) { found.hit.is_sound(seen) and has_clean_evidence(found, seen) }
+) -> Findings? {
+  claim if result is some(found) {
+    found.hit.is_sound(seen)
+      and has_clean_evidence(seen, found.evidence, found.hit, [reading.whole] + alike)
+  }
 
-  ids = reading.burst.ids + reading.in_walk
+  ids = reading.core.ids + reading.riders
   rough = try work_of(seen, ids, first_guess, first_known)
   listings = clues.listings.filter(listing => not listing.echoes(rough, seen))
   suspects = [copy reading.whole] + alike
@@ -289,7 +293,7 @@ fn examine(
   known = Evidence(seen, listings, [rough], is_untouched, twins)
   during = ids.filter(id => seen.entries[id].changed >= rough.start)
 
-  signs = reading.burst.ids.filter(id => seen.entries[id].changed >= rough.start)
+  signs = reading.core.ids.filter(id => seen.entries[id].changed >= rough.start)
   observed = inference.observe(seen, signs, known)
   var second_guess = if clues.command is none { observed.infer() } else { none }
 
@@ -304,17 +308,7 @@ fn examine(
   inferred = second_guess else Inference { change: first_guess }
   hit = try work_of(seen, during, inferred.change, known)
   is_striking = observed.are_striking(inferred.change)
-  Accident {
-    hit,
-    burst: reading.whole,
-    alike,
-    inference: inferred,
-    evidence: known,
-    moves: Map(),
-    others: [],
-    is_contested: false,
-    is_striking,
-  }
+  Findings { hit, inference: inferred, evidence: known, is_striking }
 }
 
 // Returns the part of a burst that one run of `command` accounts for.

@@ -6,15 +6,29 @@ import ./bursts { Burst, shortest_patience }
 import ./mode
 import ./tree { Entry, Id, Tree }
 
-// What to make of an entry that may have been moved.
-pub type Verdict =
-  | moved
-  | in_walk  // It changed in step with a walk that may have reached it.
-  | unclear  // A chmod of just that folder's contents would have left the same.
+// What to make of an entry in a burst. It's `in_walk` if it may have been moved, but changed in
+// step with a walk that may have reached it. It's `unclear` if there's no telling a move from a
+// chmod.
+//
+// The columns are all that a verdict does:
+// - `is_sign`: it shows what the command was. No step adds a right to any other entry.
+// - `sets_pace`: its time counts in deciding where a burst ends.
+// - `rides_along`: it's planned with the signs, but only breaks ties among the commands they allow.
+// - `may_be_hit`: it's read as a sign after all, if the signs show no command or have no file.
+pub table Verdict | is_sign: Bool | sets_pace: Bool | rides_along: Bool | may_be_hit: Bool {
+  not_moved       | true          | true            | false             | true
+  in_walk         | false         | true            | true              | true
+  unclear         | false         | false           | false             | true
+  moved           | false         | false           | false             | false
+}
 
-// Returns the entries of the bursts that may have been moved. `was_altered` says whether a listing
-// or a backup has an entry at its present path, with another mode.
-pub fn find(seen: Tree, all: [Burst], was_altered: fn(Id) -> Bool) -> Map<Id, Verdict> {
+pub type Moves { verdicts: Map<Id, Verdict> }
+
+pub fn Moves.verdict(self, id: Id) -> Verdict { @verdicts.get(id) else :not_moved }
+
+// `was_altered` says whether a listing or a backup has an entry at its present path, with another
+// mode.
+pub fn Moves.new(seen: Tree, all: [Burst], was_altered: fn(Id) -> Bool) -> Moves {
   candidates = all.flat_map(burst => find_candidates(seen, burst))
   folders = Folders(seen, candidates)
   is_candidate = Set.of(candidates)
@@ -32,34 +46,53 @@ pub fn find(seen: Tree, all: [Burst], was_altered: fn(Id) -> Bool) -> Map<Id, Ve
     })
 
     walk = Walk(seen, burst, Set.of(movable), Set.of(unsure))
-    for id in unsure {
-      if judge(seen, id, walk, folders) is some(verdict) { verdicts[id] = verdict }
-    }
+    for id in unsure { verdicts[id] = judge(seen, id, walk, folders) }
   }
 
-  verdicts
+  Moves { verdicts }
 }
 
-// Returns none if it was a chmod's work, or a chown's.
-fn judge(seen: Tree, id: Id, walk: Walk, folders: Folders) -> Verdict? {
+// How close an entry's change is to the changes in its burst that weren't moves.
+type Nearness = in_time_and_place | in_time | apart
+
+// A move leaves two traces in the entry's folder. The entry's change leads up to the folder's last
+// write, and the folder has something that's older than the burst, which a walk wouldn't have left.
+type Traces = both | one | neither
+
+// An odd mode is likelier to be a chmod's work, and more so if its folder's is odd too.
+type Look = usual | odd | odd_in_odd_folder
+
+table verdict_for(nearness: Nearness, traces: Traces, look: Look) -> Verdict {
+  // A walk came by just then, so it takes both traces to rule that out.
+  :in_time_and_place | :both    | _      => :moved
+  :in_time_and_place | :one     | _      => :in_walk
+  :in_time_and_place | :neither | _      => :not_moved
+
+  // With no trace, a chmod of just that folder's contents would have left the same.
+  :in_time           | :neither | _      => :in_walk
+  :apart             | :neither | _      => :unclear
+
+  // Elsewhere one trace is enough. But taking an odd mode for a move's could leave it open.
+  _                  | _        | :usual => :moved
+  _                  | :both    | :odd   => :moved
+  _                  | _        | _      => :unclear
+}
+
+fn judge(seen: Tree, id: Id, walk: Walk, folders: Folders) -> Verdict {
   entry = seen.entries[id]
-  folder = try entry.parent
-  has_just_come = folders.received(entry)
-  has_older_siblings = folders.oldest[folder] < walk.start
-  is_in_step = walk.span is some((from, to)) and from <= entry.changed <= to
-
-  if is_in_step and walk.passes_by(id, seen) {
-    if has_just_come and has_older_siblings { return :moved }
-    return if has_just_come or has_older_siblings { :in_walk } else { none }
+  folder = entry.parent else return :not_moved
+  traces: Traces = match (folders.received(entry), folders.oldest[folder] < walk.start) {
+    (true, true) => :both
+    (false, false) => :neither
+    else => :one
   }
 
-  if not has_just_come and not has_older_siblings {
-    return if is_in_step { :in_walk } else { :unclear }
-  }
+  verdict_for(walk.nearness_of(id, seen), traces, look_of(entry, seen.entries[folder]))
+}
 
-  // Taking an odd mode for a move's could leave it open, so that takes more.
-  is_plain_move = has_just_come and has_older_siblings and not is_odd(seen.entries[folder])
-  if is_plain_move or not is_odd(entry) { :moved } else { :unclear }
+fn look_of(entry: Entry, folder: Entry) -> Look {
+  if not is_odd(entry) { return :usual }
+  if is_odd(folder) { :odd_in_odd_folder } else { :odd }
 }
 
 // Whether it's more open than is usual, or shuts out its owner.
@@ -150,6 +183,12 @@ fn Walk.new(seen: Tree, burst: Burst, movable: Set<Id>, unsure: Set<Id>) -> Walk
   }
 
   Walk { start: burst.start, places, span: (from, to) }
+}
+
+fn Walk.nearness_of(self, id: Id, seen: Tree) -> Nearness {
+  is_in_time = @span is some((from, to)) and from <= seen.entries[id].changed <= to
+  if not is_in_time { return :apart }
+  if @passes_by(id, seen) { :in_time_and_place } else { :in_time }
 }
 
 // A walk changes each folder on its way, though a later write may have hidden when.

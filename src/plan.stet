@@ -97,7 +97,8 @@ pub fn make(
 
   // What's private now, and may have been so all along, stays private.
   claim every step in result {
-    if (found.moves.has(step.id) or found.evidence.has_distrusted_twin(step.id))
+    if (found.moves.verdict(step.id) is not :not_moved
+          or found.evidence.has_distrusted_twin(step.id))
         and (seen.entries[step.id].mode & 0o077) == 0 {
       shuts_others_out(step.former, seen.entries[step.id], found.inference.change)
     }
@@ -186,7 +187,7 @@ fn step_for(
   supported = inverse.candidates(opinion.votes, entry.mode, entry.is_folder())
   heard = Ruling(said, entry, opinion, inverse.change, supported)
   doubts = doubts_about(entry, opinion, heard, found.inference, has_changed_since)
-  restraint: Doubt? = if found.moves.has(id) {
+  restraint: Doubt? = if not found.moves.verdict(id).is_sign {
     :may_be_moved
   } else if found.evidence.has_distrusted_twin(id) {
     :distrusted_twin(entry.mode)

@@ -21,7 +21,7 @@ pub fn measure(seen: Tree, found: Accident) -> Reach {
 
   inverse = Inverse(found.inference.change)
   scope = scope_of(seen, found, inverse)
-  own_burst = Set.of(found.burst.ids)
+  own_burst = Set.of(found.whole.ids)
   alike = Set.of(found.alike.flat_map(burst => burst.ids))
   alike_modes = Set.of(alike.map(id => seen.entries[id].mode))
   alike_folders = Set.of(alike.filter_map(id => seen.entries[id].parent))
@@ -68,7 +68,7 @@ pub fn measure(seen: Tree, found: Accident) -> Reach {
 }
 
 spec fn is_suspect(found: Accident, id: Int) -> Bool {
-  found.burst.ids.has(id) or found.alike.any(burst => burst.ids.has(id))
+  found.whole.ids.has(id) or found.alike.any(burst => burst.ids.has(id))
 }
 
 spec fn is_accounted_for(seen: Tree, found: Accident, reach: Reach, id: Int) -> Bool {

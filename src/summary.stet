@@ -45,7 +45,7 @@ pub fn of_plan(
     edit lines,
     "Other mode changes near that time:",
     found.others.filter_map(
-      other => "chmod {(try other.command).spelling()}: {describe(seen, other.burst, local)}"
+      other => "chmod {(try other.command).spelling()}: {describe(seen, other.core, local)}"
     ),
   )
   add_section(edit lines, "Grades:", Grade.all.map(grade => {
