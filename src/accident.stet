@@ -1,39 +1,15 @@
 // Picks out the burst of status changes that was the accident, and works out its command.
-import ./backup { Backup, Case, Twins }
+import ./backup { Case, Twins }
 import ./bursts { Burst }
-import ./bystanders
 import ./change { Change }
+import ./clues { Clues }
 import ./evidence { Evidence }
-import ./inference { Inference, Observations }
+import ./inference { Inference }
 import ./inverse { Inverse }
 import ./moves { Moves }
-import ./placement { Placed }
+import ./readings { Reading, bursts_near, read_bursts }
 import ./suspicion { bears_mark, share_that_fits }
 import ./tree { Id, Tree }
-
-// What the user remembers, or has kept.
-pub data Clues {
-  around: Moment,
-  within: Duration,
-  command: Change? = none,
-  listings: List<Placed> = [],
-  backups: List<Backup> = [],
-}
-
-fn Clues.dispute(self, id: Id, seen: Tree) -> Bool {
-  @listings.any(each => each.disputes(id, seen)) or @backups.any(each => each.disputes(id, seen))
-}
-
-// A burst, with the command that would explain it.
-pub data Reading {
-  whole: Burst,
-  core: Burst,       // the same without its bystanders
-  command: Change?,  // none if no mode seems to have changed
-  plausibility: F64,
-  // These are planned with it, but may have been moved, and so didn't shape it.
-  riders: List<Id> = [],
-  may_be_moves: Bool = false,  // whether it rests on entries that may only have been moved
-}
 
 pub data Accident {
   hit: Burst,          // the entries whose last change was the command's
@@ -42,16 +18,13 @@ pub data Accident {
   inference: Inference,
   evidence: Evidence,
   moves: Moves,
-  others: List<Reading>,  // the other mode changes near that time, most plausible first
+  others: List<Reading>,  // the other mode changes near that time, likeliest first
   is_contested: Bool,     // whether one of those is about as plausible
-  is_striking: Bool,      // whether the modes are stranger than any ordinary umask would make them
+  is_striking: Bool,      // whether the modes are stranger than any ordinary umask makes them
 }
 
 // `others` has the bursts near that time, none of which looks like a recursive mode change.
 pub data NotFound { others: List<Burst> }
-
-// A slow disk can hold a command up for this long.
-const longest_stall = 10s
 
 pub fn find(seen: Tree, clues: Clues) -> Accident {
   // Some of what it hit was changed within the time that the user gave.
@@ -72,7 +45,7 @@ pub fn find(seen: Tree, clues: Clues) -> Accident {
   latest = near.last() else fail NotFound { others: [] }
 
   // Any of these could be the accident or a part of it, so for now none is trusted as a relative.
-  recent = all.filter(burst => distance(burst, clues) <= clues.within + bursts.lookback)
+  recent = all.filter(burst => clues.distance_to(burst) <= clues.within + bursts.lookback)
   is_trusted = suspicion.find_untouched(seen, latest.start, near + recent)
   twins = twins_before(
     seen,
@@ -82,8 +55,8 @@ pub fn find(seen: Tree, clues: Clues) -> Accident {
   )
   known = Evidence(seen, clues.listings, near, is_trusted, twins)
 
-  readings = read_bursts(seen, near, moves, known, clues)
-    .filter(reading => distance(reading.core, clues) <= clues.within)
+  readings =
+    read_bursts(seen, near, moves, known, clues).filter(reading => clues.allow(reading.core))
   ranked = readings
     .filter(reading => reading.could_be_accident(seen))
     .sorted_by(reading => (reading.may_be_moves, -reading.plausibility))
@@ -95,7 +68,7 @@ pub fn find(seen: Tree, clues: Clues) -> Accident {
       take examine(seen, best, alike, command, known, clues) else continue
 
     // The burst may have been near the time only by what has now been left out of it.
-    if distance(hit, clues) > clues.within { continue }
+    if not clues.allow(hit) { continue }
     others = ranked[rank + 1..]
     is_contested = others.any(other => other.plausibility > best.plausibility - inference.margin)
     return Accident {
@@ -132,139 +105,6 @@ fn twins_before(seen: Tree, clues: Clues, case: Case, others: [Burst]) -> List<T
 // The relatives are older than the accident, and none is in a burst that may be a part of it.
 spec fn has_clean_evidence(seen: Tree, evidence: Evidence, hit: Burst, parts: [Burst]) -> Bool {
   suspicion.are_cleared(seen, evidence.is_untouched, hit.start, parts)
-}
-
-fn distance(burst: Burst, clues: Clues) -> Duration {
-  max(0s, max(burst.start - clues.around, clues.around - burst.end))
-}
-
-// A change of one file isn't a recursive one.
-fn Reading.could_be_accident(self, seen: Tree) -> Bool {
-  @command is not none and (@core.ids.size > 1 or seen.entries[@core.ids[0]].is_folder())
-}
-
-// Returns the bursts near the given time, and those that only a stall separates from them.
-fn bursts_near(all: [Burst], clues: Clues) -> List<Burst> {
-  var first = all.find_where(burst => distance(burst, clues) <= clues.within) else return []
-  var last = all.find_last_where(burst => distance(burst, clues) <= clues.within) else return []
-  while first > 0 and all[first].start - all[first - 1].end <= longest_stall { first -= 1 }
-  while last + 1 < all.size and all[last + 1].start - all[last].end <= longest_stall { last += 1 }
-  copy all[first..=last]
-}
-
-fn read_bursts(
-  seen: Tree,
-  near: [Burst],
-  moves: Moves,
-  known: Evidence,
-  clues: Clues,
-) -> List<Reading> {
-  var readings = List<Reading>()
-  for burst in near {
-    reading = read_burst(seen, burst, moves, known, clues)
-    if readings.find_last_where(earlier => stalled(seen, earlier, reading, known)) is some(at) {
-      joined = Burst(seen, readings[at].whole.ids + burst.ids)
-      readings[at] = read_burst(seen, joined, moves, known, clues)
-    } else {
-      readings.push(reading)
-    }
-  }
-
-  readings
-}
-
-// What may have been moved has a say only if the rest shows no command, or has no file.
-fn read_burst(seen: Tree, whole: Burst, moves: Moves, known: Evidence, clues: Clues) -> Reading {
-  signs = whole.ids.filter(id => moves.verdict(id).is_sign)
-
-  // The user may know that it was a chmod after all.
-  is_vouched_for = signs.is_empty() and clues.command is not none
-  possible = whole.ids.filter(id => is_vouched_for or moves.verdict(id).may_be_hit)
-  if possible.is_empty() {
-    return Reading { whole, core: whole, command: none, plausibility: 0.0, may_be_moves: true }
-  }
-
-  if signs.size == possible.size { return read_part(seen, whole, signs, known, clues) }
-  if signs.any(id => not seen.entries[id].is_folder()) {
-    var reading = read_part(seen, whole, signs, known, clues)
-    reading.riders = whole.ids.filter(id => moves.verdict(id).rides_along)
-    if reading.could_be_accident(seen) { return reading }
-  }
-
-  Reading { ..read_part(seen, whole, possible, known, clues), may_be_moves: true }
-}
-
-fn read_part(seen: Tree, whole: Burst, ids: [Id], known: Evidence, clues: Clues) -> Reading {
-  burst = Burst(seen, ids)
-  observed = inference.observe(seen, ids, known)
-  command: Change? = if clues.command is some(given) {
-    if share_that_fits(seen, ids, Inverse(given)) > 0.5 { given } else { none }
-  } else {
-    observed.infer()?.change
-  }
-
-  work = bystanders.set_aside(seen, burst, observed, command, clues.command, known) else {
-    plausibility = plausibility_of(burst, observed, command, clues)
-    return Reading { whole, core: burst, command, plausibility }
-  }
-
-  plausibility = plausibility_of(work.burst, work.observed, work.command, clues)
-  Reading { whole, core: work.burst, command: work.command, plausibility }
-}
-
-// A burst is more plausible if it altered many modes, if they are strange, and if it's near the
-// time.
-fn plausibility_of(burst: Burst, observed: Observations, command: Change?, clues: Clues) -> F64 {
-  for_size = if command is some(its) { F64(1 + observed.altered_by(its)).ln() } else { 0.0 }
-  for_modes = if command is some(its) and observed.are_striking(its) { 3.0 } else { 0.0 }
-  lateness = distance(burst, clues).float_seconds() / max(clues.within, 1s).float_seconds()
-  for_size + for_modes - 2.0 * (1.0 + 10.0 * lateness).ln()
-}
-
-// Whether two bursts are one command that stalled: the walk goes on, and with the same effect.
-fn stalled(seen: Tree, earlier: Reading, later: Reading, known: Evidence) -> Bool {
-  if later.may_be_moves or later.core.start - earlier.core.end > longest_stall { return false }
-  if earlier.whole.walk_resumed_by(later.core, seen) is some(top) {
-    return shared_command(seen, earlier, later, top, known) is not none
-  }
-
-  // It may have stalled as it entered an operand, with just that folder changed.
-  folder = earlier.whole.lone_folder_entered_by(later.core, seen) else return false
-  inverse = Inverse(shared_command(seen, earlier, later, folder, known) else return false)
-  earlier.whole.has_operand(
-    folder,
-    later.core,
-    seen,
-    branch => bears_mark(seen, branch.ids, inverse, known),
-  )
-}
-
-// Returns the command of either burst, if it accounts for the other too.
-fn shared_command(
-  seen: Tree,
-  earlier: Reading,
-  later: Reading,
-  top: Id,
-  known: Evidence,
-) -> Change? {
-  if has_same_effect(seen, later, earlier.command, top, known) { return earlier.command }
-  if has_same_effect(seen, earlier, later.command, top, known) { later.command } else { none }
-}
-
-// What 777 leaves bears the mark of a+w too, so we also ask whether it needs a command of its own.
-fn has_same_effect(
-  seen: Tree,
-  reading: Reading,
-  command: Change?,
-  top: Id,
-  known: Evidence,
-) -> Bool {
-  other = command else return false
-  inverse = Inverse(other)
-  if not inverse.explains(seen.entries[top]) { return false }
-  if not bears_mark(seen, reading.core.ids, inverse, known) { return false }
-  own = reading.command else return true
-  not inference.observe(seen, reading.core.ids, known).call_for(own, besides: other)
 }
 
 data Findings { hit: Burst, inference: Inference, evidence: Evidence, is_striking: Bool }

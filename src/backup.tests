@@ -1,5 +1,6 @@
 import ./accident
 import ./change
+import ./clues { Clues }
 import ./known { Known }
 import ./plan { Step }
 import ./reach
@@ -31,7 +32,7 @@ fn backup_of(copied: Sample, seen: Tree) -> Backup {
 
 data Survey { steps: Map<Text, Step>, left_out: List<Text>, command: change.Change, text: Text }
 
-fn survey_with(seen: Tree, clues: accident.Clues, lines: [Text] = []) -> Survey {
+fn survey_with(seen: Tree, clues: Clues, lines: [Text] = []) -> Survey {
   found = accident.find(seen, clues)
   extent = reach.measure(seen, found)
   told = Known(lines.filter_map(line => statement.parse(line)), seen, [])
@@ -48,7 +49,7 @@ fn survey_with(seen: Tree, clues: accident.Clues, lines: [Text] = []) -> Survey 
 
 fn survey(sample: Sample, copies: [Sample], command: Str = "") -> Survey {
   seen = sample.tree()
-  survey_with(seen, accident.Clues {
+  survey_with(seen, Clues {
     around: noon,
     within: 1m,
     command: change.parse(command),
@@ -252,7 +253,7 @@ fn Scene.survey(self, backups: [Backup], listings: [placement.Placed] = []) -> S
   if @stated is some((spot, its)) { lines.push("mode {mode.octal(its)} {spot.path}") }
 
   command = if @is_given { change.parse(@command.spelling) } else { none }
-  clues = accident.Clues { around: noon, within: 1m, command, listings, backups }
+  clues = Clues { around: noon, within: 1m, command, listings, backups }
   survey_with(@tree(), clues, lines) catch accident.NotFound(_) { none }
 }
 

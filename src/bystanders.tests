@@ -1,6 +1,7 @@
 // Other commands change status times too, and may share a burst with the accident.
 import ./accident
 import ./change
+import ./clues { Clues }
 import ./plan
 import ./reach
 import ./samples { noon }
@@ -19,7 +20,7 @@ test "nor does it hide a command that the user gives" {
   var story = Story {}
   for home in ["bob", "cat"] { story.sample.chown(home, noon - 300ms) }
   story.mistake(:open_up, [:ann])
-  clues = accident.Clues { around: noon, within: 1h, command: change.parse("777") }
+  clues = Clues { around: noon, within: 1h, command: change.parse("777") }
   expect accident.find(story.sample.tree(), clues).hit.ids.size == story.hit.size
 }
 
@@ -79,7 +80,7 @@ test "whatever else had its status changed then, a blatant accident is undone, a
   story.mistake(command, [place], limit: 40 - limit % 35)
   seen = story.sample.tree()
   given = if is_given { change.parse(command.spelling) } else { none }
-  found = accident.find(seen, accident.Clues { around: noon, within: 1h, command: given })
+  found = accident.find(seen, Clues { around: noon, within: 1h, command: given })
   steps = plan.make(seen, found, reach.measure(seen, found))
   formers = Map.of(steps, step => (seen.path(step.id), step.former))
 

@@ -2,6 +2,7 @@
 // more private mode, whatever the rest of the tree says.
 import ./accident
 import ./change
+import ./clues { Clues }
 import ./mode { Mode }
 import ./placement { Placed }
 import ./plan { Step }
@@ -48,12 +49,7 @@ fn step_after_accident(take sample: Sample, listings: [List<(Text, Mode)>] = [])
     can_be_forged: true,
   })
 
-  clues = accident.Clues {
-    around: noon,
-    within: 1h,
-    command: change.parse("777"),
-    listings: placed,
-  }
+  clues = Clues { around: noon, within: 1h, command: change.parse("777"), listings: placed }
 
   found = accident.find(seen, clues)
   step = plan.make(seen, found, reach.measure(seen, found)).pop() else panic("there's no plan")
@@ -140,8 +136,7 @@ fn step_for_folder_among(siblings: [Mode]) -> Step {
   for number, its_mode in siblings { sample.add("b{number}", its_mode, :folder) }
   sample.chmod("6777", "a", noon)
   seen = sample.tree()
-  found =
-    accident.find(seen, accident.Clues { around: noon, within: 1h, command: change.parse("6777") })
+  found = accident.find(seen, Clues { around: noon, within: 1h, command: change.parse("6777") })
   copy plan.make(seen, found, reach.measure(seen, found))[0]
 }
 
@@ -206,11 +201,7 @@ fn step_for_key(former: Mode, spelling: Str, crowd: Crowd) -> Step {
   sample.entry(subject).mode = former
   sample.chmod(spelling, "ann/docs", noon, limit: 2)
   seen = sample.tree()
-  found = accident.find(seen, accident.Clues {
-    around: noon,
-    within: 1h,
-    command: change.parse(spelling),
-  })
+  found = accident.find(seen, Clues { around: noon, within: 1h, command: change.parse(spelling) })
 
   plan.make(seen, found, reach.measure(seen, found)).pop() else panic("there's no plan")
 }
@@ -249,7 +240,7 @@ fn steps_with_listing_from(moment: Moment) -> List<Text> {
   modes =
     Map.of(seen.ids_where(_ => true), id => (id, List.filled(1, then.entry(seen.path(id)).mode)))
   listing = Placed { name: "old", saved: moment, folder: 0, modes, can_be_forged: true }
-  found = accident.find(seen, accident.Clues { around: noon, within: 1h, listings: [listing] })
+  found = accident.find(seen, Clues { around: noon, within: 1h, listings: [listing] })
   plan.make(seen, found, reach.measure(seen, found))
     .map(step => "{seen.path(step.id)} {mode.octal(step.former)}")
 }
@@ -278,7 +269,7 @@ fn step_for_listed_key(former: Mode, spelling: Str, listed: [Mode]) -> Step {
     can_be_forged: false,
   })
 
-  found = accident.find(seen, accident.Clues {
+  found = accident.find(seen, Clues {
     around: noon,
     within: 1h,
     command: change.parse(spelling),

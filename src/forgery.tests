@@ -1,6 +1,7 @@
 // Rule 9, from a listing's text to the plan's line: no file's name can get a file made set-ID.
 import ./accident
 import ./change
+import ./clues { Clues }
 import ./listing
 import ./mode { Mode }
 import ./placement
@@ -31,12 +32,7 @@ fn plan_for(sample: Sample, listings: [Text], spelling: Str = "") -> Map<Text, L
     text => placement.place(listing.parse(text), "old", samples.last_year, seen, "/club")
       else panic("it wasn't placed")
   )
-  clues = accident.Clues {
-    around: noon,
-    within: 1h,
-    command: change.parse(spelling),
-    listings: placed,
-  }
+  clues = Clues { around: noon, within: 1h, command: change.parse(spelling), listings: placed }
 
   found = accident.find(seen, clues)
   steps = plan.make(seen, found, reach.measure(seen, found))

@@ -5,9 +5,10 @@ import cli
 import io
 import system
 import zone { Zone }
-import ./accident { Clues }
+import ./accident
 import ./backup { Backup }
 import ./change
+import ./clues { Clues }
 import ./known { Known }
 import ./listing
 import ./placement { Placed }

@@ -1,7 +1,8 @@
 // Moving a file changes its status, as chmod does. The plan has to be as it would be without that.
 import zone
-import ./accident { Accident, Clues }
+import ./accident { Accident }
 import ./change
+import ./clues { Clues }
 import ./mode { Mode }
 import ./placement { Placed }
 import ./plan { Step }

@@ -1,4 +1,5 @@
 import ./change
+import ./clues { Clues }
 import ./listing
 import ./placement
 import ./samples { Sample, noon }
@@ -10,7 +11,7 @@ fn plan_for(sample: Sample, listings: [Text] = []) -> Map<Text, (Mode, Grade)> {
     text => placement.place(listing.parse(text), "old", noon + 1h, seen, "/club")
       else panic("it wasn't placed")
   )
-  found = accident.find(seen, accident.Clues { around: noon, within: 1h, listings: placed })
+  found = accident.find(seen, Clues { around: noon, within: 1h, listings: placed })
   steps = make(seen, found, reach.measure(seen, found))
   Map.of(steps, step => (seen.path(step.id), (step.former, step.grade)))
 }
@@ -233,7 +234,7 @@ test "whatever is in the tree, the plan has only entries that were hit, and repl
 
   sample.chmod(command.spelling, "ann", noon, limit: 1 + limit % 40)
   seen = sample.tree()
-  found = accident.find(seen, accident.Clues { around: noon, within: 500ms }) catch _ {
+  found = accident.find(seen, Clues { around: noon, within: 500ms }) catch _ {
     // A mild command, or one that got no further than the keys, may have left no sign.
     expect command is not :open_up or limit % 40 < 5
     return

@@ -1,4 +1,5 @@
 import ./change
+import ./clues { Clues }
 import ./plan
 import ./samples { Sample, noon }
 import ./stories { Course, Story, Survey }
@@ -14,7 +15,7 @@ data Paths {
 
 fn reach_in(sample: Sample) -> Paths {
   seen = sample.tree()
-  reach = measure(seen, accident.find(seen, accident.Clues { around: noon, within: 1m }))
+  reach = measure(seen, accident.find(seen, Clues { around: noon, within: 1m }))
   Paths {
     scope: seen.path(reach.scope),
     unreached: reach.unreached.size,
@@ -212,7 +213,7 @@ test "but one that was stopped just as it began an operand may leave that out" {
 
 fn expect_whole_plan(story: Story, command: stories.Command, operands: [stories.Place]) {
   seen = story.sample.tree()
-  clues = accident.Clues { around: noon, within: 1h, command: change.parse(command.spelling) }
+  clues = Clues { around: noon, within: 1h, command: change.parse(command.spelling) }
   found = accident.find(seen, clues)
   extent = measure(seen, found)
   planned = plan.make(seen, found, extent).map(step => seen.path(step.id))

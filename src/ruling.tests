@@ -1,5 +1,6 @@
 import ./accident
 import ./change
+import ./clues { Clues }
 import ./known { Known }
 import ./listing
 import ./placement
@@ -15,7 +16,7 @@ fn plan_for(sample: Sample, command: Str, lines: [Text], listings: [Text] = []) 
     text => placement.place(listing.parse(text), "old", samples.last_year, seen, "/club")
       else panic("it wasn't placed")
   )
-  found = accident.find(seen, accident.Clues {
+  found = accident.find(seen, Clues {
     around: noon,
     within: 1h,
     command: change.parse(command),

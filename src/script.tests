@@ -1,10 +1,11 @@
 import ./accident
+import ./clues { Clues }
 import ./reach
 import ./samples { Sample, noon }
 
 fn script_for(sample: Sample) -> Text {
   seen = sample.tree()
-  found = accident.find(seen, accident.Clues { around: noon, within: 1h })
+  found = accident.find(seen, Clues { around: noon, within: 1h })
   steps = plan.make(seen, found, reach.measure(seen, found))
   var written = List<u8>()
   write(

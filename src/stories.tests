@@ -1,6 +1,7 @@
 // Acts out accidents in a sample tree, and remembers what really happened.
 import zone
-import ./accident { Accident, Clues }
+import ./accident { Accident }
+import ./clues { Clues }
 import ./plan { Step }
 import ./reach { Reach }
 import ./samples { Sample, noon }
