@@ -112,7 +112,7 @@ fn Backup.earlier_visits(self, case: Case, seen: Tree) -> Set<Moment> {
   var too_open = Map<Moment, Int>()
   for (id, twin) in repeated {
     usual = others.belief(seen, id).votes.favorite() else panic("there's always custom")
-    if (twin.mode & ~usual & 0o077) != 0 { too_open.increment(twin.settled) }
+    if (twin.mode & ~usual & mode.shared_rights) != 0 { too_open.increment(twin.settled) }
   }
 
   too_open.retain((end, count) => count >= (good.get(end) else 0))

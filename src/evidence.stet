@@ -266,13 +266,15 @@ pub fn Evidence.opinion(self, seen: Tree, id: Id, stated: [Mode] = []) -> Opinio
 fn with_doubt_about_exposure(belief: Votes) -> Votes {
   var guarded = Votes()
   for vote in belief.items {
-    if (vote.mode & 0o006) == 0 {
+    if (vote.mode & mode.public_read_write) == 0 {
       guarded.add(vote.mode, vote.weight)
       continue
     }
 
     // The command may rule out the owner-only form, and then it may have been its group's.
-    for kept in [0o7777, 0o7770, 0o7700] { guarded.add(vote.mode & kept, vote.weight / 3.0) }
+    for kept in [0o7777, 0o7770, mode.owners_part] {
+      guarded.add(vote.mode & kept, vote.weight / 3.0)
+    }
   }
 
   guarded

@@ -6,6 +6,18 @@ pub const set_id_bits = 0o6000
 pub const sticky_bit = 0o1000
 pub const execute_bits = 0o111
 
+// The rights of the group and others.
+pub const shared_rights = 0o077
+
+// The rest: the owner's rights, and the special bits.
+pub const owners_part = 0o7700
+
+// The rights that give a secret away, as they let everyone read or write it.
+pub const public_read_write = 0o006
+
+// Whether it gives the group and others nothing.
+pub fn is_private(mode: Mode) -> Bool { (mode & shared_rights) == 0 }
+
 pub fn octal(mode: Mode) -> Text { mode.to_radix(8, 4) }
 
 pub fn from_octal(digits: [u8]) -> Mode? { Mode.of(try digits.parse_digits(8)) }
@@ -39,6 +51,7 @@ pub proof fn fewer_rights_rank_lower(narrow: Mode, wide: Mode, is_folder: Bool) 
   }
 }
 
+expect is_private(0o4700) and not is_private(each(0o610, 0o601))
 expect octal(0o644) == "0644"
 expect from_octal("2775") == 0o2775
 expect from_octal("10000") is none

@@ -98,7 +98,7 @@ fn look_of(entry: Entry, folder: Entry) -> Look {
 // Whether it's more open than is usual, or shuts out its owner.
 fn is_odd(entry: Entry) -> Bool {
   needed = if entry.is_folder() { 0o500 } else { 0o400 }
-  shown: mode.Mode = (entry.mode & 0o077) | (entry.role.usual & 0o700)
+  shown: mode.Mode = (entry.mode & mode.shared_rights) | (entry.role.usual & 0o700)
   (entry.mode & needed) != needed
     or mode.exposure(shown, entry.is_folder()) > mode.exposure(entry.role.usual, entry.is_folder())
 }

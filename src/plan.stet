@@ -3,15 +3,19 @@ import ./accident { Accident }
 import ./change { Change }
 import ./choice { Candidate }
 import ./evidence { Opinion, SetIdLine, Source }
-import ./inference { Inference }
 import ./inverse { Inverse }
 import ./known { Known, Said }
 import ./mode { Mode }
+import ./promises {
+  all_lead_to, heeds, is_cautious, is_closed, is_vouched_for, keeps_secret, leads_to,
+  shuts_others_out,
+}
 import ./reach { Reach }
 import ./relatives { Witness }
 import ./role { Role }
-import ./ruling { Ruling, all_lead_to }
+import ./ruling { Ruling }
 import ./statement { Rule }
+import ./subject { Subject }
 import ./tree { Entry, Id, Tree }
 
 // From the most confident to the least.
@@ -181,12 +185,13 @@ fn step_for(
   }
 
   entry = seen.entries[id]
-  stated = said.modes.filter(each => inverse.change.apply(each, entry.is_folder()) == entry.mode)
+  subject = Subject { id, entry, command: inverse.change }
+  stated = said.modes.filter(each => subject.fits(each))
   prove if said.modes.is_empty() { stated == [] }
   opinion = found.evidence.opinion(seen, id, stated)
   supported = inverse.candidates(opinion.votes, entry.mode, entry.is_folder())
-  heard = Ruling(said, entry, opinion, inverse.change, supported)
-  doubts = doubts_about(entry, opinion, heard, found.inference, has_changed_since)
+  ruling = Ruling(said, subject, opinion, supported)
+  doubts = doubts_about(subject, opinion, ruling, found.inference.rivals, has_changed_since)
   restraint: Doubt? = if not found.moves.verdict(id).is_sign {
     :may_be_moved
   } else if found.evidence.has_distrusted_twin(id) {
@@ -195,61 +200,21 @@ fn step_for(
     none
   }
 
-  propose(id, entry, opinion, inverse.change, heard, doubts, restraint)
-}
-
-// If another mode was in the running, the step is marked, and that mode isn't the more private.
-pub spec fn is_cautious(step: Step, is_folder: Bool) -> Bool {
-  every each in step.candidates {
-    mode.exposure(step.former, is_folder) <= mode.exposure(each.mode, is_folder)
-      and (each.mode == step.former or step.grade is :doubtful)
-  }
-}
-
-// If `other` could have been the entry's mode, the step proposes it, or else is marked and proposes
-// one that's more private.
-pub spec fn heeds(step: Step, other: Mode, entry: Entry, command: Change) -> Bool {
-  command.apply(other, entry.is_folder()) != entry.mode
-    or step.former == other
-    or (step.grade is :doubtful
-      and mode.exposure(step.former, entry.is_folder()) <= mode.exposure(other, entry.is_folder()))
-}
-
-// Each set-ID bit that the mode would add to a file is in a listing that can't be forged.
-spec fn is_vouched_for(former: Mode, entry: Entry, lines: [SetIdLine]) -> Bool {
-  entry.is_folder() or every bit in [0o4000, 0o2000] {
-    if (former & ~entry.mode & bit) != 0 {
-      lines.any(line => not line.can_be_forged and (line.mode & bit) != 0)
-    }
-  }
-}
-
-// Others may read or write a secret only if the command rules out its mode without those rights.
-spec fn keeps_secret(former: Mode, entry: Entry, command: Change) -> Bool {
-  not entry.role.is_secret
-    or (former & 0o006) == 0
-    or command.apply(former & ~0o006, entry.is_folder()) != entry.mode
-}
-
-// The group and others get a right only if the command rules out every mode that gives them none.
-spec fn shuts_others_out(former: Mode, entry: Entry, command: Change) -> Bool {
-  (former & 0o077) == 0 or every other: Mode {
-    (other & 0o077) != 0 or command.apply(other, entry.is_folder()) != entry.mode
-  }
+  propose(subject, opinion, ruling, doubts, restraint)
 }
 
 fn doubts_about(
-  entry: Entry,
+  subject: Subject,
   opinion: Opinion,
-  heard: Ruling,
-  inferred: Inference,
+  ruling: Ruling,
+  rivals: [Change],
   has_changed_since: Bool,
 ) -> List<Doubt> {
   var doubts = List<Doubt>()
   if has_changed_since { doubts.push(:changed_since) }
   if opinion.is_denied_set_id { doubts.push(:denied_set_id) }
 
-  withheld = withheld_bits(entry, opinion.set_id_lines, inferred.change)
+  withheld = withheld_bits(subject, opinion.set_id_lines)
   for line in opinion.set_id_lines {
     if line.can_be_forged and (line.mode & withheld) != 0 {
       doubts.push(
@@ -265,25 +230,26 @@ fn doubts_about(
   }
 
   for (source, listed) in opinion.sources {
-    if inferred.change.apply(listed, entry.is_folder()) != entry.mode {
+    if not subject.fits(listed) {
       doubts.push_unique(:misfit_listing(source, listed))
-    } else if heard.rules.has(:private) and (listed & 0o077) != 0 {
+    } else if ruling.rules.has(:private) and not mode.is_private(listed) {
       doubts.push_unique(:listed_as_open(source, listed))
     }
   }
 
-  for rule in heard.misfits { doubts.push(:misfit_statement(rule)) }
-  for theirs in heard.disputes(entry, inferred.change) { doubts.push(:disputed_umask(theirs)) }
+  for rule in ruling.misfits { doubts.push(:misfit_statement(rule)) }
+  for theirs in ruling.disputes(subject) { doubts.push(:disputed_umask(theirs)) }
 
-  own = opinion.votes.favorite_before(inferred.change, entry.mode, entry.is_folder())
-  for rival in inferred.rivals {
-    theirs = opinion.votes.favorite_before(rival, entry.mode, entry.is_folder()) else continue
+  own = opinion.votes.favorite_before(subject.command, subject.entry.mode, subject.is_folder())
+  for rival in rivals {
+    theirs =
+      opinion.votes.favorite_before(rival, subject.entry.mode, subject.is_folder()) else continue
     if own == theirs { continue }
-    if heard.masks.is_empty() { doubts.push_unique(:other_command(theirs)) }
+    if ruling.masks.is_empty() { doubts.push_unique(:other_command(theirs)) }
 
     // Whichever command it was, a statement still settles the rights of the group and others.
-    for stated in heard.masks.map(mask => statement.masked(theirs, mask)) {
-      if heard.supported.all(each => each.mode != stated) {
+    for stated in ruling.masks.map(mask => statement.masked(theirs, mask)) {
+      if ruling.supported.all(each => each.mode != stated) {
         doubts.push_unique(:other_command(stated))
       }
     }
@@ -294,102 +260,98 @@ fn doubts_about(
 
 // Returns the set-ID bits that a file's step has to go without. A listing that can be forged can't
 // give one back, nor keep one on that the command may have set.
-fn withheld_bits(entry: Entry, lines: [SetIdLine], command: Change) -> Mode {
-  claim every former: Mode { is_vouched_for(former & ~result, entry, lines) }
-  claim (result & ~mode.set_id_bits) == 0 and (result == 0 or not entry.is_folder())
-  claim (result & entry.mode & ~command.apply(0, false)) == 0
+fn withheld_bits(subject: Subject, lines: [SetIdLine]) -> Mode {
+  claim every former: Mode { is_vouched_for(former & ~result, subject.entry, lines) }
+  claim (result & ~mode.set_id_bits) == 0 and (result == 0 or not subject.is_folder())
+  claim (result & subject.entry.mode & ~subject.command.apply(0, false)) == 0
 
-  if entry.is_folder() { return 0 }
+  if subject.is_folder() { return 0 }
 
   var doubted: Mode = 0, vouched: Mode = 0
   for line in lines {
     if line.can_be_forged {
       doubted |= line.mode
-    } else if command.apply(line.mode, false) == entry.mode {
+    } else if subject.fits(line.mode) {
       vouched |= line.mode
     }
   }
 
-  mode.set_id_bits & ~vouched & (~entry.mode | (doubted & command.apply(0, false)))
+  mode.set_id_bits & ~vouched & (~subject.entry.mode | (doubted & subject.command.apply(0, false)))
 }
 
 // A `restraint` is a reason to think that the entry's mode never changed. It's no evidence for any
 // right that the entry has now, but it keeps the step from adding one.
 fn propose(
-  id: Id,
-  entry: Entry,
+  subject: Subject,
   opinion: Opinion,
-  command: Change,
-  heard: Ruling,
+  ruling: Ruling,
   take doubts: List<Doubt>,
   restraint: Doubt?,
 ) -> Step {
-  proved require all_lead_to(entry, command, heard.supported)
-  claim result.id == id
-  claim command.apply(result.former, entry.is_folder()) == entry.mode
-  claim is_cautious(result, entry.is_folder())
-  claim if entry.is_folder() {
+  proved require all_lead_to(subject, ruling.supported)
+  claim result.id == subject.id
+  claim leads_to(subject, result.former)
+  claim is_cautious(result, subject.is_folder())
+  claim if subject.is_folder() {
     every each in result.candidates { not mode.admits_fewer(each.mode, result.former) }
   }
 
   claim if not (old doubts).is_empty() { result.grade is :doubtful }
 
   // Every mode that the evidence puts in the running is among those that `is_cautious` judges.
-  claim every each in heard.supported {
-    if choice.is_in_the_running(each, heard.supported) { result.candidates.has(each) }
+  claim every each in ruling.supported {
+    if choice.is_in_the_running(each, ruling.supported) { result.candidates.has(each) }
   }
 
-  claim every other in heard.attested { heeds(result, other, entry, command) }
-  claim is_vouched_for(result.former, entry, opinion.set_id_lines)
-  claim keeps_secret(result.former, entry, command)
-  claim if heard.rules.has(:private) { shuts_others_out(result.former, entry, command) }
-  claim if restraint is not none and (entry.mode & 0o077) == 0 {
-    shuts_others_out(result.former, entry, command)
+  claim every other in ruling.attested { heeds(result, other, subject.entry, subject.command) }
+  claim is_vouched_for(result.former, subject.entry, opinion.set_id_lines)
+  claim keeps_secret(result.former, subject.entry, subject.command)
+  claim if ruling.rules.has(:private) {
+    shuts_others_out(result.former, subject.entry, subject.command)
   }
 
-  suggested = doubts.filter_map(doubt => doubt.suggested_mode(entry)) + heard.attested
-  withheld = withheld_bits(entry, opinion.set_id_lines, command)
-  candidates = with_stand_ins(
-    entry,
-    command,
-    with_suggestions(entry, command, heard.supported, suggested),
-    withheld,
-  )
-  chosen = choice.choose(candidates, entry.is_folder()) else panic("there's at least the best")
-  proof change.set_id_bits_stand_alone(command, chosen.mode, withheld)
-  prove command.apply(chosen.mode & ~withheld, entry.is_folder()) == entry.mode
+  claim if restraint is not none and is_closed(subject.entry.mode) {
+    shuts_others_out(result.former, subject.entry, subject.command)
+  }
+
+  suggested = doubts.filter_map(doubt => doubt.suggested_mode(subject.entry)) + ruling.attested
+  withheld = withheld_bits(subject, opinion.set_id_lines)
+  candidates =
+    with_stand_ins(subject, with_suggestions(subject, ruling.supported, suggested), withheld)
+  chosen = choice.choose(candidates, subject.is_folder()) else panic("there's at least the best")
+  proof change.set_id_bits_stand_alone(subject.command, chosen.mode, withheld)
+  prove leads_to(subject, chosen.mode & ~withheld)
   prove mode.is_within(chosen.mode & ~withheld, chosen.mode)
   prove (chosen.mode & ~withheld) == chosen.mode
 
   former = guarded(
     chosen.mode,
-    entry,
-    command,
-    is_private: heard.rules.has(:private),
+    subject,
+    is_private: ruling.rules.has(:private),
     is_restrained: restraint is not none,
   )
-  prove entry.is_folder() or (former & withheld) == 0
+  prove subject.is_folder() or (former & withheld) == 0
   prove (former & ~withheld) == former
 
   witness: Witness? = copy opinion.witnesses.last_where(each => each.count_for(former) > 0.0)
   grade: Grade = if chosen.is_divided or former != chosen.mode or not doubts.is_empty() {
     :doubtful
   } else {
-    confidence(entry.role, opinion, former, is_stated: not heard.rules.is_empty())
+    confidence(subject.entry.role, opinion, former, is_stated: not ruling.rules.is_empty())
   }
 
   twins = opinion.modes_from(:backup)
   Step {
-    id,
+    id: subject.id,
     former,
     grade,
     candidates: choice.contenders(candidates),
-    doubts: with_restraint(doubts, restraint, (chosen.mode & ~former & ~entry.mode) != 0),
+    doubts: with_restraint(doubts, restraint, (chosen.mode & ~former & ~subject.entry.mode) != 0),
     is_listed: opinion.modes_from(:listing).any(listed => (listed & ~withheld) == former),
     is_like_twin: twins.any(twin => (twin & ~withheld) == former),
     other_twins: twins.filter(twin => (twin & ~withheld) != former),
-    followed: heard.rules.filter(rule => rule.allows(former, withheld)),
-    overruled: heard.rules.filter(rule => not rule.allows(former, withheld)),
+    followed: ruling.rules.filter(rule => rule.allows(former, withheld)),
+    overruled: ruling.rules.filter(rule => not rule.allows(former, withheld)),
     witness,
   }
 }
@@ -401,75 +363,74 @@ fn with_restraint(take doubts: List<Doubt>, restraint: Doubt?, gave_way: Bool) -
 }
 
 // A restraint, a secret's nature or a `private` outranks the evidence, however that was weighed.
-fn guarded(
-  chosen: Mode,
-  entry: Entry,
-  command: Change,
-  is_private: Bool,
-  is_restrained: Bool,
-) -> Mode {
-  proved require command.apply(chosen, entry.is_folder()) == entry.mode
-  claim command.apply(result, entry.is_folder()) == entry.mode
-  claim keeps_secret(result, entry, command)
-  claim if is_private { shuts_others_out(result, entry, command) }
-  claim if is_restrained and (entry.mode & 0o077) == 0 { shuts_others_out(result, entry, command) }
-  claim (result & ~chosen & 0o077) == 0
-  claim entry.is_folder() or (result & ~chosen & mode.set_id_bits) == 0
-  claim mode.exposure(result, entry.is_folder()) <= mode.exposure(chosen, entry.is_folder())
+fn guarded(chosen: Mode, subject: Subject, is_private: Bool, is_restrained: Bool) -> Mode {
+  proved require leads_to(subject, chosen)
+  claim leads_to(subject, result)
+  claim keeps_secret(result, subject.entry, subject.command)
+  claim if is_private { shuts_others_out(result, subject.entry, subject.command) }
+  claim if is_restrained and is_closed(subject.entry.mode) {
+    shuts_others_out(result, subject.entry, subject.command)
+  }
 
-  allowed = if is_restrained { restrained(chosen, entry, command) } else { chosen }
-  closed: Mode = allowed & ~0o006
-  can_be_closed = entry.role.is_secret and command.apply(closed, entry.is_folder()) == entry.mode
+  claim (result & ~chosen & 0o077) == 0
+  claim subject.is_folder() or (result & ~chosen & mode.set_id_bits) == 0
+  claim mode.exposure(result, subject.is_folder()) <= mode.exposure(chosen, subject.is_folder())
+
+  allowed = if is_restrained { restrained(chosen, subject) } else { chosen }
+  closed: Mode = allowed & ~mode.public_read_write
+  can_be_closed = subject.entry.role.is_secret and subject.fits(closed)
   former = if can_be_closed { closed } else { allowed }
   prove mode.is_within(former, allowed)
-  prove mode.exposure(former, entry.is_folder()) <= mode.exposure(allowed, entry.is_folder())
-  if is_private { made_private(former, entry, command) } else { former }
+  prove mode.exposure(former, subject.is_folder()) <= mode.exposure(allowed, subject.is_folder())
+  if is_private { made_private(former, subject) } else { former }
 }
 
 // Takes away the rights that the entry doesn't have now, if what's left fits the command.
-fn restrained(chosen: Mode, entry: Entry, command: Change) -> Mode {
-  proved require command.apply(chosen, entry.is_folder()) == entry.mode
-  claim command.apply(result, entry.is_folder()) == entry.mode
-  claim if (entry.mode & 0o077) == 0 { shuts_others_out(result, entry, command) }
-  claim (result & ~chosen & 0o077) == 0
-  claim entry.is_folder() or (result & ~chosen & mode.set_id_bits) == 0
-  claim mode.exposure(result, entry.is_folder()) <= mode.exposure(chosen, entry.is_folder())
+fn restrained(chosen: Mode, subject: Subject) -> Mode {
+  proved require leads_to(subject, chosen)
+  claim leads_to(subject, result)
+  claim if is_closed(subject.entry.mode) {
+    shuts_others_out(result, subject.entry, subject.command)
+  }
 
-  narrowed: Mode = chosen & (entry.mode | 0o7000)
-  if command.apply(narrowed, entry.is_folder()) == entry.mode { return narrowed }
-  if (entry.mode & 0o077) == 0 { made_private(chosen, entry, command) } else { chosen }
+  claim (result & ~chosen & 0o077) == 0
+  claim subject.is_folder() or (result & ~chosen & mode.set_id_bits) == 0
+  claim mode.exposure(result, subject.is_folder()) <= mode.exposure(chosen, subject.is_folder())
+
+  narrowed: Mode = chosen & (subject.entry.mode | 0o7000)
+  if subject.fits(narrowed) { return narrowed }
+  if mode.is_private(subject.entry.mode) { made_private(chosen, subject) } else { chosen }
 }
 
 // The evidence may speak for no private mode that fits. Then this takes the nearest one that does.
-fn made_private(chosen: Mode, entry: Entry, command: Change) -> Mode {
-  proved require command.apply(chosen, entry.is_folder()) == entry.mode
-  claim command.apply(result, entry.is_folder()) == entry.mode
-  claim shuts_others_out(result, entry, command)
-  claim result == chosen or (result & 0o077) == 0
-  claim entry.is_folder() or (result & ~chosen & mode.set_id_bits) == 0
-  claim mode.exposure(result, entry.is_folder()) <= mode.exposure(chosen, entry.is_folder())
+fn made_private(chosen: Mode, subject: Subject) -> Mode {
+  proved require leads_to(subject, chosen)
+  claim leads_to(subject, result)
+  claim shuts_others_out(result, subject.entry, subject.command)
+  claim result == chosen or is_closed(result)
+  claim subject.is_folder() or (result & ~chosen & mode.set_id_bits) == 0
+  claim mode.exposure(result, subject.is_folder()) <= mode.exposure(chosen, subject.is_folder())
 
-  if (chosen & 0o077) == 0 { return chosen }
+  if mode.is_private(chosen) { return chosen }
 
-  nearest = ruling.closed_origins(entry, command).min_by(each => u16(each ^ chosen).count_ones())
-    else return chosen
-  if entry.is_folder() { return nearest }
+  nearest =
+    subject.private_origins().min_by(each => u16(each ^ chosen).count_ones()) else return chosen
+  if subject.is_folder() { return nearest }
 
   gained: Mode = mode.set_id_bits & ~chosen
-  proof change.set_id_bits_stand_alone(command, chosen, gained)
-  proof change.set_id_bits_stand_alone(command, nearest, gained)
+  proof change.set_id_bits_stand_alone(subject.command, chosen, gained)
+  proof change.set_id_bits_stand_alone(subject.command, nearest, gained)
   nearest & ~gained
 }
 
 // A suggested mode is as good as the best, provided that it fits.
 fn with_suggestions(
-  entry: Entry,
-  command: Change,
+  subject: Subject,
   supported: [Candidate],
   suggested: [Mode],
 ) -> List<Candidate> {
-  proved require all_lead_to(entry, command, supported)
-  claim all_lead_to(entry, command, result)
+  proved require all_lead_to(subject, supported)
+  claim all_lead_to(subject, result)
   claim every each in supported {
     if choice.is_in_the_running(each, supported) {
       result.has(each) and choice.is_in_the_running(each, result)
@@ -477,7 +438,7 @@ fn with_suggestions(
   }
 
   claim every other in suggested {
-    if command.apply(other, entry.is_folder()) == entry.mode {
+    if leads_to(subject, other) {
       any each in result {
         each.mode == other and choice.is_in_the_running(each, result)
       }
@@ -487,19 +448,14 @@ fn with_suggestions(
   best = supported.max_by(each => each.support) else panic("only entries that fit are planned")
   suggestions = suggested
     .map(other => Candidate { mode: other, support: best.support })
-    .filter(each => command.apply(each.mode, entry.is_folder()) == entry.mode)
+    .filter(each => subject.fits(each.mode))
   supported + suggestions
 }
 
 // A mode that has a withheld bit gets a stand-in without it, which is more private and so wins.
-fn with_stand_ins(
-  entry: Entry,
-  command: Change,
-  candidates: [Candidate],
-  withheld: Mode,
-) -> List<Candidate> {
-  proved require all_lead_to(entry, command, candidates)
-  claim all_lead_to(entry, command, result)
+fn with_stand_ins(subject: Subject, candidates: [Candidate], withheld: Mode) -> List<Candidate> {
+  proved require all_lead_to(subject, candidates)
+  claim all_lead_to(subject, result)
   claim every each in candidates {
     if choice.is_in_the_running(each, candidates) {
       result.has(each) and choice.is_in_the_running(each, result)
@@ -507,7 +463,7 @@ fn with_stand_ins(
   }
 
   claim every each in result {
-    if command.apply(each.mode & ~withheld, entry.is_folder()) == entry.mode {
+    if leads_to(subject, each.mode & ~withheld) {
       result.has(Candidate { ..each, mode: each.mode & ~withheld })
     }
   }
@@ -515,7 +471,7 @@ fn with_stand_ins(
   stand_ins = candidates
     .filter(each => (each.mode & withheld) != 0)
     .map(each => Candidate { ..each, mode: each.mode & ~withheld })
-    .filter(each => command.apply(each.mode, entry.is_folder()) == entry.mode)
+    .filter(each => subject.fits(each.mode))
   candidates + stand_ins
 }
 

@@ -8,6 +8,7 @@ import ./plan { Grade, Step }
 import ./reach
 import ./samples { Sample, noon }
 import ./statement
+import ./tree { Entry }
 
 // Returns the steps by their paths.
 fn plan_for(sample: Sample, command: Str, lines: [Text], listings: [Text] = []) -> Map<Text, Step> {

@@ -4,7 +4,7 @@ import ./mode { Mode }
 import ./quoting
 
 // It only takes rights from the group and others.
-pub type Umask = Int where 0 <= it <= 0o077
+pub type Umask = Int where 0 <= it <= mode.shared_rights
 
 pub type Rule = mode(Mode) | umask(Umask) | private
 
@@ -73,11 +73,11 @@ pub fn Rule.allows(self, former: Mode, withheld: Mode) -> Bool {
   match self {
     :mode(stated) => (stated & ~withheld) == former
     :umask(mask) => masked(former, mask) == former
-    :private => (former & 0o077) == 0
+    :private => mode.is_private(former)
   }
 }
 
 // Gives the group and others the owner's rights, less the umask.
 pub fn masked(its_mode: Mode, mask: Umask) -> Mode {
-  (its_mode & 0o7700) | ((((its_mode >> 6) & 7) * 0o011) & ~mask)
+  (its_mode & mode.owners_part) | ((((its_mode >> 6) & 7) * 0o011) & ~mask)
 }
