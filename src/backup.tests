@@ -1,12 +1,14 @@
 import ./accident
 import ./change
 import ./clues { Clues }
+import ./grade { Grade }
 import ./known { Known }
-import ./plan { Step }
+import ./plan
 import ./reach
 import ./samples { Sample, noon }
 import ./script
 import ./statement
+import ./step { Step }
 
 // Returns a copy on another disk, whose entries were all made at that time.
 fn Sample.copied_at(self, time: Moment) -> Sample {
@@ -257,7 +259,7 @@ fn Scene.survey(self, backups: [Backup], listings: [placement.Placed] = []) -> S
   survey_with(@tree(), clues, lines) catch accident.NotFound(_) { none }
 }
 
-fn Survey.verdicts(self) -> List<(Text, Mode, plan.Grade)> {
+fn Survey.verdicts(self) -> List<(Text, Mode, Grade)> {
   @steps.map((path, step) => (path, step.former, step.grade))
 }
 

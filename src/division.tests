@@ -5,10 +5,11 @@ import ./change
 import ./clues { Clues }
 import ./mode { Mode }
 import ./placement { Placed }
-import ./plan { Step }
+import ./plan
 import ./reach
 import ./role { Role }
 import ./samples { Sample, noon }
+import ./step { Step }
 
 // Each is within the next, so which is the more private doesn't depend on our ranking.
 table Audience | mode: Mode {

@@ -2,10 +2,11 @@
 import ./accident
 import ./change
 import ./clues { Clues }
+import ./grade { Grade }
 import ./listing
 import ./mode { Mode }
 import ./placement
-import ./plan { Grade }
+import ./plan
 import ./reach
 import ./samples { Sample, noon }
 import ./script

@@ -1,6 +1,7 @@
 // These tests run the real main on a simulated machine.
 import file_details
 import server/scenarios { CommandResult, main_host, run_command }
+import ./grade { Grade }
 
 fn chmod(paths: [Text], mode: Int) {
   main_host().run_function(
@@ -34,7 +35,7 @@ fn after_accident(scene: fn()) {
 fn steps_in(script: Str) -> List<Text> {
   script.lines().filter_map(line => {
     [grade, _, now, former, _, path, ..] = line.words().list() else return none
-    _ = try plan.Grade.from_name(grade)
+    _ = try Grade.from_name(grade)
     "{grade} {now} {former} {path}"
   })
 }

@@ -3,11 +3,13 @@ import zone
 import ./accident { Accident }
 import ./change
 import ./clues { Clues }
+import ./grade { Grade }
 import ./mode { Mode }
 import ./placement { Placed }
-import ./plan { Step }
+import ./plan
 import ./reach
 import ./samples { Sample, noon }
+import ./step { Step }
 import ./summary
 
 // Bob has some letters, and an empty folder.
@@ -109,7 +111,7 @@ test "a letter's other name doesn't make it a sign of the accident" {
 }
 
 // Returns the verdicts for the files, after `chmod -R` of ann/docs and a later write there.
-fn after_covered(spelling: Str, limit: Int, clues: Clues) -> Set<(Mode, plan.Grade)>? {
+fn after_covered(spelling: Str, limit: Int, clues: Clues) -> Set<(Mode, Grade)>? {
   var sample = club_with_letters(0)
   sample.chmod(spelling, "ann/docs", noon, limit)
   sample.write("ann/docs", noon + 1m)

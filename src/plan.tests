@@ -1,7 +1,10 @@
 import ./change
 import ./clues { Clues }
+import ./grade { Grade }
 import ./listing
+import ./mode { Mode }
 import ./placement
+import ./role { Role }
 import ./samples { Sample, noon }
 
 // Returns each step's former mode and grade, by its path.

@@ -6,7 +6,7 @@ import ./change { Change }
 import ./choice { Candidate }
 import ./evidence { SetIdLine }
 import ./mode { Mode }
-import ./plan { Step }
+import ./step { Step }
 import ./subject { Subject }
 import ./tree { Entry }
 

@@ -1,13 +1,15 @@
 import ./accident
 import ./change
 import ./clues { Clues }
+import ./grade { Grade }
 import ./known { Known }
 import ./listing
 import ./placement
-import ./plan { Grade, Step }
+import ./plan
 import ./reach
 import ./samples { Sample, noon }
 import ./statement
+import ./step { Step }
 import ./tree { Entry }
 
 // Returns the steps by their paths.

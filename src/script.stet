@@ -1,10 +1,12 @@
 // Writes the plan as a shell script, for a person to read, edit and perhaps run.
+import ./doubt { Doubt }
+import ./guard { Restraint }
 import ./mode { Mode, octal }
-import ./plan { Doubt, Grade, Step }
 import ./quoting { quote }
 import ./relatives { Witness }
 import ./role { Role }
 import ./statement { Rule }
+import ./step { Step }
 import ./tree { Entry, Tree }
 
 // Defines a shell function for each grade.
@@ -68,18 +70,21 @@ fn reasons(entry: Entry, step: Step) -> List<Text> {
 
   if not alternatives.is_empty() { said.push("or {alternatives.join(" or ")}") }
   for doubt in step.doubts { said.push(describe_doubt(doubt)) }
-  for twin in step.other_twins {
+  if step.held_back_by is some(restraint) { said.push(describe_restraint(restraint, entry.mode)) }
+
+  grounds = step.grounds
+  for twin in grounds.other_twins {
     told = "a backup has {octal(twin)}"
     if not said.any(each => each.starts_with(told)) { said.push(told) }
   }
 
-  for rule in step.overruled { said.push("despite {describe_rule(rule)}") }
-  for rule in step.followed { said.push("as in {describe_rule(rule)}") }
-  if step.is_listed { said.push("as in an old listing") }
-  if step.is_like_twin { said.push("as in a backup") }
-  if step.followed.is_empty() and not step.is_listed and not step.is_like_twin {
+  for rule in grounds.overruled { said.push("despite {describe_rule(rule)}") }
+  for rule in grounds.followed { said.push("as in {describe_rule(rule)}") }
+  if grounds.is_listed { said.push("as in an old listing") }
+  if grounds.is_like_twin { said.push("as in a backup") }
+  if grounds.followed.is_empty() and not grounds.is_listed and not grounds.is_like_twin {
     said.push(
-      if step.witness is some(witness) {
+      if grounds.witness is some(witness) {
         describe_witness(witness, entry.role, step.former)
       } else {
         "going by what's usual for {entry.role.plural}"
@@ -103,9 +108,14 @@ fn describe_doubt(doubt: Doubt) -> Text {
     :stated_set_id(stated) => "{octal(stated)} is stated, but a statement can't give a set-ID bit"
     :listed_as_open(source, listed) => "{source.phrase} has {octal(listed)}"
     :disputed_umask(theirs) => "untouched siblings have {octal(theirs)}"
-    :distrusted_twin(twin) => "a backup has {octal(twin)}, though it may show the accident"
-    :may_be_moved => "its folder has been written since, so it may only have been moved"
     :misfit_statement(rule) => "{describe_rule(rule)} doesn't fit the command"
+  }
+}
+
+fn describe_restraint(restraint: Restraint, now: Mode) -> Text {
+  match restraint {
+    :may_be_moved => "its folder has been written since, so it may only have been moved"
+    :distrusted_twin => "a backup has {octal(now)}, though it may show the accident"
   }
 }
 

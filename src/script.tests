@@ -2,6 +2,7 @@ import ./accident
 import ./clues { Clues }
 import ./reach
 import ./samples { Sample, noon }
+import ./plan
 
 fn script_for(sample: Sample) -> Text {
   seen = sample.tree()

@@ -2,9 +2,10 @@
 import zone
 import ./accident { Accident }
 import ./clues { Clues }
-import ./plan { Step }
+import ./plan
 import ./reach { Reach }
 import ./samples { Sample, noon }
+import ./step { Step }
 import ./summary
 import ./tree { Tree }
 

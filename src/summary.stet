@@ -3,13 +3,14 @@ import zone { Zone }
 import ./accident { Accident, NotFound }
 import ./backup { Backup, Standing }
 import ./bursts { Burst, Pause }
+import ./grade { Grade }
 import ./known { Known }
 import ./mode
 import ./placement { Placed }
-import ./plan { Grade, Step }
 import ./quoting { quote }
 import ./reach { Reach }
 import ./scan { Gap }
+import ./step { Step }
 import ./tree { Id, Tree }
 
 pub fn of_plan(

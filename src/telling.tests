@@ -3,8 +3,8 @@ import file_details
 import system
 import server/scenarios { CommandResult, main_host, run_command }
 import ./change
+import ./grade { Grade }
 import ./main
-import ./plan
 
 const texts: List<Text> = List.filled_by(6, number => "docs/{number + 1}.txt")
 
@@ -74,7 +74,7 @@ fn counts_in(result: CommandResult) -> List<Text> {
 // Returns the lines of the steps, by their paths as they're quoted.
 pub fn steps_in(result: CommandResult) -> Map<Text, Text> {
   Map.of_pairs(result.stdout.lines().filter_map(line => {
-    _ = try plan.Grade.from_name(line.cut(' ').0)
+    _ = try Grade.from_name(line.cut(' ').0)
     (Text(try line.split('\'').get(1)), Text(line))
   }))
 }
