@@ -1,11 +1,12 @@
 // Gathers the reasons to doubt a step, besides the votes being close.
 import ./change { Change }
-import ./evidence { Opinion, Source }
+import ./evidence { Opinion }
 import ./mode { Mode }
 import ./ruling { Ruling }
 import ./statement { Rule, masked }
 import ./step { withheld_bits }
 import ./subject { Subject }
+import ./testimony { Source }
 import ./tree { Entry }
 
 pub type Doubt =
@@ -14,9 +15,7 @@ pub type Doubt =
   // A listing has this mode, which the command can't have turned into today's.
   | misfit_listing(Source, Mode)
   | denied_set_id  // A listing has a set-ID bit, but the file may have been tampered with.
-  | forgeable_listing(Mode)  // Only a listing that can be forged has this mode's set-ID bit.
-  | twin_set_id(Mode)  // Only a backup has it.
-  | stated_set_id(Mode)  // Only a statement has it.
+  | forgeable_set_id(Source, Mode)  // Nothing that's safe from forgery has this mode's set-ID bit.
   | misfit_statement(Rule)
   | listed_as_open(Source, Mode)  // It's stated to be private, but a listing has this mode.
   | disputed_umask(Mode)  // Untouched siblings have this mode, though a stated umask covers them.
@@ -29,11 +28,7 @@ pub fn Doubt.suggested_mode(self, entry: Entry) -> Mode? {
       | :misfit_listing(_, theirs)
       | :listed_as_open(_, theirs)
       | :disputed_umask(theirs) => theirs
-    :denied_set_id
-      | :forgeable_listing(_)
-      | :twin_set_id(_)
-      | :stated_set_id(_)
-      | :misfit_statement(_) => none
+    :denied_set_id | :forgeable_set_id(_, _) | :misfit_statement(_) => none
   }
 }
 
@@ -52,23 +47,16 @@ pub fn doubts_about(
   withheld = withheld_bits(subject, opinion.set_id_lines)
   for line in opinion.set_id_lines {
     if line.can_be_forged and (line.mode & withheld) != 0 {
-      doubts.push(
-        if line.source is :backup {
-          :twin_set_id(line.mode)
-        } else if opinion.stated.has(line.mode) {
-          :stated_set_id(line.mode)
-        } else {
-          :forgeable_listing(line.mode)
-        }
-      )
+      doubts.push(:forgeable_set_id(line.source, line.mode))
     }
   }
 
-  for (source, listed) in opinion.sources {
-    if not subject.fits(listed) {
-      doubts.push_unique(:misfit_listing(source, listed))
-    } else if ruling.rules.has(:private) and not mode.is_private(listed) {
-      doubts.push_unique(:listed_as_open(source, listed))
+  for listed in opinion.listed {
+    if listed.source is :statement { continue }  // The ruling speaks for those.
+    if not subject.fits(listed.mode) {
+      doubts.push_unique(:misfit_listing(listed.source, listed.mode))
+    } else if ruling.rules.has(:private) and not mode.is_private(listed.mode) {
+      doubts.push_unique(:listed_as_open(listed.source, listed.mode))
     }
   }
 
@@ -84,6 +72,8 @@ pub fn doubts_about(
 
 // Returns the former modes that the other commands suggest, and the subject's own doesn't.
 fn rival_modes(subject: Subject, opinion: Opinion, ruling: Ruling, rivals: [Change]) -> List<Mode> {
+  if rivals.is_empty() { return [] }
+
   (now, is_folder) = (subject.entry.mode, subject.is_folder())
   own = opinion.votes.favorite_before(subject.command, now, is_folder)
   others = rivals

@@ -4,20 +4,9 @@ import ./bursts { Burst }
 import ./mode { Mode }
 import ./placement { Placed }
 import ./relatives { Relatives, Witness }
+import ./testimony { Listed, Source, Testimony, full_trust }
 import ./tree { Id, Tree }
 import ./votes { Votes }
-
-// A backup counts as a listing that can be forged. Only the wording of a reason tells them apart.
-pub table Source | phrase: Str {
-  listing        | "an old listing"
-  backup         | "a backup"
-}
-
-// What one listing says, and how often we expect it to be right.
-data Testimony { source: Source, modes: Map<Id, List<Mode>>, can_be_forged: Bool, trust: F64 }
-
-// A mode with a set-ID bit, just as a listing gives it for a file.
-pub data SetIdLine { mode: Mode, can_be_forged: Bool, source: Source = :listing }
 
 pub type Evidence {
   pub readonly is_untouched: List<Bool>,  // for each entry, whether we learn from its mode
@@ -25,7 +14,7 @@ pub type Evidence {
   testimonies: List<Testimony>,
   distrusted: Set<Id>,     // the entries whose present modes are in twins that we can't rely on
   denied_set_id: Set<Id>,  // the files whose listed set-ID bits were dropped
-  set_id_lines: Map<Id, List<SetIdLine>>,
+  set_id_lines: Map<Id, List<Listed>>,
 }
 
 // `suspects` are the bursts that are to be explained. `backups` has the twins' modes in each.
@@ -42,28 +31,17 @@ pub fn Evidence.new(
   claim listings.any(each => not each.can_be_forged) or can_all_be_forged(result.set_id_lines)
 
   spec has_safe_listing = listings.any(each => not each.can_be_forged)
-  var testimonies = listings.map(listing => {
-    var modes = copy listing.modes
-    for burst in suspects {
-      for id in listing.echoed(burst, seen) { _ = modes.swap_remove(id) }
-    }
-
-    trust = trust_in(listing.modes, seen, is_untouched)
-    Testimony { source: :listing, modes, can_be_forged: listing.can_be_forged, trust }
-  })
-
+  var testimonies = listings.map(each => Testimony.of_listing(each, seen, suspects, is_untouched))
   distrusted = Set.of(backups.flat_map(twins => twins.distrusted.keys()))
   for twins in take backups {
     invariant has_safe_listing or testimonies.all(each => each.can_be_forged)
 
-    modes = take twins.believed
-    trust = trust_in(modes, seen, is_untouched)
-    testimonies.push(Testimony { source: :backup, modes, can_be_forged: true, trust })
+    testimonies.push(Testimony.of_backup(take twins.believed, seen, is_untouched))
   }
 
   renamed = Set.of(listings.flat_map(each => each.renamed.map(id => seen.entries[id].identity())))
   programs = testimonies
-    .flat_map(testimony => testimony.set_id_files(seen))
+    .flat_map(testimony => set_id_files(testimony, seen))
     .filter(id => not renamed.has(seen.entries[id].identity()))
   intact = find_intact(
     seen,
@@ -71,7 +49,7 @@ pub fn Evidence.new(
     suspects,
     folder => is_untouched[folder] and not listings.any(listing => listing.disputes(folder, seen)),
   )
-  var denied_set_id = Set<Id>(), set_id_lines = Map<Id, List<SetIdLine>>()
+  var denied_set_id = Set<Id>(), set_id_lines = Map<Id, List<Listed>>()
   for edit testimony in testimonies {
     invariant has_safe_listing or testimonies.all(each => each.can_be_forged)
 
@@ -82,8 +60,7 @@ pub fn Evidence.new(
       for each in listed.filter(its => (its & mode.set_id_bits) != 0) {
         invariant has_safe_listing or can_all_be_forged(set_id_lines)
 
-        set_id_lines.get_or_insert(id, [])
-          .push_unique(SetIdLine { mode: each, can_be_forged, source })
+        set_id_lines.get_or_insert(id, []).push_unique(Listed { mode: each, can_be_forged, source })
       }
 
       // Anyone may have written to a program while it lay open, so it mustn't become set-ID again.
@@ -105,12 +82,12 @@ pub fn Evidence.new(
   }
 }
 
-spec fn can_all_be_forged(set_id_lines: Map<Id, List<SetIdLine>>) -> Bool {
+spec fn can_all_be_forged(set_id_lines: Map<Id, List<Listed>>) -> Bool {
   every _, lines in set_id_lines { lines.all(line => line.can_be_forged) }
 }
 
-fn Testimony.set_id_files(self, seen: Tree) -> List<Id> {
-  @modes.filter_map((id, listed) => {
+fn set_id_files(testimony: Testimony, seen: Tree) -> List<Id> {
+  testimony.modes.filter_map((id, listed) => {
     is_set_id = listed.any(each => (each & mode.set_id_bits) != 0)
     if is_set_id and not seen.entries[id].is_folder() { id } else { none }
   })
@@ -153,41 +130,41 @@ fn is_intact(seen: Tree, id: Id, start: Moment, was_spared: fn(Id) -> Bool) -> B
   })
 }
 
-const full_trust = 0.99
-
-// A listing that's wrong about untouched entries is probably as stale about the others.
-fn trust_in(modes: Map<Id, List<Mode>>, seen: Tree, is_untouched: [Bool]) -> F64 {
-  checked = modes.count((id, _) => is_untouched[id])
-  wrong = modes.count(
-    (id, listed) => is_untouched[id] and listed.any(each => each != seen.entries[id].mode)
-  )
-  full_trust * (1.0 - F64(wrong) / F64(checked + 10))
-}
-
 // Returns the modes that the listings and the backups give for the entry.
-pub fn Evidence.listed(self, id: Id) -> List<Mode> {
-  @testimonies.flat_map(testimony => copy testimony.modes.get(id) else [])
+pub fn Evidence.listed(self, id: Id) -> List<Listed> {
+  var listed = List<Listed>()
+  for testimony in @testimonies {
+    for each in testimony.modes.get(id) else continue {
+      listed.push(Listed {
+        mode: each,
+        source: testimony.source,
+        can_be_forged: testimony.can_be_forged,
+      })
+    }
+  }
+
+  listed
 }
 
 // Whether a twin has the entry's present mode, but may just be showing the accident.
 pub fn Evidence.has_distrusted_twin(self, id: Id) -> Bool { @distrusted.has(id) }
 
-pub fn Evidence.set_id_lines_for(self, id: Id) -> List<SetIdLine> {
+pub fn Evidence.set_id_lines_for(self, id: Id) -> List<Listed> {
   copy @set_id_lines.get(id) else []
 }
 
 pub data Opinion {
   votes: Votes,  // The weights add up to 1.
   witnesses: List<Witness>,
-  listed: List<Mode>,
-  sources: List<(Source, Mode)>,  // the same modes, with where each is from
-  stated: List<Mode>,
+  listed: List<Listed>,    // from the listings, the backups and the statements, in that order
   is_denied_set_id: Bool,  // whether a listing has a set-ID bit that `listed` leaves out
-  set_id_lines: List<SetIdLine>,
+  set_id_lines: List<Listed>,
 }
 
+pub fn Opinion.listed_modes(self) -> List<Mode> { @listed.map(each => each.mode) }
+
 pub fn Opinion.modes_from(self, wanted: Source) -> List<Mode> {
-  @sources.filter(each => each.0 == wanted).map(each => each.1)
+  @listed.filter(each => each.source == wanted).map(each => each.mode)
 }
 
 pub fn Opinion.has_own_siblings(self) -> Bool {
@@ -202,7 +179,7 @@ pub fn Opinion.siblings(self) -> Votes {
 
 // Returns the modes that are too well attested to be outweighed, however the weights come out.
 pub fn Opinion.attested(self) -> List<Mode> {
-  if not @listed.is_empty() or not @stated.is_empty() { return @listed + @stated }
+  if not @listed.is_empty() { return @listed_modes() }
   siblings = @siblings()
   total = siblings.total()
   siblings.items.filter(vote => 4.0 * vote.weight >= total).map(vote => vote.mode)
@@ -213,9 +190,9 @@ const exception_share = 0.01
 
 // The `stated` modes count as a listing that can be forged.
 pub fn Evidence.opinion(self, seen: Tree, id: Id, stated: [Mode] = []) -> Opinion {
-  claim result.listed == @listed(id)
-  claim every each in stated { result.stated.has(each) }
-  claim result.stated.is_empty() == stated.is_empty()
+  claim result.listed.first_items(@listed(id).size) == @listed(id)
+  claim every each in stated { result.listed.has(Listed.stated(each)) }
+  claim (result.listed.size == @listed(id).size) == stated.is_empty()
   claim every line in result.set_id_lines { line.can_be_forged or @set_id_lines_for(id).has(line) }
 
   entry = seen.entries[id]
@@ -225,14 +202,10 @@ pub fn Evidence.opinion(self, seen: Tree, id: Id, stated: [Mode] = []) -> Opinio
   belief.blend(exceptions, exception_share)
   belief.blend(relatives.convention(entry.role), exception_share)
 
-  var listed = Votes(), sources = List<(Source, Mode)>(), trust = 0.0
+  var listed = Votes(), trust = 0.0
   for testimony in @testimonies {
     modes = testimony.modes.get(id) else continue
-    for each in modes {
-      listed.add(each, testimony.trust)
-      sources.push_unique((testimony.source, each))
-    }
-
+    for each in modes { listed.add(each, testimony.trust) }
     trust = max(trust, testimony.trust)
   }
 
@@ -240,10 +213,22 @@ pub fn Evidence.opinion(self, seen: Tree, id: Id, stated: [Mode] = []) -> Opinio
   for each in stated {
     believed.push(each)
     if entry.is_folder() or (each & mode.set_id_bits) == 0 { continue }
-    set_id_lines.push_unique(SetIdLine { mode: each, can_be_forged: true })
 
     // It mustn't bring back a bit that a safe listing has, and that was dropped from there.
     if @denied_set_id.has(id) { believed.push(each & ~(mode.set_id_bits & ~entry.mode)) }
+  }
+
+  // A statement takes the place of a forgeable listing's line, so that a step names the mode once.
+  for edit line in set_id_lines {
+    if line.source is :listing and line.can_be_forged and believed.has(line.mode) {
+      line.source = :statement
+    }
+  }
+
+  for each in stated {
+    if not entry.is_folder() and (each & mode.set_id_bits) != 0 {
+      set_id_lines.push_unique(Listed.stated(each))
+    }
   }
 
   for each in believed { listed.add(each, full_trust) }
@@ -254,9 +239,7 @@ pub fn Evidence.opinion(self, seen: Tree, id: Id, stated: [Mode] = []) -> Opinio
   Opinion {
     votes: belief,
     witnesses,
-    listed: @listed(id),
-    sources,
-    stated: believed,
+    listed: @listed(id) + believed.map(each => Listed.stated(each)),
     is_denied_set_id: @denied_set_id.has(id),
     set_id_lines,
   }

@@ -20,7 +20,7 @@ pub fn confidence(its_role: Role, opinion: Opinion, former: Mode, is_stated: Boo
     witness.circle is :own_siblings and count >= siblings_for_high and count == witness.seen.total()
   })
 
-  if is_unanimous or opinion.listed.has(former) or opinion.stated.has(former) { return :high }
+  if is_unanimous or opinion.listed.any(each => each.mode == former) { return :high }
 
   has_close_support =
     opinion.witnesses.any(witness => witness.circle.is_close and witness.count_for(former) > 0.0)

@@ -41,8 +41,8 @@ pub fn observe(seen: Tree, ids: [Id], known: Evidence) -> Observations {
   var alike = Map<(Int, Role, Mode, List<Mode>), List<Id>>()
   for id in ids {
     entry = seen.entries[id]
-    alike.get_or_insert((entry.owner % owner_buckets, entry.role, entry.mode, known.listed(id)), [])
-      .push(id)
+    listed = known.listed(id).map(each => each.mode)
+    alike.get_or_insert((entry.owner % owner_buckets, entry.role, entry.mode, listed), []).push(id)
   }
 
   Observations {

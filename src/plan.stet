@@ -73,7 +73,7 @@ pub fn make(
 
   claim every step in result {
     every listed in found.evidence.listed(step.id) {
-      heeds(step, listed, seen.entries[step.id], found.inference.change)
+      heeds(step, listed.mode, seen.entries[step.id], found.inference.change)
     }
   }
 

@@ -4,10 +4,10 @@
 // one slip would change both.
 import ./change { Change }
 import ./choice { Candidate }
-import ./evidence { SetIdLine }
 import ./mode { Mode }
 import ./step { Step }
 import ./subject { Subject }
+import ./testimony { Listed }
 import ./tree { Entry }
 
 // The command turns `former` into the mode that's seen now.
@@ -39,7 +39,7 @@ pub spec fn heeds(step: Step, other: Mode, entry: Entry, command: Change) -> Boo
 }
 
 // Each set-ID bit that the mode would add to a file is in a listing that can't be forged.
-pub spec fn is_vouched_for(former: Mode, entry: Entry, lines: [SetIdLine]) -> Bool {
+pub spec fn is_vouched_for(former: Mode, entry: Entry, lines: [Listed]) -> Bool {
   entry.is_folder() or every bit in [0o4000, 0o2000] {
     if (former & ~entry.mode & bit) != 0 {
       lines.any(line => not line.can_be_forged and (line.mode & bit) != 0)

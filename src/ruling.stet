@@ -26,8 +26,7 @@ pub fn Ruling.new(
 ) -> Ruling {
   proved require all_lead_to(subject, supported)
   claim all_lead_to(subject, result.supported)
-  claim every each in opinion.listed { result.attested.has(each) }
-  claim every each in opinion.stated { result.attested.has(each) }
+  claim every each in opinion.listed { result.attested.has(each.mode) }
   claim if said.lets_siblings_speak() { result.attested == opinion.attested() }
   claim if said.is_private and not result.rules.has(:private) {
     subject.private_origins().is_empty()
@@ -43,9 +42,8 @@ pub fn Ruling.new(
   if ruling.rules.has(:private) {
     parts = owners_parts(ruling.supported, ruling.attested, subject)
     ruling.follow([mode.shared_rights], parts, subject)
-    ruling.attested = opinion.listed + opinion.stated
+    ruling.attested = opinion.listed_modes()
   } else if not said.umasks.is_empty()
-      and opinion.stated.is_empty()
       and opinion.listed.is_empty()
       and not subject.entry.role.is_secret {
     ruling.hear_umasks(said.umasks, subject)

@@ -102,10 +102,12 @@ fn describe_doubt(doubt: Doubt) -> Text {
     :misfit_listing(source, listed) =>
       "{source.phrase} has {octal(listed)}, which doesn't fit the command"
     :denied_set_id => "it was set-ID, but it or a folder above it has changed since"
-    :forgeable_listing(listed) =>
+    :forgeable_set_id(:listing, listed) =>
       "an old listing has {octal(listed)}, but this kind of listing can be forged"
-    :twin_set_id(twin) => "a backup has {octal(twin)}, but a backup can't give a set-ID bit"
-    :stated_set_id(stated) => "{octal(stated)} is stated, but a statement can't give a set-ID bit"
+    :forgeable_set_id(:backup, twin) =>
+      "a backup has {octal(twin)}, but a backup can't give a set-ID bit"
+    :forgeable_set_id(:statement, stated) =>
+      "{octal(stated)} is stated, but a statement can't give a set-ID bit"
     :listed_as_open(source, listed) => "{source.phrase} has {octal(listed)}"
     :disputed_umask(theirs) => "untouched siblings have {octal(theirs)}"
     :misfit_statement(rule) => "{describe_rule(rule)} doesn't fit the command"

@@ -2,7 +2,7 @@
 import ./change
 import ./choice { Candidate }
 import ./doubt { Doubt }
-import ./evidence { Opinion, SetIdLine }
+import ./evidence { Opinion }
 import ./grade { Grade, confidence }
 import ./guard { Guards, Restraint }
 import ./mode { Mode }
@@ -14,6 +14,7 @@ import ./relatives { Witness }
 import ./ruling { Ruling }
 import ./statement { Rule }
 import ./subject { Subject }
+import ./testimony { Listed }
 import ./tree { Entry, Id }
 
 pub data Step {
@@ -173,7 +174,7 @@ fn with_stand_ins(subject: Subject, candidates: [Candidate], withheld: Mode) -> 
 
 // Returns the set-ID bits that a file's step has to go without. A listing that can be forged can't
 // give one back, nor keep one on that the command may have set.
-pub fn withheld_bits(subject: Subject, lines: [SetIdLine]) -> Mode {
+pub fn withheld_bits(subject: Subject, lines: [Listed]) -> Mode {
   claim every former: Mode { is_vouched_for(former & ~result, subject.entry, lines) }
   claim (result & ~mode.set_id_bits) == 0 and (result == 0 or not subject.is_folder())
   claim (result & subject.entry.mode & ~subject.command.apply(0, false)) == 0
