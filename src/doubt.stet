@@ -4,7 +4,6 @@ import ./evidence { Opinion }
 import ./mode { Mode }
 import ./ruling { Ruling }
 import ./statement { Rule, masked }
-import ./step { withheld_bits }
 import ./subject { Subject }
 import ./testimony { Source }
 import ./tree { Entry }
@@ -42,13 +41,9 @@ pub fn doubts_about(
 ) -> List<Doubt> {
   var doubts = List<Doubt>()
   if has_changed_since { doubts.push(:changed_since) }
-  if opinion.is_denied_set_id { doubts.push(:denied_set_id) }
-
-  withheld = withheld_bits(subject, opinion.set_id_lines)
-  for line in opinion.set_id_lines {
-    if line.can_be_forged and (line.mode & withheld) != 0 {
-      doubts.push(:forgeable_set_id(line.source, line.mode))
-    }
+  if opinion.set_id.is_denied { doubts.push(:denied_set_id) }
+  for line in opinion.set_id.unvouched(subject) {
+    doubts.push(:forgeable_set_id(line.source, line.mode))
   }
 
   for listed in opinion.listed {

@@ -3,6 +3,7 @@
 import ./bursts { Burst }
 import ./listing { Item, Listing }
 import ./mode { Mode }
+import ./set_id
 import ./tree { Id, Tree }
 
 pub data Placed {
@@ -11,8 +12,7 @@ pub data Placed {
   folder: Id,                  // the part of the tree that it covers
   modes: Map<Id, List<Mode>>,  // It may have several lines for one entry.
   can_be_forged: Bool,         // whether a file's name could have put a false line there
-  // the entries at a set-ID path that it has elsewhere, going by their inodes
-  renamed: List<Id> = [],
+  swapped: List<Id> = [],      // what `set_id.find_swapped` made of its inodes
 }
 
 // The listing's paths that begin with `prefix` are those below `folder`.
@@ -20,11 +20,10 @@ data Alignment { prefix: List<Text>, folder: Id }
 
 // `listed` counts the lines for what's below the folder, and `fitted` those that were matched.
 data Trial {
-  folder: Id,
+  alignment: Alignment,
   modes: Map<Id, List<Mode>> = Map(),
   listed: Int = 0,
   fitted: Int = 0,
-  replaced: List<Id> = [],      // those that have a set-ID line, with another inode
   is_picked_out: Bool = false,  // whether it's just one part of the listing, chosen by its names
 }
 
@@ -33,23 +32,20 @@ const most_namesakes = 16
 
 // `top` is the tree's absolute path. Returns none if the listing has no one place where it fits.
 pub fn place(parsed: Listing, name: Str, saved: Moment, seen: Tree, top: Str) -> Placed? {
-  trial = try best_trial(parsed.items, seen, top)
+  children = seen.children()
+  trial = try best_trial(parsed.items, seen, top, children)
+  swapped =
+    set_id.find_swapped(parsed.items, seen, item => trial.alignment.entry_for(item, seen, children))
 
   // A part that only has the right names may be a copy of them, which anyone can make at home.
   Placed {
     name,
     saved,
-    folder: trial.folder,
+    folder: trial.alignment.folder,
     modes: for_all_names(trial.modes, seen),
     can_be_forged: parsed.can_be_forged or trial.is_picked_out,
-    renamed: listed_elsewhere(trial.replaced, parsed.items, seen),
+    swapped,
   }
-}
-
-fn listed_elsewhere(replaced: [Id], items: [Item], seen: Tree) -> List<Id> {
-  if replaced.is_empty() { return [] }
-  inodes = Set.of(items.filter_map(item => item.inode))
-  replaced.filter(id => inodes.has(seen.entries[id].inode))
 }
 
 // What's listed for one name of a file goes for its others.
@@ -67,9 +63,7 @@ pub fn for_all_names(take modes: Map<Id, List<Mode>>, seen: Tree) -> Map<Id, Lis
   modes
 }
 
-fn best_trial(items: [Item], seen: Tree, top: Str) -> Trial? {
-  children = seen.children()
-
+fn best_trial(items: [Item], seen: Tree, top: Str, children: Map<(Id, Text), Id>) -> Trial? {
   // Paths that spell out the way to the top settle it, unless the top has a folder of its own name.
   at_top = attempt(items, Alignment { prefix: [], folder: tree.top }, seen, children)
   way = top.split('/').filter(part => part != "").map(part => Text(part))
@@ -95,13 +89,22 @@ fn best_trial(items: [Item], seen: Tree, top: Str) -> Trial? {
   if best.is_convincing() and not is_tied { best } else { none }
 }
 
+fn Alignment.covers(self, item: Item) -> Bool { item.names.first_items(@prefix.size) == @prefix }
+
+// Returns the entry at the item's path, unless just one of them is a folder.
+fn Alignment.entry_for(self, item: Item, seen: Tree, children: Map<(Id, Text), Id>) -> Id? {
+  if not @covers(item) { return none }
+  id = try resolve(item.names[@prefix.size..], @folder, children)
+  if item.is_folder == not seen.entries[id].is_folder() { none } else { id }
+}
+
 // Whether some item is neither below the prefix nor on the way to it.
 fn Alignment.passes_over_any(self, items: [Item]) -> Bool {
   items.any(item => item.names.first_items(@prefix.size) != @prefix.first_items(item.names.size))
 }
 
 // The folder itself matches wherever it's put, so it isn't counted.
-fn Trial.matched(self) -> Int { @modes.count((id, _) => id != @folder) }
+fn Trial.matched(self) -> Int { @modes.count((id, _) => id != @alignment.folder) }
 
 fn Trial.is_convincing(self) -> Bool { @fitted * 3 > @listed }
 
@@ -111,18 +114,15 @@ fn attempt(
   seen: Tree,
   children: Map<(Id, Text), Id>,
 ) -> Trial {
-  var trial = Trial { folder: alignment.folder }
+  var trial = Trial { alignment }
   for item in items {
-    if item.names.first_items(alignment.prefix.size) != alignment.prefix { continue }
-    below = item.names[alignment.prefix.size..]
-    if not below.is_empty() { trial.listed += 1 }
+    if not alignment.covers(item) { continue }
+    is_below = item.names.size > alignment.prefix.size
+    if is_below { trial.listed += 1 }
 
-    id = resolve(below, alignment.folder, children) else continue
-    if item.is_folder == not seen.entries[id].is_folder() { continue }
+    id = alignment.entry_for(item, seen, children) else continue
     trial.modes.get_or_insert(id, []).push_unique(item.mode)
-    if not below.is_empty() { trial.fitted += 1 }
-    is_replaced = item.inode is some(inode) and inode != seen.entries[id].inode
-    if is_replaced and (item.mode & mode.set_id_bits) != 0 { trial.replaced.push(id) }
+    if is_below { trial.fitted += 1 }
   }
 
   trial

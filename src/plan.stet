@@ -42,7 +42,7 @@ pub fn make(
 
   // A listing that a file's name could have forged never gets a file a set-ID bit.
   claim every step in result {
-    is_vouched_for(step.former, seen.entries[step.id], found.evidence.set_id_lines_for(step.id))
+    is_vouched_for(step.former, seen.entries[step.id], found.evidence.set_id_record(step.id).lines)
   }
 
   claim every step in result {

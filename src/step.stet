@@ -14,7 +14,6 @@ import ./relatives { Witness }
 import ./ruling { Ruling }
 import ./statement { Rule }
 import ./subject { Subject }
-import ./testimony { Listed }
 import ./tree { Entry, Id }
 
 pub data Step {
@@ -78,7 +77,7 @@ pub fn propose(
   }
 
   claim every other in ruling.attested { heeds(result, other, subject.entry, subject.command) }
-  claim is_vouched_for(result.former, subject.entry, opinion.set_id_lines)
+  claim is_vouched_for(result.former, subject.entry, opinion.set_id.lines)
   claim keeps_secret(result.former, subject.entry, subject.command)
   claim if ruling.rules.has(:private) {
     shuts_others_out(result.former, subject.entry, subject.command)
@@ -89,7 +88,7 @@ pub fn propose(
   }
 
   suggested = doubts.filter_map(doubt => doubt.suggested_mode(subject.entry)) + ruling.attested
-  withheld = withheld_bits(subject, opinion.set_id_lines)
+  withheld = opinion.set_id.withheld(subject)
   candidates =
     with_stand_ins(subject, with_suggestions(subject, ruling.supported, suggested), withheld)
   chosen = choice.choose(candidates, subject.is_folder()) else panic("there's at least the best")
@@ -170,25 +169,4 @@ fn with_stand_ins(subject: Subject, candidates: [Candidate], withheld: Mode) -> 
     .map(each => Candidate { ..each, mode: each.mode & ~withheld })
     .filter(each => subject.fits(each.mode))
   candidates + stand_ins
-}
-
-// Returns the set-ID bits that a file's step has to go without. A listing that can be forged can't
-// give one back, nor keep one on that the command may have set.
-pub fn withheld_bits(subject: Subject, lines: [Listed]) -> Mode {
-  claim every former: Mode { is_vouched_for(former & ~result, subject.entry, lines) }
-  claim (result & ~mode.set_id_bits) == 0 and (result == 0 or not subject.is_folder())
-  claim (result & subject.entry.mode & ~subject.command.apply(0, false)) == 0
-
-  if subject.is_folder() { return 0 }
-
-  var doubted: Mode = 0, vouched: Mode = 0
-  for line in lines {
-    if line.can_be_forged {
-      doubted |= line.mode
-    } else if subject.fits(line.mode) {
-      vouched |= line.mode
-    }
-  }
-
-  mode.set_id_bits & ~vouched & (~subject.entry.mode | (doubted & subject.command.apply(0, false)))
 }
