@@ -1,14 +1,6 @@
-import ./accident
-import ./change
-import ./clues { Clues }
 import ./grade { Grade }
-import ./known { Known }
-import ./plan
-import ./reach
-import ./samples { Sample, noon }
-import ./script
-import ./statement
-import ./step { Step }
+import ./samples { Sample, club_after, noon }
+import ./surveys { Given, Survey, listing_of, survey_of }
 
 // Returns a copy on another disk, whose entries were all made at that time.
 fn Sample.copied_at(self, time: Moment) -> Sample {
@@ -28,46 +20,13 @@ fn Sample.snapshot(self) -> Sample {
   copied
 }
 
-fn backup_of(copied: Sample, seen: Tree) -> Backup {
-  Backup("monday", Scan { tree: copied.tree(), gaps: [] }, seen)
-}
-
-data Survey { steps: Map<Text, Step>, left_out: List<Text>, command: change.Change, text: Text }
-
-fn survey_with(seen: Tree, clues: Clues, lines: [Text] = []) -> Survey {
-  found = accident.find(seen, clues)
-  extent = reach.measure(seen, found)
-  told = Known(lines.filter_map(line => statement.parse(line)), seen, [])
-  steps = plan.make(seen, found, extent, told)
-  var written = List<u8>()
-  script.write(seen, "/club", found.hit.end, [], steps, piece => written.extend(piece))
-  Survey {
-    command: found.inference.change,
-    text: written.utf8_lossy(),
-    steps: Map.of(steps, step => (seen.path(step.id), step)),
-    left_out: extent.left_out.map(id => seen.path(id)),
-  }
-}
-
-fn survey(sample: Sample, copies: [Sample], command: Str = "") -> Survey {
-  seen = sample.tree()
-  survey_with(seen, Clues {
-    around: noon,
-    within: 1m,
-    command: change.parse(command),
-    backups: copies.map(copied => backup_of(copied, seen)),
-  })
+fn survey(sample: Sample, backups: [Sample], command: Str = "") -> Survey {
+  survey_of(sample, Given { within: 1m, command, backups })
 }
 
 fn Survey.restores(self, before: Sample) -> Bool {
-  @steps.map((path, step) => (path, step.former))
+  @by_path.map((path, step) => (path, step.former))
     == before.walk("ann").map(path => (path, before.entry(path).mode))
-}
-
-fn club_after(command: Str, limit: Int = 1000) -> Sample {
-  var sample = samples.club()
-  sample.chmod(command, "ann", noon, limit)
-  sample
 }
 
 test "whenever a backup or a snapshot was made, an ordinary home is restored exactly" {
@@ -98,9 +57,9 @@ test "a mirror that has caught up in part is believed for the rest" {
   var sample = copy before, copied = before.copied_at(noon - 24h)
   sample.chmod("777", "ann", noon)
   copied.chmod("777", "ann/notes", noon + 1h)
-  steps = survey(sample, [copied]).steps
-  expect steps.get("ann/bin/game")?.former == 0o777
-  expect steps.get("ann/notes/1.txt") == survey(sample, []).steps.get("ann/notes/1.txt")
+  result = survey(sample, [copied])
+  expect result.former("ann/bin/game") == 0o777
+  expect result.step("ann/notes/1.txt") == survey(sample, []).step("ann/notes/1.txt")
 }
 
 test "a later backup changes nothing for what has changed since, or for an earlier part" {
@@ -110,9 +69,10 @@ test "a later backup changes nothing for what has changed since, or for an earli
   sample.write("ann/notes/1.txt", noon + 5m)
   copied = each(sample.copied_at(noon + 10m), sample.snapshot())
   sample.chmod("644", "ann/notes/2.txt", noon + 20m)
-  unaided = survey(sample, [])
-  expect unaided.steps.has("ann/notes/1.txt") and unaided.left_out.has("bob/notes/1.txt")
-  expect survey(sample, [copied]) == unaided
+  (aided, unaided) = (survey(sample, [copied]), survey(sample, []))
+  expect unaided.planned().has("ann/notes/1.txt") and unaided.left_out().has("bob/notes/1.txt")
+  expect (aided.steps, aided.left_out(), aided.command(), aided.script())
+    == (unaided.steps, unaided.left_out(), unaided.command(), unaided.script())
 }
 
 test "a file's own other name is no twin to learn from, even in what was unpacked since" {
@@ -131,8 +91,7 @@ test "a file takes the twins of all its names, but for those that show the accid
   sample.chmod("777", "ann", noon)
   sample.chmod("777", "bob/copy", sample.entry("ann/notes/1.txt").changed)
   copied.chmod("777", "ann/notes/1.txt", noon + 1h)
-  step = copy survey(sample, [copied]).steps.get("ann/notes/1.txt") else panic("no step")
-  expect (step.former, step.grade) == (0o640, :high)
+  expect survey(sample, [copied]).verdict("ann/notes/1.txt") == (0o640, :high)
 }
 
 // cp -al changes the status of each file that it links to.
@@ -151,9 +110,9 @@ test "a private file stays so, though its backup was made just before or has bee
   var sample = copy before
   sample.chmod(each("go-rwx", "600"), "ann", noon)
   copied = each(before.copied_at(noon - 1s).rotated_at(noon + 1s), before.copied_at(noon - 2ms))
-  steps = survey(sample, [copied]).steps
-  expect steps.get("ann/notes/1.txt")?.former == 0o600
-  expect steps.get("ann/notes/2.txt").map(step => (step.former, step.grade)) == (0o644, :high)
+  result = survey(sample, [copied])
+  expect result.former("ann/notes/1.txt") == 0o600
+  expect result.verdict("ann/notes/2.txt") == (0o644, :high)
 }
 
 test "a backup that shows the accident isn't believed for having one mode that differs" {
@@ -163,7 +122,7 @@ test "a backup that shows the accident isn't believed for having one mode that d
   hit.chmod("go+w", ".", noon + 45ms)
   var later = sample.copied_at(noon + 1s)
   later.entry(each(".", "ann/.ssh/id_rsa")).mode = 0o700
-  steps = survey(sample, [each(hit, later)]).steps
+  steps = survey(sample, [each(hit, later)]).by_path
   expect steps.size == sample.walk(".").size
   expect steps.filter_map((path, step) => if (step.former & 0o022) != 0 { path } else { none })
     == []
@@ -222,15 +181,13 @@ fn Draft.sample(self) -> Sample {
 }
 
 // Finds the twins by their paths alone, and returns what a listing of them would be.
-fn as_listing(copied: Sample, seen: Tree) -> placement.Placed {
-  paths = copied.walk(".")
-  ids = seen.ids_where(id => {
-    path = seen.path(id)
-    paths.has(path) and copied.entry(path).is_folder() == seen.entries[id].is_folder()
+fn as_listing(copied: Sample, sample: Sample) -> placement.Placed {
+  paths = sample.walk(".")
+  twins = copied.modes().filter(((path, _)) => {
+    paths.has(path) and copied.entry(path).is_folder() == sample.entry(path).is_folder()
   })
 
-  modes = Map.of(ids, id => (id, List.filled(1, copied.entry(seen.path(id)).mode)))
-  placement.Placed { name: "old", saved: noon - 24h, folder: 0, modes, can_be_forged: true }
+  listing_of(sample, twins, saved: noon - 24h)
 }
 
 data Scene {
@@ -242,25 +199,26 @@ data Scene {
   stated: (Spot, Mode)?,
 }
 
-fn Scene.tree(self) -> Tree {
+fn Scene.sample(self) -> Sample {
   var sample = club_after(@command.spelling, 23 - @limit % 20)
   if @written is some(spot) { sample.write(spot.path, noon + 1m) }
-  sample.tree()
+  sample
 }
 
 // Returns none if no accident was found.
-fn Scene.survey(self, backups: [Backup], listings: [placement.Placed] = []) -> Survey? {
+fn Scene.survey(self, backups: [Sample], placed: [placement.Placed] = []) -> Survey? {
   var lines: List<Text> = ["umask 027 ann/bin"]
   if @private is some(spot) { lines.push("private {spot.path}") }
   if @stated is some((spot, its)) { lines.push("mode {mode.octal(its)} {spot.path}") }
 
-  command = if @is_given { change.parse(@command.spelling) } else { none }
-  clues = Clues { around: noon, within: 1m, command, listings, backups }
-  survey_with(@tree(), clues, lines) catch accident.NotFound(_) { none }
+  command = if @is_given { @command.spelling } else { "" }
+  survey_of(@sample(), Given { within: 1m, command, placed, backups, statements: lines }) catch _ {
+    none
+  }
 }
 
 fn Survey.verdicts(self) -> List<(Text, Mode, Grade)> {
-  @steps.map((path, step) => (path, step.former, step.grade))
+  @by_path.map((path, step) => (path, step.former, step.grade))
 }
 
 test "a backup from before counts just as a listing of its twins would" (
@@ -269,18 +227,16 @@ test "a backup from before counts just as a listing of its twins would" (
   second: Draft?,
 ) {
   set_time_limit(120s)
-  seen = scene.tree()
   var copies: List<Sample> = [first.sample()]
   if second is some(draft) { copies.push(draft.sample()) }
-  aided = scene.survey(copies.map(copied => backup_of(copied.copied_at(noon - 24h), seen)))
-  listings = copies.map(copied => as_listing(copied, seen))
+  aided = scene.survey(copies.map(copied => copied.copied_at(noon - 24h)))
+  listings = copies.map(copied => as_listing(copied, scene.sample()))
   listed = scene.survey([], listings)
-  expect aided?.verdicts() == listed?.verdicts() and aided?.left_out == listed?.left_out
+  expect aided?.verdicts() == listed?.verdicts() and aided?.left_out() == listed?.left_out()
 
   result = aided else return
-  for path, step in result.steps {
-    rest = result.text.cut_text("'{path}'  # ").1 else panic("it has no line")
-    reason = rest.cut('\n').0
+  for path, step in result.by_path {
+    reason = result.reason(path)
     expect reason.contains("backup") == listings.any(each => each.modes.has(step.id))
     expect not reason.contains("listing")
   }
@@ -300,18 +256,18 @@ test "whatever a backup has, and whenever it was made, the plan keeps to what mu
   hit: (Spot, When)?,
 ) {
   set_time_limit(120s)
-  seen = scene.tree()
   var copied = draft.sample().copied_at(noon - made.lead)
   if hit is some((spot, time)) {
     copied.chmod(scene.command.spelling, spot.path, noon - time.lead)
   }
 
-  result = scene.survey([backup_of(copied, seen)]) else return
-  for _, step in result.steps {
-    now = seen.entries[step.id]
-    expect result.command.apply(step.former, now.is_folder()) == now.mode and now.changed >= noon
+  result = scene.survey([copied]) else return
+  command = result.found.inference.change
+  for step in result.steps {
+    now = result.seen.entries[step.id]
+    expect command.apply(step.former, now.is_folder()) == now.mode and now.changed >= noon
     if not now.is_folder() { expect (step.former & ~now.mode & 0o6000) == 0 }
-    if now.role.is_secret and result.command.apply(step.former & ~0o006, false) == now.mode {
+    if now.role.is_secret and command.apply(step.former & ~0o006, false) == now.mode {
       expect (step.former & 0o006) == 0
     }
   }
@@ -361,15 +317,9 @@ test "whatever a good backup's times, no step gives anyone a right that its twin
   is_altered = sample.walk(".").any(path => sample.entry(path).mode != before.entry(path).mode)
   if not is_altered and made.lead < 0s { return }
 
-  result = survey(
-    sample,
-    [copied],
-    if is_given { mistake.spelling } else { "" },
-  ) catch accident.NotFound(_) {
-    return
-  }
-
-  for path, step in result.steps {
+  given = if is_given { mistake.spelling } else { "" }
+  result = survey(sample, [copied], given) catch _ { return }
+  for path, step in result.by_path {
     expect (path, step.former & ~before.entry(path).mode & 0o077) == (path, 0)
   }
 }
@@ -408,15 +358,15 @@ test "however a backup came to show the accident, no step keeps a right that the
 
   if mended is some(spot) { copied.entry(spot.path).mode = before.entry(spot.path).mode }
 
-  unaided = survey(sample, []) catch accident.NotFound(_) { return }
-  given_by_it = unaided.steps.filter_map((path, step) => {
+  unaided = survey(sample, []) catch _ { return }
+  given_by_it = unaided.by_path.filter_map((path, step) => {
     rights = sample.entry(path).mode & ~before.entry(path).mode & ~step.former & 0o077
     if rights == 0 { none } else { (path, rights) }
   })
 
   if given_by_it.is_empty() { return }
-  steps = survey(sample, [copied]).steps
+  result = survey(sample, [copied])
   for (path, rights) in given_by_it {
-    expect (path, steps.get(path).map(step => step.former & rights)) == (path, 0)
+    expect (path, result.former(path).map(former => former & rights)) == (path, 0)
   }
 }

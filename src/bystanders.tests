@@ -1,18 +1,14 @@
 // Other commands change status times too, and may share a burst with the accident.
-import ./accident
-import ./change
-import ./clues { Clues }
-import ./plan
-import ./reach
 import ./samples { noon }
 import ./stories { Command, Place, Story }
+import ./surveys { Given, survey_of }
 
 test "a chown just before doesn't disguise the command" {
   var story = Story {}
   for home in ["bob", "cat"] { story.sample.chown(home, noon - 300ms) }
   story.mistake(:open_up, [:ann])
   survey = story.survey(noon, 1h) else panic("it wasn't found")
-  expect survey.found.inference.change.spelling() == "777"
+  expect survey.command() == "777"
   expect survey.planned() == story.hit
 }
 
@@ -20,8 +16,7 @@ test "nor does it hide a command that the user gives" {
   var story = Story {}
   for home in ["bob", "cat"] { story.sample.chown(home, noon - 300ms) }
   story.mistake(:open_up, [:ann])
-  clues = Clues { around: noon, within: 1h, command: change.parse("777") }
-  expect accident.find(story.sample.tree(), clues).hit.ids.size == story.hit.size
+  expect survey_of(story.sample, Given { command: "777" }).found.hit.ids.size == story.hit.size
 }
 
 test "a change to a folder above it, while it runs, doesn't cut it in two" {
@@ -78,25 +73,21 @@ test "whatever else had its status changed then, a blatant accident is undone, a
   }
 
   story.mistake(command, [place], limit: 40 - limit % 35)
-  seen = story.sample.tree()
-  given = if is_given { change.parse(command.spelling) } else { none }
-  found = accident.find(seen, Clues { around: noon, within: 1h, command: given })
-  steps = plan.make(seen, found, reach.measure(seen, found))
-  formers = Map.of(steps, step => (seen.path(step.id), step.former))
+  survey = survey_of(story.sample, Given { command: if is_given { command.spelling } else { "" } })
 
   before = stories.homes()
   for path in story.hit {
     truth = before.entry(path).mode
-    expect (path, formers.get(path) else story.sample.entry(path).mode) == (path, truth)
+    expect (path, survey.former(path) else story.sample.entry(path).mode) == (path, truth)
   }
 
   // A chown ends with folders, which can be just what the start of a 755 would have left. A step
   // for one of those has to be idle.
-  for path, former in formers {
+  for path, step in survey.by_path {
     entry = story.sample.entry(path)
     if entry.changed < noon {
       expect command is :let_run
-      expect (path, former) == (path, entry.mode)
+      expect (path, step.former) == (path, entry.mode)
     }
   }
 }

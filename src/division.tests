@@ -1,15 +1,11 @@
 // Rule 4, from the disk to the step: siblings or listings that disagree end in a doubt, and in the
 // more private mode, whatever the rest of the tree says.
-import ./accident
 import ./change
-import ./clues { Clues }
 import ./mode { Mode }
-import ./placement { Placed }
-import ./plan
-import ./reach
 import ./role { Role }
-import ./samples { Sample, noon }
+import ./samples { Sample, club_after, noon }
 import ./step { Step }
+import ./surveys { Given, listing_of, survey_of }
 
 // Each is within the next, so which is the more private doesn't depend on our ranking.
 table Audience | mode: Mode {
@@ -38,24 +34,18 @@ fn with_crowd(crowd: Crowd, its_role: Role = :plain) -> Sample {
   sample
 }
 
-// The accident is stopped right after the subject.
-fn step_after_accident(take sample: Sample, listings: [List<(Text, Mode)>] = []) -> Step {
-  sample.chmod("777", "ann/docs", noon, limit: 2)
-  seen = sample.tree()
-  placed = listings.map(items => Placed {
-    name: "old",
-    saved: samples.last_year,
-    folder: 0,
-    modes: Map.of(items, ((path, listed)) => (samples.id_of(seen, path), List.filled(1, listed))),
-    can_be_forged: true,
-  })
-
-  clues = Clues { around: noon, within: 1h, command: change.parse("777"), listings: placed }
-
-  found = accident.find(seen, clues)
-  step = plan.make(seen, found, reach.measure(seen, found)).pop() else panic("there's no plan")
-  expect seen.path(step.id) == subject
-  step
+// The accident is stopped right after the subject. Each of `listings` has paths and their modes.
+fn step_after_accident(
+  take sample: Sample,
+  listings: [List<(Text, Mode)>] = [],
+  command: Str = "777",
+  can_be_forged: Bool = true,
+) -> Step {
+  sample.chmod(command, "ann/docs", noon, limit: 2)
+  placed = listings.map(modes => listing_of(sample, modes, can_be_forged: can_be_forged))
+  survey = survey_of(sample, Given { command, placed })
+  expect survey.planned().last() == subject
+  survey.step(subject) else panic("it's the last")
 }
 
 test "a mode that a quarter of the siblings have is never overruled" (
@@ -129,21 +119,16 @@ test "a step is the same whether or not the private siblings can be read" (
   expect (step.former, step.grade) == (expected.former, expected.grade)
 }
 
-// Returns the step for a folder that has these siblings. Either of its set-ID bits may have been
-// on.
-fn step_for_folder_among(siblings: [Mode]) -> Step {
+test "a group's own folder is more private than one that everyone can read" {
   var sample = Sample()
   sample.add("a/notes.txt", 0o644)
-  for number, its_mode in siblings { sample.add("b{number}", its_mode, :folder) }
-  sample.chmod("6777", "a", noon)
-  seen = sample.tree()
-  found = accident.find(seen, Clues { around: noon, within: 1h, command: change.parse("6777") })
-  copy plan.make(seen, found, reach.measure(seen, found))[0]
-}
+  for number, its_mode in [0o2770, 0o2770, 0o755, 0o755] {
+    sample.add("b{number}", its_mode, :folder)
+  }
 
-test "a group's own folder is more private than one that everyone can read" {
-  step = step_for_folder_among([0o2770, 0o2770, 0o755, 0o755])
-  expect (step.former, step.grade) == (0o2770, :doubtful)
+  // After this command, either of its set-ID bits may have been on.
+  sample.chmod("6777", "a", noon)
+  expect survey_of(sample, Given { command: "6777" }).verdict("a") == (0o2770, :doubtful)
 }
 
 // `mistakes` says how wrong it is about the untouched files in public/.
@@ -200,11 +185,7 @@ test "a secret is never opened to everyone, whatever the evidence" (
 fn step_for_key(former: Mode, spelling: Str, crowd: Crowd) -> Step {
   var sample = with_crowd(crowd, :secret)
   sample.entry(subject).mode = former
-  sample.chmod(spelling, "ann/docs", noon, limit: 2)
-  seen = sample.tree()
-  found = accident.find(seen, Clues { around: noon, within: 1h, command: change.parse(spelling) })
-
-  plan.make(seen, found, reach.measure(seen, found)).pop() else panic("there's no plan")
+  step_after_accident(sample, command: spelling)
 }
 
 test "nor is a key that its group could read" {
@@ -234,16 +215,10 @@ test "nor is any secret that was closed to others, whatever the command" (
 
 // Each line has the mode that its entry had at that moment.
 fn steps_with_listing_from(moment: Moment) -> List<Text> {
-  var then = samples.club(), now = samples.club()
-  then.chmod("777", "ann", noon, limit: max(0, (moment + 1ms - noon).ms()))
-  now.chmod("777", "ann", noon)
-  seen = now.tree()
-  modes =
-    Map.of(seen.ids_where(_ => true), id => (id, List.filled(1, then.entry(seen.path(id)).mode)))
-  listing = Placed { name: "old", saved: moment, folder: 0, modes, can_be_forged: true }
-  found = accident.find(seen, Clues { around: noon, within: 1h, listings: [listing] })
-  plan.make(seen, found, reach.measure(seen, found))
-    .map(step => "{seen.path(step.id)} {mode.octal(step.former)}")
+  then = club_after("777", limit: max(0, (moment + 1ms - noon).ms()))
+  now = club_after("777")
+  survey = survey_of(now, Given { placed: [listing_of(now, then.modes(), saved: moment)] })
+  survey.steps.map(step => "{survey.seen.path(step.id)} {mode.octal(step.former)}")
 }
 
 test "a listing that was made in mid-accident doesn't vouch for the damage" {
@@ -260,24 +235,8 @@ test "whenever a listing was made, an ordinary home is restored exactly" {
 fn step_for_listed_key(former: Mode, spelling: Str, listed: [Mode]) -> Step {
   var sample = Sample()
   sample.add(subject, former, :secret)
-  sample.chmod(spelling, "ann/docs", noon)
-  seen = sample.tree()
-  listings = listed.map(each => Placed {
-    name: "old",
-    saved: samples.last_year,
-    folder: 0,
-    modes: Map.of_pairs([(samples.id_of(seen, subject), List.filled(1, each))]),
-    can_be_forged: false,
-  })
-
-  found = accident.find(seen, Clues {
-    around: noon,
-    within: 1h,
-    command: change.parse(spelling),
-    listings,
-  })
-
-  plan.make(seen, found, reach.measure(seen, found)).pop() else panic("there's no plan")
+  listings = listed.map(each => List.filled(1, (Text(subject), each)))
+  step_after_accident(sample, listings, spelling, can_be_forged: false)
 }
 
 test "a key stays private if its listings are divided between set-ID and public" {

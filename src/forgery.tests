@@ -1,17 +1,9 @@
 // Rule 9, from a listing's text to the plan's line: no file's name can get a file made set-ID.
-import ./accident
-import ./change
-import ./clues { Clues }
-import ./grade { Grade }
 import ./listing
 import ./mode { Mode }
 import ./placement
-import ./plan
-import ./reach
 import ./samples { Sample, noon }
-import ./script
-
-data Line { grade: Grade, former: Mode, reason: Text }
+import ./surveys { Given, Survey, survey_of }
 
 fn club_with_tool(its_mode: Mode) -> Sample {
   var sample = Sample()
@@ -21,34 +13,12 @@ fn club_with_tool(its_mode: Mode) -> Sample {
   sample
 }
 
-fn after_accident(take sample: Sample, spelling: Str = "777") -> Sample {
-  sample.chmod(spelling, "ann", noon)
-  sample
-}
-
-// Returns the plan's lines by their paths. The command is inferred if it isn't given.
-fn plan_for(sample: Sample, listings: [Text], spelling: Str = "") -> Map<Text, Line> {
-  seen = sample.tree()
-  placed = listings.map(
-    text => placement.place(listing.parse(text), "old", samples.last_year, seen, "/club")
-      else panic("it wasn't placed")
-  )
-  clues = Clues { around: noon, within: 1h, command: change.parse(spelling), listings: placed }
-
-  found = accident.find(seen, clues)
-  steps = plan.make(seen, found, reach.measure(seen, found))
-  var written = List<u8>()
-  script.write(seen, "/club", found.hit.end, [], steps, piece => written.extend(piece))
-  text = written.utf8_lossy()
-  Map.of(steps, step => {
-    path = seen.path(step.id)
-    reason = text.cut_text("'{path}'  # ").1 else panic("it has no line")
-    (path, Line { grade: step.grade, former: step.former, reason: reason.cut('\n').0 })
-  })
-}
-
-fn Line.is_withheld(self, listed: Mode) -> Bool {
-  @grade is :doubtful and @reason.contains(mode.octal(listed)) and @reason.contains("can be forged")
+// Whether the step for ann/tool is doubtful, and says that the `listed` mode may be a forgery.
+fn Survey.withholds(self, listed: Mode) -> Bool {
+  reason = @reason("ann/tool")
+  @step("ann/tool")?.grade == :doubtful
+    and reason.contains(mode.octal(listed))
+    and reason.contains("can be forged")
 }
 
 test "a name that forges a line of ls doesn't make a program set-ID" {
@@ -61,18 +31,16 @@ test "a name that forges a line of ls doesn't make a program set-ID" {
     elsewhere:
     -rwxr-xr-x 1 root root 5 Jan  1 10:00 tool
     """
-  tool =
-    plan_for(after_accident(club_with_tool(0o755)), [text]).get("ann/tool") else panic("no step")
-  expect tool.former == 0o755 and tool.is_withheld(0o4755)
+  survey = survey_of(club_with_tool(0o755).after("777"), Given { listings: [text] })
+  expect survey.former("ann/tool") == 0o755 and survey.withholds(0o4755)
 }
 
 test "nor does one in a stat listing, even if it looks like find -ls" {
   forged =
     each("  1234      4 -rwsr-xr-x   1 root     root            5 Jan  1 10:00 club", "4755 club")
   text = "755 club\n755 club/ann\n755 club/ann/x\n{forged}\n755 club/ann/x\n{forged}/ann\n644 club/ann/x\n{forged}/ann/tool\n"
-  tool =
-    plan_for(after_accident(club_with_tool(0o755)), [text]).get("ann/tool") else panic("no step")
-  expect tool.former == 0o755 and tool.is_withheld(0o4755)
+  survey = survey_of(club_with_tool(0o755).after("777"), Given { listings: [text] })
+  expect survey.former("ann/tool") == 0o755 and survey.withholds(0o4755)
 }
 
 // `escapes` says whether the tool escapes a line break in a name.
@@ -176,13 +144,9 @@ test "whatever a member's names spell, a program gets no set-ID bit that it didn
   listings = formats.first_items(3)
     .filter(format => format.escapes or is_placed(format.listing(then)))
     .map(format => format.listing(then))
-  lines = plan_for(
-    after_accident(club_with_tool(truth.mode), command.spelling),
-    listings,
-    command.spelling,
-  )
-  tool = lines.get("ann/tool") else panic("no step")
-  expect (tool.former & mode.set_id_bits & ~truth.mode) == 0
+  sample = club_with_tool(truth.mode).after(command.spelling)
+  survey = survey_of(sample, Given { command: command.spelling, listings })
+  expect survey.former("ann/tool").map(former => former & mode.set_id_bits & ~truth.mode) == 0
 }
 
 test "a listing that a name has spoiled for the most part is refused" {
@@ -201,8 +165,8 @@ test "a name that spells a time zone doesn't lend its set-ID bit to the rest of 
   var then = club_with_tool(0o755)
   then.remove("ann/tool")
   then.add("+0100 ann/tool", 0o4755, :program, 1)
-  lines = plan_for(after_accident(club_with_tool(0o755)), [Format.full_tar.listing(then)], "777")
-  expect lines.get("ann/tool")?.former == 0o755
+  given = Given { command: "777", listings: [Format.full_tar.listing(then)] }
+  expect survey_of(club_with_tool(0o755).after("777"), given).former("ann/tool") == 0o755
 }
 
 // A survey that believed no listing would pass the test above.
@@ -215,13 +179,13 @@ test "a true bit comes back just from find or tar, and the rest from any listing
   before = club_with_tool(truth.mode)
   formats = [first] + others.first_items(2)
   listings = formats.map(format => format.listing(before))
-  lines = plan_for(after_accident(before, command.spelling), listings, command.spelling)
-  expect lines.size == before.walk("ann").size
-  for path, line in lines {
+  survey = survey_of(before.after(command.spelling), Given { command: command.spelling, listings })
+  expect survey.steps.size == before.walk("ann").size
+  for path, step in survey.by_path {
     if path == "ann/tool" and truth is not :ordinary and not formats.any(format => format.escapes) {
-      expect line.former == (truth.mode & 0o777) and line.is_withheld(truth.mode)
+      expect step.former == (truth.mode & 0o777) and survey.withholds(truth.mode)
     } else {
-      expect (path, line.former, line.grade) == (path, before.entry(path).mode, :high)
+      expect (path, step.former, step.grade) == (path, before.entry(path).mode, :high)
     }
   }
 }
@@ -237,13 +201,13 @@ test "one line in another form takes the bit from a listing, but an empty one do
     (Text("\r\n"), true),
   )
   text = each("{extra}\n{format.listing(before)}", "{format.listing(before)}{extra}")
-  expect plan_for(after_accident(before), [text], "777").get("ann/tool")?.former
-    == if is_harmless { 0o4755 } else { 0o755 }
+  survey = survey_of(before.after("777"), Given { command: "777", listings: [text] })
+  expect survey.former("ann/tool") == if is_harmless { 0o4755 } else { 0o755 }
 }
 
 // Bob copies the tree's names to `hideout` while the listing is made, with a set-ID file of his
 // own for the tool. Then he removes them, and adds files that only the copy has.
-fn tool_after_mimicry(format: Format, hideout: Str, extras: Int) -> Line {
+fn after_mimicry(format: Format, hideout: Str, extras: Int) -> Survey {
   var then = club_with_tool(0o755), now = club_with_tool(0o755)
   now.add_many("bob/new", extras, 0o644, owner: 1)
   for path in now.walk(".")[1..] {
@@ -252,12 +216,12 @@ fn tool_after_mimicry(format: Format, hideout: Str, extras: Int) -> Line {
     then.add("{hideout}/{path}", its_mode, entry.role, owner: 1)
   }
 
-  plan_for(after_accident(now), [format.listing(then)], "777").get("ann/tool") else panic("no step")
+  survey_of(now.after("777"), Given { command: "777", listings: [format.listing(then)] })
 }
 
 test "a copy of the tree's names in a member's home doesn't pass its set-ID bit to the tree" {
-  tool = tool_after_mimicry(:find, "bob/m", extras: 3)
-  expect tool.former == 0o755 and tool.is_withheld(0o4755)
+  survey = after_mimicry(:find, "bob/m", extras: 3)
+  expect survey.former("ann/tool") == 0o755 and survey.withholds(0o4755)
 }
 
 table Hideout | path: Str {
@@ -272,7 +236,7 @@ test "wherever the copy is and whatever lists it, the program isn't made set-ID"
   hideout: Hideout,
   extras: u8,
 ) {
-  expect tool_after_mimicry(format, hideout.path, extras % 20).former == 0o755
+  expect after_mimicry(format, hideout.path, extras % 20).former("ann/tool") == 0o755
 }
 
 test "but a listing vouches from any place, if it's all of the tree or spells the way there" {
@@ -281,8 +245,9 @@ test "but a listing vouches from any place, if it's all of the tree or spells th
     path => Format.tar.line("{start}{path}", if path == "ann/tool" { 0o4755 } else { 0o644 })
   )
   text = (lines + [Format.tar.line("./{other}", 0o755, is_folder: true)]).join("\n")
-  expect plan_for(after_accident(club_with_tool(0o4755)), [text], "777").get("ann/tool")?.former
-    == 0o4755
+  survey =
+    survey_of(club_with_tool(0o4755).after("777"), Given { command: "777", listings: [text] })
+  expect survey.former("ann/tool") == 0o4755
 }
 
 // Just one of these programs is set-ID.
@@ -301,15 +266,13 @@ fn Sample.swap(edit self, first: Str, second: Str, at: Moment) {
 }
 
 test "renaming two folders doesn't get another program the bit, however soon it's done" {
-  listings = [each(Format.find, :tar).listing(club_with_two_tools())]
-  var sample = after_accident(club_with_two_tools())
+  given = Given { listings: [each(Format.find, :tar).listing(club_with_two_tools())] }
+  var sample = club_with_two_tools().after("777")
   path = "ann/opt/new/bin/tool"
-  expect plan_for(sample, listings).get(path).map(line => (line.grade, line.former))
-    == (:high, 0o4755)
+  expect survey_of(sample, given).verdict(path) == (0o4755, :high)
 
   sample.swap("ann/opt/new", "ann/opt/old", sample.entry("ann/tool").changed + each(0s, 2s, 15s))
-  expect plan_for(sample, listings).get(path).map(line => (line.grade, line.former))
-    == (:doubtful, 0o755)
+  expect survey_of(sample, given).verdict(path) == (0o755, :doubtful)
 }
 
 // Either path of a pair leads to a program of that name.
@@ -371,9 +334,10 @@ test "whatever is renamed once the accident has begun, no program gets another's
   }
 
   format = if is_tar { Format.tar } else { Format.find }
-  for path, line in plan_for(sample, [format.listing(before)], "777") {
+  survey = survey_of(sample, Given { command: "777", listings: [format.listing(before)] })
+  for path, step in survey.by_path {
     truth = before.entry(before.path_of(sample.entry(path).inode)).mode
-    expect (path, line.former & mode.set_id_bits & ~truth) == (path, 0)
+    expect (path, step.former & mode.set_id_bits & ~truth) == (path, 0)
   }
 }
 
@@ -381,16 +345,16 @@ test "the inodes of find -ls show a swap that the times don't, as of folders abo
   listing = Format.find.listing(club_with_two_tools())
   var sample = club_with_two_tools()
   sample.swap("ann/opt/new/bin/tool", "ann/opt/old/bin/tool", samples.last_year)
-  tool = plan_for(after_accident(sample), [listing]).get("ann/opt/new/bin/tool")
-  expect tool.map(line => (line.grade, line.former)) == (:doubtful, 0o755)
+  survey = survey_of(sample.after("777"), Given { listings: [listing] })
+  expect survey.verdict("ann/opt/new/bin/tool") == (0o755, :doubtful)
 }
 
 // A survey that never gave a bit back would pass the test above.
 test "but a renaming that's off the program's path doesn't cost it its bit" (delay: Delay) {
-  var sample = after_accident(club_with_two_tools())
+  var sample = club_with_two_tools().after("777")
   at = sample.entry("ann/tool").changed + delay.time
   sample.move("ann/opt/old/bin", "ann/opt/old/sbin", at)
   sample.move("bob/opt", "bob/docs/opt", at)
-  tool = plan_for(sample, [Format.tar.listing(club_with_two_tools())]).get("ann/opt/new/bin/tool")
-  expect tool.map(line => (line.grade, line.former)) == (:high, 0o4755)
+  survey = survey_of(sample, Given { listings: [Format.tar.listing(club_with_two_tools())] })
+  expect survey.verdict("ann/opt/new/bin/tool") == (0o4755, :high)
 }

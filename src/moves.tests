@@ -1,16 +1,8 @@
 // Moving a file changes its status, as chmod does. The plan has to be as it would be without that.
-import zone
-import ./accident { Accident }
-import ./change
-import ./clues { Clues }
 import ./grade { Grade }
 import ./mode { Mode }
-import ./placement { Placed }
-import ./plan
-import ./reach
 import ./samples { Sample, noon }
-import ./step { Step }
-import ./summary
+import ./surveys { Given, Survey, listing_of, survey_of }
 
 // Bob has some letters, and an empty folder.
 fn club_with_letters(count: Int, their_mode: Mode = 0o600) -> Sample {
@@ -37,32 +29,21 @@ fn Sample.move_letters(edit self, folder: Str, at: Moment, pace: Duration = 100u
 // When `chmod -R` of ann's home ends, if it begins at noon.
 const end = noon + 12ms
 
-data Survey { found: Accident, steps: Map<Text, Step>, comment: Text }
-
 // Returns none if no accident was found.
-fn survey(sample: Sample, clues: Clues = Clues { around: noon + 1m, within: 1h }) -> Survey? {
-  seen = sample.tree()
-  found = accident.find(seen, clues) catch _ { return none }
-  extent = reach.measure(seen, found)
-  steps = plan.make(seen, found, extent)
-  comment = summary.of_plan(seen, found, extent, steps, zone.Zone.new_utc()).join("\n")
-  Survey { found, steps: Map.of(steps, step => (seen.path(step.id), step)), comment }
+fn survey(sample: Sample, given: Given = Given { around: noon + 1m }) -> Survey? {
+  survey_of(sample, given) catch _ { none }
 }
 
-fn Survey.command(self) -> Text { @found.inference.change.spelling() }
+fn Survey.mentions(self, word: Str) -> Bool { @comment().any(line => line.contains(word)) }
 
-fn after(spelling: Str, letters: Int) -> Sample {
-  var sample = club_with_letters(letters)
-  sample.chmod(spelling, "ann", noon)
-  sample
-}
+fn after(spelling: Str, letters: Int) -> Sample { club_with_letters(letters).after(spelling) }
 
 test "private letters that are moved afterward aren't taken for the accident" {
   var sample = after("777", letters: 200)
   sample.move_letters("bob/docs", noon + 5s)
   result = survey(sample) else panic("it wasn't found")
-  expect (result.command(), result.steps.keys()) == ("777", sample.walk("ann"))
-  expect not result.comment.contains("DOUBT")
+  expect (result.command(), result.planned()) == ("777", sample.walk("ann"))
+  expect not result.mentions("DOUBT")
 }
 
 test "nor for an accident, if there was none" {
@@ -74,7 +55,7 @@ test "nor for an accident, if there was none" {
 test "though a chmod of just some files is found" {
   var sample = club_with_letters(0)
   for path in sample.walk("bob/docs")[1..] { sample.chmod("600", path, noon) }
-  expect survey(sample)?.steps.map((_, step) => step.former) == List.filled(6, 0o644)
+  expect survey(sample)?.steps.map(step => step.former) == List.filled(6, 0o644)
 }
 
 test "letters that are moved as it happens don't disguise the command, or get steps" {
@@ -82,24 +63,24 @@ test "letters that are moved as it happens don't disguise the command, or get st
   var sample = after(spelling, letters: each(5, 1))
   sample.move_letters("bob/docs", each(end, end + 300ms, noon - 20ms))
   result = survey(sample) else panic("it wasn't found")
-  expect (result.command(), result.steps.keys()) == (spelling, sample.walk("ann"))
-  expect result.steps.get("ann/docs/2.txt")?.former == 0o644
+  expect (result.command(), result.planned()) == (spelling, sample.walk("ann"))
+  expect result.former("ann/docs/2.txt") == 0o644
 }
 
 test "a file that's renamed afterward isn't where it stopped" {
   var sample = after("777", letters: 0)
   sample.move("ann/docs/3.txt", "ann/docs/three.txt", end + 2s)
   result = survey(sample) else panic("it wasn't found")
-  expect result.found.hit.end == end and not result.comment.contains("paused")
-  expect result.steps.has("ann/docs/three.txt")
+  expect result.found.hit.end == end and not result.mentions("paused")
+  expect result.by_path.has("ann/docs/three.txt")
 }
 
 test "moves don't make one command of two, by filling the pause between them" {
   var sample = after("g+w", letters: 9)
   sample.chmod("777", "cat", noon - 2s)
   sample.move_letters("bob/docs", noon - 2s, pace: 250ms)
-  result = survey(sample, Clues { around: noon, within: 100ms }) else panic("it wasn't found")
-  expect (result.command(), result.steps.keys()) == ("g+w", sample.walk("ann"))
+  result = survey(sample, Given { within: 100ms }) else panic("it wasn't found")
+  expect (result.command(), result.planned()) == ("g+w", sample.walk("ann"))
 }
 
 test "a letter's other name doesn't make it a sign of the accident" {
@@ -107,36 +88,31 @@ test "a letter's other name doesn't make it a sign of the accident" {
   sample.link("bob/letter0", "copy")
   sample.move_letters("bob/docs", end)
   sample.entry("copy").changed = end
-  expect survey(sample)?.steps.keys() == sample.walk("ann")
+  expect survey(sample)?.planned() == sample.walk("ann")
 }
 
 // Returns the verdicts for the files, after `chmod -R` of ann/docs and a later write there.
-fn after_covered(spelling: Str, limit: Int, clues: Clues) -> Set<(Mode, Grade)>? {
+fn after_covered(spelling: Str, limit: Int, given: Given = Given {}) -> Set<(Mode, Grade)>? {
   var sample = club_with_letters(0)
   sample.chmod(spelling, "ann/docs", noon, limit)
   sample.write("ann/docs", noon + 1m)
-  Set.of((try survey(sample, clues)).steps.filter_map((path, step) => {
+  Set.of((try survey(sample, given)).by_path.filter_map((path, step) => {
     if path.ends_with(".txt") { (step.former, step.grade) } else { none }
   }))
 }
 
 test "a chmod whose folder was written since is undone if it opened, and is doubted if it closed" {
-  unaided = Clues { around: noon, within: 1h }
-  expect after_covered("777", each(7, 3), unaided)?.keys() == [(0o644, :medium)]
-  expect after_covered("go-rwx", 7, unaided)?.keys() == [(0o600, :doubtful)]
+  expect after_covered("777", each(7, 3))?.keys() == [(0o644, :medium)]
+  expect after_covered("go-rwx", 7)?.keys() == [(0o600, :doubtful)]
 }
 
 test "if it was interrupted too, it takes the command or a listing to tell it from a move" {
-  clues = Clues { around: noon, within: 1h }
-  expect after_covered("go-rwx", 4, clues) is none
-  expect after_covered("go-rwx", 4, Clues { ..clues, command: change.parse("go-rwx") })?.keys()
-    == [(0o600, :doubtful)]
+  expect after_covered("go-rwx", 4) is none
+  expect after_covered("go-rwx", 4, Given { command: "go-rwx" })?.keys() == [(0o600, :doubtful)]
 
-  seen = club_with_letters(0).tree()
-  modes = Map.of(seen.ids_where(_ => true), id => (id, List.filled(1, seen.entries[id].mode)))
-  listing = Placed { name: "old", saved: samples.last_year, folder: 0, modes, can_be_forged: true }
-  expect after_covered("go-rwx", 4, Clues { ..clues, listings: [listing] })?.keys()
-    == [(0o644, :high)]
+  before = club_with_letters(0)
+  listed = Given { placed: [listing_of(before, before.modes())] }
+  expect after_covered("go-rwx", 4, listed)?.keys() == [(0o644, :high)]
 }
 
 test "a file that's created as it ends isn't taken for a move, and casts no doubt" {
@@ -144,8 +120,7 @@ test "a file that's created as it ends isn't taken for a move, and casts no doub
   sample.add("ann/docs/new.md", 0o644)
   for path in ["ann/docs", "ann/docs/new.md"] { sample.write(path, end) }
   sample.entry("ann/docs/new.md").born = end
-  step = survey(sample)?.steps.get("ann/docs/2.txt")
-  expect step.map(its => (its.former, its.grade)) == (0o644, :medium)
+  expect survey(sample)?.verdict("ann/docs/2.txt") == (0o644, :medium)
 }
 
 test "a private file is planned with its opened siblings, though their folder was written since" {
@@ -154,7 +129,7 @@ test "a private file is planned with its opened siblings, though their folder wa
   sample.chmod("a+x", "ann/docs", noon)
   sample.write("ann/docs", noon + 1m)
   result = survey(sample) else panic("it wasn't found")
-  expect (result.command(), result.steps.get("ann/docs/1.txt")?.former) == ("a+x", 0o600)
+  expect (result.command(), result.former("ann/docs/1.txt")) == ("a+x", 0o600)
 }
 
 // The rest of these tests draw their moves.
@@ -221,7 +196,7 @@ fn Delivery.make(self, edit sample: Sample) {
 }
 
 fn Survey.opened_letters(self, their_mode: Mode) -> List<Text> {
-  @steps.filter_map((path, step) => {
+  @by_path.filter_map((path, step) => {
     if path.contains("letter") and (step.former & ~their_mode) != 0 { path } else { none }
   })
 }
@@ -262,15 +237,15 @@ test "whatever is moved, wherever and whenever, the command and its end are as w
   delivery.make(edit sample)
   result = survey(sample) else panic("the move hid it")
   expect result.opened_letters(delivery.letter.mode) == []
-  expect plain.steps.keys().filter(path => not result.steps.has(path)) == []
-  expect not result.comment.contains("paused")
+  expect plain.planned().filter(path => not result.by_path.has(path)) == []
+  expect not result.mentions("paused")
 
   // Letters that stay put are relatives, and read-only ones make a+w seem likelier than go+w.
   expect result.command() == plain.command() or result.command() == command.spelling
 
   // In the operand, beside it, or where it may have been another, a letter may have been hit.
   if not is_in_home and not (delivery.folder is :top | :bob_empty and is_hidden) {
-    expect result.steps.keys() == plain.steps.keys() and result.found.hit.end == end
+    expect result.planned() == plain.planned() and result.found.hit.end == end
   }
 }
 
@@ -299,16 +274,15 @@ test "whatever is renamed afterward, the other steps are as without that" (
   }
 
   result = survey(sample) else panic("the renaming hid it")
-  expect result.command() == plain.command() and not result.comment.contains("paused")
-  expect result.found.hit.end <= end and result.steps.keys().all(path => plain.steps.has(path))
-  for path, step in plain.steps {
+  expect result.command() == plain.command() and not result.mentions("paused")
+  expect result.found.hit.end <= end and result.planned().all(path => plain.by_path.has(path))
+  for path, step in plain.by_path {
     is_beside = made.any(((renamed, timing)) => {
       timing.offset < 50ms and samples.folder_of(path) == samples.folder_of(renamed.path)
     })
 
     is_changed = made.any(each => path == each.0.path or path == samples.folder_of(each.0.path))
     if is_changed or (is_beside and not command.opens) { continue }
-    expect (path, result.steps.get(path).map(its => (its.former, its.grade)))
-      == (path, (step.former, step.grade))
+    expect (path, result.verdict(path)) == (path, (step.former, step.grade))
   }
 }

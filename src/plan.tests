@@ -1,23 +1,11 @@
 import ./change
-import ./clues { Clues }
-import ./grade { Grade }
-import ./listing
 import ./mode { Mode }
-import ./placement
 import ./role { Role }
-import ./samples { Sample, noon }
+import ./samples { Sample, club_after, noon }
+import ./surveys { Given, survey_of }
 
-// Returns each step's former mode and grade, by its path.
-fn plan_for(sample: Sample, listings: [Text] = []) -> Map<Text, (Mode, Grade)> {
-  seen = sample.tree()
-  placed = listings.map(
-    text => placement.place(listing.parse(text), "old", noon + 1h, seen, "/club")
-      else panic("it wasn't placed")
-  )
-  found = accident.find(seen, Clues { around: noon, within: 1h, listings: placed })
-  steps = make(seen, found, reach.measure(seen, found))
-  Map.of(steps, step => (seen.path(step.id), (step.former, step.grade)))
-}
+// They were saved after the accident, as new copies of old listings would be.
+fn listed(listings: [Text]) -> Given { Given { listings, saved: noon + 1h } }
 
 test "an ordinary home is restored exactly" {
   before = samples.club()
@@ -27,9 +15,11 @@ test "an ordinary home is restored exactly" {
     "ann",
     noon,
   )
-  steps = plan_for(sample)
-  expect steps.size == 22
-  for path, (former, _) in steps { expect (path, former) == (path, before.entry(path).mode) }
+  survey = survey_of(sample)
+  expect survey.steps.size == 22
+  for path, step in survey.by_path {
+    expect (path, step.former) == (path, before.entry(path).mode)
+  }
 }
 
 test "the grade follows the evidence" {
@@ -39,10 +29,10 @@ test "the grade follows the evidence" {
   sample.add("ann/c/notes.md", 0o644, owner: 3)
   sample.add_many("ann/d/", 7, 0o640, owner: 1)
   sample.chmod("777", "ann", noon, limit: 9)
-  steps = plan_for(sample)
-  expect steps.get("ann/d/0.txt") == (0o640, :high)
-  expect steps.get("ann/a/notes.txt") == (0o640, :medium)
-  expect steps.get("ann/d/1.txt") is none
+  survey = survey_of(sample)
+  expect survey.verdict("ann/d/0.txt") == (0o640, :high)
+  expect survey.verdict("ann/a/notes.txt") == (0o640, :medium)
+  expect survey.verdict("ann/d/1.txt") is none
 }
 
 test "with no relatives, there are only contents and custom" {
@@ -50,9 +40,9 @@ test "with no relatives, there are only contents and custom" {
   sample.add("notes.txt", 0o640)
   sample.add("run", 0o700, :script)
   sample.chmod("777", ".", noon)
-  steps = plan_for(sample)
-  expect steps.get("notes.txt") == (0o644, :low)
-  expect steps.get("run") == (0o755, :medium)
+  survey = survey_of(sample)
+  expect survey.verdict("notes.txt") == (0o644, :low)
+  expect survey.verdict("run") == (0o755, :medium)
 }
 
 test "siblings that disagree make a doubt, and the private mode wins though it's the fewer" {
@@ -61,7 +51,7 @@ test "siblings that disagree make a doubt, and the private mode wins though it's
   sample.add_many("docs/open", 7, 0o644)
   sample.add_many("docs/shut", 3, 0o600)
   sample.chmod("777", "docs", noon, limit: 2)
-  expect plan_for(sample).get("docs/a.txt") == (0o600, :doubtful)
+  expect survey_of(sample).verdict("docs/a.txt") == (0o600, :doubtful)
 }
 
 test "a key is kept private, though other keys were left open" {
@@ -69,7 +59,7 @@ test "a key is kept private, though other keys were left open" {
   sample.add("keys/a.pem", 0o644, :secret)
   for number in 0..9 { sample.add("keys/test{number}.pem", 0o644, :secret) }
   sample.chmod("777", "keys", noon, limit: 2)
-  expect plan_for(sample).get("keys/a.pem") == (0o600, :doubtful)
+  expect survey_of(sample).verdict("keys/a.pem") == (0o600, :doubtful)
 }
 
 test "an entry that has changed since is doubtful, and is never opened up" {
@@ -77,28 +67,25 @@ test "an entry that has changed since is doubtful, and is never opened up" {
   var sample = samples.club()
   sample.chmod(command, "ann", noon)
   sample.write("ann/notes/3.txt", noon + 2h)
-  expect plan_for(sample).get("ann/notes/3.txt") == (former, :doubtful)
-}
-
-fn club_after(spelling: Str) -> Sample {
-  var sample = samples.club()
-  sample.chmod(spelling, "ann", noon)
-  sample
+  expect survey_of(sample).verdict("ann/notes/3.txt") == (former, :doubtful)
 }
 
 test "a listing outweighs relatives, but not a second listing or a secret's nature" {
-  steps = plan_for(club_after("777"), [
-    "664 ann/notes/1.txt\n644 ann/notes/2.txt\n644 ann/.ssh/id_rsa",
-    "640 ann/notes/2.txt",
-  ])
-  expect steps.get("ann/notes/1.txt") == (0o664, :high)
-  expect steps.get("ann/notes/2.txt") == (0o640, :doubtful)
-  expect steps.get("ann/.ssh/id_rsa") == (0o600, :doubtful)
+  survey = survey_of(
+    club_after("777"),
+    listed([
+      "664 ann/notes/1.txt\n644 ann/notes/2.txt\n644 ann/.ssh/id_rsa",
+      "640 ann/notes/2.txt",
+    ]),
+  )
+  expect survey.verdict("ann/notes/1.txt") == (0o664, :high)
+  expect survey.verdict("ann/notes/2.txt") == (0o640, :doubtful)
+  expect survey.verdict("ann/.ssh/id_rsa") == (0o600, :doubtful)
 }
 
 test "a listing that has an entry twice, as when it's appended to, is heard both times" {
-  steps = plan_for(club_after("777"), ["600 ann/notes/1.txt\n644 ann/notes/1.txt"])
-  expect steps.get("ann/notes/1.txt") == (0o600, :doubtful)
+  survey = survey_of(club_after("777"), listed(["600 ann/notes/1.txt\n644 ann/notes/1.txt"]))
+  expect survey.verdict("ann/notes/1.txt") == (0o600, :doubtful)
 }
 
 table Listed | octal: Str {
@@ -112,34 +99,34 @@ test "lines say the same in one listing as in one each, in any order" (lines: Li
   set_time_limit(120s)
   apart = lines.first_items(5).map(line => "{line.octal} ann/notes/1.txt")
   if apart.is_empty() { return }
-  expected = plan_for(club_after("777"), apart).get("ann/notes/1.txt")
+  expected = survey_of(club_after("777"), listed(apart)).verdict("ann/notes/1.txt")
   for together in [apart.join("\n"), apart.reversed().join("\n")] {
-    expect plan_for(club_after("777"), [together]).get("ann/notes/1.txt") == expected
+    expect survey_of(club_after("777"), listed([together])).verdict("ann/notes/1.txt") == expected
   }
 }
 
 test "a listed mode that doesn't fit the command isn't proposed" {
-  steps = plan_for(club_after("o+w"), ["600 ann/notes/1.txt"])
-  expect steps.get("ann/notes/1.txt") == (0o644, :doubtful)
+  survey = survey_of(club_after("o+w"), listed(["600 ann/notes/1.txt"]))
+  expect survey.verdict("ann/notes/1.txt") == (0o644, :doubtful)
 }
 
 test "a listing that's wrong about untouched entries loses trust" {
   stale = List.filled_by(10, number => "666 bob/notes/{number}.txt\n").join("")
-  steps = plan_for(club_after("777"), [stale + "666 ann/notes/1.txt"])
-  expect steps.get("ann/notes/1.txt") == (0o644, :doubtful)
+  survey = survey_of(club_after("777"), listed([stale + "666 ann/notes/1.txt"]))
+  expect survey.verdict("ann/notes/1.txt") == (0o644, :doubtful)
 }
 
 test "a listing that was made after the accident is ignored" {
-  steps = plan_for(club_after("777"), ["777 ann\n777 ann/notes\n777 ann/notes/1.txt"])
-  expect steps.get("ann/notes/1.txt") == (0o644, :medium)
+  survey = survey_of(club_after("777"), listed(["777 ann\n777 ann/notes\n777 ann/notes/1.txt"]))
+  expect survey.verdict("ann/notes/1.txt") == (0o644, :medium)
 }
 
 test "a listing can show a change that left no other mark" {
   var sample = samples.club()
   sample.chmod("go+r", "ann/notes", noon)
-  listed =
+  lines =
     List.filled_by(10, number => "{if number < 2 { 600 } else { 644 }} ann/notes/{number}.txt")
-  expect plan_for(sample, [listed.join("\n")]).get("ann/notes/1.txt") == (0o600, :high)
+  expect survey_of(sample, listed([lines.join("\n")])).verdict("ann/notes/1.txt") == (0o600, :high)
 }
 
 // What's between the rights and the name in a line of tar -tv.
@@ -148,16 +135,18 @@ const by_tar = "root/root 5 2026-01-15 12:00"
 test "a program is made set-ID again only if nobody has written to it since" {
   var sample = club_after("777")
   sample.write("ann/bin/backup", noon + 1m)
-  steps = plan_for(sample, ["-rwsr-xr-x {by_tar} ann/bin/game\n-rwsr-xr-x {by_tar} ann/bin/backup"])
-  expect steps.get("ann/bin/game") == (0o4755, :high)
-  expect steps.get("ann/bin/backup") == (0o755, :doubtful)
+  survey = survey_of(sample, listed([
+    "-rwsr-xr-x {by_tar} ann/bin/game\n-rwsr-xr-x {by_tar} ann/bin/backup",
+  ]))
+  expect survey.verdict("ann/bin/game") == (0o4755, :high)
+  expect survey.verdict("ann/bin/backup") == (0o755, :doubtful)
 }
 
 test "a secret with a second name stays private" {
   var sample = samples.club()
   sample.link("ann/.ssh/id_rsa", "ann/.old")
   sample.chmod("777", "ann", noon)
-  expect plan_for(sample).get("ann/.old")?.0 == 0o600
+  expect survey_of(sample).former("ann/.old") == 0o600
 }
 
 // tar gives a mode for just the first name that it comes to.
@@ -165,7 +154,7 @@ test "so does a file that's listed as private under one of its names" {
   var sample = samples.club()
   sample.link("ann/notes/1.txt", "ann/.old")
   sample.chmod("777", "ann", noon)
-  expect plan_for(sample, ["600 ann/notes/1.txt"]).get("ann/.old") == (0o600, :high)
+  expect survey_of(sample, listed(["600 ann/notes/1.txt"])).verdict("ann/.old") == (0o600, :high)
 }
 
 table Alias | path: Str {
@@ -186,8 +175,8 @@ test "whatever other names a file has, it has one step, which is no more open" (
   sample.chmod("777", "ann", noon)
   for name in names { sample.chmod("777", name, sample.entry(path).changed) }
 
-  steps = plan_for(sample, ["600 ann/notes/1.txt"])
-  expect names.filter_map(name => steps.get(name)?.0) == [0o600]
+  survey = survey_of(sample, listed(["600 ann/notes/1.txt"]))
+  expect names.filter_map(name => survey.former(name)) == [0o600]
 }
 
 type Tampering = overwritten | replaced
@@ -204,10 +193,11 @@ test "however and whenever it was tampered with, it's doubtful and isn't made se
   // A link or a rename gives a file a status change time that isn't a write's.
   if is_hidden or tampering is :replaced { sample.chmod("u+", "ann/bin/game", at + 1ms) }
 
-  steps =
-    plan_for(sample, ["-rwsr-sr-x {by_tar} ann/bin/game\n-rwsr-xr-x {by_tar} ann/notes/1.txt"])
-  expect steps.get("ann/bin/game") == (0o755, :doubtful)
-  expect steps.get("ann/notes/1.txt") == (0o4755, :high)
+  survey = survey_of(sample, listed([
+    "-rwsr-sr-x {by_tar} ann/bin/game\n-rwsr-xr-x {by_tar} ann/notes/1.txt",
+  ]))
+  expect survey.verdict("ann/bin/game") == (0o755, :doubtful)
+  expect survey.verdict("ann/notes/1.txt") == (0o4755, :high)
 }
 
 type Place = Int where 0 <= it < 4
@@ -236,14 +226,13 @@ test "whatever is in the tree, the plan has only entries that were hit, and repl
   }
 
   sample.chmod(command.spelling, "ann", noon, limit: 1 + limit % 40)
-  seen = sample.tree()
-  found = accident.find(seen, Clues { around: noon, within: 500ms }) catch _ {
+  survey = survey_of(sample, Given { within: 500ms }) catch _ {
     // A mild command, or one that got no further than the keys, may have left no sign.
     expect command is not :open_up or limit % 40 < 5
     return
   }
 
-  steps = make(seen, found, reach.measure(seen, found))
+  (seen, steps) = (survey.seen, survey.steps)
   if command is :open_up {
     expect steps.size == seen.entries.count(entry => entry.changed >= noon)
   }
@@ -251,7 +240,7 @@ test "whatever is in the tree, the plan has only entries that were hit, and repl
   for step in steps {
     entry = seen.entries[step.id]
     expect entry.changed >= noon
-    replay = change.parse(found.inference.change.spelling()) else panic("it can't be read back")
+    replay = change.parse(survey.command()) else panic("it can't be read back")
     expect replay.apply(step.former, entry.is_folder()) == entry.mode
   }
 }

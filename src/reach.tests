@@ -1,8 +1,6 @@
-import ./change
-import ./clues { Clues }
-import ./plan
 import ./samples { Sample, noon }
-import ./stories { Course, Story, Survey }
+import ./stories { Course, Story }
+import ./surveys { Given, Survey, survey_of }
 
 data Paths {
   scope: Text,
@@ -14,8 +12,8 @@ data Paths {
 }
 
 fn reach_in(sample: Sample) -> Paths {
-  seen = sample.tree()
-  reach = measure(seen, accident.find(seen, Clues { around: noon, within: 1m }))
+  survey = survey_of(sample, Given { within: 1m })
+  (seen, reach) = (survey.seen, survey.extent)
   Paths {
     scope: seen.path(reach.scope),
     unreached: reach.unreached.size,
@@ -27,11 +25,7 @@ fn reach_in(sample: Sample) -> Paths {
 }
 
 // The command stops after ann/bin/game.
-fn interrupted() -> Sample {
-  var sample = samples.club()
-  sample.chmod("777", "ann", noon, limit: 6)
-  sample
-}
+fn interrupted() -> Sample { samples.club_after("777", limit: 6) }
 
 test "what wasn't reached is counted" {
   expect reach_in(interrupted()) == Paths { scope: "ann", unreached: 16 }
@@ -101,7 +95,7 @@ test "so is a file whose mode is like those of a burst that's left out" {
   story.sample.write("ann/docs/0.txt", noon + 1m)
   survey = story.survey(noon, 2s) else panic("it wasn't found")
   expect story.named_in(survey).has("ann/docs/0.txt")
-  expect survey.extent.left_out.has(samples.id_of(survey.seen, "ann/docs/0.txt"))
+  expect survey.left_out().has("ann/docs/0.txt")
 }
 
 test "and so is an odd mode in its path, as what's left may suggest the wrong command" {
@@ -212,17 +206,14 @@ test "but one that was stopped just as it began an operand may leave that out" {
 }
 
 fn expect_whole_plan(story: Story, command: stories.Command, operands: [stories.Place]) {
-  seen = story.sample.tree()
-  clues = Clues { around: noon, within: 1h, command: change.parse(command.spelling) }
-  found = accident.find(seen, clues)
-  extent = measure(seen, found)
-  planned = plan.make(seen, found, extent).map(step => seen.path(step.id))
+  survey = survey_of(story.sample, Given { command: command.spelling })
+  planned = survey.planned()
   expect planned.all(path => story.hit.has(path))
 
   // If it was stopped just as it began an operand, that's a lone change, which could be anyone's.
   for path in story.hit.filter(path => not planned.has(path)) {
     expect path == story.hit.last() and operands.any(place => place.path == path)
     is_unaltered = story.sample.entry(path).mode == stories.homes().entry(path).mode
-    expect is_unaltered or extent.left_out.has(samples.id_of(seen, path))
+    expect is_unaltered or survey.left_out().has(path)
   }
 }

@@ -1,75 +1,45 @@
-import ./accident
 import ./change
-import ./clues { Clues }
 import ./grade { Grade }
-import ./known { Known }
-import ./listing
-import ./placement
-import ./plan
-import ./reach
-import ./samples { Sample, noon }
+import ./samples { Sample, club_after, noon }
 import ./statement
 import ./step { Step }
+import ./surveys { Given, survey_of }
 import ./tree { Entry }
-
-// Returns the steps by their paths.
-fn plan_for(sample: Sample, command: Str, lines: [Text], listings: [Text] = []) -> Map<Text, Step> {
-  seen = sample.tree()
-  placed = listings.map(
-    text => placement.place(listing.parse(text), "old", samples.last_year, seen, "/club")
-      else panic("it wasn't placed")
-  )
-  found = accident.find(seen, Clues {
-    around: noon,
-    within: 1h,
-    command: change.parse(command),
-    listings: placed,
-  })
-
-  told = Known(lines.filter_map(line => statement.parse(line)), seen, [])
-  Map.of(
-    plan.make(seen, found, reach.measure(seen, found), told),
-    step => (seen.path(step.id), step),
-  )
-}
-
-fn verdict(steps: Map<Text, Step>, path: Str) -> (Mode, Grade)? {
-  step = try steps.get(path)
-  (step.former, step.grade)
-}
-
-fn club_after(command: Str) -> Sample {
-  var sample = samples.club()
-  sample.chmod(command, "ann", noon)
-  sample
-}
 
 test "a stated set-ID bit needs a safe listing too, and a file that nobody has tampered with" {
   var sample = club_after("777")
   sample.write("ann/bin/backup", noon + 1m)
   by_tar = "root/root 5 2026-01-15 12:00"
-  steps = plan_for(
-    sample,
-    "777",
-    ["mode 4755 ann/bin/game", "mode 4755 ann/bin/backup"],
-    ["-rwsr-xr-x {by_tar} ann/bin/game\n-rwsrwxrwx {by_tar} ann/bin/backup"],
-  )
-  expect verdict(steps, "ann/bin/game") == (0o4755, :high)
-  expect verdict(steps, "ann/bin/backup") == (0o755, :doubtful)
+  survey = survey_of(sample, Given {
+    command: "777",
+    statements: ["mode 4755 ann/bin/game", "mode 4755 ann/bin/backup"],
+    listings: ["-rwsr-xr-x {by_tar} ann/bin/game\n-rwsrwxrwx {by_tar} ann/bin/backup"],
+  })
+
+  expect survey.verdict("ann/bin/game") == (0o4755, :high)
+  expect survey.verdict("ann/bin/backup") == (0o755, :doubtful)
 }
 
 test "nor can a statement keep on a bit that the command set, except on a folder" {
-  steps = plan_for(club_after("2775"), "2775", ["mode 2755 ann/bin/game", "mode 2750 ann/notes"])
-  expect verdict(steps, "ann/notes") == (0o2750, :high)
-  expect verdict(steps, "ann/bin/game") == (0o755, :doubtful)
+  survey = survey_of(club_after("2775"), Given {
+    command: "2775",
+    statements: ["mode 2755 ann/bin/game", "mode 2750 ann/notes"],
+  })
+
+  expect survey.verdict("ann/notes") == (0o2750, :high)
+  expect survey.verdict("ann/bin/game") == (0o755, :doubtful)
 }
 
 test "a statement can get a step for what has changed since, and can't take one away" {
   (command, stated) = each(("go+r", 0o600), ("777", 0o777))
   var sample = club_after(command)
   sample.write("ann/notes/1.txt", noon + 1m)
-  steps = plan_for(sample, command, ["mode {stated.to_radix(8, 3)} ann/notes/1.txt"])
-  expect verdict(steps, "ann/notes/1.txt") == (stated, :doubtful)
+  survey = survey_of(sample, Given {
+    command,
+    statements: ["mode {stated.to_radix(8, 3)} ann/notes/1.txt"],
+  })
+
+  expect survey.verdict("ann/notes/1.txt") == (stated, :doubtful)
 }
 
 test "private leaves a doubt about the owner's rights, and none about anyone else's" {
@@ -79,36 +49,43 @@ test "private leaves a doubt about the owner's rights, and none about anyone els
   sample.add_many("docs/b", 6, 0o644)
   sample.add_many("docs/c", 2, others)
   sample.chmod("777", "docs", noon, limit: 2)
-  expect verdict(plan_for(sample, "777", ["private ."]), "docs/a.txt") == (0o600, grade)
+  survey = survey_of(sample, Given { command: "777", statements: ["private ."] })
+  expect survey.verdict("docs/a.txt") == (0o600, grade)
 }
 
 test "a private mode that fits is found, though no evidence speaks for it" {
   var sample = Sample()
   sample.add("docs/a.txt", 0o610)
   sample.chmod("a+X", "docs", noon)
-  steps = plan_for(sample, "a+X", ["private .", "mode 610 docs/a.txt"])
-  expect verdict(steps, "docs/a.txt") == (0o700, :doubtful)
+  survey =
+    survey_of(sample, Given { command: "a+X", statements: ["private .", "mode 610 docs/a.txt"] })
+  expect survey.verdict("docs/a.txt") == (0o700, :doubtful)
 }
 
 test "a umask that doesn't fit gives way to the next one up, with a doubt" {
-  steps = plan_for(club_after("g+w"), "g+w", ["umask 002 ann", "umask 077 ann/notes"])
-  expect verdict(steps, "ann/notes/1.txt") == (0o664, :doubtful)
-  expect steps.get("ann/notes/1.txt")?.doubts == [:misfit_statement(:umask(0o077))]
-  expect verdict(steps, "ann/bin/game") == (0o775, :medium)
+  survey = survey_of(club_after("g+w"), Given {
+    command: "g+w",
+    statements: ["umask 002 ann", "umask 077 ann/notes"],
+  })
+
+  expect survey.verdict("ann/notes/1.txt") == (0o664, :doubtful)
+  expect survey.step("ann/notes/1.txt")?.doubts == [:misfit_statement(:umask(0o077))]
+  expect survey.verdict("ann/bin/game") == (0o775, :medium)
 }
 
 // Under a umask of 002, only a file that was 444 can be 644 after u+w.
 test "a umask isn't made to fit by owner's rights that nothing suggests" {
-  steps = plan_for(club_after("u+w"), "u+w", ["umask 002 ann"])
-  expect verdict(steps, "ann/notes/1.txt") == (0o644, :doubtful)
-  expect verdict(steps, "ann/code/.git/objects/4f/a1") == (0o444, :medium)
+  survey = survey_of(club_after("u+w"), Given { command: "u+w", statements: ["umask 002 ann"] })
+  expect survey.verdict("ann/notes/1.txt") == (0o644, :doubtful)
+  expect survey.verdict("ann/code/.git/objects/4f/a1") == (0o444, :medium)
 }
 
 test "a umask leaves the special bits as they're inferred" {
   var sample = samples.club()
   sample.add("ann/shared", 0o2775, :folder)
   sample.chmod("777", "ann", noon)
-  expect verdict(plan_for(sample, "777", ["umask 027 ann"]), "ann/shared") == (0o2750, :medium)
+  survey = survey_of(sample, Given { command: "777", statements: ["umask 027 ann"] })
+  expect survey.verdict("ann/shared") == (0o2750, :medium)
 }
 
 test "a file with two names takes the nearest umask of each" {
@@ -116,8 +93,12 @@ test "a file with two names takes the nearest umask of each" {
   sample.link("ann/notes/1.txt", "bob/copy")
   sample.chmod("777", "ann", noon)
   sample.chmod("777", "bob/copy", sample.entry("ann/notes/1.txt").changed)
-  steps = plan_for(sample, "777", ["umask 077 .", "umask 002 ann/notes", "umask 027 bob"])
-  expect verdict(steps, "ann/notes/1.txt") == (0o640, :doubtful)
+  survey = survey_of(sample, Given {
+    command: "777",
+    statements: ["umask 077 .", "umask 002 ann/notes", "umask 027 bob"],
+  })
+
+  expect survey.verdict("ann/notes/1.txt") == (0o640, :doubtful)
 }
 
 // The rest of these tests draw their statements, and judge the plan from the paths alone.
@@ -178,7 +159,7 @@ fn linked_club(command: Str, limit: Int = 1000) -> Sample {
   sample
 }
 
-// The ticket's rules, for a whole home that 777 went through. Every mode fits that command.
+// README.md's rules for statements, in a whole home that 777 went through. Every mode fits that.
 fn model(lines: [Line], path: Str) -> (Mode, Grade)? {
   before = copy samples.club().entry(path)
   covering = lines.filter(line => line.covers(path))
@@ -209,9 +190,9 @@ fn model(lines: [Line], path: Str) -> (Mode, Grade)? {
   (modes.min_by(each => (each & 0o007, each & 0o070, each)) else before.mode, grade)
 }
 
-test "after 777, each step is as a plain model of the ticket has it" (drawn: List<Line>) {
+test "after 777, each step is as a plain model of statements has it" (drawn: List<Line>) {
   lines = drawn.first_items(6)
-  steps = plan_for(linked_club("777"), "777", texts(lines))
+  steps = survey_of(linked_club("777"), Given { command: "777", statements: texts(lines) }).by_path
   expect steps.size == 22
   for path, step in steps {
     if model(lines, path) is some(expected) {
@@ -244,7 +225,11 @@ fn Scene.sample(self) -> Sample {
 fn Scene.plan(self, lines: [Line]) -> Map<Text, Step> {
   listed = @listed.first_items(3).map(((spot, its)) => "{its.to_radix(8, 3)} club/{spot.path}\n")
   listings: List<Text> = ["644 club/bob/notes/0.txt\n" + listed.join("")]
-  plan_for(@sample(), @command.spelling, texts(lines), listings)
+  survey_of(@sample(), Given {
+    command: @command.spelling,
+    statements: texts(lines),
+    listings,
+  }).by_path
 }
 
 fn Scene.fits(self, former: Mode, now: Entry) -> Bool {
@@ -305,13 +290,14 @@ test "a true umask restores a home that's like no other" (command: Command, mask
 
   var sample = copy before
   sample.chmod(command.spelling, "ann", noon)
-  unaided = plan_for(sample, command.spelling, [])
-  for path, step in plan_for(sample, command.spelling, ["umask {mask.to_radix(8, 3)} ann"]) {
+  unaided = survey_of(sample, Given { command: command.spelling })
+  given = Given { command: command.spelling, statements: ["umask {mask.to_radix(8, 3)} ann"] }
+  for path, step in survey_of(sample, given).by_path {
     was = before.entry(path)
     if was.role.is_secret { continue }
 
     // A umask says nothing of the owner's rights, which an odd one, such as 024, can obscure.
-    running = (unaided.get(path) else panic("it has no step")).candidates
+    running = (unaided.step(path) else panic("it has no step")).candidates
     if running.any(each => ((each.mode ^ was.mode) & 0o700) != 0) {
       expect command is not :open_up and mask is not 0o002 | 0o007 | 0o022 | 0o027 | 0o077
       continue

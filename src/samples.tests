@@ -104,6 +104,10 @@ pub fn Sample.walk(self, path: Str) -> List<Text> {
   below.sorted().map(names => if names.is_empty() { "." } else { names.join("/") })
 }
 
+pub fn Sample.modes(self) -> List<(Text, Mode)> {
+  @walk(".").map(path => (path, @entry(path).mode))
+}
+
 // Runs chmod -R at one entry a millisecond, and interrupts it after `limit` entries.
 pub fn Sample.chmod(edit self, spelling: Str, path: Str, at: Moment, limit: Int = 1_000_000) {
   command = change.parse(spelling) else panic("not a mode")
@@ -113,6 +117,15 @@ pub fn Sample.chmod(edit self, spelling: Str, path: Str, at: Moment, limit: Int 
     entry.changed = at + 1ms * step
   }
 }
+
+// Returns the sample as it is after `chmod -R` of ann's home at noon.
+pub fn Sample.after(self, spelling: Str, limit: Int = 1_000_000) -> Sample {
+  var sample = copy self
+  sample.chmod(spelling, "ann", noon, limit)
+  sample
+}
+
+pub fn club_after(spelling: Str, limit: Int = 1_000_000) -> Sample { club().after(spelling, limit) }
 
 // Runs chown -R at ten entries a millisecond. It takes a folder after its contents, and alters no
 // mode.

@@ -1,24 +1,5 @@
-import ./accident
-import ./clues { Clues }
-import ./reach
 import ./samples { Sample, noon }
-import ./plan
-
-fn script_for(sample: Sample) -> Text {
-  seen = sample.tree()
-  found = accident.find(seen, Clues { around: noon, within: 1h })
-  steps = plan.make(seen, found, reach.measure(seen, found))
-  var written = List<u8>()
-  write(
-    seen,
-    "/srv/ann's",
-    found.hit.end,
-    ["A summary.", ""],
-    steps,
-    piece => written.extend(piece),
-  )
-  written.into_text() else panic("it isn't UTF-8")
-}
+import ./surveys { survey_of }
 
 test "each step has a line, with its reasons" {
   var sample = Sample()
@@ -27,7 +8,7 @@ test "each step has a line, with its reasons" {
   sample.add_many("docs/open", 2, 0o644)
   sample.add_many("docs/shut", 2, 0o600)
   sample.chmod("777", "docs", noon, limit: 2)
-  lines = script_for(sample).lines().map(line => Text(line))
+  lines = survey_of(sample).script("/srv/ann's", ["A summary.", ""]).lines().map(line => Text(line))
   expect lines[..5] == ["#!/bin/sh", "# A summary.", "#", "", `top='/srv/ann\0047s'`]
   expect lines.last_items(4) == [
     "doubtful folder 0777 0700 1 'docs'  # or 0755; folder, shared like 2/5 of its owner's nearest entries",

@@ -87,7 +87,7 @@ test "whichever operand it stalls in, and in whatever order they come, the plan 
 
   // Nor does anything show the command, if it stalled in the first home. The rest is then named.
   if command is :let_run and operands.first_where(operand => operand.is_home) == stalled {
-    expect missed.all(path => survey.extent.left_out.has(samples.id_of(survey.seen, path)))
+    expect missed.all(path => survey.left_out().has(path))
   } else {
     expect missed == []
   }

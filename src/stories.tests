@@ -1,13 +1,6 @@
 // Acts out accidents in a sample tree, and remembers what really happened.
-import zone
-import ./accident { Accident }
-import ./clues { Clues }
-import ./plan
-import ./reach { Reach }
 import ./samples { Sample, noon }
-import ./step { Step }
-import ./summary
-import ./tree { Tree }
+import ./surveys { Given, Survey, survey_of }
 
 pub table Place | path: Str {
   ann_docs      | "ann/docs"
@@ -75,25 +68,9 @@ pub fn Story.mistake(
   }
 }
 
-pub data Survey { seen: Tree, found: Accident, extent: Reach, steps: List<Step> }
-
 // Returns none if no accident was found.
 pub fn Story.survey(self, around: Moment, within: Duration) -> Survey? {
-  seen = @sample.tree()
-  found = accident.find(seen, Clues { around, within }) catch _ { return none }
-  extent = reach.measure(seen, found)
-  steps = plan.make(seen, found, extent)
-  Survey { seen, found, extent, steps }
-}
-
-pub fn Survey.planned(self) -> List<Text> { @steps.map(step => @seen.path(step.id)) }
-
-// Returns the items under the heading in the plan's comment that begins with `title`.
-pub fn Survey.section(self, title: Str) -> List<Text> {
-  lines = summary.of_plan(@seen, @found, @extent, @steps, zone.Zone.new_utc())
-  heading = lines.find_where(line => line.starts_with(title)) else return []
-  rest = lines[heading + 1..]
-  copy rest[..rest.find_where(line => line.is_empty()) else rest.size]
+  survey_of(@sample, Given { around, within }) catch _ { none }
 }
 
 pub table Wait | time: Duration {
@@ -157,5 +134,5 @@ pub fn Course.survey(self, story: Story) -> Survey? {
 
 // A umask could have made what a mild command leaves, so we only know its other parts by its name.
 pub fn Course.is_recognizable(self, survey: Survey) -> Bool {
-  @command.is_blatant or survey.found.inference.change.spelling() == @command.spelling
+  @command.is_blatant or survey.command() == @command.spelling
 }

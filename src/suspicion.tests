@@ -1,7 +1,8 @@
 // The relatives, judged by what really happened: the accident altered none of them.
 import ./mode
 import ./samples { noon }
-import ./stories { Command, Place, Story, Survey }
+import ./stories { Command, Place, Story }
+import ./surveys { Survey }
 
 fn Survey.relatives(self) -> List<Text> {
   @seen.ids_where(id => @found.evidence.is_untouched[id]).map(id => @seen.path(id))
