@@ -1,42 +1,20 @@
 // These tests run the real main on a simulated machine.
-import file_details
-import server/scenarios { CommandResult, main_host, run_command }
-import ./grade { Grade }
-
-fn chmod(paths: [Text], mode: Int) {
-  main_host().run_function(
-    () => for path in paths {
-      file_details.chmod(system.any_path(path), mode) catch e { panic("{e}") }
-    }
-  )
-}
+import server/scenarios { CommandResult, run_command }
+import ./machine { chmod, outline, with_files }
 
 // The command stops before it gets to club/docs/c.txt.
 fn after_accident(scene: fn()) {
-  scenarios.run(
-    main,
-    autostart: false,
-    settings: ["TZ=UTC"],
-    files: [
-      ("club/docs/a.txt", "a"),
-      ("club/docs/b", "#!/bin/sh"),
-      ("club/docs/c.txt", "c"),
-      ("club/web/index.html", "hello"),
-    ],
-    () => {
-      scenarios.wait(1h)
-      chmod(["club/docs", "club/docs/a.txt", "club/docs/b"], 0o777)
-      scenarios.wait(10m)
-      scene()
-    },
-  )
-}
-
-fn steps_in(script: Str) -> List<Text> {
-  script.lines().filter_map(line => {
-    [grade, _, now, former, _, path, ..] = line.words().list() else return none
-    _ = try Grade.from_name(grade)
-    "{grade} {now} {former} {path}"
+  files: [(Str, [u8])] = [
+    ("club/docs/a.txt", "a"),
+    ("club/docs/b", "#!/bin/sh"),
+    ("club/docs/c.txt", "c"),
+    ("club/web/index.html", "hello"),
+  ]
+  with_files(files, () => {
+    scenarios.wait(1h)
+    chmod(["club/docs", "club/docs/a.txt", "club/docs/b"], 0o777)
+    scenarios.wait(10m)
+    scene()
   })
 }
 
@@ -47,7 +25,7 @@ test "a plan is printed" with scenarios {
     expect result.stderr == "aftermath: chmod -R 777 on 'docs': planned 3 entries, 0 doubtful\n"
     expect result.stdout.contains("at or near 'docs/b'\n")
     expect result.stdout.contains("# Not reached:\n#   1 entry in 'docs'\n")
-    expect steps_in(result.stdout)
+    expect outline(result)
       == ["medium 0777 0755 'docs'", "medium 0777 0644 'docs/a.txt'", "medium 0777 0755 'docs/b'"]
   })
 }
@@ -68,7 +46,7 @@ test "a folder that can't be read is reported" with scenarios {
     expect result.exit_code == 3
     expect result.stderr.contains("1 place couldn't be read, such as 'web': access is denied")
     expect result.stdout.contains("#   'web': access is denied\n")
-    expect steps_in(result.stdout).size == 3
+    expect outline(result).size == 3
   })
 }
 
@@ -87,7 +65,7 @@ test "an old listing is used" with scenarios {
     scenarios.write_file("old", "750 club/docs\n640 club/docs/a.txt\n")
     result = run_command("club --around now --listing old")
     expect result.stdout.contains("#   'old' has 2 entries of '.'\n")
-    expect steps_in(result.stdout)
+    expect outline(result)
       == ["high 0777 0750 'docs'", "high 0777 0640 'docs/a.txt'", "medium 0777 0755 'docs/b'"]
   })
 }
@@ -118,18 +96,17 @@ test "a like change that's left out is a doubt, in the plan and on the terminal"
       "left out 3 entries that may have been hit too. The plan says where\n"
     )
     expect result.stdout.contains("survey again at their time:\n#   0777  3 entries at 'docs', ")
-    expect steps_in(result.stdout)
-      == ["medium 0777 0755 'web'", "medium 0777 0644 'web/index.html'"]
+    expect outline(result) == ["medium 0777 0755 'web'", "medium 0777 0644 'web/index.html'"]
   })
 }
 
 test "all that's below a folder of keys stays private, wherever the survey starts" with scenarios {
   paths: List<Text> = ["ann", "ann/.gnupg", "ann/.gnupg/a", "ann/.gnupg/a/b", "ann/.gnupg/a/b/key"]
   start = each(0..4)
-  scenarios.run(main, autostart: false, settings: ["TZ=UTC"], files: [(paths[4], "x")], () => {
+  with_files([(paths[4], "x")], () => {
     scenarios.wait(1h)
     chmod(paths, 0o777)
-    steps = steps_in(run_command("{paths[start]} --around now").stdout)
+    steps = outline(run_command("{paths[start]} --around now"))
     formers = steps.map(step => Text(step.words().get(2) else ""))
     expect formers == copy ["0755", "0700", "0700", "0700", "0600"].map(each => Text(each))[start..]
   })
@@ -139,10 +116,10 @@ test "all that's below a folder of keys stays private, wherever the survey start
 fn expect_former(name: Str, contents: Str, former: Str) {
   path = "club/ann/{name}"
   files: [(Str, [u8])] = [(path, contents), ("club/ann/a.txt", "a"), ("club/bob/a.txt", "a")]
-  scenarios.run(main, autostart: false, settings: ["TZ=UTC"], files: files, () => {
+  with_files(files, () => {
     scenarios.wait(1h)
     chmod(["club/ann", "club/ann/a.txt", path], 0o777)
-    steps = steps_in(run_command("club --around now").stdout)
+    steps = outline(run_command("club --around now"))
     expect steps.has("medium 0777 {former} 'ann/{name}'")
   })
 }

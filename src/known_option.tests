@@ -1,130 +1,19 @@
 // Runs the real main with --known, on a simulated club of three homes.
 import file_details
-import system
-import server/scenarios { CommandResult, main_host, run_command }
-import ./change
-import ./grade { Grade }
-import ./main
-
-const texts: List<Text> = List.filled_by(6, number => "docs/{number + 1}.txt")
-
-// What a home has, in the order of a plan, with the modes from before the accident.
-pub fn home() -> List<(Text, Int)> {
-  before: List<(Text, Int)> = [
-    ("", 0o755),
-    ("/.ssh", 0o700),
-    ("/.ssh/id_rsa", 0o600),
-    ("/docs", 0o755),
-  ]
-  after: List<(Text, Int)> = [("/run", 0o755), ("/www", 0o755), ("/www/index.html", 0o644)]
-  before + texts.map(name => ("/{name}", 0o644)) + after
-}
-
-pub fn chmod(path: Str, mode: Int) {
-  main_host().run_function(() => {
-    file_details.chmod(system.any_path("club/{path}"), mode) catch e { panic("{e}") }
-  })
-}
-
-pub fn in_club(scene: fn()) {
-  scenarios.run(main.main, autostart: false, settings: ["TZ=UTC"], files: [], () => {
-    for member in ["ann", "bob", "cat"] {
-      for name in texts + [".ssh/id_rsa", "www/index.html"] {
-        scenarios.write_file("club/{member}/{name}", "text")
-      }
-
-      scenarios.write_file("club/{member}/run", "#!/bin/sh\n")
-    }
-
-    for member in ["ann", "bob", "cat"] {
-      for (path, mode) in home() { chmod(member + path, mode) }
-    }
-
-    scene()
-  })
-}
-
-// Runs chmod -R on ann's home, and on the `extra` files in it.
-pub fn mistake(spelling: Str = "777", extra: [Text] = []) {
-  scenarios.wait(1s)
-  command = change.parse(spelling) else panic("not a mode")
-  for (path, mode) in home() { chmod("ann{path}", command.apply(mode, false)) }
-  for path in extra { chmod(path, command.apply(0o644, false)) }
-}
-
-// Each of `files` is given with --known.
-pub fn survey(files: [Text], options: Str = "") -> CommandResult {
-  var arguments = "club --around now {options}"
-  for number, contents in files {
-    scenarios.write_file("known{number}", contents)
-    arguments.add(" --known known{number}")
-  }
-
-  run_command(arguments)
+import server/scenarios { CommandResult }
+import ./machine {
+  as_before, chmod, in_club, mistake, on_disk, reason, save_listing, section, steps_in, survey,
+  verdict, verdicts,
 }
 
 fn counts_in(result: CommandResult) -> List<Text> {
-  (_, some(rest)) =
-    result.stdout.cut_text("# Statements, and the steps that they cover:\n") else return []
-  lines = rest.lines()
-  end = lines.find_where(line => not line.starts_with("#   ")) else panic("the comment has no end")
-  lines[..end].map(line => Text(line[4..]))
-}
-
-// Returns the lines of the steps, by their paths as they're quoted.
-pub fn steps_in(result: CommandResult) -> Map<Text, Text> {
-  Map.of_pairs(result.stdout.lines().filter_map(line => {
-    _ = try Grade.from_name(line.cut(' ').0)
-    (Text(try line.split('\'').get(1)), Text(line))
-  }))
-}
-
-// Returns the step's grade and former mode.
-pub fn verdict(result: CommandResult, path: Str) -> Text {
-  line = copy steps_in(result).get(path) else return "no step"
-  [grade, _, _, former, ..] = line.words().list() else panic("it isn't a step")
-  "{grade} {former}"
-}
-
-pub fn reason(result: CommandResult, path: Str) -> Text {
-  line = copy steps_in(result).get(path) else return "no step"
-  line.cut_text("  # ").1 else panic("it has no reason")
-}
-
-// Returns the verdicts of all the steps, in order.
-pub fn verdicts(result: CommandResult) -> List<Text> {
-  steps_in(result).keys().map(path => verdict(result, path))
-}
-
-// Returns verdicts for all of ann's home. The last of `exceptions` that begins a path goes for it.
-pub fn as_before(grade: Str, mask: Int = 0, exceptions: [(Str, Str, Int)] = []) -> List<Text> {
-  home().map(((path, mode)) => {
-    (_, its_grade, its_mask) =
-      exceptions.last_where(each => path.starts_with(each.0)) else ("", grade, mask)
-    "{its_grade} {(mode & ~its_mask).to_radix(8, 4)}"
-  })
+  section(result, "Statements, and the steps that they cover:")
 }
 
 // The accident leaves four of the files untouched.
 fn small_mistake() {
   scenarios.wait(1s)
-  for path in ["ann/docs", "ann/docs/1.txt", "ann/docs/2.txt"] { chmod(path, 0o777) }
-}
-
-// Saves what `find club -ls` would print of ann's home.
-pub fn save_listing() {
-  lines = home().map(((path, mode)) => {
-    kind = if ["", "/.ssh", "/docs", "/www"].has(path) { "d" } else { "-" }
-    rights = List.filled_by(9, at => if (mode & (0o400 >> at)) == 0 {
-      "-"
-    } else {
-      "rwx"[at % 3..at % 3 + 1]
-    })
-
-    "  1234  4 {kind}{rights.join("")}  1 ann club  5 Jan  8 09:15 club/ann{path}\n"
-  })
-
-  scenarios.write_file("old", lines.join(""))
+  chmod(["club/ann/docs", "club/ann/docs/1.txt", "club/ann/docs/2.txt"], 0o777)
 }
 
 test "the comment gives each statement the steps that it covers" with scenarios {
@@ -163,10 +52,7 @@ test "a slip is refused, with its file and line" with scenarios {
     "private 'ann",
   )
   in_club(() => {
-    main_host().run_function(() => {
-      file_details.make_symlink("docs", "club/ann/link") catch e { panic("{e}") }
-    })
-
+    on_disk(() => file_details.make_symlink("docs", "club/ann/link"))
     mistake()
     result = survey(["private bob", "# Ann says:\n\n{slip}\nprivate cat\n"])
     expect result.exit_code == 2 and result.stdout.is_empty()
@@ -184,7 +70,7 @@ test "so it is if there was no accident, and so is a file that's missing" with s
 test "a path below a place that couldn't be read covers no steps" with scenarios {
   locked = each(0o000, 0o644)
   in_club(() => {
-    chmod("bob/docs", locked)
+    chmod(["club/bob/docs"], locked)
     mistake()
     result = survey(["private bob/docs/1.txt\nmode 600 bob/docs/2.txt/what/ever"])
     expect result.exit_code == 3 and steps_in(result).size == 13
@@ -284,12 +170,7 @@ test "a private that doesn't fit the command only makes a doubt" with scenarios 
 
 test "a file takes the statements for all of its names" with scenarios {
   in_club(() => {
-    main_host().run_function(() => {
-      file_details.make_hard_link("club/ann/docs/1.txt", "club/bob/link.txt") catch e {
-        panic("{e}")
-      }
-    })
-
+    on_disk(() => file_details.make_hard_link("club/ann/docs/1.txt", "club/bob/link.txt"))
     mistake()
     result = survey(["private bob/link.txt"])
     expect verdict(result, "ann/docs/1.txt") == "medium 0600"

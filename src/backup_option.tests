@@ -1,15 +1,11 @@
-// Runs the real main with --backup, on the simulated club of telling.tests.
+// Runs the real main with --backup, on a simulated club of three homes.
 import file_details
 import io
 import system { any_path }
-import server/scenarios { CommandResult, main_host }
-import ./telling { as_before, chmod, mistake, reason, steps_in, verdict, verdicts }
-
-fn on_disk(work: fn() fails io.Error) {
-  main_host().run_function(() => work() catch e { panic("{e}") })
+import server/scenarios { CommandResult }
+import ./machine {
+  as_before, chmod, mistake, on_disk, reason, section, steps_in, verdict, verdicts,
 }
-
-fn set_mode(path: Str, mode: Int) { on_disk(() => file_details.chmod(any_path(path), mode)) }
 
 // Does as `cp -a` would.
 fn copy_tree(from: Str, to: Str) { on_disk(() => copy_entry(from, to)) }
@@ -26,9 +22,10 @@ fn copy_entry(from: Str, to: Str) {
   file_details.chmod(any_path(to), metadata.mode)
 }
 
+// Ann has one private document.
 fn in_club(scene: fn()) {
-  telling.in_club(() => {
-    chmod("ann/docs/1.txt", 0o600)
+  machine.in_club(() => {
+    chmod(["club/ann/docs/1.txt"], 0o600)
     scene()
   })
 }
@@ -40,14 +37,7 @@ fn with_monday(scene: fn()) {
   })
 }
 
-fn survey(options: Str = "--backup monday") -> CommandResult { telling.survey([], options) }
-
-fn backups_in(result: CommandResult) -> List<Text> {
-  (_, some(rest)) = result.stdout.cut_text("# Backups:\n") else return []
-  lines = rest.lines()
-  end = lines.find_where(line => not line.starts_with("#   ")) else panic("the comment has no end")
-  lines[..end].map(line => Text(line[4..]))
-}
+fn survey(options: Str = "--backup monday") -> CommandResult { machine.survey([], options) }
 
 fn spoil_mondays_docs() {
   on_disk(() => {
@@ -64,9 +54,9 @@ test "the comment counts each backup's twins" with scenarios {
     on_disk(() => file_details.make_symlink("tuesday", "latest"))
     spoil_mondays_docs()
     mistake()
-    expect backups_in(survey("--backup monday --backup latest"))
+    expect section(survey("--backup monday --backup latest"), "Backups:")
       == ["'monday' has twins of 37 entries", "'latest' has twins of 40 entries"]
-    expect backups_in(survey("")) == []
+    expect section(survey(""), "Backups:") == []
   })
 }
 
@@ -79,18 +69,18 @@ test "nothing has a twin below a link, or below a folder whose twin is a file" w
     })
 
     mistake()
-    expect backups_in(survey()) == ["'monday' has twins of 31 entries"]
+    expect section(survey(), "Backups:") == ["'monday' has twins of 31 entries"]
   })
 }
 
 test "a part that can't be read is named, and the exit code is the same" with scenarios {
   with_monday(() => {
-    set_mode("monday/ann/www", 0)
-    set_mode("monday/ann/run", 0)
+    chmod(["monday/ann/www"], 0)
+    chmod(["monday/ann/run"], 0)
     mistake()
     result = survey()
     expect result.exit_code == 0 and not result.stdout.contains("INCOMPLETE")
-    expect backups_in(result) == [
+    expect section(result, "Backups:") == [
       "'monday' has twins of 39 entries",
       "  part of it couldn't be read: 'ann/www': access is denied",
     ]
@@ -116,7 +106,7 @@ test "what isn't a backup is refused by name, with or without an accident" with 
     })
 
     copy_tree("club", "locked")
-    set_mode("locked", 0)
+    chmod(["locked"], 0)
     if each(true, false) { mistake() }
     result = survey("--backup monday --backup {given}")
     expect result.exit_code == 2 and result.stdout.is_empty()
@@ -136,7 +126,7 @@ test "a twin's mode is believed" with scenarios {
     result = survey()
     expect result.exit_code == 0 and verdicts(result) == as_on_monday()
     expect steps_in(result).keys().all(path => reason(result, path) == "as in a backup")
-    expect backups_in(result) == ["'monday' has twins of 40 entries"]
+    expect section(result, "Backups:") == ["'monday' has twins of 40 entries"]
     expect steps_in(survey("--backup latest")) == steps_in(result)
   })
 }
@@ -157,7 +147,7 @@ test "an entry with no twin is planned as without the backup" with scenarios {
 
 test "two backups that disagree divide the evidence" with scenarios {
   with_monday(() => {
-    chmod("ann/docs/2.txt", 0o640)
+    chmod(["club/ann/docs/2.txt"], 0o640)
     copy_tree("club", "tuesday")
     mistake()
     result = survey(each("--backup monday --backup tuesday", "--backup tuesday --backup monday"))
@@ -168,7 +158,7 @@ test "two backups that disagree divide the evidence" with scenarios {
 
 test "so do a backup and a listing, and the reason says which has what" with scenarios {
   with_monday(() => {
-    telling.save_listing()
+    machine.save_listing()
     mistake()
     result = survey("--backup monday --listing old")
     expect verdicts(result) == as_on_monday([("/docs/1.txt", "doubtful", 0o077)])
@@ -179,9 +169,9 @@ test "so do a backup and a listing, and the reason says which has what" with sce
 
 test "a backup can't give a set-ID bit, or open a key" with scenarios {
   in_club(() => {
-    chmod("ann/run", 0o4755)
+    chmod(["club/ann/run"], 0o4755)
     copy_tree("club", "monday")
-    set_mode("monday/ann/.ssh/id_rsa", 0o644)
+    chmod(["monday/ann/.ssh/id_rsa"], 0o644)
     mistake()
     result = survey()
     expect verdicts(result)
@@ -195,9 +185,9 @@ test "a backup can't give a set-ID bit, or open a key" with scenarios {
 test "a twin outranks a umask, and a private outranks a twin" with scenarios {
   with_monday(() => {
     mistake()
-    expect steps_in(telling.survey(["umask 077 ann"], "--backup monday")) == steps_in(survey())
+    expect steps_in(machine.survey(["umask 077 ann"], "--backup monday")) == steps_in(survey())
 
-    result = telling.survey(["private ann/www"], "--backup monday")
+    result = machine.survey(["private ann/www"], "--backup monday")
     expect verdicts(result) == as_on_monday([("/www", "doubtful", 0o077)])
     expect reason(result, "ann/www") == `or 0755; a backup has 0755; as in the statement "private"`
   })
@@ -215,7 +205,7 @@ test "a twin that doesn't fit the command only makes a doubt" with scenarios {
 // A script that was 777 on purpose can't be told from what the accident left by its twin alone.
 test "a backup that was unpacked since is believed, but where it has today's mode" with scenarios {
   in_club(() => {
-    chmod("ann/run", 0o777)
+    chmod(["club/ann/run"], 0o777)
     copy_tree("club", "monday")
     mistake()
     scenarios.wait(each(0s, 1m))
@@ -225,7 +215,7 @@ test "a backup that was unpacked since is believed, but where it has today's mod
     expect verdict(survey(), "ann/run") == "high 0777"
     expected["ann/run"] = steps_in(survey("")).get("ann/run") else panic("no step")
     expect steps_in(result) == expected and verdict(result, "ann/run") == "medium 0755"
-    expect backups_in(result) == [
+    expect section(result, "Backups:") == [
       "'out/club' has twins of 40 entries",
       "  distrusted 1 twin that may have been hit too, or made after the accident",
       "  those are ignored, except that no step gives a right that they lack",
@@ -241,7 +231,7 @@ test "a backup from after the accident teaches nothing, and nor does the tree" w
     copy_tree("club", "tuesday")
     result = survey("--backup {given}")
     expect result.exit_code == 0 and steps_in(result) == steps_in(survey(""))
-    expect backups_in(result) == [
+    expect section(result, "Backups:") == [
       "'{given}' has twins of 40 entries",
       "  ignored 13 twins that may have been hit too, or made after the accident",
     ]
@@ -265,7 +255,7 @@ test "a twin that's distrusted is named in the step that it keeps private" with 
     mistake("go-rwx")
     scenarios.wait(1m)
     copy_tree("club", "monday")
-    set_mode("monday/ann/docs/2.txt", 0o644)
+    chmod(["monday/ann/docs/2.txt"], 0o644)
     result = survey()
     expect verdict(result, "ann/docs/2.txt") == "high 0644"
     expect verdict(result, "ann/docs/1.txt") == "doubtful 0600"
