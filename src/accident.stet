@@ -53,19 +53,19 @@ pub fn find(seen: Tree, clues: Clues) -> Accident {
     Case { suspects: near, command: clues.command, is_untouched: is_trusted },
     recent,
   )
-  known = Evidence(seen, clues.listings, near, is_trusted, twins)
+  first_evidence = Evidence(seen, clues.listings, near, is_trusted, twins)
 
-  readings =
-    read_bursts(seen, near, moves, known, clues).filter(reading => clues.allow(reading.core))
+  readings = read_bursts(seen, near, moves, first_evidence, clues)
+    .filter(reading => clues.allow(reading.core))
   ranked = readings
     .filter(reading => reading.could_be_accident(seen))
     .sorted_by(reading => (reading.may_be_moves, -reading.plausibility))
   for rank, best in ranked {
     command = best.command else panic("those without one were left out")
-    alike = suspicion.like_changes(seen, best.whole, command, recent, known)
+    alike = suspicion.like_changes(seen, best.whole, command, recent, first_evidence)
       .filter(burst => not is_just_moves(seen, burst, command, moves))
     Findings { hit, inference: inferred, evidence, is_striking } =
-      take examine(seen, best, alike, command, known, clues) else continue
+      take examine(seen, best, alike, command, first_evidence, clues) else continue
 
     // The burst may have been near the time only by what has now been left out of it.
     if not clues.allow(hit) { continue }
@@ -115,7 +115,7 @@ fn examine(
   reading: Reading,
   alike: [Burst],
   first_guess: Change,
-  first_known: Evidence,
+  first_evidence: Evidence,
   clues: Clues,
 ) -> Findings? {
   claim if result is some(found) {
@@ -124,35 +124,35 @@ fn examine(
   }
 
   ids = reading.core.ids + reading.riders
-  rough = try work_of(seen, ids, first_guess, first_known)
+  rough = try work_of(seen, ids, first_guess, first_evidence)
   listings = clues.listings.filter(listing => not listing.echoes(rough, seen))
   suspects = [copy reading.whole] + alike
   is_untouched = suspicion.find_untouched(seen, rough.start, suspects)
   twins =
     twins_before(seen, clues, Case { suspects: [rough], command: first_guess, is_untouched }, alike)
-  known = Evidence(seen, listings, [rough], is_untouched, twins)
+  evidence = Evidence(seen, listings, [rough], is_untouched, twins)
   during = ids.filter(id => seen.entries[id].changed >= rough.start)
 
   signs = reading.core.ids.filter(id => seen.entries[id].changed >= rough.start)
-  observed = inference.observe(seen, signs, known)
+  observed = inference.observe(seen, signs, evidence)
   var second_guess = if clues.command is none { observed.infer() } else { none }
 
   // What may have been moved can only choose among the commands that suit the rest about as well.
   if signs.size < during.size
       and second_guess is some(best)
-      and inference.observe(seen, during, known).infer() is some(for_all)
+      and inference.observe(seen, during, evidence).infer() is some(for_all)
       and observed.cost(for_all.change) <= observed.cost(best.change) + inference.margin {
     second_guess = for_all
   }
 
   inferred = second_guess else Inference { change: first_guess }
-  hit = try work_of(seen, during, inferred.change, known)
+  hit = try work_of(seen, during, inferred.change, evidence)
   is_striking = observed.are_striking(inferred.change)
-  Findings { hit, inference: inferred, evidence: known, is_striking }
+  Findings { hit, inference: inferred, evidence, is_striking }
 }
 
 // Returns the part of a burst that one run of `command` accounts for.
-fn work_of(seen: Tree, ids: [Id], command: Change, known: Evidence) -> Burst? {
+fn work_of(seen: Tree, ids: [Id], command: Change, evidence: Evidence) -> Burst? {
   claim if result is some(work) { work.is_sound(seen) }
   claim every start: Moment {
     if result is some(work) and ids.all(id => start <= seen.entries[id].changed) {
@@ -163,5 +163,6 @@ fn work_of(seen: Tree, ids: [Id], command: Change, known: Evidence) -> Burst? {
   inverse = Inverse(command)
   fitting = ids.filter(id => inverse.explains(seen.entries[id]))
   if fitting.is_empty() { return none }
-  Burst(seen, fitting).without_strays(seen, branch => bears_mark(seen, branch.ids, inverse, known))
+  Burst(seen, fitting)
+    .without_strays(seen, branch => bears_mark(seen, branch.ids, inverse, evidence))
 }

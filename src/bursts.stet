@@ -2,7 +2,7 @@
 //
 // It relies on how chmod -R works: quickly, a folder before its contents, and without touching
 // modification times.
-import ./tree { Entry, Id, Tree }
+import ./tree { Entry, Id, Identity, Tree }
 
 // The entries are in order of time.
 pub data Burst { ids: List<Id>, start: Moment, end: Moment }
@@ -17,7 +17,7 @@ pub const longest_pause = 500ms
 pub const lookback = 1h
 
 // A command takes no longer than this to go on to its next operand, unless it's slow throughout.
-pub const shortest_patience = 50ms
+const shortest_patience = 50ms
 
 // None of its entries was changed before its start.
 pub spec fn Burst.is_sound(self, seen: Tree) -> Bool {
@@ -264,7 +264,7 @@ pub fn Burst.without_strays(self, seen: Tree, is_alike: fn(Burst) -> Bool) -> Bu
     every id in branch.burst.ids { @ids.has(id) }
   }
 
-  var met = Set<(Int, Int)>(), ids = List<Id>()
+  var met = Set<Identity>(), ids = List<Id>()
   for branch in kept {
     invariant every id in ids { @ids.has(id) }
 

@@ -25,7 +25,7 @@ pub fn set_aside(
   observed: Observations,
   for_all: Change?,
   given: Change?,
-  known: Evidence,
+  evidence: Evidence,
 ) -> Work? {
   odd = observed.odd_ids()
   if odd.is_empty() { return none }
@@ -35,19 +35,19 @@ pub fn set_aside(
   guesses: List<Change> = if given is some(its) {
     [its]
   } else {
-    inference.observe(seen, odd, known).guesses()
+    inference.observe(seen, odd, evidence).guesses()
   }
 
   for guess in guesses {
     ids = part_that_shows(seen, burst, Inverse(guess), Set.of(odd))
     if ids.size == burst.ids.size or not ids.any(id => seen.entries[id].is_folder()) { continue }
 
-    own = inference.observe(seen, ids, known)
+    own = inference.observe(seen, ids, evidence)
     command = (if given is none { own.infer()?.change } else { given }) else continue
     if not own.are_striking(command) { continue }
 
     part = Set.of(ids)
-    rest = inference.observe(seen, burst.ids.filter(id => not part.has(id)), known)
+    rest = inference.observe(seen, burst.ids.filter(id => not part.has(id)), evidence)
 
     // One command can leave odder modes in one place than another, and the rest aren't bystanders.
     if for_all is some(its) and rest.altered_by(its) > 0 and rest.gain(its) > inference.margin {

@@ -106,7 +106,7 @@ pub fn parse(text: Str) -> Change? {
     var at = try part.find_in(operator_signs)
     who = try parse_who(part[..at])
     while at < part.size {
-      operator = try Operator.all.first_where(known => known.sign == Char(part[at]))
+      operator = try Operator.all.first_where(each => each.sign == Char(part[at]))
       rest = part[at + 1..]
       size = rest.find_in(operator_signs) else rest.size
       clauses.push(Clause { who, operator, rights: try parse_rights(rest[..size]) })
@@ -136,7 +136,7 @@ fn parse_rights(letters: Str) -> Rights? {
   var bits: Mode = 0
   for letter in letters.chars {
     if letter != 'X' {
-      bits |= (try letter_bits.first_where(known => known.0 == letter)).1
+      bits |= (try letter_bits.first_where(each => each.0 == letter)).1
     }
   }
 

@@ -16,66 +16,66 @@ type Group {
   is_folder: Bool,
   members: List<Id>,
   weight: F64,
-  expected: List<Votes>,  // their former modes, under each of the habits
+  expected: List<Votes>,  // their former modes, under each guess at their umask
 }
 
 // The affected entries may have had a umask of their own, which distant relatives don't show. If we
 // ignored that, we'd blame the command for a private home, and "restore" it to a public one.
-data Habit { audience: Mode?, cost: F64 }
+data UmaskGuess { audience: Mode?, cost: F64 }
 
-// The first is the habit that the relatives show.
-fn habits() -> List<Habit> {
+// The first is the umask that the relatives show.
+fn umask_guesses() -> List<UmaskGuess> {
   others = votes.usual_audiences().items
-    .map(vote => Habit { audience: vote.mode, cost: 1.0 - vote.weight.ln() })
-  [Habit { audience: none, cost: 0.0 }] + others
+    .map(vote => UmaskGuess { audience: vote.mode, cost: 1.0 - vote.weight.ln() })
+  [UmaskGuess { audience: none, cost: 0.0 }] + others
 }
 
-pub type Observations { groups: List<Group>, habits: List<Habit> }
+pub type Observations { groups: List<Group>, umasks: List<UmaskGuess> }
 
 const samples_per_group = 32
 
 // The search takes time for each group, and a few owners' say is as good as a thousand's.
 const owner_buckets = 8
 
-pub fn observe(seen: Tree, ids: [Id], known: Evidence) -> Observations {
+pub fn observe(seen: Tree, ids: [Id], evidence: Evidence) -> Observations {
   var alike = Map<(Int, Role, Mode, List<Mode>), List<Id>>()
   for id in ids {
     entry = seen.entries[id]
-    listed = known.listed(id).map(each => each.mode)
+    listed = evidence.listed(id).map(each => each.mode)
     alike.get_or_insert((entry.owner % owner_buckets, entry.role, entry.mode, listed), []).push(id)
   }
 
   Observations {
-    groups: alike.map((_, members) => group_of(seen, members, known)),
-    habits: habits(),
+    groups: alike.map((_, members) => group_of(seen, members, evidence)),
+    umasks: umask_guesses(),
   }
 }
 
-fn group_of(seen: Tree, members: [Id], known: Evidence) -> Group {
+fn group_of(seen: Tree, members: [Id], evidence: Evidence) -> Group {
   first = seen.entries[members[0]]
   count = min(members.size, samples_per_group)
   var direct = Votes(), indirect = Votes()
   for sample in 0..count {
-    opinion = known.opinion(seen, members[sample * members.size / count])
+    opinion = evidence.opinion(seen, members[sample * members.size / count])
 
-    // A folder's siblings don't count, since it may be just where another habit begins.
-    ignores_habit = first.role.is_secret
+    // A folder's siblings don't count, since it may be just where another umask begins.
+    ignores_umask = first.role.is_secret
       or not opinion.listed.is_empty()
       or (opinion.has_own_siblings() and not first.is_folder())
-    edit sum = if ignores_habit { direct } else { indirect }
+    edit sum = if ignores_umask { direct } else { indirect }
     sum.add_all(opinion.votes, 1.0 / F64(count))
   }
 
-  expected = habits().map(habit => {
-    var under_habit = copy direct
-    if habit.audience is some(audience) {
-      under_habit.add_all(indirect.with_audiences(Votes.only(audience)), 0.9)
-      under_habit.add_all(indirect, 0.1)
+  expected = umask_guesses().map(umask => {
+    var under_umask = copy direct
+    if umask.audience is some(audience) {
+      under_umask.add_all(indirect.with_audiences(Votes.only(audience)), 0.9)
+      under_umask.add_all(indirect, 0.1)
     } else {
-      under_habit.add_all(indirect)
+      under_umask.add_all(indirect)
     }
 
-    under_habit
+    under_umask
   })
 
   Group {
@@ -95,12 +95,12 @@ const chance_of_stray = 1e-8
 // Whatever made one member unusual may have made them all so, as a program that writes them does.
 const cost_of_shared_quirk = 3.0
 
-fn Group.surprise(self, command: Change, habit: Size) -> F64 {
+fn Group.surprise(self, command: Change, umask: Size) -> F64 {
   // Nearly every command leaves its own results alone, which is a quick test of what it can make.
   if command.apply(@now, @is_folder) != @now { return -@weight * chance_of_stray.ln() }
 
   var chance = 0.0
-  for vote in @expected[habit].items {
+  for vote in @expected[umask].items {
     // A near miss counts for a little, which leads the search toward a second clause.
     wrong_bits = u16(command.apply(vote.mode, @is_folder) ^ @now).count_ones()
     chance += vote.weight * if wrong_bits == 0 { 1.0 } else { chance_of_oddity / F64(wrong_bits) }
@@ -110,19 +110,19 @@ fn Group.surprise(self, command: Change, habit: Size) -> F64 {
   min(@weight * for_one, for_one + cost_of_shared_quirk)
 }
 
-fn Observations.surprise_with_habit(self, command: Change, habit: Size) -> F64 {
-  @habits[habit].cost + @groups.sum(group => group.surprise(command, habit))
+fn Observations.surprise_with_umask(self, command: Change, umask: Size) -> F64 {
+  @umasks[umask].cost + @groups.sum(group => group.surprise(command, umask))
 }
 
 fn Observations.surprise(self, command: Change) -> F64 {
   var least = F64.infinity()
-  for habit in 0..@habits.size { least = min(least, @surprise_with_habit(command, habit)) }
+  for umask in 0..@umasks.size { least = min(least, @surprise_with_umask(command, umask)) }
   least
 }
 
 // How much better `command` explains the modes than their having been so all along.
 pub fn Observations.gain(self, command: Change) -> F64 {
-  @surprise_with_habit(change.nothing(), 0) - @surprise_with_habit(command, 0)
+  @surprise_with_umask(change.nothing(), 0) - @surprise_with_umask(command, 0)
 }
 
 // Roughly how many of the entries had another mode before, supposing that `command` was run.
@@ -179,7 +179,7 @@ pub const margin = 1.61
 pub fn Observations.infer(self) -> Inference? {
   claim if result is some(inferred) { @altered_by(inferred.change) > 0 }
 
-  cost_of_nothing = @surprise_with_habit(change.nothing(), 0)
+  cost_of_nothing = @surprise_with_umask(change.nothing(), 0)
   if cost_of_nothing <= least_rarity { return none }
 
   ranked = @search()

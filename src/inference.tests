@@ -2,11 +2,11 @@ import ./samples { Sample, noon }
 
 fn inferred(sample: Sample) -> Inference? {
   seen = sample.tree()
-  known = Evidence(seen, [], [], seen.entries.map(entry => entry.changed < noon))
+  evidence = Evidence(seen, [], [], seen.entries.map(entry => entry.changed < noon))
   ids = List
     .filled_by(seen.entries.size, id => Id(id))
     .filter(id => seen.entries[id].changed >= noon)
-  observe(seen, ids, known).infer()
+  observe(seen, ids, evidence).infer()
 }
 
 fn inferred_after(spelling: Str) -> Text? {

@@ -12,7 +12,7 @@ pub type Inverse {
   pub readonly change: Change,
   origins: Map<(Mode, Bool), Origins>,  // by the result, and whether it's a folder's
 }
-  claim every key, known in @origins { @change.apply(known.most_private, key.1) == key.0 }
+  claim every key, each in @origins { @change.apply(each.most_private, key.1) == key.0 }
 
 pub fn Inverse.new(take change: Change) -> Inverse {
   claim result.change == old change
@@ -21,10 +21,10 @@ pub fn Inverse.new(take change: Change) -> Inverse {
   for is_folder in [false, true] {
     for former in 0..=0o7777 {
       key = (change.apply(former, is_folder), is_folder)
-      edit known = origins.get_or_insert(key, Origins { most_private: former, erased: 0 })
-      known.erased |= known.most_private ^ former
-      if mode.exposure(former, is_folder) < mode.exposure(known.most_private, is_folder) {
-        known.most_private = former
+      edit so_far = origins.get_or_insert(key, Origins { most_private: former, erased: 0 })
+      so_far.erased |= so_far.most_private ^ former
+      if mode.exposure(former, is_folder) < mode.exposure(so_far.most_private, is_folder) {
+        so_far.most_private = former
       }
     }
   }

@@ -5,24 +5,22 @@ import ./mode { Mode }
 import ./placement
 import ./scan { Gap }
 import ./statement { Rule, Statement, Umask }
-import ./tree { Id, Tree }
+import ./tree { Id, Identity, Tree }
 
 // It has no place if its path is where the survey couldn't look.
 pub data Located { statement: Statement, place: Id? }
 
 pub type Known {
   pub readonly statements: List<Located> = [],
-  rules: Map<Id, List<Rule>> = Map(),        // by place
-  links: Map<(Int, Int), List<Id>> = Map(),  // the names of each file that has several
+  rules: Map<Id, List<Rule>> = Map(),      // by place
+  links: Map<Identity, List<Id>> = Map(),  // the names of each file that has several
 }
 
 // `at` is the statement's position in the list.
 pub data NoSuchEntry { at: Size }
 
-pub fn nothing() -> Known { Known {} }
-
 pub fn Known.new(statements: [Statement], seen: Tree, gaps: [Gap]) -> Known {
-  if statements.is_empty() { return nothing() }
+  if statements.is_empty() { return Known {} }
 
   mentioned = Set.of(statements.flat_map(each => each.names))
   var children = Map<(Id, Text), Id>()
@@ -58,8 +56,8 @@ fn is_within_any(names: [Text], places: Set<List<Text>>) -> Bool {
   false
 }
 
-fn links_in(seen: Tree) -> Map<(Int, Int), List<Id>> {
-  var first_names = Map<(Int, Int), Id>(), links = Map<(Int, Int), List<Id>>()
+fn links_in(seen: Tree) -> Map<Identity, List<Id>> {
+  var first_names = Map<Identity, Id>(), links = Map<Identity, List<Id>>()
   for id, entry in seen.entries {
     first = copy first_names.get_or_insert(entry.identity(), id)
     if first != id { links.get_or_insert(entry.identity(), [first]).push(id) }

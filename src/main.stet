@@ -175,8 +175,8 @@ fn run(options: Options) -> Outcome {
   :incomplete
 }
 
-// What's `told` is no clue, since it has no say in which accident is found.
-fn survey(scanned: Scan, top: Str, clues: Clues, told: Known, local: Zone) -> Outcome {
+// What's `known` is no clue, since it has no say in which accident is found.
+fn survey(scanned: Scan, top: Str, clues: Clues, known: Known, local: Zone) -> Outcome {
   seen = scanned.tree
   found = accident.find(seen, clues) catch failure {
     tell(summary.of_nothing_found(seen, failure, local).join("\n"))
@@ -184,7 +184,7 @@ fn survey(scanned: Scan, top: Str, clues: Clues, told: Known, local: Zone) -> Ou
   }
 
   extent = reach.measure(seen, found)
-  steps = plan.make(seen, found, extent, told)
+  steps = plan.make(seen, found, extent, known)
 
   var lines: List<Text> = [
     "A plan to restore the modes in {quote(top)}. None of it has been applied.",
@@ -206,7 +206,7 @@ fn survey(scanned: Scan, top: Str, clues: Clues, told: Known, local: Zone) -> Ou
   summary.add_section(
     edit lines,
     "Statements, and the steps that they cover:",
-    summary.of_statements(seen, told, steps),
+    summary.of_statements(seen, known, steps),
   )
   summary.add_section(
     edit lines,

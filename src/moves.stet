@@ -2,9 +2,15 @@
 //
 // A move changes an entry's status, and writes its new folder, which chmod never does. So an entry
 // can only have been moved if its folder has been written since it changed.
-import ./bursts { Burst, shortest_patience }
+import ./bursts { Burst }
 import ./mode
-import ./tree { Entry, Id, Tree }
+import ./tree { Entry, Id, Identity, Tree }
+
+// One move, or one creation, stamps an entry and its folder no further apart than this.
+const stamping_time = 50ms
+
+// One command, whether it's mv or chmod, goes on to its next entry within this.
+const longest_step = 50ms
 
 // What to make of an entry in a burst. It's `in_walk` if it may have been moved, but changed in
 // step with a walk that may have reached it. It's `unclear` if there's no telling a move from a
@@ -115,7 +121,7 @@ fn find_candidates(seen: Tree, burst: Burst) -> List<Id> {
     entry = seen.entries[id]
     folder = seen.entries[entry.parent else return false]
     was_changed_between = folder.written < folder.changed <= entry.changed
-    entry.changed - folder.written <= shortest_patience
+    entry.changed - folder.written <= stamping_time
       and not was_changed_between
       and not entered.has(id)
   })
@@ -123,9 +129,9 @@ fn find_candidates(seen: Tree, burst: Burst) -> List<Id> {
 
 // What the folders show of the moves.
 type Folders {
-  arrivals: Set<(Int, Int)>,  // the entries whose changes led up to their folders' last writes
-  destinations: Set<Id>,      // those folders
-  oldest: List<Moment>,       // for each folder, the earliest change to it or directly in it
+  arrivals: Set<Identity>,  // the entries whose changes led up to their folders' last writes
+  destinations: Set<Id>,    // those folders
+  oldest: List<Moment>,     // for each folder, the earliest change to it or directly in it
 }
 
 fn Folders.new(seen: Tree, candidates: [Id]) -> Folders {
@@ -135,16 +141,16 @@ fn Folders.new(seen: Tree, candidates: [Id]) -> Folders {
     oldest[folder] = min(oldest[folder], entry.changed)
 
     // A new entry accounts for its folder's last write, which then says nothing of any move.
-    is_new = entry.born is some(born) and born >= seen.entries[folder].written - shortest_patience
+    is_new = entry.born is some(born) and born >= seen.entries[folder].written - stamping_time
     if is_new { added_to.add(folder) }
   }
 
-  var arrivals = Set<(Int, Int)>(), began = Map<Id, Moment>()
+  var arrivals = Set<Identity>(), began = Map<Id, Moment>()
   for id in reverse candidates {
     entry = seen.entries[id]
     folder = entry.parent else panic("the top is no candidate")
     next = began.get(folder) else seen.entries[folder].written
-    if next - entry.changed <= shortest_patience and not added_to.has(folder) {
+    if next - entry.changed <= longest_step and not added_to.has(folder) {
       began[folder] = min(next, entry.changed)
       arrivals.add(entry.identity())
     }
@@ -175,11 +181,11 @@ fn Walk.new(seen: Tree, burst: Burst, movable: Set<Id>, unsure: Set<Id>) -> Walk
   times = burst.ids.map(id => seen.entries[id].changed)
   var from = seen.entries[sure[0]].changed, to = seen.entries[sure[sure.size - 1]].changed
   for time in reverse times {
-    if from - time <= shortest_patience { from = min(from, time) }
+    if from - time <= longest_step { from = min(from, time) }
   }
 
   for time in times {
-    if time - to <= shortest_patience { to = max(to, time) }
+    if time - to <= longest_step { to = max(to, time) }
   }
 
   Walk { start: burst.start, places, span: (from, to) }

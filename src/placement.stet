@@ -4,7 +4,7 @@ import ./bursts { Burst }
 import ./listing { Item, Listing }
 import ./mode { Mode }
 import ./set_id
-import ./tree { Id, Tree }
+import ./tree { Id, Identity, Tree }
 
 pub data Placed {
   name: Text,
@@ -50,10 +50,10 @@ pub fn place(parsed: Listing, name: Str, saved: Moment, seen: Tree, top: Str) ->
 
 // What's listed for one name of a file goes for its others.
 pub fn for_all_names(take modes: Map<Id, List<Mode>>, seen: Tree) -> Map<Id, List<Mode>> {
-  var by_file = Map<(Int, Int), List<Mode>>()
+  var by_file = Map<Identity, List<Mode>>()
   for id, listed in modes {
-    edit known = by_file.get_or_insert(seen.entries[id].identity(), [])
-    for each in listed { known.push_unique(each) }
+    edit merged = by_file.get_or_insert(seen.entries[id].identity(), [])
+    for each in listed { merged.push_unique(each) }
   }
 
   for id, entry in seen.entries {

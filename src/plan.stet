@@ -13,12 +13,7 @@ import ./subject { Subject }
 import ./tree { Id, Tree }
 
 // Returns the steps in the tree's order, so that a folder is opened up before its contents.
-pub fn make(
-  seen: Tree,
-  found: Accident,
-  extent: Reach,
-  told: Known = known.nothing(),
-) -> List<Step> {
+pub fn make(seen: Tree, found: Accident, extent: Reach, known: Known) -> List<Step> {
   claim every step in result {
     step.id < seen.entries.size
       and found.inference.change.apply(step.former, seen.entries[step.id].is_folder())
@@ -50,7 +45,7 @@ pub fn make(
   }
 
   claim every step in result {
-    if told.about(seen, step.id).is_private {
+    if known.about(seen, step.id).is_private {
       shuts_others_out(step.former, seen.entries[step.id], found.inference.change)
     }
   }
@@ -66,7 +61,7 @@ pub fn make(
 
   // These three start from what's stated, listed or shown by siblings, and not from any weights.
   claim every step in result {
-    every stated in told.about(seen, step.id).modes {
+    every stated in known.about(seen, step.id).modes {
       heeds(step, stated, seen.entries[step.id], found.inference.change)
     }
   }
@@ -81,7 +76,7 @@ pub fn make(
     siblings = found.evidence.opinion(seen, step.id).siblings()
     every vote in siblings.items {
       if found.evidence.listed(step.id).is_empty()
-          and told.about(seen, step.id).lets_siblings_speak()
+          and known.about(seen, step.id).lets_siblings_speak()
           and 4.0 * vote.weight >= siblings.total() {
         heeds(step, vote.mode, seen.entries[step.id], found.inference.change)
       }
@@ -101,7 +96,7 @@ pub fn make(
 
     if entry.changed < found.hit.start or not (hit.has(id) or uncertain.has(id)) { continue }
 
-    said = told.about(seen, id)
+    said = known.about(seen, id)
     step = step_for(seen, found, inverse, id, said, uncertain.has(id))
 
     // If it was as it is now whether or not it was hit, there's nothing to say. But a statement

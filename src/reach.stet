@@ -1,7 +1,7 @@
 // How far the accident got, and which entries it may have hit besides those that still show it.
 import ./accident { Accident }
 import ./inverse { Inverse }
-import ./tree { Entry, Id, Tree }
+import ./tree { Entry, Id, Identity, Tree }
 import ./votes
 
 pub data Reach {
@@ -79,7 +79,7 @@ spec fn is_accounted_for(seen: Tree, found: Accident, reach: Reach, id: Int) -> 
 }
 
 // Whether `ids` has the file, under any of its names.
-spec fn has_file(seen: Tree, ids: [Id], file: (Int, Int)) -> Bool {
+spec fn has_file(seen: Tree, ids: [Id], file: Identity) -> Bool {
   any id in ids {
     id < seen.entries.size and seen.entries[id].identity() == file
   }

@@ -41,15 +41,15 @@ pub fn read_bursts(
   seen: Tree,
   near: [Burst],
   moves: Moves,
-  known: Evidence,
+  evidence: Evidence,
   clues: Clues,
 ) -> List<Reading> {
   var readings = List<Reading>()
   for burst in near {
-    reading = read_burst(seen, burst, moves, known, clues)
-    if readings.find_last_where(earlier => stalled(seen, earlier, reading, known)) is some(at) {
+    reading = read_burst(seen, burst, moves, evidence, clues)
+    if readings.find_last_where(earlier => stalled(seen, earlier, reading, evidence)) is some(at) {
       joined = Burst(seen, readings[at].whole.ids + burst.ids)
-      readings[at] = read_burst(seen, joined, moves, known, clues)
+      readings[at] = read_burst(seen, joined, moves, evidence, clues)
     } else {
       readings.push(reading)
     }
@@ -59,7 +59,7 @@ pub fn read_bursts(
 }
 
 // What may have been moved has a say only if the rest shows no command, or has no file.
-fn read_burst(seen: Tree, whole: Burst, moves: Moves, known: Evidence, clues: Clues) -> Reading {
+fn read_burst(seen: Tree, whole: Burst, moves: Moves, evidence: Evidence, clues: Clues) -> Reading {
   signs = whole.ids.filter(id => moves.verdict(id).is_sign)
 
   // The user may know that it was a chmod after all.
@@ -69,26 +69,26 @@ fn read_burst(seen: Tree, whole: Burst, moves: Moves, known: Evidence, clues: Cl
     return Reading { whole, core: whole, command: none, plausibility: 0.0, may_be_moves: true }
   }
 
-  if signs.size == possible.size { return read_part(seen, whole, signs, known, clues) }
+  if signs.size == possible.size { return read_part(seen, whole, signs, evidence, clues) }
   if signs.any(id => not seen.entries[id].is_folder()) {
-    var reading = read_part(seen, whole, signs, known, clues)
+    var reading = read_part(seen, whole, signs, evidence, clues)
     reading.riders = whole.ids.filter(id => moves.verdict(id).rides_along)
     if reading.could_be_accident(seen) { return reading }
   }
 
-  Reading { ..read_part(seen, whole, possible, known, clues), may_be_moves: true }
+  Reading { ..read_part(seen, whole, possible, evidence, clues), may_be_moves: true }
 }
 
-fn read_part(seen: Tree, whole: Burst, ids: [Id], known: Evidence, clues: Clues) -> Reading {
+fn read_part(seen: Tree, whole: Burst, ids: [Id], evidence: Evidence, clues: Clues) -> Reading {
   burst = Burst(seen, ids)
-  observed = inference.observe(seen, ids, known)
+  observed = inference.observe(seen, ids, evidence)
   command: Change? = if clues.command is some(given) {
     if share_that_fits(seen, ids, Inverse(given)) > 0.5 { given } else { none }
   } else {
     observed.infer()?.change
   }
 
-  work = bystanders.set_aside(seen, burst, observed, command, clues.command, known) else {
+  work = bystanders.set_aside(seen, burst, observed, command, clues.command, evidence) else {
     plausibility = plausibility_of(burst, observed, command, clues)
     return Reading { whole, core: burst, command, plausibility }
   }
@@ -107,20 +107,20 @@ fn plausibility_of(burst: Burst, observed: Observations, command: Change?, clues
 }
 
 // Whether two bursts are one command that stalled: the walk goes on, and with the same effect.
-fn stalled(seen: Tree, earlier: Reading, later: Reading, known: Evidence) -> Bool {
+fn stalled(seen: Tree, earlier: Reading, later: Reading, evidence: Evidence) -> Bool {
   if later.may_be_moves or later.core.start - earlier.core.end > longest_stall { return false }
   if earlier.whole.walk_resumed_by(later.core, seen) is some(top) {
-    return shared_command(seen, earlier, later, top, known) is not none
+    return shared_command(seen, earlier, later, top, evidence) is not none
   }
 
   // It may have stalled as it entered an operand, with just that folder changed.
   folder = earlier.whole.lone_folder_entered_by(later.core, seen) else return false
-  inverse = Inverse(shared_command(seen, earlier, later, folder, known) else return false)
+  inverse = Inverse(shared_command(seen, earlier, later, folder, evidence) else return false)
   earlier.whole.has_operand(
     folder,
     later.core,
     seen,
-    branch => bears_mark(seen, branch.ids, inverse, known),
+    branch => bears_mark(seen, branch.ids, inverse, evidence),
   )
 }
 
@@ -130,10 +130,10 @@ fn shared_command(
   earlier: Reading,
   later: Reading,
   top: Id,
-  known: Evidence,
+  evidence: Evidence,
 ) -> Change? {
-  if has_same_effect(seen, later, earlier.command, top, known) { return earlier.command }
-  if has_same_effect(seen, earlier, later.command, top, known) { later.command } else { none }
+  if has_same_effect(seen, later, earlier.command, top, evidence) { return earlier.command }
+  if has_same_effect(seen, earlier, later.command, top, evidence) { later.command } else { none }
 }
 
 // What 777 leaves bears the mark of a+w too, so we also ask whether it needs a command of its own.
@@ -142,12 +142,12 @@ fn has_same_effect(
   reading: Reading,
   command: Change?,
   top: Id,
-  known: Evidence,
+  evidence: Evidence,
 ) -> Bool {
   other = command else return false
   inverse = Inverse(other)
   if not inverse.explains(seen.entries[top]) { return false }
-  if not bears_mark(seen, reading.core.ids, inverse, known) { return false }
+  if not bears_mark(seen, reading.core.ids, inverse, evidence) { return false }
   own = reading.command else return true
-  not inference.observe(seen, reading.core.ids, known).call_for(own, besides: other)
+  not inference.observe(seen, reading.core.ids, evidence).call_for(own, besides: other)
 }

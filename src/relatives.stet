@@ -33,20 +33,20 @@ pub data Belief {
 data Kinship { circle: Circle, role: Role, word: Text = "", folder: Id? = none, owner: Int? = none }
 
 // The audiences of one owner's entries below one folder.
-data Habit { files: Votes = Votes(), folders: Votes = Votes() }
+data Audiences { files: Votes = Votes(), folders: Votes = Votes() }
 
 pub type Relatives {
   modes: Map<Kinship, Votes> = Map(),
-  habits: Map<Id, Map<Int, Habit>> = Map(),  // by folder, and then by owner
+  audiences: Map<Id, Map<Int, Audiences>> = Map(),  // by folder, and then by owner
 }
 
 pub fn Relatives.new(seen: Tree, is_untouched: fn(Id) -> Bool) -> Relatives {
   var relatives = Relatives {}
 
-  // Going backward, a folder's habits are complete by the time that they're added to its parent's.
+  // Going backward, a folder's counts are complete by the time that they're added to its parent's.
   for id, entry in reverse seen.entries {
     if is_untouched(id) { relatives.learn(entry) }
-    if entry.parent is some(parent) { relatives.pass_habits_up(id, parent) }
+    if entry.parent is some(parent) { relatives.pass_audiences_up(id, parent) }
   }
 
   relatives
@@ -68,9 +68,9 @@ fn Relatives.learn(edit self, entry: Entry) {
 
   if entry.role.is_secret { return }
   parent = entry.parent else return
-  edit habit = @habits.get_or_insert(parent, Map()).get_or_insert(entry.owner, Habit {})
-  edit audiences = if entry.is_folder() { habit.folders } else { habit.files }
-  audiences.add(votes.audience(entry.mode))
+  edit owned = @audiences.get_or_insert(parent, Map()).get_or_insert(entry.owner, Audiences {})
+  edit of_its_kind = if entry.is_folder() { owned.folders } else { owned.files }
+  of_its_kind.add(votes.audience(entry.mode))
 }
 
 // It's the private files that we can't read, so leaving them out would slant the evidence.
@@ -78,12 +78,12 @@ fn likely_roles(its_mode: Mode) -> List<Role> {
   if (its_mode & 0o100) == 0 { [:plain] } else { [:script, :program, :library] }
 }
 
-fn Relatives.pass_habits_up(edit self, folder: Id, parent: Id) {
-  by_owner = copy @habits.get(folder) else return
-  for owner, habit in by_owner {
-    edit above = @habits.get_or_insert(parent, Map()).get_or_insert(owner, Habit {})
-    above.files.add_all(habit.files)
-    above.folders.add_all(habit.folders)
+fn Relatives.pass_audiences_up(edit self, folder: Id, parent: Id) {
+  by_owner = copy @audiences.get(folder) else return
+  for owner, owned in by_owner {
+    edit above = @audiences.get_or_insert(parent, Map()).get_or_insert(owner, Audiences {})
+    above.files.add_all(owned.files)
+    above.folders.add_all(owned.folders)
   }
 }
 
@@ -129,10 +129,10 @@ fn Relatives.consult(self, circle: Circle, seen: Tree, entry: Entry) -> Votes? {
 
   var folder = try entry.parent
   loop {
-    if @habits.get(folder)?.get(entry.owner) is some(habit) {
+    if @audiences.get(folder)?.get(entry.owner) is some(owned) {
       goes_by_folders =
-        habit.files.is_empty() or (entry.is_folder() and not habit.folders.is_empty())
-      return if goes_by_folders { habit.folders } else { habit.files }
+        owned.files.is_empty() or (entry.is_folder() and not owned.folders.is_empty())
+      return if goes_by_folders { owned.folders } else { owned.files }
     }
 
     folder = try seen.entries[folder].parent

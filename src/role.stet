@@ -86,12 +86,12 @@ fn has_key_marker(head: [u8]) -> Bool {
   false
 }
 
-fn is_secret_folder(name: Str) -> Bool { secret_folders.any(known => known == name) }
+fn is_secret_folder(name: Str) -> Bool { secret_folders.any(each => each == name) }
 
 fn is_in_secret_folder(above: [Text]) -> Bool { above.any(name => is_secret_folder(name)) }
 
 fn has_secret_name(name: Str) -> Bool {
-  secret_files.any(known => known == name) or (name.starts_with(".") and name.ends_with("_history"))
+  secret_files.any(each => each == name) or (name.starts_with(".") and name.ends_with("_history"))
 }
 
 fn is_git_object(above: [Text]) -> Bool {

@@ -74,8 +74,8 @@ fn reasons(entry: Entry, step: Step) -> List<Text> {
 
   grounds = step.grounds
   for twin in grounds.other_twins {
-    told = "a backup has {octal(twin)}"
-    if not said.any(each => each.starts_with(told)) { said.push(told) }
+    mention = "a backup has {octal(twin)}"
+    if not said.any(each => each.starts_with(mention)) { said.push(mention) }
   }
 
   for rule in grounds.overruled { said.push("despite {describe_rule(rule)}") }

@@ -11,7 +11,7 @@ import ./placement { Placed }
 import ./promises { is_vouched_for }
 import ./subject { Subject }
 import ./testimony { Listed, Testimony }
-import ./tree { Entry, Id, Tree }
+import ./tree { Entry, Id, Identity, Tree }
 
 fn makes_set_id(listed: Mode, entry: Entry) -> Bool {
   (listed & set_id_bits) != 0 and not entry.is_folder()
@@ -100,7 +100,7 @@ fn find_intact(
 ) -> Set<Id> {
   swapped = Set.of(listings.flat_map(each => each.swapped.map(id => seen.entries[id].identity())))
   files = Set.of(programs.map(id => seen.entries[id].identity())).difference(swapped)
-  var starts = Map<(Int, Int), Moment>()
+  var starts = Map<Identity, Moment>()
   for burst in suspects {
     for file in burst.ids.map(id => seen.entries[id].identity()) {
       if files.has(file) { starts[file] = burst.start }

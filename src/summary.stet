@@ -166,10 +166,10 @@ pub fn of_backup(seen: Tree, found: Accident, copied: Backup) -> List<Text> {
   lines
 }
 
-pub fn of_statements(seen: Tree, told: Known, steps: [Step]) -> List<Text> {
-  counts = told.counts(seen, steps.map(step => step.id))
+pub fn of_statements(seen: Tree, known: Known, steps: [Step]) -> List<Text> {
+  counts = known.counts(seen, steps.map(step => step.id))
   List.filled_by(counts.size, at => {
-    stated = told.statements[at].statement
+    stated = known.statements[at].statement
     "{stated.wording} {quote(stated.path())}: {counts[at].with_noun("step", "steps")}"
   })
 }

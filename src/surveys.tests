@@ -57,11 +57,11 @@ pub fn survey_of(sample: Sample, given: Given = Given {}) -> Survey {
   })
 
   extent = reach.measure(seen, found)
-  stated = Known(given.statements.filter_map(line => statement.parse(line)), seen, []) catch _ {
+  known = Known(given.statements.filter_map(line => statement.parse(line)), seen, []) catch _ {
     panic("a statement was refused")
   }
 
-  steps = plan.make(seen, found, extent, stated)
+  steps = plan.make(seen, found, extent, known)
   Survey { by_path: Map.of(steps, step => (seen.path(step.id), step)), seen, found, extent, steps }
 }
 

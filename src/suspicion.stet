@@ -16,9 +16,9 @@ pub fn share_that_fits(seen: Tree, ids: [Id], inverse: Inverse) -> F64 {
 pub const nearly_all = 0.9
 
 // Fitting isn't enough, since most modes fit a mild command such as a+r.
-pub fn bears_mark(seen: Tree, ids: [Id], inverse: Inverse, known: Evidence) -> Bool {
+pub fn bears_mark(seen: Tree, ids: [Id], inverse: Inverse, evidence: Evidence) -> Bool {
   share_that_fits(seen, ids, inverse) >= nearly_all
-    and inference.observe(seen, ids, known).gain(inverse.change) > inference.margin
+    and inference.observe(seen, ids, evidence).gain(inverse.change) > inference.margin
 }
 
 // Returns those of the `recent` changes that may be other parts of the accident in `own`.
@@ -27,30 +27,34 @@ pub fn like_changes(
   own: Burst,
   command: Change,
   recent: [Burst],
-  known: Evidence,
+  evidence: Evidence,
 ) -> List<Burst> {
   inverse = Inverse(command)
   recent.filter_map(other => {
     if own.start <= other.start <= own.end { return none }  // It's in `own` already.
 
     // Any blatant change counts, since a small part may suggest another command, as 666 for a+w.
-    if shows_some_command(seen, other, known) { return copy other }
-    like_part(seen, other, inverse, known)
+    if shows_some_command(seen, other, evidence) { return copy other }
+    like_part(seen, other, inverse, evidence)
   })
 }
 
-fn shows_some_command(seen: Tree, burst: Burst, known: Evidence) -> Bool {
-  observed = inference.observe(seen, burst.ids, known)
+fn shows_some_command(seen: Tree, burst: Burst, evidence: Evidence) -> Bool {
+  observed = inference.observe(seen, burst.ids, evidence)
   observed.infer() is some(inferred) and observed.are_striking(inferred.change)
 }
 
 // It takes whole branches, since picking entries by their modes would slant the evidence that's
 // left.
-fn like_part(seen: Tree, burst: Burst, inverse: Inverse, known: Evidence) -> Burst? {
+fn like_part(seen: Tree, burst: Burst, inverse: Inverse, evidence: Evidence) -> Burst? {
   ids = burst.branches(seen)
     .filter(branch => share_that_fits(seen, branch.burst.ids, inverse) >= nearly_all)
     .flat_map(branch => branch.burst.ids)
-  if not ids.is_empty() and bears_mark(seen, ids, inverse, known) { Burst(seen, ids) } else { none }
+  if not ids.is_empty() and bears_mark(seen, ids, inverse, evidence) {
+    Burst(seen, ids)
+  } else {
+    none
+  }
 }
 
 // Says for each entry whether it's untouched, by an accident at `start` and by all the suspects.

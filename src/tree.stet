@@ -26,7 +26,9 @@ pub fn Entry.is_folder(self) -> Bool { @role is :folder | :secret_folder }
 pub fn Entry.was_written(self) -> Bool { @changed == @written }
 
 // Hard links to one file have the same identity.
-pub fn Entry.identity(self) -> (Int, Int) { (@device, @inode) }
+pub data Identity { device: Int, inode: Int }
+
+pub fn Entry.identity(self) -> Identity { Identity { device: @device, inode: @inode } }
 
 pub type Tree {
   pub readonly entries: List<Entry>,  // each folder is followed by all that's below it
