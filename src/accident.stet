@@ -1,5 +1,5 @@
 // Picks out the burst of status changes that was the accident, and works out its command.
-import ./backup { Case, Twins }
+import ./backup { Backup, Case, Standing, Twins }
 import ./bursts { Burst }
 import ./change { Change }
 import ./clues { Clues }
@@ -100,6 +100,14 @@ fn twins_before(seen: Tree, clues: Clues, case: Case, others: [Burst]) -> List<T
     suspects = others.filter(burst => burst.start < case.suspects[0].start) + case.suspects
     each.twins_before(Case { ..case, suspects }, seen)
   })
+}
+
+// Returns the twins that may show the accident as it's planned, for the comment to count. The
+// evidence's own judgment won't do for that. It was made before the command and its entries were
+// settled, and it also set aside the twins of earlier bursts, which the plan has no steps for.
+pub fn Accident.doubted_twins(self, copied: Backup, seen: Tree) -> Map<Id, Standing> {
+  case = Case { suspects: [@hit], command: @inference.change, is_untouched: @evidence.is_untouched }
+  copied.doubted(case, seen)
 }
 
 // The relatives are older than the accident, and none is in a burst that may be a part of it.

@@ -75,6 +75,17 @@ test "a later backup changes nothing for what has changed since, or for an earli
     == (unaided.steps, unaided.left_out(), unaided.command(), unaided.script())
 }
 
+test "the comment counts the twins that may show what's planned, and not an earlier part" {
+  var sample = club_after("777")
+  sample.chmod("777", "bob/notes", noon - 20m)
+  copied = sample.copied_at(noon + 10m)
+  result = survey(sample, [copied])
+  monday = Backup("monday", Scan { tree: copied.tree(), gaps: [] }, result.seen)
+  doubted = result.found.doubted_twins(monday, result.seen)
+  expect result.left_out().has("bob/notes/1.txt")
+  expect doubted.keys().map(id => result.seen.path(id)) == sample.walk("ann")
+}
+
 test "a file's own other name is no twin to learn from, even in what was unpacked since" {
   sample = club_after("777")
   var copied = samples.club().copied_at(noon + 1h)

@@ -141,13 +141,7 @@ pub fn describe_listing(seen: Tree, found: Accident, listing: Placed) -> Text {
 
 pub fn of_backup(seen: Tree, found: Accident, copied: Backup) -> List<Text> {
   var lines: List<Text> = ["{quote(copied.name)} has twins of {entries(copied.size())}"]
-  case = backup.Case {
-    suspects: [found.hit],
-    command: found.inference.change,
-    is_untouched: found.evidence.is_untouched,
-  }
-
-  doubted = copied.doubted(case, seen)
+  doubted = found.doubted_twins(copied, seen)
   for standing in [Standing.ignored, :distrusted] {
     count = doubted.count((_, its) => its == standing)
     if count == 0 { continue }
