@@ -11,14 +11,14 @@ pub type Restraint =
   | may_be_moved     // It may only have been moved or renamed.
   | distrusted_twin  // A twin has today's mode, though it may just show the accident.
 
-// `is_private` says that a `private` covers the entry, and fits the command.
-pub data Guards { is_private: Bool, restraint: Restraint? }
+// A `private` only counts here if it fits the command.
+pub data Guards { is_stated_private: Bool, restraint: Restraint? }
 
 pub fn Guards.apply(self, chosen: Mode, subject: Subject) -> Mode {
   proved require leads_to(subject, chosen)
   claim leads_to(subject, result)
   claim keeps_secret(result, subject.entry, subject.command)
-  claim if @is_private { shuts_others_out(result, subject.entry, subject.command) }
+  claim if @is_stated_private { shuts_others_out(result, subject.entry, subject.command) }
   claim if @restraint is not none and is_closed(subject.entry.mode) {
     shuts_others_out(result, subject.entry, subject.command)
   }
@@ -33,7 +33,7 @@ pub fn Guards.apply(self, chosen: Mode, subject: Subject) -> Mode {
   former = if can_be_closed { closed } else { allowed }
   prove mode.is_within(former, allowed)
   prove mode.exposure(former, subject.is_folder()) <= mode.exposure(allowed, subject.is_folder())
-  if @is_private { made_private(former, subject) } else { former }
+  if @is_stated_private { made_private(former, subject) } else { former }
 }
 
 // Returns the restraint if `former` had to go without a right that the entry doesn't have now.

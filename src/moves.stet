@@ -21,6 +21,7 @@ const longest_step = 50ms
 // - `sets_pace`: its time counts in deciding where a burst ends.
 // - `rides_along`: it's planned with the signs, but only breaks ties among the commands they allow.
 // - `may_be_hit`: it's read as a sign after all, if the signs show no command or have no file.
+//   A burst with no such entry is named as a part of the accident only if some of it fits.
 pub table Verdict | is_sign: Bool | sets_pace: Bool | rides_along: Bool | may_be_hit: Bool {
   not_moved       | true          | true            | false             | true
   in_walk         | false         | true            | true              | true
@@ -44,18 +45,22 @@ pub fn Moves.new(seen: Tree, all: [Burst], was_altered: fn(Id) -> Bool) -> Moves
     movable = burst.ids.filter(id => is_candidate.has(id) or folders.received(seen.entries[id]))
     if movable.is_empty() { continue }
 
-    // Old evidence or an odd mode speaks for a chmod, unless the folder's time speaks for a move.
-    unsure = movable.filter(id => {
-      entry = seen.entries[id]
-      folders.received(entry)
-        or not (was_altered(id) or (is_odd(entry) and not folders.is_destination(entry.parent)))
-    })
-
+    unsure = movable.filter(id => not shows_chmod(seen, id, folders, was_altered))
     walk = Walk(seen, burst, Set.of(movable), Set.of(unsure))
-    for id in unsure { verdicts[id] = judge(seen, id, walk, folders) }
+    for id in unsure {
+      verdict = judge(seen, id, walk, folders)
+      if verdict is not :not_moved { verdicts[id] = verdict }
+    }
   }
 
   Moves { verdicts }
+}
+
+// Old evidence or an odd mode speaks for a chmod, unless the folder's time speaks for a move.
+fn shows_chmod(seen: Tree, id: Id, folders: Folders, was_altered: fn(Id) -> Bool) -> Bool {
+  entry = seen.entries[id]
+  if folders.received(entry) { return false }
+  was_altered(id) or (is_odd(entry) and not folders.is_destination(entry.parent))
 }
 
 // How close an entry's change is to the changes in its burst that weren't moves.

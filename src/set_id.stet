@@ -131,8 +131,7 @@ fn is_intact(seen: Tree, id: Id, start: Moment, listings: [Placed], is_untouched
 // What's on record of one file's set-ID bits.
 pub data Record {
   lines: List<Listed>,  // the modes that have one, just as they were given
-  // whether the evidence goes without one, as the file may have been tampered with
-  is_denied: Bool,
+  is_denied: Bool,      // whether one was dropped, as the file may have been tampered with
 }
 
 pub fn Ledger.record_of(self, id: Id) -> Record {

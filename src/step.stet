@@ -97,7 +97,7 @@ pub fn propose(
   prove mode.is_within(chosen.mode & ~withheld, chosen.mode)
   prove (chosen.mode & ~withheld) == chosen.mode
 
-  guards = Guards { is_private: ruling.rules.has(:private), restraint }
+  guards = Guards { is_stated_private: ruling.rules.has(:private), restraint }
   former = guards.apply(chosen.mode, subject)
   prove subject.is_folder() or (former & withheld) == 0
   prove (former & ~withheld) == former
